@@ -1,0 +1,54 @@
+// Writes each text as a row of its columns, with a dash for a gap.
+fn rows(texts: [Text]) -> List<Text> {
+  columns = align(texts)
+  List.filled_by(texts.size, row => {
+    columns.map(column => column.cells[row]?.letters else "-").join(" ")
+  })
+}
+
+test "a changed syllable stays in its column, and a missing one leaves a gap" {
+  expect rows(["gzugs stong pa'o", "gzugs ston pa'o", "gzugs pa'o"])
+    == ["gzugs stong pa'o", "gzugs ston pa'o", "gzugs - pa'o"]
+}
+
+test "a syllable is paired with the one that it's most like" {
+  expect rows(["chos thams cad stong", "chos tham stong"])[1] == "chos tham - stong"
+  expect rows(["chos thams cad stong", "chos bcad stong"])[1] == "chos - bcad stong"
+}
+
+test "a syllable that only later texts have gets one column" {
+  expect rows(["las gzugs", "las kyang gzugs", "las kyang gzugs"])
+    == ["las - gzugs", "las kyang gzugs", "las kyang gzugs"]
+}
+
+test "two texts that drop the same repeated phrase have the same gap" {
+  found = rows(["mig med sna med lce med", "mig med lce med", "mig myed lce med"])
+  expect found[1] == "mig med - - lce med"
+  expect found[2] == "mig myed - - lce med"
+}
+
+test "a long loss stays in one piece" {
+  words = List.filled_by(600, n => "w{n}")
+  found = rows([words.join(" "), (words[..100] + words[400..]).join(" ")])
+  expect found[1] == (words[..100] + List.filled(300, "-") + words[400..]).join(" ")
+
+  reversed = rows([(words[..100] + words[400..]).join(" "), words.join(" ")])
+  expect reversed[0] == found[1]
+}
+
+test "empty texts are aligned too" {
+  expect align([]).is_empty()
+  expect rows(["", "ka kha", ""]) == ["- -", "ka kha", "- -"]
+}
+
+type Sound = ka | kha | ga | nga
+
+test "each text can be read off its row" (sounds: List<List<Sound>>) {
+  texts = sounds.map(row => row.map(sound => sound.name).join(" "))
+  columns = align(texts)
+  for row, text in texts {
+    expect columns.map(column => column.texts()[row]).join("") == text
+  }
+
+  expect columns.all(column => column.cells.any(cell => cell is not none))
+}

@@ -1,0 +1,164 @@
+// Finds the cheapest way to match one text's syllables to a row of slots. It's Gotoh's method, in
+// which a gap costs more to open than to continue, so that a dropped line stays in one piece. Only
+// a band around a quick diff is searched, which keeps the work in proportion to the text.
+import diff
+
+// A slot has the syllables that earlier texts have at one position.
+pub data Slot { spellings: List<Text>, has_gap: Bool }
+
+// A step pairs a slot with a syllable, skips a slot, or inserts a syllable that has no slot.
+pub type Step = pair | skip | insert
+
+const alike_cost = 4
+const unlike_cost = 6
+const opening_cost = 5
+const gap_cost = 4
+
+// Where another text already has a gap, it's likely that this one has the same gap.
+const known_gap_cost = 1
+
+const unreachable_cost = 1_000_000_000
+
+// How many syllables the match may stray from the quick diff.
+const reach = 16
+
+// The cheapest way to reach a position, for each step that it might end with.
+data Cell {
+  pair: Int = unreachable_cost,
+  skip: Int = unreachable_cost,
+  insert: Int = unreachable_cost,
+}
+
+// The cells for one number of slots, starting at `first` syllables.
+data Row { first: Int, cells: List<Cell> }
+
+// A syllable, with a bit for each of its letters, by which to see quickly if two are alike.
+data Word { letters: Text, bits: u32 }
+
+pub fn cheapest_steps(slots: [Slot], syllables: [Text]) -> List<Step> {
+  guide = rough_path(slots, syllables)
+  words = syllables.map(word_for)
+  var rows = List<Row>()
+  for slots_used in 0..=slots.size {
+    first = max(0, guide[max(0, slots_used - reach)] - reach)
+    last = min(words.size, guide[min(slots.size + 1, slots_used + reach)] + reach)
+    row = if rows.last() is some(above) {
+      next_row(above, slots[slots_used - 1], words, first, last)
+    } else {
+      first_row(last)
+    }
+
+    rows.push(row)
+  }
+
+  trace_back(rows, slots, syllables.size)
+}
+
+// For each number of slots, says how many syllables a plain diff has used by then. One more entry
+// at the end has them all.
+fn rough_path(slots: [Slot], syllables: [Text]) -> List<Int> {
+  var path: List<Int> = [0], used = 0
+  for change in diff.items(slots.map(slot => slot.spellings[0]), syllables) {
+    if change is not :removed(_) { used += 1 }
+    if change is not :added(_) { path.push(used) }
+  }
+
+  path.push(used)
+  path
+}
+
+fn first_row(last: Int) -> Row {
+  cells = List.filled_by(last + 1, used => {
+    if used == 0 { Cell { pair: 0 } } else { Cell { insert: opening_cost + used * gap_cost } }
+  })
+
+  Row { first: 0, cells }
+}
+
+fn next_row(above: Row, slot: Slot, words: [Word], first: Int, last: Int) -> Row {
+  spellings = slot.spellings.map(word_for)
+  var cells = List<Cell>(), left = Cell {}
+  for used in first..=last {
+    pairing = if used > 0 { pairing_cost(spellings, words[used - 1]) } else { 0 }
+    left = Cell {
+      pair: above.at(used - 1).cheapest(:pair, 0) + pairing,
+      skip: above.at(used).cheapest(:skip, slot.opening_cost()) + slot.skipping_cost(),
+      insert: left.cheapest(:insert, opening_cost) + gap_cost,
+    }
+
+    cells.push(left)
+  }
+
+  Row { first, cells }
+}
+
+fn trace_back(rows: [Row], slots: [Slot], syllable_count: Int) -> List<Step> {
+  var steps = List<Step>(), slots_left = slots.size, syllables_left = syllable_count
+  var step = Step.pair, opening = 0
+  while slots_left > 0 or syllables_left > 0 {
+    step = rows[slots_left].at(syllables_left).step_before(step, opening)
+    steps.push(step)
+    opening = match step {
+      :pair => 0
+      :skip => slots[slots_left - 1].opening_cost()
+      :insert => opening_cost
+    }
+
+    if step != :insert { slots_left -= 1 }
+    if step != :skip { syllables_left -= 1 }
+  }
+
+  steps.reversed()
+}
+
+fn Slot.opening_cost(self) -> Int {
+  if @has_gap { known_gap_cost } else { opening_cost }
+}
+
+fn Slot.skipping_cost(self) -> Int {
+  if @has_gap { known_gap_cost } else { gap_cost }
+}
+
+fn Row.at(self, used: Int) -> Cell { @cells.get(used - @first) else Cell {} }
+
+// What it costs to leave this cell by `next`, where a change of step costs `opening`.
+fn Cell.cheapest(self, next: Step, opening: Int) -> Int {
+  min(@cost(next), min(@pair, min(@skip, @insert)) + opening)
+}
+
+// Which step `cheapest` came by. A tie goes to a gap, which puts gaps as late as they can be, where
+// a scribe's eye would have jumped.
+fn Cell.step_before(self, next: Step, opening: Int) -> Step {
+  lowest = @cheapest(next, opening)
+  for step in [Step.skip, :insert] {
+    if @cost(step) + (if step == next { 0 } else { opening }) == lowest { return step }
+  }
+
+  :pair
+}
+
+fn Cell.cost(self, step: Step) -> Int {
+  match step {
+    :pair => @pair
+    :skip => @skip
+    :insert => @insert
+  }
+}
+
+fn pairing_cost(spellings: [Word], word: Word) -> Int {
+  var cost = unlike_cost
+  for spelling in spellings {
+    if spelling.bits == word.bits and spelling.letters == word.letters { return 0 }
+    shared = (spelling.bits & word.bits).count_ones()
+    if shared * 2 >= (spelling.bits | word.bits).count_ones() { cost = alike_cost }
+  }
+
+  cost
+}
+
+fn word_for(letters: Text) -> Word {
+  var bits: u32 = 0
+  for c in letters.chars { bits |= u32(1) << (Int(c) % 31) }
+
+  Word { letters, bits }
+}
