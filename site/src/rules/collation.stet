@@ -1,0 +1,82 @@
+// Several copies of a text, held as what they share and the places where they differ.
+import json { Json }
+import ../text/cutting
+import ./place { Place }
+
+// `ending` is the text that all the copies share after the last place.
+pub data Collation { places: List<Place> = [], ending: Text = "" }
+
+pub Collation is Json
+
+// All that one copy says.
+pub spec fn text_in(places: [Place], ending: [u8], witness: Int) -> [u8] {
+  places.flat_map(place => place.before.bytes + reading_at(place, witness)) + ending
+}
+
+pub spec fn reading_at(place: Place, witness: Int) -> [u8] {
+  if 0 <= witness < place.readings.size { place.readings[witness].bytes } else { [] }
+}
+
+pub spec fn is_open_question(place: Place, copy_count: Int) -> Bool {
+  place.readings.size == copy_count and not are_all_alike(place.readings) and place.verdict is none
+}
+
+// Cuts the texts where the alignment proposes. The claims hold whatever it proposes.
+pub fn collate(texts: [Text]) -> Collation {
+  // Not a byte of any copy is lost, added or moved.
+  claim every witness, text in texts { text_in(result.places, result.ending, witness) == text }
+
+  // Each place is a real difference, and is left for the editor to decide.
+  claim every place in result.places { is_open_question(place, texts.size) }
+
+  var collation = Collation {}, starts = List.filled(texts.size, 0)
+  for ends in cutting.cuts(texts) {
+    invariant starts.size == texts.size
+    invariant every witness, text in texts {
+      0 <= starts[witness] <= text.size
+        and text_in(collation.places, collation.ending, witness) == text.bytes[..starts[witness]]
+    }
+
+    invariant every place in collation.places { is_open_question(place, texts.size) }
+
+    collation.extend(pieces(texts, starts, ends))
+    starts = List.filled_by(texts.size, witness => ends[witness])
+  }
+
+  collation.extend(pieces(texts, starts, texts.map(text => Int(text.size))))
+  collation
+}
+
+// Adds a piece to the end of each copy.
+fn Collation.extend(edit self, take readings: List<Text>) {
+  claim every witness, reading in old readings {
+    text_in(@places, @ending, witness) == text_in(old @places, old @ending, witness) + reading.bytes
+  }
+
+  claim every place in @places {
+    (old @places).has(place) or is_open_question(place, (old readings).size)
+  }
+
+  if not are_all_alike(readings) {
+    @places.push(Place(replace(edit @ending, ""), readings))
+  } else if readings.first() is some(shared) {
+    @ending.add(shared)
+  }
+}
+
+fn pieces(texts: [Text], starts: [Int], ends: [Int]) -> List<Text> {
+  claim result.size == texts.size
+  claim every witness, text in texts {
+    witness < starts.size
+      and witness < ends.size
+      and 0 <= starts[witness] <= ends[witness] <= text.size
+      and result[witness] == text.bytes[starts[witness]..ends[witness]]
+  }
+
+  var found = List<Text>()
+  for witness, text in texts { found.push(text[starts[witness]..ends[witness]]) }
+
+  found
+}
+
+fn are_all_alike(readings: [Text]) -> Bool { readings.all(reading => reading == readings[0]) }

@@ -1,0 +1,89 @@
+// A place where the copies differ, and the editor's verdict on it.
+import json { Json }
+import ../text/syllables { wording }
+
+// The editor prints one reading. `spellings` has the wordings that they've called mere spelling,
+// and any other wording is rejected.
+pub data Verdict { printed: Text, spellings: List<Text> = [] }
+
+// `before` is the text that all the copies share since the last place. `readings` has exactly what
+// each copy says here, and is empty for a copy that says nothing.
+pub type Place {
+  pub readonly before: Text,
+  pub readonly readings: List<Text>,
+  pub readonly verdict: Verdict? = none,
+  pub remark: Text = "",
+}
+  // The edition never prints what no copy says.
+  claim if @verdict is some(verdict) { @readings.has(verdict.printed) }
+
+pub Place is Json
+
+pub fn Place.new(take before: Text, take readings: List<Text>) -> Place {
+  Place { before, readings }
+}
+
+// Records a verdict, or with none reopens the place. A verdict for a reading that no copy has is
+// ignored.
+pub fn Place.decide(edit self, verdict: Verdict?) {
+  spec is_attested = if verdict is some(given) { (old @readings).has(given.printed) }
+  claim self == Place { ..old self, verdict: if is_attested { verdict } else { old @verdict } }
+
+  if verdict is some(given) and not @readings.has(given.printed) { return }
+  @verdict = verdict
+}
+
+// What has become of a reading.
+pub type Standing = undecided | printed | spelling | rejected
+
+// A reading that differs from the printed one only in spacing or punctuation is mere spelling,
+// since a typist's line break says nothing about a scribe.
+pub fn Place.standing(self, reading: Str) -> Standing {
+  verdict = @verdict else return :undecided
+  if reading == verdict.printed { return :printed }
+  words = wording(reading)
+  if words == wording(verdict.printed) or verdict.spellings.has(words) { return :spelling }
+  :rejected
+}
+
+// Each reading once, in the order of the copies, and never by how many have it.
+pub fn Place.distinct_readings(self) -> List<Text> {
+  claim every reading in @readings { result.has(reading) }
+  claim every reading in result { @readings.has(reading) }
+
+  var found = List<Text>()
+  for reading in @readings { found.push_unique(reading) }
+
+  found
+}
+
+// The positions of the copies that have exactly this reading.
+pub fn Place.holders(self, reading: Str) -> List<Int> {
+  claim every holder in result {
+    0 <= holder < @readings.size and @readings[holder] == reading
+  }
+
+  claim every holder, other in @readings {
+    if other == reading { result.has(holder) }
+  }
+
+  var found = List<Int>()
+  for holder, other in @readings {
+    if other == reading { found.push(holder) }
+  }
+
+  found
+}
+
+pub fn Place.is_only_punctuation(self) -> Bool {
+  wordings = @readings.map(reading => wording(reading))
+  wordings.all(words => words == wordings[0])
+}
+
+// The verdict that prints this reading, and calls all the others mere spelling.
+pub fn Place.as_spelling(self, printed: Str) -> Verdict {
+  var spellings = List<Text>()
+  for reading in @readings { spellings.push_unique(wording(reading)) }
+
+  Verdict { printed, spellings }
+}

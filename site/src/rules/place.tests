@@ -1,0 +1,40 @@
+const readings: List<Text> = ["med ", "myed ", "yod ", "med\n", "myed "]
+
+fn standings(verdict: Verdict?) -> List<Standing> {
+  place = Place { before: "", readings, verdict }
+  place.distinct_readings().map(reading => place.standing(reading))
+}
+
+test "readings are listed in the order of the copies, and not by their numbers" {
+  place = Place { before: "", readings }
+  expect place.distinct_readings() == ["med ", "myed ", "yod ", "med\n"]
+  expect place.holders("myed ") == [1, 4]
+  expect not place.is_only_punctuation()
+}
+
+test "nothing is rejected until there's a verdict" {
+  expect standings(none).all(standing => standing == :undecided)
+}
+
+test "choosing a reading rejects the others, but not another punctuation of it" {
+  expect standings(Verdict { printed: "med " }) == [:printed, :rejected, :rejected, :spelling]
+}
+
+test "one reading can be mere spelling while another is rejected" {
+  expect standings(Verdict { printed: "med ", spellings: ["myed"] })
+    == [:printed, :spelling, :rejected, :spelling]
+}
+
+test "calling a place mere spelling rejects nothing" {
+  verdict = Place { before: "", readings }.as_spelling("myed ")
+  expect standings(verdict) == [:spelling, :printed, :spelling, :spelling]
+}
+
+test "a verdict for a reading that no copy has is ignored" {
+  var place = Place("", readings)
+  place.decide(Verdict { printed: "yod " })
+  place.decide(Verdict { printed: "yin " })
+  expect place.verdict == Verdict { printed: "yod " }
+  place.decide(none)
+  expect place.verdict is none
+}
