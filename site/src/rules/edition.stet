@@ -1,0 +1,90 @@
+// The edited text with its notes. It stands alone: every copy can be rebuilt from an Edition.
+import ./place { Place, Standing }
+import ./work { Witness, Work }
+
+pub data Edition { title: Text, witnesses: List<Witness>, entries: List<Entry>, ending: Text }
+
+// The text up to and including one place, with that place's note. `printed` is none until the
+// editor has decided. The note has each reading that isn't printed.
+pub data Entry { before: Text, printed: Text?, variants: List<Variant>, remark: Text }
+
+pub data Variant { text: Text, holders: List<Int>, standing: Standing }
+
+pub fn edition_of(work: Work) -> Edition {
+  claim result.entries.size == work.places.size and result.ending == work.ending
+  claim every i, entry in result.entries { records(entry, work.places[i]) }
+
+  var entries = List<Entry>()
+  for place in work.places { entries.push(entry_for(place)) }
+
+  Edition { title: work.title, witnesses: work.witnesses, entries, ending: work.ending }
+}
+
+// An entry prints just what the editor chose, if anything, and tells what each copy says.
+pub spec fn records(entry: Entry, place: Place) -> Bool {
+  entry.before == place.before
+    and entry.printed == place.verdict?.printed
+    and every witness, reading in place.readings { entry.reading_of(witness) == reading }
+}
+
+fn entry_for(place: Place) -> Entry {
+  claim records(result, place)
+
+  printed = place.verdict?.printed
+  var variants = List<Variant>()
+  texts = place.distinct_readings()
+  for at, text in texts {
+    invariant every variant in variants {
+      every holder in variant.holders { place.readings.get(holder) == variant.text }
+    }
+
+    invariant every witness, reading in place.readings {
+      if texts[..at].has(reading) and printed != reading {
+        any variant in variants { variant.holders.has(witness) }
+      }
+    }
+
+    if printed == text { continue }
+    variants.push(Variant { text, holders: place.holders(text), standing: place.standing(text) })
+  }
+
+  Entry { before: place.before, printed, variants, remark: place.remark }
+}
+
+// A copy says what's printed, unless the note names it.
+pub fn Entry.reading_of(self, witness: Int) -> Text {
+  for variant in @variants {
+    if variant.holders.has(witness) { return variant.text }
+  }
+
+  @printed else ""
+}
+
+// The copies that the note doesn't name.
+pub fn Entry.agreeing(self, witness_count: Int) -> List<Int> {
+  List
+    .filled_by(witness_count, witness => witness)
+    .filter(witness => { not @variants.any(variant => variant.holders.has(witness)) })
+}
+
+pub fn Edition.rebuild(self, witness: Int) -> Text {
+  claim result
+    == @entries.flat_map(it => it.before.bytes + it.reading_of(witness).bytes) + @ending.bytes
+
+  var text = ""
+  for entry in @entries {
+    text.add(entry.before)
+    text.add(entry.reading_of(witness))
+  }
+
+  text.add(@ending)
+  text
+}
+
+// Returns what a copy says, by way of the edition and its notes alone.
+pub fn rebuilt_copy(work: Work, witness: Int) -> Text {
+  require 0 <= witness < work.witnesses.size
+  claim result == work.says(witness)
+
+  edition_of(work).rebuild(witness)
+}

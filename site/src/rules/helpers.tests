@@ -1,0 +1,53 @@
+import ./place { Verdict }
+import ./work { Transcript, Witness, Work }
+
+// The copies are called A, B, C and so on.
+pub fn transcripts(texts: [Text]) -> List<Transcript> {
+  List.filled_by(texts.size, i => Transcript {
+    witness: Witness { siglum: "{Char(u8(65 + i))}", name: "Copy {i + 1}" },
+    text: texts[i],
+  })
+}
+
+pub fn work_of(texts: [Text]) -> Work { Work("Test", transcripts(texts)) }
+
+// Decides every place in favor of one copy.
+pub fn following(take work: Work, witness: Int) -> Work {
+  for index in 0..work.places.size {
+    work.decide(index, Verdict { printed: work.places[index].readings[witness] })
+  }
+
+  work
+}
+
+// The awkward things that a copy might hold, few enough that generated copies have some in common.
+pub type Piece = ka | kha | wylie | shad | newline | markup
+
+pub fn typed(pieces: [Piece]) -> Text {
+  pieces.map(piece => ["ཀ", "ཁ་", "ga ", "། ", "\r\n", `⟦1|"\⟧`][Int(piece)].text()).join("")
+}
+
+pub type Small = Int where 0 <= it <= 11
+
+pub type Act =
+  | choose(place: Small, witness: Small)
+  | spell(place: Small, witness: Small)
+  | reopen(place: Small)
+
+// Makes a work of up to six copies, and has an editor act on it.
+pub fn edited(copies: [List<Piece>], acts: [Act]) -> Work {
+  var work = work_of(copies.first_items(6).map(pieces => typed(pieces)))
+  if work.places.is_empty() { return work }
+  for act in acts {
+    (:choose(number, _) | :spell(number, _) | :reopen(number)) = act
+    index = number % work.places.size
+    place = copy work.places[index]
+    work.decide(index, match act {
+      :choose(_, witness) => Verdict { printed: place.readings[witness % place.readings.size] }
+      :spell(_, witness) => place.as_spelling(place.readings[witness % place.readings.size])
+      :reopen(_) => none
+    })
+  }
+
+  work
+}

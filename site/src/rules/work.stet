@@ -1,0 +1,68 @@
+// An editor's work on one text: the copies, their collation and the verdicts so far. The copies
+// aren't kept anywhere else, so the claims here are what keeps them safe.
+import json { Json }
+import ./collation { Collation, collate, text_in }
+import ./place { Place, Verdict }
+
+// A copy of the text is called a witness here, since `copy` is a word of the language. Its siglum
+// is the letter that stands for it in the notes.
+pub data Witness { siglum: Text, name: Text }
+
+// A copy as it was typed.
+pub data Transcript { witness: Witness, text: Text }
+
+pub type Work {
+  pub title: Text,
+  pub readonly witnesses: List<Witness>,
+  pub readonly places: List<Place>,
+  pub readonly ending: Text,
+}
+  claim every place in @places { place.readings.size == @witnesses.size }
+
+pub Work is Json
+
+pub fn Work.new(title: Str, transcripts: [Transcript]) -> Work {
+  claim result.witnesses == transcripts.map(transcript => transcript.witness)
+  claim every witness, transcript in transcripts { result.says(witness) == transcript.text }
+  claim every place in result.places { place.verdict is none }
+
+  Collation { places, ending } = collate(transcripts.map(transcript => transcript.text))
+  Work { title, witnesses: transcripts.map(transcript => transcript.witness), places, ending }
+}
+
+pub spec fn Work.says(self, witness: Int) -> [u8] { text_in(@places, @ending, witness) }
+
+// Records a verdict on one place, or with none reopens it. No other place is touched.
+pub fn Work.decide(edit self, index: Int, verdict: Verdict?) {
+  require 0 <= index < @places.size
+  claim @places.size == (old @places).size and @witnesses == old @witnesses
+  claim every i, place in @places { i == index or place == (old @places)[i] }
+  claim @places[index].verdict == verdict or @places[index] == (old @places)[index]
+  claim every witness in 0..@witnesses.size { @says(witness) == (old self).says(witness) }
+
+  @places[index].decide(verdict)
+}
+
+pub fn Work.annotate(edit self, index: Int, remark: Str) {
+  require 0 <= index < @places.size
+  claim @places.map(place => place.verdict) == (old @places).map(place => place.verdict)
+  claim every witness in 0..@witnesses.size { @says(witness) == (old self).says(witness) }
+
+  @places[index].remark = remark
+}
+
+pub fn Work.open_count(self) -> Int { @places.count(place => place.verdict is none) }
+
+// The first open place after this one, going round to the start if need be.
+pub fn Work.next_open(self, after: Int) -> Int? {
+  for step in 1..=@places.size {
+    index = (after + step) % @places.size
+    if @places[index].verdict is none { return index }
+  }
+
+  none
+}
+
+pub fn sigla(witnesses: [Witness], chosen: [Int]) -> Text {
+  chosen.map(witness => witnesses[witness].siglum).join(" ")
+}

@@ -1,0 +1,21 @@
+import json
+import ./helpers { following, work_of }
+
+const texts: List<Text> = ["ka kha ga nga ca", "ki kha gi nga ci"]
+
+test "the queue goes on to the next open place, and round to those that were skipped" {
+  var work = work_of(texts)
+  work.decide(1, Verdict { printed: "gi " })
+  expect work.open_count() == 2
+  expect work.next_open(0) == 2
+  expect work.next_open(2) == 0
+  expect following(work, 0).next_open(0) is none
+  expect work_of([]).next_open(0) is none
+}
+
+test "saved work reads back, unless it prints what no copy says" {
+  work = following(work_of(texts), 1)
+  saved = json.encode(work)
+  expect json.try_decode<Work>(saved) == work
+  expect json.try_decode<Work>(saved.replace(`"printed":"gi "`, `"printed":"go "`)) is none
+}
