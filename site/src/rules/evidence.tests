@@ -1,0 +1,60 @@
+import ./helpers { Act, Piece, edited, following, work_of }
+import ./place { Verdict }
+
+const texts: List<Text> = ["ka kha ga", "ka kha ga", "ka khi ga", "ka khi/ ga", "ka khu ga"]
+
+fn groups_after(verdict: Verdict?) -> List<Group> {
+  var work = work_of(texts)
+  work.decide(0, verdict)
+  groups(work.places)
+}
+
+test "copies that share a rejected reading are a group, however they punctuate it" {
+  expect groups_after(Verdict { printed: "kha " }) == [Group { members: [2, 3], places: [0] }]
+  expect groups_after(Verdict { printed: "khu " }).map(group => group.members) == [[0, 1], [2, 3]]
+}
+
+test "an open place, a printed reading and a spelling are no evidence" {
+  expect groups_after(none).is_empty()
+  expect groups_after(Verdict { printed: "kha ", spellings: ["khi"] }).is_empty()
+  expect groups_after(Verdict { printed: "khi ", spellings: ["kha"] }).is_empty()
+}
+
+test "a shared line break is no evidence, even if it isn't called spelling" {
+  expect groups(following(work_of(["ka kha", "ka\nkha", "ka\nkha"]), 0).places).is_empty()
+}
+
+fn slip_counts(copies: [Text]) -> List<(List<Int>, Int, Int)> {
+  places = following(work_of(copies), 0).places
+  groups(places).map(group => (group.members, Int(group.places.size), group.slip_count(places)))
+}
+
+test "a dropped line is one slip, though another copy differs inside it" {
+  expect slip_counts(["a ka kha ga z", "a ka khi ga z", "a z", "a z"]) == [([2, 3], 3, 1)]
+}
+
+test "separate slips are counted separately, even where another copy has lost the passage" {
+  expect slip_counts(["a ka kha ga z", "a ki kha gi z", "a ki kha gi z", "a z"]) == [([1, 2], 2, 2)]
+  expect slip_counts(["a ka kha ga z", "a ki kha gi z", "a ki kha gi z"]) == [([1, 2], 2, 2)]
+}
+
+test "each shared rejection is found once" (copies: List<List<Piece>>, acts: List<Act>) {
+  places = edited(copies, acts).places
+  found = groups(places)
+  for index, place in places {
+    for a, first in place.readings {
+      for b, second in place.readings[..a] {
+        is_shared = place.standing(first) == :rejected and wording(first) == wording(second)
+        count = found.sum(group => {
+          if group.members.has(a) and group.members.has(b) {
+            group.places.count(it => it == index)
+          } else {
+            0
+          }
+        })
+
+        expect count == (if is_shared { 1 } else { 0 })
+      }
+    }
+  }
+}
