@@ -51,3 +51,20 @@ pub fn edited(copies: [List<Piece>], acts: [Act]) -> Work {
 
   work
 }
+
+// A work in which each of the groups, such as "BC", shares one reading that has been rejected.
+pub fn with_slips(copy_count: Int, groups: [Str]) -> Work {
+  texts = List.filled_by(copy_count, witness => {
+    var text = ""
+    for i, group in groups {
+      text.add(if group.has(u8(65 + witness)) { "wrong{i} and " } else { "right{i} and " })
+    }
+
+    text
+  })
+
+  var work = work_of(texts)
+  for index in 0..work.places.size { work.decide(index, Verdict { printed: "right{index} " }) }
+
+  work
+}

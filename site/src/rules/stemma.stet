@@ -1,0 +1,76 @@
+// The tentative family tree. A group of copies is a family if more slips speak for it than for any
+// group that contradicts it. So a tie settles nothing, and the order of the copies never matters.
+import ./evidence { Group, is_borne_out }
+import ./place { Place }
+
+pub data Kin { group: Group, slips: Int }
+
+// `families` are drawn in the tree, and `doubts` are the groups that didn't get in.
+pub data Stemma { families: List<Kin>, doubts: List<Kin> }
+
+// What the tree has to say about the copies that have one reading.
+pub type Advice = alone | family(Int) | unrelated | crosses(Int)
+
+// A tree of 26 copies has at most 24 families.
+const greek_letters = "αβγδεζηθικλμνξοπρστυφχψω"
+
+pub fn stemma_of(places: [Place]) -> Stemma {
+  // Every family rests on rejected readings that all its members share.
+  claim every family in result.families { is_borne_out(family.group, places) }
+
+  // The families make a tree.
+  claim every a in result.families {
+    every b in result.families { are_nested_or_apart(a.group.members, b.group.members) }
+  }
+
+  weighed = evidence.groups(places).map(group => Kin { group, slips: group.slip_count(places) })
+  Stemma {
+    families: weighed.filter(kin => prevails(kin, weighed)),
+    doubts: weighed.filter(kin => not prevails(kin, weighed)),
+  }
+}
+
+pub spec fn are_nested_or_apart(a: [Int], b: [Int]) -> Bool {
+  (every member in a { b.has(member) })
+    or (every member in b { a.has(member) })
+    or (every member in a { not b.has(member) })
+}
+
+fn prevails(kin: Kin, all: [Kin]) -> Bool {
+  all.all(rival => kin.slips > rival.slips or not cross(kin.group.members, rival.group.members))
+}
+
+// Two groups can't be in one tree if they overlap and neither is inside the other.
+pub fn cross(a: [Int], b: [Int]) -> Bool {
+  claim result == not are_nested_or_apart(a, b)
+
+  a.any(member => b.has(member)) and not is_within(a, b) and not is_within(b, a)
+}
+
+fn is_within(inner: [Int], outer: [Int]) -> Bool { inner.all(member => outer.has(member)) }
+
+// Lost sources are given Greek letters.
+pub fn family_name(family: Int) -> Text {
+  if greek_letters.char_list().get(family) is some(letter) { "{letter}" } else { "{family + 1}" }
+}
+
+// It goes by how the holders are related, and never by how many there are.
+pub fn Stemma.advice(self, holders: [Int]) -> Advice {
+  if holders.size == 1 { return :alone }
+  if @families.find_where(kin => kin.group.members == holders) is some(family) {
+    return :family(family)
+  }
+
+  if @families.find_where(kin => cross(kin.group.members, holders)) is some(family) {
+    return :crosses(family)
+  }
+
+  :unrelated
+}
+
+// The groups that contradict this one with at least as many slips.
+pub fn Stemma.rivals(self, doubt: Kin) -> List<Kin> {
+  (@families + @doubts).filter(kin => {
+    kin.slips >= doubt.slips and cross(kin.group.members, doubt.group.members)
+  })
+}
