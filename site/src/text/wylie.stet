@@ -1,0 +1,155 @@
+// Writes Tibetan script in Wylie's letters, for those who read them better and for devices that
+// have no Tibetan font. It's only ever shown, and nothing is compared or saved in this form.
+import unicode
+import ./syllables { is_tibetan }
+
+// The consonants from U+0F40 on. Their subjoined forms are in the same order from U+0F90.
+const consonants: List<Text> = [
+  "k", "kh", "g", "g+h", "ng", "c", "ch", "j", "", "ny", "T", "Th", "D", "D+h", "N",
+  "t", "th", "d", "d+h", "n", "p", "ph", "b", "b+h", "m", "ts", "tsh", "dz", "dz+h", "w",
+  "zh", "z", "'", "y", "r", "l", "sh", "Sh", "s", "h", "a", "k+Sh", "R", "Y", "R",
+]
+
+// Letters written one above another, with their vowel and any mark that closes them.
+data Stack { letters: List<Text>, vowel: Text = "", closing: Text = "" }
+
+// Anything that isn't Tibetan is left as it is.
+pub fn to_wylie(text: Str) -> Text {
+  var written = "", stacks = List<Stack>()
+  for c in text.chars {
+    if is_tibetan(c) and add_letter(edit stacks, c) { continue }
+    written.add(syllable(stacks.take()))
+    written.add(sign(c) else "{c}")
+  }
+
+  written + syllable(stacks)
+}
+
+// Returns false if the character can't be part of the syllable.
+fn add_letter(edit stacks: List<Stack>, c: Char) -> Bool {
+  if c is '\u{f40}'..='\u{f6a}' {
+    stacks.push(Stack { letters: [consonants[Int(c) - 0xf40]] })
+    return true
+  }
+
+  edit stack = stacks.last() else return false
+  if c is '\u{f90}'..='\u{fbc}' {
+    stack.letters.push(consonants[Int(c) - 0xf90])
+  } else if vowel(c) is some(sound) {
+    stack.vowel = if stack.vowel == "A" { unicode.upper(sound) } else { stack.vowel + sound }
+  } else {
+    stack.closing.add(closing(c) else return false)
+  }
+
+  true
+}
+
+fn syllable(stacks: [Stack]) -> Text {
+  root = root_of(stacks)
+  var written = ""
+  for i, stack in stacks {
+    is_prefix = i == 0 and root == 1
+    if is_prefix or (i > root and is_suffix(stacks[i..])) {
+      written.add(stack.letters[0])
+
+      // The dot tells a prefixed g from one that has y below it.
+      if is_prefix and stack.is_bare(["g"]) and stacks[1].letters == ["y"] { written.add(".") }
+    } else {
+      written.add(stack.sounded())
+    }
+  }
+
+  written
+}
+
+// The script leaves the vowel a unwritten, so the stack that carries it has to be worked out.
+// That's the second if the first is a prefix, and otherwise the first.
+fn root_of(stacks: [Stack]) -> Int {
+  [first, second, ..] = stacks else return 0
+  if not first.is_bare(["g", "d", "b", "m", "'"]) or second.letters == ["'"] { return 0 }
+  if second.letters.size > 1 or not second.vowel.is_empty() { return 1 }
+  match stacks.size {
+    2 => 0
+    3 if stacks[2].is_bare(["s"]) and second.is_bare(["g", "ng", "b", "m"]) => {
+      if "{first.letters[0]}{second.letters[0]}" is "dg" | "db" | "dm" | "'g" | "'b" {
+        1
+      } else {
+        0
+      }
+    }
+    else => 1
+  }
+}
+
+// Whether the first of these stacks closes the syllable, and so has no vowel.
+fn is_suffix(rest: [Stack]) -> Bool {
+  rest[0].is_bare(["g", "ng", "d", "n", "b", "m", "'", "r", "l", "s"])
+    and (rest.size == 1 or (rest.size == 2 and rest[1].is_bare(["s", "d"])))
+}
+
+fn Stack.is_bare(self, choices: [Str]) -> Bool {
+  @letters.size == 1 and @vowel.is_empty() and @closing.is_empty() and choices.has(@letters[0])
+}
+
+fn Stack.sounded(self) -> Text {
+  body = if @letters == ["a"] {
+    ""
+  } else {
+    @letters.join(if @is_native() { "" } else { "+" })
+  }
+
+  sound = if @vowel.is_empty() { "a" } else { @vowel }
+  "{body}{sound}{@closing}"
+}
+
+// A native stack is one letter, perhaps with r, l or s above it and y, r, l or w below. Others
+// spell Sanskrit.
+fn Stack.is_native(self) -> Bool {
+  top = if @letters.size > 1 and @letters[0] is "r" | "l" | "s" { 2 } else { 1 }
+  @letters[top..].all(letter => letter is "y" | "r" | "l" | "w")
+}
+
+table vowel(c: Char) -> Str? {
+  '\u{f71}' => "A"
+  '\u{f72}' => "i"
+  '\u{f73}' => "I"
+  '\u{f74}' => "u"
+  '\u{f75}' => "U"
+  '\u{f7a}' => "e"
+  '\u{f7b}' => "ai"
+  '\u{f7c}' => "o"
+  '\u{f7d}' => "au"
+  '\u{f80}' => "-i"
+  '\u{f81}' => "-I"
+  else      => none
+}
+
+table closing(c: Char) -> Str? {
+  '\u{f39}' => "^"
+  '\u{f7e}' => "M"
+  '\u{f7f}' => "H"
+  '\u{f82}' => "~M`"
+  '\u{f83}' => "~M"
+  '\u{f84}' => "?"
+  else      => none
+}
+
+fn sign(c: Char) -> Text? {
+  match c {
+    '༠'..='༩' => "{Int(c) - 0xf20}"
+    'ༀ' => "oM"
+    '༄' => "@"
+    '༅' => "#"
+    '༈' => "!"
+    '་' => " "
+    '༌' => "*"
+    '།' => "/"
+    '༎' => "//"
+    '༏' => ";"
+    '༑' => "|"
+    '༔' => ":"
+    '༼' => "("
+    '༽' => ")"
+    else => none
+  }
+}

@@ -1,0 +1,30 @@
+test "stacks, prefixes and suffixes" {
+  expect to_wylie("བསྒྲུབས་བཅོམ་ལྡན་འདས་རྒྱལ་པོའི་ཁབ") == "bsgrubs bcom ldan 'das rgyal po'i khab"
+  expect to_wylie("ལྷ་གྲྭ་ཨོ་རྒྱན་མྱེད") == "lha grwa o rgyan myed"
+}
+
+test "the unwritten vowel goes on the root letter" {
+  expect to_wylie("དང་བདག་ཐམས་གངས་འགགས་བར་གཞན") == "dang bdag thams gangs 'gags bar gzhan"
+  expect to_wylie("དགས་དམས་བགས་མངས་གནས་གསལད") == "dgas dmas bags mangs gnas gsald"
+}
+
+test "particles that are joined on" {
+  expect to_wylie("པའི་བའི་དཔའི་མཁའ་པའོ་བའམ་དགའོ") == "pa'i ba'i dpa'i mkha' pa'o ba'am dga'o"
+}
+
+test "a prefixed g is told from a g with y below it" { expect to_wylie("གཡག་གྱག") == "g.yag gyag" }
+
+test "Sanskrit" {
+  expect to_wylie("ཨོཾ་མ་ཎི་པདྨེ་ཧཱུྃ") == "oM ma Ni pad+me hU~M"
+  expect to_wylie("ཏདྱ་ཐཱ་བོ་དྷི་སྭཱ་ཧཱ") == "tadya thA bo d+hi swA hA"
+}
+
+test "signs are written too, and other text is left alone" {
+  expect to_wylie("༄༅། །ཀ་༡༢ folio 3b") == "@#/ /ka 12 folio 3b"
+}
+
+type Code = u8
+
+test "any run of Tibetan characters can be written" (codes: List<Code>) {
+  _ = to_wylie(Text.from_chars(codes.filter_map(code => Char.of(0xf00 + Int(code)))))
+}
