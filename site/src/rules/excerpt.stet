@@ -1,0 +1,42 @@
+// The aligned syllables at one place and on either side of it.
+import ../text/alignment
+import ../text/syllables { syllables }
+import ./work { Work }
+
+// A column has a cell for each copy, which is empty where that copy has no syllable. `place` is
+// none where the copies agree.
+pub data Column { cells: List<Text>, place: Int? }
+
+pub data Excerpt { before: List<Column>, at: List<Column>, after: List<Column> }
+
+// Each side has up to `reach` columns.
+pub fn excerpt(work: Work, index: Int, reach: Size) -> Excerpt {
+  var before = shared_before(work, index), earlier = index - 1
+  while before.size < reach and earlier >= 0 {
+    before = shared_before(work, earlier) + columns_at(work, earlier) + before
+    earlier -= 1
+  }
+
+  var after = shared_before(work, index + 1), later = index + 1
+  while after.size < reach and later < work.places.size {
+    after.append(columns_at(work, later) + shared_before(work, later + 1))
+    later += 1
+  }
+
+  Excerpt {
+    before: before.last_items(reach).list(),
+    at: columns_at(work, index),
+    after: after.first_items(reach).list(),
+  }
+}
+
+fn columns_at(work: Work, index: Int) -> List<Column> {
+  alignment.align(work.places[index].readings).map(it => Column { cells: it.texts(), place: index })
+}
+
+// What comes before the place after the last one is the text's ending.
+fn shared_before(work: Work, index: Int) -> List<Column> {
+  text = work.places.get(index)?.before else work.ending
+  syllables(text)
+    .map(it => Column { cells: List.filled(work.witnesses.size, it.text), place: none })
+}

@@ -1,0 +1,54 @@
+// The copies around one place, a row each, on a long leaf like a page of a Tibetan book.
+import ../rules/excerpt { Column, excerpt }
+import ../rules/place { Place }
+import ../rules/work { Work }
+import ../state/script
+import ./parts { Words, hue }
+
+const reach = 14
+
+pub view Folio(work: Work, index: Int) {
+  live found = excerpt(work, index, reach)
+
+  place = work.places[index]
+
+  <div class="folio leaf" role="img" aria-label={description(@found.before, @found.after)}>
+    <div class="margin">
+      for i, witness in work.witnesses key i {
+        <span class="cell" title={witness.name}>{witness.siglum}</span>
+      }
+    </div>
+    <div class="side before">
+      for i, column in @found.before key i { <Context column={column}/> }
+    </div>
+    <div class="here">
+      for i, column in @found.at key i { <Differing place={place} column={column}/> }
+    </div>
+    <div class="side after">
+      for i, column in @found.after key i { <Context column={column}/> }
+    </div>
+  </div>
+}
+
+view Context(column: Column) {
+  <div class="column" class.differs={column.place is not none}>
+    for i, text in column.cells key i { <span class="cell"><Syllable text={text}/></span> }
+  </div>
+}
+
+view Differing(place: Place, column: Column) {
+  <div class="column">
+    for i, text in column.cells key i {
+      <span class="cell" data-hue={hue(place, place.readings[i])}><Syllable text={text}/></span>
+    }
+  </div>
+}
+
+view Syllable(text: Str) {
+  if text.is_empty() { "–" } else { <Words text={text.replace("\n", " ↵")}/> }
+}
+
+fn description(before: [Column], after: [Column]) -> Text {
+  around = [before, after].map(side => script.shown(side.map(it => it.cells[0]).join("")))
+  "The copies differ after “{around[0]}” and before “{around[1]}”"
+}

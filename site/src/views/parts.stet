@@ -1,0 +1,44 @@
+// Small pieces that several screens draw.
+import ../rules/place { Place }
+import ../rules/work { Witness }
+import ../state/script
+import ../text/syllables { has_tibetan, wording }
+
+// Some of the text, in the script that the editor has chosen.
+pub view Words(text: Str) {
+  is_script = script.script == :tibetan and has_tibetan(text)
+
+  <span class="words" lang={if is_script { "bo" }}>
+    {script.shown(text)}
+  </span>
+}
+
+pub view Reading(place: Place, reading: Str) {
+  if reading.is_empty() {
+    <em class="omitted">"omitted"</em>
+  } else {
+    <Words text={legible(place, reading)}/>
+  }
+}
+
+pub view Sigla(witnesses: [Witness], chosen: [Int]) {
+  <span class="sigla">
+    for witness in chosen {
+      <abbr class="siglum" title={witnesses[witness].name}>{witnesses[witness].siglum}</abbr>
+      " "
+    }
+  </span>
+}
+
+// Where two readings have the same words, their spaces and line breaks are what has to be seen.
+pub fn legible(place: Place, reading: Str) -> Text {
+  words = wording(reading)
+  is_twin = place.readings.any(other => other != reading and wording(other) == words)
+  if not is_twin and not words.is_empty() { return reading }
+  reading.replace(" ", "␣").replace("\t", "⇥").replace("\r", "␍").replace("\n", "↵")
+}
+
+// A reading keeps its color wherever its place is drawn.
+pub fn hue(place: Place, reading: Str) -> Int {
+  (place.distinct_readings().find(reading) else 0) % 6 + 1
+}
