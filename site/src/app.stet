@@ -1,7 +1,8 @@
 import site
+import widgets/tooltips
 import ./state/desk
 import ./state/script { Script }
-import ./views/folio { Folio }
+import ./views/queue { Queue }
 
 const config = site.Config { base: "./" }
 
@@ -14,9 +15,8 @@ view Page() {
       </hgroup>
       <ScriptSwitch/>
     </header>
-    <main>
-      if not desk.work.places.is_empty() { <Folio work={desk.work} index={desk.current}/> }
-    </main>
+    <main><Queue/></main>
+    <tooltips.Tooltips/>
   </div>
 }
 

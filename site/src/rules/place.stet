@@ -19,6 +19,13 @@ pub type Place {
 
 pub Place is Json
 
+// How far a place has got. It's `chosen` if any reading there has been rejected.
+pub table State | label: Str {
+  open          | "Open"
+  chosen        | "Chosen"
+  spelling      | "Mere spelling"
+}
+
 pub fn Place.new(take before: Text, take readings: List<Text>) -> Place {
   Place { before, readings }
 }
@@ -86,4 +93,26 @@ pub fn Place.as_spelling(self, printed: Str) -> Verdict {
   for reading in @readings { spellings.push_unique(wording(reading)) }
 
   Verdict { printed, spellings }
+}
+
+// The verdict in which a rejected reading becomes mere spelling, or the reverse. There's none for
+// the printed words, or at an open place.
+pub fn Place.with_spelling_toggled(self, reading: Str) -> Verdict? {
+  claim if result is some(toggled) { toggled.printed == @verdict?.printed }
+
+  var verdict = try @verdict
+  words = wording(reading)
+  if words == wording(verdict.printed) { return none }
+  if verdict.spellings.has(words) {
+    verdict.spellings.retain(other => other != words)
+  } else {
+    verdict.spellings.push(words)
+  }
+
+  verdict
+}
+
+pub fn Place.state(self) -> State {
+  if @verdict is none { return :open }
+  if @readings.any(reading => @standing(reading) == :rejected) { :chosen } else { :spelling }
 }

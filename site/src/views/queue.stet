@@ -1,0 +1,67 @@
+// The screen on which the editor works through the places, one at a time.
+import icons { Icon }
+import ../state/desk
+import ./folio { Folio }
+import ./readings { Readings }
+
+// A mala has this many beads. A longer queue is shown one round at a time.
+const beads_in_a_round = 108
+
+pub view Queue() {
+  place = desk.work.places.get(desk.current) else return
+
+  <div class="queue">
+    <Stepper/>
+    <Folio work={desk.work} index={desk.current}/>
+    <section class="question" aria-label="Readings" tabindex="-1">
+      <Readings key={desk.current} index={desk.current} place={place}/>
+    </section>
+  </div>
+}
+
+view Stepper() {
+  count = desk.work.places.size
+
+  <div class="stepper">
+    <h2 aria-live="polite">"Place {desk.current + 1} " <small>"of {count}"</small></h2>
+    <div class="steps">
+      <button
+        class="ghost icon"
+        aria-label="Previous place"
+        disabled={desk.current == 0}
+        on.click={desk.go_to(desk.current - 1)}
+      >
+        <Icon name={icons.chevron_left}/>
+      </button>
+      <button
+        class="ghost icon"
+        aria-label="Next place"
+        disabled={desk.current == count - 1}
+        on.click={desk.go_to(desk.current + 1)}
+      >
+        <Icon name={icons.chevron_right}/>
+      </button>
+    </div>
+    <Beads/>
+    <p class="tally">"{count - desk.work.open_count()} decided, {desk.work.open_count()} open"</p>
+  </div>
+}
+
+view Beads() {
+  first = desk.current - desk.current % beads_in_a_round
+
+  <div class="beads">
+    for index in first..min(first + beads_in_a_round, desk.work.places.size) {
+      state = desk.work.places[index].state()
+      <button
+        class="plain bead"
+        tabindex="-1"
+        data-state={state.name}
+        aria-label="Place {index + 1}: {state.label}"
+        data-tip="Place {index + 1}: {state.label}"
+        aria-current={if index == desk.current { "step" }}
+        on.click={desk.go_to(index)}
+      ></button>
+    }
+  </div>
+}

@@ -1,0 +1,93 @@
+.readings {
+  display: grid;
+  grid-template-columns: minmax(0, 1fr);
+  gap: 0.65rem;
+}
+
+h3 {
+  margin: 0;
+  font-size: 1.15rem;
+}
+
+ol {
+  display: grid;
+  grid-template-columns: minmax(0, 1fr);
+  gap: 0.6rem;
+  margin: 0;
+  padding: 0;
+  list-style: none;
+}
+
+.candidate {
+  display: flex;
+  flex-wrap: wrap;
+  align-items: center;
+  gap: 0.4rem 1rem;
+  margin: 0;
+  padding: 0.65rem 0.9rem;
+  border: 1px solid var(--paper-edge);
+  border-radius: 8px;
+  background: var(--paper);
+}
+
+.candidate[data-standing="printed"] {
+  border-color: var(--ink);
+  background: var(--tint);
+}
+
+.what {
+  display: flex;
+  flex: 1 1 12rem;
+  flex-wrap: wrap;
+  align-items: baseline;
+  gap: 0 0.9rem;
+  min-width: 0;
+}
+
+.reading {
+  max-height: 12rem;
+  overflow: hidden auto;
+  color: var(--ink);
+  font-size: 1.45rem;
+  font-weight: 600;
+  line-height: 1.6;
+  overflow-wrap: anywhere;
+}
+
+.wylie {
+  color: var(--ink);
+  font-family: var(--font-heading);
+  font-style: italic;
+}
+
+.buttons {
+  display: flex;
+  align-items: center;
+  gap: 0.5rem;
+}
+
+.choose {
+  border-color: var(--ink);
+  background: var(--ink);
+  color: var(--paper);
+}
+
+.choose:hover {
+  background: color-mix(in oklab, var(--ink) 85%, var(--paper));
+}
+
+.after {
+  display: flex;
+  flex-wrap: wrap;
+  align-items: end;
+  gap: 0.6rem;
+}
+
+.after label {
+  flex: 1 1 18rem;
+}
+
+textarea {
+  min-height: 0;
+  background: var(--paper);
+}

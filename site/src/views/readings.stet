@@ -1,0 +1,97 @@
+// The readings at one place, with the buttons that give a verdict.
+import ../rules/place { Place, Standing, Verdict }
+import ../state/desk
+import ../state/script
+import ../text/syllables { has_tibetan }
+import ../text/wylie { to_wylie }
+import ./parts { Reading, Sigla, hue, legible }
+
+pub view Readings(index: Int, place: Place) {
+  <div class="readings">
+    <h3>{prompt(place)}</h3>
+    <ol>
+      for i, reading in place.distinct_readings() key reading {
+        <Candidate index={index} place={place} reading={reading} number={i + 1}/>
+      }
+    </ol>
+    <div class="after">
+      <label>
+        "Remark, for the notes"
+        <textarea rows="1" value={place.remark} on.change={desk.annotate(index, value)}></textarea>
+      </label>
+      if place.verdict is not none {
+        <button on.click={desk.set_verdict(index, none)}>"Reopen this place"</button>
+      }
+    </div>
+  </div>
+}
+
+fn prompt(place: Place) -> Str {
+  if place.verdict is not none { return "Your verdict" }
+  if place.is_only_punctuation() {
+    return "Only the punctuation differs. Which should be printed?"
+  }
+
+  "Which reading should the edition print?"
+}
+
+view Candidate(index: Int, place: Place, reading: Text, number: Int) {
+  standing = place.standing(reading)
+
+  <li class="candidate" data-hue={hue(place, reading)} data-standing={standing.name}>
+    <div class="what">
+      <span class="reading"><Reading place={place} reading={reading}/></span>
+      if script.script == :tibetan and has_tibetan(reading) {
+        <span class="wylie">{to_wylie(legible(place, reading))}</span>
+      }
+      <Sigla witnesses={desk.work.witnesses} chosen={place.holders(reading)}/>
+    </div>
+    <div class="buttons">
+      if standing == :undecided {
+        <button
+          class="choose"
+          aria-label="Choose reading {number}"
+          on.click={desk.decide(Verdict { printed: reading })}
+        >
+          "Choose"
+        </button>
+        if not place.is_only_punctuation() {
+          <button
+            aria-label="Mere spelling: print reading {number}"
+            data-tip="Prints this form, and counts none of the others as a mistake"
+            on.click={desk.decide(place.as_spelling(reading))}
+          >
+            "Mere spelling"
+          </button>
+        }
+      } else {
+        <Judgment index={index} place={place} reading={reading} number={number}/>
+      }
+    </div>
+  </li>
+}
+
+// What the verdict made of a reading. One that isn't printed can be moved between rejected and mere
+// spelling, since a place may have some of each.
+pub view Judgment(index: Int, place: Place, reading: Text, number: Int) {
+  standing = place.standing(reading)
+
+  <span class="badge" class.primary={standing == :printed}>{label(standing)}</span>
+  if place.with_spelling_toggled(reading) is some(toggled) {
+    words = if standing == :rejected { "Call it spelling" } else { "Reject it" }
+    <button
+      class="link"
+      aria-label="{words}: reading {number} of place {index + 1}"
+      on.click={desk.set_verdict(index, toggled)}
+    >
+      {words}
+    </button>
+  }
+}
+
+table label(standing: Standing) -> Str {
+  :undecided => "Undecided"
+  :printed   => "Printed"
+  :spelling  => "Mere spelling"
+  :rejected  => "Rejected"
+}

@@ -1,0 +1,29 @@
+// Steps that the page's tests share.
+import json
+import test_tabs { BrowserTab, css, open_blank_tab }
+import ./rules/work { Work }
+
+// Opens the page in Wylie, with the sample that a first visit gets, or else with the given work.
+pub fn open_page(work: Work? = none) -> BrowserTab {
+  tab = open_blank_tab()
+  tab.store(:local, "script", `"wylie"`)
+  tab.visit("/")
+  if work is some(saved) { tab.store(:unsent, "work", json.encode(saved)) }
+  tab
+}
+
+// Gives a verdict on each place in turn. A digit chooses that reading, and "s" before it calls the
+// place mere spelling.
+pub fn judge(tab: BrowserTab, verdicts: Str) {
+  for verdict in verdicts.words() {
+    if verdict.strip_prefix("s") is some(number) {
+      tab.click("Mere spelling: print reading {number}")
+    } else {
+      tab.click("Choose reading {verdict}")
+    }
+  }
+}
+
+pub fn heading(tab: BrowserTab) -> Text { tab.texts(css(".stepper h2")).join("") }
+
+pub fn tally(tab: BrowserTab) -> Text { tab.texts(css(".tally")).join("") }
