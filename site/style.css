@@ -19,8 +19,14 @@
   --row: 2.3rem;
 }
 
+html,
 body {
   background: var(--desk);
+}
+
+h2,
+h3 {
+  font-family: var(--font-heading);
 }
 
 /* No reading is red or green, which would look like a verdict. */

@@ -75,3 +75,52 @@ test "two tabs that work at once keep each other's verdicts" {
   judge(first, "s1")
   expect tally(first) == "3 decided, 9 open" and tally(second) == tally(first)
 }
+
+fn tree(tab: BrowserTab) -> Text { tab.name_of(css(".family-tree svg")) }
+
+fn advice(tab: BrowserTab) -> List<Text> { tab.texts(css(".advice")) }
+
+test "a shared rejected reading draws copies together, and a shared spelling doesn't" {
+  tab = open_page()
+  expect tree(tab) == "A tree with no families yet"
+  judge(tab, "1 s1")
+  expect tree(tab) == "A tree in which α has C D"
+  judge(tab, "1 1")
+  expect tree(tab) == "A tree in which α has C D, β has C D E F, γ has E F"
+
+  tab.click("Place 1: Chosen")
+  expect advice(tab) == ["Evidence that C D descend from one source, α."]
+  tab.click("Call it spelling: reading 2 of place 1")
+  expect tree(tab) == "A tree in which α has C D E F, β has E F"
+  expect advice(tab) == ["A spelling is no evidence of kinship."]
+}
+
+test "the tree's lines lead to the right rows, in the colors of their readings" {
+  tab = open_page(work_of(["ka z kha", "ki z kha", "ka z khi"]))
+  judge(tab, "2")
+  expect tab.texts(css(".family-tree li")) == ["A kha", "C khi", "B kha"]
+  expect tab.attribute(css(".family circle"), "cy") == "40"
+  expect tab.attribute(css(`.descent[data-hue="2"]`), "d")
+    == "M 128 40 C 184 40 184 60 240 60 L 240 60"
+  expect tab.attribute(css(".descent:not([data-hue])"), "d")
+    == "M 16 70 C 72 70 72 40 128 40 L 128 40"
+}
+
+test "the tree informs later places, and leaves them open" {
+  tab = open_page()
+  judge(tab, "1 s1 1 1 1 1 1 s2")
+  expect heading(tab) == "Place 9 of 12" and standings(tab).is_empty()
+  expect readings(tab) == ["ma A B", "omitted C D E F"]
+  expect advice(tab) == [
+    "No family is made of just these copies. Rejecting it would suggest one.",
+    "Just family β. One slip in their source would explain it, so they speak with one voice.",
+  ]
+
+  judge(tab, "1")
+  expect advice(tab)[1] == "Cuts across family α. If it's a slip, it was made twice or borrowed."
+  judge(tab, "1")
+  tab.click("Previous place")
+  expect advice(tab) == ["It would join B D, but other evidence contradicts that."]
+  tab.click("Place 6: Chosen")
+  expect advice(tab) == ["One copy's own slip is no evidence of kinship."]
+}

@@ -2,6 +2,7 @@
 import storage
 import ../rules/place { Verdict }
 import ../rules/samples { Sample }
+import ../rules/stemma { stemma_of }
 import ../rules/work { Work }
 
 live store = storage.slot("work", Sample.heart_sutra.work(), area: :unsent)
@@ -10,6 +11,7 @@ live store = storage.slot("work", Sample.heart_sutra.work(), area: :unsent)
 var position: Int? = none
 
 pub live work = @store.value
+pub live stemma = stemma_of(@work.places)
 
 // The index of the place that's showing. It's 0 if there are no places.
 pub live current = max(0, min(@position else @work.next_open(-1) else 0, @work.places.size - 1))

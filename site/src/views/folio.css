@@ -1,7 +1,8 @@
 .folio {
   display: grid;
-  grid-template-columns: auto minmax(2.5rem, 1fr) auto minmax(2.5rem, 1fr);
-  padding: 1rem 1.25rem 1rem 0;
+  grid-template-columns: auto minmax(2.5rem, max-content) auto minmax(2.5rem, max-content);
+  justify-content: start;
+  padding: 1rem 0.5rem 1rem 0;
 }
 
 .margin {
@@ -23,11 +24,13 @@
 
 .before {
   justify-content: flex-end;
-  mask-image: linear-gradient(to right, transparent, black 3rem);
+  padding-left: 1.5rem;
+  mask-image: linear-gradient(to right, transparent, black 1.75rem);
 }
 
 .after {
-  mask-image: linear-gradient(to left, transparent, black 3rem);
+  padding-right: 1.5rem;
+  mask-image: linear-gradient(to left, transparent, black 1.75rem);
 }
 
 .here {

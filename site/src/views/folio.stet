@@ -5,7 +5,7 @@ import ../rules/work { Work }
 import ../state/script
 import ./parts { Words, hue }
 
-const reach = 14
+const reach = 22
 
 pub view Folio(work: Work, index: Int) {
   live found = excerpt(work, index, reach)

@@ -70,3 +70,29 @@
 .question {
   outline: none;
 }
+
+.so-far h3 {
+  margin: 0 0 0.65rem;
+  font-size: 1.15rem;
+}
+
+.so-far .leaf {
+  padding: 0.6rem 0.9rem;
+}
+
+.so-far p {
+  margin: 0.25rem 0;
+  font-size: 0.88rem;
+}
+
+@media (min-width: 58rem) {
+  .queue {
+    grid-template-columns: minmax(0, 1fr) 27rem;
+    column-gap: 1.75rem;
+  }
+
+  .stepper,
+  .queue > :global(.folio) {
+    grid-column: 1 / -1;
+  }
+}

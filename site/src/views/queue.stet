@@ -1,7 +1,10 @@
 // The screen on which the editor works through the places, one at a time.
 import icons { Icon }
+import ../rules/place { Place }
 import ../state/desk
+import ./family_tree { FamilyTree }
 import ./folio { Folio }
+import ./parts { Reading, hue }
 import ./readings { Readings }
 
 // A mala has this many beads. A longer queue is shown one round at a time.
@@ -16,7 +19,28 @@ pub view Queue() {
     <section class="question" aria-label="Readings" tabindex="-1">
       <Readings key={desk.current} index={desk.current} place={place}/>
     </section>
+    <TreeSoFar place={place}/>
   </div>
+}
+
+view TreeSoFar(place: Place) {
+  hues = place.readings.map(reading => hue(place, reading))
+
+  <section class="so-far" aria-label="The family tree so far">
+    <h3>"The family tree so far"</h3>
+    <div class="leaf">
+      <FamilyTree stemma={desk.stemma} witnesses={desk.work.witnesses} hues={hues}>
+        view label(witness) {
+          <Reading place={place} reading={place.readings[witness]}/>
+        }
+      </FamilyTree>
+      if desk.stemma.families.is_empty() {
+        <p class="muted">
+          "No families yet. Copies are drawn together when you reject a reading that they share."
+        </p>
+      }
+    </div>
+  </section>
 }
 
 view Stepper() {

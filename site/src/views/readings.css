@@ -91,3 +91,10 @@ textarea {
   min-height: 0;
   background: var(--paper);
 }
+
+.advice {
+  flex-basis: 100%;
+  margin: -0.3rem 0 0;
+  color: var(--muted-foreground);
+  font-size: 0.88rem;
+}

@@ -4,6 +4,7 @@ import ../state/desk
 import ../state/script
 import ../text/syllables { has_tibetan }
 import ../text/wylie { to_wylie }
+import ./advice { advice }
 import ./parts { Reading, Sigla, hue, legible }
 
 pub view Readings(index: Int, place: Place) {
@@ -68,6 +69,9 @@ view Candidate(index: Int, place: Place, reading: Text, number: Int) {
         <Judgment index={index} place={place} reading={reading} number={number}/>
       }
     </div>
+    if advice(desk.stemma, desk.work.witnesses, place, reading) is some(words) {
+      <p class="advice">{words}</p>
+    }
   </li>
 }
 
