@@ -68,6 +68,24 @@ h3 {
   overflow-wrap: anywhere;
 }
 
+.tools {
+  display: flex;
+  align-items: center;
+  gap: 0.15rem;
+}
+
+.tools .segmented {
+  margin-right: 0.5rem;
+}
+
+.tools .ghost {
+  color: inherit;
+}
+
+.tools .ghost:hover {
+  background: #ffffff22;
+}
+
 main {
   max-width: 78rem;
   margin-inline: auto;

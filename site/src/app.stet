@@ -1,22 +1,53 @@
+import icons { Icon }
 import site
 import widgets/tooltips
+import ./state/commands
 import ./state/desk
 import ./state/script { Script }
+import ./views/help { Help }
 import ./views/queue { Queue }
 
 const config = site.Config { base: "./" }
 
 view Page() {
-  <div class="app">
+  <div class="app" on.keydown={commands.press(event)}>
     <header class="masthead">
       <hgroup>
         <p>"Choose Among the Readings"</p>
         <h1>{desk.work.title}</h1>
       </hgroup>
-      <ScriptSwitch/>
+      <Tools/>
     </header>
     <main><Queue/></main>
+    if commands.shows_help { <Help/> }
     <tooltips.Tooltips/>
+  </div>
+}
+
+view Tools() {
+  <div class="tools">
+    <ScriptSwitch/>
+    <button
+      class="ghost icon"
+      aria-label="Undo"
+      data-tip="Undo"
+      disabled={not desk.can_undo}
+      on.click={desk.go_back()}
+    >
+      <Icon name={icons.undo_2}/>
+    </button>
+    <button
+      class="ghost icon"
+      aria-label="Redo"
+      data-tip="Redo"
+      disabled={not desk.can_redo}
+      on.click={desk.go_forward()}
+    >
+      <Icon name={icons.redo_2}/>
+    </button>
+    <button class="ghost icon" aria-label="Help" data-tip="Help" on.click={commands.set_help(true)}>
+      <Icon name={icons.circle_question_mark}/>
+    </button>
   </div>
 }
 

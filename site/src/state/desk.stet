@@ -1,17 +1,32 @@
 // The work that's open, which is saved in the browser, and the place that the editor is looking at.
 import storage
+import extra/undo
 import ../rules/place { Verdict }
 import ../rules/samples { Sample }
 import ../rules/stemma { stemma_of }
 import ../rules/work { Work }
 
-live store = storage.slot("work", Sample.heart_sutra.work(), area: :unsent)
+// Undo goes back to the place where the change was made, so that the editor sees what it undid.
+data Snapshot { work: Work, position: Int }
+
+live store = storage.slot(
+  "work",
+  Sample.heart_sutra.work(),
+  area: :unsent,
+  on.outside_change: forget_history(),
+)
+
+var history = undo.History<Snapshot>.new(max_steps: 100)
 
 // It's none until the editor moves, so that a visit begins at the first open place.
 var position: Int? = none
 
+pub var last_decided: Int? = none
+
 pub live work = @store.value
 pub live stemma = stemma_of(@work.places)
+pub live can_undo = @history.can_undo()
+pub live can_redo = @history.can_redo()
 
 // The index of the place that's showing. It's 0 if there are no places.
 pub live current = max(0, min(@position else @work.next_open(-1) else 0, @work.places.size - 1))
@@ -22,6 +37,7 @@ pub fn go_to(index: Int) { @position = index }
 pub fn decide(verdict: Verdict) {
   index = @current
   set_verdict(index, verdict)
+  @last_decided = index
   @position = @work.next_open(index) else index
 }
 
@@ -37,7 +53,30 @@ pub fn annotate(index: Int, remark: Str) {
   save(next)
 }
 
+pub fn go_back() {
+  var snapshot = Snapshot { work: @work, position: @current }
+  if @history.undo(edit snapshot) { restore(snapshot) }
+}
+
+pub fn go_forward() {
+  var snapshot = Snapshot { work: @work, position: @current }
+  if @history.redo(edit snapshot) { restore(snapshot) }
+}
+
 fn save(next: Work) {
+  if next == @work { return }
+  @history.record(Snapshot { work: @work, position: @current })
   @position = @current
   @store.set(next)
+}
+
+fn restore(snapshot: Snapshot) {
+  @store.set(snapshot.work)
+  (@position, @last_decided) = (snapshot.position, none)
+}
+
+// Undo would otherwise erase what another tab has done.
+fn forget_history() {
+  @history.clear()
+  @last_decided = none
 }

@@ -5,7 +5,7 @@ import ../state/desk
 import ./family_tree { FamilyTree }
 import ./folio { Folio }
 import ./parts { Reading, hue }
-import ./readings { Readings }
+import ./readings { LastVerdict, Readings }
 
 // A mala has this many beads. A longer queue is shown one round at a time.
 const beads_in_a_round = 108
@@ -18,6 +18,7 @@ pub view Queue() {
     <Folio work={desk.work} index={desk.current}/>
     <section class="question" aria-label="Readings" tabindex="-1">
       <Readings key={desk.current} index={desk.current} place={place}/>
+      if desk.last_decided is some(index) and index != desk.current { <LastVerdict index={index}/> }
     </section>
     <TreeSoFar place={place}/>
   </div>

@@ -98,3 +98,32 @@ textarea {
   color: var(--muted-foreground);
   font-size: 0.88rem;
 }
+
+.candidate:has(kbd) .advice {
+  padding-left: 2.35rem;
+}
+
+.last {
+  display: grid;
+  justify-items: start;
+  gap: 0.2rem;
+  margin-top: 1rem;
+  padding-top: 0.7rem;
+  border-top: 1px solid var(--paper-edge);
+  font-size: 0.9rem;
+}
+
+.last p {
+  display: flex;
+  flex-wrap: wrap;
+  align-items: baseline;
+  gap: 0 0.7rem;
+  margin: 0;
+}
+
+.brief {
+  max-width: 14rem;
+  overflow-x: clip;
+  text-overflow: ellipsis;
+  white-space: nowrap;
+}

@@ -40,6 +40,9 @@ view Candidate(index: Int, place: Place, reading: Text, number: Int) {
   standing = place.standing(reading)
 
   <li class="candidate" data-hue={hue(place, reading)} data-standing={standing.name}>
+    if standing == :undecided and number <= 9 {
+      <kbd class="wide-only" aria-hidden="true">"{number}"</kbd>
+    }
     <div class="what">
       <span class="reading"><Reading place={place} reading={reading}/></span>
       if script.script == :tibetan and has_tibetan(reading) {
@@ -75,9 +78,26 @@ view Candidate(index: Int, place: Place, reading: Text, number: Int) {
   </li>
 }
 
+// The queue has moved on by now, so this is the editor's chance to see what they did, and amend it.
+pub view LastVerdict(index: Int) {
+  place = desk.work.places.get(index) else return
+
+  if place.verdict is none { return }
+  <aside class="last" aria-label="Your last verdict">
+    <button class="link" on.click={desk.go_to(index)}>"Your verdict on place {index + 1}"</button>
+    for i, reading in place.distinct_readings() key reading {
+      <p>
+        <span class="brief"><Reading place={place} reading={reading}/></span>
+        <Sigla witnesses={desk.work.witnesses} chosen={place.holders(reading)}/>
+        <Judgment index={index} place={place} reading={reading} number={i + 1}/>
+      </p>
+    }
+  </aside>
+}
+
 // What the verdict made of a reading. One that isn't printed can be moved between rejected and mere
 // spelling, since a place may have some of each.
-pub view Judgment(index: Int, place: Place, reading: Text, number: Int) {
+view Judgment(index: Int, place: Place, reading: Text, number: Int) {
   standing = place.standing(reading)
 
   <span class="badge" class.primary={standing == :printed}>{label(standing)}</span>

@@ -1,0 +1,65 @@
+import test_tabs { css, open_tab }
+import ./visits { heading, judge, open_page, tally }
+
+with test_tabs
+
+test "the keys give verdicts and move among the places" {
+  tab = open_page()
+  for key in ["2", "s", "1", "right", "left", "left"] { tab.press(key) }
+  expect heading(tab) == "Place 2 of 12"
+  expect tab.texts(css(".candidate .badge")) == ["Printed", "Mere spelling"]
+  tab.press("left")
+  tab.press("1")
+  expect tab.texts(css(".candidate .badge")) == ["Rejected", "Printed"]
+  tab.press("n")
+  expect heading(tab) == "Place 3 of 12"
+}
+
+test "a key that's held down, or typed in a remark, doesn't run through the queue" {
+  tab = open_page()
+  tab.key_down("1")
+  tab.key_repeat("1")
+  tab.key_repeat("1")
+  tab.key_up("1")
+  tab.type("Remark, for the notes", "folio 12")
+  expect tally(tab) == "1 decided, 11 open"
+}
+
+test "the last verdict can be amended from the next place" {
+  tab = open_page()
+  tab.click("Place 11: Open")
+  judge(tab, "1")
+  tab.click("Call it spelling: reading 2 of place 11")
+  expect heading(tab) == "Place 12 of 12"
+  expect tab.texts(css(".last .badge")) == ["Printed", "Mere spelling", "Rejected"]
+  expect tab.name_of(css(".family-tree svg")) == "A tree in which α has C D"
+}
+
+test "Undo takes back a verdict and returns to its place, and Redo gives it again" {
+  tab = open_page()
+  expect tab.is_disabled("Undo")
+  judge(tab, "1 s1")
+  tab.click("Undo")
+  expect heading(tab) == "Place 2 of 12" and tally(tab) == "1 decided, 11 open"
+  tab.press("ctrl+z")
+  expect tally(tab) == "0 decided, 12 open"
+  tab.click("Redo")
+  tab.reload()
+  expect tally(tab) == "1 decided, 11 open"
+}
+
+test "Undo can't erase another tab's verdict" {
+  (first, second) = (open_page(), open_tab("/"))
+  judge(first, "1")
+  judge(second, "1")
+  expect first.is_disabled("Undo") and second.is_enabled("Undo")
+}
+
+test "the help lists the keys, and takes no verdicts while it's open" {
+  tab = open_page()
+  tab.press("?")
+  expect tab.has_text(css("dialog"), "Next open place")
+  tab.press("1")
+  tab.click("Close")
+  expect tally(tab) == "0 decided, 12 open"
+}

@@ -1,0 +1,30 @@
+import widgets/dialog
+import widgets/shortcuts
+import ../state/commands
+
+pub view Help() {
+  <dialog.Dialog aria-label="Help" on.close={commands.set_help(false)}>
+    <div class="stack">
+      <h2>"How it works"</h2>
+      <p>
+        "At each place where the copies differ, " <b>"choose"</b>
+        " the reading that the edition should print, which rejects the others. If they're only "
+        "different ways to write one word, press "
+        <b>"Mere spelling"</b>
+        " beside the form that you want."
+      </p>
+      <p>
+        "Scribes seldom make the same slip by chance, so copies that share a rejected reading "
+        "probably had it from one source. The family tree is made of that evidence alone. Spelling, "
+        "spacing and punctuation never count."
+      </p>
+      <p>
+        "The page never chooses for you. Four copies of one faulty source are worth no more than "
+        "that source, so counting copies settles nothing."
+      </p>
+      <h3>"Keys"</h3>
+      <shortcuts.Sheet commands={commands.commands}/>
+      <button on.click={commands.set_help(false)}>"Close"</button>
+    </div>
+  </dialog.Dialog>
+}
