@@ -68,6 +68,33 @@ h3 {
   overflow-wrap: anywhere;
 }
 
+.masthead [role="tablist"] {
+  gap: 0.25rem;
+  border: none;
+  box-shadow: none;
+}
+
+.masthead [role="tab"] {
+  padding: 0.4rem 0.85rem;
+  border: none;
+  border-radius: 999px;
+  box-shadow: none;
+  color: inherit;
+}
+
+.masthead [role="tab"]:hover {
+  background: #ffffff22;
+}
+
+.masthead [role="tab"][aria-selected="true"] {
+  background: #f0c874;
+  color: #4a1019;
+}
+
+.masthead :focus-visible {
+  outline-color: #fff6e3;
+}
+
 .tools {
   display: flex;
   align-items: center;
@@ -119,4 +146,21 @@ main {
   font-family: var(--font-heading);
   font-weight: 700;
   text-decoration: none;
+}
+
+@media print {
+  html,
+  body,
+  .masthead {
+    background: none;
+    color: black;
+  }
+
+  .masthead :is(hgroup p, [role="tablist"], .tools) {
+    display: none;
+  }
+
+  .leaf {
+    box-shadow: none;
+  }
 }

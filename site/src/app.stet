@@ -1,9 +1,12 @@
 import icons { Icon }
 import site
+import widgets/tabs
 import widgets/tooltips
 import ./state/commands
 import ./state/desk
+import ./state/screens { Screen }
 import ./state/script { Script }
+import ./views/edition_screen { EditionScreen }
 import ./views/help { Help }
 import ./views/queue { Queue }
 
@@ -11,14 +14,30 @@ const config = site.Config { base: "./" }
 
 view Page() {
   <div class="app" on.keydown={commands.press(event)}>
-    <header class="masthead">
+    <header class="masthead" id="top">
       <hgroup>
         <p>"Choose Among the Readings"</p>
         <h1>{desk.work.title}</h1>
       </hgroup>
+      <tabs.Tabs
+        id="screens"
+        aria-label="Screens"
+        items={Screen.all}
+        selected={screens.screen}
+        on.select={screens.show(value)}
+      >
+        view label(screen) { {screen.label} }
+      </tabs.Tabs>
       <Tools/>
     </header>
-    <main><Queue/></main>
+    <main>
+      <tabs.Panel id="screens">
+        match screens.screen {
+          :queue => <Queue/>
+          :edition => <EditionScreen/>
+        }
+      </tabs.Panel>
+    </main>
     if commands.shows_help { <Help/> }
     <tooltips.Tooltips/>
   </div>

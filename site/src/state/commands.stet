@@ -2,6 +2,7 @@
 import widgets/shortcuts { Command, Keys }
 import ../rules/place { Verdict }
 import ./desk
+import ./screens
 
 pub type Action = choose(Text) | spell(Text) | previous | next | next_open | undo | redo | help
 
@@ -39,6 +40,7 @@ fn run(action: Action) {
 }
 
 fn queue_commands() -> List<Command<Action>> {
+  if screens.screen != :queue { return [] }
   place = desk.work.places.get(desk.current) else return []
   var found = List<Command<Action>>()
   if place.verdict is none {

@@ -5,11 +5,12 @@ import ../state/script
 import ../text/syllables { has_tibetan, wording }
 
 // Some of the text, in the script that the editor has chosen.
-pub view Words(text: Str) {
+pub view Words(text: Str, is_trimmed: Bool = false) {
+  shown = script.shown(text)
   is_script = script.script == :tibetan and has_tibetan(text)
 
   <span class="words" lang={if is_script { "bo" }}>
-    {script.shown(text)}
+    {if is_trimmed { shown.trim() } else { shown[..] }}
   </span>
 }
 
@@ -17,7 +18,7 @@ pub view Reading(place: Place, reading: Str) {
   if reading.is_empty() {
     <em class="omitted">"omitted"</em>
   } else {
-    <Words text={legible(place, reading)}/>
+    <Words text={legible(place, reading)} is_trimmed={true}/>
   }
 }
 
@@ -35,7 +36,10 @@ pub fn legible(place: Place, reading: Str) -> Text {
   words = wording(reading)
   is_twin = place.readings.any(other => other != reading and wording(other) == words)
   if not is_twin and not words.is_empty() { return reading }
-  reading.replace(" ", "␣").replace("\t", "⇥").replace("\r", "␍").replace("\n", "↵")
+  marked = reading.replace(" ", "␣").replace("\t", "⇥").replace("\r", "␍").replace("\n", "↵")
+
+  // Wylie would write a tsheg as a space.
+  if script.script == :wylie { marked.replace("་", "·") } else { marked }
 }
 
 // A reading keeps its color wherever its place is drawn.

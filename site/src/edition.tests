@@ -1,0 +1,55 @@
+import test_tabs { BrowserTab, css }
+import ./rules/helpers { work_of }
+import ./visits { heading, judge, open_page, tally }
+
+with test_tabs
+
+const texts: List<Text> = [
+  "ka kha ga nga ca cha ja",
+  "ka khi ga ca cha ja",
+  "ka khi ga nga ca  chha ja\r\n",
+]
+
+fn text(tab: BrowserTab) -> Text { tab.texts(css(".sheet .text")).join("") }
+
+test "an open place prints no reading, though most copies agree there" {
+  tab = open_page(work_of(["ka kha ga", "ka khi ga", "ka khi ga"]))
+  tab.click("Edition")
+  tab.press("1")
+  expect text(tab) == "ka 1⟨open⟩ ga"
+  expect tab.texts(css(".variants")) == ["open] kha A · khi B C"]
+  expect tab.is_visible("A draft, with 1 place still open.")
+}
+
+test "the edition prints the verdicts, and the notes have every other reading" {
+  tab = open_page(work_of(texts))
+  tab.type("Remark, for the notes", "So the commentary.")
+  judge(tab, "1 2 1 s2 1")
+  tab.click("Edition")
+  expect text(tab) == "ka 1kha ga 23ca 4chha 5ja"
+  expect tab.texts(css(".variants")) == [
+    "kha] A · khi B C",
+    "omitted] B · nga A C",
+    "ca␣] A B · ca␣␣ C (spelling)",
+    "chha] C · cha A B (spelling)",
+    "ja] A B · ja␍↵ C (spelling)",
+  ]
+  expect tab.texts(css(".remark")) == ["So the commentary."]
+  expect tab.is_visible("No place is open.")
+
+  tab.click("Go to place 4")
+  expect heading(tab) == "Place 4 of 5" and tally(tab) == "5 decided, 0 open"
+}
+
+test "each copy is rebuilt, to read or to download exactly as it was typed" {
+  tab = open_page(work_of(texts))
+  judge(tab, "1 2")
+  tab.click("Edition")
+  for label in ["A: Copy 1", "B: Copy 2", "C: Copy 3"] {
+    tab.type("Text to show", label)
+    tab.click("Download this copy")
+  }
+
+  expect text(tab) == "ka 1khi ga 2nga 3ca 4chha 5ja"
+  expect tab.downloads().map(file => file.text()) == texts
+}

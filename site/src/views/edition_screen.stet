@@ -1,0 +1,125 @@
+// The edited text with its notes, or any one copy as it's rebuilt from them.
+import browser
+import icons { Icon }
+import ../rules/edition { Edition, Entry, edition_of, rebuilt_copy }
+import ../rules/leaves { Leaf, leaves }
+import ../state/desk
+import ../state/screens
+import ./parts { Reading, Sigla, Words }
+
+pub view EditionScreen() {
+  var siglum = ""
+  live edition = edition_of(desk.work)
+  live witness = @edition.witnesses.find_where(it => it.siglum == @siglum)
+
+  <div class="edition">
+    <div class="row toolbar">
+      <select aria-label="Text to show" value={edit @siglum}>
+        <option value="">"The edition"</option>
+        for it in @edition.witnesses key it.siglum {
+          <option value={it.siglum}>"{it.siglum}: {it.name}"</option>
+        }
+      </select>
+      <p class="muted caption">{caption(@edition, @witness)}</p>
+      if @witness is some(witness) {
+        <button on.click={download_copy(witness)}>
+          <Icon name={icons.download}/>"Download this copy"
+        </button>
+      }
+      <button on.click={Window.print()}><Icon name={icons.printer}/>"Print"</button>
+    </div>
+    <p class="copies">
+      for it in @edition.witnesses key it.siglum {
+        <span><b>{it.siglum}</b> " {it.name}"</span> " "
+      }
+    </p>
+    <div>
+      for i, leaf in leaves(@edition) key i row_height 380 {
+        <Sheet edition={@edition} leaf={leaf} witness={@witness}/>
+      }
+    </div>
+  </div>
+}
+
+fn caption(edition: Edition, witness: Int?) -> Text {
+  if witness is some(shown) {
+    return "Copy {edition.witnesses[shown].siglum}, rebuilt from the edition and its notes alone."
+  }
+
+  open = edition.entries.count(entry => entry.printed is none)
+  if open == 0 {
+    "No place is open."
+  } else {
+    "A draft, with {open.with_noun("place", "places")} still open."
+  }
+}
+
+fn download_copy(witness: Int) {
+  Files.download(
+    File([rebuilt_copy(desk.work, witness)], "{desk.work.witnesses[witness].name}.txt")
+  )
+}
+
+view Sheet(edition: Edition, leaf: Leaf, witness: Int?) {
+  <article class="leaf sheet">
+    <p class="text">
+      for i, run in leaf.runs key i {
+        match run {
+          :shared(text) => <Words text={text}/>
+          :entry(index) => <Lemma index={index} entry={edition.entries[index]} witness={witness}/>
+        }
+      }
+    </p>
+    if not leaf.entries().is_empty() {
+      <ol class="notes">
+        for index in leaf.entries() { <Note edition={edition} index={index}/> }
+      </ol>
+    }
+  </article>
+}
+
+view Lemma(index: Int, entry: Entry, witness: Int?) {
+  <button
+    class="plain number"
+    aria-label="Go to place {index + 1}"
+    on.click={screens.show_place(index)}
+  >
+    "{index + 1}"
+  </button>
+  if witness is some(shown) {
+    reading = entry.reading_of(shown)
+    <span class="lemma" class.departs={entry.printed != reading}><Words text={reading}/></span>
+  } else if entry.printed is some(printed) {
+    <span class="lemma"><Words text={printed}/></span>
+  } else {
+    <span class="gap">"⟨open⟩"</span>
+    " "
+  }
+}
+
+view Note(edition: Edition, index: Int) {
+  (entry, place) = (edition.entries[index], desk.work.places.get(index) else return)
+
+  <li value={index + 1}>
+    <p class="variants">
+      if entry.printed is some(printed) {
+        <Reading place={place} reading={printed}/>
+        "] "
+        <Sigla witnesses={edition.witnesses} chosen={entry.agreeing(edition.witnesses.size)}/>
+      } else {
+        <span class="gap">"open"</span>
+        "] "
+      }
+      for i, variant in entry.variants key i {
+        <span class="variant" class.muted={variant.standing == :spelling}>
+          if i > 0 or entry.printed is not none { "· " }
+          <Reading place={place} reading={variant.text}/>
+          " "
+          <Sigla witnesses={edition.witnesses} chosen={variant.holders}/>
+          if variant.standing == :spelling { <small>"(spelling) "</small> }
+        </span>
+      }
+    </p>
+    if not entry.remark.is_blank() { <p class="remark">{entry.remark}</p> }
+  </li>
+}
