@@ -16,7 +16,7 @@
   --rule: light-dark(#c2574a, #a5544a);
 
   /* The height of one copy's row, which leaves room for a tall Tibetan stack. */
-  --row: 2.3rem;
+  --row: 2.15rem;
 }
 
 html,

@@ -9,6 +9,7 @@ import ./state/script { Script }
 import ./views/edition_screen { EditionScreen }
 import ./views/help { Help }
 import ./views/queue { Queue }
+import ./views/tree_screen { TreeScreen }
 
 const config = site.Config { base: "./" }
 
@@ -34,6 +35,7 @@ view Page() {
       <tabs.Panel id="screens">
         match screens.screen {
           :queue => <Queue/>
+          :tree => <TreeScreen/>
           :edition => <EditionScreen/>
         }
       </tabs.Panel>

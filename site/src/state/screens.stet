@@ -3,6 +3,7 @@ import ./desk
 
 pub table Screen | label: Str {
   queue          | "Choose"
+  tree           | "Tree"
   edition        | "Edition"
 }
 

@@ -104,9 +104,10 @@ textarea {
 }
 
 .last {
-  display: grid;
-  justify-items: start;
-  gap: 0.2rem;
+  display: flex;
+  flex-wrap: wrap;
+  align-items: baseline;
+  gap: 0.2rem 1.5rem;
   margin-top: 1rem;
   padding-top: 0.7rem;
   border-top: 1px solid var(--paper-edge);
@@ -117,7 +118,7 @@ textarea {
   display: flex;
   flex-wrap: wrap;
   align-items: baseline;
-  gap: 0 0.7rem;
+  gap: 0 0.45rem;
   margin: 0;
 }
 

@@ -1,0 +1,33 @@
+.kinship {
+  display: grid;
+  grid-template-columns: repeat(auto-fit, minmax(min(32rem, 100%), 1fr));
+  align-items: start;
+  gap: 1.5rem 2.5rem;
+}
+
+h2 {
+  margin: 0 0 0.65rem;
+  font-size: 1.3rem;
+}
+
+p {
+  margin-block: 0.9rem;
+}
+
+.leaf {
+  padding: 1rem clamp(0.4rem, 2vw, 1.4rem);
+}
+
+.places {
+  display: flex;
+  flex-wrap: wrap;
+  gap: 0 0.7rem;
+  max-height: 6rem;
+  overflow-y: auto;
+}
+
+@media (min-width: 38rem) {
+  .leaf .large {
+    --tree-row: 3.5rem;
+  }
+}

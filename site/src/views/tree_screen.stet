@@ -1,0 +1,97 @@
+// The family tree at full size, with the evidence for it and against it.
+import fields
+import extra/data_table
+import ../rules/stemma { Kin, Stemma, family_name }
+import ../rules/work { Witness, sigla }
+import ../state/desk
+import ../state/screens
+import ./family_tree { FamilyTree }
+
+data Row { copies: Text, slips: Int, finding: Text, places: List<Int> }
+
+Row is fields.Fields
+
+const columns = [
+  data_table.column("copies", "Copies"),
+  data_table.column("slips", "Shared slips", numeric: true),
+  data_table.column("finding", "What it suggests"),
+  data_table.column("places", "Places", sortable: false),
+]
+
+pub view TreeScreen() {
+  live found = rows(desk.stemma, desk.work.witnesses)
+  live table = data_table.table(@found, row => row.copies, columns, is_paged: false)
+
+  <div class="kinship">
+    <section>
+      <h2>"A tentative family tree"</h2>
+      <div class="leaf">
+        <FamilyTree class="large" stemma={desk.stemma} witnesses={desk.work.witnesses} hues={[]}>
+          view label(witness) { {desk.work.witnesses[witness].name} }
+        </FamilyTree>
+      </div>
+      <p class="muted">
+        "The gold dot is the source of all the copies, and each Greek letter is a lost copy from which "
+        "a family descends. A copy that hangs from the dot has no known relatives."
+      </p>
+    </section>
+    <section>
+      <h2>"The evidence"</h2>
+      <p class="muted">
+        "Each row is a group that shares readings which you rejected. It's a family if it has more "
+        "slips than any group that cuts across it."
+      </p>
+      <data_table.Table
+        table={@table}
+        label="Shared rejected readings"
+        empty="No two copies share a rejected reading yet."
+      >
+        view cell(row, field) {
+          if field == "places" {
+            <PlaceLinks places={row.places}/>
+          } else {
+            {@table.cell_text(row, field)}
+          }
+        }
+      </data_table.Table>
+    </section>
+  </div>
+}
+
+view PlaceLinks(places: [Int]) {
+  <span class="places">
+    for index in places {
+      <button
+        class="link"
+        aria-label="Go to place {index + 1}"
+        on.click={screens.show_place(index)}
+      >
+        "{index + 1}"
+      </button>
+      " "
+    }
+  </span>
+}
+
+fn rows(stemma: Stemma, witnesses: [Witness]) -> List<Row> {
+  var found = List<Row>()
+  for family, kin in stemma.families {
+    found.push(row(kin, witnesses, "Family {family_name(family)}"))
+  }
+
+  for doubt in stemma.doubts {
+    rivals = stemma.rivals(doubt).map(rival => sigla(witnesses, rival.group.members))
+    found.push(row(doubt, witnesses, "In doubt, against {rivals.join(" and ")}"))
+  }
+
+  found
+}
+
+fn row(kin: Kin, witnesses: [Witness], finding: Str) -> Row {
+  Row {
+    copies: sigla(witnesses, kin.group.members),
+    slips: kin.slips,
+    finding,
+    places: kin.group.places,
+  }
+}
