@@ -1,4 +1,5 @@
 import test_tabs { BrowserTab, css }
+import ./rules/edition_file
 import ./rules/helpers { work_of }
 import ./visits { heading, judge, open_page, tally }
 
@@ -52,4 +53,15 @@ test "each copy is rebuilt, to read or to download exactly as it was typed" {
 
   expect text(tab) == "ka 1khi ga 2nga 3ca 4chha 5ja"
   expect tab.downloads().map(file => file.text()) == texts
+}
+
+test "the downloaded edition is enough to rebuild every copy" {
+  tab = open_page(work_of(texts))
+  judge(tab, "2 1")
+  tab.click("Edition")
+  tab.click("Download the edition")
+  [file] = tab.downloads() else panic("one file should have been downloaded")
+  edition = edition_file.read(file.text())
+  expect file.name == "Test (edition).txt"
+  expect List.filled_by(3, witness => edition.rebuild(witness)) == texts
 }

@@ -30,6 +30,13 @@ pub fn Work.new(title: Str, transcripts: [Transcript]) -> Work {
   Work { title, witnesses: transcripts.map(transcript => transcript.witness), places, ending }
 }
 
+pub fn Work.of(title: Str, witnesses: [Witness], take collation: Collation) -> Work {
+  require collation.places.all(place => place.readings.size == witnesses.size)
+
+  Collation { places, ending } = take collation
+  Work { title, witnesses: witnesses.list(), places, ending }
+}
+
 pub spec fn Work.says(self, witness: Int) -> [u8] { text_in(@places, @ending, witness) }
 
 // Records a verdict on one place, or with none reopens it. No other place is touched.
@@ -62,6 +69,8 @@ pub fn Work.next_open(self, after: Int) -> Int? {
 
   none
 }
+
+pub fn is_siglum(text: Str) -> Bool { text.size == 1 and text[0] is 'A'..='Z' }
 
 pub fn sigla(witnesses: [Witness], chosen: [Int]) -> Text {
   chosen.map(witness => witnesses[witness].siglum).join(" ")

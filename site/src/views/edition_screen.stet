@@ -2,6 +2,7 @@
 import browser
 import icons { Icon }
 import ../rules/edition { Edition, Entry, edition_of, rebuilt_copy }
+import ../rules/edition_file
 import ../rules/leaves { Leaf, leaves }
 import ../state/desk
 import ../state/screens
@@ -24,6 +25,10 @@ pub view EditionScreen() {
       if @witness is some(witness) {
         <button on.click={download_copy(witness)}>
           <Icon name={icons.download}/>"Download this copy"
+        </button>
+      } else {
+        <button class="primary" on.click={download_edition(@edition)}>
+          <Icon name={icons.download}/>"Download the edition"
         </button>
       }
       <button on.click={Window.print()}><Icon name={icons.printer}/>"Print"</button>
@@ -52,6 +57,10 @@ fn caption(edition: Edition, witness: Int?) -> Text {
   } else {
     "A draft, with {open.with_noun("place", "places")} still open."
   }
+}
+
+fn download_edition(edition: Edition) {
+  Files.download(File([edition_file.write(edition)], "{edition.title} (edition).txt"))
 }
 
 fn download_copy(witness: Int) {

@@ -1,0 +1,77 @@
+import ./edition { edition_of }
+import ./helpers { Act, Piece, edited, typed, work_of }
+import ./place { Verdict }
+import ./resuming { resume }
+import ./work { Work }
+
+fn opened(file: Str) -> Work { resume(read(file)) }
+
+fn example() -> Text {
+  var work = work_of(["ka kha ga nga\n", "ka khi ga ngi\n", "ka khu ga nga\n"])
+  work.decide(0, Verdict { printed: "kha ", spellings: ["khu"] })
+  work.annotate(1, "Ask\nthe abbot.")
+  write(edition_of(work))
+}
+
+test "the file has the text and the notes" {
+  expect example().cut_text("TITLE\n").1 == """
+    "Test"
+
+    COPIES
+    A "Copy 1"
+    B "Copy 2"
+    C "Copy 3"
+
+    TEXT
+    ka ⟦1 kha ⟧ga ⟦2?⟧
+
+    NOTES
+    1 rejected in B "khi "
+    1 spelling in C "khu "
+    2 undecided in A C "nga\\n"
+    2 undecided in B "ngi\\n"
+    2 remark "Ask\\nthe abbot."
+
+    END
+
+    """
+}
+
+test "every copy and verdict comes back from the file" (
+  copies: List<List<Piece>>,
+  acts: List<Act>,
+) {
+  edition = edition_of(edited(copies, acts))
+  reopened = edition_of(resume(read(write(edition).replace("\n", "\r\n"))))
+  expect reopened == edition
+  for witness in 0..edition.witnesses.size {
+    expect reopened.rebuild(witness) == typed(copies[witness])
+  }
+}
+
+test "any text at all comes back" (title: Text, first: Text, second: Text) {
+  var work = work_of([first + "\n\nNOTES\nEND\n" + second, second + `\\r\[` + first])
+  work.title = title
+  expect read(write(edition_of(work))) == edition_of(work)
+}
+
+test "a file that's cut short is refused" {
+  file = example()
+  for size in 0..file.size - 1 { expect read(file.first_bytes(size)) fails Damaged { .. } }
+}
+
+test "a file whose notes don't add up is refused" {
+  for (was, becomes) in [
+    ("2 undecided in B \"ngi\\n\"\n", ""),
+    ("1 rejected in B \"khi \"\n1 spelling in C \"khu \"\n", ""),
+    ("spelling in C", "spelling in B"),
+    ("spelling in C", "spelling in Z"),
+    ("rejected in B", "rejected in A B C"),
+    ("2 remark", "3 remark"),
+    ("⟦2?⟧", "⟦3?⟧"),
+    ("B \"Copy 2\"", "A \"Copy 2\""),
+  ] {
+    expect example().contains(was)
+    expect opened(example().replace(was, becomes)) fails Damaged { .. }
+  }
+}
