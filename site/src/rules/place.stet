@@ -32,7 +32,7 @@ pub fn Place.new(take before: Text, take readings: List<Text>) -> Place {
 
 // Records a verdict, or with none reopens the place. A verdict for a reading that no copy has is
 // ignored.
-pub fn Place.decide(edit self, verdict: Verdict?) {
+pub fn Place.decide(edit self, verdict: read Verdict?) {
   spec is_attested = if verdict is some(given) { (old @readings).has(given.printed) }
   claim self == Place { ..old self, verdict: if is_attested { verdict } else { old @verdict } }
 

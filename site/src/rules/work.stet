@@ -40,7 +40,7 @@ pub fn Work.of(title: Str, witnesses: [Witness], take collation: Collation) -> W
 pub spec fn Work.says(self, witness: Int) -> [u8] { text_in(@places, @ending, witness) }
 
 // Records a verdict on one place, or with none reopens it. No other place is touched.
-pub fn Work.decide(edit self, index: Int, verdict: Verdict?) {
+pub fn Work.decide(edit self, index: Int, verdict: read Verdict?) {
   require 0 <= index < @places.size
   claim @places.size == (old @places).size and @witnesses == old @witnesses
   claim every i, place in @places { i == index or place == (old @places)[i] }

@@ -41,7 +41,7 @@ pub fn decide(verdict: Verdict) {
   @position = @work.next_open(index) else index
 }
 
-pub fn set_verdict(index: Int, verdict: Verdict?) {
+pub fn set_verdict(index: Int, verdict: read Verdict?) {
   var next = copy @work
   next.decide(index, verdict)
   save(next)

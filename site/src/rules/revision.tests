@@ -1,0 +1,47 @@
+import ./helpers { Act, Piece, edited, following, transcripts, work_of }
+
+const texts: List<Text> = ["ka z kha z ga z nga", "ki z kha z gi z ngi"]
+
+fn printed_after(changed: [Text]) -> List<Text?> {
+  work = revised(following(work_of(texts), 1), transcripts(changed))
+  work.places.map(place => place.verdict?.printed)
+}
+
+test "a new copy reopens only the places where it says something new" {
+  expect printed_after(texts + ["ki z khu z gu z nga"]) == ["ki ", none, none, "ngi"]
+}
+
+test "correcting a copy keeps the verdicts after the correction" {
+  expect printed_after([texts[0], "ka z y y kha z gi z ngi"]) == [none, "gi ", "ngi"]
+  expect printed_after([texts[0], "ka z kha z gi z ngi"]) == ["gi ", "ngi"]
+}
+
+test "a verdict goes if no copy has its reading any more" {
+  work = following(work_of(texts + ["ku z kha z ga z ngi"]), 2)
+  expect revised(work, transcripts(texts)).places.map(place => place.verdict?.printed)
+    == [none, "ga ", "ngi"]
+}
+
+test "a verdict doesn't stray to another place with the same readings" {
+  var work = work_of(["ka z ka z ka", "ki z ka z ki"])
+  work.decide(1, work.places[1].as_spelling("ki"))
+  work.decide(0, work.places[0].as_spelling("ka "))
+  found = revised(work, transcripts(["ka z ka z ka", "ka z ki z ki"]))
+  expect found.places.map(place => place.verdict?.printed) == [none, "ki"]
+}
+
+test "a remark stays when its place is reopened or cut differently" {
+  var work = work_of(["a ka kha ga z nga", "a z ngi"])
+  work.annotate(0, "A lost line.")
+  work.annotate(1, "Unclear.")
+  found = revised(work, transcripts(["a ka kha ga z nga", "a z ngi", "a ka khi ga z ngu"]))
+  expect found.places.map(place => place.remark) == ["A lost line.", "", "", "Unclear."]
+}
+
+test "collating the same copies again changes nothing" (
+  copies: List<List<Piece>>,
+  acts: List<Act>,
+) {
+  work = edited(copies, acts)
+  expect revised(work, transcripts_of(work)) == work
+}
