@@ -1,11 +1,14 @@
 import icons { Icon }
 import site
+import widgets/dialog
 import widgets/tabs
+import widgets/toasts
 import widgets/tooltips
 import ./state/commands
 import ./state/desk
 import ./state/screens { Screen }
 import ./state/script { Script }
+import ./views/copies_screen { CopiesScreen }
 import ./views/edition_screen { EditionScreen }
 import ./views/help { Help }
 import ./views/queue { Queue }
@@ -37,10 +40,13 @@ view Page() {
           :queue => <Queue/>
           :tree => <TreeScreen/>
           :edition => <EditionScreen/>
+          :copies => <CopiesScreen/>
         }
       </tabs.Panel>
     </main>
     if commands.shows_help { <Help/> }
+    <dialog.ConfirmDialog/>
+    <toasts.ToastList/>
     <tooltips.Tooltips/>
   </div>
 }

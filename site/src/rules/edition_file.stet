@@ -14,7 +14,7 @@ const explanation = """
 
 pub data Damaged { reason: Text }
 
-pub fn is_edition_file(file: Str) -> Bool { file.starts_with(heading) }
+pub fn is_edition_file(file: Str) -> Bool { file.trim_prefix("\u{feff}").starts_with(heading) }
 
 pub fn write(edition: Edition) -> Text {
   var file = "{heading}\n{explanation}\n\nTITLE\n{json.quote(edition.title)}\n\nCOPIES\n"

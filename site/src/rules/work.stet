@@ -60,6 +60,8 @@ pub fn Work.annotate(edit self, index: Int, remark: Str) {
 
 pub fn Work.open_count(self) -> Int { @places.count(place => place.verdict is none) }
 
+pub fn Work.decided_count(self) -> Int { @places.size - @open_count() }
+
 // The first open place after this one, going round to the start if need be.
 pub fn Work.next_open(self, after: Int) -> Int? {
   for step in 1..=@places.size {
@@ -71,6 +73,15 @@ pub fn Work.next_open(self, after: Int) -> Int? {
 }
 
 pub fn is_siglum(text: Str) -> Bool { text.size == 1 and text[0] is 'A'..='Z' }
+
+// The first letter that no copy has.
+pub fn free_siglum(witnesses: [Witness]) -> Text? {
+  for letter in "ABCDEFGHIJKLMNOPQRSTUVWXYZ".chars {
+    if not witnesses.any(witness => witness.siglum == "{letter}") { return "{letter}" }
+  }
+
+  none
+}
 
 pub fn sigla(witnesses: [Witness], chosen: [Int]) -> Text {
   chosen.map(witness => witnesses[witness].siglum).join(" ")

@@ -53,6 +53,18 @@ pub fn annotate(index: Int, remark: Str) {
   save(next)
 }
 
+pub fn retitle(title: Str) {
+  var next = copy @work
+  next.title = if title.is_blank() { "Untitled" } else { title.trim() }
+  save(next)
+}
+
+// The new work's places are numbered afresh, so the queue begins again at the first open one.
+pub fn replace_work(next: Work) {
+  save(next)
+  (@position, @last_decided) = (none, none)
+}
+
 pub fn go_back() {
   var snapshot = Snapshot { work: @work, position: @current }
   if @history.undo(edit snapshot) { restore(snapshot) }

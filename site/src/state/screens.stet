@@ -5,6 +5,7 @@ pub table Screen | label: Str {
   queue          | "Choose"
   tree           | "Tree"
   edition        | "Edition"
+  copies         | "Copies"
 }
 
 pub var screen = Screen.queue

@@ -36,7 +36,12 @@ pub fn legible(place: Place, reading: Str) -> Text {
   words = wording(reading)
   is_twin = place.readings.any(other => other != reading and wording(other) == words)
   if not is_twin and not words.is_empty() { return reading }
-  marked = reading.replace(" ", "␣").replace("\t", "⇥").replace("\r", "␍").replace("\n", "↵")
+  marked = reading
+    .replace(" ", "␣")
+    .replace("\t", "⇥")
+    .replace("\r", "␍")
+    .replace("\n", "↵")
+    .replace("\u{feff}", "[BOM]")
 
   // Wylie would write a tsheg as a space.
   if script.script == :wylie { marked.replace("་", "·") } else { marked }

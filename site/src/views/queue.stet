@@ -2,6 +2,7 @@
 import icons { Icon }
 import ../rules/place { Place }
 import ../state/desk
+import ../state/screens
 import ./family_tree { FamilyTree }
 import ./folio { Folio }
 import ./parts { Reading, hue }
@@ -11,8 +12,25 @@ import ./readings { LastVerdict, Readings }
 const beads_in_a_round = 108
 
 pub view Queue() {
-  place = desk.work.places.get(desk.current) else return
+  if desk.work.places.get(desk.current) is some(place) {
+    <Question place={place}/>
+  } else {
+    <NothingToChoose/>
+  }
+}
 
+view NothingToChoose() {
+  <div class="empty">
+    if desk.work.witnesses.size < 2 {
+      <p>"It takes at least two copies to have something to choose between."</p>
+    } else {
+      <p>"The copies agree in every letter, so there's nothing to choose."</p>
+    }
+    <button class="primary" on.click={screens.show(:copies)}>"Add copies"</button>
+  </div>
+}
+
+view Question(place: Place) {
   <div class="queue">
     <Stepper/>
     <Folio work={desk.work} index={desk.current}/>
@@ -68,7 +86,7 @@ view Stepper() {
       </button>
     </div>
     <Beads/>
-    <p class="tally">"{count - desk.work.open_count()} decided, {desk.work.open_count()} open"</p>
+    <p class="tally">"{desk.work.decided_count()} decided, {desk.work.open_count()} open"</p>
   </div>
 }
 

@@ -1,0 +1,141 @@
+import test_tabs { BrowserTab, css }
+import ./rules/edition { edition_of }
+import ./rules/edition_file
+import ./rules/helpers { following, work_of }
+import ./rules/work { Work }
+import ./visits { heading, judge, open_page, tally }
+
+with test_tabs
+
+const texts: List<Text> = ["ka z kha\r\nz ga", "ki z kha\r\nz gi"]
+
+fn open_copies(work: Work?) -> BrowserTab {
+  tab = open_page(work)
+  tab.click("Copies")
+  tab
+}
+
+fn type_copy(tab: BrowserTab, name: Str, text: Str) {
+  tab.click("Type or paste a copy")
+  tab.type("Name", name)
+  tab.type("Text", text)
+  tab.click("Save and align")
+}
+
+fn listed(tab: BrowserTab) -> List<Text> { tab.texts(css(".desk li :is(.letter, h3)")) }
+
+fn open_edition(tab: BrowserTab, file: Str) {
+  tab.add_file("edition.txt", "text/plain", file.bytes)
+  tab.type(css("aside input[type=file]"), "edition.txt")
+}
+
+fn downloaded_copy(tab: BrowserTab, label: Str) -> List<u8>? {
+  tab.click("Edition")
+  tab.type("Text to show", label)
+  tab.click("Download this copy")
+  tab.downloads().last()?.body
+}
+
+test "a new text is begun by typing its copies" {
+  tab = open_copies(none)
+  tab.click("Begin a new text")
+  tab.type("Title", "Refuge")
+  type_copy(tab, "Derge", "༄༅། །སངས་རྒྱས་ཆོས")
+  for screen in ["Tree", "Edition", "Choose"] { tab.click(screen) }
+  expect tab.is_visible("It takes at least two copies to have something to choose between.")
+  tab.click("Add copies")
+  type_copy(tab, "Narthang", "༄༅། །སང་རྒྱས་ཆོས")
+  expect listed(tab) == ["A", "Derge 3 syllables", "B", "Narthang 3 syllables"]
+  tab.reload()
+  expect tab.texts(css("h1")) == ["Refuge"]
+  expect tab.texts(css(".candidate .what")) == ["sangs A", "sang B"]
+}
+
+test "a half filled form says what's missing, and asks before it's thrown away" {
+  tab = open_copies(work_of([]))
+  type_copy(tab, "Derge", " ")
+  expect tab.is_visible("Type or paste the copy's text.")
+  tab.type("Name", "")
+  tab.type("Text", "ka")
+  tab.click("Save and align")
+  expect tab.is_visible("Give the copy a name.")
+  tab.press("escape")
+  tab.click("Keep typing")
+  expect tab.value("Text") == "ka"
+  tab.click("Cancel")
+  tab.click("Discard")
+  expect listed(tab).is_empty() and tab.count(css("dialog")) == 0
+}
+
+test "correcting a copy keeps its line endings, and the verdicts elsewhere" {
+  tab = open_copies(following(work_of(texts), 0))
+  tab.click("Correct copy B")
+  tab.type("Text", "ku z kha\nz gi")
+  tab.click("Save and align")
+  expect tab.is_visible("Saved Copy 2. That sets aside 1 verdict, where the readings have changed.")
+  tab.click("Choose")
+  expect heading(tab) == "Place 1 of 2" and tally(tab) == "1 decided, 1 open"
+  expect downloaded_copy(tab, "B: Copy 2") == "ku z kha\r\nz gi".bytes
+}
+
+test "a removed copy comes back with Undo, and the others keep their letters" {
+  tab = open_copies(following(work_of(texts), 0))
+  tab.click("Remove copy A")
+  expect listed(tab) == ["B", "Copy 2 5 syllables"]
+  tab.click("Undo")
+  tab.click("Choose")
+  expect tally(tab) == "2 decided, 0 open"
+}
+
+test "files are added byte for byte, and those that can't be are named" {
+  tab = open_copies(work_of(["ka kha"]))
+  exact = "\u{feff}ཀ་ཁ། \r\n"
+  tab.add_file("Lhasa.txt", "text/plain", exact.bytes)
+  tab.add_file("scan.png", "image/png", [0x89, 0xff])
+  tab.add_file("blank.txt", "text/plain", " ".bytes)
+  tab.drop_files(css(".adding"), ["scan.png", "Lhasa.txt", "blank.txt"])
+  expect listed(tab) == ["A", "Copy 1 2 syllables", "B", "Lhasa 2 syllables"]
+  expect tab.is_visible("scan.png isn't plain text in UTF-8.")
+    and tab.is_visible("blank.txt is empty.")
+  expect tab.has_text(css(".alert"), "Type them all in one script.")
+  tab.reload()
+  expect downloaded_copy(tab, "B: Lhasa") == exact.bytes
+}
+
+test "a twenty-seventh copy is refused, and isn't lost" {
+  tab = open_copies(work_of(List.filled(26, "ka")))
+  type_copy(tab, "One more", "kha")
+  expect tab.has_text(css("dialog .alert"), "26 copies") and tab.value("Text") == "kha"
+}
+
+test "an edition opens with its copies and verdicts, once the editor has put their work away" {
+  tab = open_page()
+  judge(tab, "1")
+  tab.click("Copies")
+  file = edition_file.write(edition_of(following(work_of(texts), 1)))
+  open_edition(tab, file)
+  tab.click("Cancel")
+  expect tab.texts(css("h1")) == ["The Heart Sūtra"]
+  open_edition(tab, file)
+  tab.click("Put it away")
+  tab.click("Choose")
+  expect tally(tab) == "2 decided, 0 open"
+  expect downloaded_copy(tab, "A: Copy 1") == texts[0].bytes
+}
+
+test "a damaged edition, or a file that isn't one, changes nothing" {
+  tab = open_copies(none)
+  open_edition(tab, edition_file.write(edition_of(work_of(texts))).trim_suffix("END\n"))
+  expect tab.is_visible("edition.txt is damaged. It has no last line.")
+  open_edition(tab, "ka kha")
+  expect tab.is_visible("edition.txt isn't an edition made with this page.")
+  expect tab.texts(css("h1")) == ["The Heart Sūtra"] and tab.is_disabled("Undo")
+}
+
+test "the other sample opens at its first place" {
+  tab = open_page()
+  tab.click("Place 7: Open")
+  tab.click("Copies")
+  tab.click("The Dhammapada, in English")
+  expect heading(tab) == "Place 1 of 9"
+}

@@ -1,0 +1,66 @@
+// The dialog in which a copy is typed, pasted or corrected.
+import widgets/dialog
+import ../rules/work { Transcript, free_siglum }
+import ../state/copies
+import ../state/desk
+
+pub view CopyForm(original: Transcript?, on.close) {
+  var name: Text = original?.witness.name else ""
+  var text: Text = original?.text else ""
+  var problem: Text? = none
+
+  fn submit() {
+    if @name.is_blank() {
+      @problem = "Give the copy a name."
+    } else if @text.is_blank() {
+      @problem = "Type or paste the copy's text."
+    } else if original is none and free_siglum(desk.work.witnesses) is none {
+      @problem = copies.no_room
+    } else {
+      copies.save_copy(
+        original?.witness.siglum,
+        @name.trim(),
+        with_line_endings_of(original?.text else "", @text),
+      )
+      on.close()
+    }
+  }
+
+  action cancel() {
+    skip if running
+
+    is_changed = @text != (original?.text else "")
+    if not is_changed
+        or await dialog.confirm(
+          "Discard what you've typed?",
+          accept: "Discard",
+          decline: "Keep typing",
+        ) {
+      await on.close()
+    }
+  }
+
+  title = if original is some(known) { "Copy {known.witness.siglum}" } else { "A new copy" }
+
+  <dialog.AlertDialog class="copy-form" aria-label={title} on.close={cancel()}>
+    <form on.submit={submit()}>
+      <h2>{title}</h2>
+      <label>"Name" <input placeholder="Derge print" autofocus value={edit @name}/></label>
+      <label>"Text" <textarea spellcheck="false" value={edit @text}></textarea></label>
+      if @problem is some(message) { <p class="alert danger" role="alert">{message}</p> }
+      <footer>
+        <button type="button" on.click={cancel()}>"Cancel"</button>
+        <button class="primary">"Save and align"</button>
+      </footer>
+    </form>
+  </dialog.AlertDialog>
+}
+
+// A text area drops a file's carriage returns, which would make one correction change every line.
+fn with_line_endings_of(original: Str, typed: Str) -> Text {
+  if original.contains("\r\n") and not typed.has('\r') {
+    typed.replace("\n", "\r\n")
+  } else {
+    typed
+  }
+}
