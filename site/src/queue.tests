@@ -124,3 +124,17 @@ test "the tree informs later places, and leaves them open" {
   tab.click("Place 6: Chosen")
   expect advice(tab) == ["One copy's own slip is no evidence of kinship."]
 }
+
+test "following one copy's punctuation settles nothing else, and is one step to undo" {
+  tab = open_page(work_of(["a\nb c d e f g h", "a b c\nd e\nf g x", "a b c d e f g x"]))
+  judge(tab, "1")
+  expect tab.is_visible("Or settle all 2 such places by following one copy:")
+  tab.click("Follow the punctuation of B")
+  expect heading(tab) == "Place 4 of 4" and tally(tab) == "3 decided, 1 open"
+  tab.click("Previous place")
+  expect readings(tab) == ["e␣ A C", "e↵ B"] and standings(tab) == ["Mere spelling", "Printed"]
+  tab.click("Place 1: Mere spelling")
+  expect standings(tab) == ["Printed", "Mere spelling"]
+  tab.click("Undo")
+  expect tally(tab) == "1 decided, 3 open"
+}

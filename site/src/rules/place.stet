@@ -87,6 +87,8 @@ pub fn Place.is_only_punctuation(self) -> Bool {
   wordings.all(words => words == wordings[0])
 }
 
+pub fn Place.is_open_punctuation(self) -> Bool { @verdict is none and @is_only_punctuation() }
+
 // The verdict that prints this reading, and calls all the others mere spelling.
 pub fn Place.as_spelling(self, printed: Str) -> Verdict {
   var spellings = List<Text>()

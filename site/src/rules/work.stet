@@ -50,6 +50,29 @@ pub fn Work.decide(edit self, index: Int, verdict: read Verdict?) {
   @places[index].decide(verdict)
 }
 
+// Typists break their lines differently, which can make hundreds of places. The editor may settle
+// those at once by naming a copy to follow.
+pub fn Work.follow_punctuation_of(edit self, witness: Int) {
+  require 0 <= witness < @witnesses.size
+  claim @places.size == (old @places).size
+  claim every i, was in old @places { is_settled_by(@places[i], was, witness) }
+  claim every other in 0..@witnesses.size { @says(other) == (old self).says(other) }
+
+  for index in 0..@places.size {
+    if @places[index].is_open_punctuation() {
+      @decide(index, Verdict { printed: @places[index].readings[witness] })
+    }
+  }
+}
+
+// Only an open place where all the copies have the same words is changed, and it follows that copy.
+spec fn is_settled_by(now: Place, was: Place, witness: Int) -> Bool {
+  now == was
+    or (was.verdict is none
+      and was.is_only_punctuation()
+      and now.verdict?.printed == was.readings.get(witness))
+}
+
 pub fn Work.annotate(edit self, index: Int, remark: Str) {
   require 0 <= index < @places.size
   claim @places.map(place => place.verdict) == (old @places).map(place => place.verdict)

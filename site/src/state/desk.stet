@@ -47,6 +47,13 @@ pub fn set_verdict(index: Int, verdict: read Verdict?) {
   save(next)
 }
 
+pub fn follow_punctuation_of(witness: Int) {
+  var next = copy @work
+  next.follow_punctuation_of(witness)
+  save(next)
+  (@position, @last_decided) = (@work.next_open(@current) else @current, none)
+}
+
 pub fn annotate(index: Int, remark: Str) {
   var next = copy @work
   next.annotate(index, remark)

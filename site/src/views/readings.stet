@@ -15,6 +15,7 @@ pub view Readings(index: Int, place: Place) {
         <Candidate index={index} place={place} reading={reading} number={i + 1}/>
       }
     </ol>
+    if place.is_open_punctuation() { <AllPunctuation/> }
     <div class="after">
       <label>
         "Remark, for the notes"
@@ -24,6 +25,25 @@ pub view Readings(index: Int, place: Place) {
         <button on.click={desk.set_verdict(index, none)}>"Reopen this place"</button>
       }
     </div>
+  </div>
+}
+
+view AllPunctuation() {
+  live count = desk.work.places.count(place => place.is_open_punctuation())
+
+  if @count < 2 { return }
+  <div class="row all-punctuation">
+    <span>"Or settle all {@count} such places by following one copy:"</span>
+    for i, witness in desk.work.witnesses key i {
+      <button
+        class="small"
+        aria-label="Follow the punctuation of {witness.siglum}"
+        data-tip={witness.name}
+        on.click={desk.follow_punctuation_of(i)}
+      >
+        {witness.siglum}
+      </button>
+    }
   </div>
 }
 
