@@ -11,6 +11,7 @@ import ./state/script { Script }
 import ./views/copies_screen { CopiesScreen }
 import ./views/edition_screen { EditionScreen }
 import ./views/help { Help }
+import ./views/places_screen { PlacesScreen }
 import ./views/queue { Queue }
 import ./views/tree_screen { TreeScreen }
 
@@ -38,6 +39,7 @@ view Page() {
       <tabs.Panel id="screens">
         match screens.screen {
           :queue => <Queue/>
+          :places => <PlacesScreen/>
           :tree => <TreeScreen/>
           :edition => <EditionScreen/>
           :copies => <CopiesScreen/>

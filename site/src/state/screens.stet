@@ -3,6 +3,7 @@ import ./desk
 
 pub table Screen | label: Str {
   queue          | "Choose"
+  places         | "Places"
   tree           | "Tree"
   edition        | "Edition"
   copies         | "Copies"
