@@ -119,6 +119,10 @@ main {
   padding: 1.1rem 1rem 3rem;
 }
 
+main > .alert {
+  margin-bottom: 1rem;
+}
+
 .leaf {
   border: 1px solid var(--paper-edge);
   border-radius: 4px;

@@ -36,6 +36,7 @@ view Page() {
       <Tools/>
     </header>
     <main>
+      <StorageTrouble/>
       <tabs.Panel id="screens">
         match screens.screen {
           :queue => <Queue/>
@@ -51,6 +52,18 @@ view Page() {
     <toasts.ToastList/>
     <tooltips.Tooltips/>
   </div>
+}
+
+view StorageTrouble() {
+  if desk.has_save_failed {
+    <p class="alert danger" role="alert">
+      "This browser couldn't save your latest changes. Download the edition before you close the page."
+    </p>
+  } else if desk.is_unreadable {
+    <p class="alert warning" role="alert">
+      "The work that was saved in this browser can't be read, so this is the practice text. If you downloaded your edition, open it under Copies."
+    </p>
+  }
 }
 
 view Tools() {

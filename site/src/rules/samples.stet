@@ -130,6 +130,8 @@ const dhammapada_slips = [
   Slip { sigla: "BCD", was: "a sage", becomes: "a page" },
 ]
 
+pub const untouched_samples: List<Work> = Sample.all.map(sample => sample.work())
+
 pub fn Sample.work(self) -> Work {
   match self {
     :heart_sutra => copied_out(@title, heart_sutra, heart_sutra_copies, heart_sutra_slips)

@@ -71,7 +71,7 @@ pub action open_edition(file: File) {
 pub action start_afresh() {
   skip if running
 
-  _ = await put_on_desk(Work("Untitled", []))
+  if await put_on_desk(Work("Untitled", [])) { screens.show(:copies) }
 }
 
 pub action open_sample(sample: Sample) {

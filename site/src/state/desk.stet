@@ -2,7 +2,7 @@
 import storage
 import extra/undo
 import ../rules/place { Verdict }
-import ../rules/samples { Sample }
+import ../rules/samples { Sample, untouched_samples }
 import ../rules/stemma { stemma_of }
 import ../rules/work { Work }
 
@@ -13,6 +13,7 @@ live store = storage.slot(
   "work",
   Sample.heart_sutra.work(),
   area: :unsent,
+  shows_notice: false,
   on.outside_change: forget_history(),
 )
 
@@ -25,6 +26,9 @@ pub var last_decided: Int? = none
 
 pub live work = @store.value
 pub live stemma = stemma_of(@work.places)
+pub live is_sample = untouched_samples.has(@work)
+pub live is_unreadable = @store.is_unreadable
+pub live has_save_failed = @store.has_failed
 pub live can_undo = @history.can_undo()
 pub live can_redo = @history.can_redo()
 

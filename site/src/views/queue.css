@@ -4,6 +4,27 @@
   gap: 1.1rem;
 }
 
+.guidance {
+  display: flex;
+  flex-wrap: wrap;
+  align-items: center;
+  gap: 0.3rem 0.8rem;
+  max-width: none;
+  margin: 0;
+  padding: 0.6rem 0.9rem;
+  border-radius: 8px;
+  background: color-mix(in oklab, var(--gold) 20%, var(--paper));
+}
+
+.guidance > :first-child {
+  flex: 1 1 18rem;
+}
+
+.guidance .link {
+  text-align: start;
+  white-space: normal;
+}
+
 .stepper {
   display: flex;
   flex-wrap: wrap;
@@ -91,6 +112,7 @@
     column-gap: 1.75rem;
   }
 
+  .guidance,
   .stepper,
   .queue > :global(.folio) {
     grid-column: 1 / -1;

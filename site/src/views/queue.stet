@@ -1,6 +1,7 @@
 // The screen on which the editor works through the places, one at a time.
 import icons { Icon }
 import ../rules/place { Place }
+import ../state/copies
 import ../state/desk
 import ../state/screens
 import ./family_tree { FamilyTree }
@@ -32,6 +33,7 @@ view NothingToChoose() {
 
 view Question(place: Place) {
   <div class="queue">
+    <Guidance/>
     <Stepper/>
     <Folio work={desk.work} index={desk.current}/>
     <section class="question" aria-label="Readings" tabindex="-1">
@@ -40,6 +42,29 @@ view Question(place: Place) {
     </section>
     <TreeSoFar place={place}/>
   </div>
+}
+
+// It says what to do at the start and at the end, and keeps out of the way in between.
+view Guidance() {
+  if desk.work.decided_count() == 0 {
+    <p class="guidance">
+      <span>
+        "These {desk.work.witnesses.size} copies differ in {desk.work.places.size.with_noun("place", "places")}. "
+        "Choose a reading at each, or call it mere spelling. The readings that you reject will show which copies are kin."
+      </span>
+      if desk.is_sample {
+        <button class="link" on.click={copies.start_afresh()}>
+          "Leave this practice text for your own"
+        </button>
+      }
+    </p>
+  } else if desk.work.open_count() == 0 {
+    <p class="guidance" role="status">
+      <b>"Every place is decided."</b>
+      <button class="primary" on.click={screens.show(:edition)}>"Read the edition"</button>
+      <button on.click={screens.show(:tree)}>"See the family tree"</button>
+    </p>
+  }
 }
 
 view TreeSoFar(place: Place) {
