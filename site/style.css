@@ -15,7 +15,7 @@
   --paper-edge: light-dark(#e0d2b4, #453a2c);
   --rule: light-dark(#c2574a, #a5544a);
 
-  /* The height of one copy's row, which leaves room for a tall Tibetan stack. */
+  /* This is the height of one copy's row on the leaf. */
   --row: 2.15rem;
 }
 
@@ -69,13 +69,13 @@ h3 {
 }
 
 .masthead [role="tablist"] {
-  gap: 0.25rem;
+  gap: 0;
   border: none;
   box-shadow: none;
 }
 
 .masthead [role="tab"] {
-  padding: 0.4rem 0.85rem;
+  padding: 0.4rem clamp(0.5rem, 2.2vw, 0.85rem);
   border: none;
   border-radius: 999px;
   box-shadow: none;
@@ -128,6 +128,19 @@ main > .alert {
   border-radius: 4px;
   background: var(--paper);
   box-shadow: 0 3px 0 -1px var(--paper), 0 4px 0 -1px var(--paper-edge), 0 8px 16px -8px #3a200a40;
+}
+
+.tabular {
+  padding: 0.9rem 1.1rem;
+}
+
+.tabular :is(table, thead, tbody, tr, th, td) {
+  background: var(--paper);
+}
+
+/* A row is a card on a phone, where a long cell gets a line to itself. */
+.tabular .long {
+  flex-basis: 100%;
 }
 
 .words {

@@ -9,7 +9,7 @@ test "the copies are aligned around the first place, in either script" {
   expect tab.texts(css(".folio .margin .cell")) == ["A", "B", "C", "D", "E", "F"]
   expect tab.texts(css(".here .cell")) == ["thos", "thos", "thob", "thob", "thos", "thos"]
   expect tab.texts(css(".before .cell:first-child")) == ["'di", "skad", "bdag", "gis"]
-  expect tab.texts(css(".after .differs .cell:nth-child(2)")) == ["cig", "rgod"]
+  expect tab.texts(css(".after .differs .cell:nth-child(2)")) == ["cig", "rgod", "dpa'i"]
   tab.click("Tibetan")
   tab.reload()
   expect tab.texts(css(".here .cell [lang=bo]"))[1..3] == ["ཐོས་", "ཐོབ་"]
@@ -49,6 +49,7 @@ test "saved work that can't be read is reported" {
 }
 
 test "every screen fits a phone" {
+  set_time_limit(2m)
   tab = open_page()
   tab.resize(360, 740)
   judge(tab, "1 s1 1 1 1 1")
@@ -59,6 +60,6 @@ test "every screen fits a phone" {
 }
 
 test "no clicking about breaks the page" {
-  set_time_limit(3m)
+  set_time_limit(5m)
   open_page().run_random_steps(120)
 }

@@ -1,5 +1,5 @@
 import test_tabs { css }
-import ./rules/helpers { following, work_of }
+import ./rules/helpers { following, with_slips, work_of }
 import ./visits { heading, judge, open_page }
 
 with test_tabs
@@ -12,14 +12,21 @@ test "the evidence lists each group, with its slips and its places" {
     "C D 3 Family α 1 5 11",
     "C D E F 2 Family β 3 9",
     "E F 3 Family γ 4 7 12",
-    "B D 1 In doubt, against C D and C D E F and B F 10",
-    "B F 1 In doubt, against C D E F and E F and B D 11",
+    "B D 1 Outweighed by C D 10",
+    "B F 1 Outweighed by E F 11",
   ]
   expect tab.name_of(css(".family-tree svg"))
     == "A tree in which α has C D, β has C D E F, γ has E F"
   expect tab.texts(css(".family-tree li"))[2] == "C The abbot's copy"
   tab.click("Go to place 10")
   expect heading(tab) == "Place 10 of 12"
+}
+
+test "two groups that are tied are both left out of the tree" {
+  tab = open_page(with_slips(4, ["BC", "CD"]))
+  tab.click("Tree")
+  expect tab.texts(css("tbody tr")) == ["B C 1 Tied with C D 1", "C D 1 Tied with B C 2"]
+  expect tab.count(css(".family")) == 0
 }
 
 test "a dropped line is listed as one slip" {

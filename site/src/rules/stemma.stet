@@ -68,9 +68,8 @@ pub fn Stemma.advice(self, holders: [Int]) -> Advice {
   :unrelated
 }
 
-// The groups that contradict this one with at least as many slips.
-pub fn Stemma.rivals(self, doubt: Kin) -> List<Kin> {
-  (@families + @doubts).filter(kin => {
-    kin.slips >= doubt.slips and cross(kin.group.members, doubt.group.members)
-  })
+// Of the groups that contradict this one, the one with the most slips.
+pub fn Stemma.strongest_rival(self, doubt: Kin) -> Kin? {
+  rivals = (@families + @doubts).filter(kin => cross(kin.group.members, doubt.group.members))
+  rivals.max_by(kin => kin.slips)
 }

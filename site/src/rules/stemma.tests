@@ -15,14 +15,14 @@ test "of two groups that contradict each other, the one with more slips is a fam
   stemma = stemma_with(["BD", "CD", "CD"])
   expect members(stemma.families) == [[2, 3]]
   expect members(stemma.doubts) == [[1, 3]]
-  expect members(stemma.rivals(stemma.doubts[0])) == [[2, 3]]
+  expect stemma.strongest_rival(stemma.doubts[0])?.group.members == [2, 3]
 }
 
 test "a tie leaves both groups in doubt" {
   stemma = stemma_with(["BD", "CD", "EF"])
   expect members(stemma.families) == [[4, 5]]
   expect members(stemma.doubts) == [[1, 3], [2, 3]]
-  expect members(stemma.rivals(stemma.doubts[0])) == [[2, 3]]
+  expect stemma.strongest_rival(stemma.doubts[0])?.group.members == [2, 3]
 }
 
 test "advice goes by kinship" {

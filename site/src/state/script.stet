@@ -2,6 +2,7 @@
 import browser
 import json { Json }
 import storage
+import widgets/toasts
 import ../text/wylie { to_wylie }
 
 pub table Script | label: Str {
@@ -18,7 +19,15 @@ var first_script: Script = @choice.found else if has_tibetan_font() { :tibetan }
 
 pub live script = @choice.found else @first_script
 
-pub fn choose(script: Script) { @choice.set(script) }
+pub fn choose(script: Script) {
+  @choice.set(script)
+  if script == :tibetan and not has_tibetan_font() {
+    toasts.show(
+      "This device seems to have no Tibetan font. Jomolhari and Noto Serif Tibetan are free.",
+      kind: :warning,
+    )
+  }
+}
 
 pub fn shown(text: Str) -> Text {
   if @script == :wylie { to_wylie(text) } else { text }

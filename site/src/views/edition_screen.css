@@ -22,7 +22,7 @@
 }
 
 .copies b,
-.number,
+.mark,
 .notes li::marker {
   color: var(--primary-text);
 }
@@ -42,16 +42,14 @@
 
 .text {
   max-width: none;
-  font-size: 1.15rem;
+  font-size: clamp(1rem, 2.5vw, 1.15rem);
   line-height: 2.15;
   overflow-wrap: anywhere;
   white-space: pre-wrap;
 }
 
-.number {
-  display: inline;
-  width: auto;
-  min-height: 0;
+.mark {
+  text-decoration: none;
   padding: 0 0.15em;
   font-size: 0.7rem;
   font-weight: 700;

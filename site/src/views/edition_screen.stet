@@ -88,13 +88,15 @@ view Sheet(edition: Edition, leaf: Leaf, witness: Int?) {
 }
 
 view Lemma(index: Int, entry: Entry, witness: Int?) {
-  <button
-    class="plain number"
+  // It's a link because a line may break after a button, and strand the number.
+  <a
+    class="mark"
+    href="#top"
     aria-label="Go to place {index + 1}"
-    on.click={screens.show_place(index)}
+    on.click.prevent={screens.show_place(index)}
   >
     "{index + 1}"
-  </button>
+  </a>
   if witness is some(shown) {
     reading = entry.reading_of(shown)
     <span class="lemma" class.departs={entry.printed != reading}><Words text={reading}/></span>

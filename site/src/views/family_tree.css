@@ -79,7 +79,8 @@ li b {
 }
 
 li div {
-  overflow: hidden;
+  min-width: 0;
+  overflow-x: clip;
   line-height: var(--tree-row);
   text-overflow: ellipsis;
   white-space: nowrap;

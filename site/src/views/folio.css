@@ -1,11 +1,15 @@
 .folio {
-  display: grid;
-  grid-template-columns: auto minmax(2.5rem, max-content) auto minmax(2.5rem, max-content);
-  justify-content: start;
+  display: flex;
   padding: 1rem 0.5rem 1rem 0;
 }
 
+/* Tibetan letters are stacked, and need taller rows. */
+.folio:has(:global([lang="bo"])) {
+  --row: 2.5rem;
+}
+
 .margin {
+  flex: none;
   margin-block: -1rem;
   padding: 1rem 0.9rem;
   border-right: 4px double var(--rule);
@@ -18,7 +22,10 @@
 /* The sides give way, so the place itself stays in the middle at any width. */
 .side {
   display: flex;
-  overflow: hidden;
+  flex: 1 1 0;
+  min-width: 0;
+  max-width: max-content;
+  overflow-x: clip;
   color: var(--muted-foreground);
 }
 
@@ -35,8 +42,10 @@
 
 .here {
   display: flex;
+  flex: none;
+  max-width: 56%;
   margin-inline: 0.35rem;
-  overflow-x: auto;
+  overflow: auto hidden;
   border-radius: 6px;
   outline: 2px solid var(--gold);
   font-weight: 600;

@@ -5,7 +5,7 @@ import ../rules/work { Work }
 import ../state/script
 import ./parts { Words, hue }
 
-const reach = 22
+const reach = 28
 
 pub view Folio(work: Work, index: Int) {
   live found = excerpt(work, index, reach)

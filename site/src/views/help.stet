@@ -23,6 +23,9 @@ pub view Help() {
         "that source, so counting copies settles nothing."
       </p>
       <h3>"Keys"</h3>
+      <p>
+        "At an open place, a reading's number chooses it. Press S first to call the place mere spelling."
+      </p>
       <shortcuts.Sheet commands={commands.commands}/>
       <button on.click={commands.set_help(false)}>"Close"</button>
     </div>

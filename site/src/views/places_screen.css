@@ -1,6 +1,7 @@
 .all-readings {
   display: flex;
   flex-wrap: wrap;
+  align-items: baseline;
   gap: 0 1.1rem;
   white-space: normal;
 }

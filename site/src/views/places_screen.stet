@@ -16,7 +16,7 @@ const columns = [
   data_table.column("number", "Place"),
   data_table.column("readings", "Readings", sortable: false),
   data_table.column("verdict", "Verdict", filter: true),
-  data_table.column("remark", "Remark", sortable: false),
+  data_table.column("remark", "Remark", sortable: false, cell_class: "long"),
 ]
 
 pub view PlacesScreen() {
@@ -24,24 +24,26 @@ pub view PlacesScreen() {
     List.filled_by(desk.work.places.size, index => row_for(index, desk.work.places[index]))
   live table = data_table.table(@rows, row => "{row.number}", columns)
 
-  <data_table.DataTable table={@table} label="Places" empty="The copies don't differ anywhere.">
-    view cell(row, field) {
-      match field {
-        "number" => <button
-          class="link"
-          aria-label="Go to place {row.number}"
-          on.click={screens.show_place(row.number - 1)}
-        >
-          "{row.number}"
-        </button>
-        "readings" => if desk.work.places.get(row.number - 1) is some(place) {
-          <AllReadings place={place}/>
+  <div class="leaf tabular">
+    <data_table.DataTable table={@table} label="Places" empty="The copies don't differ anywhere.">
+      view cell(row, field) {
+        match field {
+          "number" => <button
+            class="link"
+            aria-label="Go to place {row.number}"
+            on.click={screens.show_place(row.number - 1)}
+          >
+            "{row.number}"
+          </button>
+          "readings" => if desk.work.places.get(row.number - 1) is some(place) {
+            <AllReadings place={place}/>
+          }
+          "remark" => <span class="remark">{row.remark}</span>
+          else => "{row.verdict}"
         }
-        "remark" => <span class="remark">{row.remark}</span>
-        else => "{row.verdict}"
       }
-    }
-  </data_table.DataTable>
+    </data_table.DataTable>
+  </div>
 }
 
 view AllReadings(place: Place) {

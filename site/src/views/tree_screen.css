@@ -14,7 +14,7 @@ p {
   margin-block: 0.9rem;
 }
 
-.leaf {
+.drawing {
   padding: 1rem clamp(0.4rem, 2vw, 1.4rem);
 }
 
@@ -27,7 +27,7 @@ p {
 }
 
 @media (min-width: 38rem) {
-  .leaf .large {
+  .drawing .large {
     --tree-row: 3.5rem;
   }
 }

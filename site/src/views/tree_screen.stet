@@ -12,7 +12,7 @@ data Row { copies: Text, slips: Int, finding: Text, places: List<Int> }
 Row is fields.Fields
 
 const columns = [
-  data_table.column("copies", "Copies"),
+  data_table.column("copies", "Group"),
   data_table.column("slips", "Shared slips", numeric: true),
   data_table.column("finding", "What it suggests"),
   data_table.column("places", "Places", sortable: false),
@@ -20,19 +20,19 @@ const columns = [
 
 pub view TreeScreen() {
   live found = rows(desk.stemma, desk.work.witnesses)
-  live table = data_table.table(@found, row => row.copies, columns, is_paged: false)
+  live table = data_table.table(@found, row => row.copies, columns)
 
   <div class="kinship">
     <section>
       <h2>"A tentative family tree"</h2>
-      <div class="leaf">
+      <div class="leaf drawing">
         <FamilyTree class="large" stemma={desk.stemma} witnesses={desk.work.witnesses} hues={[]}>
           view label(witness) { {desk.work.witnesses[witness].name} }
         </FamilyTree>
       </div>
       <p class="muted">
         "The gold dot is the source of all the copies, and each Greek letter is a lost copy from which "
-        "a family descends. A copy that hangs from the dot has no known relatives."
+        "a family descends. A copy that hangs from the dot belongs to no known family."
       </p>
     </section>
     <section>
@@ -41,19 +41,22 @@ pub view TreeScreen() {
         "Each row is a group that shares readings which you rejected. It's a family if it has more "
         "slips than any group that cuts across it."
       </p>
-      <data_table.Table
-        table={@table}
-        label="Shared rejected readings"
-        empty="No two copies share a rejected reading yet."
-      >
-        view cell(row, field) {
-          if field == "places" {
-            <PlaceLinks places={row.places}/>
-          } else {
-            {@table.cell_text(row, field)}
+      <div class="leaf tabular">
+        <data_table.Table
+          table={@table}
+          label="Shared rejected readings"
+          empty="No two copies share a rejected reading yet."
+        >
+          view cell(row, field) {
+            if field == "places" {
+              <PlaceLinks places={row.places}/>
+            } else {
+              {@table.cell_text(row, field)}
+            }
           }
-        }
-      </data_table.Table>
+        </data_table.Table>
+        if @table.page_count > 1 { <data_table.Footer table={@table}/> }
+      </div>
     </section>
   </div>
 }
@@ -80,8 +83,9 @@ fn rows(stemma: Stemma, witnesses: [Witness]) -> List<Row> {
   }
 
   for doubt in stemma.doubts {
-    rivals = stemma.rivals(doubt).map(rival => sigla(witnesses, rival.group.members))
-    found.push(row(doubt, witnesses, "In doubt, against {rivals.join(" and ")}"))
+    rival = stemma.strongest_rival(doubt) else panic("a group is in doubt only if it has a rival")
+    verb = if rival.slips == doubt.slips { "Tied with" } else { "Outweighed by" }
+    found.push(row(doubt, witnesses, "{verb} {sigla(witnesses, rival.group.members)}"))
   }
 
   found
