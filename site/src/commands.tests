@@ -63,3 +63,11 @@ test "the help lists the keys, and takes no verdicts while it's open" {
   tab.click("Close")
   expect tally(tab) == "0 decided, 12 open"
 }
+
+test "the arrows that move among the tabs don't also move the queue" {
+  tab = open_page()
+  tab.click("Place 5: Open")
+  tab.click("Places")
+  tab.press("left")
+  expect heading(tab) == "Place 5 of 12"
+}

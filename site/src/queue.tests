@@ -138,3 +138,12 @@ test "following one copy's punctuation settles nothing else, and is one step to 
   tab.click("Undo")
   expect tally(tab) == "1 decided, 3 open"
 }
+
+test "a long queue shows its beads a round at a time" {
+  tab = open_page(work_of(["ka z ".repeat(30), "ki z ".repeat(30)]))
+  expect tab.count(css(".bead")) == 27
+  tab.click("Place 27: Open")
+  judge(tab, "1")
+  expect heading(tab) == "Place 28 of 30" and tab.count(css(".bead")) == 3
+  expect tab.name_of(css(".bead[aria-current]")) == "Place 28: Open"
+}

@@ -9,8 +9,8 @@ import ./folio { Folio }
 import ./parts { Reading, hue }
 import ./readings { LastVerdict, Readings }
 
-// A mala has this many beads. A longer queue is shown one round at a time.
-const beads_in_a_round = 108
+// A wrist mala has this many beads. A longer queue is shown one round at a time.
+const beads_in_a_round = 27
 
 pub view Queue() {
   if desk.work.places.get(desk.current) is some(place) {
