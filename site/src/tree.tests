@@ -29,6 +29,15 @@ test "two groups that are tied are both left out of the tree" {
   expect tab.count(css(".family")) == 0
 }
 
+test "a family is dotted until it has a second slip" {
+  tab = open_page()
+  judge(tab, "1")
+  expect tab.count(css(".slender")) == 1
+  tab.click("Place 5: Open")
+  judge(tab, "1")
+  expect tab.count(css(".slender")) == 0 and tab.count(css(".family")) == 1
+}
+
 test "a dropped line is listed as one slip" {
   tab = open_page(following(work_of(["a ka kha ga z", "a ka khi ga z", "a z", "a z"]), 0))
   tab.click("Tree")

@@ -17,6 +17,10 @@ svg {
   stroke-width: 2.2;
 }
 
+.slender {
+  stroke-dasharray: 2 4;
+}
+
 .source {
   fill: var(--gold);
 }

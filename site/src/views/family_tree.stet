@@ -19,7 +19,12 @@ pub view FamilyTree(stemma: Stemma, witnesses: [Witness], hues: [Int], label: vi
       aria-label={description(stemma, witnesses)}
     >
       for line in @tree.lines key line.child.members {
-        <path class="descent" d={path(@tree, line)} data-hue={shared_hue(line.child, hues)}/>
+        <path
+          class="descent"
+          class.slender={rests_on_one_slip(stemma, line.child)}
+          d={path(@tree, line)}
+          data-hue={shared_hue(line.child, hues)}
+        />
       }
       <circle class="source" cx={left_margin} cy={y_of(@tree.root.spot)} r="6">
         <title>"The lost source of all the copies"</title>
@@ -42,6 +47,11 @@ pub view FamilyTree(stemma: Stemma, witnesses: [Witness], hues: [Int], label: vi
       }
     </ol>
   </div>
+}
+
+// Two scribes can make one slip by chance, so such a family shouldn't look as sure as the others.
+fn rests_on_one_slip(stemma: Stemma, node: Node) -> Bool {
+  node.who is :family(family) and stemma.families.get(family)?.slips == 1
 }
 
 // A branch is colored if all the copies on it read alike.

@@ -32,7 +32,8 @@ pub view TreeScreen() {
       </div>
       <p class="muted">
         "The gold dot is the source of all the copies, and each Greek letter is a lost copy from which "
-        "a family descends. A copy that hangs from the dot belongs to no known family."
+        "a family descends. A copy that hangs from the dot belongs to no known family. "
+        "A dotted line leads to a family that rests on just one slip, which could be chance."
       </p>
     </section>
     <section>
