@@ -68,7 +68,7 @@ view StorageTrouble() {
 
 view Tools() {
   <div class="tools">
-    <ScriptSwitch/>
+    if desk.work.has_tibetan() { <ScriptSwitch/> }
     <button
       class="ghost icon"
       aria-label="Undo"

@@ -136,6 +136,7 @@ test "the other sample opens at its first place" {
   tab = open_page()
   tab.click("Place 7: Open")
   tab.click("Copies")
+  expect tab.is_visible("Wylie")
   tab.click("The Dhammapada, in English")
-  expect heading(tab) == "Place 1 of 9"
+  expect heading(tab) == "Place 1 of 9" and not tab.is_visible("Wylie")
 }

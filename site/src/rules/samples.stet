@@ -98,7 +98,7 @@ const heart_sutra_slips = [
     sigla: "EF",
     was: "ལྕེ་",
     becomes: "ཅེ་",
-    gloss: "“No tongue” (lce). By itself, ce isn't a word.",
+    gloss: "“No tongue” (lce). Its sound-alike ce is only a particle.",
   },
 ]
 

@@ -1,6 +1,7 @@
 // An editor's work on one text: the copies, their collation and the verdicts so far. The copies
 // aren't kept anywhere else, so the claims here are what keeps them safe.
 import json { Json }
+import ../text/syllables { has_tibetan }
 import ./collation { Collation, collate, text_in }
 import ./place { Place, Verdict }
 
@@ -84,6 +85,11 @@ pub fn Work.annotate(edit self, index: Int, remark: Str) {
 pub fn Work.open_count(self) -> Int { @places.count(place => place.verdict is none) }
 
 pub fn Work.decided_count(self) -> Int { @places.size - @open_count() }
+
+pub fn Work.has_tibetan(self) -> Bool {
+  has_tibetan(@ending)
+    or @places.any(place => has_tibetan(place.before) or place.readings.any(it => has_tibetan(it)))
+}
 
 // The first open place after this one, going round to the start if need be.
 pub fn Work.next_open(self, after: Int) -> Int? {

@@ -97,7 +97,7 @@ view OtherTexts() {
     </uploads.FileButton>
     <h2>"Practice"</h2>
     <p class="muted">
-      "These are passages of real scriptures, but their copies and slips are made up."
+      "These are abridged from real scriptures, but their copies and slips are made up."
     </p>
     for sample in Sample.all {
       <button on.click={copies.open_sample(sample)}>{sample.title}</button>
