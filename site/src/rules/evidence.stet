@@ -67,6 +67,15 @@ pub fn clues(place: Place) -> List<List<Int>> {
   found
 }
 
+// Whichever form is printed, a place that's been called mere spelling gives no evidence.
+pub fn spelling_is_no_clue(take place: Place, printed: Str) -> Bool {
+  require place.readings.has(printed)
+  claim result
+
+  place.decide(place.as_spelling(printed))
+  clues(place).is_empty()
+}
+
 // The copies that say what this reading says, however they punctuate it.
 pub fn agreeing_in_words(place: Place, reading: Str) -> List<Int> {
   claim every i in 1..result.size { result[i - 1] < result[i] }
@@ -86,6 +95,8 @@ pub fn agreeing_in_words(place: Place, reading: Str) -> List<Int> {
 // How many slips a group shares. A dropped line is cut into several places wherever the other
 // copies differ inside it, but it's still one slip.
 pub fn Group.slip_count(self, places: [Place]) -> Int {
+  claim result <= @places.size and (result >= 1 or @places.is_empty())
+
   var count = 0
   for i, index in @places {
     if i == 0 or not is_one_slip(places[@places[i - 1]..=index], @members[0]) { count += 1 }

@@ -91,6 +91,9 @@ pub fn Place.is_open_punctuation(self) -> Bool { @verdict is none and @is_only_p
 
 // The verdict that prints this reading, and calls all the others mere spelling.
 pub fn Place.as_spelling(self, printed: Str) -> Verdict {
+  claim result.printed == printed
+  claim every reading in @readings { result.spellings.has(wording(reading)) }
+
   var spellings = List<Text>()
   for reading in @readings { spellings.push_unique(wording(reading)) }
 

@@ -18,22 +18,41 @@ pub fn stemma_of(places: [Place]) -> Stemma {
   // Every family rests on rejected readings that all its members share.
   claim every family in result.families { is_borne_out(family.group, places) }
 
+  // No other place adds to a family's weight.
+  claim every family in result.families { 1 <= family.slips <= family.group.places.size }
+
   // The families make a tree.
   claim every a in result.families {
     every b in result.families { are_nested_or_apart(a.group.members, b.group.members) }
   }
 
-  weighed = evidence.groups(places).map(group => Kin { group, slips: group.slip_count(places) })
+  weighed = weighed_groups(places)
   Stemma {
-    families: weighed.filter(kin => prevails(kin, weighed)),
+    families: prevailing(weighed),
     doubts: weighed.filter(kin => not prevails(kin, weighed)),
   }
+}
+
+fn weighed_groups(places: [Place]) -> List<Kin> {
+  claim every kin in result { is_borne_out(kin.group, places) }
+  claim every kin in result { 1 <= kin.slips <= kin.group.places.size }
+
+  evidence.groups(places).map(group => Kin { group, slips: group.slip_count(places) })
 }
 
 pub spec fn are_nested_or_apart(a: [Int], b: [Int]) -> Bool {
   (every member in a { b.has(member) })
     or (every member in b { a.has(member) })
     or (every member in a { not b.has(member) })
+}
+
+fn prevailing(all: [Kin]) -> List<Kin> {
+  claim every kin in result { all.has(kin) }
+  claim every a in result {
+    every b in result { not cross(a.group.members, b.group.members) }
+  }
+
+  all.filter(kin => prevails(kin, all))
 }
 
 fn prevails(kin: Kin, all: [Kin]) -> Bool {

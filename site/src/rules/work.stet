@@ -45,7 +45,8 @@ pub fn Work.decide(edit self, index: Int, verdict: read Verdict?) {
   require 0 <= index < @places.size
   claim @places.size == (old @places).size and @witnesses == old @witnesses
   claim every i, place in @places { i == index or place == (old @places)[i] }
-  claim @places[index].verdict == verdict or @places[index] == (old @places)[index]
+  spec is_attested = if verdict is some(given) { (old @places)[index].readings.has(given.printed) }
+  claim if is_attested { @places[index].verdict == verdict } else { @places == old @places }
   claim every witness in 0..@witnesses.size { @says(witness) == (old self).says(witness) }
 
   @places[index].decide(verdict)
