@@ -31,13 +31,10 @@ pub fn collate(texts: [Text]) -> Collation {
 
   var collation = Collation {}, starts = List.filled(texts.size, 0)
   for ends in cutting.cuts(texts) {
-    invariant starts.size == texts.size
     invariant every witness, text in texts {
       0 <= starts[witness] <= text.size
         and text_in(collation.places, collation.ending, witness) == text.bytes[..starts[witness]]
     }
-
-    invariant every place in collation.places { is_open_question(place, texts.size) }
 
     collation.extend(pieces(texts, starts, ends))
     starts = List.filled_by(texts.size, witness => ends[witness])

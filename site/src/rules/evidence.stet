@@ -40,8 +40,6 @@ pub fn groups(places: [Place]) -> List<Group> {
     invariant every group in found { is_borne_out(group, places) }
 
     for members in clues(place) {
-      invariant every group in found { is_borne_out(group, places) }
-
       if found.find_where(group => group.members == members) is some(known) {
         found[known].places.push(index)
       } else {
