@@ -8,6 +8,7 @@ test "the copies are aligned around the first place, in either script" {
   tab.click("Wylie")
   expect tab.texts(css(".folio .margin .cell")) == ["A", "B", "C", "D", "E", "F"]
   expect tab.texts(css(".here .cell")) == ["thos", "thos", "thob", "thob", "thos", "thos"]
+  expect tab.texts(css(`.here [data-hue="2"]`)) == ["thob", "thob"]
   expect tab.texts(css(".before .cell:first-child")) == ["'di", "skad", "bdag", "gis"]
   expect tab.texts(css(".after .differs .cell:nth-child(2)")) == ["cig", "rgod", "dpa'i"]
   tab.click("Tibetan")

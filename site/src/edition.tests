@@ -52,6 +52,9 @@ test "each copy is rebuilt, to read or to download exactly as it was typed" {
   }
 
   expect text(tab) == "ka 1khi ga 2nga 3ca 4chha 5ja"
+  expect tab.texts(css(".lemma:not(.departs)")).is_empty()
+  tab.type("Text to show", "A: Copy 1")
+  expect tab.texts(css(".lemma:not(.departs)")) == ["kha"]
   expect tab.downloads().map(file => file.text()) == texts
 }
 

@@ -23,6 +23,11 @@ test "a verdict moves on to the next open place, and lasts through a reload" {
   judge(tab, "2")
   expect heading(tab) == "Place 3 of 12" and tally(tab) == "2 decided, 10 open"
 
+  states = ["Place 1: Chosen", "Place 2: Mere spelling", "Place 3: Open"].map(
+    bead => tab.attribute(bead, "data-state")
+  )
+  expect states == ["chosen", "spelling", "open"]
+
   tab.reload()
   expect heading(tab) == "Place 3 of 12"
   tab.click("Place 2: Mere spelling")
@@ -53,6 +58,7 @@ test "one reading can be called spelling while another stays rejected" {
 test "an omission and a line break can both be seen" {
   tab = open_page(work_of(["ka kha ga nga ca", "ka ga nga\nca"]))
   expect readings(tab) == ["kha A", "omitted B"]
+  expect tab.texts(css(".advice")) == ["Only in Copy 1.", "Only in Copy 2."]
   judge(tab, "2")
   expect readings(tab) == ["nga␣ A", "nga↵ B"]
   expect tab.is_visible("Only the punctuation differs. Which should be printed?")
@@ -87,6 +93,7 @@ test "a shared rejected reading draws copies together, and a shared spelling doe
   expect tree(tab) == "A tree in which α has C D"
   judge(tab, "1 1")
   expect tree(tab) == "A tree in which α has C D, β has C D E F, γ has E F"
+  expect tab.texts(css(".family text")) == ["α", "γ", "β"]
 
   tab.click("Place 1: Chosen")
   expect advice(tab) == ["Evidence that C D descend from one source, α."]
