@@ -83,6 +83,10 @@ pub fn Place.holders(self, reading: Str) -> List<Int> {
 }
 
 pub fn Place.is_only_punctuation(self) -> Bool {
+  claim result == every a in @readings {
+    every b in @readings { wording(a) == wording(b) }
+  }
+
   wordings = @readings.map(reading => wording(reading))
   wordings.all(words => words == wordings[0])
 }

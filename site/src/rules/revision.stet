@@ -45,6 +45,12 @@ pub fn revised(earlier: Work, transcripts: [Transcript]) -> Work {
 
 // A verdict mustn't reject a reading that the editor has never seen.
 fn has_nothing_new(place: Place, seen: Place) -> Bool {
+  claim if result {
+    every reading in place.readings {
+      any other in seen.readings { wording(other) == wording(reading) }
+    }
+  }
+
   place.readings.all(
     reading => seen.readings.any(other => other == reading or wording(other) == wording(reading))
   )
