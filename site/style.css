@@ -119,6 +119,11 @@ main {
   padding: 1.1rem 1rem 3rem;
 }
 
+/* A whole screen takes the focus when its button goes, and a ring around it would only distract. */
+main > [role="tabpanel"] {
+  outline: none;
+}
+
 main > .alert {
   margin-bottom: 1rem;
 }

@@ -20,6 +20,8 @@ test "the practice text can be left for an empty desk" {
   tab = open_page()
   tab.click("Leave this practice text for your own")
   expect tab.value("Title") == "Untitled" and tab.count(css(".desk li")) == 0
+  tab.click("Edition")
+  expect tab.is_visible("There's no text yet. Add some under Copies.")
 }
 
 test "the page says how to begin, and where to go when every place is decided" {

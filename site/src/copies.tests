@@ -108,7 +108,7 @@ test "a twenty-seventh copy is refused, and isn't lost" {
   expect tab.has_text(css("dialog .alert"), "26 copies") and tab.value("Text") == "kha"
 }
 
-test "an edition opens with its copies and verdicts, once the editor has put their work away" {
+test "an edition opens with its copies and verdicts, once the editor agrees to replace their work" {
   tab = open_page()
   judge(tab, "1")
   tab.click("Copies")
@@ -117,7 +117,7 @@ test "an edition opens with its copies and verdicts, once the editor has put the
   tab.click("Cancel")
   expect tab.texts(css("h1")) == ["The Heart Sūtra"]
   open_edition(tab, file)
-  tab.click("Put it away")
+  tab.click("Replace it")
   tab.click("Choose")
   expect tally(tab) == "2 decided, 0 open"
   expect downloaded_copy(tab, "A: Copy 1") == texts[0].bytes

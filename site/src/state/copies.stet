@@ -96,9 +96,9 @@ fn put_on_desk(work: Work) -> Bool {
     detail =
       "This browser holds one text at a time. To come back to this one, download its edition first."
     if not await dialog.confirm(
-      "Put away {desk.work.title}?",
+      "Replace “{desk.work.title}”?",
       detail: detail,
-      accept: "Put it away",
+      accept: "Replace it",
       is_destructive: true,
     ) {
       return false

@@ -51,6 +51,7 @@ fn caption(edition: Edition, witness: Int?) -> Text {
     return "Copy {edition.witnesses[shown].siglum}, rebuilt from the edition and its notes alone."
   }
 
+  if edition.witnesses.is_empty() { return "There's no text yet. Add some under Copies." }
   open = edition.entries.count(entry => entry.printed is none)
   if open == 0 {
     "No place is open."
