@@ -58,10 +58,13 @@ fn has_nothing_new(place: Place, seen: Place) -> Bool {
 
 // Locates the places of both works. If every copy has changed, nothing can be located.
 fn sites_in_common(earlier: Work, later: Work) -> (List<Site>, List<Site>) {
-  old_texts = transcripts_of(earlier).map(transcript => transcript.text)
+  known = transcripts_of(earlier)
   var old_witnesses = List<Int>(), new_witnesses = List<Int>()
   for witness, transcript in transcripts_of(later) {
-    old_witnesses.push(old_texts.find(transcript.text) else continue)
+    same = known.find_where(
+      it => it.witness.siglum == transcript.witness.siglum and it.text == transcript.text
+    )
+    old_witnesses.push(same else continue)
     new_witnesses.push(witness)
   }
 

@@ -45,3 +45,8 @@ test "collating the same copies again changes nothing" (
   work = edited(copies, acts)
   expect revised(work, transcripts_of(work)) == work
 }
+
+test "two copies with the same text don't cost a verdict" {
+  work = following(work_of(["། ", "", "ཁ་ga ", "\r\nཁ་", "། "]), 1)
+  expect revised(work, transcripts_of(work)) == work
+}

@@ -8,9 +8,15 @@ import ./syllables { Syllable, syllables }
 pub data Column { cells: List<Syllable?> }
 
 pub fn align(texts: [Text]) -> List<Column> {
-  var columns = List<Column>()
-  for count, text in texts { columns = with_text(columns, count, syllables(text)) }
+  // The marks that open a text have no letters, so they get a column of their own.
+  var columns = List<Column>(), openings = List<Syllable?>()
+  for count, text in texts {
+    var found = syllables(text)
+    openings.push(if found.first()?.letters == "" { found.remove(0) } else { none })
+    columns = with_text(columns, count, found)
+  }
 
+  if openings.any(cell => cell is not none) { columns.insert(0, Column { cells: openings }) }
   columns
 }
 

@@ -36,6 +36,11 @@ test "a long loss stays in one piece" {
   expect reversed[0] == found[1]
 }
 
+test "the marks that open a text are never paired with a syllable" {
+  expect align(["༄༅། །ཀ", "ཨོཾ་ཀ"]).map(column => column.texts())
+    == [["༄༅། །", ""], ["", "ཨོཾ་"], ["ཀ", "ཀ"]]
+}
+
 test "empty texts are aligned too" {
   expect align([]).is_empty()
   expect rows(["", "ka kha", ""]) == ["- -", "ka kha", "- -"]
