@@ -58,3 +58,35 @@ test "each shared rejection is found once" (copies: List<List<Piece>>, acts: Lis
     }
   }
 }
+
+// What a scribe wrote is a row of sounds. A typist chooses how to encode each, and what follows it.
+type Sound = ka | gha | hum
+type Gap = tsheg | unbroken_tsheg | shad | double_shad | terma_mark | newline | hidden_break
+
+data Typed { sound: Sound, is_in_parts: Bool, gap: Gap }
+
+table Sound.encoded(self, is_in_parts: Bool) -> Str {
+  :ka  | _     => "ཀ"
+  :gha | false => "\u{f43}"
+  :gha | true  => "\u{f42}\u{fb7}"
+  :hum | false => "ཧ\u{f75}\u{f83}"
+  :hum | true  => "ཧ\u{f71}\u{f74}\u{f83}"
+}
+
+table Gap.text(self) -> Str {
+  :tsheg          => "\u{f0b}"
+  :unbroken_tsheg => "\u{f0c}"
+  :shad           => "\u{f0c}། །"
+  :double_shad    => "\u{f0e} "
+  :terma_mark     => "\u{f14} "
+  :newline        => "\u{f0b}\r\n"
+  :hidden_break   => "\u{f0b}\u{200b}"
+}
+
+test "two copies that share only a typist's habits are never kin" (typed: List<Typed>) {
+  plain = typed.map(it => "{it.sound.encoded(false)}་").join("")
+  habitual = typed.map(it => "{it.sound.encoded(it.is_in_parts)}{it.gap.text()}").join("")
+  work = work_of([plain, habitual, "༄༅། །" + plain, habitual])
+  expect work.places.all(place => place.is_only_punctuation())
+  for witness in 0..4 { expect groups(following(work, witness).places).is_empty() }
+}
