@@ -1,5 +1,5 @@
 // The edited text with its notes. It stands alone: every copy can be rebuilt from an Edition.
-import ./place { Place, Standing }
+import ./place { Place, Standing, rejects }
 import ./work { Witness, Work }
 
 pub data Edition { title: Text, witnesses: List<Witness>, entries: List<Entry>, ending: Text }
@@ -11,8 +11,7 @@ pub data Entry { before: Text, printed: Text?, variants: List<Variant>, remark: 
 pub data Variant { text: Text, holders: List<Int>, standing: Standing }
 
 pub fn edition_of(work: Work) -> Edition {
-  claim result.entries.size == work.places.size and result.ending == work.ending
-  claim every i, entry in result.entries { records(entry, work.places[i]) }
+  claim is_edition_of(result, work)
 
   var entries = List<Entry>()
   for place in work.places { entries.push(entry_for(place)) }
@@ -20,11 +19,39 @@ pub fn edition_of(work: Work) -> Edition {
   Edition { title: work.title, witnesses: work.witnesses, entries, ending: work.ending }
 }
 
-// An entry prints just what the editor chose, if anything, and tells what each copy says.
+pub spec fn is_edition_of(edition: Edition, work: Work) -> Bool {
+  edition.title == work.title
+    and edition.witnesses == work.witnesses
+    and edition.ending == work.ending
+    and edition.entries.size == work.places.size
+    and every i, entry in edition.entries { records(entry, work.places[i]) }
+}
+
+// An entry prints just what the editor chose, if anything, has their remark, and tells what each
+// copy says.
 pub spec fn records(entry: Entry, place: Place) -> Bool {
   entry.before == place.before
     and entry.printed == place.verdict?.printed
+    and entry.remark == place.remark
+    and (every variant in entry.variants { is_note_on(variant, place) })
     and every witness, reading in place.readings { entry.reading_of(witness) == reading }
+}
+
+// A variant isn't what's printed, names just the copies that have it, and is labeled as the editor
+// judged it.
+pub spec fn is_note_on(variant: Variant, place: Place) -> Bool {
+  variant.standing == label(place, variant.text)
+    and place.verdict?.printed != variant.text
+    and variant.holders.size >= 1
+    and (every holder in variant.holders { place.readings.get(holder) == variant.text })
+    and every witness, reading in place.readings {
+      if reading == variant.text { variant.holders.has(witness) }
+    }
+}
+
+spec fn label(place: Place, reading: Str) -> Standing {
+  verdict = place.verdict else return :undecided
+  if rejects(verdict, reading) { :rejected } else { :spelling }
 }
 
 fn entry_for(place: Place) -> Entry {
@@ -34,10 +61,7 @@ fn entry_for(place: Place) -> Entry {
   var variants = List<Variant>()
   texts = place.distinct_readings()
   for at, text in texts {
-    invariant every variant in variants {
-      every holder in variant.holders { place.readings.get(holder) == variant.text }
-    }
-
+    invariant every variant in variants { is_note_on(variant, place) }
     invariant every witness, reading in place.readings {
       if texts[..at].has(reading) and printed != reading {
         any variant in variants { variant.holders.has(witness) }

@@ -40,12 +40,21 @@ pub fn Place.decide(edit self, verdict: read Verdict?) {
   @verdict = verdict
 }
 
+// The editor has printed other words, and hasn't called these mere spelling.
+pub spec fn rejects(verdict: Verdict, reading: Str) -> Bool {
+  wording(reading) != wording(verdict.printed) and not verdict.spellings.has(wording(reading))
+}
+
 // What has become of a reading.
 pub type Standing = undecided | printed | spelling | rejected
 
 // A reading that differs from the printed one only in spacing or punctuation is mere spelling,
 // since a typist's line break says nothing about a scribe.
 pub fn Place.standing(self, reading: Str) -> Standing {
+  claim (result == :undecided) == (@verdict is none)
+  claim (result == :printed) == (@verdict?.printed == reading)
+  claim (result == :rejected) == (@verdict is some(verdict) and rejects(verdict, reading))
+
   verdict = @verdict else return :undecided
   if reading == verdict.printed { return :printed }
   words = wording(reading)
@@ -107,7 +116,14 @@ pub fn Place.as_spelling(self, printed: Str) -> Verdict {
 // The verdict in which a rejected reading becomes mere spelling, or the reverse. There's none for
 // the printed words, or at an open place.
 pub fn Place.with_spelling_toggled(self, reading: Str) -> Verdict? {
-  claim if result is some(toggled) { toggled.printed == @verdict?.printed }
+  claim (result is not none)
+    == (@verdict is some(given) and wording(reading) != wording(given.printed))
+
+  claim if result is some(toggled) and @verdict is some(given) {
+    toggled.printed == given.printed and every other in @readings {
+      (rejects(toggled, other) != rejects(given, other)) == (wording(other) == wording(reading))
+    }
+  }
 
   var verdict = try @verdict
   words = wording(reading)

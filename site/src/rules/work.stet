@@ -40,11 +40,22 @@ pub fn Work.of(title: Str, witnesses: [Witness], take collation: Collation) -> W
 
 pub spec fn Work.says(self, witness: Int) -> [u8] { text_in(@places, @ending, witness) }
 
+// The two works have the same copies, cut into the same places.
+pub spec fn Work.has_copies_of(self, other: Work) -> Bool {
+  @witnesses == other.witnesses
+    and @ending == other.ending
+    and @places.size == other.places.size
+    and every i, place in @places {
+      place.before == other.places[i].before and place.readings == other.places[i].readings
+    }
+}
+
 // Records a verdict on one place, or with none reopens it. No other place is touched.
 pub fn Work.decide(edit self, index: Int, verdict: read Verdict?) {
   require 0 <= index < @places.size
-  claim @places.size == (old @places).size and @witnesses == old @witnesses
+  claim @has_copies_of(old self) and @title == old @title
   claim every i, place in @places { i == index or place == (old @places)[i] }
+  claim @places[index].remark == (old @places)[index].remark
   spec is_attested = if verdict is some(given) { (old @places)[index].readings.has(given.printed) }
   claim if is_attested { @places[index].verdict == verdict } else { @places == old @places }
   claim every witness in 0..@witnesses.size { @says(witness) == (old self).says(witness) }
@@ -56,7 +67,7 @@ pub fn Work.decide(edit self, index: Int, verdict: read Verdict?) {
 // those at once by naming a copy to follow.
 pub fn Work.follow_punctuation_of(edit self, witness: Int) {
   require 0 <= witness < @witnesses.size
-  claim @places.size == (old @places).size
+  claim @has_copies_of(old self) and @title == old @title
   claim every i, was in old @places { is_settled_by(@places[i], was, witness) }
   claim every other in 0..@witnesses.size { @says(other) == (old self).says(other) }
 
@@ -67,17 +78,23 @@ pub fn Work.follow_punctuation_of(edit self, witness: Int) {
   }
 }
 
-// Only an open place where all the copies have the same words is changed, and it follows that copy.
-spec fn is_settled_by(now: Place, was: Place, witness: Int) -> Bool {
-  now == was
-    or (was.verdict is none
-      and was.is_only_punctuation()
-      and now.verdict?.printed == was.readings.get(witness))
+// An open place where all the copies have the same words follows that copy, and no other changes.
+pub spec fn is_settled_by(now: Place, was: Place, witness: Int) -> Bool {
+  if was.verdict is none and was.is_only_punctuation() {
+    now.verdict?.printed == was.readings.get(witness) and now.remark == was.remark
+  } else {
+    now == was
+  }
 }
 
 pub fn Work.annotate(edit self, index: Int, remark: Str) {
   require 0 <= index < @places.size
-  claim @places.map(place => place.verdict) == (old @places).map(place => place.verdict)
+  claim @has_copies_of(old self) and @title == old @title
+  claim every i, place in @places { place.verdict == (old @places)[i].verdict }
+  claim every i, place in @places {
+    place.remark == if i == index { remark } else { (old @places)[i].remark }
+  }
+
   claim every witness in 0..@witnesses.size { @says(witness) == (old self).says(witness) }
 
   @places[index].remark = remark
