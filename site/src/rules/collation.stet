@@ -1,7 +1,7 @@
 // Several copies of a text, held as what they share and the places where they differ.
 import json { Json }
 import ../text/cutting
-import ./place { Place }
+import ./place { Place, are_all_alike }
 
 // `ending` is the text that all the copies share after the last place.
 pub data Collation { places: List<Place> = [], ending: Text = "" }
@@ -75,5 +75,3 @@ fn pieces(texts: [Text], starts: [Int], ends: [Int]) -> List<Text> {
 
   found
 }
-
-fn are_all_alike(readings: [Text]) -> Bool { readings.all(reading => reading == readings[0]) }

@@ -27,13 +27,16 @@ pub spec fn is_edition_of(edition: Edition, work: Work) -> Bool {
     and every i, entry in edition.entries { records(entry, work.places[i]) }
 }
 
-// An entry prints just what the editor chose, if anything, has their remark, and tells what each
-// copy says.
+// An entry prints just what the editor chose, if anything, and has their remark. It notes every
+// other reading, even an omission, and so tells what each copy says.
 pub spec fn records(entry: Entry, place: Place) -> Bool {
   entry.before == place.before
     and entry.printed == place.verdict?.printed
     and entry.remark == place.remark
     and (every variant in entry.variants { is_note_on(variant, place) })
+    and (every reading in place.readings {
+      entry.printed == reading or any variant in entry.variants { variant.text == reading }
+    })
     and every witness, reading in place.readings { entry.reading_of(witness) == reading }
 }
 

@@ -1,4 +1,4 @@
-import ./place { Verdict }
+import ./place { Place, Verdict }
 import ./work { Transcript, Witness, Work }
 
 // The copies are called A, B, C and so on.
@@ -32,6 +32,8 @@ pub type Small = Int where 0 <= it <= 11
 pub type Act =
   | choose(place: Small, witness: Small)
   | spell(place: Small, witness: Small)
+  | toggle(place: Small, witness: Small)
+  | remark(place: Small, pieces: List<Piece>)
   | reopen(place: Small)
 
 // Makes a work of up to six copies, and has an editor act on it.
@@ -39,18 +41,27 @@ pub fn edited(copies: [List<Piece>], acts: [Act]) -> Work {
   var work = work_of(copies.first_items(6).map(pieces => typed(pieces)))
   if work.places.is_empty() { return work }
   for act in acts {
-    (:choose(number, _) | :spell(number, _) | :reopen(number)) = act
+    (:choose(number, _)
+      | :spell(number, _)
+      | :toggle(number, _)
+      | :remark(number, _)
+      | :reopen(number)) = act
     index = number % work.places.size
     place = copy work.places[index]
-    work.decide(index, match act {
-      :choose(_, witness) => Verdict { printed: place.readings[witness % place.readings.size] }
-      :spell(_, witness) => place.as_spelling(place.readings[witness % place.readings.size])
-      :reopen(_) => none
-    })
+    match act {
+      :choose(_, witness) => work.decide(index, Verdict { printed: reading(place, witness) })
+      :spell(_, witness) => work.decide(index, place.as_spelling(reading(place, witness)))
+      :toggle(_, witness) =>
+        work.decide(index, place.with_spelling_toggled(reading(place, witness)) else continue)
+      :remark(_, pieces) => work.annotate(index, typed(pieces))
+      :reopen(_) => work.decide(index, none)
+    }
   }
 
   work
 }
+
+fn reading(place: Place, witness: Int) -> Text { place.readings[witness % place.readings.size] }
 
 // A work in which each of the groups, such as "BC", shares one reading that has been rejected.
 pub fn with_slips(copy_count: Int, groups: [Str]) -> Work {

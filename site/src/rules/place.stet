@@ -16,6 +16,8 @@ pub type Place {
 }
   // The edition never prints what no copy says.
   claim if @verdict is some(verdict) { @readings.has(verdict.printed) }
+  // The copies do differ here. An edition with a place where they don't has lost a note.
+  claim any reading in @readings { reading != @readings[0] }
 
 pub Place is Json
 
@@ -27,8 +29,12 @@ pub table State | label: Str {
 }
 
 pub fn Place.new(take before: Text, take readings: List<Text>) -> Place {
+  require not are_all_alike(readings)
+
   Place { before, readings }
 }
+
+pub fn are_all_alike(readings: [Text]) -> Bool { readings.all(reading => reading == readings[0]) }
 
 // Records a verdict, or with none reopens the place. A verdict for a reading that no copy has is
 // ignored.

@@ -19,10 +19,18 @@ pub type Work {
   pub readonly ending: Text,
 }
   claim every place in @places { place.readings.size == @witnesses.size }
+  // The notes name a copy by its letter, so each has one of its own.
+  // allow(slow-guard): it stops at the first repeat, and there are only 26 letters.
+  claim every i in 0..@witnesses.size {
+    is_siglum(@witnesses[i].siglum)
+      and every j in 0..i { @witnesses[j].siglum != @witnesses[i].siglum }
+  }
 
 pub Work is Json
 
 pub fn Work.new(title: Str, transcripts: [Transcript]) -> Work {
+  require are_lettered(transcripts.map(transcript => transcript.witness))
+  claim result.title == title
   claim result.witnesses == transcripts.map(transcript => transcript.witness)
   claim every witness, transcript in transcripts { result.says(witness) == transcript.text }
   claim every place in result.places { place.verdict is none }
@@ -32,6 +40,7 @@ pub fn Work.new(title: Str, transcripts: [Transcript]) -> Work {
 }
 
 pub fn Work.of(title: Str, witnesses: [Witness], take collation: Collation) -> Work {
+  require are_lettered(witnesses)
   require collation.places.all(place => place.readings.size == witnesses.size)
 
   Collation { places, ending } = take collation
@@ -120,6 +129,20 @@ pub fn Work.next_open(self, after: Int) -> Int? {
 }
 
 pub fn is_siglum(text: Str) -> Bool { text.size == 1 and text[0] is 'A'..='Z' }
+
+pub fn are_lettered(witnesses: [Witness]) -> Bool {
+  claim result == every i, witness in witnesses {
+    is_siglum(witness.siglum) and every j in 0..i { witnesses[j].siglum != witness.siglum }
+  }
+
+  for i, witness in witnesses {
+    if not is_siglum(witness.siglum) or witnesses[..i].any(it => it.siglum == witness.siglum) {
+      return false
+    }
+  }
+
+  true
+}
 
 // The first letter that no copy has.
 pub fn free_siglum(witnesses: [Witness]) -> Text? {
