@@ -1,4 +1,5 @@
 import ./helpers { Act, Piece, edited, following, transcripts, work_of }
+import ./work { Witness }
 
 const texts: List<Text> = ["ka z kha z ga z nga", "ki z kha z gi z ngi"]
 
@@ -49,4 +50,14 @@ test "collating the same copies again changes nothing" (
 test "two copies with the same text don't cost a verdict" {
   work = following(work_of(["། ", "", "ཁ་ga ", "\r\nཁ་", "། "]), 1)
   expect revised(work, transcripts_of(work)) == work
+}
+
+test "each copy keeps its letter and its whole name" {
+  var changed = transcripts(texts)
+  changed[1].witness = Witness { siglum: "Z", name: " The Stog Palace manuscript, ཀ volume " }
+  expect transcripts_of(revised(work_of(texts), changed)) == changed
+}
+
+test "no verdict is kept if every copy has changed, since none can be located" {
+  expect printed_after(texts.map(text => text + " z")) == [none, none, none]
 }
