@@ -78,6 +78,19 @@ test "correcting a copy keeps its line endings, and the verdicts elsewhere" {
   expect downloaded_copy(tab, "B: Copy 2") == "ku z kha\r\nz gi".bytes
 }
 
+test "saving, renaming or removing one copy leaves every byte of the others" {
+  awkward: List<Text> = [" \u{f43}་ཁ། \r\n\n", "\u{feff}\u{f43}\u{f0c}ཁི\r\t ", "ཀ་ཁ "]
+  tab = open_copies(work_of(awkward))
+  type_copy(tab, "New", "\nཀ་ཁུ \n")
+  tab.click("Correct copy A")
+  tab.type("Name", "Renamed")
+  tab.click("Save and align")
+  tab.click("Remove copy C")
+  expect downloaded_copy(tab, "A: Renamed") == awkward[0].bytes
+  expect downloaded_copy(tab, "B: Copy 2") == awkward[1].bytes
+  expect downloaded_copy(tab, "D: New") == "\nཀ་ཁུ \n".bytes
+}
+
 test "a removed copy comes back with Undo, and the others keep their letters" {
   tab = open_copies(following(work_of(texts), 0))
   tab.click("Remove copy A")
@@ -106,6 +119,14 @@ test "a twenty-seventh copy is refused, and isn't lost" {
   tab = open_copies(work_of(List.filled(26, "ka")))
   type_copy(tab, "One more", "kha")
   expect tab.has_text(css("dialog .alert"), "26 copies") and tab.value("Text") == "kha"
+}
+
+test "of more files than there are letters, the first are added and the rest refused" {
+  tab = open_copies(work_of(List.filled(25, "ka")))
+  for name in ["Last.txt", "Late.txt"] { tab.add_file(name, "text/plain", "kha".bytes) }
+  tab.drop_files(css(".adding"), ["Last.txt", "Late.txt"])
+  expect listed(tab)[50..] == ["Z", "Last 1 syllable"]
+  expect tab.is_visible("There's a letter for each of 26 copies, and they're all taken.")
 }
 
 test "an edition opens with its copies and verdicts, once the editor agrees to replace their work" {

@@ -28,9 +28,8 @@ pub fn transcripts_of(work: Work) -> List<Transcript> {
 }
 
 pub fn revised(earlier: Work, transcripts: [Transcript]) -> Work {
-  claim result.title == earlier.title and holds(result, transcripts)
-  claim invents_no_verdict(earlier, result)
-  claim drops_no_verdict(earlier, result)
+  claim holds(result, transcripts)
+  claim carries_on(earlier, result)
 
   var work = Work(earlier.title, transcripts)
   (old_sites, new_sites) = sites_in_common(earlier, work)
@@ -85,9 +84,17 @@ proof fn verdicts_move_no_spot(earlier: Work, fresh: Work, later: Work) {
   }
 }
 
+// The later work is the same edition, with the verdicts that still apply.
+pub spec fn carries_on(earlier: Work, later: Work) -> Bool {
+  opaque
+  later.title == earlier.title
+    and invents_no_verdict(earlier, later)
+    and drops_no_verdict(earlier, later)
+}
+
 // Each verdict is one that the editor gave at the same spot, having seen every wording that's there
 // now.
-pub spec fn invents_no_verdict(earlier: Work, later: Work) -> Bool {
+spec fn invents_no_verdict(earlier: Work, later: Work) -> Bool {
   every index, place in later.places {
     place.verdict is none or any source, seen in earlier.places {
       place.verdict == seen.verdict
@@ -99,7 +106,7 @@ pub spec fn invents_no_verdict(earlier: Work, later: Work) -> Bool {
 
 // A verdict is kept if its spot had just that place, still has what it prints, and has no new
 // wording.
-pub spec fn drops_no_verdict(earlier: Work, later: Work) -> Bool {
+spec fn drops_no_verdict(earlier: Work, later: Work) -> Bool {
   every index, place in later.places {
     every source, seen in earlier.places {
       if seen.verdict is some(verdict)

@@ -144,8 +144,15 @@ pub fn are_lettered(witnesses: [Witness]) -> Bool {
   true
 }
 
+// There's a copy for each letter at most.
+pub const max_copies = 26
+
 // The first letter that no copy has.
 pub fn free_siglum(witnesses: [Witness]) -> Text? {
+  claim if result is some(free) {
+    every witness in witnesses { witness.siglum != free }
+  }
+
   for letter in "ABCDEFGHIJKLMNOPQRSTUVWXYZ".chars {
     if not witnesses.any(witness => witness.siglum == "{letter}") { return "{letter}" }
   }

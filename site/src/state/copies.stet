@@ -1,11 +1,13 @@
 // Adding, correcting and removing copies, and putting another text on the desk.
 import widgets/dialog
 import widgets/toasts
+import ../rules/copy_changes {
+  NewCopy, corrected, is_addition, is_correction, is_removal, with_added, without,
+}
 import ../rules/edition_file
 import ../rules/resuming { resume }
-import ../rules/revision { revised, transcripts_of }
 import ../rules/samples { Sample }
-import ../rules/work { Transcript, Witness, Work, free_siglum }
+import ../rules/work { Witness, Work, max_copies }
 import ./desk
 import ./screens
 
@@ -13,43 +15,54 @@ pub const no_room = "There's a letter for each of 26 copies, and they're all tak
 
 // Saves a correction to the copy that has this siglum, or else adds a copy.
 pub fn save_copy(siglum: Str?, name: Str, text: Str) {
-  var transcripts = transcripts_of(desk.work)
-  if edit transcripts.first_where(it => it.witness.siglum == siglum) is some(known) {
-    (known.witness.name, known.text) = (name, text)
-  } else if not add(edit transcripts, name, text) {
-    return
+  claim before desk.replace_work(next) {
+    is_addition(old desk.work, next, [NewCopy { name, text }])
+      or (siglum is some(known)
+        and is_correction(old desk.work, next, known, NewCopy { name, text }))
   }
 
-  collate(transcripts, "Saved {name}.")
+  claim desk.replace_work called or (old desk.work).witnesses.size >= 26
+
+  typed = NewCopy { name, text }
+  if siglum is some(known) and corrected(desk.work, known, typed) is some(work) {
+    take_up(work, "Saved {name}.")
+  } else if room() > 0 {
+    take_up(with_added(desk.work, [typed]), "Saved {name}.")
+  } else {
+    complain(no_room)
+  }
 }
 
 pub fn remove_copy(witness: Witness) {
-  kept = transcripts_of(desk.work).filter(it => it.witness.siglum != witness.siglum)
-  collate(kept, "Removed {witness.name}. Undo brings it back.")
+  claim before desk.replace_work(next) { is_removal(old desk.work, next, witness.siglum) }
+  claim desk.replace_work called
+
+  take_up(without(desk.work, witness.siglum), "Removed {witness.name}. Undo brings it back.")
 }
 
 pub action add_files(files: List<File>) {
   queue if running
 
-  var added = List<(Text, Text)>()
+  var added = List<NewCopy>()
   for file in files {
     text = await read(file) else continue
     if edition_file.is_edition_file(text) {
       complain("{Files.name(file)} is an edition, and not a copy. Use “Open an edition”.")
     } else {
-      added.push((Files.name(file).trim_suffix(".txt"), text))
+      added.push(NewCopy { name: Files.name(file).trim_suffix(".txt"), text })
     }
   }
 
-  var transcripts = transcripts_of(desk.work), count = 0
-  for (name, text) in added {
-    if not add(edit transcripts, name, text) { break }
-    count += 1
-  }
+  if added.size > room() { complain(no_room) }
+  add_copies(added.first_items(room()))
+}
 
-  if count > 0 {
-    collate(transcripts, "Added {count.with_noun("copy", "copies")}.")
-  }
+fn add_copies(added: [NewCopy]) {
+  claim before desk.replace_work(next) { is_addition(old desk.work, next, added) }
+  claim desk.replace_work called or added.is_empty()
+
+  if added.is_empty() { return }
+  take_up(with_added(desk.work, added), "Added {added.size.with_noun("copy", "copies")}.")
 }
 
 pub action open_edition(file: File) {
@@ -109,19 +122,10 @@ fn put_on_desk(work: Work) -> Bool {
   true
 }
 
-fn add(edit transcripts: List<Transcript>, name: Str, text: Str) -> Bool {
-  siglum = free_siglum(transcripts.map(it => it.witness)) else {
-    complain(no_room)
-    return false
-  }
+// How many more copies there are letters for.
+fn room() -> Int { max_copies - desk.work.witnesses.size }
 
-  transcripts.push(Transcript { witness: Witness { siglum, name }, text })
-  transcripts.sort_by(it => it.witness.siglum[..])
-  true
-}
-
-fn collate(transcripts: [Transcript], news: Str) {
-  work = revised(desk.work, transcripts)
+fn take_up(work: Work, news: Str) {
   lost = desk.work.decided_count() - work.decided_count()
   desk.replace_work(work)
   if lost > 0 {
