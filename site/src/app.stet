@@ -4,7 +4,10 @@ import widgets/dialog
 import widgets/tabs
 import widgets/toasts
 import widgets/tooltips
+import ./rules/edition_file
+import ./rules/resuming
 import ./state/commands
+import ./state/copies
 import ./state/desk
 import ./state/screens { Screen }
 import ./state/script { Script }
@@ -13,9 +16,44 @@ import ./views/edition_screen { EditionScreen }
 import ./views/help { Help }
 import ./views/places_screen { PlacesScreen }
 import ./views/queue { Queue }
+import ./views/readings
 import ./views/tree_screen { TreeScreen }
 
 const config = site.Config { base: "./" }
+
+// The work is saved only by these functions, whose own claims say just what each may change.
+claim never uses Storage.set except [desk.write, script.choose]
+claim never uses desk.write except [desk.save, desk.restore]
+claim never uses desk.restore except [desk.go_back, desk.go_forward]
+
+claim never uses desk.save except [
+  desk.decide,
+  desk.reopen,
+  desk.toggle_spelling,
+  desk.follow_punctuation_of,
+  desk.annotate,
+  desk.retitle,
+  desk.revise,
+  desk.replace_work,
+]
+
+claim never uses desk.revise except [copies.save_copy, copies.remove_copy, copies.add_copies]
+
+// Another text arrives with every place open, or else just as its edition's file records it.
+claim never uses desk.replace_work except [copies.put_on_desk]
+claim before desk.replace_work(next) { next.is_all_open() or resuming.resume returned next }
+claim before resuming.resume(edition) { edition_file.read returned edition }
+
+claim before edition_file.read(text) {
+  any copies.read(_) returned some(found) { found == text }
+}
+
+// Only the editor's own buttons and keys give a verdict.
+claim never uses desk.decide except [readings.Candidate, commands.run]
+claim never uses commands.run except [commands.press]
+claim never uses desk.reopen except [readings.Readings]
+claim never uses desk.toggle_spelling except [readings.Judgment]
+claim never uses desk.follow_punctuation_of except [readings.AllPunctuation]
 
 view Page() {
   <div class="app" on.keydown={commands.press(event)}>

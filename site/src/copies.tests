@@ -1,4 +1,4 @@
-import test_tabs { BrowserTab, css }
+import test_tabs { BrowserTab, css, wait }
 import ./rules/edition { edition_of }
 import ./rules/edition_file
 import ./rules/helpers { following, work_of }
@@ -113,6 +113,32 @@ test "files are added byte for byte, and those that can't be are named" {
   expect tab.has_text(css(".alert"), "Type them all in one script.")
   tab.reload()
   expect downloaded_copy(tab, "B: Lhasa") == exact.bytes
+}
+
+test "no majority decides a place, as copies come and go or the editor looks around" {
+  set_time_limit(2m)
+  (lone, common) = ("ka z kha z ga", "ki z khi z\nga")
+  tab = open_copies(none)
+  open_edition(tab, edition_file.write(edition_of(work_of([lone] + List.filled(24, common)))))
+  type_copy(tab, "One more", common)
+  tab.click("Remove copy B")
+  tab.click("Undo")
+  tab.click("Redo")
+  tab.type("Title", "Outnumbered")
+  for screen in ["Places", "Tree", "Edition", "Choose"] { tab.click(screen) }
+  tab.type("Remark, for the notes", "Only A differs.")
+  tab.click("Next place")
+  for key in ["n", "left", "right"] { tab.press(key) }
+  wait(24h)
+  tab.reload()
+  expect tally(tab) == "0 decided, 3 open"
+  expect tab.texts(css(".candidate .reading")) == ["ka", "ki"]
+
+  tab.press("1")
+  judge(tab, "1")
+  expect tally(tab) == "2 decided, 1 open"
+  tab.click("Edition")
+  expect tab.texts(css(".lemma")) == ["ka", "kha"]
 }
 
 test "a twenty-seventh copy is refused, and isn't lost" {

@@ -133,6 +133,8 @@ const dhammapada_slips = [
 pub const untouched_samples: List<Work> = Sample.all.map(sample => sample.work())
 
 pub fn Sample.work(self) -> Work {
+  claim result.is_all_open()
+
   match self {
     :heart_sutra => copied_out(@title, heart_sutra, heart_sutra_copies, heart_sutra_slips)
     :dhammapada => copied_out(@title, dhammapada, dhammapada_copies, dhammapada_slips)
@@ -140,6 +142,8 @@ pub fn Sample.work(self) -> Work {
 }
 
 fn copied_out(title: Str, source: Str, names: [Str], slips: [Slip]) -> Work {
+  claim result.is_all_open()
+
   var transcripts = List<Transcript>()
   for i, name in names {
     siglum = "{Char(u8(65 + i))}"

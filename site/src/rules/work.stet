@@ -33,7 +33,7 @@ pub fn Work.new(title: Str, transcripts: [Transcript]) -> Work {
   claim result.title == title
   claim result.witnesses == transcripts.map(transcript => transcript.witness)
   claim every witness, transcript in transcripts { result.says(witness) == transcript.text }
-  claim every place in result.places { place.verdict is none }
+  claim result.is_all_open()
 
   Collation { places, ending } = collate(transcripts.map(transcript => transcript.text))
   Work { title, witnesses: transcripts.map(transcript => transcript.witness), places, ending }
@@ -62,22 +62,29 @@ pub spec fn Work.has_copies_of(self, other: Work) -> Bool {
 // Records a verdict on one place, or with none reopens it. No other place is touched.
 pub fn Work.decide(edit self, index: Int, verdict: read Verdict?) {
   require 0 <= index < @places.size
-  claim @has_copies_of(old self) and @title == old @title
-  claim every i, place in @places { i == index or place == (old @places)[i] }
-  claim @places[index].remark == (old @places)[index].remark
-  spec is_attested = if verdict is some(given) { (old @places)[index].readings.has(given.printed) }
-  claim if is_attested { @places[index].verdict == verdict } else { @places == old @places }
+  claim has_verdict_set(old self, self, index, verdict)
   claim every witness in 0..@witnesses.size { @says(witness) == (old self).says(witness) }
 
   @places[index].decide(verdict)
+}
+
+// A verdict for a reading that no copy has changes nothing.
+pub spec fn has_verdict_set(earlier: Work, later: Work, index: Int, verdict: Verdict?) -> Bool {
+  later.has_copies_of(earlier) and later.title == earlier.title and every i, was in earlier.places {
+    is_attested = if verdict is some(given) { was.readings.has(given.printed) }
+    if i == index and is_attested {
+      later.places[i].verdict == verdict and later.places[i].remark == was.remark
+    } else {
+      later.places[i] == was
+    }
+  }
 }
 
 // Typists break their lines differently, which can make hundreds of places. The editor may settle
 // those at once by naming a copy to follow.
 pub fn Work.follow_punctuation_of(edit self, witness: Int) {
   require 0 <= witness < @witnesses.size
-  claim @has_copies_of(old self) and @title == old @title
-  claim every i, was in old @places { is_settled_by(@places[i], was, witness) }
+  claim follows_punctuation(old self, self, witness)
   claim every other in 0..@witnesses.size { @says(other) == (old self).says(other) }
 
   for index in 0..@places.size {
@@ -88,25 +95,34 @@ pub fn Work.follow_punctuation_of(edit self, witness: Int) {
 }
 
 // An open place where all the copies have the same words follows that copy, and no other changes.
-pub spec fn is_settled_by(now: Place, was: Place, witness: Int) -> Bool {
-  if was.verdict is none and was.is_only_punctuation() {
-    now.verdict?.printed == was.readings.get(witness) and now.remark == was.remark
-  } else {
-    now == was
+pub spec fn follows_punctuation(earlier: Work, later: Work, witness: Int) -> Bool {
+  later.has_copies_of(earlier) and later.title == earlier.title and every i, was in earlier.places {
+    now = later.places[i]
+    if was.verdict is none and was.is_only_punctuation() {
+      now.verdict?.printed == was.readings.get(witness) and now.remark == was.remark
+    } else {
+      now == was
+    }
   }
 }
 
 pub fn Work.annotate(edit self, index: Int, remark: Str) {
   require 0 <= index < @places.size
-  claim @has_copies_of(old self) and @title == old @title
-  claim every i, place in @places { place.verdict == (old @places)[i].verdict }
-  claim every i, place in @places {
-    place.remark == if i == index { remark } else { (old @places)[i].remark }
-  }
-
+  claim has_remark_set(old self, self, index, remark)
   claim every witness in 0..@witnesses.size { @says(witness) == (old self).says(witness) }
 
   @places[index].remark = remark
+}
+
+pub spec fn has_remark_set(earlier: Work, later: Work, index: Int, remark: Str) -> Bool {
+  later.has_copies_of(earlier) and later.title == earlier.title and every i, was in earlier.places {
+    later.places[i].verdict == was.verdict
+      and later.places[i].remark == if i == index { remark } else { was.remark }
+  }
+}
+
+pub spec fn Work.is_all_open(self) -> Bool {
+  every place in @places { place.verdict is none }
 }
 
 pub fn Work.open_count(self) -> Int { @places.count(place => place.verdict is none) }

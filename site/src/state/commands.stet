@@ -27,6 +27,10 @@ pub fn press(event: KeyEvent) {
 pub fn set_help(is_shown: Bool) { @shows_help = is_shown }
 
 fn run(action: Action) {
+  claim before desk.decide(verdict) {
+    action == :choose(verdict.printed) or action == :spell(verdict.printed)
+  }
+
   match action {
     :choose(printed) => desk.decide(Verdict { printed })
     :spell(printed) => desk.decide(desk.work.places[desk.current].as_spelling(printed))

@@ -15,13 +15,13 @@ pub const no_room = "There's a letter for each of 26 copies, and they're all tak
 
 // Saves a correction to the copy that has this siglum, or else adds a copy.
 pub fn save_copy(siglum: Str?, name: Str, text: Str) {
-  claim before desk.replace_work(next) {
+  claim before desk.revise(next) {
     is_addition(old desk.work, next, [NewCopy { name, text }])
       or (siglum is some(known)
         and is_correction(old desk.work, next, known, NewCopy { name, text }))
   }
 
-  claim desk.replace_work called or (old desk.work).witnesses.size >= 26
+  claim desk.revise called or (old desk.work).witnesses.size >= 26
 
   typed = NewCopy { name, text }
   if siglum is some(known) and corrected(desk.work, known, typed) is some(work) {
@@ -34,8 +34,8 @@ pub fn save_copy(siglum: Str?, name: Str, text: Str) {
 }
 
 pub fn remove_copy(witness: Witness) {
-  claim before desk.replace_work(next) { is_removal(old desk.work, next, witness.siglum) }
-  claim desk.replace_work called
+  claim before desk.revise(next) { is_removal(old desk.work, next, witness.siglum) }
+  claim desk.revise called
 
   take_up(without(desk.work, witness.siglum), "Removed {witness.name}. Undo brings it back.")
 }
@@ -58,8 +58,8 @@ pub action add_files(files: List<File>) {
 }
 
 fn add_copies(added: [NewCopy]) {
-  claim before desk.replace_work(next) { is_addition(old desk.work, next, added) }
-  claim desk.replace_work called or added.is_empty()
+  claim before desk.revise(next) { is_addition(old desk.work, next, added) }
+  claim desk.revise called or added.is_empty()
 
   if added.is_empty() { return }
   take_up(with_added(desk.work, added), "Added {added.size.with_noun("copy", "copies")}.")
@@ -127,7 +127,7 @@ fn room() -> Int { max_copies - desk.work.witnesses.size }
 
 fn take_up(work: Work, news: Str) {
   lost = desk.work.decided_count() - work.decided_count()
-  desk.replace_work(work)
+  desk.revise(work)
   if lost > 0 {
     toasts.show(
       "{news} That sets aside {lost.with_noun("verdict", "verdicts")}, where the readings have changed.",

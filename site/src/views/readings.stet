@@ -22,7 +22,7 @@ pub view Readings(index: Int, place: Place) {
         <textarea rows="1" value={place.remark} on.change={desk.annotate(index, value)}></textarea>
       </label>
       if place.verdict is not none {
-        <button on.click={desk.set_verdict(index, none)}>"Reopen this place"</button>
+        <button on.click={desk.reopen(index)}>"Reopen this place"</button>
       }
     </div>
   </div>
@@ -57,6 +57,8 @@ fn prompt(place: Place) -> Str {
 }
 
 view Candidate(index: Int, place: Place, reading: Text, number: Int) {
+  claim before desk.decide(verdict) { verdict.printed == reading }
+
   standing = place.standing(reading)
 
   <li class="candidate" data-hue={hue(place, reading)} data-standing={standing.name}>
@@ -121,12 +123,12 @@ view Judgment(index: Int, place: Place, reading: Text, number: Int) {
   standing = place.standing(reading)
 
   <span class="badge" class.primary={standing == :printed}>{label(standing)}</span>
-  if place.with_spelling_toggled(reading) is some(toggled) {
+  if place.with_spelling_toggled(reading) is not none {
     words = if standing == :rejected { "Call it spelling" } else { "Reject it" }
     <button
       class="link"
       aria-label="{words}: reading {number} of place {index + 1}"
-      on.click={desk.set_verdict(index, toggled)}
+      on.click={desk.toggle_spelling(index, reading)}
     >
       {words}
     </button>
