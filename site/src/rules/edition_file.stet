@@ -2,6 +2,7 @@
 // the edited text and its notes, and no copy is in it whole.
 import json
 import ./edition { Edition, Entry, Variant }
+import ./escapes { escaped, unescaped }
 import ./place { Standing }
 import ./work { Witness, is_siglum, sigla }
 
@@ -115,15 +116,6 @@ fn fields(line: Str) -> (List<Str>, Text) {
   quote = line.bytes.find('"') else fail unreadable(line)
   text = json.try_decode<Text>(line[quote..]) else fail unreadable(line)
   (line[..quote].words().list(), text)
-}
-
-fn escaped(text: Str) -> Text {
-  text.replace(`\`, `\\`).replace("⟦", `\[`).replace("⟧", `\]`).replace("\r", `\r`)
-}
-
-fn unescaped(text: Str) -> Text {
-  parts = text.split_text(`\\`)
-  parts.map(part => part.replace(`\[`, "⟦").replace(`\]`, "⟧").replace(`\r`, "\r")).join(`\`)
 }
 
 fn missing(part: Str) -> Damaged { Damaged { reason: "It has no {part}." } }
