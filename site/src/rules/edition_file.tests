@@ -2,6 +2,7 @@ import ./edition { edition_of }
 import ./helpers { Act, Piece, edited, typed, work_of }
 import ./place { Verdict }
 import ./resuming { resume }
+import ./sections { Damaged, is_edition_file }
 import ./work { Work }
 
 fn opened(file: Str) -> Work { resume(read(file)) }
@@ -53,6 +54,12 @@ test "any text at all comes back" (title: Text, first: Text, second: Text) {
   var work = work_of([first + "\n\nNOTES\nEND\n" + second, second + `\\r\[` + first])
   work.title = title
   expect read(write(edition_of(work))) == edition_of(work)
+}
+
+test "the file begins by saying what it is, and opens after an editor has touched its spacing" {
+  expect example().starts_with("An edition made with Choose Among the Readings\nIn the text, ⟦7 x⟧")
+  touched = "\u{feff}" + example().replace("\n2 ", "\n \n2  ").replace(`"Test"`, `"Test" `) + "\n\n"
+  expect is_edition_file(touched) and read(touched) == read(example())
 }
 
 test "a file that's cut short is refused" {

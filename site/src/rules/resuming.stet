@@ -2,8 +2,8 @@
 import ../text/syllables { wording }
 import ./collation { Collation }
 import ./edition { Edition, Entry, Variant, is_edition_of, is_note_on, records }
-import ./edition_file { Damaged }
 import ./place { Place, Verdict, are_all_alike, rejects }
+import ./sections { Damaged }
 import ./work { Work, are_lettered }
 
 // Notes that contradict themselves are refused, and so is a place whose notes have been lost.

@@ -7,6 +7,7 @@ import ../rules/copy_changes {
 import ../rules/edition_file
 import ../rules/resuming { resume }
 import ../rules/samples { Sample }
+import ../rules/sections { is_edition_file }
 import ../rules/work { Witness, Work, max_copies }
 import ./desk
 import ./screens
@@ -46,7 +47,7 @@ pub action add_files(files: List<File>) {
   var added = List<NewCopy>()
   for file in files {
     text = await read(file) else continue
-    if edition_file.is_edition_file(text) {
+    if is_edition_file(text) {
       complain("{Files.name(file)} is an edition, and not a copy. Use “Open an edition”.")
     } else {
       added.push(NewCopy { name: Files.name(file).trim_suffix(".txt"), text })
@@ -70,7 +71,7 @@ pub action open_edition(file: File) {
 
   text = await read(file) else return
   name = Files.name(file)
-  if not edition_file.is_edition_file(text) {
+  if not is_edition_file(text) {
     return complain("{name} isn't an edition made with this page.")
   }
 
