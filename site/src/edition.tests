@@ -1,6 +1,7 @@
 import test_tabs { BrowserTab, css }
 import ./rules/edition_file
 import ./rules/helpers { work_of }
+import ./rules/resuming { resume }
 import ./visits { heading, judge, open_page, tally }
 
 with test_tabs
@@ -56,6 +57,17 @@ test "each copy is rebuilt, to read or to download exactly as it was typed" {
   tab.type("Text to show", "A: Copy 1")
   expect tab.texts(css(".lemma:not(.departs)")) == ["kha"]
   expect tab.downloads().map(file => file.text()) == texts
+}
+
+test "every Tibetan character comes back from the download as it was typed, in any field" {
+  script = Text.from_chars(List.filled_by(256, i => Char(u32(0xf00 + i))))
+  var work = work_of(["ka {script} z {script}", "ki {script} z"])
+  work.title = script
+  work.annotate(0, script)
+  tab = open_page(work)
+  tab.click("Edition")
+  tab.click("Download the edition")
+  expect resume(edition_file.read(tab.downloads()[0].text())) == work
 }
 
 test "the downloaded edition is enough to rebuild every copy" {

@@ -21,10 +21,16 @@ pub fn following(take work: Work, witness: Int) -> Work {
 }
 
 // The awkward things that a copy might hold, few enough that generated copies have some in common.
-pub type Piece = ka | kha | wylie | shad | newline | markup
+pub type Piece = ka | kha | wylie | shad | newline | markup | gha | heading
 
 pub fn typed(pieces: [Piece]) -> Text {
-  pieces.map(piece => ["ཀ", "ཁ་", "ga ", "། ", "\r\n", `⟦1|"\⟧`][Int(piece)].text()).join("")
+  pieces
+    .map(
+      piece => ["ཀ", "ཁ་", "ga ", "། ", "\r\n", `⟦1|"\⟧`, "\u{f43}\u{f0c}", "\n\nNOTES\n"][Int(
+        piece
+      )].text()
+    )
+    .join("")
 }
 
 pub type Small = Int where 0 <= it <= 11

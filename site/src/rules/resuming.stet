@@ -1,9 +1,10 @@
 // Takes up the work again from an edition, by rebuilding what each copy says at each place.
 import ../text/syllables { wording }
 import ./collation { Collation }
-import ./edition { Edition, Entry, Variant, is_edition_of, is_note_on, records }
+import ./edition { Edition, Entry, Variant, edition_of, is_edition_of, is_note_on, records }
+import ./edition_file
 import ./place { Place, Verdict, are_all_alike, rejects }
-import ./sections { Damaged }
+import ./sections { Damaged, is_edition_file }
 import ./work { Work, are_lettered }
 
 // Notes that contradict themselves are refused, and so is a place whose notes have been lost.
@@ -27,6 +28,49 @@ pub fn resume(edition: Edition) -> Work {
   }
 
   Work.of(edition.title, edition.witnesses, Collation { places, ending: edition.ending })
+}
+
+// The downloaded edition is the only backup. Whatever the work, its file opens, and gives back
+// every byte of every copy and all that the editor has said of them.
+pub fn by_way_of_file(work: Work) -> Work {
+  claim succeeds and result.title == work.title and result.has_copies_of(work)
+  claim succeeds
+    and every witness in 0..work.witnesses.size { result.says(witness) == work.says(witness) }
+  claim succeeds and every i, place in work.places { is_judged_alike(result.places[i], place) }
+
+  edition = edition_of(work)
+  file = edition_file.write(edition)
+  prove edition_file.is_file_of(file, edition)
+  if not is_edition_file(file) { fail Damaged { reason: "It has no heading." } }
+  opened = edition_file.read(file)
+  prove opened == edition and is_edition_of(opened, work)
+  resumed = resume(opened)
+  proof one_work_fits(opened, work, resumed)
+  resumed
+}
+
+proof fn one_work_fits(edition: Edition, work: Work, other: Work) {
+  require is_edition_of(edition, work), is_edition_of(edition, other)
+  claim other.has_copies_of(work)
+  claim every witness in 0..work.witnesses.size { other.says(witness) == work.says(witness) }
+  claim every i, place in work.places { is_judged_alike(other.places[i], place) }
+
+  prove every i, place in work.places {
+    other.places[i].readings == place.readings and is_judged_alike(other.places[i], place)
+  } by {
+    one_place_fits(edition.entries[i], place, other.places[i])
+  }
+}
+
+proof fn one_place_fits(entry: Entry, place: Place, other: Place) {
+  require records(entry, place), records(entry, other), place.readings.size == other.readings.size
+  claim other.readings == place.readings and is_judged_alike(other, place)
+}
+
+spec fn is_judged_alike(a: Place, b: Place) -> Bool {
+  a.verdict?.printed == b.verdict?.printed
+    and a.remark == b.remark
+    and every reading in b.readings { a.standing(reading) == b.standing(reading) }
 }
 
 fn place_for(entry: Entry, witness_count: Size) -> Place? {

@@ -61,7 +61,7 @@ pub spec fn is_word(word: [u8]) -> Bool {
 }
 
 pub fn Sections.write(self) -> Text {
-  claim result == layout(self)
+  claim result == layout(self) and is_edition_file(result)
 
   "{preface}\nTITLE\n{json.quote(@title)}\n"
     + "\nCOPIES\n{write_lines(@copies)}"

@@ -1,7 +1,7 @@
 // The edited text with its notes, or any one copy as it's rebuilt from them.
 import browser
 import icons { Icon }
-import ../rules/edition { Edition, Entry, edition_of, rebuilt_copy }
+import ../rules/edition { Edition, Entry, edition_of, is_edition_of, rebuilt_copy }
 import ../rules/edition_file
 import ../rules/leaves { Leaf, leaves }
 import ../state/desk
@@ -27,7 +27,7 @@ pub view EditionScreen() {
           <Icon name={icons.download}/>"Download this copy"
         </button>
       } else {
-        <button class="primary" on.click={download_edition(@edition)}>
+        <button class="primary" on.click={download_edition()}>
           <Icon name={icons.download}/>"Download the edition"
         </button>
       }
@@ -60,7 +60,10 @@ fn caption(edition: Edition, witness: Int?) -> Text {
   }
 }
 
-fn download_edition(edition: Edition) {
+fn download_edition() {
+  claim before edition_file.write(edition) { is_edition_of(edition, old desk.work) }
+
+  edition = edition_of(desk.work)
   Files.download(File([edition_file.write(edition)], "{edition.title} (edition).txt"))
 }
 
