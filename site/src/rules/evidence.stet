@@ -25,21 +25,58 @@ pub spec fn is_clue(place: Place, members: [Int]) -> Bool {
     })
 }
 
+// Each of the group's places is a clue, and none is listed twice.
 pub spec fn is_borne_out(group: Group, places: [Place]) -> Bool {
-  group.places.size >= 1 and every index in group.places {
-    0 <= index < places.size and is_clue(places[index], group.members)
+  group.places.size >= 1
+    and (every i in 1..group.places.size { group.places[i - 1] < group.places[i] })
+    and every index in group.places {
+      0 <= index < places.size and is_clue(places[index], group.members)
+    }
+}
+
+// Wherever two copies share a rejected reading, a group with both of them has that place.
+pub spec fn miss_no_clue(groups: [Group], places: [Place]) -> Bool {
+  every index, place in places { has_clues_of(groups, place, index) }
+}
+
+spec fn has_clues_of(groups: [Group], place: Place, index: Int) -> Bool {
+  every a in 0..place.readings.size {
+    every b in 0..a {
+      if share_a_rejected_reading(place, a, b) {
+        any group in groups {
+          group.members.has(a) and group.members.has(b) and group.places.has(index)
+        }
+      }
+    }
   }
 }
 
 // The groups are in the order of their first places.
 pub fn groups(places: [Place]) -> List<Group> {
   claim every group in result { is_borne_out(group, places) }
+  claim miss_no_clue(result, places)
 
   var found = List<Group>()
   for index, place in places {
-    invariant every group in found { is_borne_out(group, places) }
+    invariant every group in found {
+      is_borne_out(group, places) and group.places.all(it => it < index)
+    }
 
-    for members in clues(place) {
+    invariant every earlier in 0..index { has_clues_of(found, places[earlier], earlier) }
+
+    here = clues(place)
+    for count, members in here {
+      invariant every group in found {
+        is_borne_out(group, places) and every it in group.places {
+          it < index or (it == index and here[..count].has(group.members))
+        }
+      }
+
+      invariant every earlier in 0..index { has_clues_of(found, places[earlier], earlier) }
+      invariant every clue in here[..count] {
+        any group in found { group.members == clue and group.places.has(index) }
+      }
+
       if found.find_where(group => group.members == members) is some(known) {
         found[known].places.push(index)
       } else {
@@ -54,9 +91,26 @@ pub fn groups(places: [Place]) -> List<Group> {
 // For each rejected reading that's shared at a place, gives the copies that share it.
 pub fn clues(place: Place) -> List<List<Int>> {
   claim every members in result { is_clue(place, members) }
+  claim result.all_distinct(members => members)
+  claim every a in 0..place.readings.size {
+    every b in 0..a {
+      if share_a_rejected_reading(place, a, b) {
+        any members in result { members.has(a) and members.has(b) }
+      }
+    }
+  }
 
   var found = List<List<Int>>()
-  for reading in place.distinct_readings() {
+  readings = place.distinct_readings()
+  for at, reading in readings {
+    invariant every a in 0..place.readings.size {
+      every b in 0..a {
+        if readings[..at].has(place.readings[a]) and share_a_rejected_reading(place, a, b) {
+          any members in found { members.has(a) and members.has(b) }
+        }
+      }
+    }
+
     if place.standing(reading) != :rejected { continue }
     members = agreeing_in_words(place, reading)
     if members.size >= 2 { found.push_unique(members) }
@@ -79,6 +133,10 @@ pub fn agreeing_in_words(place: Place, reading: Str) -> List<Int> {
   claim every i in 1..result.size { result[i - 1] < result[i] }
   claim every member in result {
     0 <= member < place.readings.size and wording(place.readings[member]) == wording(reading)
+  }
+
+  claim every witness, other in place.readings {
+    if wording(other) == wording(reading) { result.has(witness) }
   }
 
   words = wording(reading)

@@ -1,6 +1,6 @@
 // The tentative family tree. A group of copies is a family if more slips speak for it than for any
 // group that contradicts it. So a tie settles nothing, and the order of the copies never matters.
-import ./evidence { Group, is_borne_out }
+import ./evidence { Group, is_borne_out, miss_no_clue, share_a_rejected_reading }
 import ./place { Place }
 
 pub data Kin { group: Group, slips: Int }
@@ -26,6 +26,29 @@ pub fn stemma_of(places: [Place]) -> Stemma {
     every b in result.families { are_nested_or_apart(a.group.members, b.group.members) }
   }
 
+  // A group is a family if it outweighs all that cut across it, and is otherwise in doubt.
+  claim every family in result.families {
+    outweighs_rivals(family, result.families + result.doubts)
+  }
+
+  claim every doubt in result.doubts {
+    is_borne_out(doubt.group, places)
+      and not outweighs_rivals(doubt, result.families + result.doubts)
+  }
+
+  // No evidence is left out of both.
+  claim every index, place in places {
+    every a in 0..place.readings.size {
+      every b in 0..a {
+        if share_a_rejected_reading(place, a, b) {
+          any kin in result.families + result.doubts {
+            kin.group.members.has(a) and kin.group.members.has(b) and kin.group.places.has(index)
+          }
+        }
+      }
+    }
+  }
+
   weighed = weighed_groups(places)
   Stemma {
     families: prevailing(weighed),
@@ -33,9 +56,16 @@ pub fn stemma_of(places: [Place]) -> Stemma {
   }
 }
 
+spec fn outweighs_rivals(kin: Kin, all: [Kin]) -> Bool {
+  every rival in all {
+    kin.slips > rival.slips or are_nested_or_apart(kin.group.members, rival.group.members)
+  }
+}
+
 fn weighed_groups(places: [Place]) -> List<Kin> {
   claim every kin in result { is_borne_out(kin.group, places) }
   claim every kin in result { 1 <= kin.slips <= kin.group.places.size }
+  claim miss_no_clue(result.map(kin => kin.group), places)
 
   evidence.groups(places).map(group => Kin { group, slips: group.slip_count(places) })
 }
