@@ -78,6 +78,14 @@ test "correcting a copy keeps its line endings, and the verdicts elsewhere" {
   expect downloaded_copy(tab, "B: Copy 2") == "ku z kha\r\nz gi".bytes
 }
 
+test "correcting a copy with mixed line endings changes only what was typed" {
+  tab = open_copies(work_of(["ka\r\nkha\nga\rnga\nca"]))
+  tab.click("Correct copy A")
+  tab.type("Text", "ka\nkhi\nga\nnga\nca")
+  tab.click("Save and align")
+  expect downloaded_copy(tab, "A: Copy 1") == "ka\r\nkhi\nga\rnga\nca".bytes
+}
+
 test "saving, renaming or removing one copy leaves every byte of the others" {
   awkward: List<Text> = [" \u{f43}་ཁ། \r\n\n", "\u{feff}\u{f43}\u{f0c}ཁི\r\t ", "ཀ་ཁ "]
   tab = open_copies(work_of(awkward))

@@ -3,6 +3,7 @@ import widgets/dialog
 import ../rules/work { Transcript, free_siglum }
 import ../state/copies
 import ../state/desk
+import ../text/line_endings { with_line_endings_of }
 
 pub view CopyForm(original: Transcript?, on.close) {
   var name: Text = original?.witness.name else ""
@@ -54,13 +55,4 @@ pub view CopyForm(original: Transcript?, on.close) {
       </footer>
     </form>
   </dialog.AlertDialog>
-}
-
-// A text area drops a file's carriage returns, which would make one correction change every line.
-fn with_line_endings_of(original: Str, typed: Str) -> Text {
-  if original.contains("\r\n") and not typed.has('\r') {
-    typed.replace("\n", "\r\n")
-  } else {
-    typed
-  }
 }
