@@ -45,7 +45,6 @@ pub fn with_added(work: Work, added: [NewCopy]) -> Work {
   spec lettered = transcripts
   transcripts.sort_by(it => it.witness.siglum[..])
   later = revised(work, transcripts)
-  prove every transcript in lettered { has_copy(later, transcript.witness, transcript.text) }
   prove every i, it in added {
     has_copy(later, lettered[work.witnesses.size + i].witness, it.text)
   }

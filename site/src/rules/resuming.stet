@@ -23,6 +23,9 @@ pub fn resume(edition: Edition) -> Work {
 
   var places = List<Place>()
   for i, entry in edition.entries {
+    // Without this, the proof takes a long search.
+    invariant places.size == i and every j, place in places { records(edition.entries[j], place) }
+
     places.push(place_for(entry, edition.witnesses.size)
       else fail Damaged { reason: "The notes on place {i + 1} don't add up." })
   }

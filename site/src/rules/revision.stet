@@ -212,7 +212,6 @@ fn sites(places: [Place], witnesses: [Int]) -> List<Site> {
 
   var found = List<Site>(), spans = List.filled(witnesses.size, (0, 0))
   for index, place in places {
-    invariant spans.size == witnesses.size
     invariant every i, witness in witnesses { spans[i].1 == size_in(places[..index], witness) }
 
     spans = List.filled_by(witnesses.size, i => {

@@ -47,7 +47,6 @@ proof fn title_is_found(file: Str, sections: Sections) {
   require file == layout(sections)
   claim file.cut_text("\nTITLE\n").1 == some(after_title(sections))
 
-  unfold layout(sections)
   cuts_at(file, preface, "\nTITLE\n", after_title(sections))
 }
 
@@ -55,8 +54,6 @@ proof fn copies_are_found(rest: Str, sections: Sections) {
   require rest == after_title(sections)
   claim rest.cut_text("\nCOPIES\n").0 == json.quoted(sections.title) + "\n"
   claim rest.cut_text("\nCOPIES\n").1 == some(after_copies(sections))
-
-  cuts_at(rest, json.quoted(sections.title) + "\n", "\nCOPIES\n", after_copies(sections))
 }
 
 proof fn text_is_found(rest: Str, sections: Sections) {
@@ -76,14 +73,14 @@ proof fn notes_are_found(rest: Str, sections: Sections) {
   no_row_is_a_heading(sections.notes, "\nEND\n")
   at = sections.text.size
   prove appears_at(rest, "\n\nNOTES\n", at)
+
+  // The text may have this heading in it too, but the real one is the last.
   prove every j in at + 1..=rest.size { not appears_at(rest, "\n\nNOTES\n", j) }
 }
 
 proof fn end_is_found(rest: Str, notes: [u8]) {
   require rest == notes + "\nEND\n"
   claim rest.trim_end().strip_suffix("END") == some(notes + "\n")
-
-  prove rest.trim_end() == notes + "\nEND"
 }
 
 proof fn no_row_is_a_heading(lines: [Line], more: [u8]) {
@@ -146,12 +143,7 @@ proof fn words_are_found(words: [Text]) {
   if words.size > 0 {
     words_are_found(words[1..])
     all = spaced(words)
-    size = words[0].size
     prove all == words[0].bytes + " " + spaced(words[1..])
-    prove all.word_start(0) == 0 and all.word_end(1) == size
-    prove all[size..] == " " + spaced(words[1..])
-    prove (" " + all).word_start(0) == 1 and (" " + all).word_end(2) == size + 1
-    prove (" " + all)[size + 1..] == all[size..]
   }
 }
 
@@ -161,5 +153,4 @@ pub proof fn cuts_at(whole: Str, before: [u8], mark: Str, after: [u8]) {
   claim whole.cut_text(mark).0 == before and whole.cut_text(mark).1 == some(after)
 
   utf8_match(whole, mark, before.size)
-  prove can_split_at(whole, mark, before.size)
 }
