@@ -72,11 +72,20 @@ pub fn Place.standing(self, reading: Str) -> Standing {
 pub fn Place.distinct_readings(self) -> List<Text> {
   claim every reading in @readings { result.has(reading) }
   claim every reading in result { @readings.has(reading) }
+  claim every i in 1..result.size { @first_holder(result[i - 1]) < @first_holder(result[i]) }
 
   var found = List<Text>()
-  for reading in @readings { found.push_unique(reading) }
+  for at, reading in @readings {
+    invariant every seen in found { @first_holder(seen) < at }
+
+    found.push_unique(reading)
+  }
 
   found
+}
+
+spec fn Place.first_holder(self, reading: Text) -> Int {
+  @readings.find(reading) else @readings.size
 }
 
 // The positions of the copies that have exactly this reading.

@@ -19,3 +19,11 @@ test "saved work reads back, unless it prints what no copy says" {
   expect json.try_decode<Work>(saved) == work
   expect json.try_decode<Work>(saved.replace(`"printed":"gi "`, `"printed":"go "`)) is none
 }
+
+test "saved work isn't read if two copies share a letter, or agree at a place" {
+  saved = json.encode(work_of(texts))
+  expect json.try_decode<Work>(saved) is not none
+  for (was, becomes) in [(`"B"`, `"A"`), (`"B"`, `"b"`), (`"gi "`, `"ga "`)] {
+    expect json.try_decode<Work>(saved.replace(was, becomes)) is none
+  }
+}
