@@ -32,31 +32,57 @@ Tibetan script can be shown in Wylie, which a device with no Tibetan font gets t
 ## The rules that it keeps
 
 **Every copy can be rebuilt exactly from the edition and its notes.**
-- Proved: collating loses, adds and moves no byte of any copy, however poor the alignment. Verdicts
-  and remarks change no copy. Rebuilding a copy from the edition and its notes gives all that it says.
-- Only tested: writing the edition to a file and reading it back, reading a copy's file, saving in
-  the browser, and drawing the notes.
+- Proved: collating loses, adds and moves no byte of any copy, however poor the alignment. Verdicts,
+  remarks and the title change no copy. Adding, correcting or removing a copy leaves every other with
+  its letter, its name and its text, and a copy that's saved has just the name and text it was given.
+- Proved: rebuilding a copy from the edition and its notes gives all that it says. The notes have
+  every reading that isn't printed, with just the copies that have it, and the editor's own label and
+  remark.
+- Proved: the file that's written for any work opens again. It gives back the title, each copy's
+  letter, name and text, what's printed, which readings are rejected or mere spelling, and each
+  remark. Any other file that opens gives a work of which all its notes are true.
+- Checked on every call: that the alignment cuts inside the texts, and that a new copy gets a letter
+  of its own. If not, the change stops and nothing is saved.
+- Only tested: the way from the form or a copy's file to the text that's saved, line endings included.
+  Also the browser's downloads and storage, an edition that has gained carriage returns or spaces,
+  refusing one that's cut short, keeping remarks when the copies change, and drawing the notes.
 
 **Only shared rejected readings count as evidence of kinship, and spelling variants never do.**
-- Proved: each family has at least one place as evidence. At every such place, all its members have
-  the same words, which the editor neither printed nor called mere spelling. A family's count of slips
-  is at most the number of those places. A place that's called mere spelling gives no evidence. Any
-  two families are nested or apart.
-- Only tested: what "the same words" means (the same syllables, whatever the spacing, punctuation or
-  Unicode encoding), that no evidence is missed, which group wins a conflict, and the drawing and its
-  advice.
+- Proved: each group, whether it's a family or in doubt, has at least one place as evidence, and lists
+  none twice. At every such place, all its members have the same words, which the editor neither
+  printed nor called mere spelling. A place that's called mere spelling gives no evidence. Wherever two
+  copies do share a rejected reading, some group has both of them and that place.
+- Proved: a family's count of slips is from one to the number of its places. A group is a family just
+  if it has more slips than every group that cuts across it, so any two families are nested or apart.
+- Only tested: what "the same words" means, on which all those proofs rest. It's the same syllables,
+  whatever the spacing or punctuation, and in any encoding that Unicode calls canonically equivalent.
+  The tests go through every character of Tibetan script. Which neighboring places count as one slip
+  is only tested too, and so are the drawing and its advice.
 
 **The page never chooses a reading by majority on the editor's behalf.**
 - Proved: every place starts open. The edition prints just the reading in a place's verdict, which is
-  one that some copy has, and prints none at an open place. A verdict on one place changes no other.
-  Following a copy's punctuation settles only open places where all the copies have the same words,
-  and prints what that copy has. When the copies change, each verdict that's kept is one that the
-  editor gave, at a place that had every wording which is there now.
-- Only tested: that a kept verdict is at the same spot in the text, that the buttons and keys give
-  the verdict that they name, and that readings are listed in the order of the copies.
+  one that some copy has, and prints none at an open place. The rules list a place's readings in the
+  order of the copies, and so not by how many have each.
+- Proved of every handler on the page, including any that's added later: it saves the work only in
+  these ways.
+  - A reading's own buttons, or a key's command, give a verdict for that reading at the current place.
+    Other buttons reopen a place, or move a wording between rejected and mere spelling. None of them
+    changes another place.
+  - Following a copy's punctuation settles just the open places where all the copies have the same
+    words, and prints what that copy has.
+  - A remark or a title changes no verdict.
+  - When the copies change, a verdict is one that the editor gave at the same spot, at a place that
+    had every wording which is there now. The same spot is the same bytes in every unchanged copy.
+    Such a verdict is always kept, if some copy still has its reading and the spot had just one place.
+  - Another text arrives with every place open, or else as a file that was read records it.
+  - Undo and Redo bring back a step from the history.
+- Only tested: that those buttons and keys act only when they're pressed, and name the reading, place
+  or copy that's drawn beside them. Also the history itself, and `desk.write`, the one line that hands
+  the work to the browser's storage.
 
-The proofs are about calls that return. That the page doesn't panic or hang is only tested, and so is
-the quality of the alignment and of the Wylie.
+The proofs are about calls that return, and those about handlers rest on Stet's experimental model of
+a page. That the page doesn't panic or hang is only tested, and so is the quality of the alignment and
+of the Wylie.
 
 ## Where the brief is silent
 
@@ -65,6 +91,11 @@ the quality of the alignment and of the Wylie.
 - A group is a family if it shares more slips than every group that cuts across it. A tie leaves both
   out. The tree has only lost sources, so it never says that one copy was made from another.
 - Two rejected readings are shared only if they're spelled alike.
+- ༀ as one character isn't the same words as ཨོཾ spelled out, and a mark that's written on a letter is
+  part of its syllable. The editor can call those mere spelling. Changing what counts as the same words
+  would change saved verdicts, and could stop an edition that's been downloaded from opening.
+- Correcting a copy keeps the endings of its lines, even if they're mixed.
+- An edition's file has no checksum. If it's edited and its notes still add up, it's taken at its word.
 - The edition prints only what some copy says. A conjecture can go in a place's remark.
 - When a copy is added, corrected or removed, a place is reopened if it has a new wording, has lost
   the printed one, or is cut differently. A remark goes if its place does. Undo brings them back.
@@ -74,7 +105,8 @@ the quality of the alignment and of the Wylie.
 ## The code
 
 In site/src, text/ cuts and aligns syllables, rules/ has the rules and their claims, state/ has what
-the page remembers, and views/ draws it. The page's tests are beside app.stet.
+the page remembers, and views/ draws it. app.stet has the claims about the whole page, and the page's
+tests are beside it. rules/proofs/ has the lemmas for the edition's file.
 
 It uses Stet's look, tabs, dialogs, toasts, tooltips, shortcuts, uploads, icons, undo and data tables.
 These parts were left:
