@@ -88,6 +88,12 @@ pub fn Work.follow_punctuation_of(edit self, witness: Int) {
   claim every other in 0..@witnesses.size { @says(other) == (old self).says(other) }
 
   for index in 0..@places.size {
+    // Without these, the proof takes a long search.
+    invariant @has_copies_of(old self) and @title == old @title
+    invariant every i, was in old @places {
+      if i < index { is_settled_by(@places[i], was, witness) } else { @places[i] == was }
+    }
+
     if @places[index].is_open_punctuation() {
       @decide(index, Verdict { printed: @places[index].readings[witness] })
     }
@@ -96,13 +102,16 @@ pub fn Work.follow_punctuation_of(edit self, witness: Int) {
 
 // An open place where all the copies have the same words follows that copy, and no other changes.
 pub spec fn follows_punctuation(earlier: Work, later: Work, witness: Int) -> Bool {
-  later.has_copies_of(earlier) and later.title == earlier.title and every i, was in earlier.places {
-    now = later.places[i]
-    if was.verdict is none and was.is_only_punctuation() {
-      now.verdict?.printed == was.readings.get(witness) and now.remark == was.remark
-    } else {
-      now == was
-    }
+  later.has_copies_of(earlier)
+    and later.title == earlier.title
+    and every i, was in earlier.places { is_settled_by(later.places[i], was, witness) }
+}
+
+spec fn is_settled_by(now: Place, was: Place, witness: Int) -> Bool {
+  if was.verdict is none and was.is_only_punctuation() {
+    now.verdict?.printed == was.readings.get(witness) and now.remark == was.remark
+  } else {
+    now == was
   }
 }
 
