@@ -40,7 +40,7 @@ Tibetan script can be shown in Wylie, which a device with no Tibetan font gets t
   remark.
 - Proved: the file that's written for any work opens again. It gives back the title, each copy's
   letter, name and text, what's printed, which readings are rejected or mere spelling, and each
-  remark. Any other file that opens gives a work of which all its notes are true.
+  remark. Whatever notes are read from a file, it opens only as a work of which they're all true.
 - Checked on every call: that the alignment cuts inside the texts, and that a new copy gets a letter
   of its own. If not, the change stops and nothing is saved.
 - Only tested: the way from the form or a copy's file to the text that's saved, line endings included.
@@ -65,7 +65,7 @@ Tibetan script can be shown in Wylie, which a device with no Tibetan font gets t
   order of the copies, and so not by how many have each.
 - Proved of every handler on the page, including any that's added later: it saves the work only in
   these ways.
-  - A reading's own buttons, or a key's command, give a verdict for that reading at the current place.
+  - A reading's own buttons, or a key's command, give a verdict that prints it at the current place.
     Other buttons reopen a place, or move a wording between rejected and mere spelling. None of them
     changes another place.
   - Following a copy's punctuation settles just the open places where all the copies have the same
@@ -76,9 +76,9 @@ Tibetan script can be shown in Wylie, which a device with no Tibetan font gets t
     Such a verdict is always kept, if some copy still has its reading and the spot had just one place.
   - Another text arrives with every place open, or else as a file that was read records it.
   - Undo and Redo bring back a step from the history.
-- Only tested: that those buttons and keys act only when they're pressed, and name the reading, place
-  or copy that's drawn beside them. Also the history itself, and `desk.write`, the one line that hands
-  the work to the browser's storage.
+- Only tested: that those buttons and keys act only when they're pressed, and do what their labels
+  say, to the reading, place or copy that's drawn beside them. Also the history itself, and the two
+  functions that may write to the browser's storage, `desk.write` and `script.choose`.
 
 The proofs are about calls that return, and those about handlers rest on Stet's experimental model of
 a page. That the page doesn't panic or hang is only tested, and so is the quality of the alignment and
