@@ -1,6 +1,6 @@
 // The same work, open in more than one tab.
 import json
-import test_tabs
+import test_tabs { BrowserTab }
 import ./rules/helpers { following, work_of }
 import ./visits { judge, open_page, tally }
 
@@ -13,4 +13,37 @@ test "a tab that was asleep doesn't erase the verdicts that another gave meanwhi
   judge(tab, "1")
   tab.reload()
   expect tally(tab) == "3 decided, 0 open"
+}
+
+type Change = verdict | toggle | remark | title | removal | new_text | undo
+
+fn make(change: Change, tab: BrowserTab) {
+  if change is :title | :removal | :new_text { tab.click("Copies") }
+  match change {
+    :verdict => judge(tab, "1")
+    :toggle => tab.click("Call it spelling: reading 2 of place 1")
+    :remark => tab.type("Remark, for the notes", "So the commentary.")
+    :title => tab.type("Title", "Refuge")
+    :removal => tab.click("Remove copy B")
+    :new_text => {
+      tab.click("Begin a new text")
+      tab.click("Replace it")
+    }
+    :undo => tab.click("Undo")
+  }
+
+  tab.click("Choose")
+}
+
+test "no change is saved over work that this tab hasn't seen, and the tab then shows that work" {
+  change = each(Change.all)
+  work = work_of(["ka z ka z ka", "ki z ki z ki"])
+  newer = json.encode(following(work, 1))
+  tab = open_page(work)
+  judge(tab, "1")
+  tab.store(:unsent, "work", newer, is_heard: false)
+  make(change, tab)
+  expect tab.stored(:unsent, "work") == newer
+  expect tally(tab) == "3 decided, 0 open" and tab.is_disabled("Undo")
+  expect tab.screen().contains("That wasn't saved") and not tab.screen().contains("Removed")
 }
