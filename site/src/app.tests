@@ -1,5 +1,5 @@
 import test_tabs { css, open_tab, role }
-import ./visits { judge, open_page }
+import ./visits { judge, open_page, tally }
 
 with test_tabs
 
@@ -38,17 +38,26 @@ test "the page says how to begin, and where to go when every place is decided" {
 test "when the browser can't save, the page says so and the edition can still be downloaded" {
   tab = open_page()
   tab.set_storage_full(true)
-  judge(tab, "2")
-  expect tab.has_text(role(:alert), "couldn't save")
+  judge(tab, "2 1 1")
+  expect tab.has_text(role(:alert), "couldn't save") and tally(tab) == "3 decided, 9 open"
   tab.click("Edition")
   tab.click("Download the edition")
   expect tab.downloads()[0].text().contains("⟦1 ཐོབ་⟧")
+
+  tab.set_storage_full(false)
+  tab.click("Choose")
+  judge(tab, "1")
+  tab.reload()
+  expect tally(tab) == "4 decided, 8 open"
 }
 
 test "saved work that can't be read is reported" {
   tab = open_page()
   tab.store(:unsent, "work", `{"title": 3}`)
   expect tab.has_text(role(:alert), "can't be read")
+  tab.reload()
+  judge(tab, "1")
+  expect tally(tab) == "1 decided, 11 open" and tab.stored(:unsent, "work.unread") == `{"title": 3}`
 }
 
 test "every screen fits a phone" {

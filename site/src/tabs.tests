@@ -1,6 +1,6 @@
 // The same work, open in more than one tab.
 import json
-import test_tabs { BrowserTab }
+import test_tabs { BrowserTab, css }
 import ./rules/helpers { following, work_of }
 import ./visits { judge, open_page, tally }
 
@@ -46,4 +46,16 @@ test "no change is saved over work that this tab hasn't seen, and the tab then s
   expect tab.stored(:unsent, "work") == newer
   expect tally(tab) == "3 decided, 0 open" and tab.is_disabled("Undo")
   expect tab.screen().contains("That wasn't saved") and not tab.screen().contains("Removed")
+}
+
+test "a copy that's typed in a tab that was asleep stays in its form, and can be saved again" {
+  tab = open_page(work_of(["ka"]))
+  tab.store(:unsent, "work", json.encode(work_of(["ka", "ki"])), is_heard: false)
+  tab.click("Copies")
+  tab.click("Type or paste a copy")
+  tab.type("Name", "New")
+  tab.type("Text", "ku")
+  tab.click("Save and align")
+  tab.click("Save and align")
+  expect tab.texts(css(".about p")) == ["ka", "ki", "ku"]
 }

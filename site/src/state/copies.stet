@@ -14,8 +14,9 @@ import ./screens
 
 pub const no_room = "There's a letter for each of 26 copies, and they're all taken."
 
-// Saves a correction to the copy that has this siglum, or else adds a copy.
-pub fn save_copy(siglum: Str?, name: Str, text: Str) {
+// Saves a correction to the copy that has this siglum, or else adds a copy. Returns false if it
+// couldn't, so that the form stays open.
+pub fn save_copy(siglum: Str?, name: Str, text: Str) -> Bool {
   claim before desk.revise(next) {
     is_addition(old desk.work, next, [NewCopy { name, text }])
       or (siglum is some(known)
@@ -31,6 +32,7 @@ pub fn save_copy(siglum: Str?, name: Str, text: Str) {
     take_up(with_added(desk.work, [typed]), "Saved {name}.")
   } else {
     complain(no_room)
+    false
   }
 }
 
@@ -120,15 +122,14 @@ fn put_on_desk(work: Work) -> Bool {
   }
 
   desk.replace_work(work)
-  true
 }
 
 // How many more copies there are letters for.
 fn room() -> Int { max_copies - desk.work.witnesses.size }
 
-fn take_up(work: Work, news: Str) {
+fn take_up(work: Work, news: Str) -> ignorable Bool {
   lost = desk.work.decided_count() - work.decided_count()
-  desk.revise(work)
+  if not desk.revise(work) { return false }
   if lost > 0 {
     toasts.show(
       "{news} That sets aside {lost.with_noun("verdict", "verdicts")}, where the readings have changed.",
@@ -137,6 +138,8 @@ fn take_up(work: Work, news: Str) {
   } else {
     toasts.show(news)
   }
+
+  true
 }
 
 fn complain(problem: Str) { toasts.show(problem, kind: :error, duration: 15s) }

@@ -1,6 +1,7 @@
 // The work that's open, which is saved in the browser, and the place that the editor is looking at.
 import storage
 import extra/undo
+import widgets/toasts
 import ../rules/place { Verdict }
 import ../rules/samples { Sample, untouched_samples }
 import ../rules/stemma { stemma_of }
@@ -9,13 +10,19 @@ import ../rules/work { Work, follows_punctuation, has_remark_set, has_verdict_se
 // Undo goes back to the place where the change was made, so that the editor sees what it undid.
 data Snapshot { work: Work, position: Int }
 
+const store_key = "work"
+
 live store = storage.slot(
-  "work",
+  store_key,
   Sample.heart_sutra.work(),
   area: :unsent,
   shows_notice: false,
-  on.outside_change: forget_history(),
+  on.outside_change: note_outside_change(),
 )
+
+// What was in the browser's storage when this tab last wrote there, or heard of another's write.
+var last_seen = saved_text()
+var is_behind = false
 
 var history = undo.History<Snapshot>.new(max_steps: 100)
 
@@ -42,7 +49,7 @@ pub fn decide(verdict: Verdict) {
   claim before save(next) { has_verdict_set(old @work, next, old @current, verdict) }
 
   index = @current
-  set_verdict(index, verdict)
+  if not set_verdict(index, verdict) { return }
   @last_decided = index
   @position = @work.next_open(index) else index
 }
@@ -63,7 +70,7 @@ pub fn toggle_spelling(index: Int, reading: Str) {
   set_verdict(index, @work.places[index].with_spelling_toggled(reading) else return)
 }
 
-fn set_verdict(index: Int, verdict: read Verdict?) {
+fn set_verdict(index: Int, verdict: read Verdict?) -> ignorable Bool {
   var next = copy @work
   next.decide(index, verdict)
   save(next)
@@ -74,7 +81,7 @@ pub fn follow_punctuation_of(witness: Int) {
 
   var next = copy @work
   next.follow_punctuation_of(witness)
-  save(next)
+  if not save(next) { return }
   (@position, @last_decided) = (@work.next_open(@current) else @current, none)
 }
 
@@ -97,23 +104,24 @@ pub fn retitle(title: Str) {
 }
 
 // Takes up the same text again, after a change to its copies.
-pub fn revise(next: Work) {
+pub fn revise(next: Work) -> Bool {
   claim before save(saved) { saved == next }
 
   save_afresh(next)
 }
 
 // Puts another text on the desk.
-pub fn replace_work(next: Work) {
+pub fn replace_work(next: Work) -> Bool {
   claim before save(saved) { saved == next }
 
   save_afresh(next)
 }
 
 // The new work's places are numbered afresh, so the queue begins again at the first open one.
-fn save_afresh(next: Work) {
-  save(next)
+fn save_afresh(next: Work) -> Bool {
+  if not save(next) { return false }
   (@position, @last_decided) = (none, none)
+  true
 }
 
 pub fn go_back() {
@@ -134,11 +142,12 @@ pub fn go_forward() {
   if @history.redo(edit snapshot) { restore(snapshot) }
 }
 
-fn save(next: Work) {
+// Returns false if `write` refuses the change.
+fn save(next: Work) -> ignorable Bool {
   claim before write(saved) { saved == next }
   claim before undo.History<Snapshot>.record(_, step) { step.work == old @work }
 
-  if next == @work { return }
+  if next == @work { return true }
   @history.record(Snapshot { work: @work, position: @current })
   @position = @current
   write(next)
@@ -147,14 +156,37 @@ fn save(next: Work) {
 fn restore(snapshot: Snapshot) {
   claim before write(saved) { saved == snapshot.work }
 
-  write(snapshot.work)
+  if not write(snapshot.work) { return }
   (@position, @last_decided) = (snapshot.position, none)
 }
 
-fn write(next: Work) { @store.set(next) }
+// A tab that's asleep misses what others save, so its next change is refused. The slot's `change`
+// would see to that, but it may run a handler, and then none of the claims above can be proved.
+fn write(next: Work) -> Bool {
+  @is_behind = saved_text() != @last_seen
+  if @is_behind { return false }
+  @store.set(next)
+  @last_seen = saved_text()
+  true
+}
 
-// Undo would otherwise erase what another tab has done.
-fn forget_history() {
+task catch_up {
+  run while @is_behind
+
+  @store.read_again()
+  note_outside_change()
+  toasts.show(
+    "That wasn't saved, because the work had changed in another tab. This tab has now caught up.",
+    kind: :error,
+    duration: 15s,
+  )
+  @is_behind = false
+}
+
+fn saved_text() -> Text? { Storage.get(:unsent, store_key) }
+
+// The history goes, since Undo would otherwise erase what another tab has done.
+fn note_outside_change() {
   @history.clear()
-  @last_decided = none
+  (@last_seen, @last_decided) = (saved_text(), none)
 }

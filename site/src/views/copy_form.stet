@@ -18,12 +18,8 @@ pub view CopyForm(original: Transcript?, on.close) {
     } else if original is none and free_siglum(desk.work.witnesses) is none {
       @problem = copies.no_room
     } else {
-      copies.save_copy(
-        original?.witness.siglum,
-        @name.trim(),
-        with_line_endings_of(original?.text else "", @text),
-      )
-      on.close()
+      exact = with_line_endings_of(original?.text else "", @text)
+      if copies.save_copy(original?.witness.siglum, @name.trim(), exact) { on.close() }
     }
   }
 
