@@ -59,3 +59,13 @@ test "a copy that's typed in a tab that was asleep stays in its form, and can be
   tab.click("Save and align")
   expect tab.texts(css(".about p")) == ["ka", "ki", "ku"]
 }
+
+test "a form that was left open doesn't overwrite a copy of another text" {
+  tab = open_page(work_of(["ka", "ki"]))
+  tab.click("Copies")
+  tab.click("Correct copy B")
+  tab.store(:unsent, "work", json.encode(work_of(["kha", "khi"])))
+  tab.type("Name", "Renamed")
+  tab.click("Save and align")
+  expect tab.texts(css(".about p")).has("khi")
+}
