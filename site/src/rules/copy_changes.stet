@@ -90,6 +90,6 @@ spec fn keeps_copies(earlier: Work, later: Work, changed: Str?) -> Bool {
   }
 }
 
-spec fn has_copy(work: Work, witness: Witness, text: [u8]) -> Bool {
+pub spec fn has_copy(work: Work, witness: Witness, text: [u8]) -> Bool {
   any i, other in work.witnesses { other == witness and work.says(i) == text }
 }

@@ -2,31 +2,33 @@
 import widgets/dialog
 import widgets/toasts
 import ../rules/copy_changes {
-  NewCopy, corrected, is_addition, is_correction, is_removal, with_added, without,
+  NewCopy, corrected, has_copy, is_addition, is_correction, is_removal, with_added, without,
 }
 import ../rules/edition_file
 import ../rules/resuming { resume }
 import ../rules/samples { Sample }
 import ../rules/sections { is_edition_file }
-import ../rules/work { Witness, Work, max_copies }
+import ../rules/work { Transcript, Witness, Work, max_copies }
 import ./desk
 import ./screens
 
 pub const no_room = "There's a letter for each of 26 copies, and they're all taken."
 
-// Saves a correction to the copy that has this siglum, or else adds a copy. Returns false if it
+// Saves a correction to the original, or else adds a copy. Returns false if it
 // couldn't, so that the form stays open.
-pub fn save_copy(siglum: Str?, name: Str, text: Str) -> Bool {
+pub fn save_copy(original: Transcript?, name: Str, text: Str) -> Bool {
+  // The only copy that it may replace is the very one that the editor had in front of them.
   claim before desk.revise(next) {
     is_addition(old desk.work, next, [NewCopy { name, text }])
-      or (siglum is some(known)
-        and is_correction(old desk.work, next, known, NewCopy { name, text }))
+      or (original is some(seen)
+        and has_copy(old desk.work, seen.witness, seen.text)
+        and is_correction(old desk.work, next, seen.witness.siglum, NewCopy { name, text }))
   }
 
   claim desk.revise called or (old desk.work).witnesses.size >= 26
 
   typed = NewCopy { name, text }
-  if siglum is some(known) and corrected(desk.work, known, typed) is some(work) {
+  if original is some(seen) and corrected(desk.work, seen.witness.siglum, typed) is some(work) {
     take_up(work, "Saved {name}.")
   } else if room() > 0 {
     take_up(with_added(desk.work, [typed]), "Saved {name}.")

@@ -19,7 +19,7 @@ pub view CopyForm(original: Transcript?, on.close) {
       @problem = copies.no_room
     } else {
       exact = with_line_endings_of(original?.text else "", @text)
-      if copies.save_copy(original?.witness.siglum, @name.trim(), exact) { on.close() }
+      if copies.save_copy(original, @name.trim(), exact) { on.close() }
     }
   }
 
