@@ -100,6 +100,7 @@ of the Wylie.
 - When a copy is added, corrected or removed, a place is reopened if it has a new wording, has lost
   the printed one, or is cut differently. A remark goes if its place does. Undo brings them back.
 - Tabs share the work. If one has missed another's save, its next change is refused, and it catches up.
+  A correction to a copy that another tab has changed meanwhile is saved as a new copy.
 - A browser keeps about 5 MB. Six copies of 50,000 syllables took under half of that, about three
   seconds to align, and a third of a second for a verdict. If a save fails, the page says so.
 

@@ -67,5 +67,6 @@ test "a form that was left open doesn't overwrite a copy of another text" {
   tab.store(:unsent, "work", json.encode(work_of(["kha", "khi"])))
   tab.type("Name", "Renamed")
   tab.click("Save and align")
-  expect tab.texts(css(".about p")).has("khi")
+  expect tab.texts(css(".about p")) == ["kha", "khi", "ki"]
+  expect tab.is_visible("Saved Renamed as a new copy, since another tab changed the old one.")
 }

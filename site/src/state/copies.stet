@@ -6,6 +6,7 @@ import ../rules/copy_changes {
 }
 import ../rules/edition_file
 import ../rules/resuming { resume }
+import ../rules/revision { transcripts_of }
 import ../rules/samples { Sample }
 import ../rules/sections { is_edition_file }
 import ../rules/work { Transcript, Witness, Work, max_copies }
@@ -28,10 +29,13 @@ pub fn save_copy(original: Transcript?, name: Str, text: Str) -> Bool {
   claim desk.revise called or (old desk.work).witnesses.size >= 26
 
   typed = NewCopy { name, text }
-  if original is some(seen) and corrected(desk.work, seen.witness.siglum, typed) is some(work) {
+  if original is some(seen)
+      and transcripts_of(desk.work).has(seen)
+      and corrected(desk.work, seen.witness.siglum, typed) is some(work) {
     take_up(work, "Saved {name}.")
   } else if room() > 0 {
-    take_up(with_added(desk.work, [typed]), "Saved {name}.")
+    how = if original is none { "" } else { " as a new copy, since another tab changed the old one" }
+    take_up(with_added(desk.work, [typed]), "Saved {name}{how}.")
   } else {
     complain(no_room)
     false
