@@ -99,6 +99,7 @@ of the Wylie.
 - The edition prints only what some copy says. A conjecture can go in a place's remark.
 - When a copy is added, corrected or removed, a place is reopened if it has a new wording, has lost
   the printed one, or is cut differently. A remark goes if its place does. Undo brings them back.
+- The browser asks before you leave, while there's typing that isn't saved yet or a save has failed.
 - Tabs share the work. If one has missed another's save, its next change is refused, and it catches up.
   A correction to a copy that another tab has changed meanwhile is saved as a new copy.
 - A browser keeps about 5 MB. Six copies of 50,000 syllables took under half of that, about three

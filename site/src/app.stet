@@ -14,6 +14,7 @@ import ./state/script { Script }
 import ./views/copies_screen { CopiesScreen }
 import ./views/edition_screen { EditionScreen }
 import ./views/help { Help }
+import ./views/parts { AskBeforeLeaving }
 import ./views/places_screen { PlacesScreen }
 import ./views/queue { Queue }
 import ./views/readings
@@ -94,6 +95,7 @@ view Page() {
 
 view StorageTrouble() {
   if desk.has_save_failed {
+    <AskBeforeLeaving/>
     <p class="alert danger" role="alert">
       "This browser couldn't save your latest changes. Download the edition before you close the page."
     </p>

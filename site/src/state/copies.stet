@@ -34,7 +34,12 @@ pub fn save_copy(original: Transcript?, name: Str, text: Str) -> Bool {
       and corrected(desk.work, seen.witness.siglum, typed) is some(work) {
     take_up(work, "Saved {name}.")
   } else if room() > 0 {
-    how = if original is none { "" } else { " as a new copy, since another tab changed the old one" }
+    how = if original is none {
+      ""
+    } else {
+      " as a new copy, since another tab changed the old one"
+    }
+
     take_up(with_added(desk.work, [typed]), "Saved {name}{how}.")
   } else {
     complain(no_room)

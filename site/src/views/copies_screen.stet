@@ -8,7 +8,7 @@ import ../state/copies
 import ../state/desk
 import ../text/syllables { has_tibetan, syllables }
 import ./copy_form { CopyForm }
-import ./parts { Words }
+import ./parts { AskBeforeLeaving, Words }
 
 type Form = closed | adding | correcting(Transcript)
 
@@ -20,7 +20,7 @@ pub view CopiesScreen() {
 
   <div class="desk">
     <section class="stack">
-      <label>"Title" <input value={desk.work.title} on.change={desk.retitle(value)}/></label>
+      <Title/>
       if 0 < tibetan_count < @transcripts.size {
         <p class="alert warning">
           "Some copies are in Tibetan script and some aren't, so they'll differ everywhere. Type them all in one script."
@@ -50,6 +50,24 @@ pub view CopiesScreen() {
     :adding => <CopyForm original={none} on.close={@form = :closed}/>
     :correcting(original) => <CopyForm original={original} on.close={@form = :closed}/>
   }
+}
+
+view Title() {
+  var draft: Text? = none
+
+  if @draft is not none { <AskBeforeLeaving/> }
+  <label>
+    "Title"
+    <input
+      value={@draft else desk.work.title}
+      on.input={@draft = value}
+      on.change={
+        desk.retitle(value)
+        @draft = none
+      }
+      on.blur={@draft = none}
+    />
+  </label>
 }
 
 view CopyCard(transcript: Transcript, on.correct) {

@@ -4,11 +4,13 @@ import ../rules/work { Transcript, free_siglum }
 import ../state/copies
 import ../state/desk
 import ../text/line_endings { with_line_endings_of }
+import ./parts { AskBeforeLeaving }
 
 pub view CopyForm(original: Transcript?, on.close) {
   var name: Text = original?.witness.name else ""
   var text: Text = original?.text else ""
   var problem: Text? = none
+  live is_changed = @name != (original?.witness.name else "") or @text != (original?.text else "")
 
   fn submit() {
     if @name.is_blank() {
@@ -26,8 +28,7 @@ pub view CopyForm(original: Transcript?, on.close) {
   action cancel() {
     skip if running
 
-    is_changed = @text != (original?.text else "")
-    if not is_changed
+    if not @is_changed
         or await dialog.confirm(
           "Discard what you've typed?",
           accept: "Discard",
@@ -39,6 +40,7 @@ pub view CopyForm(original: Transcript?, on.close) {
 
   title = if original is some(known) { "Copy {known.witness.siglum}" } else { "A new copy" }
 
+  if @is_changed { <AskBeforeLeaving/> }
   <dialog.AlertDialog class="copy-form" aria-label={title} on.close={cancel()}>
     <form on.submit={submit()}>
       <h2>{title}</h2>

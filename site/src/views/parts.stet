@@ -1,4 +1,5 @@
 // Small pieces that several screens draw.
+import router
 import ../rules/place { Place }
 import ../rules/work { Witness }
 import ../state/script
@@ -29,6 +30,11 @@ pub view Sigla(witnesses: [Witness], chosen: [Int]) {
       " "
     }
   </span>
+}
+
+// Draw this for as long as closing or reloading the page would lose something.
+pub view AskBeforeLeaving() {
+  task ask { await router.ask_before_leaving("Leave without saving?") }
 }
 
 // Where two readings have the same words, their spaces and line breaks are what has to be seen.

@@ -5,7 +5,7 @@ import ../state/script
 import ../text/syllables { has_tibetan }
 import ../text/wylie { to_wylie }
 import ./advice { advice }
-import ./parts { Reading, Sigla, hue, legible }
+import ./parts { AskBeforeLeaving, Reading, Sigla, hue, legible }
 
 pub view Readings(index: Int, place: Place) {
   <div class="readings">
@@ -17,15 +17,29 @@ pub view Readings(index: Int, place: Place) {
     </ol>
     if place.is_open_punctuation() { <AllPunctuation/> }
     <div class="after">
-      <label>
-        "Remark, for the notes"
-        <textarea rows="1" value={place.remark} on.change={desk.annotate(index, value)}></textarea>
-      </label>
+      <Remark index={index} remark={place.remark}/>
       if place.verdict is not none {
         <button on.click={desk.reopen(index)}>"Reopen this place"</button>
       }
     </div>
   </div>
+}
+
+// It's saved when the focus leaves it, so that it's one step to undo.
+view Remark(index: Int, remark: Str) {
+  var draft: Text? = none
+
+  if @draft is not none { <AskBeforeLeaving/> }
+  <label>
+    "Remark, for the notes"
+    <textarea
+      rows="1"
+      value={@draft else remark}
+      on.input={@draft = value}
+      on.change={desk.annotate(index, value)}
+      on.blur={@draft = none}
+    ></textarea>
+  </label>
 }
 
 view AllPunctuation() {
