@@ -1,4 +1,4 @@
-import test_tabs { css, open_tab }
+import test_tabs { css, open_tab, wait }
 import ./visits { heading, judge, open_page, tally }
 
 with test_tabs
@@ -70,4 +70,12 @@ test "the arrows that move among the tabs don't also move the queue" {
   tab.click("Places")
   tab.press("left")
   expect heading(tab) == "Place 5 of 12"
+}
+
+test "a pause between S and the number doesn't turn mere spelling into a rejection" {
+  tab = open_page()
+  tab.press("s")
+  wait(3s)
+  tab.press("1")
+  expect tab.texts(css(".last .badge")) == ["Printed", "Mere spelling"]
 }
