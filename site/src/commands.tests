@@ -79,3 +79,32 @@ test "a pause between S and the number doesn't turn mere spelling into a rejecti
   tab.press("1")
   expect tab.texts(css(".last .badge")) == ["Printed", "Mere spelling"]
 }
+
+const spelling_prompt = "Mere spelling: press the number of the form to print, or Escape."
+
+test "a number means what the page says it will, whatever was pressed before and however slowly" {
+  keys = ["s", "shift+s", "escape", "x", "right"]
+  tab = open_page()
+  var is_spelling = false
+  for key in [each(keys), each(keys)] {
+    tab.press(key)
+    wait(10s)
+    if key != "x" { is_spelling = key is "s" | "shift+s" }
+    expect tab.is_visible(spelling_prompt) == is_spelling
+  }
+
+  tab.press("1")
+  expect tab.texts(css(".last .badge"))[1] == if is_spelling { "Mere spelling" } else { "Rejected" }
+  expect not tab.is_visible(spelling_prompt)
+}
+
+test "S is forgotten once the place has been left, or decided with a button" {
+  tab = open_page()
+  tab.press("s")
+  for button in ["Next place", "Previous place"] { tab.click(button) }
+  expect not tab.is_visible(spelling_prompt)
+  tab.press("s")
+  judge(tab, "1")
+  tab.click("Undo")
+  expect not tab.is_visible(spelling_prompt)
+}
