@@ -4,9 +4,13 @@ import ../rules/place { Verdict }
 import ./desk
 import ./screens
 
-pub type Action = choose(Text) | spell(Text) | previous | next | next_open | undo | redo | help
+pub type Action = choose(Text) | spell(Text) | set_spelling(Bool) | previous | next | next_open | undo | redo | help
 
 pub var shows_help = false
+
+// S makes the next number call the place mere spelling. It isn't the start of a two-key shortcut,
+// since those lapse after a moment, and the number alone would reject the other readings.
+pub var is_spelling = false
 
 var listener = shortcuts.Listener()
 
@@ -15,6 +19,12 @@ pub live commands = queue_commands() + [
   Command { id: Action.redo, label: "Redo", keys: "mod+shift+z" },
   Command { id: Action.help, label: "Help", keys: "?" },
 ]
+
+task forget_spelling {
+  restart on desk.current, desk.work.open_count()
+
+  @is_spelling = false
+}
 
 pub fn press(event: KeyEvent) {
   action = @listener.press(event, @commands) else return
@@ -34,6 +44,7 @@ fn run(action: Action) {
   match action {
     :choose(printed) => desk.decide(Verdict { printed })
     :spell(printed) => desk.decide(desk.work.places[desk.current].as_spelling(printed))
+    :set_spelling(is_on) => @is_spelling = is_on
     :previous => desk.go_to(desk.current - 1)
     :next => desk.go_to(desk.current + 1)
     :next_open => desk.go_to(desk.work.next_open(desk.current) else desk.current)
@@ -49,9 +60,18 @@ fn queue_commands() -> List<Command<Action>> {
   var found = List<Command<Action>>()
   if place.verdict is none {
     for i, reading in place.distinct_readings().first_items(9) {
-      found.push(command(:choose(reading), "Choose reading {i + 1}", "{i + 1}"))
-      found.push(command(:spell(reading), "Mere spelling: print reading {i + 1}", "s {i + 1}"))
+      if @is_spelling {
+        found.push(command(:spell(reading), "Mere spelling: print reading {i + 1}", "{i + 1}"))
+      } else {
+        found.push(command(:choose(reading), "Choose reading {i + 1}", "{i + 1}"))
+      }
     }
+
+    for keys in ["s", "shift+s"] {
+      found.push(command(:set_spelling(true), "Mere spelling, and then a number", keys))
+    }
+
+    if @is_spelling { found.push(command(:set_spelling(false), "Not mere spelling", "escape")) }
   }
 
   found.push(command(:previous, "Previous place", "left"))

@@ -1,5 +1,6 @@
 // The readings at one place, with the buttons that give a verdict.
 import ../rules/place { Place, Standing, Verdict }
+import ../state/commands
 import ../state/desk
 import ../state/script
 import ../text/syllables { has_tibetan }
@@ -9,7 +10,7 @@ import ./parts { AskBeforeLeaving, Reading, Sigla, hue, legible }
 
 pub view Readings(index: Int, place: Place) {
   <div class="readings">
-    <h3>{prompt(place)}</h3>
+    <h3 aria-live="polite">{prompt(place)}</h3>
     <ol>
       for i, reading in place.distinct_readings() key reading {
         <Candidate index={index} place={place} reading={reading} number={i + 1}/>
@@ -63,6 +64,10 @@ view AllPunctuation() {
 
 fn prompt(place: Place) -> Str {
   if place.verdict is not none { return "Your verdict" }
+  if commands.is_spelling {
+    return "Mere spelling: press the number of the form to print, or Escape."
+  }
+
   if place.is_only_punctuation() {
     return "Only the punctuation differs. Which should be printed?"
   }
