@@ -33,6 +33,26 @@ test "a dropped line is one slip, though another copy differs inside it" {
   expect slip_counts(["a ka kha ga z", "a ka khi ga z", "a z", "a z"]) == [([2, 3], 3, 1)]
 }
 
+test "a dropped line is one slip, though another copy adds or respells a syllable inside it" {
+  expect slip_counts(["a ka kha z", "a ka x kha z", "a z", "a z"]) == [([2, 3], 2, 1)]
+
+  var work = following(work_of(["a ka kha ga z", "a ka khya ga z", "a z", "a z"]), 0)
+  work.decide(1, work.places[1].as_spelling("kha "))
+  expect groups(work.places).map(group => group.slip_count(work.places)) == [1]
+}
+
+test "a syllable that has moved is one slip, though another copy breaks its line on the way" {
+  moved = "a ka kha ga yang z"
+  expect slip_counts(["a yang ka kha ga z", "a yang ka\nkha ga z", moved, moved])
+    == [([2, 3], 2, 1)]
+}
+
+test "a lost passage is one slip, whether its copy comes first or last" {
+  (whole, gappy, lost) = ("a b c d e f g z", "a c e g z", "a z")
+  expect slip_counts([whole, lost, gappy]) == [([1, 2], 3, 1)]
+  expect slip_counts([whole, gappy, lost]) == [([1, 2], 3, 1)]
+}
+
 test "separate slips are counted separately, even where another copy has lost the passage" {
   expect slip_counts(["a ka kha ga z", "a ki kha gi z", "a ki kha gi z", "a z"]) == [([1, 2], 2, 2)]
   expect slip_counts(["a ka kha ga z", "a ki kha gi z", "a ki kha gi z"]) == [([1, 2], 2, 2)]
