@@ -152,6 +152,7 @@ pub fn agreeing_in_words(place: Place, reading: Str) -> List<Int> {
 // copies differ inside it, but it's still one slip.
 pub fn Group.slip_count(self, places: [Place]) -> Int {
   claim result <= @places.size and (result >= 1 or @places.is_empty())
+  claim if any member in @members { is_one_gap(@places, places, member) } { result <= 1 }
 
   var count = 0
   for i, index in @places {
@@ -159,6 +160,17 @@ pub fn Group.slip_count(self, places: [Place]) -> Int {
   }
 
   count
+}
+
+// The copy says nothing at all from the first of these places to the last.
+spec fn is_one_gap(indexes: [Int], places: [Place], witness: Int) -> Bool {
+  every i in 1..indexes.size {
+    every at, place in places {
+      if indexes[i - 1] < at <= indexes[i] {
+        place.before.is_empty() and place.readings.get(witness) == ""
+      }
+    }
+  }
 }
 
 // Whether a copy runs through these places without getting back to the edited text.

@@ -58,6 +58,37 @@ test "separate slips are counted separately, even where another copy has lost th
   expect slip_counts(["a ka kha ga z", "a ki kha gi z", "a ki kha gi z"]) == [([1, 2], 2, 2)]
 }
 
+type Touch = kept | respelled | added_to | line_broken
+
+test "one slip weighs one, whatever a third copy has there and whatever is called spelling" {
+  slipped = each("a z", "a kha ga nga ka z", "a nga ka kha ga z")
+  var third = "a ka "
+  for syllable in ["kha", "ga"] {
+    third.add(match each(Touch.all) {
+      :kept => "{syllable} "
+      :respelled => "{syllable}s "
+      :added_to => "x {syllable} "
+      :line_broken => "{syllable}\n"
+    })
+  }
+
+  var copies: List<Text> = ["a ka kha ga nga z", slipped, slipped]
+  at = each(1..=3)
+  copies.insert(at, third + "nga z")
+  var work = following(work_of(copies), 0)
+  if each(false, true) {
+    for index, place in copy work.places {
+      if place.readings[at] != place.readings[0] {
+        work.decide(index, place.as_spelling(place.readings[0]))
+      }
+    }
+  }
+
+  pair = [1, 2, 3].filter(witness => witness != at)
+  group = groups(work.places).first_where(it => it.members == pair) else panic("they share a slip")
+  expect group.slip_count(work.places) == 1
+}
+
 test "each shared rejection is found once" (copies: List<List<Piece>>, acts: List<Act>) {
   places = edited(copies, acts).places
   found = groups(places)
