@@ -1,10 +1,14 @@
 // What the verdicts say about kinship. Copies that agree in a right reading only show that their
 // scribes were careful, so nothing counts here but a rejected reading that they share.
-import ../text/syllables { wording }
+import ../text/cutting { longest_move }
+import ../text/syllables { letters_of, wording }
 import ./place { Place }
 
 // Just these copies share a rejected reading, at each of these places.
 pub data Group { members: List<Int>, places: List<Int> }
+
+// The places from one index to another.
+data Run { first: Int, last: Int }
 
 // Two copies say the same thing here, and the editor has printed something else without calling
 // theirs mere spelling.
@@ -148,15 +152,16 @@ pub fn agreeing_in_words(place: Place, reading: Str) -> List<Int> {
   members
 }
 
-// How many slips a group shares. A dropped line is cut into several places wherever the other
-// copies differ inside it, but it's still one slip.
+// How many slips a group shares. A dropped line or a moved syllable is cut into several places
+// wherever the other copies differ inside it, but it's still one slip.
 pub fn Group.slip_count(self, places: [Place]) -> Int {
   claim result <= @places.size and (result >= 1 or @places.is_empty())
   claim if any member in @members { is_one_gap(@places, places, member) } { result <= 1 }
 
+  runs = @runs(places)
   var count = 0
-  for i, index in @places {
-    if i == 0 or not is_one_slip(places[@places[i - 1]..=index], @members[0]) { count += 1 }
+  for i, run in runs {
+    if i == 0 or not @members.any(it => is_move(places, runs[i - 1], run, it)) { count += 1 }
   }
 
   count
@@ -173,9 +178,44 @@ spec fn is_one_gap(indexes: [Int], places: [Place], witness: Int) -> Bool {
   }
 }
 
-// Whether a copy runs through these places without getting back to the edited text.
-fn is_one_slip(run: [Place], witness: Int) -> Bool {
-  run[1..].all(place => {
-    place.before.is_empty() and place.standing(place.readings[witness]) is :rejected | :undecided
+// Joins neighboring places if one of the copies runs through them without getting back to the
+// edited text.
+fn Group.runs(self, places: [Place]) -> List<Run> {
+  claim result.size <= @places.size and (result.size >= 1 or @places.is_empty())
+  claim if any member in @members { is_one_gap(@places, places, member) } { result.size <= 1 }
+
+  var found = List<Run>()
+  for i, index in @places {
+    if i > 0 and @members.any(it => stays_astray(places[@places[i - 1] + 1..=index], it)) {
+      found[found.size - 1].last = index
+    } else {
+      found.push(Run { first: index, last: index })
+    }
+  }
+
+  found
+}
+
+// A copy that says nothing hasn't got back, whatever the editor made of the others there.
+fn stays_astray(places: [Place], witness: Int) -> Bool {
+  places.all(place => {
+    reading = place.readings[witness]
+    place.before.is_empty()
+      and (reading.is_empty() or place.standing(reading) is :rejected | :undecided)
   })
+}
+
+// Whether what a copy lacks in one run is just what it has too much of in the other, close by.
+fn is_move(places: [Place], from: Run, to: Run, witness: Int) -> Bool {
+  var written = List<Text>(), printed = List<Text>()
+  for run in [from, to] {
+    for place in places[run.first..=run.last] {
+      written.append(letters_of(place.readings[witness]))
+      printed.append(letters_of(place.verdict?.printed else place.readings[witness]))
+    }
+  }
+
+  if written.sorted() != printed.sorted() { return false }
+  between = places[from.last + 1..to.first].map(place => place.before + place.readings[witness])
+  letters_of(between.join("") + places[to.first].before).size <= longest_move
 }

@@ -47,6 +47,12 @@ test "a syllable that has moved is one slip, though another copy breaks its line
     == [([2, 3], 2, 1)]
 }
 
+test "a loss and a gain are two slips if they're far apart, or aren't of the same syllables" {
+  for changed in ["a b c d e f g h ka z", "a b c ki d e f g h z"] {
+    expect slip_counts(["a ka b c d e f g h z", changed, changed]) == [([1, 2], 2, 2)]
+  }
+}
+
 test "a lost passage is one slip, whether its copy comes first or last" {
   (whole, gappy, lost) = ("a b c d e f g z", "a c e g z", "a z")
   expect slip_counts([whole, lost, gappy]) == [([1, 2], 3, 1)]
@@ -78,7 +84,7 @@ test "one slip weighs one, whatever a third copy has there and whatever is calle
   var work = following(work_of(copies), 0)
   if each(false, true) {
     for index, place in copy work.places {
-      if place.readings[at] != place.readings[0] {
+      if wording(place.readings[at]) != wording(place.readings[0]) {
         work.decide(index, place.as_spelling(place.readings[0]))
       }
     }

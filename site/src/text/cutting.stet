@@ -8,7 +8,7 @@ data Stretch { pieces: List<Text>, letters: List<List<Text>>, split: List<Int>, 
 type Kind = agreed | punctuation | wording
 
 // Two differences that are this many syllables apart may be halves of one change of order.
-const longest_move = 6
+pub const longest_move = 6
 
 // For each stretch, returns the byte at which it ends in each text.
 pub fn cuts(texts: [Text]) -> List<List<Int>> {

@@ -25,8 +25,10 @@ pub fn syllables(text: Str) -> List<Syllable> {
 }
 
 // What a text says, without its spacing and punctuation.
-pub fn wording(text: Str) -> Text {
-  syllables(text).map(syllable => syllable.letters).filter(it => not it.is_empty()).join(" ")
+pub fn wording(text: Str) -> Text { letters_of(text).join(" ") }
+
+pub fn letters_of(text: Str) -> List<Text> {
+  syllables(text).map(syllable => syllable.letters).filter(it => not it.is_empty())
 }
 
 pub fn is_tibetan(c: Char) -> Bool { c is '\u{f00}'..='\u{fff}' }

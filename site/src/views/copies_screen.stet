@@ -6,7 +6,7 @@ import ../rules/samples { Sample }
 import ../rules/work { Transcript }
 import ../state/copies
 import ../state/desk
-import ../text/syllables { has_tibetan, syllables }
+import ../text/syllables { has_tibetan, letters_of }
 import ./copy_form { CopyForm }
 import ./parts { AskBeforeLeaving, Words }
 
@@ -72,7 +72,7 @@ view Title() {
 
 view CopyCard(transcript: Transcript, on.correct) {
   witness = transcript.witness
-  count = syllables(transcript.text).count(it => not it.letters.is_empty())
+  count = letters_of(transcript.text).size
 
   <li class="leaf">
     <b class="letter">{witness.siglum}</b>
