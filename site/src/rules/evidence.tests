@@ -147,3 +147,15 @@ test "two copies that share only a typist's habits are never kin" (typed: List<T
   expect work.places.all(place => place.is_only_punctuation())
   for witness in 0..4 { expect groups(following(work, witness).places).is_empty() }
 }
+
+test "a copy that says just what's printed shares no slip with anyone" {
+  printed = "ni chos med chos chos chos yin "
+  work = work_of([
+    printed,
+    "chos chos chos yin ",
+    "ni ni chos med med chos chos chos yin ",
+    "ni chos chos med chos chos sems yin ",
+    printed,
+  ])
+  expect groups(following(work, 0).places).all(group => not group.members.has(4))
+}
