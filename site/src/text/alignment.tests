@@ -57,3 +57,24 @@ test "each text can be read off its row" (sounds: List<List<Sound>>) {
 
   expect columns.all(column => column.cells.any(cell => cell is not none))
 }
+
+fn spelled(sounds: [Sound]) -> Text { sounds.map(sound => "{sound.name} ").join("") }
+
+test "texts with the same words have the same row" (sounds: List<List<Sound>>, twin: Size) {
+  if sounds.is_empty() { return }
+  texts = sounds.first_items(6).map(row => spelled(row))
+  found = rows(texts + [texts[twin % texts.size].replace(" ", "/\n")])
+  expect found[texts.size] == found[twin % texts.size]
+}
+
+test "texts that share a passage have it in the same columns, though they differ elsewhere" (
+  sounds: List<List<Sound>>,
+  twin: Size,
+) {
+  if sounds.is_empty() { return }
+  passages = sounds.first_items(6).map(row => spelled(row.first_items(12)))
+  margin = List.filled_by(20, n => "w{n} ").join("")
+  texts = passages.map(passage => "one {margin}{passage}{margin}two")
+  found = rows(texts + ["uno {margin}{passages[twin % texts.size]}{margin}dos"])
+  expect found[texts.size] == found[twin % texts.size].replace("one", "uno").replace("two", "dos")
+}
