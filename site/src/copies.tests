@@ -78,6 +78,16 @@ test "correcting a copy keeps its line endings, and the verdicts elsewhere" {
   expect downloaded_copy(tab, "B: Copy 2") == "ku z kha\r\nz gi".bytes
 }
 
+test "the page says so when a correction takes a remark away" {
+  tab = open_page(work_of(["ka z kha", "ki z khi"]))
+  tab.type("Remark, for the notes", "Check the typing.")
+  tab.click("Copies")
+  tab.click("Correct copy B")
+  tab.type("Text", "ka z khi")
+  tab.click("Save and align")
+  expect tab.is_visible("Saved Copy 2. That sets aside 1 remark, where the readings have changed.")
+}
+
 test "correcting a copy with mixed line endings changes only what was typed" {
   tab = open_copies(work_of(["ka\r\nkha\nga\rnga\nca"]))
   tab.click("Correct copy A")

@@ -39,6 +39,25 @@ test "a remark stays when its place is reopened or cut differently" {
   expect found.places.map(place => place.remark) == ["A lost line.", "", "", "Unclear."]
 }
 
+fn remarks_after(earlier: [Text], index: Int, later: [Text]) -> List<(Text, Text)> {
+  var work = work_of(earlier)
+  work.annotate(index, "Here")
+  places = revised(work, transcripts(later)).places.filter(place => not place.remark.is_empty())
+  places.map(place => (place.readings[1], place.remark))
+}
+
+test "a remark doesn't stray along a passage that the first copy has lost" {
+  copies: List<Text> = ["a z", "a b c d e f g h z", "a b x d e f y h z"]
+  expect remarks_after(copies, 3, [copies[0], copies[1], "a b x d e f g h z"])
+    == [("d e f g h ", "Here")]
+}
+
+test "a remark doesn't stray to the place next door" {
+  copies: List<Text> = ["a b c d z", "a x c d z", "a b y w z"]
+  expect remarks_after(copies, 1, copies + ["a b c v z"]) == [("c ", "Here")]
+  expect remarks_after(copies, 1, copies[..2]).is_empty()
+}
+
 test "collating the same copies again changes nothing" (
   copies: List<List<Piece>>,
   acts: List<Act>,
