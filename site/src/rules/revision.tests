@@ -58,6 +58,39 @@ test "a remark doesn't stray to the place next door" {
   expect remarks_after(copies, 1, copies[..2]).is_empty()
 }
 
+type Fate = kept | changed | lost
+
+// Each word is numbered, and a remark has the numbers of the words that it's about.
+fn numbered(fates: [Fate]) -> Text {
+  List
+    .filled_by(8, n => {
+      match fates.get(n) else Fate.kept {
+        :kept => "ka{n} "
+        :changed => "ki{n} "
+        :lost => ""
+      }
+    })
+    .join("")
+}
+
+fn numbers_in(text: Str) -> List<Char> { text.char_list().filter(c => c.is_digit()) }
+
+test "a remark is only ever found with some of the words that it was written about" (
+  copies: List<List<Fate>>,
+  last: List<Fate>,
+  is_added: Bool,
+) {
+  earlier = copies.first_items(3).map(fates => numbered(fates)) + [numbered([]), numbered([:lost])]
+  var work = work_of(earlier)
+  for index, place in copy work.places { work.annotate(index, place.readings.join("")) }
+
+  later = if is_added { earlier + [numbered(last)] } else { [numbered(last)] + earlier[1..] }
+  for place in revised(work, transcripts(later)).places {
+    here = numbers_in(place.readings.join(""))
+    for remark in place.remark.lines() { expect numbers_in(remark).any(n => here.has(n)) }
+  }
+}
+
 test "collating the same copies again changes nothing" (
   copies: List<List<Piece>>,
   acts: List<Act>,
