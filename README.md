@@ -98,7 +98,8 @@ of the Wylie.
 - An edition's file has no checksum. If it's edited and its notes still add up, it's taken at its word.
 - The edition prints only what some copy says. A conjecture can go in a place's remark.
 - When a copy is added, corrected or removed, a place is reopened if it has a new wording, has lost
-  the printed one, or is cut differently. A remark goes if its place does. Undo brings them back.
+  the printed one, or is cut differently. A remark goes if no place has any of its text. The page
+  says how many verdicts and remarks have gone, and Undo brings them back.
 - The browser asks before you leave, while there's typing that isn't saved yet or a save has failed.
 - Tabs share the work. If one has missed another's save, its next change is refused, and it catches up.
   A correction to a copy that another tab has changed meanwhile is saved as a new copy.

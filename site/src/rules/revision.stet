@@ -247,21 +247,41 @@ fn same_places(old_sites: [Site], new_sites: [Site]) -> List<Int?> {
   new_sites.map(site => indexes.get(site))
 }
 
-// A remark stays at its site. If that's now cut differently, it goes to the first place that
-// touches it.
 fn moved_remarks(earlier: Work, old_sites: [Site], new_sites: [Site]) -> Map<Int, Text> {
   var remarks = Map<Int, Text>()
   for source, site in old_sites {
     remark = earlier.places[source].remark
     if remark.is_empty() { continue }
-    index =
-      new_sites.find(site) else new_sites.find_where(other => other.touches(site)) else continue
+    index = site.find_among(new_sites) else continue
     remarks[index] = if remarks.get(index) is some(first) { "{first}\n{remark}" } else { remark }
   }
 
   remarks
 }
 
-fn Site.touches(self, other: Site) -> Bool {
-  @spans[0].0 <= other.spans[0].1 and other.spans[0].0 <= @spans[0].1
+// How many remarks a revision had no place for.
+pub fn lost_remark_count(earlier: Work, later: Work) -> Int {
+  (old_sites, new_sites) = sites_in_common(earlier, later)
+  var count = 0
+  for source, place in earlier.places {
+    if not place.remark.is_empty() and old_sites.get(source)?.find_among(new_sites) is none {
+      count += 1
+    }
+  }
+
+  count
+}
+
+// A remark stays at its site. If that's now cut differently, it goes to the first place that has
+// some of its text.
+fn Site.find_among(self, sites: [Site]) -> Int? {
+  sites.find(self) else try sites.find_where(other => @overlaps(other))
+}
+
+fn Site.overlaps(self, other: Site) -> Bool {
+  for i, (start, end) in @spans {
+    if max(start, other.spans[i].0) < min(end, other.spans[i].1) { return true }
+  }
+
+  false
 }

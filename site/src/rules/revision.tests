@@ -75,7 +75,7 @@ fn numbered(fates: [Fate]) -> Text {
 
 fn numbers_in(text: Str) -> List<Char> { text.char_list().filter(c => c.is_digit()) }
 
-test "a remark is only ever found with some of the words that it was written about" (
+test "a remark is only ever found with some of the words that it's about, or else is counted" (
   copies: List<List<Fate>>,
   last: List<Fate>,
   is_added: Bool,
@@ -85,7 +85,10 @@ test "a remark is only ever found with some of the words that it was written abo
   for index, place in copy work.places { work.annotate(index, place.readings.join("")) }
 
   later = if is_added { earlier + [numbered(last)] } else { [numbered(last)] + earlier[1..] }
-  for place in revised(work, transcripts(later)).places {
+  found = revised(work, transcripts(later))
+  kept = found.places.sum(place => Int(place.remark.lines().size))
+  expect kept + lost_remark_count(work, found) == work.places.size
+  for place in found.places {
     here = numbers_in(place.readings.join(""))
     for remark in place.remark.lines() { expect numbers_in(remark).any(n => here.has(n)) }
   }

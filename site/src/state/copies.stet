@@ -6,7 +6,7 @@ import ../rules/copy_changes {
 }
 import ../rules/edition_file
 import ../rules/resuming { resume }
-import ../rules/revision { transcripts_of }
+import ../rules/revision { lost_remark_count, transcripts_of }
 import ../rules/samples { Sample }
 import ../rules/sections { is_edition_file }
 import ../rules/work { Transcript, Witness, Work, max_copies }
@@ -139,18 +139,27 @@ fn put_on_desk(work: Work) -> Bool {
 fn room() -> Int { max_copies - desk.work.witnesses.size }
 
 fn take_up(work: Work, news: Str) -> ignorable Bool {
-  lost = desk.work.decided_count() - work.decided_count()
+  lost = losses(desk.work, work)
   if not desk.revise(work) { return false }
-  if lost > 0 {
+  if lost.is_empty() {
+    toasts.show(news)
+  } else {
     toasts.show(
-      "{news} That sets aside {lost.with_noun("verdict", "verdicts")}, where the readings have changed.",
+      "{news} That sets aside {lost.join(" and ")}, where the readings have changed.",
       duration: 10s,
     )
-  } else {
-    toasts.show(news)
   }
 
   true
+}
+
+fn losses(earlier: Work, later: Work) -> List<Text> {
+  verdicts = earlier.decided_count() - later.decided_count()
+  remarks = lost_remark_count(earlier, later)
+  var found = List<Text>()
+  if verdicts > 0 { found.push(verdicts.with_noun("verdict", "verdicts")) }
+  if remarks > 0 { found.push(remarks.with_noun("remark", "remarks")) }
+  found
 }
 
 fn complain(problem: Str) { toasts.show(problem, kind: :error, duration: 15s) }
