@@ -159,3 +159,11 @@ test "a copy that says just what's printed shares no slip with anyone" {
   ])
   expect groups(following(work, 0).places).all(group => not group.members.has(4))
 }
+
+test "an a-chung that a word processor has curled isn't taken for one that's been dropped" {
+  expect slip_counts(["ka 'di z", "ka ‘di z", "ka di z", "ka di z"]) == [([2, 3], 1, 1)]
+}
+
+test "two typists who spell out the sign for om aren't kin" {
+  expect slip_counts(["ༀ་མ་ཎི", "ཨོཾ་མ་ཎི", "ཨོཾ་མ་ཎི"]).is_empty()
+}
