@@ -117,7 +117,7 @@ test "each shared rejection is found once" (copies: List<List<Piece>>, acts: Lis
 }
 
 // What a scribe wrote is a row of sounds. A typist chooses how to encode each, and what follows it.
-type Sound = ka | gha | hum
+type Sound = ka | gha | hum | om
 type Gap = tsheg | unbroken_tsheg | shad | double_shad | terma_mark | newline | hidden_break
 
 data Typed { sound: Sound, is_in_parts: Bool, gap: Gap }
@@ -128,6 +128,8 @@ table Sound.encoded(self, is_in_parts: Bool) -> Str {
   :gha | true  => "\u{f42}\u{fb7}"
   :hum | false => "ཧ\u{f75}\u{f83}"
   :hum | true  => "ཧ\u{f71}\u{f74}\u{f83}"
+  :om  | false => "ༀ"
+  :om  | true  => "ཨོཾ"
 }
 
 table Gap.text(self) -> Str {

@@ -87,6 +87,14 @@ test "no two Tibetan letters or signs are taken for one another" {
   expect Set.of(letters.map(c => wording("ཀ{c}"))).size == letters.size
 }
 
+test "every kind of apostrophe is the letter a-chung, wherever it is in a syllable" {
+  for form in ["'di", "pa'i", "mkha'", "ka 'gro ba'i dga'/"] {
+    typed = form.replace("'", each("'", "‘", "’", "ʼ"))
+    expect wording(typed) == wording(form) and wording(typed) != wording(form.replace("'", ""))
+    expect pieces(typed).map(it => it.char_count()) == pieces(form).map(it => it.char_count())
+  }
+}
+
 test "Wylie's capitals and joining marks are part of its words" {
   forms = ["ta", "Ta", "tA", "gyag", "g.yag", "padma", "pad+ma", "pa", "pa'", "ki", "k-i"]
   expect forms.map(form => wording(form)) == forms.map(form => form.text())
