@@ -4,7 +4,16 @@ import ../rules/place { Verdict }
 import ./desk
 import ./screens
 
-pub type Action = choose(Text) | spell(Text) | set_spelling(Bool) | previous | next | next_open | undo | redo | help
+pub type Action =
+  | choose(Text)
+  | spell(Text)
+  | set_spelling(Bool)
+  | previous
+  | next
+  | next_open
+  | undo
+  | redo
+  | help
 
 pub var shows_help = false
 
@@ -71,7 +80,9 @@ fn queue_commands() -> List<Command<Action>> {
       found.push(command(:set_spelling(true), "Mere spelling, and then a number", keys))
     }
 
-    if @is_spelling { found.push(command(:set_spelling(false), "Not mere spelling", "escape")) }
+    if @is_spelling {
+      found.push(command(:set_spelling(false), "Not mere spelling", "escape"))
+    }
   }
 
   found.push(command(:previous, "Previous place", "left"))
