@@ -91,9 +91,9 @@ of the Wylie.
 - A group is a family if it shares more slips than every group that cuts across it. A tie leaves both
   out. The tree has only lost sources, so it never says that one copy was made from another.
 - Two rejected readings are shared only if they're spelled alike.
-- ༀ as one character isn't the same words as ཨོཾ spelled out, and a mark that's written on a letter is
-  part of its syllable. The editor can call those mere spelling. Changing what counts as the same words
-  would change saved verdicts, and could stop an edition that's been downloaded from opening.
+- ༀ is the same word as ཨོཾ, and ‘, ’ and ʼ are all Wylie's apostrophe. Work and editions from before that
+  was so still open, with nothing newly rejected. Their places are cut as they were, until a copy is saved.
+- A mark that's written on a letter is part of its syllable. The editor can call it mere spelling.
 - Correcting a copy keeps the endings of its lines, even if they're mixed.
 - An edition's file has no checksum. If it's edited and its notes still add up, it's taken at its word.
 - The edition prints only what some copy says. A conjecture can go in a place's remark.

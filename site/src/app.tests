@@ -60,6 +60,20 @@ test "saved work that can't be read is reported" {
   expect tally(tab) == "1 decided, 11 open" and tab.stored(:unsent, "work.unread") == `{"title": 3}`
 }
 
+test "a spelling that an earlier version saved is still a spelling" {
+  tab = open_page()
+  tab.store(
+    :unsent,
+    "work",
+    `{"title":"Older","ending":"",`
+      + `"witnesses":[{"siglum":"A","name":"One"},{"siglum":"B","name":"Two"}],`
+      + `"places":[{"before":"","readings":["ga 'di","gya ‘di"],"remark":"",`
+      + `"verdict":{"printed":"ga 'di","spellings":["ga 'di","gya di"]}}]}`,
+  )
+  tab.reload()
+  expect tab.texts(css(".candidate .badge")) == ["Printed", "Mere spelling"]
+}
+
 test "every screen fits a phone" {
   set_time_limit(2m)
   tab = open_page()

@@ -205,3 +205,31 @@ test "the other sample opens at its first place" {
   tab.click("The Dhammapada, in English")
   expect heading(tab) == "Place 1 of 9" and not tab.is_visible("Wylie")
 }
+
+test "an edition from when ‘ and ༀ were words of their own still opens, with every copy intact" {
+  tab = open_copies(none)
+  open_edition(tab, """
+    An edition made with Choose Among the Readings
+
+    TITLE
+    "Older"
+
+    COPIES
+    A "One"
+    B "Two"
+    C "Three"
+
+    TEXT
+    ⟦1 ka 'di ⟧z ⟦2 ༀ ⟧z
+
+    NOTES
+    1 rejected in B "ka ‘di "
+    1 rejected in C "ka/ "
+    2 rejected in B C "ཨོཾ "
+
+    END
+    """)
+  tab.click("Choose")
+  expect tab.texts(css(".candidate .badge")) == ["Printed", "Mere spelling", "Rejected"]
+  expect downloaded_copy(tab, "B: Two") == "ka ‘di z ཨོཾ z".bytes
+}

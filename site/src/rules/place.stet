@@ -19,7 +19,30 @@ pub type Place {
   // The copies do differ here. An edition with a place where they don't has lost a note.
   claim any reading in @readings { reading != @readings[0] }
 
-pub Place is Json
+// A verdict is saved with wordings, so a change to `wording` needs a new version and an upgrade.
+pub Place is Json {
+  version = 2
+  fn upgrade(take old: PlaceV1) -> Place {
+    verdict = old.verdict.map(it => upgraded(it, old.readings))
+    Place { before: old.before, readings: old.readings, verdict, remark: old.remark }
+  }
+}
+
+// In version 1, ‘ was punctuation, and ༀ and ʼ had wordings of their own.
+type PlaceV1 { before: Text, readings: List<Text>, verdict: Verdict? = none, remark: Text = "" }
+  claim if @verdict is some(verdict) { @readings.has(verdict.printed) }
+  claim any reading in @readings { reading != @readings[0] }
+
+pub PlaceV1 is Json
+
+// Whatever wasn't rejected then is still mere spelling.
+fn upgraded(verdict: Verdict, readings: [Text]) -> Verdict {
+  claim result.printed == verdict.printed
+
+  accepted = (verdict.spellings + [verdict.printed]).map(it => wording(it.replace("‘", " ")))
+  kept = readings.filter(it => accepted.has(wording(it.replace("‘", " "))))
+  Verdict { printed: verdict.printed, spellings: kept.map(it => wording(it)) }
+}
 
 // How far a place has got. It's `chosen` if any reading there has been rejected.
 pub table State | label: Str {

@@ -33,6 +33,51 @@ pub fn resume(edition: Edition) -> Work {
   Work.of(edition.title, edition.witnesses, Collation { places, ending: edition.ending })
 }
 
+// The page once took some ways of typing a letter for different words. So an older edition may
+// reject the very words that it prints or calls mere spelling, and those become mere spelling too.
+pub fn brought_up_to_date(edition: Edition) -> Edition {
+  claim result == Edition { ..edition, entries: result.entries }
+  claim result.entries.size == edition.entries.size
+    and every i, was in edition.entries { is_relabeling(was, result.entries[i]) }
+
+  claim every work: Work {
+    if is_edition_of(edition, work) { result == edition }
+  }
+
+  Edition { ..edition, entries: edition.entries.map(entry => relabeled(entry)) }
+}
+
+spec fn is_relabeling(was: Entry, now: Entry) -> Bool {
+  now == Entry { ..was, variants: now.variants }
+    and now.variants.size == was.variants.size
+    and every i, variant in was.variants {
+      now.variants[i] == variant
+        or (is_rejected_in_vain(variant, was)
+          and now.variants[i] == Variant { ..variant, standing: :spelling })
+    }
+}
+
+fn relabeled(entry: Entry) -> Entry {
+  claim is_relabeling(entry, result)
+  claim every place: Place {
+    if records(entry, place) { result == entry }
+  }
+
+  variants = entry.variants.map(it => {
+    Variant { ..it, standing: if is_rejected_in_vain(it, entry) { :spelling } else { it.standing } }
+  })
+
+  Entry { ..entry, variants }
+}
+
+fn is_rejected_in_vain(variant: Variant, entry: Entry) -> Bool {
+  printed = entry.printed else return false
+  words = wording(variant.text)
+  variant.standing == :rejected
+    and (words == wording(printed)
+      or entry.variants.any(it => it.standing == :spelling and wording(it.text) == words))
+}
+
 // The downloaded edition is the only backup. Whatever the work, its file opens, and gives back
 // every byte of every copy and all that the editor has said of them.
 pub fn by_way_of_file(work: Work) -> Work {
@@ -45,7 +90,9 @@ pub fn by_way_of_file(work: Work) -> Work {
   file = edition_file.write(edition)
   prove edition_file.is_file_of(file, edition)
   if not is_edition_file(file) { fail Damaged { reason: "It has no heading." } }
-  opened = edition_file.read(file)
+  as_read = edition_file.read(file)
+  prove as_read == edition and is_edition_of(as_read, work)
+  opened = brought_up_to_date(as_read)
   prove opened == edition and is_edition_of(opened, work)
   resumed = resume(opened)
   proof one_work_fits(opened, work, resumed)

@@ -26,7 +26,7 @@ pub type Work {
       and every j in 0..i { @witnesses[j].siglum != @witnesses[i].siglum }
   }
 
-pub Work is Json
+pub Work is Json { is_saved = true }
 
 pub fn Work.new(title: Str, transcripts: [Transcript]) -> Work {
   require are_lettered(transcripts.map(transcript => transcript.witness))

@@ -5,7 +5,7 @@ import ../rules/copy_changes {
   NewCopy, corrected, has_copy, is_addition, is_correction, is_removal, with_added, without,
 }
 import ../rules/edition_file
-import ../rules/resuming { resume }
+import ../rules/resuming { brought_up_to_date, resume }
 import ../rules/revision { lost_remark_count, transcripts_of }
 import ../rules/samples { Sample }
 import ../rules/sections { is_edition_file }
@@ -88,7 +88,7 @@ pub action open_edition(file: File) {
     return complain("{name} isn't an edition made with this page.")
   }
 
-  work = resume(edition_file.read(text)) catch damage {
+  work = resume(brought_up_to_date(edition_file.read(text))) catch damage {
     return complain("{name} is damaged. {damage.reason}")
   }
 

@@ -48,10 +48,15 @@ fn end_of_letters(chars: [Char], start: Int) -> Int {
 }
 
 // In Wylie an apostrophe is the letter a-chung, and an underscore is a space.
-fn is_letter(c: Char) -> Bool { c is '\'' | '’' or (c != '_' and unicode.is_word_char(c)) }
+fn is_letter(c: Char) -> Bool {
+  c is '\'' | '‘' | '’' or (c != '_' and unicode.is_word_char(c))
+}
 
 // Wylie writes these inside a syllable, as in "g.yag" and "pad+ma".
 fn joins_letters(c: Char) -> Bool { c is '.' | '+' | '-' | '~' }
 
-// Keyboards differ in how they encode the same stack or apostrophe, which is no fault of a scribe.
-fn standardized(letters: Str) -> Text { unicode.nfd(letters).replace("’", "'") }
+// Keyboards differ in how they encode the same stack, om or apostrophe, which is no fault of a
+// scribe.
+fn standardized(letters: Str) -> Text {
+  unicode.nfd(letters.replace("ༀ", "ཨོཾ")).replace("‘", "'").replace("’", "'").replace("ʼ", "'")
+}
