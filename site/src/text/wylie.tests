@@ -14,6 +14,11 @@ test "particles that are joined on" {
 
 test "a prefixed g is told from a g with y below it" { expect to_wylie("གཡག་གྱག") == "g.yag gyag" }
 
+test "a letter that's written below another is told from one that only looks so in Wylie" {
+  expect to_wylie("ཤཱུ་ནྱ་ཏཱ་ཤཱུ་ཉ་ཏཱ") == "shU n+ya tA shU nya tA"
+  expect to_wylie("བྲི་བརི་བློ་བལོ") == "bri b.ri blo b.lo"
+}
+
 test "Sanskrit" {
   expect to_wylie("ཨོཾ་མ་ཎི་པདྨེ་ཧཱུྃ") == "oM ma Ni pad+me hU~M"
   expect to_wylie("ཏདྱ་ཐཱ་བོ་དྷི་སྭཱ་ཧཱ") == "tadya thA bo d+hi swA hA"
