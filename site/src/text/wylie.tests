@@ -33,3 +33,16 @@ type Code = u8
 test "any run of Tibetan characters can be written" (codes: List<Code>) {
   _ = to_wylie(Text.from_chars(codes.filter_map(code => Char.of(0xf00 + Int(code)))))
 }
+
+test "no two syllables of a stack and a letter before or after it are written alike" {
+  set_time_limit(2m)
+  letters = "ཀཁགངཅཆཇཉཊཋཌཎཏཐདནཔཕབམཙཚཛཝཞཟའཡརལཤཥསཧཨ".char_list()
+  below = [""] + letters.map(c => "{Char(u32(Int(c) + 0x50))}")
+  stacks = letters.flat_map(top => below.map(rest => "{top}{rest}"))
+  var seen = Map<Text, Text>()
+  for stack in stacks.flat_map(it => [it, "{it}\u{f72}", "{it}\u{f7b}"]) {
+    for syllable in [stack] + "གདབམའསཨ".char_list().flat_map(c => ["{c}{stack}", "{stack}{c}"]) {
+      expect seen.get_or_insert(to_wylie(syllable), syllable) == syllable
+    }
+  }
+}
