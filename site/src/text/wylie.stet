@@ -51,15 +51,20 @@ fn syllable(stacks: [Stack]) -> Text {
     is_prefix = i == 0 and root == 1
     if is_prefix or (i > root and is_suffix(stacks[i..])) {
       written.add(stack.letters[0])
-
-      // The dot tells a prefixed g from one that has y below it.
-      if is_prefix and stack.is_bare(["g"]) and stacks[1].letters == ["y"] { written.add(".") }
+      if is_prefix and would_run_into(stack.letters[0], stacks[1]) { written.add(".") }
     } else {
+      // This letter is written only by its vowel, which would seem to be the last stack's.
+      if i > 0 and stack.letters == ["a"] { written.add(".") }
       written.add(stack.sounded())
     }
   }
 
   written
+}
+
+// Whether a prefix and its root would read as one stack or one letter, as in "gyag" for "g.yag".
+fn would_run_into(prefix: Str, root: Stack) -> Bool {
+  root.letters is ["y" | "r" | "l" | "w"] or consonants.has("{prefix}{root.letters[0]}")
 }
 
 // The script leaves the vowel a unwritten, so the stack that carries it has to be worked out.
@@ -103,8 +108,13 @@ fn Stack.sounded(self) -> Text {
 }
 
 // A native stack is one letter, perhaps with r, l or s above it and y, r, l or w below. Others
-// spell Sanskrit.
+// spell Sanskrit, as do those that would read as another letter, such as n over y, or as a vowel.
 fn Stack.is_native(self) -> Bool {
+  if @letters.has("a") { return false }
+  for i in 1..@letters.size {
+    if consonants.has(@letters[i - 1] + @letters[i]) { return false }
+  }
+
   top = if @letters.size > 1 and @letters[0] is "r" | "l" | "s" { 2 } else { 1 }
   @letters[top..].all(letter => letter is "y" | "r" | "l" | "w")
 }
