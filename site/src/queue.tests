@@ -154,3 +154,12 @@ test "a long queue shows its beads a round at a time" {
   expect heading(tab) == "Place 28 of 30" and tab.count(css(".bead")) == 3
   expect tab.name_of(css(".bead[aria-current]")) == "Place 28: Open"
 }
+
+test "of a long passage that a copy has lost, the leaf shows just the two ends" {
+  passage = List.filled_by(300, n => "w{n} ").join("")
+  tab = open_page(work_of(["ka {passage}kha", "ka kha"]))
+  cells = tab.texts(css(".here .cell:first-child"))
+  expect cells.size == 57
+  expect cells[27..30] == ["w27", "… 244 more …", "w272"]
+  expect readings(tab) == ["{passage}A", "omitted B"]
+}
