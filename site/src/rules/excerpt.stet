@@ -11,6 +11,9 @@ pub data Excerpt { before: List<Column>, at: List<Column>, after: List<Column> }
 
 // Each side has up to `reach` columns.
 pub fn excerpt(work: Work, index: Int, reach: Size) -> Excerpt {
+  // There's only so much to draw, however long the text or the place.
+  claim result.before.size + result.at.size + result.after.size <= 4 * reach
+
   var before = shared_before(work, index), earlier = index - 1
   while before.size < reach and earlier >= 0 {
     before = shared_before(work, earlier) + columns_at(work, earlier) + before
