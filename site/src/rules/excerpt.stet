@@ -7,9 +7,10 @@ import ./work { Work }
 // none where the copies agree.
 pub data Column { cells: List<Text>, place: Int? }
 
-pub data Excerpt { before: List<Column>, at: List<Column>, after: List<Column> }
+// `left_out` counts the columns that are missing from the middle of `at`.
+pub data Excerpt { before: List<Column>, at: List<Column>, left_out: Int, after: List<Column> }
 
-// Each side has up to `reach` columns.
+// Each side has up to `reach` columns, and so does each end of the place itself.
 pub fn excerpt(work: Work, index: Int, reach: Size) -> Excerpt {
   // There's only so much to draw, however long the text or the place.
   claim result.before.size + result.at.size + result.after.size <= 4 * reach
@@ -26,9 +27,13 @@ pub fn excerpt(work: Work, index: Int, reach: Size) -> Excerpt {
     later += 1
   }
 
+  var at = columns_at(work, index)
+  left_out = max(0, at.size - 2 * reach)
+  if left_out > 0 { at.remove_range(reach, reach + left_out) }
   Excerpt {
     before: before.last_items(reach).list(),
-    at: columns_at(work, index),
+    at,
+    left_out,
     after: after.first_items(reach).list(),
   }
 }

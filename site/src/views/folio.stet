@@ -1,6 +1,5 @@
 // The copies around one place, a row each, on a long leaf like a page of a Tibetan book.
 import ../rules/excerpt { Column, excerpt }
-import ../rules/place { Place }
 import ../rules/work { Work }
 import ../state/script
 import ./parts { Words, hue }
@@ -11,6 +10,7 @@ pub view Folio(work: Work, index: Int) {
   live found = excerpt(work, index, reach)
 
   place = work.places[index]
+  hues = place.readings.map(reading => hue(place, reading))
 
   <div class="folio leaf" role="img" aria-label={description(@found.before, @found.after)}>
     <div class="margin">
@@ -22,7 +22,12 @@ pub view Folio(work: Work, index: Int) {
       for i, column in @found.before key i { <Context column={column}/> }
     </div>
     <div class="here">
-      for i, column in @found.at key i { <Differing place={place} column={column}/> }
+      for i, column in @found.at key i {
+        if i == reach and @found.left_out > 0 {
+          <div class="column"><span class="cell">"… {@found.left_out.with_commas()} more …"</span></div>
+        }
+        <Differing hues={hues} column={column}/>
+      }
     </div>
     <div class="side after">
       for i, column in @found.after key i { <Context column={column}/> }
@@ -36,10 +41,10 @@ view Context(column: Column) {
   </div>
 }
 
-view Differing(place: Place, column: Column) {
+view Differing(hues: [Int], column: Column) {
   <div class="column">
     for i, text in column.cells key i {
-      <span class="cell" data-hue={hue(place, place.readings[i])}><Syllable text={text}/></span>
+      <span class="cell" data-hue={hues[i]}><Syllable text={text}/></span>
     }
   </div>
 }
