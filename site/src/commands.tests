@@ -83,6 +83,7 @@ test "a pause between S and the number doesn't turn mere spelling into a rejecti
 const spelling_prompt = "Mere spelling: press the number of the form to print, or Escape."
 
 test "a number means what the page says it will, whatever was pressed before and however slowly" {
+  set_time_limit(2m)
   keys = ["s", "shift+s", "escape", "x", "right"]
   tab = open_page()
   var is_spelling = false

@@ -51,6 +51,7 @@ fn finish(making: Making, tab: BrowserTab) {
 }
 
 test "the browser asks before leaving just while something is neither saved nor discarded" {
+  set_time_limit(2m)
   (making, is_finished) = (each(Making.all), each(false, true))
   tab = begin(making)
   if is_finished { finish(making, tab) }

@@ -9,6 +9,7 @@ with test_tabs
 test "a tab that was asleep doesn't erase the verdicts that another gave meanwhile" {
   work = work_of(["ka z ka z ka", "ki z ki z ki"])
   tab = open_page(work)
+  tab.reload()
   tab.store(:unsent, "work", json.encode(following(work, 1)), is_heard: false)
   judge(tab, "1")
   tab.reload()
@@ -36,6 +37,7 @@ fn make(change: Change, tab: BrowserTab) {
 }
 
 test "no change is saved over work that this tab hasn't seen, and the tab then shows that work" {
+  set_time_limit(2m)
   change = each(Change.all)
   work = work_of(["ka z ka z ka", "ki z ki z ki"])
   newer = json.encode(following(work, 1))

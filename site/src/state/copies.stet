@@ -15,8 +15,8 @@ import ./screens
 
 pub const no_room = "There's a letter for each of 26 copies, and they're all taken."
 
-// Saves a correction to the original, or else adds a copy. Returns false if it
-// couldn't, so that the form stays open.
+// Saves a correction to the original, or else adds a copy. Returns false if it couldn't, so that
+// the form stays open.
 pub fn save_copy(original: Transcript?, name: Str, text: Str) -> Bool {
   // The only copy that it may replace is the very one that the editor had in front of them.
   claim before desk.revise(next) {

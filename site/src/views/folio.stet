@@ -24,7 +24,9 @@ pub view Folio(work: Work, index: Int) {
     <div class="here">
       for i, column in @found.at key i {
         if i == reach and @found.left_out > 0 {
-          <div class="column"><span class="cell">"… {@found.left_out.with_commas()} more …"</span></div>
+          <div class="column">
+            <span class="cell">"… {@found.left_out.with_commas()} more …"</span>
+          </div>
         }
         <Differing hues={hues} column={column}/>
       }
