@@ -14,6 +14,22 @@ no server. Your work stays in your browser, one text at a time.
     stet prove          # proves the claims
     stet release        # writes the site to site/dist
 
+## Open questions for the owner
+
+- **Should a long loss count as sharing a short one?** If B lacks a whole leaf and C drops one syllable
+  inside it, both read "omitted" there, and that's one slip for a family B C. It could count only where
+  two copies lose just the same stretch, which would miss a loss that a later scribe made longer.
+- **Should two spellings of one rejected reading be shared?** With *yod* printed, *med* in B and C and
+  *myed* in D make a family B C, and D is left out by its spelling alone. Joining them would take a new
+  kind of verdict.
+- **Should an edition's file have a checksum?** If a note is deleted or a space is added to its text, and
+  the rest still adds up, it opens with that copy changed. A checksum would catch that, and would also
+  catch someone who corrects the file on purpose.
+- **Should the page mend the seam between two verdicts?** If A ends at "kha" and B goes on "kha ga",
+  following A's punctuation and choosing B's "ga" can print "khaga". A shad can be left too early in the
+  same way. Each verdict is printed just as it was given, and mending it would print marks that no
+  verdict chose.
+
 ## Using it
 
 It opens on a practice text, abridged from the Heart Sūtra, with a gloss at each place for those who
@@ -35,29 +51,34 @@ Tibetan script can be shown in Wylie, which a device with no Tibetan font gets t
 - Proved: collating loses, adds and moves no byte of any copy, however poor the alignment. Verdicts,
   remarks and the title change no copy. Adding, correcting or removing a copy leaves every other with
   its letter, its name and its text, and a copy that's saved has just the name and text it was given.
+  The form replaces a copy only if that still has the name and text that the form began with.
 - Proved: rebuilding a copy from the edition and its notes gives all that it says. The notes have
   every reading that isn't printed, with just the copies that have it, and the editor's own label and
   remark.
 - Proved: the file that's written for any work opens again. It gives back the title, each copy's
   letter, name and text, what's printed, which readings are rejected or mere spelling, and each
-  remark. Whatever notes are read from a file, it opens only as a work of which they're all true.
+  remark. Whatever notes are read from a file, it opens only as a work of which they're all true. The
+  one exception is a note that rejects the very words which are printed or called mere spelling, as an
+  older edition's may. That reading opens as mere spelling.
 - Checked on every call: that the alignment cuts inside the texts, and that a new copy gets a letter
   of its own. If not, the change stops and nothing is saved.
 - Only tested: the way from the form or a copy's file to the text that's saved, line endings included.
-  Also the browser's downloads and storage, an edition that has gained carriage returns or spaces,
-  refusing one that's cut short, keeping remarks when the copies change, and drawing the notes.
+  Also the browser's downloads and storage, upgrading older work, an edition that has gained carriage
+  returns or has spaces added to its notes, refusing one that's cut short, keeping remarks when the
+  copies change, and drawing the notes.
 
 **Only shared rejected readings count as evidence of kinship, and spelling variants never do.**
 - Proved: each group, whether it's a family or in doubt, has at least one place as evidence, and lists
   none twice. At every such place, all its members have the same words, which the editor neither
   printed nor called mere spelling. A place that's called mere spelling gives no evidence. Wherever two
   copies do share a rejected reading, some group has both of them and that place.
-- Proved: a family's count of slips is from one to the number of its places. A group is a family just
-  if it has more slips than every group that cuts across it, so any two families are nested or apart.
+- Proved: a family's count of slips is from one to the number of its places, and is one if all those
+  places lie in a single gap in one of its copies. A group is a family just if it has more slips than
+  every group that cuts across it, so any two families are nested or apart.
 - Only tested: what "the same words" means, on which all those proofs rest. It's the same syllables,
   whatever the spacing or punctuation, and in any encoding that Unicode calls canonically equivalent.
-  The tests go through every character of Tibetan script. Which neighboring places count as one slip
-  is only tested too, and so are the drawing and its advice.
+  The tests go through every character of Tibetan script. Which other places count as one slip is only
+  tested too. So are the drawing, its advice, and that copies with the same words are aligned alike.
 
 **The page never chooses a reading by majority on the editor's behalf.**
 - Proved: every place starts open. The edition prints just the reading in a place's verdict, which is
@@ -78,7 +99,8 @@ Tibetan script can be shown in Wylie, which a device with no Tibetan font gets t
   - Undo and Redo bring back a step from the history.
 - Only tested: that those buttons and keys act only when they're pressed, and do what their labels
   say, to the reading, place or copy that's drawn beside them. Also the history itself, and the two
-  functions that may write to the browser's storage, `desk.write` and `script.choose`.
+  functions that may write to the browser's storage, `desk.write` and `script.choose`. So it's only
+  tested that one tab doesn't overwrite another's work.
 
 The proofs are about calls that return, and those about handlers rest on Stet's experimental model of
 a page. That the page doesn't panic or hang is only tested, and so is the quality of the alignment and
@@ -90,16 +112,15 @@ of the Wylie.
 - A dropped line counts as one slip, and so do syllables that have changed places nearby.
 - A group is a family if it shares more slips than every group that cuts across it. A tie leaves both
   out. The tree has only lost sources, so it never says that one copy was made from another.
-- Two rejected readings are shared only if they're spelled alike.
 - ༀ is the same word as ཨོཾ, and ‘, ’ and ʼ are all Wylie's apostrophe. Work and editions from before that
   was so still open, with nothing newly rejected. Their places are cut as they were, until a copy is saved.
 - A mark that's written on a letter is part of its syllable. The editor can call it mere spelling.
 - Correcting a copy keeps the endings of its lines, even if they're mixed.
-- An edition's file has no checksum. If it's edited and its notes still add up, it's taken at its word.
-- The edition prints only what some copy says. A conjecture can go in a place's remark.
+- At each place the edition prints only what some copy says. A conjecture can go in a place's remark.
 - When a copy is added, corrected or removed, a place is reopened if it has a new wording, has lost
   the printed one, or is cut differently. A remark goes if no place has any of its text. The page
   says how many verdicts and remarks have gone, and Undo brings them back.
+- The aligned leaf shows just the two ends of a long place. Its readings are shown whole below.
 - The browser asks before you leave, while there's typing that isn't saved yet or a save has failed.
 - Tabs share the work. If one has missed another's save, its next change is refused, and it catches up.
   A correction to a copy that another tab has changed meanwhile is saved as a new copy.
