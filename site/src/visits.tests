@@ -27,3 +27,10 @@ pub fn judge(tab: BrowserTab, verdicts: Str) {
 pub fn heading(tab: BrowserTab) -> Text { tab.texts(css(".stepper h2")).join("") }
 
 pub fn tally(tab: BrowserTab) -> Text { tab.texts(css(".tally")).join("") }
+
+// Goes to the tree, and gives the row for each group.
+pub fn evidence(tab: BrowserTab) -> List<Text> {
+  tab.click("Tree")
+  if tab.is_visible("No two copies share a rejected reading yet.") { return [] }
+  tab.texts(css("tbody tr"))
+}

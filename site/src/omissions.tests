@@ -1,0 +1,57 @@
+import test_tabs { css }
+import ./rules/helpers { following, work_of }
+import ./visits { evidence, open_page }
+
+with test_tabs
+
+const whole = "ka kha ga nga ca cha ja nya ta tha"
+const lacks_seven = "ka kha tha"
+const lacks_ca = "ka kha ga nga cha ja nya ta tha"
+
+// A is whole, and its reading is chosen at every place.
+fn evidence_from(others: [Text]) -> List<Text> {
+  evidence(open_page(following(work_of([whole.text()] + others), 0)))
+}
+
+test "a gap inside another makes no group, and the note still has both" {
+  tab = open_page(following(work_of([whole, lacks_seven, lacks_ca]), 0))
+  expect evidence(tab).is_empty()
+  tab.click("Edition")
+  expect tab.texts(css(".variants"))[1] == "ca] A · omitted B C"
+}
+
+test "copies that lack just the same stretch are a family, apart from those that lack more" {
+  expect evidence_from([lacks_seven, lacks_ca, lacks_seven, lacks_ca])
+    == ["B D 1 Family α 1 2 3", "C E 1 Family β 2"]
+}
+
+test "gaps that overlap make no group" {
+  expect evidence_from(["ka kha ca cha ja nya ta tha", "ka kha ga cha ja nya ta tha"]).is_empty()
+}
+
+test "a shared gap is one slip, though another copy differs inside it" {
+  expect evidence_from([lacks_seven, lacks_seven, whole.replace("ca", "ci")])
+    == ["B C 1 Family α 1 2 3"]
+}
+
+test "the advice takes different gaps for no evidence, before the verdict or after it" {
+  tab = open_page(work_of([whole, lacks_seven, lacks_ca]))
+  advice = "These copies lack different stretches, which is no evidence of kinship."
+  tab.click("Next place")
+  expect tab.texts(css(".advice")) == ["Only in Copy 1.", advice]
+  tab.click("Choose reading 1")
+  tab.click("Place 2: Chosen")
+  expect tab.texts(css(".advice")) == [advice]
+}
+
+test "the advice speaks of each shared gap by itself" {
+  copies: List<Text> = [whole, lacks_seven, lacks_ca, lacks_seven, lacks_ca, "ka tha"]
+  tab = open_page(following(work_of(copies), 0))
+  tab.click("Place 3: Chosen")
+  expect tab.texts(css(".advice")) == [
+    "These copies lack different stretches. "
+      + "B D: Evidence that B D descend from one source, α. "
+      + "C E: Evidence that C E descend from one source, β. "
+      + "F: One copy's own slip is no evidence of kinship.",
+  ]
+}
