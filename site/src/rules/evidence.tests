@@ -169,3 +169,59 @@ test "an a-chung that a word processor has curled isn't taken for one that's bee
 test "two typists who spell out the sign for om aren't kin" {
   expect slip_counts(["ༀ་མ་ཎི", "ཨོཾ་མ་ཎི", "ཨོཾ་མ་ཎི"]).is_empty()
 }
+
+// ## Omissions
+
+type Position = Int where 0 <= it <= 5
+
+// A copy lacks the syllables from one of these positions to the other.
+data Loss { one: Position, other: Position, has_early_shad: Bool }
+
+fn Loss.stretch(self) -> (Int, Int) { (min(@one, @other), max(@one, @other)) }
+
+const line: List<Text> = ["ka ", "kha ", "ga ", "nga ", "ca ", "cha "]
+
+fn Loss.text(self) -> Text {
+  (first, last) = @stretch()
+  start = line[..first].join("")
+  (if @has_early_shad { "{start.trim_end()}/ " } else { start }) + line[last + 1..].join("")
+}
+
+// The whole line is put among the copies at `at`, and is chosen at every place.
+fn expect_kin_by_stretch(losses: [Loss], at: Int) {
+  var copies = losses.map(loss => loss.text())
+  copies.insert(at, line.join(""))
+  places = following(work_of(copies), at).places
+  found = groups(places).map(group => (group.members, group.slip_count(places)))
+
+  var lacking = Map<(Int, Int), List<Int>>()
+  for i, loss in losses {
+    lacking.get_or_insert(loss.stretch(), []).push(if i < at { i } else { i + 1 })
+  }
+
+  expect found.sorted() == lacking.values().filter(it => it.size >= 2).map(it => (it, 1)).sorted()
+}
+
+fn each_loss() -> List<Loss> {
+  var found = List<Loss>()
+  for one in 0..=5 {
+    for other in one..=5 {
+      for has_early_shad in [false, true] { found.push(Loss { one, other, has_early_shad }) }
+    }
+  }
+
+  found
+}
+
+test "two gaps are one slip just if they're the same stretch, in any order and punctuation" {
+  (first, at) = (each(each_loss()), each(0..=2))
+  for second in each_loss() { expect_kin_by_stretch([first, second], at) }
+}
+
+test "the groups among copies with gaps are those that lack the same stretch" (
+  losses: List<Loss>,
+  at: Position,
+) {
+  some_losses = losses.first_items(6)
+  expect_kin_by_stretch(some_losses, min(at, some_losses.size))
+}
