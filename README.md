@@ -16,9 +16,9 @@ no server. Your work stays in your browser, one text at a time.
 
 ## Open questions for the owner
 
-- **Should a long loss count as sharing a short one?** If B lacks a whole leaf and C drops one syllable
-  inside it, both read "omitted" there, and that's one slip for a family B C. It could count only where
-  two copies lose just the same stretch, which would miss a loss that a later scribe made longer.
+- **Should the alignment be changed where three different gaps meet?** There it may set the same syllable
+  of two copies against the same wrong one. The notes then give them the same rejected words, and they
+  count as kin, though they only have overlapping gaps. Mending that would cut places anew, so it's left.
 - **Should two spellings of one rejected reading be shared?** With *yod* printed, *med* in B and C and
   *myed* in D make a family B C, and D is left out by its spelling alone. Joining them would take a new
   kind of verdict.
@@ -70,15 +70,17 @@ Tibetan script can be shown in Wylie, which a device with no Tibetan font gets t
 **Only shared rejected readings count as evidence of kinship, and spelling variants never do.**
 - Proved: each group, whether it's a family or in doubt, has at least one place as evidence, and lists
   none twice. At every such place, all its members have the same words, which the editor neither
-  printed nor called mere spelling. A place that's called mere spelling gives no evidence. Wherever two
-  copies do share a rejected reading, some group has both of them and that place.
+  printed nor called mere spelling. If that's an omission, they have the same gap, followed through the
+  places on each side for as long as a copy is silent. A place that's called mere spelling gives no
+  evidence. Wherever two copies do share a rejected reading, some group has both of them and that place.
 - Proved: a family's count of slips is from one to the number of its places, and is one if all those
   places lie in a single gap in one of its copies. A group is a family just if it has more slips than
   every group that cuts across it, so any two families are nested or apart.
 - Only tested: what "the same words" means, on which all those proofs rest. It's the same syllables,
   whatever the spacing or punctuation, and in any encoding that Unicode calls canonically equivalent.
-  The tests go through every character of Tibetan script. Which other places count as one slip is only
-  tested too. So are the drawing, its advice, and that copies with the same words are aligned alike.
+  The tests go through every character of Tibetan script. Also only tested are which readings are
+  omissions, just where a gap ends inside a place, and which other places count as one slip. So are the
+  drawing, its advice, and that copies with the same words are aligned alike.
 
 **The page never chooses a reading by majority on the editor's behalf.**
 - Proved: every place starts open. The edition prints just the reading in a place's verdict, which is
@@ -110,6 +112,11 @@ of the Wylie.
 
 - A difference in spacing or punctuation alone is a place, and is noted, but is always mere spelling.
 - A dropped line counts as one slip, and so do syllables that have changed places nearby.
+- Copies share an omission only if they lack just the same stretch: they leave off at the same point and
+  take up again at the same point, whatever their punctuation and whatever is printed. One gap inside or
+  overlapping another is no evidence, so **a gap which a later scribe made longer is missed**.
+- A slip of one copy's own beside a shared gap doesn't hide it, unless the slip changes the number of
+  syllables there, or is a syllable from inside the gap. Either may mean that the gap ends elsewhere.
 - A group is a family if it shares more slips than every group that cuts across it. A tie leaves both
   out. The tree has only lost sources, so it never says that one copy was made from another.
 - ༀ is the same word as ཨོཾ, and ‘, ’ and ʼ are all Wylie's apostrophe. Work and editions from before that

@@ -2,6 +2,7 @@
 // scribes were careful, so nothing counts here but a rejected reading that they share.
 import ../text/cutting { longest_move }
 import ../text/syllables { letters_of, wording }
+import ./gaps { Gap, all_gaps, are_gaps_at, gap_of }
 import ./place { Place }
 
 // Just these copies share a rejected reading, at each of these places.
@@ -11,21 +12,23 @@ pub data Group { members: List<Int>, places: List<Int> }
 data Run { first: Int, last: Int }
 
 // Two copies say the same thing here, and the editor has printed something else without calling
-// theirs mere spelling.
-pub spec fn share_a_rejected_reading(place: Place, a: Int, b: Int) -> Bool {
-  place.verdict is some(verdict)
+// theirs mere spelling. If it's an omission, they lack just the same stretch.
+pub spec fn share_a_rejected_reading(places: [Place], index: Int, a: Int, b: Int) -> Bool {
+  places.get(index) is some(place)
+    and place.verdict is some(verdict)
     and 0 <= a < place.readings.size
     and 0 <= b < place.readings.size
     and wording(place.readings[a]) == wording(place.readings[b])
     and wording(place.readings[a]) != wording(verdict.printed)
     and not verdict.spellings.has(wording(place.readings[a]))
+    and gap_of(places, index, a) == gap_of(places, index, b)
 }
 
-pub spec fn is_clue(place: Place, members: [Int]) -> Bool {
+pub spec fn is_clue(places: [Place], index: Int, members: [Int]) -> Bool {
   members.size >= 2
     and (every i in 1..members.size { members[i - 1] < members[i] })
     and (every a in members {
-      every b in members { share_a_rejected_reading(place, a, b) }
+      every b in members { share_a_rejected_reading(places, index, a, b) }
     })
 }
 
@@ -34,19 +37,20 @@ pub spec fn is_borne_out(group: Group, places: [Place]) -> Bool {
   group.places.size >= 1
     and (every i in 1..group.places.size { group.places[i - 1] < group.places[i] })
     and every index in group.places {
-      0 <= index < places.size and is_clue(places[index], group.members)
+      0 <= index < places.size and is_clue(places, index, group.members)
     }
 }
 
 // Wherever two copies share a rejected reading, a group with both of them has that place.
 pub spec fn miss_no_clue(groups: [Group], places: [Place]) -> Bool {
-  every index, place in places { has_clues_of(groups, place, index) }
+  every index in 0..places.size { has_clues_of(groups, places, index) }
 }
 
-spec fn has_clues_of(groups: [Group], place: Place, index: Int) -> Bool {
+spec fn has_clues_of(groups: [Group], places: [Place], index: Int) -> Bool {
+  place = places.get(index) else return true
   every a in 0..place.readings.size {
     every b in 0..a {
-      if share_a_rejected_reading(place, a, b) {
+      if share_a_rejected_reading(places, index, a, b) {
         any group in groups {
           group.members.has(a) and group.members.has(b) and group.places.has(index)
         }
@@ -61,14 +65,14 @@ pub fn groups(places: [Place]) -> List<Group> {
   claim miss_no_clue(result, places)
 
   var found = List<Group>()
-  for index, place in places {
+  for index, gaps in all_gaps(places) {
     invariant every group in found {
       is_borne_out(group, places) and group.places.all(it => it < index)
     }
 
-    invariant every earlier in 0..index { has_clues_of(found, places[earlier], earlier) }
+    invariant every earlier in 0..index { has_clues_of(found, places, earlier) }
 
-    here = clues(place)
+    here = clues(places, index, gaps)
     for count, members in here {
       invariant every group in found {
         is_borne_out(group, places) and every it in group.places {
@@ -76,7 +80,7 @@ pub fn groups(places: [Place]) -> List<Group> {
         }
       }
 
-      invariant every earlier in 0..index { has_clues_of(found, places[earlier], earlier) }
+      invariant every earlier in 0..index { has_clues_of(found, places, earlier) }
       invariant every clue in here[..count] {
         any group in found { group.members == clue and group.places.has(index) }
       }
@@ -93,30 +97,31 @@ pub fn groups(places: [Place]) -> List<Group> {
 }
 
 // For each rejected reading that's shared at a place, gives the copies that share it.
-pub fn clues(place: Place) -> List<List<Int>> {
-  claim every members in result { is_clue(place, members) }
+fn clues(places: [Place], index: Int, gaps: [Gap?]) -> List<List<Int>> {
+  proved require are_gaps_at(gaps, places, index)
+  claim every members in result { is_clue(places, index, members) }
   claim result.all_distinct(members => members)
-  claim every a in 0..place.readings.size {
+  claim every a in 0..gaps.size {
     every b in 0..a {
-      if share_a_rejected_reading(place, a, b) {
+      if share_a_rejected_reading(places, index, a, b) {
         any members in result { members.has(a) and members.has(b) }
       }
     }
   }
 
+  place = places[index]
   var found = List<List<Int>>()
-  readings = place.distinct_readings()
-  for at, reading in readings {
-    invariant every a in 0..place.readings.size {
+  for witness, reading in place.readings {
+    invariant every a in 0..witness {
       every b in 0..a {
-        if readings[..at].has(place.readings[a]) and share_a_rejected_reading(place, a, b) {
+        if share_a_rejected_reading(places, index, a, b) {
           any members in found { members.has(a) and members.has(b) }
         }
       }
     }
 
     if place.standing(reading) != :rejected { continue }
-    members = agreeing_in_words(place, reading)
+    members = agreeing_with(place, gaps, witness)
     if members.size >= 2 { found.push_unique(members) }
   }
 
@@ -124,29 +129,31 @@ pub fn clues(place: Place) -> List<List<Int>> {
 }
 
 // Whichever form is printed, a place that's been called mere spelling gives no evidence.
-pub fn spelling_is_no_clue(take place: Place, printed: Str) -> Bool {
-  require place.readings.has(printed)
+pub fn spelling_is_no_clue(take places: List<Place>, index: Int, printed: Str) -> Bool {
+  require 0 <= index < places.size, places[index].readings.has(printed)
   claim result
 
-  place.decide(place.as_spelling(printed))
-  clues(place).is_empty()
+  verdict = places[index].as_spelling(printed)
+  places[index].decide(verdict)
+  groups(places).all(group => not group.places.has(index))
 }
 
-// The copies that say what this reading says, however they punctuate it.
-pub fn agreeing_in_words(place: Place, reading: Str) -> List<Int> {
+// The copies that would share this one's slip, if it's a slip. `gaps` has each copy's gap here.
+pub fn agreeing_with(place: Place, gaps: [Gap?], witness: Int) -> List<Int> {
   claim every i in 1..result.size { result[i - 1] < result[i] }
-  claim every member in result {
-    0 <= member < place.readings.size and wording(place.readings[member]) == wording(reading)
+  claim every member in result { 0 <= member < place.readings.size }
+  claim every other, reading in place.readings {
+    result.has(other)
+      == (wording(reading) == wording(place.readings[witness]) and gaps[other] == gaps[witness])
   }
 
-  claim every witness, other in place.readings {
-    if wording(other) == wording(reading) { result.has(witness) }
-  }
-
-  words = wording(reading)
+  ours = place.readings[witness]
+  words = wording(ours)
   var members = List<Int>()
-  for witness, other in place.readings {
-    if other == reading or wording(other) == words { members.push(witness) }
+  for other, reading in place.readings {
+    if gaps[other] == gaps[witness] and (reading == ours or wording(reading) == words) {
+      members.push(other)
+    }
   }
 
   members

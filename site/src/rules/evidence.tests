@@ -1,3 +1,4 @@
+import ./gaps { gap_at }
 import ./helpers { Act, Piece, edited, following, work_of }
 import ./place { Verdict }
 
@@ -55,8 +56,10 @@ test "a loss and a gain are two slips if they're far apart, or aren't of the sam
 
 test "a lost passage is one slip, whether its copy comes first or last" {
   (whole, gappy, lost) = ("a b c d e f g z", "a c e g z", "a z")
-  expect slip_counts([whole, lost, gappy]) == [([1, 2], 3, 1)]
-  expect slip_counts([whole, gappy, lost]) == [([1, 2], 3, 1)]
+  expect slip_counts([whole, lost, gappy]).is_empty()
+  expect slip_counts([whole, gappy, lost]).is_empty()
+  expect slip_counts([whole, lost, lost, gappy]) == [([1, 2], 6, 1)]
+  expect slip_counts([whole, gappy, lost, lost]) == [([2, 3], 6, 1)]
 }
 
 test "separate slips are counted separately, even where another copy has lost the passage" {
@@ -101,7 +104,9 @@ test "each shared rejection is found once" (copies: List<List<Piece>>, acts: Lis
   for index, place in places {
     for a, first in place.readings {
       for b, second in place.readings[..a] {
-        is_shared = place.standing(first) == :rejected and wording(first) == wording(second)
+        is_shared = place.standing(first) == :rejected
+          and wording(first) == wording(second)
+          and gap_at(places, index, a) == gap_at(places, index, b)
         count = found.sum(group => {
           if group.members.has(a) and group.members.has(b) {
             group.places.count(it => it == index)
@@ -118,9 +123,9 @@ test "each shared rejection is found once" (copies: List<List<Piece>>, acts: Lis
 
 // What a scribe wrote is a row of sounds. A typist chooses how to encode each, and what follows it.
 type Sound = ka | gha | hum | om
-type Gap = tsheg | unbroken_tsheg | shad | double_shad | terma_mark | newline | hidden_break
+type Pause = tsheg | unbroken_tsheg | shad | double_shad | terma_mark | newline | hidden_break
 
-data Typed { sound: Sound, is_in_parts: Bool, gap: Gap }
+data Typed { sound: Sound, is_in_parts: Bool, pause: Pause }
 
 table Sound.encoded(self, is_in_parts: Bool) -> Str {
   :ka  | _     => "ཀ"
@@ -132,7 +137,7 @@ table Sound.encoded(self, is_in_parts: Bool) -> Str {
   :om  | true  => "ཨོཾ"
 }
 
-table Gap.text(self) -> Str {
+table Pause.text(self) -> Str {
   :tsheg          => "\u{f0b}"
   :unbroken_tsheg => "\u{f0c}"
   :shad           => "\u{f0c}། །"
@@ -144,7 +149,7 @@ table Gap.text(self) -> Str {
 
 test "two copies that share only a typist's habits are never kin" (typed: List<Typed>) {
   plain = typed.map(it => "{it.sound.encoded(false)}་").join("")
-  habitual = typed.map(it => "{it.sound.encoded(it.is_in_parts)}{it.gap.text()}").join("")
+  habitual = typed.map(it => "{it.sound.encoded(it.is_in_parts)}{it.pause.text()}").join("")
   work = work_of([plain, habitual, "༄༅། །" + plain, habitual])
   expect work.places.all(place => place.is_only_punctuation())
   for witness in 0..4 { expect groups(following(work, witness).places).is_empty() }
@@ -188,15 +193,22 @@ fn Loss.text(self) -> Text {
 }
 
 // The whole line is put among the copies at `at`, and is chosen at every place.
-fn expect_kin_by_stretch(losses: [Loss], at: Int) {
+fn places_with(losses: [Loss], at: Int) -> List<Place> {
   var copies = losses.map(loss => loss.text())
   copies.insert(at, line.join(""))
-  places = following(work_of(copies), at).places
-  found = groups(places).map(group => (group.members, group.slip_count(places)))
+  following(work_of(copies), at).places
+}
 
+fn position_of(loss: Int, whole_at: Int) -> Int {
+  if loss < whole_at { loss } else { loss + 1 }
+}
+
+fn expect_kin_by_stretch(losses: [Loss], at: Int) {
+  places = places_with(losses, at)
+  found = groups(places).map(group => (group.members, group.slip_count(places)))
   var lacking = Map<(Int, Int), List<Int>>()
   for i, loss in losses {
-    lacking.get_or_insert(loss.stretch(), []).push(if i < at { i } else { i + 1 })
+    lacking.get_or_insert(loss.stretch(), []).push(position_of(i, at))
   }
 
   expect found.sorted() == lacking.values().filter(it => it.size >= 2).map(it => (it, 1)).sorted()
@@ -218,10 +230,59 @@ test "two gaps are one slip just if they're the same stretch, in any order and p
   for second in each_loss() { expect_kin_by_stretch([first, second], at) }
 }
 
-test "the groups among copies with gaps are those that lack the same stretch" (
-  losses: List<Loss>,
+test "each of two gaps makes its own group, however many copies have it" (
+  one: Loss,
+  other: Loss,
+  copies: List<(Bool, Bool)>,
   at: Position,
 ) {
-  some_losses = losses.first_items(6)
-  expect_kin_by_stretch(some_losses, min(at, some_losses.size))
+  losses = copies.first_items(6).map(((is_one, has_early_shad)) => {
+    Loss { ..if is_one { one } else { other }, has_early_shad }
+  })
+
+  expect_kin_by_stretch(losses, min(at, losses.size))
+}
+
+// Where three different gaps meet, the alignment may set a copy's syllables against the wrong ones.
+// The places then have other words for that copy, and kinship goes by the places.
+test "among many gaps, copies that are aligned truly are kin just if they lack the same" (
+  drawn: List<Loss>,
+  position: Position,
+) {
+  losses = drawn.first_items(6)
+  at = min(position, losses.size)
+  places = places_with(losses, at)
+  found = groups(places)
+  for i, first in losses {
+    for j, second in losses[..i] {
+      (a, b) = (position_of(i, at), position_of(j, at))
+      are_kin = found.any(group => group.members.has(a) and group.members.has(b))
+      if first.stretch() == second.stretch() {
+        expect are_kin
+      } else if is_aligned_truly(places, a, at) and is_aligned_truly(places, b, at) {
+        expect not are_kin
+      }
+    }
+  }
+}
+
+fn is_aligned_truly(places: [Place], witness: Int, whole: Int) -> Bool {
+  places.all(it => wording(it.readings[whole]).starts_with(wording(it.readings[witness])))
+}
+
+test "a gap that one copy makes longer isn't shared, though its extra loss is in a worded place" {
+  expect slip_counts(["ka kha ga/ nga ca", "ka kha/ ca", "ka kha ga/ ca"]).is_empty()
+  expect slip_counts(["ka kha ga/ nga ca", "ka kha/ ca", "ka kha/ nga ca"]).is_empty()
+  expect slip_counts(["ka kha ga nga ca", "ka ngi ca", "ka ga nga ca"]).is_empty()
+}
+
+test "a shared gap counts, though one of its copies has a slip of its own beside it" {
+  whole = "ka kha ga nga ca cha/ ja"
+  for other in ["ka khi ca cha/ ja", "ka kha ci cha/ ja", "ka kha\nca cha/ ja", "ka kha ca/ ja"] {
+    expect slip_counts([whole, "ka kha ca cha/ ja", other]) == [([1, 2], 1, 1)]
+  }
+}
+
+test "the same wrong words are shared, though only one of the copies has a gap beside them" {
+  expect slip_counts(["ka kha ga nga ca", "ka khi ga nga ca", "ka khi ca"]) == [([1, 2], 1, 1)]
 }

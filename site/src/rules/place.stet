@@ -1,6 +1,6 @@
 // A place where the copies differ, and the editor's verdict on it.
 import json { Json }
-import ../text/syllables { wording }
+import ../text/syllables { has_letters, wording }
 
 // The editor prints one reading. `spellings` has the wordings that they've called mere spelling,
 // and any other wording is rejected.
@@ -136,6 +136,15 @@ pub fn Place.is_only_punctuation(self) -> Bool {
 
   wordings = @readings.map(reading => wording(reading))
   wordings.all(words => words == wordings[0])
+}
+
+// A copy that drops the end of a sentence has its shad early, so its place begins with the syllable
+// that has the shad. That reading is an omission too, though it isn't empty.
+pub fn Place.is_omission(self, reading: Str) -> Bool {
+  if not has_letters(reading) { return true }
+  start = "{wording(reading)} "
+  @readings.all(other => other == reading or "{wording(other)} ".starts_with(start))
+    and not @is_only_punctuation()
 }
 
 pub fn Place.is_open_punctuation(self) -> Bool { @verdict is none and @is_only_punctuation() }

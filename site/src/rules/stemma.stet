@@ -40,7 +40,7 @@ pub fn stemma_of(places: [Place]) -> Stemma {
   claim every index, place in places {
     every a in 0..place.readings.size {
       every b in 0..a {
-        if share_a_rejected_reading(place, a, b) {
+        if share_a_rejected_reading(places, index, a, b) {
           any kin in result.families + result.doubts {
             kin.group.members.has(a) and kin.group.members.has(b) and kin.group.places.has(index)
           }

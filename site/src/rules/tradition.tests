@@ -48,9 +48,8 @@ test "the true tree of a long text is found, and its copies come back from the f
     work.decide(index, Verdict { printed: work.places[index].readings[0] })
   }
 
-  // Two of these scribes drop the same syllable by chance, which makes one more family of one slip.
   families = stemma_of(work.places).families.map(kin => (kin.group.members, kin.slips))
-  expect families == [([1, 4], 67), ([2, 5], 91), ([1, 2, 4, 5], 95), ([1, 2, 3, 4, 5], 1)]
+  expect families == [([1, 4], 68), ([2, 5], 91), ([1, 2, 4, 5], 93)]
 
   reopened = edition_of(resume(edition_file.read(edition_file.write(edition_of(work)))))
   for witness, text in texts { expect reopened.rebuild(witness) == text }

@@ -31,6 +31,14 @@ pub fn letters_of(text: Str) -> List<Text> {
   syllables(text).map(syllable => syllable.letters).filter(it => not it.is_empty())
 }
 
+pub fn has_letters(text: Str) -> Bool {
+  for c in text.chars {
+    if is_letter(c) { return true }
+  }
+
+  false
+}
+
 pub fn is_tibetan(c: Char) -> Bool { c is '\u{f00}'..='\u{fff}' }
 
 pub fn has_tibetan(text: Str) -> Bool { text.char_list().any(is_tibetan) }

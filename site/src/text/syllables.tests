@@ -24,6 +24,10 @@ test "a wording leaves out spacing, punctuation and the keyboard's encoding" {
   expect wording(" / ") == ""
 }
 
+test "a text has letters just if it has a wording" (text: Text) {
+  expect has_letters(text) == not wording(text).is_empty()
+}
+
 test "the syllables add up to the text" (text: Text) {
   expect pieces(text).join("") == text
   expect pieces(text).all(piece => not piece.is_empty())

@@ -1,18 +1,39 @@
 // Puts what the family tree says about a reading into words. It never recommends one.
-import ../rules/evidence { agreeing_in_words }
-import ../rules/place { Place }
+import ../rules/evidence { agreeing_with }
+import ../rules/gaps { gap_at }
 import ../rules/stemma { Stemma, family_name }
-import ../rules/work { Witness, sigla }
+import ../rules/work { Witness, Work, sigla }
 
-pub fn advice(stemma: Stemma, witnesses: [Witness], place: Place, reading: Str) -> Text? {
-  if place.is_only_punctuation() { return none }
-  holders = agreeing_in_words(place, reading)
-  match place.standing(reading) {
-    :undecided => forecast(stemma, witnesses, holders)
-    :rejected => outcome(stemma, witnesses, holders)
-    :spelling => "A spelling is no evidence of kinship."
-    :printed => none
+pub fn advice(stemma: Stemma, work: Work, index: Int, reading: Str) -> Text? {
+  place = try work.places.get(index)
+  standing = place.standing(reading)
+  if place.is_only_punctuation() or standing == :printed { return none }
+  if standing == :spelling { return "A spelling is no evidence of kinship." }
+
+  // The copies that omit something here may not all lack the same stretch.
+  gaps = List.filled_by(place.readings.size, witness => gap_at(work.places, index, witness))
+  var parties = List<List<Int>>()
+  for holder in place.holders(reading) { parties.push_unique(agreeing_with(place, gaps, holder)) }
+
+  findings = parties.map(holders => {
+    if standing == :undecided {
+      forecast(stemma, work.witnesses, holders)
+    } else {
+      outcome(stemma, work.witnesses, holders)
+    }
+  })
+
+  if findings is [finding] { return finding }
+  if parties.all(holders => holders.size == 1) {
+    return "These copies lack different stretches, which is no evidence of kinship."
   }
+
+  var words = "These copies lack different stretches."
+  for i, holders in parties {
+    words.add(" {sigla(work.witnesses, holders)}: {findings[i]}")
+  }
+
+  words
 }
 
 fn forecast(stemma: Stemma, witnesses: [Witness], holders: [Int]) -> Text {

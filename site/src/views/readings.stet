@@ -113,7 +113,7 @@ view Candidate(index: Int, place: Place, reading: Text, number: Int) {
         <Judgment index={index} place={place} reading={reading} number={number}/>
       }
     </div>
-    if advice(desk.stemma, desk.work.witnesses, place, reading) is some(words) {
+    if advice(desk.stemma, desk.work, index, reading) is some(words) {
       <p class="advice">{words}</p>
     }
   </li>

@@ -1,0 +1,135 @@
+// Where a copy leaves off and where it takes up again. One gap is cut into several places wherever
+// the other copies differ inside it, so no single place shows whether two copies lack the same.
+import ../text/syllables { has_letters, letters_of }
+import ./place { Place, are_all_alike }
+
+// Copies lack the same stretch if their gaps are equal.
+pub data Gap { start: Edge, end: Edge }
+
+// An edge is in a place, or in the shared text before it. `count` is how many syllables the copy
+// has in that place beside the gap. `stray` is the nearest of them, if it belongs inside the gap.
+pub data Edge { place: Int, count: Int = 0, stray: Text? = none }
+
+// The whole gap that a copy's reading is part of, or none if it isn't an omission.
+pub spec fn gap_of(places: [Place], index: Int, witness: Int) -> Gap? {
+  opaque
+  place = try places.get(index)
+  if not place.is_omission(try place.readings.get(witness)) { return none }
+  gap_between(places, leaves_off(places, index, witness), takes_up(places, index, witness), witness)
+}
+
+// The nearest place where the copy isn't silent, going back from this one.
+spec fn leaves_off(places: [Place], index: Int, witness: Int) -> Int {
+  decreases index
+  claim min(0, index) <= result <= index
+
+  if index > 0 and is_silent(places, index, witness) {
+    leaves_off(places, index - 1, witness)
+  } else {
+    index
+  }
+}
+
+// The nearest after this one, or else the end of the text.
+spec fn takes_up(places: [Place], index: Int, witness: Int) -> Int {
+  decreases places.size - index
+  claim index < result <= max(places.size, index + 1)
+
+  if index + 1 < places.size and is_silent(places, index + 1, witness) {
+    takes_up(places, index + 1, witness)
+  } else {
+    index + 1
+  }
+}
+
+// The copy has no syllable in this place, or since the last one.
+fn is_silent(places: [Place], index: Int, witness: Int) -> Bool {
+  places.get(index) is some(place)
+    and place.readings.get(witness) is some(reading)
+    and not has_letters(place.before)
+    and not has_letters(reading)
+}
+
+pub spec fn are_gaps_at(gaps: [Gap?], places: [Place], index: Int) -> Bool {
+  0 <= index < places.size
+    and gaps.size == places[index].readings.size
+    and every witness, gap in gaps { gap == gap_of(places, index, witness) }
+}
+
+// Gives each copy's gap at each place, and measures a long one only once.
+pub fn all_gaps(places: [Place]) -> List<List<Gap?>> {
+  claim result.size == places.size
+  claim every index, gaps in result { are_gaps_at(gaps, places, index) }
+
+  var found = List<List<Gap?>>()
+  for index, place in places {
+    invariant found.size == index and every at, gaps in found { are_gaps_at(gaps, places, at) }
+
+    found.push(List.filled_by(place.readings.size, witness => {
+      previous = found.last()?.get(witness) else none
+      if previous is not none and is_silent(places, index, witness) {
+        previous
+      } else {
+        gap_at(places, index, witness)
+      }
+    }))
+  }
+
+  found
+}
+
+pub fn gap_at(places: [Place], index: Int, witness: Int) -> Gap? {
+  claim result == gap_of(places, index, witness)
+
+  if not places[index].is_omission(places[index].readings[witness]) { return none }
+  var from = index, to = index + 1
+  while from > 0 and is_silent(places, from, witness) {
+    invariant leaves_off(places, from, witness) == leaves_off(places, index, witness)
+
+    from -= 1
+  }
+
+  while is_silent(places, to, witness) {
+    invariant takes_up(places, to - 1, witness) == takes_up(places, index, witness)
+
+    to += 1
+  }
+
+  gap_between(places, from, to, witness)
+}
+
+fn gap_between(places: [Place], from: Int, to: Int, witness: Int) -> Gap {
+  leaving = places[from].readings[witness]
+  inside = places[if places[from].is_omission(leaving) { from } else { from + 1 }..to]
+  var gap = Gap { start: Edge { place: from }, end: Edge { place: to } }
+  before = letters_of(leaving)
+  if before.last() is some(last) {
+    gap.start.count = before.size
+    if is_stray(last, places[from], inside, witness) { gap.start.stray = last }
+  }
+
+  if places.get(to) is some(next) and not opens_alike(next) {
+    after = letters_of(next.readings[witness])
+    gap.end.count = after.size
+    if is_stray(after[0], next, inside, witness) { gap.end.stray = after[0] }
+  }
+
+  gap
+}
+
+// Every copy that takes up here does so with the same syllable, whatever it goes on to say.
+fn opens_alike(place: Place) -> Bool {
+  has_letters(place.before)
+    or are_all_alike(place.distinct_readings().filter_map(it => letters_of(it).first()))
+}
+
+// The alignment likes to put a gap where another copy has one, even if that moves a syllable across
+// it. The copies that have the passage then have that syllable inside the gap, and not beside it.
+fn is_stray(syllable: Text, beside: Place, inside: [Place], witness: Int) -> Bool {
+  for other, reading in beside.readings {
+    has_passage = inside.any(place => place.readings[other] != place.readings[witness])
+    if has_passage and letters_of(reading).has(syllable) { return false }
+  }
+
+  inside.any(place => place.distinct_readings().any(it => letters_of(it).has(syllable)))
+}
