@@ -3,7 +3,7 @@
 import ../text/cutting { longest_move }
 import ../text/syllables { letters_of, wording }
 import ./gaps { Gap, all_gaps, are_gaps_at, gap_of }
-import ./place { Place }
+import ./place { Place, rejects }
 
 // Just these copies share a rejected reading, at each of these places.
 pub data Group { members: List<Int>, places: List<Int> }
@@ -11,24 +11,30 @@ pub data Group { members: List<Int>, places: List<Int> }
 // The places from one index to another.
 data Run { first: Int, last: Int }
 
-// Two copies say the same thing here, and the editor has printed something else without calling
-// theirs mere spelling. If it's an omission, they lack just the same stretch.
+// The editor has printed something else, and hasn't called either copy's reading mere spelling. The
+// two have the same words, or spellings that the editor has joined, or lack just the same stretch.
 pub spec fn share_a_rejected_reading(places: [Place], index: Int, a: Int, b: Int) -> Bool {
-  places.get(index) is some(place)
-    and place.verdict is some(verdict)
-    and 0 <= a < place.readings.size
-    and 0 <= b < place.readings.size
-    and wording(place.readings[a]) == wording(place.readings[b])
-    and wording(place.readings[a]) != wording(verdict.printed)
-    and not verdict.spellings.has(wording(place.readings[a]))
-    and gap_of(places, index, a) == gap_of(places, index, b)
+  place = places.get(index) else return false
+  verdict = place.verdict else return false
+  ours = place.readings.get(a) else return false
+  theirs = place.readings.get(b) else return false
+  rejects(verdict, ours)
+    and rejects(verdict, theirs)
+    and if place.is_omission(ours) or place.is_omission(theirs) {
+      wording(ours) == wording(theirs) and gap_of(places, index, a) == gap_of(places, index, b)
+    } else {
+      verdict.equates(wording(ours), wording(theirs))
+    }
 }
 
+// The members are all the copies that share one rejected reading, and never just some of them.
 pub spec fn is_clue(places: [Place], index: Int, members: [Int]) -> Bool {
   members.size >= 2
     and (every i in 1..members.size { members[i - 1] < members[i] })
     and (every a in members {
-      every b in members { share_a_rejected_reading(places, index, a, b) }
+      every b: Int {
+        members.has(b) == share_a_rejected_reading(places, index, a, b)
+      }
     })
 }
 

@@ -13,6 +13,11 @@ pub data Edge { place: Int, count: Int = 0, stray: Text? = none }
 // The whole gap that a copy's reading is part of, or none if it isn't an omission.
 pub spec fn gap_of(places: [Place], index: Int, witness: Int) -> Gap? {
   opaque
+
+  claim if places.get(index) is some(place) and place.readings.get(witness) is some(reading) {
+    (result is not none) == place.is_omission(reading)
+  }
+
   place = try places.get(index)
   if not place.is_omission(try place.readings.get(witness)) { return none }
   gap_between(places, leaves_off(places, index, witness), takes_up(places, index, witness), witness)

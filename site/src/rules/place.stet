@@ -3,8 +3,14 @@ import json { Json }
 import ../text/syllables { has_letters, wording }
 
 // The editor prints one reading. `spellings` has the wordings that they've called mere spelling,
-// and any other wording is rejected.
-pub data Verdict { printed: Text, spellings: List<Text> = [] }
+// and any other wording is rejected. Rejected wordings that have the same number in `joins` are
+// spellings of one another.
+pub data Verdict { printed: Text, spellings: List<Text> = [], joins: Map<Text, Int> = Map() }
+
+// These are the same wording, or the editor has joined them.
+pub fn Verdict.equates(self, a: Text, b: Text) -> Bool {
+  a == b or (@joins.get(a) is some(number) and @joins.get(b) == number)
+}
 
 // `before` is the text that all the copies share since the last place. `readings` has exactly what
 // each copy says here, and is empty for a copy that says nothing.
