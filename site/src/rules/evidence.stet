@@ -150,16 +150,16 @@ pub fn agreeing_with(place: Place, gaps: [Gap?], witness: Int) -> List<Int> {
   claim every member in result { 0 <= member < place.readings.size }
   claim every other, reading in place.readings {
     result.has(other)
-      == (wording(reading) == wording(place.readings[witness]) and gaps[other] == gaps[witness])
+      == ((wording(reading) == wording(place.readings[witness]) and gaps[other] == gaps[witness])
+        or place.are_joined(place.readings[witness], reading))
   }
 
   ours = place.readings[witness]
   words = wording(ours)
   var members = List<Int>()
   for other, reading in place.readings {
-    if gaps[other] == gaps[witness] and (reading == ours or wording(reading) == words) {
-      members.push(other)
-    }
+    is_same = gaps[other] == gaps[witness] and (reading == ours or wording(reading) == words)
+    if is_same or place.are_joined(ours, reading) { members.push(other) }
   }
 
   members

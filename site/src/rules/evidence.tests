@@ -1,6 +1,7 @@
 import ./gaps { gap_at }
-import ./helpers { Act, Piece, edited, following, work_of }
-import ./place { Verdict }
+import ./helpers { Act, Piece, edited, following, joining, work_of }
+import ./place { Standing, Verdict }
+import ./work { Work }
 
 const texts: List<Text> = ["ka kha ga", "ka kha ga", "ka khi ga", "ka khi/ ga", "ka khu ga"]
 
@@ -105,7 +106,7 @@ test "each shared rejection is found once" (copies: List<List<Piece>>, acts: Lis
     for a, first in place.readings {
       for b, second in place.readings[..a] {
         is_shared = place.standing(first) == :rejected
-          and wording(first) == wording(second)
+          and (wording(first) == wording(second) or place.are_joined(first, second))
           and gap_at(places, index, a) == gap_at(places, index, b)
         count = found.sum(group => {
           if group.members.has(a) and group.members.has(b) {
@@ -285,4 +286,72 @@ test "a shared gap counts, though one of its copies has a slip of its own beside
 
 test "the same wrong words are shared, though only one of the copies has a gap beside them" {
   expect slip_counts(["ka kha ga nga ca", "ka khi ga nga ca", "ka khi ca"]) == [([1, 2], 1, 1)]
+}
+
+// ## Joins
+
+fn members_in(work: Work) -> List<List<Int>> { groups(work.places).map(group => group.members) }
+
+test "joined readings make a group, until one is called mere spelling" {
+  var work = following(work_of(["chos yod pa", "chos med pa", "chos myed pa", "chos yin pa"]), 0)
+  expect members_in(work).is_empty()
+  work = joining(work, 1, 2)
+  expect members_in(work) == [[1, 2]]
+
+  for standing in [Standing.spelling, :rejected] {
+    work.decide(0, work.places[0].with_spelling_toggled("myed "))
+    expect members_in(work).is_empty()
+    expect ["med ", "myed "].map(it => work.places[0].standing(it)) == [:rejected, standing]
+  }
+}
+
+test "an omission can't be joined, even if its shad comes early" {
+  for copies in [["a ka z", "a ki z", "a z"], ["a ka kha/ z", "a ka\nkhi/ z", "a ka/ z"]] {
+    [place] = following(work_of(copies.map(it => it.text())), 0).places else panic("one place")
+    (slip, omission) = (place.readings[1], place.readings[2])
+    expect place.can_join(slip) and place.standing(omission) == :rejected
+    expect place.with_joined(slip, omission) is none and place.with_joined(omission, slip) is none
+  }
+}
+
+type Amendment = join(Position, Position) | separate(Position) | toggle(Position) | reopen
+
+// The model gives each form a number, which it shares with those that it's joined to.
+test "the groups are the joins that the editor has left standing" (amendments: List<Amendment>) {
+  forms: List<Text> = ["med ", "myed ", "mad ", "yin ", "min ", "man "]
+  holders = ["yod "] + forms + ["med\n"]
+  var work = following(work_of(holders.map(form => "chos {form}pa")), 0)
+  var numbers = List.filled_by(6, form => form), is_rejected = List.filled(6, true)
+  for step, amendment in amendments {
+    place = copy work.places[0]
+    match amendment {
+      :join(a, b) => {
+        if place.with_joined(forms[a], forms[b]) is some(joined) { work.decide(0, joined) }
+        if is_rejected[a] and is_rejected[b] {
+          numbers = numbers.map(it => if it == numbers[a] { numbers[b] } else { it })
+        }
+      }
+      :separate(a) => {
+        if place.with_separated(forms[a]) is some(parted) { work.decide(0, parted) }
+        numbers[a] = 6 + step
+      }
+      :toggle(a) => {
+        work.decide(0, place.with_spelling_toggled(forms[a]))
+        (numbers[a], is_rejected[a]) = (6 + step, not is_rejected[a])
+      }
+      :reopen => {
+        work.decide(0, none)
+        work = following(work, 0)
+        (numbers, is_rejected) = (List.filled_by(6, form => form), List.filled(6, true))
+      }
+    }
+
+    var joined = Map<Int, List<Int>>()
+    for witness in 1..=7 {
+      form = (witness - 1) % 6
+      if is_rejected[form] { joined.get_or_insert(numbers[form], []).push(witness) }
+    }
+
+    expect members_in(work) == joined.values().filter(it => it.size >= 2)
+  }
 }

@@ -39,6 +39,8 @@ pub type Act =
   | choose(place: Small, witness: Small)
   | spell(place: Small, witness: Small)
   | toggle(place: Small, witness: Small)
+  | join(place: Small, witness: Small, other: Small)
+  | separate(place: Small, witness: Small)
   | remark(place: Small, pieces: List<Piece>)
   | reopen(place: Small)
 
@@ -50,6 +52,8 @@ pub fn edited(copies: [List<Piece>], acts: [Act]) -> Work {
     (:choose(number, _)
       | :spell(number, _)
       | :toggle(number, _)
+      | :join(number, _, _)
+      | :separate(number, _)
       | :remark(number, _)
       | :reopen(number)) = act
     index = number % work.places.size
@@ -59,6 +63,12 @@ pub fn edited(copies: [List<Piece>], acts: [Act]) -> Work {
       :spell(_, witness) => work.decide(index, place.as_spelling(reading(place, witness)))
       :toggle(_, witness) =>
         work.decide(index, place.with_spelling_toggled(reading(place, witness)) else continue)
+      :join(_, witness, other) => {
+        joined = place.with_joined(reading(place, witness), reading(place, other))
+        work.decide(index, joined else continue)
+      }
+      :separate(_, witness) =>
+        work.decide(index, place.with_separated(reading(place, witness)) else continue)
       :remark(_, pieces) => work.annotate(index, typed(pieces))
       :reopen(_) => work.decide(index, none)
     }
@@ -68,6 +78,14 @@ pub fn edited(copies: [List<Piece>], acts: [Act]) -> Work {
 }
 
 fn reading(place: Place, witness: Int) -> Text { place.readings[witness % place.readings.size] }
+
+// Joins the readings of two copies at the first place.
+pub fn joining(take work: Work, witness: Int, other: Int) -> Work {
+  place = copy work.places[0]
+  joined = place.with_joined(place.readings[witness], place.readings[other])
+  work.decide(0, joined else panic("those readings can't be joined"))
+  work
+}
 
 // A work in which each of the groups, such as "BC", shares one reading that has been rejected.
 pub fn with_slips(copy_count: Int, groups: [Str]) -> Work {

@@ -166,8 +166,8 @@ pub fn Place.as_spelling(self, printed: Str) -> Verdict {
   Verdict { printed, spellings }
 }
 
-// The verdict in which a rejected reading becomes mere spelling, or the reverse. There's none for
-// the printed words, or at an open place.
+// The verdict in which a rejected reading becomes mere spelling, or the reverse. It leaves any join.
+// There's none for the printed words, or at an open place.
 pub fn Place.with_spelling_toggled(self, reading: Str) -> Verdict? {
   claim (result is not none)
     == (@verdict is some(given) and wording(reading) != wording(given.printed))
@@ -178,9 +178,14 @@ pub fn Place.with_spelling_toggled(self, reading: Str) -> Verdict? {
     }
   }
 
+  claim if result is some(toggled) and @verdict is some(given) {
+    is_taken_out(wording(reading), given, toggled)
+  }
+
   var verdict = try @verdict
   words = wording(reading)
   if words == wording(verdict.printed) { return none }
+  _ = verdict.joins.swap_remove(words)
   if verdict.spellings.has(words) {
     verdict.spellings.retain(other => other != words)
   } else {
@@ -188,6 +193,86 @@ pub fn Place.with_spelling_toggled(self, reading: Str) -> Verdict? {
   }
 
   verdict
+}
+
+pub fn Place.can_join(self, reading: Str) -> Bool {
+  @standing(reading) == :rejected and not @is_omission(reading)
+}
+
+// The editor has said that one of these rejected readings is a spelling of the other.
+pub fn Place.are_joined(self, a: Str, b: Str) -> Bool {
+  @verdict is some(verdict)
+    and not verdict.joins.is_empty()
+    and wording(a) != wording(b)
+    and verdict.equates(wording(a), wording(b))
+    and @can_join(a)
+    and @can_join(b)
+}
+
+// The verdict in which two rejected readings are joined, along with all that either was joined to.
+// There's none if they're one already, or if either can't be joined.
+pub fn Place.with_joined(self, reading: Str, other: Str) -> Verdict? {
+  claim (result is not none)
+    == (@verdict is some(given)
+      and @can_join(reading)
+      and @can_join(other)
+      and not given.equates(wording(reading), wording(other)))
+
+  claim if result is some(joined) and @verdict is some(given) {
+    joined == Verdict { ..given, joins: joined.joins }
+      and are_put_together(wording(reading), wording(other), given, joined)
+  }
+
+  var verdict = try @verdict
+  if not @can_join(reading) or not @can_join(other) { return none }
+  (ours, theirs) = (wording(reading), wording(other))
+  if verdict.equates(ours, theirs) { return none }
+  verdict.join(ours, theirs)
+  verdict
+}
+
+fn Verdict.join(edit self, ours: Text, theirs: Text) {
+  claim self == Verdict { ..old self, joins: @joins }
+  claim are_put_together(ours, theirs, old self, self)
+
+  number = (@joins.values().max() else 0) + 1
+  moved = @joins.keys().filter(it => @equates(it, ours) or @equates(it, theirs))
+  for words in moved + [ours, theirs] { @joins[words] = number }
+}
+
+// The two wordings' joins have become one, and no other has changed.
+spec fn are_put_together(ours: Text, theirs: Text, earlier: Verdict, later: Verdict) -> Bool {
+  every a: Text {
+    every b: Text {
+      later.equates(a, b)
+        == (earlier.equates(a, b)
+          or (earlier.equates(a, ours) and earlier.equates(b, theirs))
+          or (earlier.equates(a, theirs) and earlier.equates(b, ours)))
+    }
+  }
+}
+
+// The verdict in which a reading has left its join. There's none if it isn't in one.
+pub fn Place.with_separated(self, reading: Str) -> Verdict? {
+  claim (result is not none) == @readings.any(other => @are_joined(reading, other))
+  claim if result is some(parted) and @verdict is some(given) {
+    parted == Verdict { ..given, joins: parted.joins }
+      and is_taken_out(wording(reading), given, parted)
+  }
+
+  if not @readings.any(other => @are_joined(reading, other)) { return none }
+  var verdict = try @verdict
+  _ = verdict.joins.swap_remove(wording(reading))
+  verdict
+}
+
+// The wording is joined to nothing, and the others are joined as they were.
+spec fn is_taken_out(words: Text, earlier: Verdict, later: Verdict) -> Bool {
+  every a: Text {
+    every b: Text {
+      later.equates(a, b) == (a == b or (a != words and b != words and earlier.equates(a, b)))
+    }
+  }
 }
 
 pub fn Place.state(self) -> State {

@@ -1,4 +1,4 @@
-import ./helpers { Act, Piece, edited, following, transcripts, work_of }
+import ./helpers { Act, Piece, edited, following, joining, transcripts, work_of }
 import ./work { Witness }
 
 const texts: List<Text> = ["ka z kha z ga z nga", "ki z kha z gi z ngi"]
@@ -21,6 +21,19 @@ test "a verdict goes if no copy has its reading any more" {
   work = following(work_of(texts + ["ku z kha z ga z ngi"]), 2)
   expect revised(work, transcripts(texts)).places.map(place => place.verdict?.printed)
     == [none, "ga ", "ngi"]
+}
+
+test "a join lasts as long as its verdict, among the readings that are left" {
+  copies: List<Text> = ["a yod z", "a med z", "a myed z", "a mad z"]
+  work = joining(joining(following(work_of(copies), 0), 2, 1), 3, 1)
+  expect revised(work, transcripts(copies + ["a myed z"])).places[0].are_joined("med ", "myed ")
+  expect revised(work, transcripts(copies + ["a yin z"])).places[0].verdict is none
+
+  var left = transcripts(copies)
+  _ = left.remove(1)
+  expect revised(work, left).places[0].are_joined("myed ", "mad ")
+  _ = left.remove(1)
+  expect revised(work, left).places[0].with_separated("mad ") is none
 }
 
 test "a verdict doesn't stray to another place with the same readings" {
