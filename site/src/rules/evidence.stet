@@ -2,7 +2,7 @@
 // scribes were careful, so nothing counts here but a rejected reading that they share.
 import ../text/cutting { longest_move }
 import ../text/syllables { letters_of, wording }
-import ./gaps { Gap, all_gaps, are_gaps_at, gap_of }
+import ./gaps { Gap, are_gaps_at, gap_at, gap_of, known_gaps }
 import ./place { Place, rejects }
 
 // Just these copies share a rejected reading, at each of these places.
@@ -71,7 +71,7 @@ pub fn groups(places: [Place]) -> List<Group> {
   claim miss_no_clue(result, places)
 
   var found = List<Group>()
-  for index, gaps in all_gaps(places) {
+  for index, gaps in known_gaps(places) {
     invariant every group in found {
       is_borne_out(group, places) and group.places.all(it => it < index)
     }
@@ -104,10 +104,11 @@ pub fn groups(places: [Place]) -> List<Group> {
 
 // For each rejected reading that's shared at a place, gives the copies that share it.
 fn clues(places: [Place], index: Int, gaps: [Gap?]) -> List<List<Int>> {
+  require 0 <= index < places.size
   proved require are_gaps_at(gaps, places, index)
   claim every members in result { is_clue(places, index, members) }
   claim result.all_distinct(members => members)
-  claim every a in 0..gaps.size {
+  claim every a in 0..places[index].readings.size {
     every b in 0..a {
       if share_a_rejected_reading(places, index, a, b) {
         any members in result { members.has(a) and members.has(b) }
@@ -118,6 +119,7 @@ fn clues(places: [Place], index: Int, gaps: [Gap?]) -> List<List<Int>> {
   place = places[index]
   var found = List<List<Int>>()
   for witness, reading in place.readings {
+    invariant every members in found { is_clue(places, index, members) }
     invariant every a in 0..witness {
       every b in 0..a {
         if share_a_rejected_reading(places, index, a, b) {
@@ -126,8 +128,9 @@ fn clues(places: [Place], index: Int, gaps: [Gap?]) -> List<List<Int>> {
       }
     }
 
-    if place.standing(reading) != :rejected { continue }
-    members = agreeing_with(place, gaps, witness)
+    if found.any(it => it.has(witness)) or place.standing(reading) != :rejected { continue }
+    members = agreeing_with(places, index, witness, gaps)
+    proof sharing_is_mutual(places, index, witness)
     if members.size >= 2 { found.push_unique(members) }
   }
 
@@ -144,25 +147,53 @@ pub fn spelling_is_no_clue(take places: List<Place>, index: Int, printed: Str) -
   groups(places).all(group => not group.places.has(index))
 }
 
-// The copies that would share this one's slip, if it's a slip. `gaps` has each copy's gap here.
-pub fn agreeing_with(place: Place, gaps: [Gap?], witness: Int) -> List<Int> {
+// The copies that would share this one's slip, if it's a slip. `gaps` has any that are known
+// already.
+pub fn agreeing_with(places: [Place], index: Int, witness: Int, gaps: [Gap?] = []) -> List<Int> {
+  require 0 <= index < places.size, 0 <= witness < places[index].readings.size
+  proved require are_gaps_at(gaps, places, index)
   claim every i in 1..result.size { result[i - 1] < result[i] }
-  claim every member in result { 0 <= member < place.readings.size }
-  claim every other, reading in place.readings {
-    result.has(other)
-      == ((wording(reading) == wording(place.readings[witness]) and gaps[other] == gaps[witness])
-        or place.are_joined(place.readings[witness], reading))
+  claim if share_a_rejected_reading(places, index, witness, witness) {
+    every other: Int {
+      result.has(other) == share_a_rejected_reading(places, index, witness, other)
+    }
   }
 
+  place = places[index]
   ours = place.readings[witness]
   words = wording(ours)
+  gap: Gap? = if place.is_omission(ours) {
+    gap_at(places, index, witness, known: gaps)
+  } else {
+    none
+  }
+
   var members = List<Int>()
   for other, reading in place.readings {
-    is_same = gaps[other] == gaps[witness] and (reading == ours or wording(reading) == words)
+    invariant if share_a_rejected_reading(places, index, witness, witness) {
+      every it: Int {
+        members.has(it) == (it < other and share_a_rejected_reading(places, index, witness, it))
+      }
+    }
+
+    is_same = (reading == ours or wording(reading) == words)
+      and (gap is none or gap == gap_at(places, index, other, known: gaps))
     if is_same or place.are_joined(ours, reading) { members.push(other) }
   }
 
   members
+}
+
+// Copies that share a rejected reading share it with all the same copies.
+proof fn sharing_is_mutual(places: [Place], index: Int, witness: Int) {
+  claim every a: Int {
+    if share_a_rejected_reading(places, index, witness, a) {
+      every b: Int {
+        share_a_rejected_reading(places, index, a, b)
+          == share_a_rejected_reading(places, index, witness, b)
+      }
+    }
+  }
 }
 
 // How many slips a group shares. A dropped line or a moved syllable is cut into several places

@@ -1,4 +1,3 @@
-import ./gaps { gap_at }
 import ./helpers { Act, Piece, edited, following, joining, work_of }
 import ./place { Standing, Verdict }
 import ./work { Work }
@@ -107,7 +106,7 @@ test "each shared rejection is found once" (copies: List<List<Piece>>, acts: Lis
       for b, second in place.readings[..a] {
         is_shared = place.standing(first) == :rejected
           and (wording(first) == wording(second) or place.are_joined(first, second))
-          and gap_at(places, index, a) == gap_at(places, index, b)
+          and (not place.is_omission(first) or gap_at(places, index, a) == gap_at(places, index, b))
         count = found.sum(group => {
           if group.members.has(a) and group.members.has(b) {
             group.places.count(it => it == index)

@@ -10,16 +10,9 @@ pub data Gap { start: Edge, end: Edge }
 // has in that place beside the gap. `stray` is the nearest of them, if it belongs inside the gap.
 pub data Edge { place: Int, count: Int = 0, stray: Text? = none }
 
-// The whole gap that a copy's reading is part of, or none if it isn't an omission.
-pub spec fn gap_of(places: [Place], index: Int, witness: Int) -> Gap? {
+// The whole gap that a copy's omission at this place is part of.
+pub spec fn gap_of(places: [Place], index: Size, witness: Size) -> Gap {
   opaque
-
-  claim if places.get(index) is some(place) and place.readings.get(witness) is some(reading) {
-    (result is not none) == place.is_omission(reading)
-  }
-
-  place = try places.get(index)
-  if not place.is_omission(try place.readings.get(witness)) { return none }
   gap_between(places, leaves_off(places, index, witness), takes_up(places, index, witness), witness)
 }
 
@@ -55,38 +48,40 @@ fn is_silent(places: [Place], index: Int, witness: Int) -> Bool {
     and not has_letters(reading)
 }
 
-pub spec fn are_gaps_at(gaps: [Gap?], places: [Place], index: Int) -> Bool {
+// Any gap that's given for a copy is the one that it has at this place.
+pub spec fn are_gaps_at(known: [Gap?], places: [Place], index: Int) -> Bool {
   0 <= index < places.size
-    and gaps.size == places[index].readings.size
-    and every witness, gap in gaps { gap == gap_of(places, index, witness) }
+    and known.size <= places[index].readings.size
+    and every witness, gap in known { gap is none or gap == gap_of(places, index, witness) }
 }
 
-// Gives each copy's gap at each place, and measures a long one only once.
-pub fn all_gaps(places: [Place]) -> List<List<Gap?>> {
+// At each place, gives the gap of each copy that says nothing there. A lost leaf may have thousands
+// of places, and is measured only once.
+pub fn known_gaps(places: [Place]) -> List<List<Gap?>> {
   claim result.size == places.size
-  claim every index, gaps in result { are_gaps_at(gaps, places, index) }
+  claim every index, known in result { are_gaps_at(known, places, index) }
 
   var found = List<List<Gap?>>()
   for index, place in places {
-    invariant found.size == index and every at, gaps in found { are_gaps_at(gaps, places, at) }
+    invariant found.size == index and every at, known in found { are_gaps_at(known, places, at) }
 
     found.push(List.filled_by(place.readings.size, witness => {
+      if has_letters(place.readings[witness]) { return none }
       previous = found.last()?.get(witness) else none
-      if previous is not none and is_silent(places, index, witness) {
-        previous
-      } else {
-        gap_at(places, index, witness)
-      }
+      if previous is not none and is_silent(places, index, witness) { return previous }
+      gap_at(places, index, witness)
     }))
   }
 
   found
 }
 
-pub fn gap_at(places: [Place], index: Int, witness: Int) -> Gap? {
+pub fn gap_at(places: [Place], index: Int, witness: Int, known: [Gap?] = []) -> Gap {
+  require 0 <= index < places.size, 0 <= witness < places[index].readings.size
+  proved require are_gaps_at(known, places, index)
   claim result == gap_of(places, index, witness)
 
-  if not places[index].is_omission(places[index].readings[witness]) { return none }
+  if known.get(witness) is some(some(gap)) { return gap }
   var from = index, to = index + 1
   while from > 0 and is_silent(places, from, witness) {
     invariant leaves_off(places, from, witness) == leaves_off(places, index, witness)

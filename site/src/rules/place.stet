@@ -1,6 +1,6 @@
 // A place where the copies differ, and the editor's verdict on it.
 import json { Json }
-import ../text/syllables { has_letters, wording }
+import ../text/syllables { wording }
 
 // The editor prints one reading. `spellings` has the wordings that they've called mere spelling,
 // and any other wording is rejected. Rejected wordings that have the same number in `joins` are
@@ -146,11 +146,12 @@ pub fn Place.is_only_punctuation(self) -> Bool {
 
 // A copy that drops the end of a sentence has its shad early, so its place begins with the syllable
 // that has the shad. That reading is an omission too, though it isn't empty.
-pub fn Place.is_omission(self, reading: Str) -> Bool {
-  if not has_letters(reading) { return true }
-  start = "{wording(reading)} "
-  @readings.all(other => other == reading or "{wording(other)} ".starts_with(start))
-    and not @is_only_punctuation()
+pub fn Place.is_omission(self, reading: Str) -> Bool { falls_short(wording(reading), @readings) }
+
+fn falls_short(words: Str, readings: [Text]) -> Bool {
+  words.is_empty()
+    or (readings.all(other => "{wording(other)} ".starts_with("{words} "))
+      and readings.any(other => wording(other) != words))
 }
 
 pub fn Place.is_open_punctuation(self) -> Bool { @verdict is none and @is_only_punctuation() }
@@ -166,8 +167,8 @@ pub fn Place.as_spelling(self, printed: Str) -> Verdict {
   Verdict { printed, spellings }
 }
 
-// The verdict in which a rejected reading becomes mere spelling, or the reverse. It leaves any join.
-// There's none for the printed words, or at an open place.
+// The verdict in which a rejected reading becomes mere spelling, or the reverse. It leaves any
+// join. There's none for the printed words, or at an open place.
 pub fn Place.with_spelling_toggled(self, reading: Str) -> Verdict? {
   claim (result is not none)
     == (@verdict is some(given) and wording(reading) != wording(given.printed))
@@ -237,7 +238,15 @@ fn Verdict.join(edit self, ours: Text, theirs: Text) {
 
   number = (@joins.values().max() else 0) + 1
   moved = @joins.keys().filter(it => @equates(it, ours) or @equates(it, theirs))
-  for words in moved + [ours, theirs] { @joins[words] = number }
+  joined = moved + [ours, theirs]
+  for at, words in joined {
+    invariant every other: Text {
+      @joins.get(other)
+        == if joined[..at].has(other) { some(number) } else { (old @joins).get(other) }
+    }
+
+    @joins[words] = number
+  }
 }
 
 // The two wordings' joins have become one, and no other has changed.

@@ -1,6 +1,5 @@
 // Puts what the family tree says about a reading into words. It never recommends one.
 import ../rules/evidence { agreeing_with }
-import ../rules/gaps { gap_at }
 import ../rules/stemma { Stemma, family_name }
 import ../rules/work { Witness, Work, sigla }
 
@@ -11,9 +10,11 @@ pub fn advice(stemma: Stemma, work: Work, index: Int, reading: Str) -> Text? {
   if standing == :spelling { return "A spelling is no evidence of kinship." }
 
   // The copies that omit something here may not all lack the same stretch.
-  gaps = List.filled_by(place.readings.size, witness => gap_at(work.places, index, witness))
   var parties = List<List<Int>>()
-  for holder in place.holders(reading) { parties.push_unique(agreeing_with(place, gaps, holder)) }
+  for holder in place.holders(reading) {
+    if parties.any(holders => holders.has(holder)) { continue }
+    parties.push(agreeing_with(work.places, index, holder))
+  }
 
   findings = parties.map(holders => {
     if standing == :undecided {
