@@ -1,6 +1,6 @@
 import test_tabs { BrowserTab, css }
 import ./rules/edition_file
-import ./rules/helpers { work_of }
+import ./rules/helpers { following, joining, work_of }
 import ./rules/resuming { resume }
 import ./visits { heading, judge, open_page, tally }
 
@@ -41,6 +41,13 @@ test "the edition prints the verdicts, and the notes have every other reading" {
 
   tab.click("Go to place 4")
   expect heading(tab) == "Place 4 of 5" and tally(tab) == "5 decided, 0 open"
+}
+
+test "joined readings are noted each with its own text and copies, and the note shows the join" {
+  copies = ["yod", "med", "myed", "yin", "med"].map(form => "chos {form} pa")
+  tab = open_page(joining(following(work_of(copies), 0), 2, 1))
+  tab.click("Edition")
+  expect tab.texts(css(".variants")) == ["yod] A · med B E · myed C (joined with med) · yin D"]
 }
 
 test "each copy is rebuilt, to read or to download exactly as it was typed" {

@@ -1,5 +1,5 @@
 // The edited text with its notes. It stands alone: every copy can be rebuilt from an Edition.
-import ./place { Place, Standing, rejects }
+import ./place { Place, Standing, is_first_in_join, rejects }
 import ./work { Witness, Work }
 
 pub data Edition { title: Text, witnesses: List<Witness>, entries: List<Entry>, ending: Text }
@@ -8,7 +8,8 @@ pub data Edition { title: Text, witnesses: List<Witness>, entries: List<Entry>, 
 // editor has decided. The note has each reading that isn't printed.
 pub data Entry { before: Text, printed: Text?, variants: List<Variant>, remark: Text }
 
-pub data Variant { text: Text, holders: List<Int>, standing: Standing }
+// Of readings that the editor has joined, each but the first names the first one's first copy.
+pub data Variant { text: Text, holders: List<Int>, standing: Standing, joined_with: Int? = none }
 
 pub fn edition_of(work: Work) -> Edition {
   claim is_edition_of(result, work)
@@ -40,16 +41,26 @@ pub spec fn records(entry: Entry, place: Place) -> Bool {
     and every witness, reading in place.readings { entry.reading_of(witness) == reading }
 }
 
-// A variant isn't what's printed, names just the copies that have it, and is labeled as the editor
-// judged it.
+// A variant isn't what's printed, names just the copies that have it, and is labeled and joined as
+// the editor judged it.
 pub spec fn is_note_on(variant: Variant, place: Place) -> Bool {
   variant.standing == label(place, variant.text)
+    and has_join_of(variant, place)
     and place.verdict?.printed != variant.text
     and variant.holders.size >= 1
     and (every holder in variant.holders { place.readings.get(holder) == variant.text })
     and every witness, reading in place.readings {
       if reading == variant.text { variant.holders.has(witness) }
     }
+}
+
+pub spec fn has_join_of(variant: Variant, place: Place) -> Bool {
+  opaque
+  if variant.joined_with is some(first) {
+    is_first_in_join(place, first, variant.text)
+  } else {
+    every first in 0..place.readings.size { not is_first_in_join(place, first, variant.text) }
+  }
 }
 
 spec fn label(place: Place, reading: Str) -> Standing {
@@ -72,7 +83,12 @@ fn entry_for(place: Place) -> Entry {
     }
 
     if printed == text { continue }
-    variants.push(Variant { text, holders: place.holders(text), standing: place.standing(text) })
+    variants.push(Variant {
+      text,
+      holders: place.holders(text),
+      standing: place.standing(text),
+      joined_with: place.joined_with(text),
+    })
   }
 
   Entry { before: place.before, printed, variants, remark: place.remark }

@@ -86,7 +86,12 @@ fn line_for(note: Note, witnesses: [Witness]) -> Line {
   match note {
     :remark(index, text) => Line { words: ["{index + 1}", "remark"], text }
     :variant(index, variant) => {
-      var words: List<Text> = ["{index + 1}", variant.standing.name, "in"]
+      var words: List<Text> = ["{index + 1}", variant.standing.name]
+      if variant.joined_with is some(first) {
+        words.extend(["and", "joined", "with", witnesses[first].siglum])
+      }
+
+      words.push("in")
       words.append(variant.holders.map(holder => witnesses[holder].siglum))
       Line { words, text: variant.text }
     }
@@ -224,14 +229,22 @@ fn note_in(line: Line, witnesses: [Witness], place_count: Size) -> Note? {
   match line.words[1..] {
     ["remark"] => Note.remark(number - 1, line.text)
     [kind, "in", _, ..] => {
-      holders = try holders_named(line.words[3..], witnesses)
-      Note.variant(number - 1, Variant {
-        text: line.text,
-        holders,
-        standing: try Standing.from_name(kind),
-      })
+      Note.variant(number - 1, try variant_in(line.text, kind, line.words[3..], witnesses))
+    }
+    [kind, "and", "joined", "with", siglum, "in", _, ..] => {
+      variant = try variant_in(line.text, kind, line.words[7..], witnesses)
+      first = try witnesses.find_where(it => it.siglum == siglum)
+      Note.variant(number - 1, Variant { ..variant, joined_with: first })
     }
     else => none
+  }
+}
+
+fn variant_in(text: Str, kind: Str, sigla: [Text], witnesses: [Witness]) -> Variant? {
+  Variant {
+    text,
+    holders: try holders_named(sigla, witnesses),
+    standing: try Standing.from_name(kind),
   }
 }
 

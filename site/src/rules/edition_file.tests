@@ -1,5 +1,6 @@
 import ./edition { edition_of }
-import ./helpers { Act, Piece, edited, typed, work_of }
+import ./evidence { groups }
+import ./helpers { Act, Piece, edited, following, joining, typed, work_of }
 import ./place { Verdict }
 import ./resuming { resume }
 import ./sections { Damaged, is_edition_file }
@@ -80,5 +81,44 @@ test "a file whose notes don't add up is refused" {
   ] {
     expect example().contains(was)
     expect opened(example().replace(was, becomes)) fails Damaged { .. }
+  }
+}
+
+fn example_with_joins() -> Text {
+  forms = ["yod", "med", "myed", "yin", "mad", "myed", "min", "myed/"]
+  work = following(work_of(forms.map(form => "chos {form} pa")), 0)
+  write(edition_of(joining(joining(joining(work, 1, 2), 4, 2), 6, 3)))
+}
+
+test "the notes show each join, and it comes back from the file" {
+  expect example_with_joins().cut_text("NOTES\n").1 == """
+    1 rejected in B "med "
+    1 rejected and joined with B in C F "myed "
+    1 rejected in D "yin "
+    1 rejected and joined with B in E "mad "
+    1 rejected and joined with D in G "min "
+    1 rejected and joined with B in H "myed/ "
+
+    END
+
+    """
+  expect groups(opened(example_with_joins()).places).map(group => group.members)
+    == [[1, 2, 4, 5, 7], [3, 6]]
+}
+
+test "a join that no editor could have made is refused" {
+  for (was, becomes) in [
+    ("with D in G", "with A in G"),
+    ("with D in G", "with G in G"),
+    ("with D in G", "with Z in G"),
+    ("with D in G", "with in G"),
+    ("with B in H", "with D in H"),
+    ("and joined with B in H", "in H"),
+    ("rejected in D", "spelling in D"),
+    ("rejected and joined with D", "spelling and joined with D"),
+    ("\"min \"", "\"\""),
+  ] {
+    expect example_with_joins().contains(was)
+    expect opened(example_with_joins().replace(was, becomes)) fails Damaged { .. }
   }
 }

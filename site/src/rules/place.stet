@@ -69,7 +69,10 @@ pub fn are_all_alike(readings: [Text]) -> Bool { readings.all(reading => reading
 // ignored.
 pub fn Place.decide(edit self, verdict: read Verdict?) {
   spec is_attested = if verdict is some(given) { (old @readings).has(given.printed) }
-  claim self == Place { ..old self, verdict: if is_attested { verdict } else { old @verdict } }
+  claim identical(self, Place {
+    ..old self,
+    verdict: if is_attested { verdict } else { old @verdict },
+  })
 
   if verdict is some(given) and not @readings.has(given.printed) { return }
   @verdict = verdict
@@ -208,6 +211,27 @@ pub fn Place.are_joined(self, a: Str, b: Str) -> Bool {
     and verdict.equates(wording(a), wording(b))
     and @can_join(a)
     and @can_join(b)
+}
+
+// The first copy in a reading's join, unless there's no join or that copy has the same words.
+pub fn Place.joined_with(self, reading: Str) -> Int? {
+  claim if result is some(first) { is_first_in_join(self, first, reading) }
+  claim every first in 0..@readings.size {
+    if is_first_in_join(self, first, reading) { result == first }
+  }
+
+  first = try @readings.find_where(other => @are_joined(reading, other))
+  if @readings[..first].any(other => wording(other) == wording(reading)) { return none }
+  first
+}
+
+pub spec fn is_first_in_join(place: Place, first: Int, reading: Str) -> Bool {
+  0 <= first < place.readings.size
+    and place.are_joined(reading, place.readings[first])
+    and every earlier in 0..first {
+      wording(place.readings[earlier]) != wording(reading)
+        and not place.are_joined(reading, place.readings[earlier])
+    }
 }
 
 // The verdict in which two rejected readings are joined, along with all that either was joined to.

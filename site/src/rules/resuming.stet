@@ -1,11 +1,15 @@
 // Takes up the work again from an edition, by rebuilding what each copy says at each place.
 import ../text/syllables { wording }
 import ./collation { Collation }
-import ./edition { Edition, Entry, Variant, edition_of, is_edition_of, is_note_on, records }
+import ./edition {
+  Edition, Entry, Variant, edition_of, has_join_of, is_edition_of, is_note_on, records,
+}
 import ./edition_file
-import ./place { Place, Verdict, are_all_alike, rejects }
+import ./place { Place, Verdict, are_all_alike, is_first_in_join, rejects }
 import ./sections { Damaged, is_edition_file }
 import ./work { Work, are_lettered }
+
+part proofs/resuming
 
 // Notes that contradict themselves are refused, and so is a place whose notes have been lost.
 pub fn resume(edition: Edition) -> Work {
@@ -115,12 +119,17 @@ proof fn one_work_fits(edition: Edition, work: Work, other: Work) {
 proof fn one_place_fits(entry: Entry, place: Place, other: Place) {
   require records(entry, place), records(entry, other), place.readings.size == other.readings.size
   claim other.readings == place.readings and is_judged_alike(other, place)
+
+  notes_keep_joins(entry, place, other)
+  notes_keep_joins(entry, other, place)
 }
 
 spec fn is_judged_alike(a: Place, b: Place) -> Bool {
   a.verdict?.printed == b.verdict?.printed
     and a.remark == b.remark
-    and every reading in b.readings { a.standing(reading) == b.standing(reading) }
+    and (every reading in b.readings { a.standing(reading) == b.standing(reading) })
+    and keeps_joins(a, b)
+    and keeps_joins(b, a)
 }
 
 fn place_for(entry: Entry, witness_count: Size) -> Place? {
@@ -150,6 +159,7 @@ fn place_for(entry: Entry, witness_count: Size) -> Place? {
   } by {
     verdict_is_recovered(entry, original)
     prove place.verdict == verdict_in(entry)
+    if place.verdict is not none { joins_are_recovered(entry, original, place) }
   }
 
   is_sound = entry.printed == place.verdict?.printed
@@ -166,6 +176,7 @@ fn fits(variant: Variant, place: Place) -> Bool {
   holders = place.holders(variant.text)
   variant.standing != :printed
     and variant.standing == place.standing(variant.text)
+    and variant.joined_with == place.joined_with(variant.text)
     and not holders.is_empty()
     and holders.all(holder => variant.holders.has(holder))
     and variant.holders.all(holder => holders.has(holder))
@@ -184,9 +195,17 @@ fn verdict_in(entry: Entry) -> Verdict? {
       }
   }
 
+  claim if result is some(verdict) { has_joins_in(verdict, entry, entry.variants.size) }
+
   var verdict = Verdict { printed: try entry.printed }
-  for variant in entry.variants {
+  for count, variant in entry.variants {
+    invariant has_joins_in(verdict, entry, count)
+
     if variant.standing == :spelling { verdict.spellings.push(wording(variant.text)) }
+    if variant.joined_with is some(first) {
+      verdict.joins[wording(entry.reading_of(first))] = first
+      verdict.joins[wording(variant.text)] = first
+    }
   }
 
   verdict

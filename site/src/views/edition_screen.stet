@@ -132,6 +132,11 @@ view Note(edition: Edition, index: Int) {
           " "
           <Sigla witnesses={edition.witnesses} chosen={variant.holders}/>
           if variant.standing == :spelling { <small>"(spelling) "</small> }
+          if variant.joined_with is some(first) {
+            <small>
+              "(joined with " <Reading place={place} reading={entry.reading_of(first)}/> ") "
+            </small>
+          }
         </span>
       }
     </p>

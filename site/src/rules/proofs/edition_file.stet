@@ -122,8 +122,17 @@ spec fn states(line: Line, note: Note, witnesses: [Witness]) -> Bool {
       and line.words.size >= 4
       and line.words[0] == signed_decimal(index + 1)
       and line.words[1] == variant.standing.name
-      and line.words[2] == "in"
-      and names(line.words[3..], variant.holders, witnesses)
+      and if variant.joined_with is some(first) {
+        line.words.size >= 8
+          and line.words[2] == "and"
+          and line.words[3] == "joined"
+          and line.words[4] == "with"
+          and witnesses.get(first)?.siglum == line.words[5]
+          and line.words[6] == "in"
+          and names(line.words[7..], variant.holders, witnesses)
+      } else {
+        line.words[2] == "in" and names(line.words[3..], variant.holders, witnesses)
+      }
   }
 }
 
