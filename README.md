@@ -19,9 +19,6 @@ no server. Your work stays in your browser, one text at a time.
 - **Should the alignment be changed where three different gaps meet?** There it may set the same syllable
   of two copies against the same wrong one. The notes then give them the same rejected words, and they
   count as kin, though they only have overlapping gaps. Mending that would cut places anew, so it's left.
-- **Should two spellings of one rejected reading be shared?** With *yod* printed, *med* in B and C and
-  *myed* in D make a family B C, and D is left out by its spelling alone. Joining them would take a new
-  kind of verdict.
 - **Should an edition's file have a checksum?** If a note is deleted or a space is added to its text, and
   the rest still adds up, it opens with that copy changed. A checksum would catch that, and would also
   catch someone who corrects the file on purpose.
@@ -37,6 +34,8 @@ have no Tibetan. There's one in English too. Their copies and slips are made up,
 
 - **Choose** is the queue. Press a reading's number to choose it, or S and then its number for mere
   spelling. Where a place has both a slip and a spelling, choose, and then press "Call it spelling".
+  Where two rejected readings are one slip, use "Join as a spelling of" beside either.
+  "Separate it" takes that back.
 - **Places** lists every place, to search or filter.
 - **Tree** has the family tree, and the evidence for and against each family.
 - **Edition** has the text and its notes, and rebuilds any copy from them. The file that you download
@@ -53,10 +52,10 @@ Tibetan script can be shown in Wylie, which a device with no Tibetan font gets t
   its letter, its name and its text, and a copy that's saved has just the name and text it was given.
   The form replaces a copy only if that still has the name and text that the form began with.
 - Proved: rebuilding a copy from the edition and its notes gives all that it says. The notes have
-  every reading that isn't printed, with just the copies that have it, and the editor's own label and
-  remark.
+  every reading that isn't printed, with just the copies that have it, and the editor's own label, join
+  and remark.
 - Proved: the file that's written for any work opens again. It gives back the title, each copy's
-  letter, name and text, what's printed, which readings are rejected or mere spelling, and each
+  letter, name and text, what's printed, which readings are rejected, joined or mere spelling, and each
   remark. Whatever notes are read from a file, it opens only as a work of which they're all true. The
   one exception is a note that rejects the very words which are printed or called mere spelling, as an
   older edition's may. That reading opens as mere spelling.
@@ -69,10 +68,13 @@ Tibetan script can be shown in Wylie, which a device with no Tibetan font gets t
 
 **Only shared rejected readings count as evidence of kinship, and spelling variants never do.**
 - Proved: each group, whether it's a family or in doubt, has at least one place as evidence, and lists
-  none twice. At every such place, all its members have the same words, which the editor neither
-  printed nor called mere spelling. If that's an omission, they have the same gap, followed through the
-  places on each side for as long as a copy is silent. A place that's called mere spelling gives no
-  evidence. Wherever two copies do share a rejected reading, some group has both of them and that place.
+  none twice. At every such place, the editor neither printed its members' words nor called them mere
+  spelling. They're the same words, or spellings that the editor joined, or the same omission. That
+  means the same gap, followed through the places on each side for as long as a copy is silent. The group
+  has all the copies that share the reading, and never just some. A place that's called mere spelling
+  gives no evidence. Wherever two copies do share a rejected reading, some group has both and that place.
+- Proved: only rejected readings can be joined, and not an omission. Joining two makes their joins one.
+  Separating a reading, or calling it mere spelling, takes it out of its join. No other join changes.
 - Proved: a family's count of slips is from one to the number of its places, and is one if all those
   places lie in a single gap in one of its copies. A group is a family just if it has more slips than
   every group that cuts across it, so any two families are nested or apart.
@@ -88,9 +90,9 @@ Tibetan script can be shown in Wylie, which a device with no Tibetan font gets t
   order of the copies, and so not by how many have each.
 - Proved of every handler on the page, including any that's added later: it saves the work only in
   these ways.
-  - A reading's own buttons, or a key's command, give a verdict that prints it at the current place.
-    Other buttons reopen a place, or move a wording between rejected and mere spelling. None of them
-    changes another place.
+  - A reading's own buttons, or a key's command, give a verdict that prints it at the current place,
+    and joins nothing. Other buttons reopen a place, move a wording between rejected and mere spelling,
+    or join or separate it. None of them changes another place.
   - Following a copy's punctuation settles just the open places where all the copies have the same
     words, and prints what that copy has.
   - A remark or a title changes no verdict.
@@ -117,6 +119,12 @@ of the Wylie.
   overlapping another is no evidence, so **a gap which a later scribe made longer is missed**.
 - A slip of one copy's own beside a shared gap doesn't hide it, unless the slip changes the number of
   syllables there, or is a syllable from inside the gap. Either may mean that the gap ends elsewhere.
+- Joined readings are one rejected reading for kinship. Each stays rejected, and keeps its own note, which
+  names the first in its join. The page never joins readings unasked, and an omission can't be joined,
+  even where an early shad leaves it a syllable. Reopening a place ends its joins. If the copies change,
+  a join lasts as long as its verdict, among the readings that are left.
+- Work and editions from before there were joins open with none. A build from then refuses an edition
+  that has a join, and drops the joins from work that it saves.
 - A group is a family if it shares more slips than every group that cuts across it. A tie leaves both
   out. The tree has only lost sources, so it never says that one copy was made from another.
 - ༀ is the same word as ཨོཾ, and ‘, ’ and ʼ are all Wylie's apostrophe. Work and editions from before that
@@ -138,7 +146,7 @@ of the Wylie.
 
 In site/src, text/ cuts and aligns syllables, rules/ has the rules and their claims, state/ has what
 the page remembers, and views/ draws it. app.stet has the claims about the whole page, and the page's
-tests are beside it. rules/proofs/ has the lemmas for the edition's file.
+tests are beside it. rules/proofs/ has the lemmas for the edition's file and its joins.
 
 It uses Stet's look, tabs, dialogs, toasts, tooltips, shortcuts, uploads, icons, undo and data tables.
 These parts were left:
@@ -146,3 +154,5 @@ These parts were left:
 - extra/diff_view, which compares two versions, where this page has many.
 - extra/data_table for the aligned leaf, whose columns are syllables that run off both its edges.
 - extra/zoomable and extra/panes, since the tree and the queue fit the page as they are.
+- widgets/menus for the readings to join. There are seldom more than two, and with a menu on its card
+  the claim that a reading's buttons print that reading can't be proved.

@@ -31,6 +31,8 @@ claim never uses desk.save except [
   desk.decide,
   desk.reopen,
   desk.toggle_spelling,
+  desk.join,
+  desk.separate,
   desk.follow_punctuation_of,
   desk.annotate,
   desk.retitle,
@@ -55,6 +57,8 @@ claim never uses desk.decide except [readings.Candidate, commands.run]
 claim never uses commands.run except [commands.press]
 claim never uses desk.reopen except [readings.Readings]
 claim never uses desk.toggle_spelling except [readings.Judgment]
+claim never uses desk.join except [readings.Joins]
+claim never uses desk.separate except [readings.Joins]
 claim never uses desk.follow_punctuation_of except [readings.AllPunctuation]
 
 view Page() {

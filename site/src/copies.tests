@@ -3,7 +3,7 @@ import ./rules/edition { edition_of }
 import ./rules/edition_file
 import ./rules/helpers { following, work_of }
 import ./rules/work { Work }
-import ./visits { heading, judge, open_page, tally }
+import ./visits { heading, judge, open_edition, open_page, tally }
 
 with test_tabs
 
@@ -23,11 +23,6 @@ fn type_copy(tab: BrowserTab, name: Str, text: Str) {
 }
 
 fn listed(tab: BrowserTab) -> List<Text> { tab.texts(css(".desk li :is(.letter, h3)")) }
-
-fn open_edition(tab: BrowserTab, file: Str) {
-  tab.add_file("edition.txt", "text/plain", file.bytes)
-  tab.type(css("aside input[type=file]"), "edition.txt")
-}
 
 fn downloaded_copy(tab: BrowserTab, label: Str) -> List<u8>? {
   tab.click("Edition")

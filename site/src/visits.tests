@@ -34,3 +34,8 @@ pub fn evidence(tab: BrowserTab) -> List<Text> {
   if tab.is_visible("No two copies share a rejected reading yet.") { return [] }
   tab.texts(css("tbody tr"))
 }
+
+pub fn open_edition(tab: BrowserTab, file: Str) {
+  tab.add_file("edition.txt", "text/plain", file.bytes)
+  tab.type(css("aside input[type=file]"), "edition.txt")
+}

@@ -161,7 +161,7 @@ pub fn Place.is_open_punctuation(self) -> Bool { @verdict is none and @is_only_p
 
 // The verdict that prints this reading, and calls all the others mere spelling.
 pub fn Place.as_spelling(self, printed: Str) -> Verdict {
-  claim result.printed == printed
+  claim result.printed == printed and result.joins.is_empty()
   claim every reading in @readings { result.spellings.has(wording(reading)) }
 
   var spellings = List<Text>()

@@ -47,7 +47,8 @@ pub fn set_help(is_shown: Bool) { @shows_help = is_shown }
 
 fn run(action: Action) {
   claim before desk.decide(verdict) {
-    action == :choose(verdict.printed) or action == :spell(verdict.printed)
+    (action == :choose(verdict.printed) or action == :spell(verdict.printed))
+      and verdict.joins.is_empty()
   }
 
   match action {

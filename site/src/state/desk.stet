@@ -70,6 +70,26 @@ pub fn toggle_spelling(index: Int, reading: Str) {
   set_verdict(index, @work.places[index].with_spelling_toggled(reading) else return)
 }
 
+// Records that one rejected reading is a spelling of another.
+pub fn join(index: Int, reading: Str, other: Str) {
+  claim before save(next) {
+    (old @work).places.get(index)?.with_joined(reading, other) is some(joined)
+      and has_verdict_set(old @work, next, index, joined)
+  }
+
+  set_verdict(index, @work.places[index].with_joined(reading, other) else return)
+}
+
+// Takes a reading out of its join.
+pub fn separate(index: Int, reading: Str) {
+  claim before save(next) {
+    (old @work).places.get(index)?.with_separated(reading) is some(parted)
+      and has_verdict_set(old @work, next, index, parted)
+  }
+
+  set_verdict(index, @work.places[index].with_separated(reading) else return)
+}
+
 fn set_verdict(index: Int, verdict: read Verdict?) -> ignorable Bool {
   var next = copy @work
   next.decide(index, verdict)

@@ -19,6 +19,11 @@ pub view Help() {
         "spacing and punctuation never count."
       </p>
       <p>
+        "If two rejected readings are one slip spelled in two ways, " <b>"join"</b>
+        " one as a spelling of the other, and they count together. "
+        "Omissions count together only if the copies lack just the same stretch."
+      </p>
+      <p>
         "The page never chooses for you. Four copies of one faulty source are worth no more than "
         "that source, so counting copies settles nothing."
       </p>

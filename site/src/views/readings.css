@@ -62,8 +62,24 @@ ol {
 
 .buttons {
   display: flex;
+  flex-wrap: wrap;
   align-items: center;
   gap: 0.5rem;
+}
+
+.joined,
+.choices {
+  max-width: 100%;
+  color: var(--muted-foreground);
+  font-size: 0.88rem;
+  overflow-wrap: anywhere;
+}
+
+.choices {
+  display: flex;
+  flex-wrap: wrap;
+  align-items: baseline;
+  gap: 0.3rem;
 }
 
 .choose {

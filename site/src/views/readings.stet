@@ -3,7 +3,7 @@ import ../rules/place { Place, Standing, Verdict }
 import ../state/commands
 import ../state/desk
 import ../state/script
-import ../text/syllables { has_tibetan }
+import ../text/syllables { has_tibetan, wording }
 import ../text/wylie { to_wylie }
 import ./advice { advice }
 import ./parts { AskBeforeLeaving, Reading, Sigla, hue, legible }
@@ -76,7 +76,7 @@ fn prompt(place: Place) -> Str {
 }
 
 view Candidate(index: Int, place: Place, reading: Text, number: Int) {
-  claim before desk.decide(verdict) { verdict.printed == reading }
+  claim before desk.decide(verdict) { verdict.printed == reading and verdict.joins.is_empty() }
 
   standing = place.standing(reading)
 
@@ -152,6 +152,60 @@ view Judgment(index: Int, place: Place, reading: Text, number: Int) {
       {words}
     </button>
   }
+  if place.can_join(reading) {
+    <Joins index={index} place={place} reading={reading} number={number}/>
+  }
+}
+
+// A rejected reading can be called a spelling of another, and then the two are one slip.
+view Joins(index: Int, place: Place, reading: Text, number: Int) {
+  claim before desk.join(at, ours, _) { at == index and ours == reading }
+  claim before desk.separate(at, ours) { at == index and ours == reading }
+
+  others = one_of_each_wording(place)
+  partners = others.filter(other => place.are_joined(reading, other))
+  choices = others.filter(other => place.with_joined(reading, other) is not none)
+
+  if not partners.is_empty() {
+    <span class="joined">
+      "Joined with "
+      for i, other in partners key other {
+        if i > 0 { ", " }
+        <Reading place={place} reading={other}/>
+      }
+    </span>
+    <button
+      class="link"
+      aria-label="Separate it: reading {number} of place {index + 1}"
+      on.click={desk.separate(index, reading)}
+    >
+      "Separate it"
+    </button>
+  }
+  if not choices.is_empty() {
+    <span class="choices">
+      "Join as a spelling of"
+      for other in choices key other {
+        name = script.shown(other).trim().first_chars(40).text()
+        <button
+          class="small"
+          aria-label="Join to {name}: reading {number} of place {index + 1}"
+          on.click={desk.join(index, reading, other)}
+        >
+          <span class="brief"><Reading place={place} reading={other}/></span>
+        </button>
+      }
+    </span>
+  }
+}
+
+fn one_of_each_wording(place: Place) -> List<Text> {
+  var wordings = Set<Text>(), found = List<Text>()
+  for reading in place.distinct_readings() {
+    if wordings.add(wording(reading)) { found.push(reading) }
+  }
+
+  found
 }
 
 table label(standing: Standing) -> Str {
