@@ -87,3 +87,33 @@ test "the downloaded edition is enough to rebuild every copy" {
   expect file.name == "Test (edition).txt"
   expect List.filled_by(3, witness => edition.rebuild(witness)) == texts
 }
+
+const refuge: List<Text> = [
+  "sangs rgyas chos dang tshogs",
+  "sangs rgyas chos dang tshogs kyi mchog",
+  "sangs rgyas chos dang tshog kyi mchog",
+]
+
+test "a space parts two syllables that the verdicts would fuse, and is in no note or copy" {
+  tab = open_page(work_of(refuge))
+  judge(tab, "1 2")
+  tab.click("Edition")
+  expect text(tab) == "sangs rgyas chos dang 1tshogs 2kyi mchog"
+  expect tab.texts(css(".variants"))
+    == ["tshogs] A · tshogs␣ B (spelling) · tshog C", "kyi mchog] B C · omitted A"]
+
+  tab.type("Text to show", "A: Copy 1")
+  expect text(tab) == "sangs rgyas chos dang 1tshogs2"
+  tab.click("Download this copy")
+  expect tab.downloads()[0].text() == refuge[0]
+}
+
+test "in Tibetan script it's a tsheg, and there's only one if the reading has its own" {
+  start = "སངས་རྒྱས་ཆོས་དང་"
+  tab = open_page(work_of(["ཚོགས", "ཚོགས་ཀྱི་མཆོག", "ཚོག་ཀྱི་མཆོག"].map(end => "{start}{end}")))
+  judge(tab, each("1 2", "2 2"))
+  tab.click("Edition")
+  expect text(tab) == "sangs rgyas chos dang 1tshogs 2kyi mchog"
+  tab.click("Tibetan")
+  expect text(tab) == "{start}1ཚོགས་2ཀྱི་མཆོག"
+}
