@@ -14,18 +14,11 @@ no server. Your work stays in your browser, one text at a time.
     stet prove          # proves the claims
     stet release        # writes the site to site/dist
 
-## Open questions for the owner
+## An open question for the owner
 
 - **Should the alignment be changed where three different gaps meet?** There it may set the same syllable
   of two copies against the same wrong one. The notes then give them the same rejected words, and they
   count as kin, though they only have overlapping gaps. Mending that would cut places anew, so it's left.
-- **Should an edition's file have a checksum?** If a note is deleted or a space is added to its text, and
-  the rest still adds up, it opens with that copy changed. A checksum would catch that, and would also
-  catch someone who corrects the file on purpose.
-- **Should the page mend the seam between two verdicts?** If A ends at "kha" and B goes on "kha ga",
-  following A's punctuation and choosing B's "ga" can print "khaga". A shad can be left too early in the
-  same way. Each verdict is printed just as it was given, and mending it would print marks that no
-  verdict chose.
 
 ## Using it
 
@@ -106,6 +99,8 @@ Tibetan script can be shown in Wylie, which a device with no Tibetan font gets t
   functions that may write to the browser's storage, `desk.write` and `script.choose`. So it's only
   tested that one tab doesn't overwrite another's work.
 
+**The edited text never runs two syllables into one.** That's only tested, on drawn copies and verdicts.
+
 The proofs are about calls that return, and those about handlers rest on Stet's experimental model of
 a page. That the page doesn't panic or hang is only tested, and so is the quality of the alignment and
 of the Wylie.
@@ -132,6 +127,11 @@ of the Wylie.
 - A mark that's written on a letter is part of its syllable. The editor can call it mere spelling.
 - Correcting a copy keeps the endings of its lines, even if they're mixed.
 - At each place the edition prints only what some copy says. A conjecture can go in a place's remark.
+- Where two verdicts would run two syllables into one, the Edition screen and its printout supply a space,
+  or a tsheg in Tibetan script. It belongs to no copy, and isn't in a note, a rebuilt copy or the
+  downloaded file. Nothing else is supplied or removed, so **a shad left too early is the editor's affair**.
+- **An edition's file has no checksum.** If a note is deleted or a space is added to its text, and the rest
+  still adds up, it opens with that copy changed.
 - When a copy is added, corrected or removed, a place is reopened if it has a new wording, has lost
   the printed one, or is cut differently. A remark goes if no place has any of its text. The page
   says how many verdicts and remarks have gone, and Undo brings them back.

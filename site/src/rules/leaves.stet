@@ -1,8 +1,9 @@
 // Divides an edition into leaves, so that each note can be printed near its place.
-import ../text/syllables { syllables }
+import ../text/syllables { has_tibetan, letters_of, syllables }
 import ./edition { Edition }
 
-pub type Run = shared(Text) | entry(Int)
+// What's `supplied` is only in the edited text, and belongs to no copy.
+pub type Run = shared(Text) | entry(Int) | supplied(Text)
 
 pub data Leaf { runs: List<Run> = [] }
 
@@ -24,6 +25,10 @@ pub fn leaves(edition: Edition) -> List<Leaf> {
 
     if index < edition.entries.size {
       found[found.size - 1].runs.push(:entry(index))
+      if mark_after(edition, index) is some(mark) {
+        found[found.size - 1].runs.push(:supplied(mark))
+      }
+
       size += note_size
     }
   }
@@ -37,6 +42,24 @@ pub fn Leaf.entries(self) -> List<Int> {
 
 fn Leaf.add_shared(edit self, more: Str) {
   if edit @runs.last() is some(:shared(text)) { text.add(more) } else { @runs.push(:shared(more)) }
+}
+
+// A copy's last syllable may have nothing after it, and would run into a reading from another copy.
+fn mark_after(edition: Edition, index: Int) -> Text? {
+  entry = edition.entries[index]
+  left = try entry.printed
+  if left.is_empty() { return none }
+  next = try edition.entries[index + 1..].first_where(it => it.before != "" or it.printed != "")
+  right = try next.printed
+  if next.before != "" { return none }
+
+  // What a copy has side by side is as it should be. Older work may even be cut inside a syllable.
+  for witness in 0..edition.witnesses.size {
+    if entry.reading_of(witness) == left and next.reading_of(witness) == right { return none }
+  }
+
+  if letters_of(left + right) == letters_of(left) + letters_of(right) { return none }
+  if has_tibetan(left + right) { "་" } else { " " }
 }
 
 // A full leaf ends with its line. If the line goes on and on, a sentence or any syllable will do.

@@ -1,7 +1,8 @@
 import ../text/syllables { letters_of }
+import ./collation { Collation }
 import ./edition { edition_of }
-import ./helpers { work_of }
-import ./place { Verdict }
+import ./helpers { following, work_of }
+import ./place { Place, Verdict }
 import ./work { Work }
 
 fn leaves_of(texts: [Text]) -> List<Leaf> { leaves(edition_of(work_of(texts))) }
@@ -35,10 +36,39 @@ fn edited_text(work: Work) -> Text {
     match run {
       :shared(shared) => text.add(shared)
       :entry(index) => text.add(edition.entries[index].printed else panic("a place is open"))
+      :supplied(mark) => text.add(mark)
     }
   }
 
   text
+}
+
+fn choosing(copies: [Text], witnesses: [Int]) -> Work {
+  var work = work_of(copies)
+  for index, witness in witnesses {
+    work.decide(index, Verdict { printed: work.places[index].readings[witness] })
+  }
+
+  work
+}
+
+test "one mark parts two syllables, though an omission is printed between them" {
+  expect edited_text(choosing(["ka", "ka kha ga", "ki ga"], [0, 0, 1])) == "ka ga"
+}
+
+test "a shad that's left too early stays, and gets nothing after it" {
+  expect edited_text(choosing(["ka/", "ka kha/", "ki kha/"], [0, 1])) == "ka/kha/"
+}
+
+test "nothing is supplied before an open place" {
+  expect leaves(edition_of(choosing(["ka", "ka kha", "ki kha"], [0])))
+    == [Leaf { runs: [:entry(0), :entry(1)] }]
+}
+
+test "nothing is supplied inside a syllable that was cut when ‘ was punctuation" {
+  places = [Place("", ["pa‘", "ba‘", "pa‘"]), Place("", ["i ", "i ", "o "])]
+  work = Work.of("Older", work_of(["", "", ""]).witnesses, Collation { places, ending: "z" })
+  expect edited_text(following(work, 0)) == "pa‘i z"
 }
 
 type Ending = bare | full_stop | shad | divider

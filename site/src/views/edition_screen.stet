@@ -80,6 +80,7 @@ view Sheet(edition: Edition, leaf: Leaf, witness: Int?) {
         match run {
           :shared(text) => <Words text={text}/>
           :entry(index) => <Lemma index={index} entry={edition.entries[index]} witness={witness}/>
+          :supplied(mark) => if witness is none { <Words text={mark}/> }
         }
       }
     </p>
