@@ -108,7 +108,8 @@ of the Wylie.
 ## Where the brief is silent
 
 - A difference in spacing or punctuation alone is a place, and is noted, but is always mere spelling.
-- A dropped line counts as one slip, and so do syllables that have changed places nearby.
+- A dropped line counts as one slip, and so does a syllable that has moved across six others at most. An
+  open place doesn't split one slip in two.
 - Copies share an omission only if they lack just the same stretch: they leave off at the same point and
   take up again at the same point, whatever their punctuation and whatever is printed. One gap inside or
   overlapping another is no evidence, so **a gap which a later scribe made longer is missed**.

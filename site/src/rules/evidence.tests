@@ -54,6 +54,27 @@ test "a loss and a gain are two slips if they're far apart, or aren't of the sam
   }
 }
 
+test "an open place doesn't split one slip in two, and a right reading does" {
+  slipped = "ka khi gi ngi ca"
+  var work = following(work_of(["ka kha ga nga ca", slipped, slipped, "ka kha gu nga ca"]), 0)
+  for (verdict, count) in [(none, 1), (some(Verdict { printed: "gi " }), 2)] {
+    work.decide(1, verdict)
+    expect groups(work.places).map(it => (it.members, it.places, it.slip_count(work.places)))
+      == [([1, 2], [0, 2], count)]
+  }
+}
+
+test "a syllable that has moved across six others at most is one slip" {
+  others: List<Text> = ["ka ", "kha ", "ga ", "nga ", "ca ", "cha ", "ja ", "nya "]
+  crossed = each(3..=7)
+  early = "om yang {others.join("")}"
+  late = "om {others[..crossed].join("")}yang {others[crossed..].join("")}"
+  (source, moved) = each((early, late), (late, early))
+  third = source.replace(" ga ", each(" gi ", " ga "))
+  expect slip_counts([source, moved, moved, third]).map(it => (it.0, it.2))
+    == [([1, 2], if crossed <= 6 { 1 } else { 2 })]
+}
+
 test "a lost passage is one slip, whether its copy comes first or last" {
   (whole, gappy, lost) = ("a b c d e f g z", "a c e g z", "a z")
   expect slip_counts([whole, lost, gappy]).is_empty()
