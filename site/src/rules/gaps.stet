@@ -55,8 +55,8 @@ pub spec fn are_gaps_at(known: [Gap?], places: [Place], index: Int) -> Bool {
     and every witness, gap in known { gap is none or gap == gap_of(places, index, witness) }
 }
 
-// At each place, gives the gap of each copy that says nothing there. A lost leaf may have thousands
-// of places, and is measured only once.
+// At each decided place, gives the gap of each copy that says nothing there. A lost leaf may have
+// thousands of places, and is measured only once.
 pub fn known_gaps(places: [Place]) -> List<List<Gap?>> {
   claim result.size == places.size
   claim every index, known in result { are_gaps_at(known, places, index) }
@@ -66,9 +66,9 @@ pub fn known_gaps(places: [Place]) -> List<List<Gap?>> {
     invariant found.size == index and every at, known in found { are_gaps_at(known, places, at) }
 
     found.push(List.filled_by(place.readings.size, witness => {
-      if has_letters(place.readings[witness]) { return none }
       previous = found.last()?.get(witness) else none
       if previous is not none and is_silent(places, index, witness) { return previous }
+      if place.verdict is none or has_letters(place.readings[witness]) { return none }
       gap_at(places, index, witness)
     }))
   }
