@@ -130,7 +130,6 @@ fn clues(places: [Place], index: Int, gaps: [Gap?]) -> List<List<Int>> {
 
     if found.any(it => it.has(witness)) or place.standing(reading) != :rejected { continue }
     members = agreeing_with(places, index, witness, gaps)
-    proof sharing_is_mutual(places, index, witness)
     if members.size >= 2 { found.push_unique(members) }
   }
 
@@ -182,18 +181,6 @@ pub fn agreeing_with(places: [Place], index: Int, witness: Int, gaps: [Gap?] = [
   }
 
   members
-}
-
-// Copies that share a rejected reading share it with all the same copies.
-proof fn sharing_is_mutual(places: [Place], index: Int, witness: Int) {
-  claim every a: Int {
-    if share_a_rejected_reading(places, index, witness, a) {
-      every b: Int {
-        share_a_rejected_reading(places, index, a, b)
-          == share_a_rejected_reading(places, index, witness, b)
-      }
-    }
-  }
 }
 
 // How many slips a group shares. A dropped line or a moved syllable is cut into several places

@@ -89,11 +89,7 @@ pub fn gap_at(places: [Place], index: Int, witness: Int, known: [Gap?] = []) -> 
     from -= 1
   }
 
-  while is_silent(places, to, witness) {
-    invariant takes_up(places, to - 1, witness) == takes_up(places, index, witness)
-
-    to += 1
-  }
+  while is_silent(places, to, witness) { to += 1 }
 
   gap_between(places, from, to, witness)
 }

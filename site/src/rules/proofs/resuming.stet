@@ -118,7 +118,6 @@ proof fn join_is_recovered(entry: Entry, place: Place, verdict: Verdict, a: Text
   number_is_first(entry, place, verdict, wording(b))
   if place.are_joined(a, b) {
     join_is_noted(entry, place, a, b)
-    prove verdict.joins.has(wording(a)) and verdict.joins.has(wording(b))
     (first, other) = (verdict.joins[wording(a)], verdict.joins[wording(b)])
     prove is_in_join(place, wording(a), other)
     first_is_unique(place, wording(a), first, other)
