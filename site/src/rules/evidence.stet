@@ -152,6 +152,21 @@ pub fn agreeing_with(places: [Place], index: Int, witness: Int, gaps: [Gap?] = [
   require 0 <= index < places.size, 0 <= witness < places[index].readings.size
   proved require are_gaps_at(gaps, places, index)
   claim every i in 1..result.size { result[i - 1] < result[i] }
+  spec here = places[index]
+  claim every member in result {
+    0 <= member < here.readings.size
+      and (wording(here.readings[member]) == wording(here.readings[witness])
+        or here.are_joined(here.readings[witness], here.readings[member]))
+  }
+
+  claim every other, reading in here.readings {
+    if wording(reading) == wording(here.readings[witness]) {
+      result.has(other)
+        == (not here.is_omission(reading)
+          or gap_of(places, index, other) == gap_of(places, index, witness))
+    }
+  }
+
   claim if share_a_rejected_reading(places, index, witness, witness) {
     every other: Int {
       result.has(other) == share_a_rejected_reading(places, index, witness, other)

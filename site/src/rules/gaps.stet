@@ -76,6 +76,7 @@ pub fn known_gaps(places: [Place]) -> List<List<Gap?>> {
   found
 }
 
+// `known` has any of the gaps at this place that have been measured already.
 pub fn gap_at(places: [Place], index: Int, witness: Int, known: [Gap?] = []) -> Gap {
   require 0 <= index < places.size, 0 <= witness < places[index].readings.size
   proved require are_gaps_at(known, places, index)
@@ -94,6 +95,7 @@ pub fn gap_at(places: [Place], index: Int, witness: Int, known: [Gap?] = []) -> 
   gap_between(places, from, to, witness)
 }
 
+// The copy leaves off in or before one place, and takes up again in or before the other.
 fn gap_between(places: [Place], from: Int, to: Int, witness: Int) -> Gap {
   leaving = places[from].readings[witness]
   inside = places[if places[from].is_omission(leaving) { from } else { from + 1 }..to]
