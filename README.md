@@ -14,12 +14,6 @@ no server. Your work stays in your browser, one text at a time.
     stet prove          # proves the claims
     stet release        # writes the site to site/dist
 
-## An open question for the owner
-
-- **Should the alignment be changed where three different gaps meet?** There it may set the same syllable
-  of two copies against the same wrong one. The notes then give them the same rejected words, and they
-  count as kin, though they only have overlapping gaps. Mending that would cut places anew, so it's left.
-
 ## Using it
 
 It opens on a practice text, abridged from the Heart Sūtra, with a gloss at each place for those who
@@ -36,6 +30,29 @@ have no Tibetan. There's one in English too. Their copies and slips are made up,
 - **Copies** takes up to 26 copies, typed or as UTF-8 files, all in Tibetan script or all in Wylie.
 
 Tibetan script can be shown in Wylie, which a device with no Tibetan font gets to begin with.
+
+## Copies with lost leaves
+
+Type `[...]` or `[…]` wherever a copy's text is lost. The page never guesses a loss, so an unmarked gap is
+an omission.
+
+- The mark takes the spacing and punctuation after it, so marks with no syllable between them are one
+  loss. What comes before it belongs to the last syllable, and is compared as usual. The copy is lost for
+  all that the others have between its syllables on either side, which may be nothing.
+- Copies are compared only where they survive, and a place is cut where a loss begins or ends. A lost copy
+  has no reading, and following its punctuation leaves open the places where it's lost.
+- Where no copy survives, the edition prints the first copy's mark once. After it comes the punctuation
+  that all the marks have, or a space if they differ in that.
+- Each loss has one note, and the text shows where it begins and ends.
+- Families come only from places where every copy in the tree survives. What's shared at other places is
+  listed apart, and counts neither way. Advice goes by each family's surviving members, and names the
+  smallest family that fits.
+- Any copy can be left out of the tree, and put back. That's kept in the browser and can be undone, but
+  isn't in the downloaded edition. It lasts until the copy is removed.
+- Marking or unmarking a loss is a correction like any other, and being lost isn't a new wording. Marks in
+  older work and editions take effect when a copy is next saved.
+- **Where losses meet and no copy bridges them, the order of what survives is a guess.** Pieces overlap
+  where their syllables match, and otherwise the earlier copy's comes first, as far as the marks allow.
 
 ## The rules that it keeps
 
@@ -113,6 +130,8 @@ of the Wylie.
 - Copies share an omission only if they lack just the same stretch: they leave off at the same point and
   take up again at the same point, whatever their punctuation and whatever is printed. One gap inside or
   overlapping another is no evidence, so **a gap which a later scribe made longer is missed**.
+- **Where three different omissions meet, two copies may seem kin that aren't.** The alignment can set the
+  same syllable of both against the same wrong one, and the notes then give them the same rejected words.
 - A slip of one copy's own beside a shared gap doesn't hide it, unless the slip changes the number of
   syllables there, or is a syllable from inside the gap. Either may mean that the gap ends elsewhere.
 - Joined readings are one rejected reading for kinship. Each stays rejected, and keeps its own note, which
