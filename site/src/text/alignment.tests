@@ -78,3 +78,49 @@ test "texts that share a passage have it in the same columns, though they differ
   found = rows(texts + ["uno {margin}{passages[twin % texts.size]}{margin}dos"])
   expect found[texts.size] == found[twin % texts.size].replace("one", "uno").replace("two", "dos")
 }
+
+// ## Losses
+
+test "a loss is where its mark is, though the same syllables are on both sides of it" {
+  (whole, late, early) = ("ka pa kha ga pa nga", "ka pa [...] nga", "ka [...] pa nga")
+  expect rows([whole, late, early]) == [whole, "ka pa - - - nga", "ka - - - pa nga"]
+  expect rows([late, early, whole]) == ["ka pa - - - nga", "ka - - - pa nga", whole]
+}
+
+test "a slip beside a loss stays in its column" {
+  expect rows(["ka kha ga nga ca", "ka khi [...] ca"])[1] == "ka khi - - ca"
+  expect rows(["ka khi [...] ca", "ka kha ga nga ca"])[0] == "ka khi - - ca"
+  expect rows(["ka [...] ngi ca", "ka kha ga nga ca"])[0] == "ka - - ngi ca"
+}
+
+test "a loss isn't taken for another text's gap" {
+  whole = "ka kha ga nga ca cha ja nya khi ta tha"
+  expect rows([whole, "ka tha", "ka khi [...] tha"])[2] == "ka khi - - - - - - - - tha"
+}
+
+// The first column has the marks that open the texts.
+test "pieces overlap where they match, and otherwise the earlier text's comes first" {
+  expect rows(["[...] ga nga ca", "ka kha ga nga [...]"]) == [" - - ga nga ca", "- ka kha ga nga -"]
+  expect rows(["[...] ca cha", "ka kha [...]"]) == [" - - ca cha", "- ka kha - -"]
+  expect rows(["a [...] ka [...] z", "a [...] ga nga ca cha ja nya [...] z"])
+    == ["a ka - - - - - - z", "a - ga nga ca cha ja nya z"]
+  expect rows(["a [...] ga nga ca cha ja nya [...] z", "a [...] ka [...] z"])
+    == ["a ga nga ca cha ja nya - z", "a - - - - - - ka z"]
+}
+
+test "a later text that bridges two losses puts the pieces in order, though it isn't whole" {
+  expect rows(["[...] ja nya ta [...]", "[...] ka kha ga [...]", "[...] kha ga ca ja nya [...]"])
+    == [" - - - - ja nya ta", " ka kha ga - - - -", " - kha ga ca ja nya -"]
+  expect rows(["ka pa [...]", "[...] pa nga", "[...] ka pa kha pa nga"])
+    == ["- ka pa - - -", " - - - pa nga", " ka pa kha pa nga"]
+}
+
+test "each text can be read off its row, with its marks" (sounds: List<List<Sound?>>) {
+  texts = sounds.map(row => row.map(sound => sound?.name else "[...]").join(" "))
+  columns = align(texts)
+  for row, text in texts {
+    expect columns.map(column => column.texts()[row]).join("") == text
+  }
+
+  expect columns.all(column => column.cells.any(cell => cell is not none))
+}

@@ -6,6 +6,9 @@ import diff
 // A slot has the syllables that earlier texts have at one position.
 pub data Slot { spellings: List<Text>, has_gap: Bool }
 
+// The positions at which text is lost, in order. Among the slots, it's lost in every earlier text.
+pub data Holes { slots: List<Int>, syllables: List<Int> }
+
 // A step pairs a slot with a syllable, skips a slot, or inserts a syllable that has no slot.
 pub type Step = pair | skip | insert
 
@@ -16,6 +19,10 @@ const gap_cost = 4
 
 // Where another text already has a gap, it's likely that this one has the same gap.
 const known_gap_cost = 1
+
+// A text passes over slots for nothing where it's lost. To put a syllable where all the others are
+// lost costs a little, so that two pieces overlap if they match.
+const filling_cost = 2
 
 const unreachable_cost = 1_000_000_000
 
@@ -32,26 +39,44 @@ data Cell {
 // The cells for one number of slots, starting at `first` syllables.
 data Row { first: Int, cells: List<Cell> }
 
+// What a gap costs to open, and then for each syllable.
+data Gap { opening: Int, each: Int }
+
+const new_gap = Gap { opening: opening_cost, each: gap_cost }
+const known_gap = Gap { opening: known_gap_cost, each: known_gap_cost }
+const loss = Gap { opening: 0, each: 0 }
+const filling = Gap { opening: 0, each: filling_cost }
+
 // A syllable, with a bit for each of its letters, by which to see quickly if two are alike.
 data Word { letters: Text, bits: u32 }
 
-pub fn cheapest_steps(slots: [Slot], syllables: [Text]) -> List<Step> {
+pub fn cheapest_steps(slots: [Slot], syllables: [Text], holes: Holes) -> List<Step> {
   guide = rough_path(slots, syllables)
+  is_lost = flags(holes.syllables, syllables.size)
+  inserting = flags(holes.slots, slots.size).map(is_hole => if is_hole { filling } else { new_gap })
   words = syllables.map(word_for)
   var rows = List<Row>()
   for slots_used in 0..=slots.size {
     first = max(0, guide[max(0, slots_used - reach)] - reach)
     last = min(words.size, guide[min(slots.size + 1, slots_used + reach)] + reach)
     row = if rows.last() is some(above) {
-      next_row(above, slots[slots_used - 1], words, first, last)
+      next_row(above, slots[slots_used - 1], words, is_lost, inserting[slots_used], first, last)
     } else {
-      first_row(last)
+      first_row(last, inserting[0])
     }
 
     rows.push(row)
   }
 
-  trace_back(rows, slots, syllables.size)
+  trace_back(rows, slots, is_lost, inserting)
+}
+
+// For each position up to the last, says whether it's one of these.
+fn flags(positions: [Int], last: Int) -> List<Bool> {
+  var found = List.filled(last + 1, false)
+  for at in positions { found[at] = true }
+
+  found
 }
 
 // For each number of slots, says how many syllables a plain diff has used by then. One more entry
@@ -67,23 +92,36 @@ fn rough_path(slots: [Slot], syllables: [Text]) -> List<Int> {
   path
 }
 
-fn first_row(last: Int) -> Row {
+fn first_row(last: Int, inserting: Gap) -> Row {
   cells = List.filled_by(last + 1, used => {
-    if used == 0 { Cell { pair: 0 } } else { Cell { insert: opening_cost + used * gap_cost } }
+    if used == 0 {
+      Cell { pair: 0 }
+    } else {
+      Cell { insert: inserting.opening + used * inserting.each }
+    }
   })
 
   Row { first: 0, cells }
 }
 
-fn next_row(above: Row, slot: Slot, words: [Word], first: Int, last: Int) -> Row {
+fn next_row(
+  above: Row,
+  slot: Slot,
+  words: [Word],
+  is_lost: [Bool],
+  inserting: Gap,
+  first: Int,
+  last: Int,
+) -> Row {
   spellings = slot.spellings.map(word_for)
   var cells = List<Cell>(), left = Cell {}
   for used in first..=last {
     pairing = if used > 0 { pairing_cost(spellings, words[used - 1]) } else { 0 }
+    skipping = slot.skipping(is_lost[used])
     left = Cell {
       pair: above.at(used - 1).cheapest(:pair, 0) + pairing,
-      skip: above.at(used).cheapest(:skip, slot.opening_cost()) + slot.skipping_cost(),
-      insert: left.cheapest(:insert, opening_cost) + gap_cost,
+      skip: above.at(used).cheapest(:skip, skipping.opening) + skipping.each,
+      insert: left.cheapest(:insert, inserting.opening) + inserting.each,
     }
 
     cells.push(left)
@@ -92,16 +130,17 @@ fn next_row(above: Row, slot: Slot, words: [Word], first: Int, last: Int) -> Row
   Row { first, cells }
 }
 
-fn trace_back(rows: [Row], slots: [Slot], syllable_count: Int) -> List<Step> {
-  var steps = List<Step>(), slots_left = slots.size, syllables_left = syllable_count
+fn trace_back(rows: [Row], slots: [Slot], is_lost: [Bool], inserting: [Gap]) -> List<Step> {
+  var steps = List<Step>(), slots_left = slots.size, syllables_left = is_lost.size - 1
   var step = Step.pair, opening = 0
   while slots_left > 0 or syllables_left > 0 {
-    step = rows[slots_left].at(syllables_left).step_before(step, opening)
+    is_hole = inserting[slots_left] == filling
+    step = rows[slots_left].at(syllables_left).step_before(step, opening, is_hole)
     steps.push(step)
     opening = match step {
       :pair => 0
-      :skip => slots[slots_left - 1].opening_cost()
-      :insert => opening_cost
+      :skip => slots[slots_left - 1].skipping(is_lost[syllables_left]).opening
+      :insert => inserting[slots_left].opening
     }
 
     if step != :insert { slots_left -= 1 }
@@ -111,12 +150,8 @@ fn trace_back(rows: [Row], slots: [Slot], syllable_count: Int) -> List<Step> {
   steps.reversed()
 }
 
-fn Slot.opening_cost(self) -> Int {
-  if @has_gap { known_gap_cost } else { opening_cost }
-}
-
-fn Slot.skipping_cost(self) -> Int {
-  if @has_gap { known_gap_cost } else { gap_cost }
+fn Slot.skipping(self, is_lost: Bool) -> Gap {
+  if is_lost { loss } else if @has_gap { known_gap } else { new_gap }
 }
 
 fn Row.at(self, used: Int) -> Cell { @cells.get(used - @first) else Cell {} }
@@ -127,10 +162,10 @@ fn Cell.cheapest(self, next: Step, opening: Int) -> Int {
 }
 
 // Which step `cheapest` came by. A tie goes to a gap, which puts gaps as late as they can be, where
-// a scribe's eye would have jumped.
-fn Cell.step_before(self, next: Step, opening: Int) -> Step {
+// a scribe's eye would have jumped. In a hole it goes to an insertion, so the earlier texts lead.
+fn Cell.step_before(self, next: Step, opening: Int, is_hole: Bool) -> Step {
   lowest = @cheapest(next, opening)
-  for step in [Step.skip, :insert] {
+  for step in (if is_hole { [Step.insert, :skip] } else { [Step.skip, :insert] }) {
     if @cost(step) + (if step == next { 0 } else { opening }) == lowest { return step }
   }
 
