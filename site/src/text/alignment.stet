@@ -3,6 +3,7 @@
 // makes awkward places, but can't lose a letter.
 import ./marks { Cell, cells_of }
 import ./matching
+import ./route { Holes, Slot }
 
 // A column has a cell for each text, which is none where that text has no syllable. A text is lost
 // from a cell that has a mark until its next cell.
@@ -80,8 +81,8 @@ pub fn Column.letters(self) -> List<Text> { @cells.map(cell => cell?.letters els
 // `starts_lost` has an item for each of the texts in the columns.
 fn with_text(take columns: List<Column>, starts_lost: [Bool], row: Row) -> List<Column> {
   (count, added) = (starts_lost.size, row.cells)
-  var slots = List<matching.Slot>(), is_lost = starts_lost.list()
-  var holes = matching.Holes { slots: [], syllables: if row.starts_lost() { [0] } else { [] } }
+  var slots = List<Slot>(), is_lost = starts_lost.list()
+  var holes = Holes { slots: [], syllables: if row.starts_lost() { [0] } else { [] } }
   for at in 0..=columns.size {
     if count > 0 and not is_lost.has(false) { holes.slots.push(at) }
     if columns.get(at) is some(column) { slots.push(slot_for(column, edit is_lost)) }
@@ -184,10 +185,11 @@ fn letters_in(columns: [Column], text: Int) -> List<Text> {
 }
 
 // Moves `is_lost` on past the column. A text that's lost there has no gap.
-fn slot_for(column: Column, edit is_lost: List<Bool>) -> matching.Slot {
-  var slot = matching.Slot { spellings: [], has_gap: false }
+fn slot_for(column: Column, edit is_lost: List<Bool>) -> Slot {
+  var slot = Slot { spellings: [], lead: none, has_gap: false }
   for text, found in column.cells {
     if found is some(cell) {
+      if slot.spellings.is_empty() and not slot.has_gap { slot.lead = cell.letters }
       slot.spellings.push_unique(cell.letters)
       is_lost[text] = cell.ends_in_loss()
     } else if not is_lost[text] {

@@ -1,13 +1,7 @@
 // Finds the cheapest way to match one text's syllables to a row of slots. It's Gotoh's method, in
 // which a gap costs more to open than to continue, so that a dropped line stays in one piece. Only
-// a band around a quick diff is searched, which keeps the work in proportion to the text.
-import diff
-
-// A slot has the syllables that earlier texts have at one position.
-pub data Slot { spellings: List<Text>, has_gap: Bool }
-
-// The positions at which text is lost, in order. Among the slots, it's lost in every earlier text.
-pub data Holes { slots: List<Int>, syllables: List<Int> }
+// a band around a rough route is searched, which keeps the work in proportion to the text.
+import ./route { Holes, Slot }
 
 // A step pairs a slot with a syllable, skips a slot, or inserts a syllable that has no slot.
 pub type Step = pair | skip | insert
@@ -26,7 +20,7 @@ const filling_cost = 2
 
 const unreachable_cost = 1_000_000_000
 
-// How many syllables the match may stray from the quick diff.
+// How many syllables the match may stray from the rough route.
 const reach = 16
 
 // The cheapest way to reach a position, for each step that it might end with.
@@ -51,14 +45,14 @@ const filling = Gap { opening: 0, each: filling_cost }
 data Word { letters: Text, bits: u32 }
 
 pub fn cheapest_steps(slots: [Slot], syllables: [Text], holes: Holes) -> List<Step> {
-  guide = rough_path(slots, syllables)
+  guide = route.route(slots, syllables, holes)
   is_lost = flags(holes.syllables, syllables.size)
   inserting = flags(holes.slots, slots.size).map(is_hole => if is_hole { filling } else { new_gap })
   words = syllables.map(word_for)
   var rows = List<Row>()
   for slots_used in 0..=slots.size {
-    first = max(0, guide[max(0, slots_used - reach)] - reach)
-    last = min(words.size, guide[min(slots.size + 1, slots_used + reach)] + reach)
+    first = max(0, guide.fewest[max(0, slots_used - reach)] - reach)
+    last = min(words.size, (guide.most.get(slots_used + reach) else words.size) + reach)
     row = if rows.last() is some(above) {
       next_row(above, slots[slots_used - 1], words, is_lost, inserting[slots_used], first, last)
     } else {
@@ -77,19 +71,6 @@ fn flags(positions: [Int], last: Int) -> List<Bool> {
   for at in positions { found[at] = true }
 
   found
-}
-
-// For each number of slots, says how many syllables a plain diff has used by then. One more entry
-// at the end has them all.
-fn rough_path(slots: [Slot], syllables: [Text]) -> List<Int> {
-  var path: List<Int> = [0], used = 0
-  for change in diff.items(slots.map(slot => slot.spellings[0]), syllables) {
-    if change is not :removed(_) { used += 1 }
-    if change is not :added(_) { path.push(used) }
-  }
-
-  path.push(used)
-  path
 }
 
 fn first_row(last: Int, inserting: Gap) -> Row {
@@ -117,7 +98,7 @@ fn next_row(
   var cells = List<Cell>(), left = Cell {}
   for used in first..=last {
     pairing = if used > 0 { pairing_cost(spellings, words[used - 1]) } else { 0 }
-    skipping = slot.skipping(is_lost[used])
+    skipping = skipping_of(slot, is_lost[used])
     left = Cell {
       pair: above.at(used - 1).cheapest(:pair, 0) + pairing,
       skip: above.at(used).cheapest(:skip, skipping.opening) + skipping.each,
@@ -139,7 +120,7 @@ fn trace_back(rows: [Row], slots: [Slot], is_lost: [Bool], inserting: [Gap]) -> 
     steps.push(step)
     opening = match step {
       :pair => 0
-      :skip => slots[slots_left - 1].skipping(is_lost[syllables_left]).opening
+      :skip => skipping_of(slots[slots_left - 1], is_lost[syllables_left]).opening
       :insert => inserting[slots_left].opening
     }
 
@@ -150,8 +131,8 @@ fn trace_back(rows: [Row], slots: [Slot], is_lost: [Bool], inserting: [Gap]) -> 
   steps.reversed()
 }
 
-fn Slot.skipping(self, is_lost: Bool) -> Gap {
-  if is_lost { loss } else if @has_gap { known_gap } else { new_gap }
+fn skipping_of(slot: Slot, is_lost: Bool) -> Gap {
+  if is_lost { loss } else if slot.has_gap { known_gap } else { new_gap }
 }
 
 fn Row.at(self, used: Int) -> Cell { @cells.get(used - @first) else Cell {} }
