@@ -1,7 +1,7 @@
 // Several copies of a text, held as what they share and the places where they differ.
 import json { Json }
 import ../text/cutting
-import ./place { Place, are_all_alike }
+import ./place { Place, are_all_alike, do_differ }
 
 // `ending` is the text that all the copies share after the last place.
 pub data Collation { places: List<Place> = [], ending: Text = "" }
@@ -14,11 +14,11 @@ pub spec fn text_in(places: [Place], ending: [u8], witness: Int) -> [u8] {
 }
 
 pub spec fn reading_at(place: Place, witness: Int) -> [u8] {
-  if 0 <= witness < place.readings.size { place.readings[witness].bytes } else { [] }
+  if 0 <= witness < place.readings.size { place.text_of(witness).bytes } else { [] }
 }
 
 pub spec fn is_open_question(place: Place, copy_count: Int) -> Bool {
-  place.readings.size == copy_count and not are_all_alike(place.readings) and place.verdict is none
+  place.readings.size == copy_count and do_differ(place.readings) and place.verdict is none
 }
 
 // Cuts the texts where the alignment proposes. The claims hold whatever it proposes.
@@ -55,7 +55,7 @@ fn Collation.extend(edit self, take readings: List<Text>) {
   }
 
   if not are_all_alike(readings) {
-    @places.push(Place(replace(edit @ending, ""), readings))
+    @places.push(Place(replace(edit @ending, ""), readings.map(it => some(it))))
   } else if readings.first() is some(shared) {
     @ending.add(shared)
   }

@@ -1,5 +1,5 @@
 fn differences(texts: [Text]) -> List<List<Text>> {
-  collate(texts).places.map(place => place.readings)
+  collate(texts).places.map(place => place.surviving())
 }
 
 test "copies that agree have no places" {
@@ -48,7 +48,7 @@ test "any copies can be collated, and read back" (copies: List<List<Piece>>) {
   texts = copies.map(pieces => typed(pieces))
   collation = collate(texts)
   for witness, text in texts {
-    body = collation.places.map(place => place.before + place.readings[witness]).join("")
+    body = collation.places.map(place => place.before + place.text_of(witness)).join("")
     expect body + collation.ending == text
   }
 }

@@ -1,12 +1,19 @@
 // The edited text with its notes. It stands alone: every copy can be rebuilt from an Edition.
-import ./place { Place, Standing, is_first_in_join, rejects }
+import ./place { Place, Standing, is_first_in_join, losses_in, rejects }
 import ./work { Witness, Work }
 
 pub data Edition { title: Text, witnesses: List<Witness>, entries: List<Entry>, ending: Text }
 
 // The text up to and including one place, with that place's note. `printed` is none until the
-// editor has decided. The note has each reading that isn't printed.
-pub data Entry { before: Text, printed: Text?, variants: List<Variant>, remark: Text }
+// editor has decided. The note has each reading that isn't printed. `is_lost` has an item for each
+// copy.
+pub data Entry {
+  before: Text,
+  is_lost: List<Bool>,
+  printed: Text?,
+  variants: List<Variant>,
+  remark: Text,
+}
 
 // Of readings that the editor has joined, each but the first names the first one's first copy.
 pub data Variant { text: Text, holders: List<Int>, standing: Standing, joined_with: Int? = none }
@@ -32,13 +39,16 @@ pub spec fn is_edition_of(edition: Edition, work: Work) -> Bool {
 // other reading, even an omission, and so tells what each copy says.
 pub spec fn records(entry: Entry, place: Place) -> Bool {
   entry.before == place.before
+    and entry.is_lost == losses_in(place.readings)
     and entry.printed == place.verdict?.printed
     and entry.remark == place.remark
     and (every variant in entry.variants { is_note_on(variant, place) })
-    and (every reading in place.readings {
+    and (every reading in place.surviving() {
       entry.printed == reading or any variant in entry.variants { variant.text == reading }
     })
-    and every witness, reading in place.readings { entry.reading_of(witness) == reading }
+    and every witness in 0..place.readings.size {
+      entry.reading_of(witness) == place.text_of(witness)
+    }
 }
 
 // A variant isn't what's printed, names just the copies that have it, and is labeled and joined as
@@ -48,7 +58,9 @@ pub spec fn is_note_on(variant: Variant, place: Place) -> Bool {
     and has_join_of(variant, place)
     and place.verdict?.printed != variant.text
     and variant.holders.size >= 1
-    and (every holder in variant.holders { place.readings.get(holder) == variant.text })
+    and (every holder in variant.holders {
+      0 <= holder < place.readings.size and place.readings[holder] == variant.text
+    })
     and every witness, reading in place.readings {
       if reading == variant.text { variant.holders.has(witness) }
     }
@@ -76,8 +88,8 @@ fn entry_for(place: Place) -> Entry {
   texts = place.distinct_readings()
   for at, text in texts {
     invariant every variant in variants { is_note_on(variant, place) }
-    invariant every witness, reading in place.readings {
-      if texts[..at].has(reading) and printed != reading {
+    invariant every witness, it in place.readings {
+      if it is some(reading) and texts[..at].has(reading) and printed != reading {
         any variant in variants { variant.holders.has(witness) }
       }
     }
@@ -91,11 +103,18 @@ fn entry_for(place: Place) -> Entry {
     })
   }
 
-  Entry { before: place.before, printed, variants, remark: place.remark }
+  Entry {
+    before: place.before,
+    is_lost: losses_in(place.readings),
+    printed,
+    variants,
+    remark: place.remark,
+  }
 }
 
-// A copy says what's printed, unless the note names it.
+// A copy says what's printed, unless the note names it or it's lost.
 pub fn Entry.reading_of(self, witness: Int) -> Text {
+  if @is_lost.get(witness) == true { return "" }
   for variant in @variants {
     if variant.holders.has(witness) { return variant.text }
   }
@@ -103,11 +122,14 @@ pub fn Entry.reading_of(self, witness: Int) -> Text {
   @printed else ""
 }
 
-// The copies that the note doesn't name.
+// The copies that have what's printed.
 pub fn Entry.agreeing(self, witness_count: Int) -> List<Int> {
   List
     .filled_by(witness_count, witness => witness)
-    .filter(witness => { not @variants.any(variant => variant.holders.has(witness)) })
+    .filter(
+      witness => not @is_lost[witness]
+        and not @variants.any(variant => variant.holders.has(witness))
+    )
 }
 
 pub fn Edition.rebuild(self, witness: Int) -> Text {

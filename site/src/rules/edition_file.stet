@@ -124,7 +124,7 @@ fn edition_in(sections: Sections) -> Edition {
   }
 
   witnesses = read_witnesses(sections.copies)
-  var (entries, ending) = read_text(sections.text)
+  var (entries, ending) = read_text(sections.text, witnesses)
   add_notes(edit entries, read_notes(sections.notes, witnesses, entries.size))
   Edition { title: sections.title, witnesses, entries, ending }
 }
@@ -145,7 +145,7 @@ fn read_witnesses(lines: [Line]) -> List<Witness> {
 }
 
 // Gives an entry with no notes for each mark, and what follows the last.
-fn read_text(text: Str) -> (List<Entry>, Text) {
+fn read_text(text: Str, witnesses: [Witness]) -> (List<Entry>, Text) {
   claim every edition: Edition {
     if text == text_from(edition, 0) {
       succeeds
@@ -182,6 +182,7 @@ fn read_text(text: Str) -> (List<Entry>, Text) {
     (mark, some(after)) = from_mark.cut_text("⟧") else fail missing("mark for place {number}")
     entries.push(Entry {
       before: unescaped(before),
+      is_lost: List.filled(witnesses.size, false),
       printed: read_mark(mark, number),
       variants: [],
       remark: "",

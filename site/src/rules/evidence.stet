@@ -16,8 +16,8 @@ data Run { first: Int, last: Int }
 pub spec fn share_a_rejected_reading(places: [Place], index: Int, a: Int, b: Int) -> Bool {
   place = places.get(index) else return false
   verdict = place.verdict else return false
-  ours = place.readings.get(a) else return false
-  theirs = place.readings.get(b) else return false
+  some(some(ours)) = place.readings.get(a) else return false
+  some(some(theirs)) = place.readings.get(b) else return false
   rejects(verdict, ours)
     and rejects(verdict, theirs)
     and if place.is_omission(ours) or place.is_omission(theirs) {
@@ -118,7 +118,7 @@ fn clues(places: [Place], index: Int, gaps: [Gap?]) -> List<List<Int>> {
 
   place = places[index]
   var found = List<List<Int>>()
-  for witness, reading in place.readings {
+  for witness, found_here in place.readings {
     invariant every members in found { is_clue(places, index, members) }
     invariant every a in 0..witness {
       every b in 0..a {
@@ -128,6 +128,7 @@ fn clues(places: [Place], index: Int, gaps: [Gap?]) -> List<List<Int>> {
       }
     }
 
+    reading = found_here else continue
     if found.any(it => it.has(witness)) or place.standing(reading) != :rejected { continue }
     members = agreeing_with(places, index, witness, gaps)
     if members.size >= 2 { found.push_unique(members) }
@@ -150,17 +151,19 @@ pub fn spelling_is_no_clue(take places: List<Place>, index: Int, printed: Str) -
 // already.
 pub fn agreeing_with(places: [Place], index: Int, witness: Int, gaps: [Gap?] = []) -> List<Int> {
   require 0 <= index < places.size, 0 <= witness < places[index].readings.size
+  require places[index].readings[witness] is not none
   proved require are_gaps_at(gaps, places, index)
   claim every i in 1..result.size { result[i - 1] < result[i] }
   spec here = places[index]
   claim every member in result {
     0 <= member < here.readings.size
-      and (wording(here.readings[member]) == wording(here.readings[witness])
-        or here.are_joined(here.readings[witness], here.readings[member]))
+      and here.readings[member] is some(reading)
+      and (wording(reading) == wording(here.text_of(witness))
+        or here.are_joined(here.text_of(witness), reading))
   }
 
-  claim every other, reading in here.readings {
-    if wording(reading) == wording(here.readings[witness]) {
+  claim every other, it in here.readings {
+    if it is some(reading) and wording(reading) == wording(here.text_of(witness)) {
       result.has(other)
         == (not here.is_omission(reading)
           or gap_of(places, index, other) == gap_of(places, index, witness))
@@ -174,7 +177,7 @@ pub fn agreeing_with(places: [Place], index: Int, witness: Int, gaps: [Gap?] = [
   }
 
   place = places[index]
-  ours = place.readings[witness]
+  ours = place.text_of(witness)
   words = wording(ours)
   gap: Gap? = if place.is_omission(ours) {
     gap_at(places, index, witness, known: gaps)
@@ -183,13 +186,14 @@ pub fn agreeing_with(places: [Place], index: Int, witness: Int, gaps: [Gap?] = [
   }
 
   var members = List<Int>()
-  for other, reading in place.readings {
+  for other, theirs in place.readings {
     invariant if share_a_rejected_reading(places, index, witness, witness) {
       every it: Int {
         members.has(it) == (it < other and share_a_rejected_reading(places, index, witness, it))
       }
     }
 
+    reading = theirs else continue
     is_same = (reading == ours or wording(reading) == words)
       and (gap is none or gap == gap_at(places, index, other, known: gaps))
     if is_same or place.are_joined(ours, reading) { members.push(other) }
@@ -218,7 +222,9 @@ spec fn is_one_gap(indexes: [Int], places: [Place], witness: Int) -> Bool {
   every i in 1..indexes.size {
     every at, place in places {
       if indexes[i - 1] < at <= indexes[i] {
-        place.before.is_empty() and place.readings.get(witness) == ""
+        place.before.is_empty()
+          and place.readings.get(witness) is some(some(reading))
+          and reading == ""
       }
     }
   }
@@ -245,7 +251,7 @@ fn Group.runs(self, places: [Place]) -> List<Run> {
 // A copy that says nothing hasn't got back, whatever the editor made of the others there.
 fn stays_astray(places: [Place], witness: Int) -> Bool {
   places.all(place => {
-    reading = place.readings[witness]
+    reading = place.readings[witness] else return false
     place.before.is_empty()
       and (reading.is_empty() or place.standing(reading) is :rejected | :undecided)
   })
@@ -256,12 +262,12 @@ fn is_move(places: [Place], from: Run, to: Run, witness: Int) -> Bool {
   var written = List<Text>(), printed = List<Text>()
   for run in [from, to] {
     for place in places[run.first..=run.last] {
-      written.append(letters_of(place.readings[witness]))
-      printed.append(letters_of(place.verdict?.printed else place.readings[witness]))
+      written.append(letters_of(place.text_of(witness)))
+      printed.append(letters_of(place.verdict?.printed else place.text_of(witness)))
     }
   }
 
   if written.sorted() != printed.sorted() { return false }
-  between = places[from.last + 1..to.first].map(place => place.before + place.readings[witness])
+  between = places[from.last + 1..to.first].map(place => place.before + place.text_of(witness))
   letters_of(between.join("") + places[to.first].before).size <= longest_move
 }

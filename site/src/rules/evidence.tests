@@ -108,8 +108,8 @@ test "one slip weighs one, whatever a third copy has there and whatever is calle
   var work = following(work_of(copies), 0)
   if each(false, true) {
     for index, place in copy work.places {
-      if wording(place.readings[at]) != wording(place.readings[0]) {
-        work.decide(index, place.as_spelling(place.readings[0]))
+      if wording(place.text_of(at)) != wording(place.text_of(0)) {
+        work.decide(index, place.as_spelling(place.text_of(0)))
       }
     }
   }
@@ -123,8 +123,8 @@ test "each shared rejection is found once" (copies: List<List<Piece>>, acts: Lis
   places = edited(copies, acts).places
   found = groups(places)
   for index, place in places {
-    for a, first in place.readings {
-      for b, second in place.readings[..a] {
+    for a, first in place.surviving() {
+      for b, second in place.surviving()[..a] {
         is_shared = place.standing(first) == :rejected
           and (wording(first) == wording(second) or place.are_joined(first, second))
           and (not place.is_omission(first) or gap_at(places, index, a) == gap_at(places, index, b))
@@ -288,7 +288,7 @@ test "among many gaps, copies that are aligned truly are kin just if they lack t
 }
 
 fn is_aligned_truly(places: [Place], witness: Int, whole: Int) -> Bool {
-  places.all(it => wording(it.readings[whole]).starts_with(wording(it.readings[witness])))
+  places.all(it => wording(it.text_of(whole)).starts_with(wording(it.text_of(witness))))
 }
 
 test "a gap that one copy makes longer isn't shared, though its extra loss is in a worded place" {
@@ -328,7 +328,7 @@ test "joined readings make a group, until one is called mere spelling" {
 test "an omission can't be joined, even if its shad comes early" {
   for copies in [["a ka z", "a ki z", "a z"], ["a ka kha/ z", "a ka\nkhi/ z", "a ka/ z"]] {
     [place] = following(work_of(copies.map(it => it.text())), 0).places else panic("one place")
-    (slip, omission) = (place.readings[1], place.readings[2])
+    (slip, omission) = (place.text_of(1), place.text_of(2))
     expect place.can_join(slip) and place.standing(omission) == :rejected
     expect place.with_joined(slip, omission) is none and place.with_joined(omission, slip) is none
   }

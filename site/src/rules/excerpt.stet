@@ -39,7 +39,8 @@ pub fn excerpt(work: Work, index: Int, reach: Size) -> Excerpt {
 }
 
 fn columns_at(work: Work, index: Int) -> List<Column> {
-  alignment.align(work.places[index].readings).map(it => Column { cells: it.texts(), place: index })
+  alignment.align(work.places[index].readings.map(it => it else ""))
+    .map(it => Column { cells: it.texts(), place: index })
 }
 
 // What comes before the place after the last one is the text's ending.

@@ -40,10 +40,10 @@ spec fn takes_up(places: [Place], index: Int, witness: Int) -> Int {
   }
 }
 
-// The copy has no syllable in this place, or since the last one.
+// The copy survives here, but has no syllable in this place or since the last one.
 fn is_silent(places: [Place], index: Int, witness: Int) -> Bool {
   places.get(index) is some(place)
-    and place.readings.get(witness) is some(reading)
+    and place.readings.get(witness) is some(some(reading))
     and not has_letters(place.before)
     and not has_letters(reading)
 }
@@ -55,7 +55,7 @@ pub spec fn are_gaps_at(known: [Gap?], places: [Place], index: Int) -> Bool {
     and every witness, gap in known { gap is none or gap == gap_of(places, index, witness) }
 }
 
-// At each decided place, gives the gap of each copy that says nothing there. A lost leaf may have
+// At each decided place, gives the gap of each copy that says nothing there. A long gap may have
 // thousands of places, and is measured only once.
 pub fn known_gaps(places: [Place]) -> List<List<Gap?>> {
   claim result.size == places.size
@@ -68,7 +68,8 @@ pub fn known_gaps(places: [Place]) -> List<List<Gap?>> {
     found.push(List.filled_by(place.readings.size, witness => {
       previous = found.last()?.get(witness) else none
       if previous is not none and is_silent(places, index, witness) { return previous }
-      if place.verdict is none or has_letters(place.readings[witness]) { return none }
+      reading = try place.readings[witness]
+      if place.verdict is none or has_letters(reading) { return none }
       gap_at(places, index, witness)
     }))
   }
@@ -97,7 +98,7 @@ pub fn gap_at(places: [Place], index: Int, witness: Int, known: [Gap?] = []) -> 
 
 // The copy leaves off in or before one place, and takes up again in or before the other.
 fn gap_between(places: [Place], from: Int, to: Int, witness: Int) -> Gap {
-  leaving = places[from].readings[witness]
+  leaving = places[from].text_of(witness)
   inside = places[if places[from].is_omission(leaving) { from } else { from + 1 }..to]
   var gap = Gap { start: Edge { place: from }, end: Edge { place: to } }
   before = letters_of(leaving)
@@ -107,9 +108,11 @@ fn gap_between(places: [Place], from: Int, to: Int, witness: Int) -> Gap {
   }
 
   if places.get(to) is some(next) and not opens_alike(next) {
-    after = letters_of(next.readings[witness])
+    after = letters_of(next.text_of(witness))
     gap.end.count = after.size
-    if is_stray(after[0], next, inside, witness) { gap.end.stray = after[0] }
+    if after.first() is some(first) and is_stray(first, next, inside, witness) {
+      gap.end.stray = first
+    }
   }
 
   gap
@@ -124,8 +127,12 @@ fn opens_alike(place: Place) -> Bool {
 // The alignment likes to put a gap where another copy has one, even if that moves a syllable across
 // it. The copies that have the passage then have that syllable inside the gap, and not beside it.
 fn is_stray(syllable: Text, beside: Place, inside: [Place], witness: Int) -> Bool {
-  for other, reading in beside.readings {
-    has_passage = inside.any(place => place.readings[other] != place.readings[witness])
+  for other, theirs in beside.readings {
+    reading = theirs else continue
+    has_passage = inside.any(place => {
+      place.readings[other] is not none and place.readings[other] != place.readings[witness]
+    })
+
     if has_passage and letters_of(reading).has(syllable) { return false }
   }
 

@@ -14,7 +14,7 @@ pub fn work_of(texts: [Text]) -> Work { Work("Test", transcripts(texts)) }
 // Decides every place in favor of one copy.
 pub fn following(take work: Work, witness: Int) -> Work {
   for index in 0..work.places.size {
-    work.decide(index, Verdict { printed: work.places[index].readings[witness] })
+    work.decide(index, Verdict { printed: work.places[index].text_of(witness) })
   }
 
   work
@@ -77,12 +77,12 @@ pub fn edited(copies: [List<Piece>], acts: [Act]) -> Work {
   work
 }
 
-fn reading(place: Place, witness: Int) -> Text { place.readings[witness % place.readings.size] }
+fn reading(place: Place, witness: Int) -> Text { place.text_of(witness % place.readings.size) }
 
 // Joins the readings of two copies at the first place.
 pub fn joining(take work: Work, witness: Int, other: Int) -> Work {
   place = copy work.places[0]
-  joined = place.with_joined(place.readings[witness], place.readings[other])
+  joined = place.with_joined(place.text_of(witness), place.text_of(other))
   work.decide(0, joined else panic("those readings can't be joined"))
   work
 }

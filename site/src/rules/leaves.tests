@@ -46,7 +46,7 @@ fn edited_text(work: Work) -> Text {
 fn choosing(copies: [Text], witnesses: [Int]) -> Work {
   var work = work_of(copies)
   for index, witness in witnesses {
-    work.decide(index, Verdict { printed: work.places[index].readings[witness] })
+    work.decide(index, Verdict { printed: work.places[index].text_of(witness) })
   }
 
   work
@@ -104,7 +104,7 @@ test "the edited text has the syllables of its pieces, and only the marks that i
   var work = work_of(scribes.first_items(5).map(scribe => scribe.text(is_tibetan)))
   var pieces = List<Text>()
   for index, place in copy work.places {
-    printed = place.readings[Int(choices.get(index) else 0) % place.readings.size]
+    printed = place.text_of(Int(choices.get(index) else 0) % place.readings.size)
     work.decide(index, Verdict { printed })
     pieces.extend([place.before, printed])
   }

@@ -13,24 +13,28 @@ pub fn Verdict.equates(self, a: Text, b: Text) -> Bool {
 }
 
 // `before` is the text that all the copies share since the last place. `readings` has exactly what
-// each copy says here, and is empty for a copy that says nothing.
+// each copy says here. That's empty for a copy that says nothing, and none for one that's lost.
 pub type Place {
   pub readonly before: Text,
-  pub readonly readings: List<Text>,
+  pub readonly readings: List<Text?>,
   pub readonly verdict: Verdict? = none,
   pub remark: Text = "",
 }
   // The edition never prints what no copy says.
   claim if @verdict is some(verdict) { @readings.has(verdict.printed) }
   // The copies do differ here. An edition with a place where they don't has lost a note.
-  claim any reading in @readings { reading != @readings[0] }
+  // allow(slow-guard): there are only 26 copies.
+  claim any a in @readings {
+    any b in @readings { a is not none and b is not none and a != b }
+  }
 
 // A verdict is saved with wordings, so a change to `wording` needs a new version and an upgrade.
 pub Place is Json {
   version = 2
   fn upgrade(take old: PlaceV1) -> Place {
     verdict = old.verdict.map(it => upgraded(it, old.readings))
-    Place { before: old.before, readings: old.readings, verdict, remark: old.remark }
+    readings = old.readings.map(reading => some(reading))
+    Place { before: old.before, readings, verdict, remark: old.remark }
   }
 }
 
@@ -57,13 +61,60 @@ pub table State | label: Str {
   spelling      | "Mere spelling"
 }
 
-pub fn Place.new(take before: Text, take readings: List<Text>) -> Place {
-  require not are_all_alike(readings)
+pub fn Place.new(take before: Text, take readings: List<Text?>) -> Place {
+  require do_differ(readings)
 
   Place { before, readings }
 }
 
 pub fn are_all_alike(readings: [Text]) -> Bool { readings.all(reading => reading == readings[0]) }
+
+// Two copies that survive have different readings.
+pub fn do_differ(readings: [Text?]) -> Bool {
+  claim result == any a in readings {
+    any b in readings { a is not none and b is not none and a != b }
+  }
+
+  first = readings.first_where(it => it is not none) else return false
+  readings.any(it => it is not none and it != first)
+}
+
+// Says of each copy whether it's lost.
+pub fn losses_in(readings: [Text?]) -> List<Bool> { readings.map(it => it is none) }
+
+// The readings of the copies that aren't lost.
+pub fn Place.surviving(self) -> List<Text> {
+  claim every reading in result { @readings.has(reading) }
+  claim every it in @readings {
+    if it is some(reading) { result.has(reading) }
+  }
+
+  var found = List<Text>()
+  for it in @readings {
+    if it is some(reading) { found.push(reading) }
+  }
+
+  found
+}
+
+// The positions of the copies that are lost here.
+pub fn Place.lost(self) -> List<Int> {
+  claim every witness: Int {
+    result.has(witness) == (0 <= witness < @readings.size and @readings[witness] is none)
+  }
+
+  var found = List<Int>()
+  for witness, reading in @readings {
+    if reading is none { found.push(witness) }
+  }
+
+  found
+}
+
+// All that a copy has in this place, which is nothing if it's lost.
+pub fn Place.text_of(self, witness: Int) -> Str {
+  if @readings[witness] is some(reading) { reading } else { "" }
+}
 
 // Records a verdict, or with none reopens the place. A verdict for a reading that no copy has is
 // ignored.
@@ -102,7 +153,7 @@ pub fn Place.standing(self, reading: Str) -> Standing {
 
 // Each reading once, in the order of the copies, and never by how many have it.
 pub fn Place.distinct_readings(self) -> List<Text> {
-  claim every reading in @readings { result.has(reading) }
+  claim every reading in @surviving() { result.has(reading) }
   claim every reading in result { @readings.has(reading) }
   claim every i in 1..result.size { @first_holder(result[i - 1]) < @first_holder(result[i]) }
 
@@ -110,7 +161,7 @@ pub fn Place.distinct_readings(self) -> List<Text> {
   for at, reading in @readings {
     invariant every seen in found { @first_holder(seen) < at }
 
-    found.push_unique(reading)
+    found.push_unique(reading else continue)
   }
 
   found
@@ -139,17 +190,17 @@ pub fn Place.holders(self, reading: Str) -> List<Int> {
 }
 
 pub fn Place.is_only_punctuation(self) -> Bool {
-  claim result == every a in @readings {
-    every b in @readings { wording(a) == wording(b) }
+  claim result == every a in @surviving() {
+    every b in @surviving() { wording(a) == wording(b) }
   }
 
-  wordings = @readings.map(reading => wording(reading))
+  wordings = @surviving().map(reading => wording(reading))
   wordings.all(words => words == wordings[0])
 }
 
 // A copy that drops the end of a sentence has its shad early, so its place begins with the syllable
 // that has the shad. That reading is an omission too, though it isn't empty.
-pub fn Place.is_omission(self, reading: Str) -> Bool { falls_short(wording(reading), @readings) }
+pub fn Place.is_omission(self, reading: Str) -> Bool { falls_short(wording(reading), @surviving()) }
 
 fn falls_short(words: Str, readings: [Text]) -> Bool {
   words.is_empty()
@@ -162,10 +213,10 @@ pub fn Place.is_open_punctuation(self) -> Bool { @verdict is none and @is_only_p
 // The verdict that prints this reading, and calls all the others mere spelling.
 pub fn Place.as_spelling(self, printed: Str) -> Verdict {
   claim result.printed == printed and result.joins.is_empty()
-  claim every reading in @readings { result.spellings.has(wording(reading)) }
+  claim every reading in @surviving() { result.spellings.has(wording(reading)) }
 
   var spellings = List<Text>()
-  for reading in @readings { spellings.push_unique(wording(reading)) }
+  for reading in @surviving() { spellings.push_unique(wording(reading)) }
 
   Verdict { printed, spellings }
 }
@@ -177,7 +228,7 @@ pub fn Place.with_spelling_toggled(self, reading: Str) -> Verdict? {
     == (@verdict is some(given) and wording(reading) != wording(given.printed))
 
   claim if result is some(toggled) and @verdict is some(given) {
-    toggled.printed == given.printed and every other in @readings {
+    toggled.printed == given.printed and every other in @surviving() {
       (rejects(toggled, other) != rejects(given, other)) == (wording(other) == wording(reading))
     }
   }
@@ -220,17 +271,20 @@ pub fn Place.joined_with(self, reading: Str) -> Int? {
     if is_first_in_join(self, first, reading) { result == first }
   }
 
-  first = try @readings.find_where(other => @are_joined(reading, other))
-  if @readings[..first].any(other => wording(other) == wording(reading)) { return none }
+  first = try @readings.find_where(it => it is some(other) and @are_joined(reading, other))
+  if @readings[..first].any(it => it is some(other) and wording(other) == wording(reading)) {
+    return none
+  }
+
   first
 }
 
 pub spec fn is_first_in_join(place: Place, first: Int, reading: Str) -> Bool {
   0 <= first < place.readings.size
-    and place.are_joined(reading, place.readings[first])
+    and place.are_joined(reading, place.text_of(first))
     and every earlier in 0..first {
-      wording(place.readings[earlier]) != wording(reading)
-        and not place.are_joined(reading, place.readings[earlier])
+      wording(place.text_of(earlier)) != wording(reading)
+        and not place.are_joined(reading, place.text_of(earlier))
     }
 }
 
@@ -287,13 +341,13 @@ spec fn are_put_together(ours: Text, theirs: Text, earlier: Verdict, later: Verd
 
 // The verdict in which a reading has left its join. There's none if it isn't in one.
 pub fn Place.with_separated(self, reading: Str) -> Verdict? {
-  claim (result is not none) == @readings.any(other => @are_joined(reading, other))
+  claim (result is not none) == @surviving().any(other => @are_joined(reading, other))
   claim if result is some(parted) and @verdict is some(given) {
     parted == Verdict { ..given, joins: parted.joins }
       and is_taken_out(wording(reading), given, parted)
   }
 
-  if not @readings.any(other => @are_joined(reading, other)) { return none }
+  if not @surviving().any(other => @are_joined(reading, other)) { return none }
   var verdict = try @verdict
   _ = verdict.joins.swap_remove(wording(reading))
   verdict
@@ -310,5 +364,5 @@ spec fn is_taken_out(words: Text, earlier: Verdict, later: Verdict) -> Bool {
 
 pub fn Place.state(self) -> State {
   if @verdict is none { return :open }
-  if @readings.any(reading => @standing(reading) == :rejected) { :chosen } else { :spelling }
+  if @surviving().any(reading => @standing(reading) == :rejected) { :chosen } else { :spelling }
 }

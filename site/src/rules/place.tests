@@ -1,4 +1,4 @@
-const readings: List<Text> = ["med ", "myed ", "yod ", "med\n", "myed "]
+const readings: List<Text?> = ["med ", "myed ", "yod ", "med\n", "myed "]
 
 fn standings(verdict: Verdict?) -> List<Standing> {
   place = Place { before: "", readings, verdict }
@@ -37,4 +37,21 @@ test "a verdict for a reading that no copy has is ignored" {
   expect place.verdict == Verdict { printed: "yod " }
   place.decide(none)
   expect place.verdict is none
+}
+
+test "a copy that's lost has no reading to choose, reject or join" {
+  var place = Place("", [none, "yod ", "med ", none, "myed "])
+  expect place.distinct_readings() == ["yod ", "med ", "myed "] and place.lost() == [0, 3]
+  expect place.holders("").is_empty()
+  place.decide(Verdict { printed: "" })
+  expect place.verdict is none
+  place.decide(Verdict { printed: "yod " })
+  place.decide(place.with_joined("myed ", "med "))
+  expect place.joined_with("myed ") == 2 and place.joined_with("med ") is none
+}
+
+test "a loss is no wording, so the others may differ only in punctuation" {
+  place = Place("", ["ka ", none, "ka/ "])
+  expect place.is_only_punctuation() and not place.as_spelling("ka ").spellings.has("")
+  expect not do_differ(["ka ", none, "ka "]) and not do_differ([none, none])
 }

@@ -5,7 +5,7 @@ import ./edition {
   Edition, Entry, Variant, edition_of, has_join_of, is_edition_of, is_note_on, records,
 }
 import ./edition_file
-import ./place { Place, Verdict, are_all_alike, is_first_in_join, rejects }
+import ./place { Place, Verdict, do_differ, is_first_in_join, losses_in, rejects }
 import ./sections { Damaged, is_edition_file }
 import ./work { Work, are_lettered }
 
@@ -127,7 +127,7 @@ proof fn one_place_fits(entry: Entry, place: Place, other: Place) {
 spec fn is_judged_alike(a: Place, b: Place) -> Bool {
   a.verdict?.printed == b.verdict?.printed
     and a.remark == b.remark
-    and (every reading in b.readings { a.standing(reading) == b.standing(reading) })
+    and (every reading in b.surviving() { a.standing(reading) == b.standing(reading) })
     and keeps_joins(a, b)
     and keeps_joins(b, a)
 }
@@ -141,14 +141,17 @@ fn place_for(entry: Entry, witness_count: Size) -> Place? {
     if records(entry, original) and original.readings.size == witness_count { result is not none }
   }
 
-  readings = List.filled_by(witness_count, witness => entry.reading_of(witness))
+  readings = List.filled_by(witness_count, witness => {
+    if entry.is_lost.get(witness) == true { none } else { some(entry.reading_of(witness)) }
+  })
+
   prove every original: Place {
     if records(entry, original) and original.readings.size == witness_count {
       readings == original.readings
     }
   }
 
-  if are_all_alike(readings) { return none }
+  if not do_differ(readings) { return none }
   var place = Place(entry.before, readings)
   place.remark = entry.remark
   place.decide(verdict_in(entry))
@@ -163,10 +166,10 @@ fn place_for(entry: Entry, witness_count: Size) -> Place? {
   }
 
   is_sound = entry.printed == place.verdict?.printed
+    and entry.is_lost == losses_in(readings)
     and entry.variants.all(it => fits(it, place))
-    and place.readings.all(
-      reading => entry.printed == reading or entry.variants.any(it => it.text == reading)
-    )
+    and place.surviving()
+      .all(reading => entry.printed == reading or entry.variants.any(it => it.text == reading))
   if is_sound { place } else { none }
 }
 

@@ -2,7 +2,7 @@ import ./edition { edition_of }
 import ./helpers { Act, Piece, edited, work_of }
 import ./place { Standing }
 
-fn standings(place: Place) -> List<Str> { place.readings.map(it => place.standing(it).name) }
+fn standings(place: Place) -> List<Str> { place.surviving().map(it => place.standing(it).name) }
 
 test "each reading comes back as it was judged, and each remark as it was written" (
   copies: List<List<Piece>>,

@@ -154,15 +154,15 @@ spec fn size_in(places: [Place], witness: Int) -> Int {
   places.sum(place => place.before.size + reading_at(place, witness).size)
 }
 
-// A verdict mustn't reject a reading that the editor has never seen.
+// A verdict mustn't reject a reading that the editor has never seen. A loss is no reading.
 fn has_nothing_new(place: Place, seen: Place) -> Bool {
-  claim result == every reading in place.readings {
-    any other in seen.readings { wording(other) == wording(reading) }
+  claim result == every reading in place.surviving() {
+    any other in seen.surviving() { wording(other) == wording(reading) }
   }
 
-  place.readings.all(
-    reading => seen.readings.any(other => other == reading or wording(other) == wording(reading))
-  )
+  known = seen.surviving()
+  place.surviving()
+    .all(reading => known.any(other => other == reading or wording(other) == wording(reading)))
 }
 
 // Locates the places of both works. If every copy has changed, nothing can be located.
@@ -216,7 +216,7 @@ fn sites(places: [Place], witnesses: [Int]) -> List<Site> {
 
     spans = List.filled_by(witnesses.size, i => {
       start = spans[i].1 + place.before.size
-      (start, start + place.readings[witnesses[i]].size)
+      (start, start + place.text_of(witnesses[i]).size)
     })
 
     found.push(Site { spans })

@@ -56,7 +56,7 @@ fn remarks_after(earlier: [Text], index: Int, later: [Text]) -> List<(Text, Text
   var work = work_of(earlier)
   work.annotate(index, "Here")
   places = revised(work, transcripts(later)).places.filter(place => not place.remark.is_empty())
-  places.map(place => (place.readings[1], place.remark))
+  places.map(place => (place.text_of(1), place.remark))
 }
 
 test "a remark doesn't stray along a passage that the first copy has lost" {
@@ -95,14 +95,14 @@ test "a remark is only ever found with some of the words that it's about, or els
 ) {
   earlier = copies.first_items(3).map(fates => numbered(fates)) + [numbered([]), numbered([:lost])]
   var work = work_of(earlier)
-  for index, place in copy work.places { work.annotate(index, place.readings.join("")) }
+  for index, place in copy work.places { work.annotate(index, place.surviving().join("")) }
 
   later = if is_added { earlier + [numbered(last)] } else { [numbered(last)] + earlier[1..] }
   found = revised(work, transcripts(later))
   kept = found.places.sum(place => Int(place.remark.lines().size))
   expect kept + lost_remark_count(work, found) == work.places.size
   for place in found.places {
-    here = numbers_in(place.readings.join(""))
+    here = numbers_in(place.surviving().join(""))
     for remark in place.remark.lines() { expect numbers_in(remark).any(n => here.has(n)) }
   }
 }

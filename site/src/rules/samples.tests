@@ -14,7 +14,7 @@ test "each slip in the Heart Sūtra is found, and has its own gloss" {
   ]
 
   for place in Sample.heart_sutra.work().places {
-    first = to_wylie(wording(place.readings[0])).first_chars(5).text()
+    first = to_wylie(wording(place.text_of(0))).first_chars(5).text()
     expect place.remark.contains(first)
   }
 }

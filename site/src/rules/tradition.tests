@@ -45,7 +45,7 @@ test "the true tree of a long text is found, and its copies come back from the f
 
   var work = work_of(texts)
   for index in 0..work.places.size {
-    work.decide(index, Verdict { printed: work.places[index].readings[0] })
+    work.decide(index, Verdict { printed: work.places[index].text_of(0) })
   }
 
   families = stemma_of(work.places).families.map(kin => (kin.group.members, kin.slips))

@@ -94,13 +94,14 @@ pub fn Work.follow_punctuation_of(edit self, witness: Int) {
       if i < index { is_settled_by(@places[i], was, witness) } else { @places[i] == was }
     }
 
-    if @places[index].is_open_punctuation() {
-      @decide(index, Verdict { printed: @places[index].readings[witness] })
+    if @places[index].is_open_punctuation() and @places[index].readings[witness] is some(printed) {
+      @decide(index, Verdict { printed })
     }
   }
 }
 
-// An open place where all the copies have the same words follows that copy, and no other changes.
+// An open place where all the copies have the same words follows that copy, unless it's lost there.
+// No other changes.
 pub spec fn follows_punctuation(earlier: Work, later: Work, witness: Int) -> Bool {
   later.has_copies_of(earlier)
     and later.title == earlier.title
@@ -108,8 +109,10 @@ pub spec fn follows_punctuation(earlier: Work, later: Work, witness: Int) -> Boo
 }
 
 spec fn is_settled_by(now: Place, was: Place, witness: Int) -> Bool {
-  if was.verdict is none and was.is_only_punctuation() {
-    now.verdict?.printed == was.readings.get(witness) and now.remark == was.remark
+  if was.verdict is none
+      and was.is_only_punctuation()
+      and was.readings.get(witness) is some(some(printed)) {
+    now.verdict?.printed == printed and now.remark == was.remark
   } else {
     now == was
   }
@@ -140,7 +143,9 @@ pub fn Work.decided_count(self) -> Int { @places.size - @open_count() }
 
 pub fn Work.has_tibetan(self) -> Bool {
   has_tibetan(@ending)
-    or @places.any(place => has_tibetan(place.before) or place.readings.any(it => has_tibetan(it)))
+    or @places.any(
+      place => has_tibetan(place.before) or place.surviving().any(it => has_tibetan(it))
+    )
 }
 
 // The first open place after this one, going round to the start if need be.

@@ -34,7 +34,7 @@ fn standings_in(place: Str) -> List<Str> {
     `{"title":"","ending":"","witnesses":` + copies + `,"places":[{"before":"",` + place + "}]}"
   )
   expect json.decode_saved<Work>(json.encode(work)) == work
-  work.places[0].readings.map(reading => work.places[0].standing(reading).name)
+  work.places[0].surviving().map(reading => work.places[0].standing(reading).name)
 }
 
 test "work from when ‘ and ༀ were words of their own has nothing newly rejected" {

@@ -9,7 +9,7 @@ const width = 240.0
 const left_margin = 16.0
 
 // `hues` has the color of each copy's reading, or is empty. `label` draws the rest of a copy's row.
-pub view FamilyTree(stemma: Stemma, witnesses: [Witness], hues: [Int], label: view(Int), ...div) {
+pub view FamilyTree(stemma: Stemma, witnesses: [Witness], hues: [Int?], label: view(Int), ...div) {
   live tree = tree_of(stemma, witnesses.size)
 
   <div class="family-tree" ...>
@@ -40,7 +40,7 @@ pub view FamilyTree(stemma: Stemma, witnesses: [Witness], hues: [Int], label: vi
     </svg>
     <ol>
       for witness in @tree.order {
-        <li data-hue={hues.get(witness)}>
+        <li data-hue={hues.get(witness) else none}>
           <b title={witnesses[witness].name}>{witnesses[witness].siglum}</b>
           <div>label(witness)</div>
         </li>
@@ -54,10 +54,11 @@ fn rests_on_one_slip(stemma: Stemma, node: Node) -> Bool {
   node.who is :family(family) and stemma.families.get(family)?.slips == 1
 }
 
-// A branch is colored if all the copies on it read alike.
-fn shared_hue(node: Node, hues: [Int]) -> Int? {
-  first = try hues.get(node.members[0])
-  if node.members.all(member => hues[member] == first) { first } else { none }
+// A branch is colored if all the copies on it that survive read alike.
+fn shared_hue(node: Node, hues: [Int?]) -> Int? {
+  surviving = node.members.filter_map(member => hues.get(member) else none)
+  first = try surviving.first()
+  if surviving.all(hue => hue == first) { first } else { none }
 }
 
 fn x_at(tree: Tree, depth: Int) -> F64 {

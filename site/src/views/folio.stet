@@ -2,7 +2,7 @@
 import ../rules/excerpt { Column, excerpt }
 import ../rules/work { Work }
 import ../state/script
-import ./parts { Words, hue }
+import ./parts { Words, hues_at }
 
 const reach = 28
 
@@ -10,7 +10,7 @@ pub view Folio(work: Work, index: Int) {
   live found = excerpt(work, index, reach)
 
   place = work.places[index]
-  hues = place.readings.map(reading => hue(place, reading))
+  hues = hues_at(place)
 
   <div class="folio leaf" role="img" aria-label={description(@found.before, @found.after)}>
     <div class="margin">
@@ -43,7 +43,7 @@ view Context(column: Column) {
   </div>
 }
 
-view Differing(hues: [Int], column: Column) {
+view Differing(hues: [Int?], column: Column) {
   <div class="column">
     for i, text in column.cells key i {
       <span class="cell" data-hue={hues[i]}><Syllable text={text}/></span>

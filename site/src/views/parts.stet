@@ -40,7 +40,7 @@ pub view AskBeforeLeaving() {
 // Where two readings have the same words, their spaces and line breaks are what has to be seen.
 pub fn legible(place: Place, reading: Str) -> Text {
   words = wording(reading)
-  is_twin = place.readings.any(other => other != reading and wording(other) == words)
+  is_twin = place.surviving().any(other => other != reading and wording(other) == words)
   if not is_twin and not words.is_empty() { return reading }
   marked = reading
     .replace(" ", "␣")
@@ -56,4 +56,9 @@ pub fn legible(place: Place, reading: Str) -> Text {
 // A reading keeps its color wherever its place is drawn.
 pub fn hue(place: Place, reading: Str) -> Int {
   (place.distinct_readings().find(reading) else 0) % 6 + 1
+}
+
+// A copy that's lost has no color.
+pub fn hues_at(place: Place) -> List<Int?> {
+  place.readings.map(it => it.map(reading => hue(place, reading)))
 }

@@ -6,7 +6,7 @@ import ../state/desk
 import ../state/screens
 import ./family_tree { FamilyTree }
 import ./folio { Folio }
-import ./parts { Reading, hue }
+import ./parts { Reading, hues_at }
 import ./readings { LastVerdict, Readings }
 
 // A wrist mala has this many beads. A longer queue is shown one round at a time.
@@ -68,14 +68,18 @@ view Guidance() {
 }
 
 view TreeSoFar(place: Place) {
-  hues = place.readings.map(reading => hue(place, reading))
+  hues = hues_at(place)
 
   <section class="so-far" aria-label="The family tree so far">
     <h3>"The family tree so far"</h3>
     <div class="leaf">
       <FamilyTree stemma={desk.stemma} witnesses={desk.work.witnesses} hues={hues}>
         view label(witness) {
-          <Reading place={place} reading={place.readings[witness]}/>
+          if place.readings[witness] is some(reading) {
+            <Reading place={place} reading={reading}/>
+          } else {
+            <em class="lost">"lost"</em>
+          }
         }
       </FamilyTree>
       if desk.stemma.families.is_empty() {

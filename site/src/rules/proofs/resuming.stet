@@ -20,8 +20,8 @@ spec fn names_join(entry: Entry, variant: Variant, words: Text, first: Int) -> B
 }
 
 spec fn keeps_joins(place: Place, other: Place) -> Bool {
-  every a in place.readings {
-    every b in place.readings {
+  every a in place.surviving() {
+    every b in place.surviving() {
       if place.are_joined(a, b) { other.are_joined(a, b) }
     }
   }
@@ -39,11 +39,11 @@ spec fn are_one(place: Place, a: Text, b: Text) -> Bool {
 
 proof fn first_is_noted(entry: Entry, place: Place, reading: Text, first: Int) {
   require records(entry, place), place.readings.has(reading), 0 <= first < place.readings.size
-  require are_one(place, reading, place.readings[first])
-  require every earlier in 0..first { not are_one(place, reading, place.readings[earlier]) }
+  require are_one(place, reading, place.text_of(first))
+  require every earlier in 0..first { not are_one(place, reading, place.text_of(earlier)) }
   claim leads_to(entry, reading, first)
 
-  if place.are_joined(reading, place.readings[first]) {
+  if place.are_joined(reading, place.text_of(first)) {
     prove is_first_in_join(place, first, reading)
     prove entry.printed != reading
     prove every variant in entry.variants {
@@ -62,8 +62,9 @@ proof fn join_is_noted(entry: Entry, place: Place, a: Text, b: Text) {
   }
 
   if place.are_joined(a, b)
-      and place.readings.find_where(it => are_one(place, a, it)) is some(first) {
-    prove every it in place.readings { are_one(place, a, it) == are_one(place, b, it) }
+      and place.readings.find_where(it => it is some(other) and are_one(place, a, other))
+        is some(first) {
+    prove every it in place.surviving() { are_one(place, a, it) == are_one(place, b, it) }
     first_is_noted(entry, place, a, first)
     first_is_noted(entry, place, b, first)
   }
@@ -71,8 +72,8 @@ proof fn join_is_noted(entry: Entry, place: Place, a: Text, b: Text) {
 
 proof fn notes_keep_joins(entry: Entry, place: Place, other: Place) {
   require records(entry, place), records(entry, other), place.readings == other.readings
-  claim every a in place.readings {
-    every b in place.readings {
+  claim every a in place.surviving() {
+    every b in place.surviving() {
       if place.are_joined(a, b) { other.are_joined(a, b) }
     }
   } by {
@@ -82,9 +83,9 @@ proof fn notes_keep_joins(entry: Entry, place: Place, other: Place) {
 
 // These are the words of a reading in the join whose first copy this is.
 spec fn is_in_join(place: Place, words: Text, first: Int) -> Bool {
-  any reading in place.readings {
+  any reading in place.surviving() {
     is_first_in_join(place, first, reading)
-      and (words == wording(reading) or words == wording(place.readings[first]))
+      and (words == wording(reading) or words == wording(place.text_of(first)))
   }
 }
 
@@ -97,9 +98,9 @@ proof fn number_is_first(entry: Entry, place: Place, verdict: Verdict, words: Te
     if entry.variants.first_where(it => names_join(entry, it, words, first)) is some(variant) {
       prove is_note_on(variant, place)
       unfold has_join_of(variant, place)
-      prove place.readings.get(variant.holders[0]) == variant.text
+      prove place.readings[variant.holders[0]] == variant.text
       prove is_first_in_join(place, first, variant.text)
-      prove entry.reading_of(first) == place.readings[first]
+      prove entry.reading_of(first) == place.text_of(first)
     }
   }
 }
@@ -127,11 +128,14 @@ proof fn join_is_recovered(entry: Entry, place: Place, verdict: Verdict, a: Text
 proof fn joins_are_recovered(entry: Entry, original: Place, place: Place) {
   require records(entry, original), place.readings == original.readings
   require place.verdict is some(found) and has_joins_in(found, entry, entry.variants.size)
-  require every reading in place.readings { place.can_join(reading) == original.can_join(reading) }
+  require every reading in place.surviving() {
+    place.can_join(reading) == original.can_join(reading)
+  }
+
   claim every variant in entry.variants { has_join_of(variant, place) } by {
     prove is_note_on(variant, original)
-    prove place.readings.get(variant.holders[0]) == variant.text
-    prove every other in place.readings {
+    prove place.readings[variant.holders[0]] == variant.text
+    prove every other in place.surviving() {
       place.are_joined(variant.text, other) == original.are_joined(variant.text, other)
     } by {
       if place.verdict is some(found) and wording(variant.text) != wording(other) {
