@@ -1,16 +1,50 @@
 // Several copies of a text, held as what they share and the places where they differ.
 import json { Json }
 import ../text/cutting
-import ./place { Place, are_all_alike, do_differ }
+import ./breaks { Break, lead_to, none_lost, text_across }
+import ./place { Place, are_all_alike, do_differ, losses_in }
 
-// `ending` is the text that all the copies share after the last place.
-pub data Collation { places: List<Place> = [], ending: Text = "" }
+// After the last place come the ends of any more losses, and then text that all the copies share.
+pub data Collation { places: List<Place> = [], breaks: List<Break> = [], ending: Text = "" }
 
 pub Collation is Json
 
 // All that one copy says.
 pub spec fn text_in(places: [Place], ending: [u8], witness: Int) -> [u8] {
-  places.flat_map(place => place.before.bytes + reading_at(place, witness)) + ending
+  places.flat_map(place => text_before(place, witness) + reading_at(place, witness)) + ending
+}
+
+pub spec fn text_before(place: Place, witness: Int) -> [u8] {
+  text_across(place.breaks, place.before, place.readings.get(witness) is some(none), witness)
+}
+
+// A copy is lost at just the places between the two ends of one of its losses.
+pub fn are_in_step(places: [Place], last: [Break], copy_count: Size) -> Bool {
+  claim result
+    == (losses_match(places, copy_count)
+      and lead_to(lost_at_last(places, copy_count), last, none_lost(copy_count)))
+
+  for at, place in places {
+    if not lead_to(
+      lost_at_last(places[..at], copy_count),
+      place.breaks,
+      losses_in(place.readings),
+    ) {
+      return false
+    }
+  }
+
+  lead_to(lost_at_last(places, copy_count), last, none_lost(copy_count))
+}
+
+pub spec fn losses_match(places: [Place], copy_count: Size) -> Bool {
+  every at, place in places {
+    lead_to(lost_at_last(places[..at], copy_count), place.breaks, losses_in(place.readings))
+  }
+}
+
+pub fn lost_at_last(places: [Place], copy_count: Size) -> List<Bool> {
+  if places.last() is some(place) { losses_in(place.readings) } else { none_lost(copy_count) }
 }
 
 pub spec fn reading_at(place: Place, witness: Int) -> [u8] {

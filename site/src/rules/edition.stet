@@ -1,13 +1,21 @@
 // The edited text with its notes. It stands alone: every copy can be rebuilt from an Edition.
+import ./breaks { Break, copy_across, text_across }
 import ./place { Place, Standing, is_first_in_join, losses_in, rejects }
 import ./work { Witness, Work }
 
-pub data Edition { title: Text, witnesses: List<Witness>, entries: List<Entry>, ending: Text }
+pub data Edition {
+  title: Text,
+  witnesses: List<Witness>,
+  entries: List<Entry>,
+  breaks: List<Break>,
+  ending: Text,
+}
 
 // The text up to and including one place, with that place's note. `printed` is none until the
 // editor has decided. The note has each reading that isn't printed. `is_lost` has an item for each
 // copy.
 pub data Entry {
+  breaks: List<Break>,
   before: Text,
   is_lost: List<Bool>,
   printed: Text?,
@@ -24,12 +32,19 @@ pub fn edition_of(work: Work) -> Edition {
   var entries = List<Entry>()
   for place in work.places { entries.push(entry_for(place)) }
 
-  Edition { title: work.title, witnesses: work.witnesses, entries, ending: work.ending }
+  Edition {
+    title: work.title,
+    witnesses: work.witnesses,
+    entries,
+    breaks: work.breaks,
+    ending: work.ending,
+  }
 }
 
 pub spec fn is_edition_of(edition: Edition, work: Work) -> Bool {
   edition.title == work.title
     and edition.witnesses == work.witnesses
+    and edition.breaks == work.breaks
     and edition.ending == work.ending
     and edition.entries.size == work.places.size
     and every i, entry in edition.entries { records(entry, work.places[i]) }
@@ -38,7 +53,8 @@ pub spec fn is_edition_of(edition: Edition, work: Work) -> Bool {
 // An entry prints just what the editor chose, if anything, and has their remark. It notes every
 // other reading, even an omission, and so tells what each copy says.
 pub spec fn records(entry: Entry, place: Place) -> Bool {
-  entry.before == place.before
+  entry.breaks == place.breaks
+    and entry.before == place.before
     and entry.is_lost == losses_in(place.readings)
     and entry.printed == place.verdict?.printed
     and entry.remark == place.remark
@@ -104,6 +120,7 @@ fn entry_for(place: Place) -> Entry {
   }
 
   Entry {
+    breaks: place.breaks,
     before: place.before,
     is_lost: losses_in(place.readings),
     printed,
@@ -122,6 +139,11 @@ pub fn Entry.reading_of(self, witness: Int) -> Text {
   @printed else ""
 }
 
+// The breaks before a place, or after the last one.
+pub fn Edition.breaks_before(self, index: Int) -> [Break] {
+  if @entries.get(index) is some(entry) { entry.breaks } else { @breaks }
+}
+
 // The copies that have what's printed.
 pub fn Entry.agreeing(self, witness_count: Int) -> List<Int> {
   List
@@ -134,15 +156,18 @@ pub fn Entry.agreeing(self, witness_count: Int) -> List<Int> {
 
 pub fn Edition.rebuild(self, witness: Int) -> Text {
   claim result
-    == @entries.flat_map(it => it.before.bytes + it.reading_of(witness).bytes) + @ending.bytes
+    == @entries.flat_map(it => {
+      text_across(it.breaks, it.before, it.is_lost.get(witness) == true, witness)
+        + it.reading_of(witness).bytes
+    }) + text_across(@breaks, @ending, false, witness)
 
   var text = ""
   for entry in @entries {
-    text.add(entry.before)
+    text.add(copy_across(entry.breaks, entry.before, entry.is_lost.get(witness) == true, witness))
     text.add(entry.reading_of(witness))
   }
 
-  text.add(@ending)
+  text.add(copy_across(@breaks, @ending, false, witness))
   text
 }
 

@@ -1,5 +1,6 @@
 // An edition as a plain text file, for people to read and for the page to open again. The file has
 // the edited text and its notes, and no copy is in it whole.
+import ./breaks { Break, lead_to, lost_after, none_lost }
 import ./edition { Edition, Entry, Variant }
 import ./escapes { escaped, escapes_leave_no_mark, is_bracket_at, unescaped, with_escapes }
 import ./place { Standing }
@@ -11,24 +12,38 @@ part proofs/edition_file
 // One line of the notes. `index` is its place's.
 type Note = variant(index: Size, variant: Variant) | remark(index: Size, text: Text)
 
+// The note on a loss, which begins after this many places. These come before the other notes.
+data Loss { after: Size, witness: Int, mark: Text }
+
+// What the text and the notes on its losses say. The entries have no notes yet.
+data Body {
+  entries: List<Entry> = [],
+  breaks: List<Break> = [],
+  ending: Text = "",
+  loss_count: Size = 0,
+}
+
 // The file has this edition, laid out so that it can be read in only one way.
 pub spec fn is_file_of(file: [u8], edition: Edition) -> Bool {
   opaque
-  are_lettered(edition.witnesses) and names_holders(edition.entries) and any sections: Sections {
+  is_writable(edition) and any sections: Sections {
     file == layout(sections) and are_plain(sections) and describes(sections, edition)
   }
 }
 
-pub spec fn names_holders(entries: [Entry]) -> Bool {
+// The file says who is lost at a place only by where the losses begin and end.
+pub spec fn is_writable(edition: Edition) -> Bool {
+  are_lettered(edition.witnesses) and names_holders(edition.entries) and has_losses_in_step(edition)
+}
+
+spec fn names_holders(entries: [Entry]) -> Bool {
   every entry in entries {
     every variant in entry.variants { variant.holders.size >= 1 }
   }
 }
 
 pub fn write(edition: Edition) -> Text {
-  claim if are_lettered(edition.witnesses) and names_holders(edition.entries) {
-    is_file_of(result, edition)
-  }
+  claim if is_writable(edition) { is_file_of(result, edition) }
 
   claim is_edition_file(result)
 
@@ -36,32 +51,84 @@ pub fn write(edition: Edition) -> Text {
 }
 
 fn sections_for(edition: Edition) -> Sections {
-  claim if are_lettered(edition.witnesses) and names_holders(edition.entries) {
-    describes(result, edition) and are_plain(result)
-  }
+  claim if is_writable(edition) { describes(result, edition) and are_plain(result) }
 
-  proof text_has_no_return(edition, 0)
+  proof if is_writable(edition) { text_has_no_return(edition, 0, 0) }
   proof if names_holders(edition.entries) { notes_are_complete(edition.entries) }
   Sections {
     title: edition.title,
     copies: edition.witnesses.map(it => Line { words: [it.siglum], text: it.name }),
     text: marked_text(edition),
-    notes: notes_in(edition.entries).map(note => line_for(note, edition.witnesses)),
+    notes: losses_of(edition).map(loss => loss.line(edition.witnesses))
+      + notes_in(edition.entries).map(note => line_for(note, edition.witnesses)),
   }
 }
 
 fn marked_text(edition: Edition) -> Text {
-  claim result == text_from(edition, 0)
+  claim result == text_from(edition, 0, 0)
 
   var text = ""
   for i, entry in edition.entries {
-    invariant text + text_from(edition, i) == text_from(edition, 0)
+    invariant text + text_from(edition, i, 0) == text_from(edition, 0, 0)
 
+    text.add(marked_breaks(edition, i))
     lemma = if entry.printed is some(printed) { " {escaped(printed)}" } else { "?" }
     text.add("{escaped(entry.before)}⟦{i + 1}{lemma}⟧")
   }
 
-  text + escaped(edition.ending)
+  text + marked_breaks(edition, edition.entries.size) + escaped(edition.ending)
+}
+
+fn marked_breaks(edition: Edition, index: Size) -> Text {
+  claim result + text_from(edition, index, edition.breaks_before(index).size)
+    == text_from(edition, index, 0)
+
+  var text = ""
+  for at, edge in edition.breaks_before(index) {
+    invariant text + text_from(edition, index, at) == text_from(edition, index, 0)
+
+    text.add(
+      "{escaped(edge.before)}⟦{edition.witnesses[edge.witness].siglum}{edge_words(edge.mark is none)}⟧"
+    )
+  }
+
+  text
+}
+
+fn edge_words(is_end: Bool) -> Str {
+  if is_end { " lost to here" } else { " lost from here" }
+}
+
+fn losses_of(edition: Edition) -> List<Loss> {
+  claim result == losses_from(edition, 0, 0)
+
+  var losses = List<Loss>()
+  for after in 0..=edition.entries.size {
+    invariant losses + losses_from(edition, after, 0) == losses_from(edition, 0, 0)
+
+    for at, edge in edition.breaks_before(after) {
+      invariant losses + losses_from(edition, after, at) == losses_from(edition, 0, 0)
+
+      if edge.mark is some(mark) { losses.push(Loss { after, witness: edge.witness, mark }) }
+    }
+  }
+
+  losses
+}
+
+fn Loss.line(self, witnesses: [Witness]) -> Line {
+  claim result.text == @mark
+  claim if are_lettered(witnesses) { is_plain(result) }
+
+  Line { words: loss_words(witnesses[@witness].siglum, @after), text: @mark }
+}
+
+fn loss_words(siglum: Text, after: Size) -> List<Text> {
+  if after == 0 {
+    return [siglum, "lost", "before", "any", "place", "and", "marked"]
+  }
+
+  [siglum, "lost", "after", "place", "{after}", "and", "marked"]
 }
 
 fn notes_in(entries: [Entry]) -> List<Note> {
@@ -108,11 +175,7 @@ pub fn read(file: Str) -> Edition {
 
 fn edition_in(sections: Sections) -> Edition {
   claim every edition: Edition {
-    if are_lettered(edition.witnesses)
-        and names_holders(edition.entries)
-        and describes(sections, edition) {
-      succeeds and result == edition
-    }
+    if is_writable(edition) and describes(sections, edition) { succeeds and result == edition }
   }
 
   prove every edition: Edition {
@@ -124,9 +187,10 @@ fn edition_in(sections: Sections) -> Edition {
   }
 
   witnesses = read_witnesses(sections.copies)
-  var (entries, ending) = read_text(sections.text, witnesses)
-  add_notes(edit entries, read_notes(sections.notes, witnesses, entries.size))
-  Edition { title: sections.title, witnesses, entries, ending }
+  body = read_text(sections.text, sections.notes, witnesses)
+  var entries = body.entries
+  add_notes(edit entries, read_notes(sections.notes[body.loss_count..], witnesses, entries.size))
+  Edition { title: sections.title, witnesses, entries, breaks: body.breaks, ending: body.ending }
 }
 
 fn read_witnesses(lines: [Line]) -> List<Witness> {
@@ -144,52 +208,91 @@ fn read_witnesses(lines: [Line]) -> List<Witness> {
   witnesses
 }
 
-// Gives an entry with no notes for each mark, and what follows the last.
-fn read_text(text: Str, witnesses: [Witness]) -> (List<Entry>, Text) {
+fn read_text(text: Str, notes: [Line], witnesses: [Witness]) -> Body {
   claim every edition: Edition {
-    if text == text_from(edition, 0) {
+    if is_body_of(text, notes, witnesses, edition) {
       succeeds
-        and result.1 == edition.ending
-        and result.0.size == edition.entries.size
-        and every i, entry in result.0 { is_bare(entry, edition.entries[i]) }
+        and has_read(result, edition)
+        and result.entries.size == edition.entries.size
+        and result.breaks == edition.breaks
+        and result.ending == edition.ending
+        and result.loss_count == losses_from(edition, 0, 0).size
     }
   }
 
-  var entries = List<Entry>(), rest = text
+  var body = Body {}, rest = text
   loop {
     invariant every edition: Edition {
-      if text == text_from(edition, 0) {
-        entries.size <= edition.entries.size
-          and rest == text_from(edition, entries.size)
-          and every i, entry in entries { is_bare(entry, edition.entries[i]) }
+      if is_body_of(text, notes, witnesses, edition) {
+        has_read(body, edition) and rest == text_from(edition, body.entries.size, body.breaks.size)
       }
     }
 
     prove every edition: Edition {
-      if text == text_from(edition, 0) {
-        if entries.size < edition.entries.size {
-          starts_with_entry(rest, edition, entries.size)
-        } else {
-          rest.cut_text("⟦").1 is none
-        }
+      if is_body_of(text, notes, witnesses, edition) {
+        starts_with_next(rest, edition, body.entries.size, body.breaks.size)
       }
     } by {
-      next_mark_is_found(rest, edition, entries.size)
+      next_mark_is_found(rest, edition, body.entries.size, body.breaks.size)
     }
 
-    (before, some(from_mark)) = rest.cut_text("⟦") else return (entries, unescaped(rest))
-    number = entries.size + 1
-    (mark, some(after)) = from_mark.cut_text("⟧") else fail missing("mark for place {number}")
-    entries.push(Entry {
-      before: unescaped(before),
-      is_lost: List.filled(witnesses.size, false),
-      printed: read_mark(mark, number),
-      variants: [],
-      remark: "",
-    })
+    (before, some(from_mark)) = rest.cut_text("⟦")
+      else return Body { ..body, ending: unescaped(rest) }
+    (mark, some(after)) =
+      from_mark.cut_text("⟧") else fail missing("mark for place {body.entries.size + 1}")
+    if witnesses.find_where(it => mark.starts_with(it.siglum)) is some(witness) {
+      body.add_break(unescaped(before), mark, witness, notes, witnesses)
+    } else {
+      body.add_entry(unescaped(before), mark, witnesses.size)
+    }
 
     rest = after
   }
+}
+
+fn Body.is_lost(self, copy_count: Size) -> List<Bool> {
+  lost_after(
+    if @entries.last() is some(entry) { entry.is_lost } else { none_lost(copy_count) },
+    @breaks,
+  )
+}
+
+fn Body.add_entry(edit self, take before: Text, mark: Str, copy_count: Size) {
+  printed = read_mark(mark, @entries.size + 1)
+  is_lost = @is_lost(copy_count)
+  @entries.push(Entry {
+    breaks: @breaks.take(),
+    before,
+    is_lost,
+    printed,
+    variants: [],
+    remark: "",
+  })
+}
+
+// Where a loss begins, the next of the notes has its mark.
+fn Body.add_break(
+  edit self,
+  take before: Text,
+  mark: Str,
+  witness: Int,
+  notes: [Line],
+  witnesses: [Witness],
+) {
+  var edge = Break { before, is_lost: @is_lost(witnesses.size), witness }
+  (siglum, is_end) = (witnesses[witness].siglum, edge.is_lost[witness])
+  if mark != "{siglum}{edge_words(is_end)}" { fail missing("mark for a loss in {siglum}") }
+  if not is_end {
+    line = notes.get(@loss_count) else fail missing("note for a loss in {siglum}")
+    if line.words != loss_words(siglum, @entries.size) {
+      fail missing("note for a loss in {siglum}")
+    }
+
+    edge.mark = line.text
+    @loss_count += 1
+  }
+
+  @breaks.push(edge)
 }
 
 fn read_mark(mark: Str, number: Int) -> Text? {
@@ -265,7 +368,9 @@ fn holders_named(sigla: [Text], witnesses: [Witness]) -> List<Int>? {
 fn add_notes(edit entries: List<Entry>, notes: [Note]) {
   claim entries.size == (old entries).size
   claim every i, was in old entries {
-    entries[i].before == was.before
+    entries[i].breaks == was.breaks
+      and entries[i].before == was.before
+      and entries[i].is_lost == was.is_lost
       and entries[i].printed == was.printed
       and entries[i].variants == was.variants + variants_at(notes, i)
       and entries[i].remark == (remarks_at(notes, i).last() else was.remark)

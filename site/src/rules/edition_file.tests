@@ -1,7 +1,9 @@
+import ./breaks { Break }
+import ./collation { Collation }
 import ./edition { edition_of }
 import ./evidence { groups }
 import ./helpers { Act, Piece, edited, following, joining, typed, work_of }
-import ./place { Verdict }
+import ./place { Place, Verdict }
 import ./resuming { resume }
 import ./sections { Damaged, is_edition_file }
 import ./work { Work }
@@ -120,5 +122,59 @@ test "a join that no editor could have made is refused" {
   ] {
     expect example_with_joins().contains(was)
     expect opened(example_with_joins().replace(was, becomes)) fails Damaged { .. }
+  }
+}
+
+// ## Losses
+
+fn example_with_losses() -> Work {
+  (nobody, just_c) = ([false, false, false].list(), [false, false, true].list())
+  first = Break { before: "ka ", is_lost: nobody, witness: 2, mark: "[…]\n" }
+  places = [Place("kha ", ["ga ", "gi ", none], breaks: [first]), Place("nga ", ["ca ", "", none])]
+  breaks = [
+    Break { before: "cha ", is_lost: just_c, witness: 2 },
+    Break { before: "ja ", is_lost: nobody, witness: 2, mark: "[...]" },
+    Break { before: "nya", is_lost: just_c, witness: 2 },
+  ]
+  var work = Work.of("Test", work_of(["", "", ""]).witnesses, Collation { places, breaks })
+  work.decide(0, Verdict { printed: "ga " })
+  work
+}
+
+test "each loss has one note, the text shows its ends, and the copy comes back with its marks" {
+  file = write(edition_of(example_with_losses()))
+  expect file.cut_text("TEXT\n").1 == """
+    ka ⟦C lost from here⟧kha ⟦1 ga ⟧nga ⟦2?⟧cha ⟦C lost to here⟧ja ⟦C lost from here⟧nya⟦C lost to here⟧
+
+    NOTES
+    C lost before any place and marked "[…]\\n"
+    C lost after place 2 and marked "[...]"
+    1 rejected in B "gi "
+    2 undecided in A "ca "
+    2 undecided in B ""
+
+    END
+
+    """
+  expect opened(file) == example_with_losses()
+  expect read(file).rebuild(2) == "ka […]\nja [...]"
+  expect read(file).rebuild(1) == "ka kha gi nga cha ja nya"
+}
+
+test "a file whose losses don't add up is refused" {
+  file = write(edition_of(example_with_losses()))
+  for (was, becomes) in [
+    ("C lost after place 2 and marked \"[...]\"\n", ""),
+    ("C lost after place 2", "B lost after place 2"),
+    ("C lost after place 2", "C lost after place 1"),
+    ("nya⟦C lost to here⟧", "nya"),
+    ("cha ⟦C lost to here⟧", "cha "),
+    ("ja ⟦C lost from here⟧nya⟦C lost to here⟧", "ja nya"),
+    ("ka ⟦C lost from here⟧", "ka ⟦Z lost from here⟧"),
+    ("1 rejected in B", "1 rejected in B C"),
+    ("2 undecided in B", "2 undecided in C"),
+  ] {
+    expect file.contains(was)
+    expect opened(file.replace(was, becomes)) fails Damaged { .. }
   }
 }

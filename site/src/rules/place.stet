@@ -1,6 +1,7 @@
 // A place where the copies differ, and the editor's verdict on it.
 import json { Json }
 import ../text/syllables { wording }
+import ./breaks { Break }
 
 // The editor prints one reading. `spellings` has the wordings that they've called mere spelling,
 // and any other wording is rejected. Rejected wordings that have the same number in `joins` are
@@ -12,9 +13,11 @@ pub fn Verdict.equates(self, a: Text, b: Text) -> Bool {
   a == b or (@joins.get(a) is some(number) and @joins.get(b) == number)
 }
 
-// `before` is the text that all the copies share since the last place. `readings` has exactly what
+// `breaks` has the ends of any losses since the last place, and `before` is the text that the
+// surviving copies share after those. `readings` has exactly what
 // each copy says here. That's empty for a copy that says nothing, and none for one that's lost.
 pub type Place {
+  pub readonly breaks: List<Break> = [],
   pub readonly before: Text,
   pub readonly readings: List<Text?>,
   pub readonly verdict: Verdict? = none,
@@ -61,10 +64,14 @@ pub table State | label: Str {
   spelling      | "Mere spelling"
 }
 
-pub fn Place.new(take before: Text, take readings: List<Text?>) -> Place {
+pub fn Place.new(
+  take before: Text,
+  take readings: List<Text?>,
+  take breaks: List<Break> = [],
+) -> Place {
   require do_differ(readings)
 
-  Place { before, readings }
+  Place { breaks, before, readings }
 }
 
 pub fn are_all_alike(readings: [Text]) -> Bool { readings.all(reading => reading == readings[0]) }
@@ -109,6 +116,14 @@ pub fn Place.lost(self) -> List<Int> {
   }
 
   found
+}
+
+// All the text since the last place, whichever copies survive for it.
+pub fn Place.lead_in(self) -> Text {
+  var text = ""
+  for edge in @breaks { text.add(edge.before) }
+
+  text + @before
 }
 
 // All that a copy has in this place, which is nothing if it's lost.

@@ -1,6 +1,6 @@
 // Takes up the work again from an edition, by rebuilding what each copy says at each place.
 import ../text/syllables { wording }
-import ./collation { Collation }
+import ./collation { Collation, are_in_step }
 import ./edition {
   Edition, Entry, Variant, edition_of, has_join_of, is_edition_of, is_note_on, records,
 }
@@ -34,7 +34,12 @@ pub fn resume(edition: Edition) -> Work {
       else fail Damaged { reason: "The notes on place {i + 1} don't add up." })
   }
 
-  Work.of(edition.title, edition.witnesses, Collation { places, ending: edition.ending })
+  if not are_in_step(places, edition.breaks, edition.witnesses.size) {
+    fail Damaged { reason: "Its losses don't add up." }
+  }
+
+  collation = Collation { places, breaks: edition.breaks, ending: edition.ending }
+  Work.of(edition.title, edition.witnesses, collation)
 }
 
 // The page once took some ways of typing a letter for different words. So an older edition may
@@ -152,7 +157,7 @@ fn place_for(entry: Entry, witness_count: Size) -> Place? {
   }
 
   if not do_differ(readings) { return none }
-  var place = Place(entry.before, readings)
+  var place = Place(entry.before, readings, breaks: entry.breaks)
   place.remark = entry.remark
   place.decide(verdict_in(entry))
   prove every original: Place {

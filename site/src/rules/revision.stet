@@ -1,7 +1,8 @@
 // Collates the copies afresh when one is added, corrected or removed, and keeps the editor's work
 // wherever the question that they answered is still the same.
 import ../text/syllables { wording }
-import ./collation { reading_at }
+import ./breaks { copy_across }
+import ./collation { reading_at, text_before }
 import ./edition { rebuilt_copy }
 import ./place { Place, Verdict }
 import ./work { Transcript, Work }
@@ -146,12 +147,12 @@ spec fn is_unchanged(earlier: Work, was: Int, later: Work, now: Int) -> Bool {
 // The bytes at which a copy's reading starts and ends.
 spec fn span(places: [Place], index: Int, witness: Int) -> (Int, Int) {
   place = places.get(index) else return (0, 0)
-  start = size_in(places[..index], witness) + place.before.size
+  start = size_in(places[..index], witness) + text_before(place, witness).size
   (start, start + reading_at(place, witness).size)
 }
 
 spec fn size_in(places: [Place], witness: Int) -> Int {
-  places.sum(place => place.before.size + reading_at(place, witness).size)
+  places.sum(place => text_before(place, witness).size + reading_at(place, witness).size)
 }
 
 // A verdict mustn't reject a reading that the editor has never seen. A loss is no reading.
@@ -215,8 +216,10 @@ fn sites(places: [Place], witnesses: [Int]) -> List<Site> {
     invariant every i, witness in witnesses { spans[i].1 == size_in(places[..index], witness) }
 
     spans = List.filled_by(witnesses.size, i => {
-      start = spans[i].1 + place.before.size
-      (start, start + place.text_of(witnesses[i]).size)
+      witness = witnesses[i]
+      is_lost = place.readings[witness] is none
+      start = spans[i].1 + copy_across(place.breaks, place.before, is_lost, witness).size
+      (start, start + place.text_of(witness).size)
     })
 
     found.push(Site { spans })

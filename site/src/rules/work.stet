@@ -2,7 +2,8 @@
 // aren't kept anywhere else, so the claims here are what keeps them safe.
 import json { Json }
 import ../text/syllables { has_tibetan }
-import ./collation { Collation, collate, text_in }
+import ./breaks { Break, text_across }
+import ./collation { Collation, are_in_step, collate, text_in }
 import ./place { Place, Verdict }
 
 // A copy of the text is called a witness here, since `copy` is a word of the language. Its siglum
@@ -16,8 +17,10 @@ pub type Work {
   pub title: Text,
   pub readonly witnesses: List<Witness>,
   pub readonly places: List<Place>,
+  pub readonly breaks: List<Break> = [],
   pub readonly ending: Text,
 }
+  claim are_in_step(@places, @breaks, @witnesses.size)
   claim every place in @places { place.readings.size == @witnesses.size }
   // The notes name a copy by its letter, so each has one of its own.
   // allow(slow-guard): it stops at the first repeat, and there are only 26 letters.
@@ -26,7 +29,26 @@ pub type Work {
       and every j in 0..i { @witnesses[j].siglum != @witnesses[i].siglum }
   }
 
-pub Work is Json { is_saved = true }
+// A build from before there were losses would drop text along with the breaks, so it mustn't read
+// this.
+pub Work is Json {
+  is_saved = true
+  version = 2
+  fn upgrade(take old: WorkV1) -> Work {
+    Work { title: old.title, witnesses: old.witnesses, places: old.places, ending: old.ending }
+  }
+}
+
+type WorkV1 { title: Text, witnesses: List<Witness>, places: List<Place>, ending: Text }
+  claim are_in_step(@places, [], @witnesses.size)
+  claim every place in @places { place.readings.size == @witnesses.size }
+  // allow(slow-guard): it stops at the first repeat, and there are only 26 letters.
+  claim every i in 0..@witnesses.size {
+    is_siglum(@witnesses[i].siglum)
+      and every j in 0..i { @witnesses[j].siglum != @witnesses[i].siglum }
+  }
+
+pub WorkV1 is Json
 
 pub fn Work.new(title: Str, transcripts: [Transcript]) -> Work {
   require are_lettered(transcripts.map(transcript => transcript.witness))
@@ -35,27 +57,39 @@ pub fn Work.new(title: Str, transcripts: [Transcript]) -> Work {
   claim every witness, transcript in transcripts { result.says(witness) == transcript.text }
   claim result.is_all_open()
 
-  Collation { places, ending } = collate(transcripts.map(transcript => transcript.text))
-  Work { title, witnesses: transcripts.map(transcript => transcript.witness), places, ending }
+  Collation { places, breaks, ending } = collate(transcripts.map(transcript => transcript.text))
+  Work {
+    title,
+    witnesses: transcripts.map(transcript => transcript.witness),
+    places,
+    breaks,
+    ending,
+  }
 }
 
 pub fn Work.of(title: Str, witnesses: [Witness], take collation: Collation) -> Work {
   require are_lettered(witnesses)
   require collation.places.all(place => place.readings.size == witnesses.size)
+  require are_in_step(collation.places, collation.breaks, witnesses.size)
 
-  Collation { places, ending } = take collation
-  Work { title, witnesses: witnesses.list(), places, ending }
+  Collation { places, breaks, ending } = take collation
+  Work { title, witnesses: witnesses.list(), places, breaks, ending }
 }
 
-pub spec fn Work.says(self, witness: Int) -> [u8] { text_in(@places, @ending, witness) }
+pub spec fn Work.says(self, witness: Int) -> [u8] {
+  text_in(@places, text_across(@breaks, @ending, false, witness), witness)
+}
 
 // The two works have the same copies, cut into the same places.
 pub spec fn Work.has_copies_of(self, other: Work) -> Bool {
   @witnesses == other.witnesses
+    and @breaks == other.breaks
     and @ending == other.ending
     and @places.size == other.places.size
     and every i, place in @places {
-      place.before == other.places[i].before and place.readings == other.places[i].readings
+      place.breaks == other.places[i].breaks
+        and place.before == other.places[i].before
+        and place.readings == other.places[i].readings
     }
 }
 
@@ -143,8 +177,9 @@ pub fn Work.decided_count(self) -> Int { @places.size - @open_count() }
 
 pub fn Work.has_tibetan(self) -> Bool {
   has_tibetan(@ending)
+    or @breaks.any(edge => has_tibetan(edge.before))
     or @places.any(
-      place => has_tibetan(place.before) or place.surviving().any(it => has_tibetan(it))
+      place => has_tibetan(place.lead_in()) or place.surviving().any(it => has_tibetan(it))
     )
 }
 

@@ -4,8 +4,12 @@ part of edition_file
 spec fn describes(sections: Sections, edition: Edition) -> Bool {
   sections.title == edition.title
     and lists_copies(sections.copies, edition.witnesses)
-    and sections.text == text_from(edition, 0)
-    and lists_notes(sections.notes, notes_from(edition.entries, 0), edition.witnesses)
+    and is_body_of(sections.text, sections.notes, edition.witnesses, edition)
+    and lists_notes(
+      sections.notes[losses_from(edition, 0, 0).size..],
+      notes_from(edition.entries, 0),
+      edition.witnesses,
+    )
 }
 
 spec fn lists_copies(lines: [Line], witnesses: [Witness]) -> Bool {
@@ -16,16 +20,76 @@ spec fn lists_copies(lines: [Line], witnesses: [Witness]) -> Bool {
 
 // ## The text
 
-// The text from an entry on.
-spec fn text_from(edition: Edition, index: Int) -> [u8] {
-  decreases edition.entries.size - index
+spec fn is_body_of(text: [u8], notes: [Line], witnesses: [Witness], edition: Edition) -> Bool {
+  is_writable(edition)
+    and witnesses == edition.witnesses
+    and text == text_from(edition, 0, 0)
+    and losses_from(edition, 0, 0).size <= notes.size
+    and every i, loss in losses_from(edition, 0, 0) {
+      notes[i].text == loss.mark
+        and witnesses.get(loss.witness) is some(witness)
+        and notes[i].words == loss_words(witness.siglum, loss.after)
+    }
+}
+
+spec fn has_losses_in_step(edition: Edition) -> Bool {
+  every index in 0..=edition.entries.size {
+    lead_to(lost_at(edition, index - 1), edition.breaks_before(index), lost_at(edition, index))
+      and every edge in edition.breaks_before(index) { 0 <= edge.witness < edition.witnesses.size }
+  }
+}
+
+// No copy is lost before the text or after it.
+spec fn lost_at(edition: Edition, index: Int) -> [Bool] {
+  if edition.entries.get(index) is some(entry) {
+    entry.is_lost
+  } else {
+    none_lost(edition.witnesses.size)
+  }
+}
+
+// The body has the edition's first entries, and the first of the breaks that come next.
+spec fn has_read(body: Body, edition: Edition) -> Bool {
+  body.entries.size <= edition.entries.size
+    and (every i, entry in body.entries { is_bare(entry, edition.entries[i]) })
+    and body.breaks.is_prefix_of(edition.breaks_before(body.entries.size))
+    and body.loss_count <= losses_from(edition, 0, 0).size
+    and losses_from(edition, 0, 0)[body.loss_count..]
+      == losses_from(edition, body.entries.size, body.breaks.size)
+}
+
+// The text from one of the breaks before an entry on.
+spec fn text_from(edition: Edition, index: Int, at: Int) -> [u8] {
+  decreases (edition.entries.size - index, edition.breaks_before(index).size - at)
+
+  if edition.breaks_before(index).get(at) is some(edge) {
+    return with_escapes(edge.before)
+      + "⟦"
+      + edge_mark(edge, edition.witnesses)
+      + "⟧"
+      + text_from(edition, index, at + 1)
+  }
 
   entry = edition.entries.get(index) else return with_escapes(edition.ending)
   with_escapes(entry.before)
     + "⟦"
     + mark_of(entry.printed, index + 1)
     + "⟧"
-    + text_from(edition, index + 1)
+    + text_from(edition, index + 1, 0)
+}
+
+spec fn edge_mark(edge: Break, witnesses: [Witness]) -> [u8] {
+  (witnesses.get(edge.witness)?.siglum else "").bytes + edge_words(edge.mark is none).bytes
+}
+
+// The losses that begin there or later.
+spec fn losses_from(edition: Edition, index: Int, at: Int) -> [Loss] {
+  decreases (edition.entries.size - index, edition.breaks_before(index).size - at)
+
+  if not (0 <= index <= edition.entries.size) { return [] }
+  edge = edition.breaks_before(index).get(at) else return losses_from(edition, index + 1, 0)
+  (if edge.mark is some(mark) { [Loss { after: index, witness: edge.witness, mark }] } else { [] })
+    + losses_from(edition, index, at + 1)
 }
 
 spec fn mark_of(printed: Text?, number: Int) -> [u8] {
@@ -33,7 +97,9 @@ spec fn mark_of(printed: Text?, number: Int) -> [u8] {
 }
 
 spec fn is_bare(entry: Entry, full: Entry) -> Bool {
-  entry.before == full.before
+  entry.breaks == full.breaks
+    and entry.before == full.before
+    and entry.is_lost == full.is_lost
     and entry.printed == full.printed
     and entry.variants.is_empty()
     and entry.remark == ""
@@ -50,43 +116,86 @@ proof fn mark_is_plain(printed: Text?, number: Int) {
   escapes_leave_no_mark(printed else "")
 }
 
-proof fn text_has_no_return(edition: Edition, index: Int) {
-  require index >= 0
-  decreases edition.entries.size - index
-  claim not text_from(edition, index).has('\r')
+proof fn text_has_no_return(edition: Edition, index: Int, at: Int) {
+  require index >= 0, are_lettered(edition.witnesses)
+  decreases (edition.entries.size - index, edition.breaks_before(index).size - at)
+  claim not text_from(edition, index, at).has('\r')
 
-  if edition.entries.get(index) is some(entry) {
+  if edition.breaks_before(index).get(at) is some(edge) {
+    escapes_leave_no_mark(edge.before)
+    edge_is_plain(edge, edition.witnesses)
+    text_has_no_return(edition, index, at + 1)
+  } else if edition.entries.get(index) is some(entry) {
     escapes_leave_no_mark(entry.before)
     mark_is_plain(entry.printed, index + 1)
-    text_has_no_return(edition, index + 1)
+    text_has_no_return(edition, index + 1, 0)
   } else {
     escapes_leave_no_mark(edition.ending)
   }
 }
 
-spec fn starts_with_entry(rest: Str, edition: Edition, index: Int) -> Bool {
-  edition.entries.get(index) is some(entry)
-    and rest.cut_text("⟦") is (before, some(from_mark))
-    and from_mark.cut_text("⟧") is (mark, some(after))
-    and before == with_escapes(entry.before)
-    and mark == mark_of(entry.printed, index + 1)
-    and after == text_from(edition, index + 1)
+proof fn edge_is_plain(edge: Break, witnesses: [Witness]) {
+  require are_lettered(witnesses)
+  claim has_no_bracket(edge_mark(edge, witnesses)) and not edge_mark(edge, witnesses).has('\r')
 }
 
-proof fn next_mark_is_found(rest: Str, edition: Edition, index: Int) {
-  require 0 <= index <= edition.entries.size, rest == text_from(edition, index)
-  claim if index < edition.entries.size {
-    starts_with_entry(rest, edition, index)
+spec fn starts_with_mark(rest: Str, shared: Text, inside: [u8], more: [u8]) -> Bool {
+  rest.cut_text("⟦") is (before, some(from_mark))
+    and from_mark.cut_text("⟧") is (mark, some(after))
+    and before == with_escapes(shared)
+    and mark == inside
+    and after == more
+}
+
+spec fn starts_with_next(rest: Str, edition: Edition, index: Int, at: Int) -> Bool {
+  if edition.breaks_before(index).get(at) is some(edge) {
+    starts_with_mark(
+      rest,
+      edge.before,
+      edge_mark(edge, edition.witnesses),
+      text_from(edition, index, at + 1),
+    )
+  } else if edition.entries.get(index) is some(entry) {
+    starts_with_mark(
+      rest,
+      entry.before,
+      mark_of(entry.printed, index + 1),
+      text_from(edition, index + 1, 0),
+    )
   } else {
     rest.cut_text("⟦").1 is none
   }
+}
 
-  if edition.entries.get(index) is some(entry) {
-    mark = mark_of(entry.printed, index + 1)
-    escapes_leave_no_mark(entry.before)
-    cuts_at(rest, with_escapes(entry.before), "⟦", mark + "⟧" + text_from(edition, index + 1))
+proof fn mark_is_found(rest: Str, shared: Text, mark: [u8], more: [u8]) {
+  require has_no_bracket(mark), rest == with_escapes(shared) + "⟦" + mark + "⟧" + more
+  claim starts_with_mark(rest, shared, mark, more)
+
+  escapes_leave_no_mark(shared)
+  cuts_at(rest, with_escapes(shared), "⟦", mark + "⟧" + more)
+  cuts_at(rest.cut_text("⟦").1 else "", mark, "⟧", more)
+}
+
+proof fn next_mark_is_found(rest: Str, edition: Edition, index: Int, at: Int) {
+  require index >= 0, are_lettered(edition.witnesses), rest == text_from(edition, index, at)
+  claim starts_with_next(rest, edition, index, at)
+
+  if edition.breaks_before(index).get(at) is some(edge) {
+    edge_is_plain(edge, edition.witnesses)
+    mark_is_found(
+      rest,
+      edge.before,
+      edge_mark(edge, edition.witnesses),
+      text_from(edition, index, at + 1),
+    )
+  } else if edition.entries.get(index) is some(entry) {
     mark_is_plain(entry.printed, index + 1)
-    cuts_at(rest.cut_text("⟦").1 else "", mark, "⟧", text_from(edition, index + 1))
+    mark_is_found(
+      rest,
+      entry.before,
+      mark_of(entry.printed, index + 1),
+      text_from(edition, index + 1, 0),
+    )
   } else {
     escapes_leave_no_mark(edition.ending)
   }
