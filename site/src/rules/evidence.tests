@@ -123,9 +123,12 @@ test "each shared rejection is found once" (copies: List<List<Piece>>, acts: Lis
   places = edited(copies, acts).places
   found = groups(places)
   for index, place in places {
-    for a, first in place.surviving() {
-      for b, second in place.surviving()[..a] {
-        is_shared = place.standing(first) == :rejected
+    for a in 0..place.readings.size {
+      for b in 0..a {
+        (first, second) = (place.text_of(a), place.text_of(b))
+        is_shared = not place.lost().has(a)
+          and not place.lost().has(b)
+          and place.standing(first) == :rejected
           and (wording(first) == wording(second) or place.are_joined(first, second))
           and (not place.is_omission(first) or gap_at(places, index, a) == gap_at(places, index, b))
         count = found.sum(group => {

@@ -11,24 +11,33 @@ pub fn transcripts(texts: [Text]) -> List<Transcript> {
 
 pub fn work_of(texts: [Text]) -> Work { Work("Test", transcripts(texts)) }
 
-// Decides every place in favor of one copy.
+// Decides every place in favor of one copy, unless it's lost there.
 pub fn following(take work: Work, witness: Int) -> Work {
   for index in 0..work.places.size {
-    work.decide(index, Verdict { printed: work.places[index].text_of(witness) })
+    work.decide(index, Verdict { printed: work.places[index].readings[witness] else continue })
   }
 
   work
 }
 
 // The awkward things that a copy might hold, few enough that generated copies have some in common.
-pub type Piece = ka | kha | wylie | shad | newline | markup | gha | heading
+pub type Piece = ka | kha | wylie | shad | newline | markup | gha | heading | mark | ellipsis
 
 pub fn typed(pieces: [Piece]) -> Text {
   pieces
     .map(
-      piece => ["ཀ", "ཁ་", "ga ", "། ", "\r\n", `⟦1|"\⟧`, "\u{f43}\u{f0c}", "\n\nNOTES\n"][Int(
-        piece
-      )].text()
+      piece => [
+        "ཀ",
+        "ཁ་",
+        "ga ",
+        "། ",
+        "\r\n",
+        `⟦1|"\⟧`,
+        "\u{f43}\u{f0c}",
+        "\n\nNOTES\n",
+        "[...]",
+        "[…] ",
+      ][Int(piece)].text()
     )
     .join("")
 }

@@ -1,4 +1,5 @@
 import ./helpers { Act, Piece, edited, following, joining, transcripts, work_of }
+import ./place { Verdict }
 import ./work { Witness }
 
 const texts: List<Text> = ["ka z kha z ga z nga", "ki z kha z gi z ngi"]
@@ -128,4 +129,34 @@ test "each copy keeps its letter and its whole name" {
 
 test "no verdict is kept if every copy has changed, since none can be located" {
   expect printed_after(texts.map(text => text + " z")) == [none, none, none]
+}
+
+// ## Losses
+
+const cut_short: List<Text> = [
+  "ka kha ga nga ca cha ja nya ta tha",
+  "ka khi ga nga ca cha ji nya ti tha",
+  "ka khi ga ngi ca cha ji nya ti tha",
+  "ka khi ga ngi ca",
+]
+
+test "marking a loss keeps the verdicts, and unmarking it brings a new wording" {
+  marked = transcripts(cut_short[..3] + ["ka khi ga ngi ca [...]"])
+  work = revised(following(work_of(cut_short), 0), marked)
+  expect work.places.map(place => place.verdict?.printed) == ["kha ", "nga ", "ja ", "ta "]
+  expect revised(work, transcripts(cut_short)).places.map(place => place.verdict?.printed)
+    == ["kha ", "nga ", none, none, none, none, none]
+}
+
+test "a verdict for an omission goes when that turns out to be a loss" {
+  work = following(work_of(["a ka z", "a ki z", "a z"]), 2)
+  expect revised(work, transcripts(["a ka z", "a ki z", "a [...] z"])).open_count() == 1
+}
+
+test "verdicts inside and after a loss are kept when another copy is corrected" {
+  copies: List<Text> = ["a ka b ka c ka d ka", "a ki b ki c ki d ki", "a [...] d ka"]
+  var work = following(work_of(copies), 0)
+  work.decide(1, Verdict { printed: "ki " })
+  later = revised(work, transcripts([copies[0], "a ka b ki c ki d ki", copies[2]]))
+  expect later.places.map(place => place.verdict?.printed) == ["ki ", "ka ", "ka"]
 }

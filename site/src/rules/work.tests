@@ -52,3 +52,18 @@ test "a verdict that's saved today isn't upgraded again" {
   work = following(work_of(["ka ‘di z", "ki di z"]), 0)
   expect json.decode_saved<Work>(json.encode(work)) == work
 }
+
+test "following a copy's punctuation leaves open the places where it's lost" {
+  var work = work_of(["ka/ kha ga/ nga", "ka kha ga nga", "ka\nkha [...]"])
+  work.follow_punctuation_of(2)
+  expect work.places.map(place => place.verdict?.printed) == ["ka\n", none]
+}
+
+test "saved work with losses reads back, unless a copy is lost outside its loss" {
+  work = work_of(["ka kha ga nga", "ka kha gi nga", "ki kha [...] nga"])
+  saved = json.encode(work)
+  expect json.decode_saved<Work>(saved) == work
+  for (was, becomes) in [(`"gi ",null`, `"gi ",""`), (`"ka ","ka ","ki "`, `null,"ka ","ki "`)] {
+    expect saved.contains(was) and json.try_decode<Work>(saved.replace(was, becomes)) is none
+  }
+}

@@ -1,6 +1,8 @@
 // Proposes where to cut aligned texts, so that each stretch holds one difference or none. A dropped
 // line is then one question for the editor and one piece of evidence, however long it is.
+// No stretch runs over the start or end of a loss.
 import ./alignment { Column }
+import ./marks { Cell }
 
 // A stretch has a piece of each text. `split` says which texts agree in its letters.
 data Stretch { pieces: List<Text>, letters: List<List<Text>>, split: List<Int>, kind: Kind }
@@ -10,15 +12,67 @@ type Kind = agreed | punctuation | wording
 // Two differences that are this many syllables apart may be halves of one change of order.
 pub const longest_move = 6
 
-// For each stretch, returns the byte at which it ends in each text.
-pub fn cuts(texts: [Text]) -> List<List<Int>> {
-  var ends = List.filled(texts.size, 0), found = List<List<Int>>()
-  for stretch in with_moves_joined(stretches(alignment.align(texts))) {
-    for i, piece in stretch.pieces { ends[i] += piece.size }
-    found.push(ends)
+// A stretch ends at these bytes in the texts, and a loss's mark ends at that one.
+pub type Cut = stretch(ends: List<Int>) | leaves_off(text: Int, end: Int) | takes_up(text: Int)
+
+// The cuts so far, and the columns since a loss last began or ended. Those have cells only for the
+// texts that survive.
+data Cutter {
+  cuts: List<Cut> = [],
+  ends: List<Int>,
+  is_lost: List<Bool>,
+  columns: List<Column> = [],
+}
+
+pub fn cuts(texts: [Text]) -> List<Cut> {
+  var cutter = Cutter { ends: List.filled(texts.size, 0), is_lost: List.filled(texts.size, false) }
+  for column in take alignment.align(texts) { cutter.add(column) }
+
+  for text in 0..texts.size { cutter.take_up(text) }
+
+  cutter.cut_columns()
+  cutter.cuts
+}
+
+fn Cutter.add(edit self, take column: Column) {
+  var cells = List<Cell?>(), marks = List<(Int, Text)>()
+  for text, found in column.cells {
+    cell = found else continue
+
+    // A text that opens with its mark is lost for the others' opening too.
+    if cell.text.is_empty() { @leave_off(text, cell.mark) } else { @take_up(text) }
   }
 
-  found
+  for text, found in column.cells {
+    if @is_lost[text] { continue }
+    if found is some(cell) and cell.ends_in_loss() { marks.push((text, cell.mark)) }
+    cells.push(found.map(cell => Cell { ..cell, mark: "" }))
+  }
+
+  if cells.any(cell => cell is not none) { @columns.push(Column { cells }) }
+  for (text, mark) in marks { @leave_off(text, mark) }
+}
+
+fn Cutter.leave_off(edit self, text: Int, mark: Str) {
+  @cut_columns()
+  @ends[text] += mark.size
+  @is_lost[text] = true
+  @cuts.push(:leaves_off(text, @ends[text]))
+}
+
+fn Cutter.take_up(edit self, text: Int) {
+  if not @is_lost[text] { return }
+  @cut_columns()
+  @is_lost[text] = false
+  @cuts.push(:takes_up(text))
+}
+
+fn Cutter.cut_columns(edit self) {
+  surviving = List.filled_by(@ends.size, text => text).filter(text => not @is_lost[text])
+  for stretch in with_moves_joined(stretches(@columns.take())) {
+    for i, piece in stretch.pieces { @ends[surviving[i]] += piece.size }
+    @cuts.push(:stretch(@ends))
+  }
 }
 
 fn stretches(columns: [Column]) -> List<Stretch> {

@@ -13,3 +13,9 @@ test "marks with no syllable between them are one loss" {
 test "nothing else is a mark" {
   expect cells_of("ka ... [..] [....] [ ... ] … [kha] (...)").all(cell => not cell.ends_in_loss())
 }
+
+test "one mark stands for them all, with only the punctuation that they all have" {
+  expect common_mark(["[…]/ "]) == "[…]/ " and common_mark(["[...]", "[…]"]) == "[...]"
+  expect common_mark(["[...]/ ", "[…]\n"]) == "[...] "
+  expect common_mark(["[…] [...] […]/", "[...]/"]) == "[…]/"
+}
