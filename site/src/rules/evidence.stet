@@ -5,8 +5,9 @@ import ../text/syllables { letters_of, wording }
 import ./gaps { Gap, are_gaps_at, gap_at, gap_of, known_gaps }
 import ./place { Place, rejects }
 
-// Just these copies share a rejected reading, at each of these places.
-pub data Group { members: List<Int>, places: List<Int> }
+// Just these copies share a rejected reading, at each of these places. It's apart if another copy
+// is lost at them, since that one may have had the reading too.
+pub data Group { members: List<Int>, places: List<Int>, is_apart: Bool = false }
 
 // The places from one index to another.
 data Run { first: Int, last: Int }
@@ -38,12 +39,15 @@ pub spec fn is_clue(places: [Place], index: Int, members: [Int]) -> Bool {
     })
 }
 
-// Each of the group's places is a clue, and none is listed twice.
+// Each of the group's places is a clue, and none is listed twice. A copy is lost at all of them or
+// at none.
 pub spec fn is_borne_out(group: Group, places: [Place]) -> Bool {
   group.places.size >= 1
     and (every i in 1..group.places.size { group.places[i - 1] < group.places[i] })
     and every index in group.places {
-      0 <= index < places.size and is_clue(places, index, group.members)
+      0 <= index < places.size
+        and is_clue(places, index, group.members)
+        and group.is_apart == places[index].readings.has(none)
     }
 }
 
@@ -79,6 +83,7 @@ pub fn groups(places: [Place]) -> List<Group> {
     invariant every earlier in 0..index { has_clues_of(found, places, earlier) }
 
     here = clues(places, index, gaps)
+    is_apart = places[index].readings.has(none)
     for count, members in here {
       invariant every group in found {
         is_borne_out(group, places) and every it in group.places {
@@ -91,10 +96,11 @@ pub fn groups(places: [Place]) -> List<Group> {
         any group in found { group.members == clue and group.places.has(index) }
       }
 
-      if found.find_where(group => group.members == members) is some(known) {
+      if found.find_where(group => group.members == members and group.is_apart == is_apart)
+          is some(known) {
         found[known].places.push(index)
       } else {
-        found.push(Group { members, places: [index] })
+        found.push(Group { members, places: [index], is_apart })
       }
     }
   }
@@ -203,7 +209,7 @@ pub fn agreeing_with(places: [Place], index: Int, witness: Int, gaps: [Gap?] = [
 }
 
 // How many slips a group shares. A dropped line or a moved syllable is cut into several places
-// wherever the other copies differ inside it, but it's still one slip.
+// wherever the other copies differ or break off inside it, but it's still one slip.
 pub fn Group.slip_count(self, places: [Place]) -> Int {
   claim result <= @places.size and (result >= 1 or @places.is_empty())
   claim if any member in @members { is_one_gap(@places, places, member) } { result <= 1 }
@@ -222,7 +228,7 @@ spec fn is_one_gap(indexes: [Int], places: [Place], witness: Int) -> Bool {
   every i in 1..indexes.size {
     every at, place in places {
       if indexes[i - 1] < at <= indexes[i] {
-        place.before.is_empty()
+        place.follows_directly()
           and place.readings.get(witness) is some(some(reading))
           and reading == ""
       }
@@ -252,7 +258,7 @@ fn Group.runs(self, places: [Place]) -> List<Run> {
 fn stays_astray(places: [Place], witness: Int) -> Bool {
   places.all(place => {
     reading = place.readings[witness] else return false
-    place.before.is_empty()
+    place.follows_directly()
       and (reading.is_empty() or place.standing(reading) is :rejected | :undecided)
   })
 }
@@ -268,6 +274,8 @@ fn is_move(places: [Place], from: Run, to: Run, witness: Int) -> Bool {
   }
 
   if written.sorted() != printed.sorted() { return false }
-  between = places[from.last + 1..to.first].map(place => place.before + place.text_of(witness))
-  letters_of(between.join("") + places[to.first].before).size <= longest_move
+  between = places[from.last + 1..to.first].map(
+    place => place.lead_in() + (place.readings[witness] else place.surviving()[0])
+  )
+  letters_of(between.join("") + places[to.first].lead_in()).size <= longest_move
 }

@@ -44,8 +44,12 @@ spec fn takes_up(places: [Place], index: Int, witness: Int) -> Int {
 fn is_silent(places: [Place], index: Int, witness: Int) -> Bool {
   places.get(index) is some(place)
     and place.readings.get(witness) is some(some(reading))
-    and not has_letters(place.before)
+    and not follows_words(place)
     and not has_letters(reading)
+}
+
+fn follows_words(place: Place) -> Bool {
+  has_letters(place.before) or place.breaks.any(edge => has_letters(edge.before))
 }
 
 // Any gap that's given for a copy is the one that it has at this place.
@@ -120,7 +124,7 @@ fn gap_between(places: [Place], from: Int, to: Int, witness: Int) -> Gap {
 
 // Every copy that takes up here does so with the same syllable, whatever it goes on to say.
 fn opens_alike(place: Place) -> Bool {
-  has_letters(place.before)
+  follows_words(place)
     or are_all_alike(place.distinct_readings().filter_map(it => letters_of(it).first()))
 }
 

@@ -126,6 +126,11 @@ pub fn Place.lead_in(self) -> Text {
   text + @before
 }
 
+// There's no text at all since the last place.
+pub fn Place.follows_directly(self) -> Bool {
+  @before.is_empty() and @breaks.all(edge => edge.before.is_empty())
+}
+
 // All that a copy has in this place, which is nothing if it's lost.
 pub fn Place.text_of(self, witness: Int) -> Str {
   if @readings[witness] is some(reading) { reading } else { "" }

@@ -5,8 +5,9 @@ import ./place { Place }
 
 pub data Kin { group: Group, slips: Int }
 
-// `families` are drawn in the tree, and `doubts` are the groups that didn't get in.
-pub data Stemma { families: List<Kin>, doubts: List<Kin> }
+// `families` are drawn in the tree, and `doubts` are the groups that didn't get in. The groups that
+// are `apart` have no bearing on either.
+pub data Stemma { families: List<Kin>, doubts: List<Kin>, apart: List<Kin> }
 
 // What the tree has to say about the copies that have one reading.
 pub type Advice = alone | family(Int) | unrelated | crosses(Int)
@@ -36,12 +37,23 @@ pub fn stemma_of(places: [Place]) -> Stemma {
       and not outweighs_rivals(doubt, result.families + result.doubts)
   }
 
-  // No evidence is left out of both.
+  // A loss is never evidence for a family or against one.
+  claim every kin in result.families + result.doubts {
+    every index in kin.group.places { not places[index].readings.has(none) }
+  }
+
+  claim every kin in result.apart {
+    is_borne_out(kin.group, places)
+      and kin.group.is_apart
+      and 1 <= kin.slips <= kin.group.places.size
+  }
+
+  // No evidence is left out of all three.
   claim every index, place in places {
     every a in 0..place.readings.size {
       every b in 0..a {
         if share_a_rejected_reading(places, index, a, b) {
-          any kin in result.families + result.doubts {
+          any kin in result.families + result.doubts + result.apart {
             kin.group.members.has(a) and kin.group.members.has(b) and kin.group.places.has(index)
           }
         }
@@ -49,10 +61,12 @@ pub fn stemma_of(places: [Place]) -> Stemma {
     }
   }
 
-  weighed = weighed_groups(places)
+  all = weighed_groups(places)
+  weighed = all.filter(kin => not kin.group.is_apart)
   Stemma {
     families: prevailing(weighed),
     doubts: weighed.filter(kin => not prevails(kin, weighed)),
+    apart: all.filter(kin => kin.group.is_apart),
   }
 }
 
@@ -103,14 +117,17 @@ pub fn family_name(family: Int) -> Text {
   if greek_letters.char_list().get(family) is some(letter) { "{letter}" } else { "{family + 1}" }
 }
 
-// It goes by how the holders are related, and never by how many there are.
-pub fn Stemma.advice(self, holders: [Int]) -> Advice {
+// It goes by how the holders are related, and never by how many there are. A family counts only its
+// members that aren't lost, and of those that fit, the smallest is named.
+pub fn Stemma.advice(self, holders: [Int], lost: [Int] = []) -> Advice {
   if holders.size == 1 { return :alone }
-  if @families.find_where(kin => kin.group.members == holders) is some(family) {
+  surviving = @families.map(kin => kin.group.members.filter(member => not lost.has(member)))
+  fitting = List.filled_by(surviving.size, family => family).filter(it => surviving[it] == holders)
+  if fitting.min_by(it => @families[it].group.members.size) is some(family) {
     return :family(family)
   }
 
-  if @families.find_where(kin => cross(kin.group.members, holders)) is some(family) {
+  if surviving.find_where(members => cross(members, holders)) is some(family) {
     return :crosses(family)
   }
 

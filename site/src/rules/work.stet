@@ -228,3 +228,8 @@ pub fn free_siglum(witnesses: [Witness]) -> Text? {
 pub fn sigla(witnesses: [Witness], chosen: [Int]) -> Text {
   chosen.map(witness => witnesses[witness].siglum).join(" ")
 }
+
+// Begins a sentence about some copies, as in "B is" or "B C are".
+pub fn sigla_are(witnesses: [Witness], chosen: [Int]) -> Text {
+  "{sigla(witnesses, chosen)} {if chosen.size == 1 { "is" } else { "are" }}"
+}

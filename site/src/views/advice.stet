@@ -1,7 +1,7 @@
 // Puts what the family tree says about a reading into words. It never recommends one.
 import ../rules/evidence { agreeing_with }
 import ../rules/stemma { Stemma, family_name }
-import ../rules/work { Witness, Work, sigla }
+import ../rules/work { Witness, Work, sigla, sigla_are }
 
 pub fn advice(stemma: Stemma, work: Work, index: Int, reading: Str) -> Text? {
   place = try work.places.get(index)
@@ -16,8 +16,11 @@ pub fn advice(stemma: Stemma, work: Work, index: Int, reading: Str) -> Text? {
     parties.push(agreeing_with(work.places, index, holder))
   }
 
+  lost = place.lost()
   findings = parties.map(holders => {
-    if standing == :undecided {
+    if holders.size > 1 and not lost.is_empty() {
+      beside_a_loss(stemma, work.witnesses, holders, lost)
+    } else if standing == :undecided {
       forecast(stemma, work.witnesses, holders)
     } else {
       outcome(stemma, work.witnesses, holders)
@@ -48,6 +51,19 @@ fn forecast(stemma: Stemma, witnesses: [Witness], holders: [Int]) -> Text {
     }
     :unrelated => "No family is made of just these copies. Rejecting it would suggest one."
   }
+}
+
+fn beside_a_loss(stemma: Stemma, witnesses: [Witness], holders: [Int], lost: [Int]) -> Text {
+  finding = match stemma.advice(holders, lost: lost) {
+    :family(family) => {
+      members = sigla(witnesses, stemma.families[family].group.members)
+      "Just family {family_name(family)} ({members}), as far as it survives here."
+    }
+    :crosses(family) => "Cuts across family {family_name(family)}."
+    else => "No family is made of just these copies."
+  }
+
+  "{finding} As {sigla_are(witnesses, lost)} lost, a slip here is listed apart, and counts for no family."
 }
 
 fn outcome(stemma: Stemma, witnesses: [Witness], holders: [Int]) -> Text {

@@ -26,6 +26,17 @@ p {
   overflow-y: auto;
 }
 
+.apart {
+  margin-top: 1.75rem;
+}
+
+.where {
+  display: flex;
+  flex-wrap: wrap;
+  align-items: baseline;
+  gap: 0 0.7rem;
+}
+
 @media (min-width: 38rem) {
   .drawing .large {
     --tree-row: 3.5rem;

@@ -2,7 +2,7 @@
 import fields
 import extra/data_table
 import ../rules/stemma { Kin, Stemma, family_name }
-import ../rules/work { Witness, sigla }
+import ../rules/work { Witness, Work, sigla, sigla_are }
 import ../state/desk
 import ../state/screens
 import ./family_tree { FamilyTree }
@@ -15,6 +15,18 @@ const columns = [
   data_table.column("copies", "Group"),
   data_table.column("slips", "Shared slips", numeric: true),
   data_table.column("finding", "What it suggests"),
+  data_table.column("places", "Places", sortable: false),
+]
+
+// A group that's listed apart. Its places are sorted by who is lost there.
+data ApartRow { copies: Text, slips: Int, places: List<Loss> }
+data Loss { who: Text, places: List<Int> }
+
+ApartRow is fields.Fields
+
+const apart_columns = [
+  data_table.column("copies", "Group"),
+  data_table.column("slips", "Shared slips", numeric: true),
   data_table.column("places", "Places", sortable: false),
 ]
 
@@ -46,7 +58,7 @@ pub view TreeScreen() {
         <data_table.Table
           table={@table}
           label="Shared rejected readings"
-          empty="No two copies share a rejected reading yet."
+          empty={if desk.stemma.apart.is_empty() { "No two copies share a rejected reading yet." } else { "None is shared yet where all the copies survive." }}
         >
           view cell(row, field) {
             if field == "places" {
@@ -58,8 +70,36 @@ pub view TreeScreen() {
         </data_table.Table>
         if @table.page_count > 1 { <data_table.Footer table={@table}/> }
       </div>
+      if not desk.stemma.apart.is_empty() { <ListedApart/> }
     </section>
   </div>
+}
+
+view ListedApart() {
+  live found = desk.stemma.apart.map(kin => apart_row(kin, desk.work))
+  live table = data_table.table(@found, row => row.copies, apart_columns)
+
+  <section class="apart">
+    <h2>"Listed apart"</h2>
+    <p class="muted">
+      "These are shared where a copy is lost. That copy may have had them too, so they count neither "
+      "for nor against any family."
+    </p>
+    <div class="leaf tabular">
+      <data_table.Table table={@table} label="Rejected readings shared where a copy is lost">
+        view cell(row, field) {
+          if field == "places" {
+            for loss in row.places key loss.who {
+              <div class="where"><PlaceLinks places={loss.places}/> "where {loss.who} lost "</div>
+            }
+          } else {
+            {@table.cell_text(row, field)}
+          }
+        }
+      </data_table.Table>
+      if @table.page_count > 1 { <data_table.Footer table={@table}/> }
+    </div>
+  </section>
 }
 
 view PlaceLinks(places: [Int]) {
@@ -98,5 +138,18 @@ fn row(kin: Kin, witnesses: [Witness], finding: Str) -> Row {
     slips: kin.slips,
     finding,
     places: kin.group.places,
+  }
+}
+
+fn apart_row(kin: Kin, work: Work) -> ApartRow {
+  var places = Map<Text, List<Int>>()
+  for index in kin.group.places {
+    places.get_or_insert(sigla_are(work.witnesses, work.places[index].lost()), []).push(index)
+  }
+
+  ApartRow {
+    copies: sigla(work.witnesses, kin.group.members),
+    slips: kin.slips,
+    places: places.map((who, indexes) => Loss { who, places: indexes }),
   }
 }
