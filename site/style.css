@@ -159,6 +159,11 @@ main > .alert {
   font-weight: 400;
 }
 
+.lost {
+  color: var(--muted-foreground);
+}
+
+.lost,
 .omitted {
   font-family: var(--font-heading);
   font-weight: 400;

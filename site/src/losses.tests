@@ -66,3 +66,35 @@ test "a group that's listed apart says who is lost at each of its places" {
   expect lists(tab) == ([], ["B C 3 1 where D is lost 2 where D E are lost 3 where E is lost"])
   expect tab.is_visible("None is shared yet where all the copies survive.")
 }
+
+test "a place shows who is lost there, and they have no reading" {
+  tab = open_page(work_of(cut_short))
+  expect tab.count(css(".absent")) == 0
+  tab.click("Place 3: Open")
+  expect tab.texts(css(".candidate .what")) == ["ja A", "ji B C"]
+  expect tab.is_visible("D is lost here.")
+  expect tab.texts(css(".here .cell")) == ["ja", "ji", "ji", "lost"]
+  expect tab.count(css(".before .torn")) == 1 and tab.count(css(".after .torn")) == 3
+  expect tab.texts(css(".family-tree li")) == ["A ja", "B ji", "C ji", "D lost"]
+  tab.press("3")
+  expect tally(tab) == "0 decided, 4 open"
+  tab.click("Places")
+  expect tab.texts(css(".all-readings"))[1..3] == ["nga A B ngi C D", "ja A ji B C lost in D"]
+}
+
+test "following a copy's punctuation leaves open the places where it's lost" {
+  tab = open_page(work_of(["ka/ kha ga/ nga", "ka kha ga nga", "ka kha [...]"]))
+  expect tab.is_visible("Those where it's lost stay open.")
+  tab.click("Follow the punctuation of C")
+  expect tally(tab) == "1 decided, 1 open" and tab.is_visible("C is lost here.")
+}
+
+test "the mark is explained where copies are added, and copies that agree have nothing to choose" {
+  tab = open_page(work_of([whole, "ka kha [...] tha", "ka kha […] tha"]))
+  expect tab.is_visible("The copies agree wherever they survive, so there's nothing to choose.")
+  expect lists(tab) == ([], [])
+  tab.click("Copies")
+  expect tab.has_text(css(".adding"), "write [...] or […]")
+  tab.click("Type or paste a copy")
+  expect tab.has_text(css("dialog"), "write [...] or […]")
+}

@@ -1,11 +1,13 @@
 // The aligned syllables at one place and on either side of it.
 import ../text/alignment
 import ../text/syllables { syllables }
+import ./breaks { Break, none_lost }
+import ./place { losses_in }
 import ./work { Work }
 
-// A column has a cell for each copy, which is empty where that copy has no syllable. `place` is
-// none where the copies agree.
-pub data Column { cells: List<Text>, place: Int? }
+// A column has a cell for each copy, which is empty where that copy has no syllable, and none where
+// it's lost. `place` is none where the copies agree.
+pub data Column { cells: List<Text?>, place: Int? }
 
 // `left_out` counts the columns that are missing from the middle of `at`.
 pub data Excerpt { before: List<Column>, at: List<Column>, left_out: Int, after: List<Column> }
@@ -39,13 +41,30 @@ pub fn excerpt(work: Work, index: Int, reach: Size) -> Excerpt {
 }
 
 fn columns_at(work: Work, index: Int) -> List<Column> {
-  alignment.align(work.places[index].readings.map(it => it else ""))
-    .map(it => Column { cells: it.texts(), place: index })
+  readings = work.places[index].readings
+  alignment.align(readings.map(it => it else "")).map(column => {
+    texts = column.texts()
+    Column {
+      cells: List.filled_by(texts.size, it => readings[it].map(_ => texts[it])),
+      place: index,
+    }
+  })
 }
 
 // What comes before the place after the last one is the text's ending.
 fn shared_before(work: Work, index: Int) -> List<Column> {
-  text = work.places.get(index)?.before else work.ending
-  syllables(text)
-    .map(it => Column { cells: List.filled(work.witnesses.size, it.text), place: none })
+  place = work.places.get(index)
+    else return shared(work.breaks, work.ending, none_lost(work.witnesses.size))
+  shared(place.breaks, place.before, losses_in(place.readings))
+}
+
+fn shared(breaks: [Break], rest: Str, is_lost: [Bool]) -> List<Column> {
+  breaks.flat_map(edge => agreed(edge.before, edge.is_lost)) + agreed(rest, is_lost)
+}
+
+fn agreed(text: Str, is_lost: [Bool]) -> List<Column> {
+  syllables(text).map(syllable => Column {
+    cells: is_lost.map(it => if it { none } else { some(syllable.text) }),
+    place: none,
+  })
 }

@@ -7,7 +7,7 @@ import ../rules/work { Transcript }
 import ../state/copies
 import ../state/desk
 import ../text/syllables { has_tibetan, letters_of }
-import ./copy_form { CopyForm }
+import ./copy_form { CopyForm, loss_hint }
 import ./parts { AskBeforeLeaving, Words }
 
 type Form = closed | adding | correcting(Transcript)
@@ -33,6 +33,7 @@ pub view CopiesScreen() {
       </ul>
       <uploads.DropZone class="adding" on.files={copies.add_files(value)}>
         <p>"Drop a text file here for each copy, in Tibetan script or in Wylie."</p>
+        <p class="muted">{loss_hint}</p>
         <div class="row">
           <button class="primary" on.click={@form = :adding}>
             <Icon name={icons.plus}/>"Type or paste a copy"

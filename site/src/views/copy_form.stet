@@ -6,6 +6,8 @@ import ../state/desk
 import ../text/line_endings { with_line_endings_of }
 import ./parts { AskBeforeLeaving }
 
+pub const loss_hint = "Where text is lost, at the start, at the end or between, write [...] or […]. A gap with no mark counts as the scribe's omission."
+
 pub view CopyForm(original: Transcript?, on.close) {
   var name: Text = original?.witness.name else ""
   var text: Text = original?.text else ""
@@ -46,6 +48,7 @@ pub view CopyForm(original: Transcript?, on.close) {
       <h2>{title}</h2>
       <label>"Name" <input placeholder="Derge print" autofocus value={edit @name}/></label>
       <label>"Text" <textarea spellcheck="false" value={edit @text}></textarea></label>
+      <p class="muted">{loss_hint}</p>
       if @problem is some(message) { <p class="alert danger" role="alert">{message}</p> }
       <footer>
         <button type="button" on.click={cancel()}>"Cancel"</button>

@@ -73,3 +73,9 @@
   color: var(--ink);
   text-align: center;
 }
+
+/* Where a copy is lost, its row is hatched. */
+.column .torn {
+  min-width: 1.5rem;
+  background: repeating-linear-gradient(135deg, var(--paper-edge) 0 1px, var(--paper) 1px 6px) fixed;
+}

@@ -28,7 +28,7 @@ pub view Folio(work: Work, index: Int) {
             <span class="cell">"… {@found.left_out.with_commas()} more …"</span>
           </div>
         }
-        <Differing hues={hues} column={column}/>
+        <Differing hues={hues} column={column} is_first={i == 0}/>
       }
     </div>
     <div class="side after">
@@ -39,14 +39,18 @@ pub view Folio(work: Work, index: Int) {
 
 view Context(column: Column) {
   <div class="column" class.differs={column.place is not none}>
-    for i, text in column.cells key i { <span class="cell"><Syllable text={text}/></span> }
+    for i, cell in column.cells key i {
+      <span class="cell" class.torn={cell is none}>if cell is some(text) { <Syllable text={text}/> }</span>
+    }
   </div>
 }
 
-view Differing(hues: [Int?], column: Column) {
+view Differing(hues: [Int?], column: Column, is_first: Bool) {
   <div class="column">
-    for i, text in column.cells key i {
-      <span class="cell" data-hue={hues[i]}><Syllable text={text}/></span>
+    for i, cell in column.cells key i {
+      <span class="cell" class.torn={cell is none} data-hue={hues[i]}>
+        if cell is some(text) { <Syllable text={text}/> } else if is_first { <em class="lost">"lost"</em> }
+      </span>
     }
   </div>
 }
@@ -56,6 +60,8 @@ view Syllable(text: Str) {
 }
 
 fn description(before: [Column], after: [Column]) -> Text {
-  around = [before, after].map(side => script.shown(side.map(it => it.cells[0]).join("")))
+  around = [before, after].map(side => script.shown(side.map(it => first_surviving(it)).join("")))
   "The copies differ after “{around[0]}” and before “{around[1]}”"
 }
+
+fn first_surviving(column: Column) -> Text { column.cells.filter_map(cell => cell).first() else "[...]" }

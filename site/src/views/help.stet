@@ -24,6 +24,11 @@ pub view Help() {
         "Omissions count together only if the copies lack just the same stretch."
       </p>
       <p>
+        "A copy is " <b>"lost"</b>
+        " wherever its typist wrote [...]. It has no reading there, and what the others share there is "
+        "listed apart from the tree."
+      </p>
+      <p>
         "The page never chooses for you. Four copies of one faulty source are worth no more than "
         "that source, so counting copies settles nothing."
       </p>

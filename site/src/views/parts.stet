@@ -32,6 +32,12 @@ pub view Sigla(witnesses: [Witness], chosen: [Int]) {
   </span>
 }
 
+// Says which copies are lost at a place, if any are.
+pub view Lost(witnesses: [Witness], place: Place) {
+  if place.lost().is_empty() { return }
+  <span><em class="lost">"lost in"</em> " " <Sigla witnesses={witnesses} chosen={place.lost()}/></span>
+}
+
 // Draw this for as long as closing or reloading the page would lose something.
 pub view AskBeforeLeaving() {
   task ask { await router.ask_before_leaving("Leave without saving?") }

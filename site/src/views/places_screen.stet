@@ -5,7 +5,7 @@ import ../rules/place { Place }
 import ../state/desk
 import ../state/screens
 import ../text/wylie { to_wylie }
-import ./parts { Reading, Sigla }
+import ./parts { Lost, Reading, Sigla }
 
 // `readings` is only for the search, and has both scripts so that either finds a place.
 data Row { number: Int, readings: Text, verdict: Text, remark: Text }
@@ -55,6 +55,7 @@ view AllReadings(place: Place) {
         <Sigla witnesses={desk.work.witnesses} chosen={place.holders(reading)}/>
       </span>
     }
+    <Lost witnesses={desk.work.witnesses} place={place}/>
   </span>
 }
 

@@ -24,6 +24,8 @@ view NothingToChoose() {
   <div class="empty">
     if desk.work.witnesses.size < 2 {
       <p>"It takes at least two copies to have something to choose between."</p>
+    } else if not desk.work.breaks.is_empty() {
+      <p>"The copies agree wherever they survive, so there's nothing to choose."</p>
     } else {
       <p>"The copies agree in every letter, so there's nothing to choose."</p>
     }

@@ -35,6 +35,15 @@ ol {
   background: var(--tint);
 }
 
+.absent {
+  max-width: none;
+  margin: 0;
+  padding: 0.45rem 0.9rem;
+  border: 1px dashed var(--input);
+  border-radius: 8px;
+  color: var(--muted-foreground);
+}
+
 .what {
   display: flex;
   flex: 1 1 12rem;

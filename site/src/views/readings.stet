@@ -1,5 +1,6 @@
 // The readings at one place, with the buttons that give a verdict.
 import ../rules/place { Place, Standing, Verdict }
+import ../rules/work { sigla_are }
 import ../state/commands
 import ../state/desk
 import ../state/script
@@ -16,6 +17,9 @@ pub view Readings(index: Int, place: Place) {
         <Candidate index={index} place={place} reading={reading} number={i + 1}/>
       }
     </ol>
+    if not place.lost().is_empty() {
+      <p class="absent">"{sigla_are(desk.work.witnesses, place.lost())} lost here."</p>
+    }
     if place.is_open_punctuation() { <AllPunctuation/> }
     <div class="after">
       <Remark index={index} remark={place.remark}/>
@@ -45,6 +49,7 @@ view Remark(index: Int, remark: Str) {
 
 view AllPunctuation() {
   live count = desk.work.places.count(place => place.is_open_punctuation())
+  live has_losses = desk.work.places.any(place => place.readings.has(none) and place.is_open_punctuation())
 
   if @count < 2 { return }
   <div class="row all-punctuation">
@@ -59,6 +64,7 @@ view AllPunctuation() {
         {witness.siglum}
       </button>
     }
+    if @has_losses { <span class="muted">"Those where it's lost stay open."</span> }
   </div>
 }
 
