@@ -1,6 +1,7 @@
+import json
 import test_tabs { BrowserTab, css }
 import ./rules/helpers { following, joining, work_of }
-import ./visits { judge, open_page, tally }
+import ./visits { judge, open_edition, open_page, tally }
 
 with test_tabs
 
@@ -97,4 +98,112 @@ test "the mark is explained where copies are added, and copies that agree have n
   expect tab.has_text(css(".adding"), "write [...] or […]")
   tab.click("Type or paste a copy")
   expect tab.has_text(css("dialog"), "write [...] or […]")
+}
+
+// ## The edition
+
+fn edited_text(tab: BrowserTab) -> Text {
+  tab.click("Edition")
+  tab.texts(css(".sheet .text")).join("")
+}
+
+fn downloaded(tab: BrowserTab) -> Text {
+  tab.click("Edition")
+  tab.click("Download the edition")
+  tab.downloads().last()?.text() else panic("nothing was downloaded")
+}
+
+test "a loss has one note, the text shows its ends, and each place in it says who is lost" {
+  tab = open_page(following(work_of(cut_short), 0))
+  expect edited_text(tab) == "ka 1kha ga 2nga ca ⌈Dcha 3ja nya 4ta thaD⌉"
+  expect tab.texts(css(".notes li")) == [
+    "kha] A · khi B C D",
+    "nga] A B · ngi C D",
+    "D is lost from “cha” to “tha”",
+    "ja] A · ji B C · lost in D",
+    "ta] A · ti B C · lost in D",
+  ]
+  expect downloaded(tab).lines().filter(line => line.starts_with("D lost"))
+    == [`D lost after place 2 and marked "[...]"`]
+  tab.type("Text to show", "D: Copy 4")
+  expect edited_text(tab) == "ka 1khi ga 2ngi ca [...]"
+}
+
+test "when the only whole copy is removed, the edition has one mark" {
+  tab = open_page(work_of([whole, "ka kha [...] tha", "ka kha […] tha"]))
+  expect edited_text(tab) == "ka kha ⌈B⌈Cga nga ca cha ja nya ta B⌉C⌉tha"
+  expect tab.texts(css(".notes li"))
+    == ["B", "C"].map(it => "{it} is lost from “ga” to “ta”").list()
+  tab.click("Copies")
+  tab.click("Remove copy A")
+  expect edited_text(tab) == "ka kha ⌈B⌈C[...] B⌉C⌉tha" and tab.is_visible("No place is open.")
+  expect tab.texts(css(".notes li"))[1] == "C is lost here, where no other copy has a syllable"
+  tab.type("Text to show", "C: Copy 3")
+  expect edited_text(tab) == "ka kha […] tha"
+}
+
+test "two fragments come back as typed from their edition, and still have no place" {
+  copies: List<Text> = each(
+    ["[...] ca cha ja nya ta tha", "ka kha ga nga ca cha [...]"],
+    ["[...]ཅ་ཆ་ཇ་ཉ་ཏ་ཐ", "ཀ་ཁ་ག་ང་ཅ་ཆ་[...]"],
+  )
+
+  tab = open_page(work_of(copies))
+  file = downloaded(tab)
+  tab.store(:unsent, "work", json.encode(work_of([])))
+  tab.click("Copies")
+  open_edition(tab, file)
+  expect edited_text(tab) == "⌈Aka kha ga nga A⌉ca cha ⌈Bja nya ta thaB⌉"
+  for i, label in ["A: Copy 1", "B: Copy 2"] {
+    tab.type("Text to show", label)
+    tab.click("Download this copy")
+    expect tab.downloads().last()?.text() == copies[i]
+  }
+}
+
+// ## Older work
+
+const older_work = `{"title":"Older","ending":"ga",`
+  + `"witnesses":[{"siglum":"A","name":"One"},{"siglum":"B","name":"Two"}],"places":[`
+  + `{"stet_version":2,"before":"","readings":["a ","e "],"remark":"","verdict":{"printed":"a "}},`
+  + `{"stet_version":2,"before":"ta ","readings":["ka kha ","ka [...] "],"remark":"",`
+  + `"verdict":{"printed":"ka kha "}}]}`
+
+const older_edition = """
+  An edition made with Choose Among the Readings
+
+  TITLE
+  "Older"
+
+  COPIES
+  A "One"
+  B "Two"
+
+  TEXT
+  ⟦1 a ⟧ta ⟦2 ka kha ⟧ga
+
+  NOTES
+  1 rejected in B "e "
+  2 rejected in B "ka [...] "
+
+  END
+  """
+
+test "older work opens as it was, and its marks take effect when a copy is next saved" {
+  tab = open_page(work_of([]))
+  tab.click("Copies")
+  if each(false, true) {
+    open_edition(tab, older_edition)
+  } else {
+    tab.store(:unsent, "work", older_work)
+  }
+
+  tab.reload()
+  expect edited_text(tab) == "1a ta 2ka kha ga"
+  expect tab.texts(css(".notes li")) == ["a] A · e B", "ka kha] A · ka [...] B"]
+  tab.click("Copies")
+  tab.click("Correct copy A")
+  tab.click("Save and align")
+  expect edited_text(tab) == "1a ta ka ⌈Bkha B⌉ga"
+  expect tab.texts(css(".notes li")) == ["a] A · e B", "B is lost at “kha”"]
 }

@@ -1,9 +1,22 @@
 // Divides an edition into leaves, so that each note can be printed near its place.
 import ../text/syllables { has_tibetan, letters_of, syllables }
+import ./breaks { none_lost }
 import ./edition { Edition }
 
-// What's `supplied` is only in the edited text, and belongs to no copy.
-pub type Run = shared(Text) | entry(Int) | supplied(Text)
+// `is_lost` says of each copy whether it lacks a shared text. What's `supplied` is only in the
+// edited text, and belongs to no copy.
+pub type Run =
+  | shared(text: Text, is_lost: List<Bool>)
+  | entry(Int)
+  | supplied(Text)
+  | loss_begins(Loss)
+  | loss_ends(witness: Int)
+
+// `extent` has the first and last of what's lost. It has just one if that's all, or else nothing.
+pub data Loss { witness: Int, mark: Text, extent: List<Landmark> = [] }
+
+// A place stands for itself where the edition prints no syllable there.
+pub type Landmark = syllable(Text) | place(Int)
 
 pub data Leaf { runs: List<Run> = [] }
 
@@ -13,49 +26,126 @@ const full_size = 100
 
 pub fn leaves(edition: Edition) -> List<Leaf> {
   var found: List<Leaf> = [Leaf {}], size = 0
-  for index in 0..=edition.entries.size {
-    for syllable in syllables(edition.entries.get(index)?.before else edition.ending) {
-      found[found.size - 1].add_shared(syllable.text)
-      size += 1
-      if ends_leaf(syllable.text, size) {
-        found.push(Leaf {})
-        size = 0
+  runs = runs_in(edition)
+  for at, run in runs {
+    if run is :shared(text, is_lost) {
+      for syllable in syllables(text) {
+        found[found.size - 1].add_shared(syllable.text, is_lost)
+        size += 1
+        if ends_leaf(syllable.text, size) {
+          found.push(Leaf {})
+          size = 0
+        }
       }
+    } else if run is :loss_ends(_) and found[found.size - 1].runs.is_empty() {
+      found[found.size - 2].runs.push(run)
+    } else {
+      found[found.size - 1].runs.push(run)
+      if run.has_note() { size += note_size }
     }
 
-    if index < edition.entries.size {
-      found[found.size - 1].runs.push(:entry(index))
-      if mark_after(edition, index) is some(mark) {
-        found[found.size - 1].runs.push(:supplied(mark))
-      }
-
-      size += note_size
+    if mark_after(edition, runs, at) is some(mark) {
+      found[found.size - 1].runs.push(:supplied(mark))
     }
   }
 
   found.filter(leaf => not leaf.runs.is_empty())
 }
 
+pub fn Run.has_note(self) -> Bool { self is :entry(_) | :loss_begins(_) }
+
 pub fn Leaf.entries(self) -> List<Int> {
   @runs.filter_map(run => if run is :entry(index) { some(index) } else { none })
 }
 
-fn Leaf.add_shared(edit self, more: Str) {
-  if edit @runs.last() is some(:shared(text)) { text.add(more) } else { @runs.push(:shared(more)) }
+// The copy has something on this leaf, if only a mark.
+pub fn Leaf.has_part_of(self, edition: Edition, witness: Int) -> Bool {
+  @runs.any(run => match run {
+    :shared(_, is_lost) => not is_lost[witness]
+    :entry(index) => not edition.entries[index].is_lost[witness]
+    :loss_begins(loss) => loss.witness == witness
+    else => false
+  })
 }
 
-// A copy's last syllable may have nothing after it, and would run into a reading from another copy.
-fn mark_after(edition: Edition, index: Int) -> Text? {
-  entry = edition.entries[index]
-  left = try entry.printed
+fn Leaf.add_shared(edit self, more: Str, is_lost: [Bool]) {
+  if edit @runs.last() is some(:shared(text, _)) {
+    text.add(more)
+  } else {
+    @runs.push(:shared(more, is_lost.list()))
+  }
+}
+
+fn runs_in(edition: Edition) -> List<Run> {
+  var runs = List<Run>(), starts = List.filled(edition.witnesses.size, 0)
+  for index in 0..=edition.entries.size {
+    for edge in edition.breaks_before(index) {
+      if edge.before != "" { runs.push(:shared(edge.before, edge.is_lost)) }
+      if edge.mark is some(mark) {
+        starts[edge.witness] = runs.size
+        runs.push(:loss_begins(Loss { witness: edge.witness, mark }))
+      } else {
+        extent = extent_of(edition, runs[starts[edge.witness]..])
+        if edit runs[starts[edge.witness]] is :loss_begins(loss) { loss.extent = extent }
+        runs.push(:loss_ends(edge.witness))
+      }
+    }
+
+    if edition.entries.get(index) is some(entry) {
+      if entry.before != "" { runs.push(:shared(entry.before, entry.is_lost)) }
+      runs.push(:entry(index))
+    }
+  }
+
+  if edition.ending != "" {
+    runs.push(:shared(edition.ending, none_lost(edition.witnesses.size)))
+  }
+
+  runs
+}
+
+fn extent_of(edition: Edition, runs: [Run]) -> List<Landmark> {
+  first = runs.find_where(run => not landmarks(edition, run).is_empty()) else return []
+  last = runs.find_last_where(run => not landmarks(edition, run).is_empty()) else first
+  (opening, closing) = (landmarks(edition, runs[first]), landmarks(edition, runs[last]))
+  if first == last and opening.size == 1 {
+    opening
+  } else {
+    [opening[0], closing[closing.size - 1]]
+  }
+}
+
+fn landmarks(edition: Edition, run: Run) -> List<Landmark> {
+  found = letters_of(printed_by(edition, run) else "").map(it => Landmark.syllable(it))
+  if found.is_empty() and run is :entry(index) { [:place(index)] } else { found }
+}
+
+// It's none for a place that's open.
+fn printed_by(edition: Edition, run: Run) -> Str? {
+  match run {
+    :shared(text, _) | :supplied(text) => text
+    :entry(index) => try edition.entries[index].printed
+    :loss_begins(_) | :loss_ends(_) => ""
+  }
+}
+
+// A copy's last syllable, or its last before a loss, may have nothing after it. It would then run
+// into a syllable from another copy.
+fn mark_after(edition: Edition, runs: [Run], at: Int) -> Text? {
+  left = try printed_by(edition, runs[at])
   if left.is_empty() { return none }
-  next = try edition.entries[index + 1..].first_where(it => it.before != "" or it.printed != "")
-  right = try next.printed
-  if next.before != "" { return none }
+  next = at + 1 + try runs[at + 1..].find_where(run => printed_by(edition, run) != "")
+  right = try printed_by(edition, runs[next])
 
   // What a copy has side by side is as it should be. Older work may even be cut inside a syllable.
-  for witness in 0..edition.witnesses.size {
-    if entry.reading_of(witness) == left and next.reading_of(witness) == right { return none }
+  if runs[at + 1..next].all(run => run is :entry(_)) {
+    (:entry(ours), :entry(theirs)) = (runs[at], runs[next]) else return none
+    for witness in 0..edition.witnesses.size {
+      if edition.entries[ours].reading_of(witness) == left
+          and edition.entries[theirs].reading_of(witness) == right {
+        return none
+      }
+    }
   }
 
   if letters_of(left + right) == letters_of(left) + letters_of(right) { return none }

@@ -5,11 +5,13 @@ import ./helpers { following, work_of }
 import ./place { Place, Verdict }
 import ./work { Work }
 
+const both: List<Bool> = [false, false]
+
 fn leaves_of(texts: [Text]) -> List<Leaf> { leaves(edition_of(work_of(texts))) }
 
 test "a short text is one leaf, and no text is none" {
   expect leaves_of(["ka\nkha ga", "ka\nkhi ga"])
-    == [Leaf { runs: [:shared("ka\n"), :entry(0), :shared("ga")] }]
+    == [Leaf { runs: [:shared("ka\n", both), :entry(0), :shared("ga", both)] }]
   expect leaves_of([]).is_empty()
 }
 
@@ -17,8 +19,8 @@ test "a full leaf ends with its line, and keeps its own notes" {
   line = "ka ".repeat(95)
   found = leaves_of(["{line}kha ga\nkha ga", "{line}khi ga\nkhi ga"])
   expect found == [
-    Leaf { runs: [:shared(line), :entry(0), :shared("ga\n")] },
-    Leaf { runs: [:entry(1), :shared("ga")] },
+    Leaf { runs: [:shared(line, both), :entry(0), :shared("ga\n", both)] },
+    Leaf { runs: [:entry(1), :shared("ga", both)] },
   ]
   expect found[1].entries() == [1]
 }
@@ -34,9 +36,10 @@ fn edited_text(work: Work) -> Text {
   var text = ""
   for run in leaves(edition).flat_map(leaf => leaf.runs) {
     match run {
-      :shared(shared) => text.add(shared)
+      :shared(shared, _) => text.add(shared)
       :entry(index) => text.add(edition.entries[index].printed else panic("a place is open"))
       :supplied(mark) => text.add(mark)
+      :loss_begins(_) | :loss_ends(_) => {}
     }
   }
 
@@ -73,8 +76,8 @@ test "nothing is supplied inside a syllable that was cut when ‘ was punctuatio
 
 type Ending = bare | full_stop | shad | divider
 
-// A copy has each syllable of a line, changes it or drops it, and may stop early.
-type Fate = kept | changed | dropped
+// A copy has each syllable of a line, changes it, drops it or has lost it, and may stop early.
+type Fate = kept | changed | dropped | lost
 data Scribe { fates: List<Fate>, ending: Ending }
 
 fn Scribe.text(self, is_tibetan: Bool) -> Text {
@@ -82,18 +85,20 @@ fn Scribe.text(self, is_tibetan: Bool) -> Text {
   var written = List<Text>()
   for i, fate in @fates.first_items(5) {
     if fate == :kept { written.push(line[i]) }
+    if fate == :lost { written.push("[...]") }
     if fate == :changed {
       written.push("{if is_tibetan { "ས" } else { "s" }}{line[i]}")
     }
   }
 
   divider = if is_tibetan { "་" } else { " " }
-  written.join(divider) + match @ending {
-    :bare => ""
-    :full_stop => "."
-    :shad => if is_tibetan { "།" } else { "/" }
-    :divider => divider
-  }
+  written.join(divider).replace("{divider}[", if @ending == :shad { "{divider}[" } else { "[" })
+    + match @ending {
+      :bare => ""
+      :full_stop => "."
+      :shad => if is_tibetan { "།" } else { "/" }
+      :divider => divider
+    }
 }
 
 test "the edited text has the syllables of its pieces, and only the marks that it takes" (
@@ -104,12 +109,12 @@ test "the edited text has the syllables of its pieces, and only the marks that i
   var work = work_of(scribes.first_items(5).map(scribe => scribe.text(is_tibetan)))
   var pieces = List<Text>()
   for index, place in copy work.places {
-    printed = place.text_of(Int(choices.get(index) else 0) % place.readings.size)
+    printed = place.surviving()[Int(choices.get(index) else 0) % place.surviving().size]
     work.decide(index, Verdict { printed })
-    pieces.extend([place.before, printed])
+    pieces.append(place.breaks.map(edge => edge.before) + [place.before, printed])
   }
 
-  pieces.push(work.ending)
+  pieces.append(work.breaks.map(edge => edge.before) + [work.ending])
   text = edited_text(work)
   expect letters_of(text) == pieces.flat_map(piece => letters_of(piece))
 
@@ -123,4 +128,38 @@ test "the edited text has the syllables of its pieces, and only the marks that i
   }
 
   expect text == expected
+}
+
+// ## Losses
+
+test "a syllable that's typed right up to a mark doesn't run into the next" {
+  expect edited_text(choosing(["ka[...]ga", "ka kha ga"], [0])) == "ka kha ga"
+  expect edited_text(choosing(["ཀ[...]ཁ", "ཀ་ཁ"], [0])) == "ཀ་ཁ"
+  expect edited_text(choosing(["ka kha", "ka [...]"], [])) == "ka kha"
+}
+
+fn extents(work: Work) -> List<List<Landmark>> {
+  leaves(edition_of(work))
+    .flat_map(leaf => leaf.runs)
+    .filter_map(run => if run is :loss_begins(loss) { some(loss.extent) } else { none })
+}
+
+test "a loss is named by its first and last syllable, or by a place that prints none" {
+  expect extents(work_of(["ka pa kha pa/ nga", "ka [...] nga"]))
+    == [[:syllable("pa"), :syllable("pa")]]
+  expect extents(work_of(["ka kha ga", "ka [...] ga[...]", "ka kha [...] ga"]))
+    == [[:syllable("kha")], [], []]
+
+  copies: List<Text> = ["a ka kha ga z", "a ki kha z", "a [...] z"]
+  expect extents(work_of(copies)) == [[:place(0), :place(1)]]
+  expect extents(choosing(copies, [1, 0])) == [[:syllable("ki"), :syllable("ga")]]
+}
+
+test "a loss of many leaves has one note, and its copy has no part in the leaves between" {
+  line = List.filled_by(100, n => "w{n}").join(" ") + "\n"
+  edition = edition_of(work_of(["ka {line.repeat(4)}", "ka [...]"]))
+  found = leaves(edition)
+  expect found.map(leaf => leaf.runs.count(run => run.has_note())) == [1, 0, 0, 0]
+  expect found.map(leaf => leaf.has_part_of(edition, 1)) == [true, false, false, false]
+  expect found[3].runs.last() == Run.loss_ends(1)
 }

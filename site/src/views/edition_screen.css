@@ -57,6 +57,13 @@
   vertical-align: 0.9em;
 }
 
+.edge {
+  padding-inline: 0.15em;
+  color: var(--primary-text);
+  font: 700 0.85rem var(--font-heading);
+  white-space: nowrap;
+}
+
 .lemma {
   text-decoration: underline dotted var(--rule);
   text-underline-offset: 0.4em;
@@ -85,6 +92,10 @@
   margin: 0 0 0 2.2rem;
   overflow-wrap: anywhere;
   break-inside: avoid;
+}
+
+.notes .loss {
+  list-style: "⌈ ⌉  ";
 }
 
 .notes p {

@@ -3,15 +3,18 @@ import browser
 import icons { Icon }
 import ../rules/edition { Edition, Entry, edition_of, is_edition_of, rebuilt_copy }
 import ../rules/edition_file
-import ../rules/leaves { Leaf, leaves }
+import ../rules/leaves { Landmark, Leaf, Loss, leaves }
 import ../state/desk
 import ../state/screens
-import ./parts { Reading, Sigla, Words }
+import ./parts { Lost, Reading, Sigla, Words }
 
 pub view EditionScreen() {
   var siglum = ""
   live edition = edition_of(desk.work)
   live witness = @edition.witnesses.find_where(it => it.siglum == @siglum)
+  live shown = leaves(@edition).filter(leaf => {
+    if @witness is some(witness) { leaf.has_part_of(@edition, witness) } else { true }
+  })
 
   <div class="edition">
     <div class="row toolbar">
@@ -39,7 +42,7 @@ pub view EditionScreen() {
       }
     </p>
     <div>
-      for i, leaf in leaves(@edition) key i row_height 380 {
+      for i, leaf in @shown key i row_height 380 {
         <Sheet edition={@edition} leaf={leaf} witness={@witness}/>
       }
     </div>
@@ -78,21 +81,41 @@ view Sheet(edition: Edition, leaf: Leaf, witness: Int?) {
     <p class="text">
       for i, run in leaf.runs key i {
         match run {
-          :shared(text) => <Words text={text}/>
+          :shared(text, is_lost) => if not is_lost_in(is_lost, witness) { <Words text={text}/> }
           :entry(index) => <Lemma index={index} entry={edition.entries[index]} witness={witness}/>
           :supplied(mark) => if witness is none { <Words text={mark}/> }
+          :loss_begins(loss) => if witness is none {
+            siglum = edition.witnesses[loss.witness].siglum
+            <span class="edge" title="{siglum} is lost from here">"⌈{siglum}"</span>
+          } else if witness == loss.witness {
+            <Words text={loss.mark}/>
+          }
+          :loss_ends(lost) => if witness is none {
+            siglum = edition.witnesses[lost].siglum
+            <span class="edge" title="{siglum} is lost up to here">"{siglum}⌉"</span>
+          }
         }
       }
     </p>
-    if not leaf.entries().is_empty() {
+    if leaf.runs.any(run => run.has_note()) {
       <ol class="notes">
-        for index in leaf.entries() { <Note edition={edition} index={index}/> }
+        for i, run in leaf.runs key i {
+          match run {
+            :entry(index) => <Note edition={edition} index={index}/>
+            :loss_begins(loss) => <LossNote edition={edition} loss={loss}/>
+            else => {}
+          }
+        }
       </ol>
     }
   </article>
 }
 
+fn is_lost_in(is_lost: [Bool], witness: Int?) -> Bool { witness is some(shown) and is_lost[shown] }
+
 view Lemma(index: Int, entry: Entry, witness: Int?) {
+  if is_lost_in(entry.is_lost, witness) { return }
+
   // It's a link because a line may break after a button, and strand the number.
   <a
     class="mark"
@@ -140,7 +163,27 @@ view Note(edition: Edition, index: Int) {
           }
         </span>
       }
+      if entry.is_lost.has(true) { "· " <Lost witnesses={edition.witnesses} place={place}/> }
     </p>
     if not entry.remark.is_blank() { <p class="remark">{entry.remark}</p> }
   </li>
+}
+
+view LossNote(edition: Edition, loss: Loss) {
+  <li class="loss">
+    <Sigla witnesses={edition.witnesses} chosen={[loss.witness]}/>
+    "is lost "
+    match loss.extent {
+      [first, last] => { "from " <Named landmark={first}/> " to " <Named landmark={last}/> }
+      [only] => { "at " <Named landmark={only}/> }
+      else => "here, where no other copy has a syllable"
+    }
+  </li>
+}
+
+view Named(landmark: Landmark) {
+  match landmark {
+    :syllable(letters) => { "“" <Words text={letters}/> "”" }
+    :place(index) => "place {index + 1}"
+  }
 }
