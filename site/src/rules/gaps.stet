@@ -11,9 +11,15 @@ pub data Gap { start: Edge, end: Edge }
 pub data Edge { place: Int, count: Int = 0, stray: Text? = none }
 
 // The whole gap that a copy's omission at this place is part of.
-pub spec fn gap_of(places: [Place], index: Size, witness: Size) -> Gap {
+pub spec fn gap_of(places: [Place], index: Size, witness: Size, left_out: [Int]) -> Gap {
   opaque
-  gap_between(places, leaves_off(places, index, witness), takes_up(places, index, witness), witness)
+  gap_between(
+    places,
+    leaves_off(places, index, witness),
+    takes_up(places, index, witness),
+    witness,
+    left_out,
+  )
 }
 
 // The nearest place where the copy isn't silent, going back from this one.
@@ -53,28 +59,31 @@ fn follows_words(place: Place) -> Bool {
 }
 
 // Any gap that's given for a copy is the one that it has at this place.
-pub spec fn are_gaps_at(known: [Gap?], places: [Place], index: Int) -> Bool {
+pub spec fn are_gaps_at(known: [Gap?], places: [Place], index: Int, left_out: [Int]) -> Bool {
   0 <= index < places.size
     and known.size <= places[index].readings.size
-    and every witness, gap in known { gap is none or gap == gap_of(places, index, witness) }
+    and every witness, gap in known {
+      gap is none or gap == gap_of(places, index, witness, left_out)
+    }
 }
 
 // At each decided place, gives the gap of each copy that says nothing there. A long gap may have
 // thousands of places, and is measured only once.
-pub fn known_gaps(places: [Place]) -> List<List<Gap?>> {
+pub fn known_gaps(places: [Place], left_out: [Int]) -> List<List<Gap?>> {
   claim result.size == places.size
-  claim every index, known in result { are_gaps_at(known, places, index) }
+  claim every index, known in result { are_gaps_at(known, places, index, left_out) }
 
   var found = List<List<Gap?>>()
   for index, place in places {
-    invariant found.size == index and every at, known in found { are_gaps_at(known, places, at) }
+    invariant found.size == index
+      and every at, known in found { are_gaps_at(known, places, at, left_out) }
 
     found.push(List.filled_by(place.readings.size, witness => {
       previous = found.last()?.get(witness) else none
       if previous is not none and is_silent(places, index, witness) { return previous }
       reading = try place.readings[witness]
       if place.verdict is none or has_letters(reading) { return none }
-      gap_at(places, index, witness)
+      gap_at(places, index, witness, left_out: left_out)
     }))
   }
 
@@ -82,10 +91,16 @@ pub fn known_gaps(places: [Place]) -> List<List<Gap?>> {
 }
 
 // `known` has any of the gaps at this place that have been measured already.
-pub fn gap_at(places: [Place], index: Int, witness: Int, known: [Gap?] = []) -> Gap {
+pub fn gap_at(
+  places: [Place],
+  index: Int,
+  witness: Int,
+  known: [Gap?] = [],
+  left_out: [Int] = [],
+) -> Gap {
   require 0 <= index < places.size, 0 <= witness < places[index].readings.size
-  proved require are_gaps_at(known, places, index)
-  claim result == gap_of(places, index, witness)
+  proved require are_gaps_at(known, places, index, left_out)
+  claim result == gap_of(places, index, witness, left_out)
 
   if known.get(witness) is some(some(gap)) { return gap }
   var from = index, to = index + 1
@@ -97,24 +112,24 @@ pub fn gap_at(places: [Place], index: Int, witness: Int, known: [Gap?] = []) -> 
 
   while is_silent(places, to, witness) { to += 1 }
 
-  gap_between(places, from, to, witness)
+  gap_between(places, from, to, witness, left_out)
 }
 
 // The copy leaves off in or before one place, and takes up again in or before the other.
-fn gap_between(places: [Place], from: Int, to: Int, witness: Int) -> Gap {
+fn gap_between(places: [Place], from: Int, to: Int, witness: Int, left_out: [Int]) -> Gap {
   leaving = places[from].text_of(witness)
   inside = places[if places[from].is_omission(leaving) { from } else { from + 1 }..to]
   var gap = Gap { start: Edge { place: from }, end: Edge { place: to } }
   before = letters_of(leaving)
   if before.last() is some(last) {
     gap.start.count = before.size
-    if is_stray(last, places[from], inside, witness) { gap.start.stray = last }
+    if is_stray(last, places[from], inside, witness, left_out) { gap.start.stray = last }
   }
 
-  if places.get(to) is some(next) and not opens_alike(next) {
+  if places.get(to) is some(next) and not opens_alike(next, left_out) {
     after = letters_of(next.text_of(witness))
     gap.end.count = after.size
-    if after.first() is some(first) and is_stray(first, next, inside, witness) {
+    if after.first() is some(first) and is_stray(first, next, inside, witness, left_out) {
       gap.end.stray = first
     }
   }
@@ -123,22 +138,37 @@ fn gap_between(places: [Place], from: Int, to: Int, witness: Int) -> Gap {
 }
 
 // Every copy that takes up here does so with the same syllable, whatever it goes on to say.
-fn opens_alike(place: Place) -> Bool {
+fn opens_alike(place: Place, left_out: [Int]) -> Bool {
   follows_words(place)
-    or are_all_alike(place.distinct_readings().filter_map(it => letters_of(it).first()))
+    or are_all_alike(heeded_readings(place, left_out).filter_map(it => letters_of(it).first()))
 }
 
 // The alignment likes to put a gap where another copy has one, even if that moves a syllable across
 // it. The copies that have the passage then have that syllable inside the gap, and not beside it.
-fn is_stray(syllable: Text, beside: Place, inside: [Place], witness: Int) -> Bool {
-  for other, theirs in beside.readings {
-    reading = theirs else continue
+fn is_stray(syllable: Text, beside: Place, inside: [Place], witness: Int, left_out: [Int]) -> Bool {
+  for other in 0..beside.readings.size {
+    reading = heeded(beside, other, left_out) else continue
     has_passage = inside.any(place => {
-      place.readings[other] is not none and place.readings[other] != place.readings[witness]
+      heeded(place, other, left_out) is some(theirs) and place.readings[witness] != theirs
     })
 
     if has_passage and letters_of(reading).has(syllable) { return false }
   }
 
-  inside.any(place => place.distinct_readings().any(it => letters_of(it).has(syllable)))
+  inside.any(place => heeded_readings(place, left_out).any(it => letters_of(it).has(syllable)))
+}
+
+// A copy that's left out of the tree has no say in where a gap ends, unless its reading is printed.
+fn heeded(place: Place, witness: Int, left_out: [Int]) -> Text? {
+  reading = try place.readings[witness]
+  if left_out.has(witness) and place.verdict?.printed != reading { none } else { reading }
+}
+
+fn heeded_readings(place: Place, left_out: [Int]) -> List<Text> {
+  var found = List<Text>()
+  for witness in 0..place.readings.size {
+    found.push_unique(heeded(place, witness, left_out) else continue)
+  }
+
+  found
 }

@@ -88,6 +88,11 @@ pub fn edited(copies: [List<Piece>], acts: [Act]) -> Work {
 
 fn reading(place: Place, witness: Int) -> Text { place.text_of(witness % place.readings.size) }
 
+pub fn leaving_out(take work: Work, siglum: Text) -> Work {
+  work.set_left_out(siglum, true)
+  work
+}
+
 // Joins the readings of two copies at the first place.
 pub fn joining(take work: Work, witness: Int, other: Int) -> Work {
   place = copy work.places[0]

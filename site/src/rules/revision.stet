@@ -33,6 +33,10 @@ pub fn revised(earlier: Work, transcripts: [Transcript]) -> Work {
   claim carries_on(earlier, result)
 
   var work = Work(earlier.title, transcripts)
+
+  // A new copy that gets a removed one's letter is in the tree.
+  work.left_out =
+    earlier.left_out.filter(siglum => transcripts.any(it => it.witness.siglum == siglum))
   (old_sites, new_sites) = sites_in_common(earlier, work)
   spec fresh = work
   keep_verdicts(edit work, earlier, same_places(old_sites, new_sites))

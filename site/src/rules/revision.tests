@@ -1,4 +1,4 @@
-import ./helpers { Act, Piece, edited, following, joining, transcripts, work_of }
+import ./helpers { Act, Piece, edited, following, joining, leaving_out, transcripts, work_of }
 import ./place { Verdict }
 import ./work { Witness }
 
@@ -159,4 +159,12 @@ test "verdicts inside and after a loss are kept when another copy is corrected" 
   work.decide(1, Verdict { printed: "ki " })
   later = revised(work, transcripts([copies[0], "a ka b ki c ki d ki", copies[2]]))
   expect later.places.map(place => place.verdict?.printed) == ["ki ", "ka ", "ka"]
+}
+
+test "a copy stays out of the tree until it's removed" {
+  work = leaving_out(work_of(cut_short), "D")
+  expect revised(work, transcripts(cut_short[..3] + ["ka"])).left_out_positions() == [3]
+  expect revised(work, transcripts(cut_short)[1..]).left_out_positions() == [2]
+  expect revised(revised(work, transcripts(cut_short[..3])), transcripts(cut_short)).left_out
+    .is_empty()
 }

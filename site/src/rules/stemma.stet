@@ -7,7 +7,7 @@ pub data Kin { group: Group, slips: Int }
 
 // `families` are drawn in the tree, and `doubts` are the groups that didn't get in. The groups that
 // are `apart` have no bearing on either.
-pub data Stemma { families: List<Kin>, doubts: List<Kin>, apart: List<Kin> }
+pub data Stemma { families: List<Kin>, doubts: List<Kin>, apart: List<Kin>, left_out: List<Int> }
 
 // What the tree has to say about the copies that have one reading.
 pub type Advice = alone | family(Int) | unrelated | crosses(Int)
@@ -15,9 +15,9 @@ pub type Advice = alone | family(Int) | unrelated | crosses(Int)
 // A tree of 26 copies has at most 24 families.
 const greek_letters = "αβγδεζηθικλμνξοπρστυφχψω"
 
-pub fn stemma_of(places: [Place]) -> Stemma {
+pub fn stemma_of(places: [Place], left_out: [Int] = []) -> Stemma {
   // Every family rests on rejected readings that all its members share.
-  claim every family in result.families { is_borne_out(family.group, places) }
+  claim every family in result.families { is_borne_out(family.group, places, left_out) }
 
   // No other place adds to a family's weight.
   claim every family in result.families { 1 <= family.slips <= family.group.places.size }
@@ -33,26 +33,39 @@ pub fn stemma_of(places: [Place]) -> Stemma {
   }
 
   claim every doubt in result.doubts {
-    is_borne_out(doubt.group, places)
+    is_borne_out(doubt.group, places, left_out)
       and not outweighs_rivals(doubt, result.families + result.doubts)
   }
 
   // A loss is never evidence for a family or against one.
   claim every kin in result.families + result.doubts {
-    every index in kin.group.places { not places[index].readings.has(none) }
+    every index in kin.group.places {
+      every witness, reading in places[index].readings {
+        reading is not none or left_out.has(witness)
+      }
+    }
   }
 
   claim every kin in result.apart {
-    is_borne_out(kin.group, places)
+    is_borne_out(kin.group, places, left_out)
       and kin.group.is_apart
       and 1 <= kin.slips <= kin.group.places.size
   }
 
-  // No evidence is left out of all three.
+  // No group has a copy that's left out, or one that's lost at any of its places.
+  claim result.left_out == left_out
+  claim every kin in result.families + result.doubts + result.apart {
+    every member in kin.group.members {
+      not left_out.has(member)
+        and every index in kin.group.places { places[index].readings.get(member) is some(some(_)) }
+    }
+  }
+
+  // No evidence is missing from all three.
   claim every index, place in places {
     every a in 0..place.readings.size {
       every b in 0..a {
-        if share_a_rejected_reading(places, index, a, b) {
+        if share_a_rejected_reading(places, index, a, b, left_out) {
           any kin in result.families + result.doubts + result.apart {
             kin.group.members.has(a) and kin.group.members.has(b) and kin.group.places.has(index)
           }
@@ -61,12 +74,13 @@ pub fn stemma_of(places: [Place]) -> Stemma {
     }
   }
 
-  all = weighed_groups(places)
+  all = weighed_groups(places, left_out)
   weighed = all.filter(kin => not kin.group.is_apart)
   Stemma {
     families: prevailing(weighed),
     doubts: weighed.filter(kin => not prevails(kin, weighed)),
     apart: all.filter(kin => kin.group.is_apart),
+    left_out: left_out.list(),
   }
 }
 
@@ -76,12 +90,13 @@ spec fn outweighs_rivals(kin: Kin, all: [Kin]) -> Bool {
   }
 }
 
-fn weighed_groups(places: [Place]) -> List<Kin> {
-  claim every kin in result { is_borne_out(kin.group, places) }
+fn weighed_groups(places: [Place], left_out: [Int]) -> List<Kin> {
+  claim every kin in result { is_borne_out(kin.group, places, left_out) }
   claim every kin in result { 1 <= kin.slips <= kin.group.places.size }
-  claim miss_no_clue(result.map(kin => kin.group), places)
+  claim miss_no_clue(result.map(kin => kin.group), places, left_out)
 
-  evidence.groups(places).map(group => Kin { group, slips: group.slip_count(places) })
+  evidence.groups(places, left_out: left_out)
+    .map(group => Kin { group, slips: group.slip_count(places, left_out: left_out) })
 }
 
 pub spec fn are_nested_or_apart(a: [Int], b: [Int]) -> Bool {

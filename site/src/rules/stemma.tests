@@ -48,8 +48,8 @@ test "advice goes by each family's surviving members, and names the smallest tha
   expect stemma.advice([0, 1], lost: [2]) == :crosses(0)
 }
 
-fn found_in(copies: [Text]) -> List<List<(List<Int>, Int, List<Int>)>> {
-  stemma = stemma_of(following(work_of(copies), 0).places)
+fn found_in(copies: [Text], left_out: [Int] = []) -> List<List<(List<Int>, Int, List<Int>)>> {
+  stemma = stemma_of(following(work_of(copies), 0).places, left_out: left_out)
   [stemma.families, stemma.doubts, stemma.apart].map(kins => {
     kins.map(kin => (kin.group.members, kin.slips, kin.group.places))
   })
@@ -81,4 +81,53 @@ test "slips on either side of a loss are two, and their gaps aren't taken for on
 
 test "gaps that differ only where another copy is lost aren't shared" {
   expect found_in(["a ka kha ga z", "a ka [...] z", "a ga z", "a z"]) == [[], [], []]
+}
+
+// ## Leaving a copy out
+
+test "a copy that's left out is in no group, and its losses set nothing apart" {
+  copies: List<Text> = ["a ka b ka", "a ki b ki", "a ki b ki", "a ki [...]", "[...] b ka"]
+  expect found_in(copies, left_out: [3]) == [[([1, 2], 1, [1])], [], [([1, 2], 1, [0])]]
+  expect found_in(copies, left_out: [3, 4]) == [[([1, 2], 2, [0, 1])], [], []]
+  expect found_in(copies, left_out: [2, 3, 4]) == [[], [], []]
+}
+
+test "an open place that only a left-out copy makes doesn't join two slips" {
+  slipped = "ka khi ga ngi ca"
+  var work = following(work_of(["ka kha ga nga ca", slipped, slipped, "ka kha gu nga ca"]), 0)
+  work.decide(1, none)
+  expect stemma_of(work.places).families.map(kin => kin.slips) == [1]
+  expect stemma_of(work.places, left_out: [3]).families.map(kin => kin.slips) == [2]
+}
+
+test "a left-out copy's slip inside a shared gap doesn't hide it" {
+  copies: List<Text> = ["a ka kha ga nga z", "a ka nga z", "a pa nga z", "a ka kha pa nga z"]
+  expect found_in(copies) == [[], [], []]
+  expect found_in(copies, left_out: [3]) == [[([1, 2], 1, [1, 2])], [], []]
+}
+
+type Fate = kept | slipped | spoiled | lost
+
+// Each word has agreed text on both sides, so no copy can change how the others are aligned.
+fn copied(fates: [Fate]) -> Text {
+  words = List.filled_by(5, n => match fates.get(n) else Fate.kept {
+    :kept => "ka{n}"
+    :slipped => "ki{n}"
+    :spoiled => "ku{n}"
+    :lost => "[...]"
+  })
+
+  words.join(" one two ")
+}
+
+fn weights(copies: [Text], left_out: [Int]) -> List<List<(List<Int>, Int)>> {
+  found_in(copies, left_out: left_out).map(kins => kins.map(it => (it.0, it.1)))
+}
+
+test "the tree with a copy left out is the tree without that copy" (
+  others: List<List<Fate>>,
+  last: List<Fate>,
+) {
+  copies = [copied([])] + others.first_items(5).map(fates => copied(fates))
+  expect weights(copies + [copied(last)], [copies.size]) == weights(copies, [])
 }

@@ -16,7 +16,8 @@ pub data Tree { root: Node, lines: List<Line>, order: List<Int> }
 
 pub fn tree_of(stemma: Stemma, witness_count: Int) -> Tree {
   var lines = List<Line>(), order = List<Int>()
-  everyone = List.filled_by(witness_count, witness => witness)
+  everyone =
+    List.filled_by(witness_count, witness => witness).filter(it => not stemma.left_out.has(it))
   root = lay_out(stemma, :source, everyone, 0, edit lines, edit order)
   Tree { root, lines, order }
 }
@@ -36,10 +37,12 @@ fn lay_out(
     return Node { who, members: members.list(), spot: Spot { depth, row: F64(order.size - 1) } }
   }
 
+  // If the copies with the right reading are left out, one family may have all the others.
   var children = List<Node>()
+  limit = if who == :source { members.size + 1 } else { members.size }
   for member in members {
     if order.has(member) { continue }
-    (child, its_members) = branch_to(stemma, member, members.size)
+    (child, its_members) = branch_to(stemma, member, limit)
     children.push(lay_out(stemma, child, its_members, depth + 1, edit lines, edit order))
   }
 
@@ -50,11 +53,11 @@ fn lay_out(
   Node { who, members: members.list(), spot }
 }
 
-// The largest family with this member that's smaller than its parent, or else the copy by itself.
-fn branch_to(stemma: Stemma, member: Int, parent_size: Int) -> (Who, List<Int>) {
+// The largest family with this member that's smaller than the limit, or else the copy by itself.
+fn branch_to(stemma: Stemma, member: Int, limit: Int) -> (Who, List<Int>) {
   var who = Who.witness(member), members: List<Int> = [member]
   for family, kin in stemma.families {
-    if members.size < kin.group.members.size < parent_size and kin.group.members.has(member) {
+    if members.size < kin.group.members.size < limit and kin.group.members.has(member) {
       (who, members) = (:family(family), kin.group.members)
     }
   }

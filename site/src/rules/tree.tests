@@ -38,3 +38,11 @@ test "every copy and every family is drawn once" (masks: List<Mask>) {
   expect tree.order.sorted() == [0, 1, 2, 3, 4, 5]
   expect tree.lines.size == 6 + stemma.families.size
 }
+
+test "a copy that's left out isn't drawn, and one family may have all the others" {
+  places = with_slips(4, ["BCD", "CD"]).places
+  tree = tree_of(stemma_of(places, left_out: [0]), 4)
+  expect tree.order == [1, 2, 3] and tree.depth() == 3
+  expect line_to(tree, :family(0)).0 == tree.root.spot
+  expect tree_of(stemma_of(places, left_out: [0, 1, 2, 3]), 4).lines.is_empty()
+}

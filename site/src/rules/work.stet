@@ -13,12 +13,14 @@ pub data Witness { siglum: Text, name: Text }
 // A copy as it was typed.
 pub data Transcript { witness: Witness, text: Text }
 
+// `left_out` has the letters of the copies that the editor has left out of the tree.
 pub type Work {
   pub title: Text,
   pub readonly witnesses: List<Witness>,
   pub readonly places: List<Place>,
   pub readonly breaks: List<Break> = [],
   pub readonly ending: Text,
+  pub left_out: List<Text> = [],
 }
   claim are_in_step(@places, @breaks, @witnesses.size)
   claim every place in @places { place.readings.size == @witnesses.size }
@@ -165,6 +167,38 @@ pub spec fn has_remark_set(earlier: Work, later: Work, index: Int, remark: Str) 
     later.places[i].verdict == was.verdict
       and later.places[i].remark == if i == index { remark } else { was.remark }
   }
+}
+
+// Leaves a copy out of the tree, or puts it back.
+pub fn Work.set_left_out(edit self, siglum: Text, is_out: Bool) {
+  claim has_left_out_set(old self, self, siglum, is_out)
+
+  @left_out.retain(other => other != siglum)
+  if is_out { @left_out.push(siglum) }
+}
+
+// No other copy goes out or comes back, and nothing changes that an edition has.
+pub spec fn has_left_out_set(earlier: Work, later: Work, siglum: Text, is_out: Bool) -> Bool {
+  later.has_copies_of(earlier)
+    and later.title == earlier.title
+    and later.places == earlier.places
+    and every other: Text {
+      later.left_out.has(other)
+        == if other == siglum { is_out } else { earlier.left_out.has(other) }
+    }
+}
+
+pub fn Work.left_out_positions(self) -> List<Int> {
+  claim every witness: Int {
+    result.has(witness) == (@witnesses.get(witness) is some(it) and @left_out.has(it.siglum))
+  }
+
+  var found = List<Int>()
+  for witness, it in @witnesses {
+    if @left_out.has(it.siglum) { found.push(witness) }
+  }
+
+  found
 }
 
 pub spec fn Work.is_all_open(self) -> Bool {
