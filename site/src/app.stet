@@ -36,6 +36,7 @@ claim never uses desk.save except [
   desk.follow_punctuation_of,
   desk.annotate,
   desk.retitle,
+  desk.set_left_out,
   desk.revise,
   desk.replace_work,
 ]
@@ -60,6 +61,7 @@ claim never uses desk.toggle_spelling except [readings.Judgment]
 claim never uses desk.join except [readings.Joins]
 claim never uses desk.separate except [readings.Joins]
 claim never uses desk.follow_punctuation_of except [readings.AllPunctuation]
+claim never uses desk.set_left_out except [tree_screen.CopiesInTree]
 
 view Page() {
   <div class="app" on.keydown={commands.press(event)}>

@@ -1,6 +1,6 @@
 import json
-import test_tabs { BrowserTab, css }
-import ./rules/helpers { following, joining, work_of }
+import test_tabs { BrowserTab, css, open_tab }
+import ./rules/helpers { following, work_of }
 import ./visits { judge, open_edition, open_page, tally }
 
 with test_tabs
@@ -65,7 +65,7 @@ test "a group that's listed apart says who is lost at each of its places" {
   copies: List<Text> = ["a ka b ka c ka", slipped, slipped, "[...] c ka", "a ka b [...]"]
   tab = open_page(following(work_of(copies), 0))
   expect lists(tab) == ([], ["B C 3 1 where D is lost 2 where D E are lost 3 where E is lost"])
-  expect tab.is_visible("None is shared yet where all the copies survive.")
+  expect tab.is_visible("None is shared yet where every copy in the tree survives.")
 }
 
 test "a place shows who is lost there, and they have no reading" {
@@ -159,6 +159,80 @@ test "two fragments come back as typed from their edition, and still have no pla
     tab.click("Download this copy")
     expect tab.downloads().last()?.text() == copies[i]
   }
+}
+
+// ## Leaving a copy out
+
+test "a copy can be left out of the tree and put back, and the tree and its lists say so" {
+  tab = open_page(following(work_of(cut_short), 0))
+  tab.click("Tree")
+  tab.click("D: Copy 4")
+  expect lists(tab) == (["B C 3 Family α 1 3 4"], [])
+  expect tab.texts(css(".family-tree li")) == ["A Copy 1", "B Copy 2", "C Copy 3"]
+  expect tab.is_visible("D is left out of the tree.")
+  expect tab.has_text(css(".kinship > section:last-child"), "D is left out of the tree.")
+  tab.click("Undo")
+  expect tab.is_checked("D: Copy 4")
+  expect_tree_with_d(tab)
+  tab.click("Redo")
+  tab.click("D: Copy 4")
+  expect_tree_with_d(tab)
+}
+
+test "the advice ignores a copy that's left out, and says so" {
+  tab = open_page(following(work_of(cut_short[..3] + ["ka khu ga ngi ca [...]"]), 0))
+  tab.click("Tree")
+  tab.click("D: Copy 4")
+  tab.click("Choose")
+  family = "Evidence that B C descend from one source, α."
+  for (place, findings) in [
+    (1, [family, "No copy in the tree has it."].list()),
+    (2, ["One copy's own slip is no evidence of kinship."].list()),
+    (3, [family].list()),
+  ] {
+    tab.click("Place {place}: Chosen")
+    expect tab.texts(css(".advice")) == findings.map(it => "{it} D is left out of the tree.")
+  }
+
+  expect tab.is_visible("D is lost here.") and tab.has_text(css(".so-far"), "D is left out")
+}
+
+test "a join beside a loss is a family once the lost copy is left out, which changes no edition" {
+  copies = ["yod", "med", "yin", "myin", "[...]"].map(form => "chos {form} pa")
+  tab = open_page(work_of(copies))
+  expect tab.count(css(".candidate")) == 4
+  judge(tab, "1")
+  tab.click("Join to yin: reading 4 of place 1")
+  expect lists(tab) == ([], ["C D 1 1 where E is lost"])
+  file = downloaded(tab)
+  notes = tab.texts(css(".notes li"))
+  tab.click("Tree")
+  tab.click("E: Copy 5")
+  tab.reload()
+  expect lists(tab) == (["C D 1 Family α 1"], []) and not tab.is_checked("E: Copy 5")
+  expect downloaded(tab) == file and tab.texts(css(".notes li")) == notes
+}
+
+test "every copy can be left out" {
+  tab = open_page(following(work_of(cut_short), 0))
+  tab.click("Tree")
+  tab.click("A: Copy 1")
+  expect tab.name_of(css(".family-tree svg")) == "A tree in which α has B C D, β has C D"
+  expect tab.count(css(".family")) == 2
+  for label in ["B: Copy 2", "C: Copy 3", "D: Copy 4"] { tab.click(label) }
+  expect lists(tab) == ([], [])
+  tab.click("Choose")
+  expect tab.is_visible("A B C D are left out of the tree.")
+}
+
+test "a tab that leaves a copy out keeps what another tab has decided" {
+  first = open_page(work_of(cut_short))
+  second = open_tab("/")
+  second.click("Tree")
+  judge(first, "1")
+  second.click("D: Copy 4")
+  judge(first, "1 1")
+  expect lists(second) == (["B C 2 Family α 1 3"], [])
 }
 
 // ## Older work

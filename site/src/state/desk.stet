@@ -5,7 +5,7 @@ import widgets/toasts
 import ../rules/place { Verdict }
 import ../rules/samples { Sample, untouched_samples }
 import ../rules/stemma { stemma_of }
-import ../rules/work { Work, follows_punctuation, has_remark_set, has_verdict_set }
+import ../rules/work { Work, follows_punctuation, has_left_out_set, has_remark_set, has_verdict_set }
 
 // Undo goes back to the place where the change was made, so that the editor sees what it undid.
 data Snapshot { work: Work, position: Int }
@@ -32,7 +32,7 @@ var position: Int? = none
 pub var last_decided: Int? = none
 
 pub live work = @store.value
-pub live stemma = stemma_of(@work.places)
+pub live stemma = stemma_of(@work.places, left_out: @work.left_out_positions())
 pub live is_sample = untouched_samples.has(@work)
 pub live is_unreadable = @store.is_unreadable
 pub live has_save_failed = @store.has_failed
@@ -110,6 +110,15 @@ pub fn annotate(index: Int, remark: Str) {
 
   var next = copy @work
   next.annotate(index, remark)
+  save(next)
+}
+
+// Leaves a copy out of the tree, or puts it back.
+pub fn set_left_out(siglum: Text, is_out: Bool) {
+  claim before save(next) { has_left_out_set(old @work, next, siglum, is_out) }
+
+  var next = copy @work
+  next.set_left_out(siglum, is_out)
   save(next)
 }
 

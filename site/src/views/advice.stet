@@ -9,18 +9,30 @@ pub fn advice(stemma: Stemma, work: Work, index: Int, reading: Str) -> Text? {
   if place.is_only_punctuation() or standing == :printed { return none }
   if standing == :spelling { return "A spelling is no evidence of kinship." }
 
+  words = kinship(stemma, work, index, reading)
+  if stemma.left_out.is_empty() { words } else { "{words} {who_is_left_out(stemma, work.witnesses)}" }
+}
+
+pub fn who_is_left_out(stemma: Stemma, witnesses: [Witness]) -> Text {
+  "{sigla_are(witnesses, stemma.left_out)} left out of the tree."
+}
+
+fn kinship(stemma: Stemma, work: Work, index: Int, reading: Str) -> Text {
+  place = work.places[index]
+
   // The copies that omit something here may not all lack the same stretch.
   var parties = List<List<Int>>()
   for holder in place.holders(reading) {
-    if parties.any(holders => holders.has(holder)) { continue }
-    parties.push(agreeing_with(work.places, index, holder))
+    if stemma.left_out.has(holder) or parties.any(holders => holders.has(holder)) { continue }
+    parties.push(agreeing_with(work.places, index, holder, left_out: stemma.left_out))
   }
 
-  lost = place.lost()
+  if parties.is_empty() { return "No copy in the tree has it." }
+  lost = place.lost().filter(witness => not stemma.left_out.has(witness))
   findings = parties.map(holders => {
     if holders.size > 1 and not lost.is_empty() {
       beside_a_loss(stemma, work.witnesses, holders, lost)
-    } else if standing == :undecided {
+    } else if place.verdict is none {
       forecast(stemma, work.witnesses, holders)
     } else {
       outcome(stemma, work.witnesses, holders)

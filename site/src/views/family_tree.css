@@ -95,3 +95,8 @@ li div {
     --tree-row: 2rem;
   }
 }
+
+.left-out {
+  margin: 0.4rem 0 0.25rem;
+  font-size: 0.88rem;
+}

@@ -2,6 +2,7 @@
 import ../rules/stemma { Stemma, family_name }
 import ../rules/tree { Line, Node, Spot, Tree, tree_of }
 import ../rules/work { Witness, sigla }
+import ./advice { who_is_left_out }
 
 // These are in the drawing's own units. The style sheet makes the list's rows match them.
 const row_height = 40.0
@@ -14,7 +15,7 @@ pub view FamilyTree(stemma: Stemma, witnesses: [Witness], hues: [Int?], label: v
 
   <div class="family-tree" ...>
     <svg
-      viewBox="0 0 {width} {F64(witnesses.size) * row_height}"
+      viewBox="0 0 {width} {F64(@tree.order.size) * row_height}"
       role="img"
       aria-label={description(stemma, witnesses)}
     >
@@ -47,6 +48,7 @@ pub view FamilyTree(stemma: Stemma, witnesses: [Witness], hues: [Int?], label: v
       }
     </ol>
   </div>
+  if not stemma.left_out.is_empty() { <p class="muted left-out">{who_is_left_out(stemma, witnesses)}</p> }
 }
 
 // Two scribes can make one slip by chance, so such a family shouldn't look as sure as the others.

@@ -26,6 +26,20 @@ p {
   overflow-y: auto;
 }
 
+.in-tree {
+  display: flex;
+  flex-wrap: wrap;
+  gap: 0.3rem 1.4rem;
+  min-width: 0;
+  overflow-wrap: anywhere;
+}
+
+.in-tree p {
+  flex-basis: 100%;
+  max-width: none;
+  margin: 0 0 0.3rem;
+}
+
 .apart {
   margin-top: 1.75rem;
 }

@@ -5,6 +5,7 @@ import ../rules/stemma { Kin, Stemma, family_name }
 import ../rules/work { Witness, Work, sigla, sigla_are }
 import ../state/desk
 import ../state/screens
+import ./advice { who_is_left_out }
 import ./family_tree { FamilyTree }
 
 data Row { copies: Text, slips: Int, finding: Text, places: List<Int> }
@@ -47,18 +48,20 @@ pub view TreeScreen() {
         "a family descends. A copy that hangs from the dot belongs to no known family. "
         "A dotted line leads to a family that rests on just one slip, which could be chance."
       </p>
+      <CopiesInTree/>
     </section>
     <section>
       <h2>"The evidence"</h2>
       <p class="muted">
         "Each row is a group that shares readings which you rejected. It's a family if it has more "
         "slips than any group that cuts across it."
+        <LeftOut/>
       </p>
       <div class="leaf tabular">
         <data_table.Table
           table={@table}
           label="Shared rejected readings"
-          empty={if desk.stemma.apart.is_empty() { "No two copies share a rejected reading yet." } else { "None is shared yet where all the copies survive." }}
+          empty={if desk.stemma.apart.is_empty() { "No two copies share a rejected reading yet." } else { "None is shared yet where every copy in the tree survives." }}
         >
           view cell(row, field) {
             if field == "places" {
@@ -75,6 +78,31 @@ pub view TreeScreen() {
   </div>
 }
 
+pub view CopiesInTree() {
+  if desk.work.witnesses.is_empty() { return }
+  <fieldset class="in-tree">
+    <legend>"Copies in the tree"</legend>
+    <p class="muted">
+      "Families come only from places where all of these survive, so one fragment can set most of the "
+      "evidence apart. Leaving a copy out changes no verdict or note."
+    </p>
+    for witness in desk.work.witnesses key witness.siglum {
+      <label>
+        <input
+          type="checkbox"
+          checked={not desk.work.left_out.has(witness.siglum)}
+          on.change={desk.set_left_out(witness.siglum, not checked)}
+        />
+        "{witness.siglum}: {witness.name}"
+      </label>
+    }
+  </fieldset>
+}
+
+view LeftOut() {
+  if not desk.stemma.left_out.is_empty() { " {who_is_left_out(desk.stemma, desk.work.witnesses)}" }
+}
+
 view ListedApart() {
   live found = desk.stemma.apart.map(kin => apart_row(kin, desk.work))
   live table = data_table.table(@found, row => row.copies, apart_columns)
@@ -84,6 +112,7 @@ view ListedApart() {
     <p class="muted">
       "These are shared where a copy is lost. That copy may have had them too, so they count neither "
       "for nor against any family."
+      <LeftOut/>
     </p>
     <div class="leaf tabular">
       <data_table.Table table={@table} label="Rejected readings shared where a copy is lost">
