@@ -1,11 +1,14 @@
 // Has make-believe scribes copy a long text from one another, and sees what an editor would find.
 import random
+import ../text/syllables { syllables }
+import ./copy_changes { NewCopy, corrected, with_added }
 import ./edition { edition_of }
 import ./edition_file
-import ./helpers { work_of }
+import ./helpers { following, work_of }
 import ./place { Verdict }
 import ./resuming { resume }
-import ./stemma { stemma_of }
+import ./stemma { Stemma, stemma_of }
+import ./work { Work }
 
 fn syllable(number: Int) -> Text {
   letters = "ཀཁགངཅཉཏདནཔབམཚཞཡརལཤ".char_list()
@@ -53,4 +56,86 @@ test "the true tree of a long text is found, and its copies come back from the f
 
   reopened = edition_of(resume(edition_file.read(edition_file.write(edition_of(work)))))
   for witness, text in texts { expect reopened.rebuild(witness) == text }
+}
+
+// ## Losses
+
+// A is the source, B and D have one parent, and C and E another.
+fn five_copies(size: Int, seed: u64) -> List<Text> {
+  var rng = random.new(seed)
+  source = List.filled_by(size, _ => syllable(rng.below(270)))
+  (left, right) = (copied(source, seed + 1), copied(source, seed + 2))
+  [source, copied(left, 5), copied(right, 6), copied(left, 8), copied(right, 9)].map(
+    it => it.join("")
+  )
+}
+
+// About 300 syllables of one copy, from some shared text before this place to some after.
+fn fragment_of(work: Work, witness: Int, from: Int) -> Text {
+  var text = ""
+  for place in work.places[from..] {
+    if text.is_empty() and place.before.is_empty() { continue }
+    text.add(place.before)
+    if not place.before.is_empty() and syllables(text).size >= 300 { break }
+    text.add(place.text_of(witness))
+  }
+
+  "[...]{text}[...]"
+}
+
+// The readings of the five whole copies, and the verdict, at each place.
+fn questions(work: Work, first: Int) -> List<(List<Text?>, Verdict?)> {
+  work.places.map(place => (place.readings[first..first + 5].list(), place.verdict))
+}
+
+test "a fragment of a long text changes no place or verdict, nor the tree once it's left out" {
+  set_time_limit(5m)
+  texts = five_copies(30_000, 1)
+  open = work_of(texts)
+  five = following(open, 0)
+  fragment = fragment_of(five, 3, five.places.size / 2)
+  six = with_added(five, [NewCopy { name: "Fragment", text: fragment }])
+  expect questions(six, 0) == questions(five, 0)
+  expect stemma_of(six.places, left_out: [5]) == Stemma { ..stemma_of(five.places), left_out: [5] }
+
+  first = work_of([fragment] + texts)
+  expect questions(first, 1) == questions(open, 0)
+  expect first.places.all(
+    place => place.readings[0] is none or place.readings[0] == place.readings[4]
+  )
+}
+
+test "a fragment has its source's reading at each place, wherever it begins" {
+  set_time_limit(5m)
+  texts = five_copies(1200, u64(each(1..=3)))
+  five = work_of(texts)
+  for from in 0..five.places.size / 2 by 2 {
+    witness = from % 5
+    six = work_of(texts + [fragment_of(five, witness, from)])
+    expect questions(six, 0) == questions(five, 0)
+    expect six.places.all(it => it.readings[5] is none or it.readings[5] == it.readings[witness])
+  }
+}
+
+fn without_last_leaves(text: Str, kept: Int) -> Text {
+  syllables(text)[..kept].map(it => it.text).join("") + "[...]"
+}
+
+test "two copies that have lost their last leaves make no family, and cost none" {
+  set_time_limit(2m)
+  var texts = five_copies(4000, 1)
+  for witness in [1, 2] { texts[witness] = without_last_leaves(texts[witness], 2500) }
+  stemma = stemma_of(following(work_of(texts), 0).places)
+  expect stemma.families.map(kin => kin.group.members).sorted() == [[1, 3], [2, 4]]
+}
+
+test "marking a copy's lost leaves keeps every verdict before them" {
+  set_time_limit(2m)
+  texts = five_copies(3000, 2)
+  work = following(work_of(texts), 0)
+  witness = each(0..5)
+  fair = NewCopy { name: "Torn", text: without_last_leaves(texts[witness], 2000) }
+  later = corrected(work, work.witnesses[witness].siglum, fair) else panic("it has that copy")
+  whole = later.places.count(place => not place.readings.has(none))
+  expect whole > 100 and questions(later, 0)[..whole] == questions(work, 0)[..whole]
 }

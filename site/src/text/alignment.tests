@@ -98,6 +98,11 @@ test "a loss isn't taken for another text's gap" {
   expect rows([whole, "ka tha", "ka khi [...] tha"])[2] == "ka khi - - - - - - - - tha"
 }
 
+test "a syllable beside a loss isn't taken for the one that another text has doubled" {
+  expect rows(["a ka kha ga", "a ka ka kha ga", "a [...] ka kha ga"])[2] == "a ka - kha ga"
+  expect rows(["a pa ka kha ga", "a pa ka ka kha ga", "a [...] ka kha ga"])[2] == "a - ka - kha ga"
+}
+
 // The first column has the marks that open the texts.
 test "pieces overlap where they match, and otherwise the earlier text's comes first" {
   expect rows(["[...] ga nga ca", "ka kha ga nga [...]"]) == [" - - ga nga ca", "- ka kha ga nga -"]

@@ -18,6 +18,9 @@ const known_gap_cost = 1
 // lost costs a little, so that two pieces overlap if they match.
 const filling_cost = 2
 
+// If another text has doubled the syllable beside a loss, this keeps it with the one that all have.
+const edge_cost = 2 * known_gap_cost + 1
+
 const unreachable_cost = 1_000_000_000
 
 // How many syllables the match may stray from the rough route.
@@ -97,7 +100,8 @@ fn next_row(
   spellings = slot.spellings.map(word_for)
   var cells = List<Cell>(), left = Cell {}
   for used in first..=last {
-    pairing = if used > 0 { pairing_cost(spellings, words[used - 1]) } else { 0 }
+    var pairing = if used > 0 { pairing_cost(spellings, words[used - 1]) } else { 0 }
+    if slot.has_gap and used > 0 and (is_lost[used - 1] or is_lost[used]) { pairing = max(pairing, edge_cost) }
     skipping = skipping_of(slot, is_lost[used])
     left = Cell {
       pair: above.at(used - 1).cheapest(:pair, 0) + pairing,
