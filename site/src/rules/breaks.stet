@@ -33,14 +33,14 @@ pub fn copy_across(breaks: [Break], rest: Str, is_lost: Bool, witness: Int) -> T
 }
 
 // Who is lost after these breaks, given who was before them.
-pub fn lost_after(was: [Bool], breaks: [Break]) -> List<Bool> {
-  last = breaks.last() else return was.list()
+pub fn lost_after(was: List<Bool>, breaks: [Break]) -> List<Bool> {
+  last = breaks.last() else return was
   List.filled_by(last.is_lost.size, it => last.is_lost[it] != (it == last.witness))
 }
 
 // Each break takes up from the one before. A loss begins in a copy that survives, and ends in one
 // that's lost.
-pub fn follow_on(was: [Bool], breaks: [Break]) -> Bool {
+pub fn follow_on(was: List<Bool>, breaks: [Break]) -> Bool {
   claim result == every at, edge in breaks {
     edge.is_lost == lost_after(was, breaks[..at])
       and edge.is_lost.get(edge.witness) == (edge.mark is none)
@@ -56,8 +56,20 @@ pub fn follow_on(was: [Bool], breaks: [Break]) -> Bool {
   true
 }
 
-pub fn lead_to(was: [Bool], breaks: [Break], now: [Bool]) -> Bool {
+pub fn lead_to(was: List<Bool>, breaks: [Break], now: [Bool]) -> Bool {
   follow_on(was, breaks) and lost_after(was, breaks) == now
 }
 
-pub fn none_lost(copy_count: Size) -> List<Bool> { List.filled(copy_count, false) }
+pub fn none_lost(copy_count: Size) -> List<Bool> {
+  require copy_count <= Size.max_items()
+
+  List.filled(copy_count, false)
+}
+
+pub proof fn size_is_kept(was: List<Bool>, breaks: [Break], count: Int) {
+  require follow_on(was, breaks), 0 <= count <= breaks.size
+  decreases count
+  claim every at in 0..count { breaks[at].is_lost.size == was.size }
+
+  if count > 0 { size_is_kept(was, breaks, count - 1) }
+}

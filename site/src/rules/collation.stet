@@ -21,31 +21,34 @@ pub spec fn text_before(place: Place, witness: Int) -> [u8] {
 
 // A copy is lost at just the places between the two ends of one of its losses.
 pub fn are_in_step(places: [Place], last: [Break], copy_count: Size) -> Bool {
+  require copy_count <= Size.max_items()
+  claim never panics
   claim result
     == (losses_match(places, copy_count)
-      and lead_to(lost_at_last(places, copy_count), last, none_lost(copy_count)))
+      and lead_to(lost_before(places, places.size, copy_count), last, none_lost(copy_count)))
 
   for at, place in places {
-    if not lead_to(
-      lost_at_last(places[..at], copy_count),
-      place.breaks,
-      losses_in(place.readings),
-    ) {
+    if not lead_to(lost_before(places, at, copy_count), place.breaks, losses_in(place.readings)) {
       return false
     }
   }
 
-  lead_to(lost_at_last(places, copy_count), last, none_lost(copy_count))
+  lead_to(lost_before(places, places.size, copy_count), last, none_lost(copy_count))
 }
 
 pub spec fn losses_match(places: [Place], copy_count: Size) -> Bool {
   every at, place in places {
-    lead_to(lost_at_last(places[..at], copy_count), place.breaks, losses_in(place.readings))
+    lead_to(lost_before(places, at, copy_count), place.breaks, losses_in(place.readings))
   }
 }
 
-pub fn lost_at_last(places: [Place], copy_count: Size) -> List<Bool> {
-  if places.last() is some(place) { losses_in(place.readings) } else { none_lost(copy_count) }
+// Who is lost at the place before this one.
+pub fn lost_before(places: [Place], index: Size, copy_count: Size) -> List<Bool> {
+  if places.get(index - 1) is some(place) {
+    losses_in(place.readings)
+  } else {
+    none_lost(copy_count)
+  }
 }
 
 pub spec fn reading_at(place: Place, witness: Int) -> [u8] {
@@ -110,7 +113,7 @@ spec fn Draft.says(self, witness: Int) -> [u8] {
 spec fn Draft.is_sound(self) -> Bool {
   (every place in @places { is_open_question(place, @marks.size) })
     and losses_match(@places, @marks.size)
-    and lead_to(lost_at_last(@places, @marks.size), @breaks, @is_lost())
+    and lead_to(lost_before(@places, @places.size, @marks.size), @breaks, @is_lost())
 }
 
 // Adds a piece to the end of each copy. Only those that survive are compared.

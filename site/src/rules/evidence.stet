@@ -160,6 +160,7 @@ fn clues(places: [Place], index: Int, gaps: [Gap?], left_out: [Int]) -> List<Lis
     }
 
     members = agreeing_with(places, index, witness, gaps, left_out: left_out)
+    prove share_a_rejected_reading(places, index, witness, witness, left_out)
     if members.size >= 2 { found.push_unique(members) }
   }
 
@@ -178,6 +179,10 @@ pub fn spelling_is_no_clue(
 
   verdict = places[index].as_spelling(printed)
   places[index].decide(verdict)
+  prove every it: Int {
+    not share_a_rejected_reading(places, index, it, it, left_out)
+  }
+
   groups(places, left_out: left_out).all(group => not group.places.has(index))
 }
 

@@ -87,7 +87,7 @@ pub fn do_differ(readings: [Text?]) -> Bool {
 }
 
 // Says of each copy whether it's lost.
-pub fn losses_in(readings: [Text?]) -> List<Bool> { readings.map(it => it is none) }
+pub fn losses_in(readings: List<Text?>) -> List<Bool> { readings.map(it => it is none) }
 
 // The readings of the copies that aren't lost.
 pub fn Place.surviving(self) -> List<Text> {
@@ -97,7 +97,9 @@ pub fn Place.surviving(self) -> List<Text> {
   }
 
   var found = List<Text>()
-  for it in @readings {
+  for at, it in @readings {
+    invariant found.size <= at
+
     if it is some(reading) { found.push(reading) }
   }
 
@@ -173,15 +175,23 @@ pub fn Place.standing(self, reading: Str) -> Standing {
 
 // Each reading once, in the order of the copies, and never by how many have it.
 pub fn Place.distinct_readings(self) -> List<Text> {
-  claim every reading in @surviving() { result.has(reading) }
+  claim every it in @readings {
+    if it is some(reading) { result.has(reading) }
+  }
+
   claim every reading in result { @readings.has(reading) }
   claim every i in 1..result.size { @first_holder(result[i - 1]) < @first_holder(result[i]) }
 
   var found = List<Text>()
   for at, reading in @readings {
     invariant every seen in found { @first_holder(seen) < at }
+    invariant every i in 0..at {
+      if @readings[i] is some(seen) { found.has(seen) }
+    }
 
-    found.push_unique(reading else continue)
+    text = reading else continue
+    prove found.has(text) or @first_holder(text) == at
+    found.push_unique(text)
   }
 
   found
@@ -220,12 +230,13 @@ pub fn Place.is_only_punctuation(self) -> Bool {
 
 // A copy that drops the end of a sentence has its shad early, so its place begins with the syllable
 // that has the shad. That reading is an omission too, though it isn't empty.
-pub fn Place.is_omission(self, reading: Str) -> Bool { falls_short(wording(reading), @surviving()) }
+pub fn Place.is_omission(self, reading: Str) -> Bool { falls_short(wording(reading), @readings) }
 
-fn falls_short(words: Str, readings: [Text]) -> Bool {
+fn falls_short(words: Str, readings: [Text?]) -> Bool {
   words.is_empty()
-    or (readings.all(other => "{wording(other)} ".starts_with("{words} "))
-      and readings.any(other => wording(other) != words))
+    or (readings.all(
+      it => it is none or (it is some(other) and "{wording(other)} ".starts_with("{words} "))
+    ) and readings.any(it => it is some(other) and wording(other) != words))
 }
 
 pub fn Place.is_open_punctuation(self) -> Bool { @verdict is none and @is_only_punctuation() }
@@ -233,7 +244,9 @@ pub fn Place.is_open_punctuation(self) -> Bool { @verdict is none and @is_only_p
 // The verdict that prints this reading, and calls all the others mere spelling.
 pub fn Place.as_spelling(self, printed: Str) -> Verdict {
   claim result.printed == printed and result.joins.is_empty()
-  claim every reading in @surviving() { result.spellings.has(wording(reading)) }
+  claim every it in @readings {
+    if it is some(reading) { result.spellings.has(wording(reading)) }
+  }
 
   var spellings = List<Text>()
   for reading in @surviving() { spellings.push_unique(wording(reading)) }
@@ -301,10 +314,12 @@ pub fn Place.joined_with(self, reading: Str) -> Int? {
 
 pub spec fn is_first_in_join(place: Place, first: Int, reading: Str) -> Bool {
   0 <= first < place.readings.size
-    and place.are_joined(reading, place.text_of(first))
+    and place.readings[first] is some(theirs)
+    and place.are_joined(reading, theirs)
     and every earlier in 0..first {
-      wording(place.text_of(earlier)) != wording(reading)
-        and not place.are_joined(reading, place.text_of(earlier))
+      if place.readings[earlier] is some(other) {
+        wording(other) != wording(reading) and not place.are_joined(reading, other)
+      }
     }
 }
 

@@ -150,6 +150,7 @@ spec fn is_unchanged(earlier: Work, was: Int, later: Work, now: Int) -> Bool {
 
 // The bytes at which a copy's reading starts and ends.
 spec fn span(places: [Place], index: Int, witness: Int) -> (Int, Int) {
+  opaque
   place = places.get(index) else return (0, 0)
   start = size_in(places[..index], witness) + text_before(place, witness).size
   (start, start + reading_at(place, witness).size)
@@ -184,7 +185,18 @@ fn sites_in_common(earlier: Work, later: Work) -> (List<Site>, List<Site>) {
 
   pairs = unchanged_copies(earlier, later)
   if pairs.is_empty() { return ([], []) }
-  (sites(earlier.places, pairs.map(pair => pair.0)), sites(later.places, pairs.map(pair => pair.1)))
+  old_sites = sites(earlier.places, pairs.map(pair => pair.0))
+  new_sites = sites(later.places, pairs.map(pair => pair.1))
+  prove is_unchanged(earlier, pairs[0].0, later, pairs[0].1)
+  prove every source in 0..earlier.places.size {
+    every index in 0..later.places.size {
+      (old_sites[source] == new_sites[index]) == every pair in pairs {
+        span(earlier.places, source, pair.0) == span(later.places, index, pair.1)
+      }
+    }
+  }
+
+  (old_sites, new_sites)
 }
 
 // Gives each such copy's position in both works.

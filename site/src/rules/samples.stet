@@ -130,7 +130,9 @@ const dhammapada_slips = [
   Slip { sigla: "BCD", was: "a sage", becomes: "a page" },
 ]
 
-pub const untouched_samples: List<Work> = Sample.all.map(sample => sample.work())
+pub fn is_untouched_sample(work: Work) -> Bool {
+  work.decided_count() == 0 and Sample.all.any(it => it.title == work.title and it.work() == work)
+}
 
 pub fn Sample.work(self) -> Work {
   claim result.is_all_open()

@@ -55,10 +55,7 @@ pub fn stemma_of(places: [Place], left_out: [Int] = []) -> Stemma {
   // No group has a copy that's left out, or one that's lost at any of its places.
   claim result.left_out == left_out
   claim every kin in result.families + result.doubts + result.apart {
-    every member in kin.group.members {
-      not left_out.has(member)
-        and every index in kin.group.places { places[index].readings.get(member) is some(some(_)) }
-    }
+    has_only_survivors(kin.group, places, left_out)
   }
 
   // No evidence is missing from all three.
@@ -75,12 +72,56 @@ pub fn stemma_of(places: [Place], left_out: [Int] = []) -> Stemma {
   }
 
   all = weighed_groups(places, left_out)
+  stemma = sorted_out(all, left_out)
+  prove every kin in all { has_only_survivors(kin.group, places, left_out) } by {
+    members_survive(kin.group, places, left_out)
+  }
+
+  stemma
+}
+
+// Each group is a family, in doubt or apart.
+fn sorted_out(all: [Kin], left_out: [Int]) -> Stemma {
+  claim result.left_out == left_out
+  claim every kin in result.families { all.has(kin) and not kin.group.is_apart }
+  claim every kin in result.doubts { all.has(kin) and not kin.group.is_apart }
+  claim every kin in result.apart { all.has(kin) and kin.group.is_apart }
+  claim every kin in all { (result.families + result.doubts + result.apart).has(kin) }
+  claim every a in result.families {
+    every b in result.families { are_nested_or_apart(a.group.members, b.group.members) }
+  }
+
+  claim every kin in result.families { outweighs_rivals(kin, result.families + result.doubts) }
+  claim every kin in result.doubts { not outweighs_rivals(kin, result.families + result.doubts) }
+
   weighed = all.filter(kin => not kin.group.is_apart)
   Stemma {
     families: prevailing(weighed),
     doubts: weighed.filter(kin => not prevails(kin, weighed)),
     apart: all.filter(kin => kin.group.is_apart),
     left_out: left_out.list(),
+  }
+}
+
+spec fn has_only_survivors(group: Group, places: [Place], left_out: [Int]) -> Bool {
+  every member in group.members {
+    not left_out.has(member)
+      and every index in group.places { places.get(index)?.readings.get(member) is some(some(_)) }
+  }
+}
+
+proof fn members_survive(group: Group, places: [Place], left_out: [Int]) {
+  require is_borne_out(group, places, left_out)
+  claim has_only_survivors(group, places, left_out)
+
+  prove every index in group.places {
+    every member in group.members {
+      share_a_rejected_reading(places, index, member, member, left_out)
+    }
+  }
+
+  prove every member in group.members {
+    share_a_rejected_reading(places, group.places[0], member, member, left_out)
   }
 }
 

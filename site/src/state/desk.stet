@@ -3,9 +3,11 @@ import storage
 import extra/undo
 import widgets/toasts
 import ../rules/place { Verdict }
-import ../rules/samples { Sample, untouched_samples }
+import ../rules/samples { Sample, is_untouched_sample }
 import ../rules/stemma { stemma_of }
-import ../rules/work { Work, follows_punctuation, has_left_out_set, has_remark_set, has_verdict_set }
+import ../rules/work {
+  Work, follows_punctuation, has_left_out_set, has_remark_set, has_verdict_set,
+}
 
 // Undo goes back to the place where the change was made, so that the editor sees what it undid.
 data Snapshot { work: Work, position: Int }
@@ -33,7 +35,7 @@ pub var last_decided: Int? = none
 
 pub live work = @store.value
 pub live stemma = stemma_of(@work.places, left_out: @work.left_out_positions())
-pub live is_sample = untouched_samples.has(@work)
+pub live is_sample = is_untouched_sample(@work)
 pub live is_unreadable = @store.is_unreadable
 pub live has_save_failed = @store.has_failed
 pub live can_undo = @history.can_undo()

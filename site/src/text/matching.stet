@@ -101,7 +101,10 @@ fn next_row(
   var cells = List<Cell>(), left = Cell {}
   for used in first..=last {
     var pairing = if used > 0 { pairing_cost(spellings, words[used - 1]) } else { 0 }
-    if slot.has_gap and used > 0 and (is_lost[used - 1] or is_lost[used]) { pairing = max(pairing, edge_cost) }
+    if slot.has_gap and used > 0 and (is_lost[used - 1] or is_lost[used]) {
+      pairing = max(pairing, edge_cost)
+    }
+
     skipping = skipping_of(slot, is_lost[used])
     left = Cell {
       pair: above.at(used - 1).cheapest(:pair, 0) + pairing,

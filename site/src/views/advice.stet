@@ -10,7 +10,11 @@ pub fn advice(stemma: Stemma, work: Work, index: Int, reading: Str) -> Text? {
   if standing == :spelling { return "A spelling is no evidence of kinship." }
 
   words = kinship(stemma, work, index, reading)
-  if stemma.left_out.is_empty() { words } else { "{words} {who_is_left_out(stemma, work.witnesses)}" }
+  if stemma.left_out.is_empty() {
+    words
+  } else {
+    "{words} {who_is_left_out(stemma, work.witnesses)}"
+  }
 }
 
 pub fn who_is_left_out(stemma: Stemma, witnesses: [Witness]) -> Text {

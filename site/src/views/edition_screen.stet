@@ -174,7 +174,9 @@ view LossNote(edition: Edition, loss: Loss) {
     <Sigla witnesses={edition.witnesses} chosen={[loss.witness]}/>
     "is lost "
     match loss.extent {
-      [first, last] => { "from " <Named landmark={first}/> " to " <Named landmark={last}/> }
+      [first, last] => {
+        "from " <Named landmark={first}/> " to " <Named landmark={last}/>
+      }
       [only] => { "at " <Named landmark={only}/> }
       else => "here, where no other copy has a syllable"
     }

@@ -48,7 +48,9 @@ pub view FamilyTree(stemma: Stemma, witnesses: [Witness], hues: [Int?], label: v
       }
     </ol>
   </div>
-  if not stemma.left_out.is_empty() { <p class="muted left-out">{who_is_left_out(stemma, witnesses)}</p> }
+  if not stemma.left_out.is_empty() {
+    <p class="muted left-out">{who_is_left_out(stemma, witnesses)}</p>
+  }
 }
 
 // Two scribes can make one slip by chance, so such a family shouldn't look as sure as the others.

@@ -40,7 +40,9 @@ pub view Folio(work: Work, index: Int) {
 view Context(column: Column) {
   <div class="column" class.differs={column.place is not none}>
     for i, cell in column.cells key i {
-      <span class="cell" class.torn={cell is none}>if cell is some(text) { <Syllable text={text}/> }</span>
+      <span class="cell" class.torn={cell is none}>
+        if cell is some(text) { <Syllable text={text}/> }
+      </span>
     }
   </div>
 }
@@ -49,7 +51,11 @@ view Differing(hues: [Int?], column: Column, is_first: Bool) {
   <div class="column">
     for i, cell in column.cells key i {
       <span class="cell" class.torn={cell is none} data-hue={hues[i]}>
-        if cell is some(text) { <Syllable text={text}/> } else if is_first { <em class="lost">"lost"</em> }
+        if cell is some(text) {
+          <Syllable text={text}/>
+        } else if is_first {
+          <em class="lost">"lost"</em>
+        }
       </span>
     }
   </div>
@@ -64,4 +70,6 @@ fn description(before: [Column], after: [Column]) -> Text {
   "The copies differ after “{around[0]}” and before “{around[1]}”"
 }
 
-fn first_surviving(column: Column) -> Text { column.cells.filter_map(cell => cell).first() else "[...]" }
+fn first_surviving(column: Column) -> Text {
+  column.cells.filter_map(cell => cell).first() else "[...]"
+}

@@ -35,7 +35,9 @@ pub view Sigla(witnesses: [Witness], chosen: [Int]) {
 // Says which copies are lost at a place, if any are.
 pub view Lost(witnesses: [Witness], place: Place) {
   if place.lost().is_empty() { return }
-  <span><em class="lost">"lost in"</em> " " <Sigla witnesses={witnesses} chosen={place.lost()}/></span>
+  <span>
+    <em class="lost">"lost in"</em> " " <Sigla witnesses={witnesses} chosen={place.lost()}/>
+  </span>
 }
 
 // Draw this for as long as closing or reloading the page would lose something.

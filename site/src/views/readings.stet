@@ -49,7 +49,8 @@ view Remark(index: Int, remark: Str) {
 
 view AllPunctuation() {
   live count = desk.work.places.count(place => place.is_open_punctuation())
-  live has_losses = desk.work.places.any(place => place.readings.has(none) and place.is_open_punctuation())
+  live has_losses =
+    desk.work.places.any(place => place.readings.has(none) and place.is_open_punctuation())
 
   if @count < 2 { return }
   <div class="row all-punctuation">
@@ -64,7 +65,9 @@ view AllPunctuation() {
         {witness.siglum}
       </button>
     }
-    if @has_losses { <span class="muted">"Those where it's lost stay open."</span> }
+    if @has_losses {
+      <span class="muted">"Those where it's lost stay open."</span>
+    }
   </div>
 }
 

@@ -61,7 +61,13 @@ pub view TreeScreen() {
         <data_table.Table
           table={@table}
           label="Shared rejected readings"
-          empty={if desk.stemma.apart.is_empty() { "No two copies share a rejected reading yet." } else { "None is shared yet where every copy in the tree survives." }}
+          empty={
+            if desk.stemma.apart.is_empty() {
+              "No two copies share a rejected reading yet."
+            } else {
+              "None is shared yet where every copy in the tree survives."
+            }
+          }
         >
           view cell(row, field) {
             if field == "places" {

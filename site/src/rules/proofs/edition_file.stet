@@ -40,7 +40,7 @@ spec fn has_losses_in_step(edition: Edition) -> Bool {
 }
 
 // No copy is lost before the text or after it.
-spec fn lost_at(edition: Edition, index: Int) -> [Bool] {
+pub spec fn lost_at(edition: Edition, index: Int) -> List<Bool> {
   if edition.entries.get(index) is some(entry) {
     entry.is_lost
   } else {

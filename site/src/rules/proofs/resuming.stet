@@ -37,10 +37,14 @@ spec fn are_one(place: Place, a: Text, b: Text) -> Bool {
   wording(a) == wording(b) or place.are_joined(a, b)
 }
 
+spec fn is_one_with(place: Place, reading: Text, witness: Int) -> Bool {
+  place.readings.get(witness) is some(some(other)) and are_one(place, reading, other)
+}
+
 proof fn first_is_noted(entry: Entry, place: Place, reading: Text, first: Int) {
   require records(entry, place), place.readings.has(reading), 0 <= first < place.readings.size
-  require are_one(place, reading, place.text_of(first))
-  require every earlier in 0..first { not are_one(place, reading, place.text_of(earlier)) }
+  require is_one_with(place, reading, first)
+  require every earlier in 0..first { not is_one_with(place, reading, earlier) }
   claim leads_to(entry, reading, first)
 
   if place.are_joined(reading, place.text_of(first)) {
@@ -64,7 +68,10 @@ proof fn join_is_noted(entry: Entry, place: Place, a: Text, b: Text) {
   if place.are_joined(a, b)
       and place.readings.find_where(it => it is some(other) and are_one(place, a, other))
         is some(first) {
-    prove every it in place.surviving() { are_one(place, a, it) == are_one(place, b, it) }
+    prove every at in 0..place.readings.size {
+      is_one_with(place, a, at) == is_one_with(place, b, at)
+    }
+
     first_is_noted(entry, place, a, first)
     first_is_noted(entry, place, b, first)
   }
@@ -135,10 +142,14 @@ proof fn joins_are_recovered(entry: Entry, original: Place, place: Place) {
   claim every variant in entry.variants { has_join_of(variant, place) } by {
     prove is_note_on(variant, original)
     prove place.readings[variant.holders[0]] == variant.text
-    prove every other in place.surviving() {
-      place.are_joined(variant.text, other) == original.are_joined(variant.text, other)
+    prove every it in place.readings {
+      if it is some(other) {
+        place.are_joined(variant.text, other) == original.are_joined(variant.text, other)
+      }
     } by {
-      if place.verdict is some(found) and wording(variant.text) != wording(other) {
+      if it is some(other)
+          and place.verdict is some(found)
+          and wording(variant.text) != wording(other) {
         join_is_recovered(entry, original, found, variant.text, other)
       }
     }
