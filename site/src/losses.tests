@@ -66,6 +66,8 @@ test "a group that's listed apart says who is lost at each of its places" {
   tab = open_page(following(work_of(copies), 0))
   expect lists(tab) == ([], ["B C 3 1 where D is lost 2 where D E are lost 3 where E is lost"])
   expect tab.is_visible("None is shared yet where every copy in the tree survives.")
+  tab.click("E: Copy 5")
+  expect lists(tab) == (["B C 1 Family α 3"], ["B C 2 1 2 where D is lost"])
 }
 
 test "a place shows who is lost there, and they have no reading" {

@@ -110,7 +110,7 @@ view LeftOut() {
 }
 
 view ListedApart() {
-  live found = desk.stemma.apart.map(kin => apart_row(kin, desk.work))
+  live found = desk.stemma.apart.map(kin => apart_row(kin, desk.work, desk.stemma.left_out))
   live table = data_table.table(@found, row => row.copies, apart_columns)
 
   <section class="apart">
@@ -176,10 +176,11 @@ fn row(kin: Kin, witnesses: [Witness], finding: Str) -> Row {
   }
 }
 
-fn apart_row(kin: Kin, work: Work) -> ApartRow {
+fn apart_row(kin: Kin, work: Work, left_out: [Int]) -> ApartRow {
   var places = Map<Text, List<Int>>()
   for index in kin.group.places {
-    places.get_or_insert(sigla_are(work.witnesses, work.places[index].lost()), []).push(index)
+    lost = work.places[index].lost().filter(witness => not left_out.has(witness))
+    places.get_or_insert(sigla_are(work.witnesses, lost), []).push(index)
   }
 
   ApartRow {
