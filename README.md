@@ -24,7 +24,8 @@ have no Tibetan. There's one in English too. Their copies and slips are made up,
   Where two rejected readings are one slip, use "Join as a spelling of" beside either.
   "Separate it" takes that back.
 - **Places** lists every place, to search or filter.
-- **Tree** has the family tree, and the evidence for and against each family.
+- **Tree** has the family tree, and the evidence for and against each family. Untick a copy there to leave
+  it out.
 - **Edition** has the text and its notes, and rebuilds any copy from them. The file that you download
   there is plain text, and is also your backup: open it again to get back every copy and verdict.
 - **Copies** takes up to 26 copies, typed or as UTF-8 files, all in Tibetan script or all in Wylie.
@@ -43,14 +44,17 @@ an omission.
   has no reading, and following its punctuation leaves open the places where it's lost.
 - Where no copy survives, the edition prints the first copy's mark once. After it comes the punctuation
   that all the marks have, or a space if they differ in that.
-- Each loss has one note, and the text shows where it begins and ends.
+- Each loss has one note, and the text shows where it begins and ends: ⌈D and D⌉ on the screen and in print,
+  and ⟦D lost from here⟧ and ⟦D lost to here⟧ in the downloaded file, whose note has the mark as typed.
 - Families come only from places where every copy in the tree survives. What's shared at other places is
   listed apart, and counts neither way. Advice goes by each family's surviving members, and names the
-  smallest family that fits.
+  smallest family that fits. A reading that only one copy has is still just that copy's.
 - Any copy can be left out of the tree, and put back. That's kept in the browser and can be undone, but
-  isn't in the downloaded edition. It lasts until the copy is removed.
+  isn't in the downloaded edition. It lasts until the copy is removed. The copy is still aligned, so it
+  still makes places, and if its reading is printed, all the others may be one family.
 - Marking or unmarking a loss is a correction like any other, and being lost isn't a new wording. Marks in
-  older work and editions take effect when a copy is next saved.
+  older work and editions take effect when a copy is next saved. **A build from before there were losses
+  can't read work that this one has saved,** and refuses an edition that has a loss.
 - **Where losses meet and no copy bridges them, the order of what survives is a guess.** Pieces overlap
   where their syllables match, and otherwise the earlier copy's comes first, as far as the marks allow.
 
@@ -61,38 +65,52 @@ an omission.
   remarks and the title change no copy. Adding, correcting or removing a copy leaves every other with
   its letter, its name and its text, and a copy that's saved has just the name and text it was given.
   The form replaces a copy only if that still has the name and text that the form began with.
-- Proved: rebuilding a copy from the edition and its notes gives all that it says. The notes have
-  every reading that isn't printed, with just the copies that have it, and the editor's own label, join
-  and remark.
-- Proved: the file that's written for any work opens again. It gives back the title, each copy's
-  letter, name and text, what's printed, which readings are rejected, joined or mere spelling, and each
-  remark. Whatever notes are read from a file, it opens only as a work of which they're all true. The
-  one exception is a note that rejects the very words which are printed or called mere spelling, as an
-  older edition's may. That reading opens as mere spelling.
-- Checked on every call: that the alignment cuts inside the texts, and that a new copy gets a letter
-  of its own. If not, the change stops and nothing is saved.
+- Proved: rebuilding a copy from the edition and its notes gives all that it says, marks and all. The
+  notes have every reading that isn't printed, with just the copies that have it, and the editor's own
+  label, join and remark.
+- Proved: the file that's written for any work opens again. It gives back the title, each copy's letter,
+  name, text and losses, what's printed, which readings are rejected, joined or mere spelling, and each
+  remark. Whatever notes are read from a file, it opens only as a work of which they're all true. The one
+  exception is a note that rejects the very words which are printed or called mere spelling, as an older
+  edition's may. That reading opens as mere spelling.
+- Checked on every call: that the alignment cuts inside the texts, ends each loss and gives a lost copy
+  no text, and that a new copy gets a letter of its own. If not, the change stops and nothing is saved.
 - Only tested: the way from the form or a copy's file to the text that's saved, line endings included.
   Also the browser's downloads and storage, upgrading older work, an edition that has gained carriage
   returns or has spaces added to its notes, refusing one that's cut short, keeping remarks when the
   copies change, and drawing the notes.
 
 **Only shared rejected readings count as evidence of kinship, and spelling variants never do.**
-- Proved: each group, whether it's a family or in doubt, has at least one place as evidence, and lists
-  none twice. At every such place, the editor neither printed its members' words nor called them mere
-  spelling. They're the same words, or spellings that the editor joined, or the same omission. That
+- Proved: each group, whether it's a family, in doubt or apart, has at least one place as evidence, and
+  lists none twice. At every such place, the editor neither printed its members' words nor called them
+  mere spelling. They're the same words, or spellings that the editor joined, or the same omission. That
   means the same gap, followed through the places on each side for as long as a copy is silent. The group
-  has all the copies that share the reading, and never just some. A place that's called mere spelling
-  gives no evidence. Wherever two copies do share a rejected reading, some group has both and that place.
+  has all the copies in the tree that share the reading, and never just some. A place that's called mere
+  spelling gives no evidence. Wherever two of them do share a rejected reading, some group has both and
+  that place.
 - Proved: only rejected readings can be joined, and not an omission. Joining two makes their joins one.
   Separating a reading, or calling it mere spelling, takes it out of its join. No other join changes.
 - Proved: a family's count of slips is from one to the number of its places, and is one if all those
   places lie in a single gap in one of its copies. A group is a family just if it has more slips than
-  every group that cuts across it, so any two families are nested or apart.
+  every group that cuts across it, leaving aside what's listed apart. So two families are nested or have
+  no copy in common.
 - Only tested: what "the same words" means, on which all those proofs rest. It's the same syllables,
   whatever the spacing or punctuation, and in any encoding that Unicode calls canonically equivalent.
   The tests go through every character of Tibetan script. Also only tested are which readings are
   omissions, just where a gap ends inside a place, and which other places count as one slip. So are the
   drawing, its advice, and that copies with the same words are aligned alike.
+
+**A loss is never a reading, and never evidence for or against a family.**
+- Proved: a copy is lost at just the places between the two ends of one of its losses. It has no reading
+  there to print or note, and at every place two copies that survive do differ.
+- Proved: families and groups in doubt rest only on places where every copy in the tree survives. No group
+  has a copy that's lost at one of its places, or that's left out.
+- Only tested: finding the marks, which stretch each loss is set against, and what the screen's notes say
+  of it. Also that a left-out copy has no say in the count of slips, and stays out when the copies change.
+
+**Without the editor's verdict, the edition prints only what all the surviving copies agree on.**
+- Proved: the text between places is in every copy that isn't lost there, and an open place prints nothing.
+- Only tested: that where no copy survives, the text is one mark.
 
 **The page never chooses a reading by majority on the editor's behalf.**
 - Proved: every place starts open. The edition prints just the reading in a place's verdict, which is
@@ -103,9 +121,10 @@ an omission.
   - A reading's own buttons, or a key's command, give a verdict that prints it at the current place,
     and joins nothing. Other buttons reopen a place, move a wording between rejected and mere spelling,
     or join or separate it. None of them changes another place.
-  - Following a copy's punctuation settles just the open places where all the copies have the same
-    words, and prints what that copy has.
-  - A remark or a title changes no verdict.
+  - Following a copy's punctuation settles just the open places where it survives and all the survivors
+    have the same words, and prints what that copy has.
+  - A remark or a title changes no verdict. Leaving a copy out of the tree, or putting it back, changes
+    nothing that an edition has.
   - When the copies change, a verdict is one that the editor gave at the same spot, at a place that
     had every wording which is there now. The same spot is the same bytes in every unchanged copy.
     Such a verdict is always kept, if some copy still has its reading and the spot had just one place.
@@ -160,11 +179,12 @@ of the Wylie.
 - Tabs share the work. If one has missed another's save, its next change is refused, and it catches up.
   A correction to a copy that another tab has changed meanwhile is saved as a new copy.
 - A browser keeps about 5 MB. Six copies of 50,000 syllables took under half of that, about three
-  seconds to align, and a third of a second for a verdict. If a save fails, the page says so.
+  seconds to align, and a third of a second for a verdict. Aligning takes twice as long if no copy is whole.
+  If a save fails, the page says so.
 
 ## The code
 
-In site/src, text/ cuts and aligns syllables, rules/ has the rules and their claims, state/ has what
+In site/src, text/ finds marks, and cuts and aligns syllables, rules/ has the rules and their claims, state/ has what
 the page remembers, and views/ draws it. app.stet has the claims about the whole page, and the page's
 tests are beside it. rules/proofs/ has the lemmas for the edition's file and its joins.
 
