@@ -54,10 +54,6 @@ pub fn leaves(edition: Edition) -> List<Leaf> {
 
 pub fn Run.has_note(self) -> Bool { self is :entry(_) | :loss_begins(_) }
 
-pub fn Leaf.entries(self) -> List<Int> {
-  @runs.filter_map(run => if run is :entry(index) { some(index) } else { none })
-}
-
 // The copy has something on this leaf, if only a mark.
 pub fn Leaf.has_part_of(self, edition: Edition, witness: Int) -> Bool {
   @runs.any(run => match run {

@@ -22,7 +22,7 @@ test "a full leaf ends with its line, and keeps its own notes" {
     Leaf { runs: [:shared(line, both), :entry(0), :shared("ga\n", both)] },
     Leaf { runs: [:entry(1), :shared("ga", both)] },
   ]
-  expect found[1].entries() == [1]
+  expect found[1].runs.filter(run => run.has_note()) == [Run.entry(1)]
 }
 
 test "a text with no line breaks is still divided" {

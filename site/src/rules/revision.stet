@@ -211,9 +211,22 @@ fn unchanged_copies(earlier: Work, later: Work) -> List<(Int, Int)> {
   known = transcripts_of(earlier)
   var pairs = List<(Int, Int)>()
   for now, transcript in transcripts_of(later) {
+    // Without these, the proof takes a long search.
+    invariant every pair in pairs { is_unchanged(earlier, pair.0, later, pair.1) }
+    invariant every was in 0..earlier.witnesses.size {
+      every done in 0..now {
+        if is_unchanged(earlier, was, later, done) { pairs.has((was, done)) }
+      }
+    }
+
     was = known.find_where(
       it => it.witness.siglum == transcript.witness.siglum and it.text == transcript.text
     )
+
+    prove every other in 0..earlier.witnesses.size {
+      is_unchanged(earlier, other, later, now) == (was == other)
+    }
+
     pairs.push((was else continue, now))
   }
 
