@@ -81,6 +81,7 @@ pub fn collate(texts: [Text]) -> Collation {
 
   var draft = Draft { marks: List.filled(texts.size, none) }, starts = List.filled(texts.size, 0)
   for cut in cutting.cuts(texts) {
+    // The draft is a true collation of each text up to its start.
     invariant draft.is_sound() and draft.marks.size == texts.size and starts.size == texts.size
     invariant every witness, text in texts {
       0 <= starts[witness] <= text.size and draft.says(witness) == text.bytes[..starts[witness]]

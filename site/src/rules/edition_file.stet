@@ -36,7 +36,7 @@ pub spec fn is_writable(edition: Edition) -> Bool {
   are_lettered(edition.witnesses) and names_holders(edition.entries) and has_losses_in_step(edition)
 }
 
-pub spec fn names_holders(entries: [Entry]) -> Bool {
+spec fn names_holders(entries: [Entry]) -> Bool {
   every entry in entries {
     every variant in entry.variants { variant.holders.size >= 1 }
   }

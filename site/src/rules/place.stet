@@ -97,9 +97,7 @@ pub fn Place.surviving(self) -> List<Text> {
   }
 
   var found = List<Text>()
-  for at, it in @readings {
-    invariant found.size <= at
-
+  for it in @readings {
     if it is some(reading) { found.push(reading) }
   }
 
@@ -185,13 +183,8 @@ pub fn Place.distinct_readings(self) -> List<Text> {
   var found = List<Text>()
   for at, reading in @readings {
     invariant every seen in found { @first_holder(seen) < at }
-    invariant every i in 0..at {
-      if @readings[i] is some(seen) { found.has(seen) }
-    }
 
-    text = reading else continue
-    prove found.has(text) or @first_holder(text) == at
-    found.push_unique(text)
+    found.push_unique(reading else continue)
   }
 
   found

@@ -1,7 +1,7 @@
 // Takes up the work again from an edition, by rebuilding what each copy says at each place.
 import ../text/syllables { wording }
-import ./breaks { lead_to, size_is_kept }
-import ./collation { Collation, are_in_step, losses_match, lost_before }
+import ./breaks { size_is_kept }
+import ./collation { Collation, are_in_step, lost_before }
 import ./edition {
   Edition, Entry, Variant, edition_of, has_join_of, is_edition_of, is_note_on, records,
 }
@@ -99,7 +99,6 @@ pub fn by_way_of_file(work: Work) -> Work {
   edition = edition_of(work)
   proof edition_is_writable(edition, work)
   file = edition_file.write(edition)
-  prove edition_file.is_file_of(file, edition)
   if not is_edition_file(file) { fail Damaged { reason: "It has no heading." } }
   as_read = edition_file.read(file)
   prove as_read == edition and is_edition_of(as_read, work)
@@ -114,19 +113,8 @@ proof fn edition_is_writable(edition: Edition, work: Work) {
   require is_edition_of(edition, work)
   claim edition_file.is_writable(edition)
 
-  prove are_lettered(edition.witnesses)
-  prove edition_file.names_holders(edition.entries)
-  prove losses_match(work.places, work.witnesses.size)
   prove every index in 0..=edition.entries.size {
     edition_file.lost_at(edition, index - 1) == lost_before(work.places, index, work.witnesses.size)
-  }
-
-  prove every index in 0..=edition.entries.size {
-    lead_to(
-      edition_file.lost_at(edition, index - 1),
-      edition.breaks_before(index),
-      edition_file.lost_at(edition, index),
-    )
   }
 
   prove every index in 0..=edition.entries.size {

@@ -223,6 +223,7 @@ fn unchanged_copies(earlier: Work, later: Work) -> List<(Int, Int)> {
       it => it.witness.siglum == transcript.witness.siglum and it.text == transcript.text
     )
 
+    // No two copies have one letter, so the first that's found is the only one.
     prove every other in 0..earlier.witnesses.size {
       is_unchanged(earlier, other, later, now) == (was == other)
     }

@@ -119,10 +119,6 @@ proof fn members_survive(group: Group, places: [Place], left_out: [Int]) {
       share_a_rejected_reading(places, index, member, member, left_out)
     }
   }
-
-  prove every member in group.members {
-    share_a_rejected_reading(places, group.places[0], member, member, left_out)
-  }
 }
 
 spec fn outweighs_rivals(kin: Kin, all: [Kin]) -> Bool {

@@ -123,7 +123,6 @@ proof fn text_has_no_return(edition: Edition, index: Int, at: Int) {
 
   if edition.breaks_before(index).get(at) is some(edge) {
     escapes_leave_no_mark(edge.before)
-    edge_is_plain(edge, edition.witnesses)
     text_has_no_return(edition, index, at + 1)
   } else if edition.entries.get(index) is some(entry) {
     escapes_leave_no_mark(entry.before)
@@ -132,11 +131,6 @@ proof fn text_has_no_return(edition: Edition, index: Int, at: Int) {
   } else {
     escapes_leave_no_mark(edition.ending)
   }
-}
-
-proof fn edge_is_plain(edge: Break, witnesses: [Witness]) {
-  require are_lettered(witnesses)
-  claim has_no_bracket(edge_mark(edge, witnesses)) and not edge_mark(edge, witnesses).has('\r')
 }
 
 spec fn starts_with_mark(rest: Str, shared: Text, inside: [u8], more: [u8]) -> Bool {
@@ -181,7 +175,6 @@ proof fn next_mark_is_found(rest: Str, edition: Edition, index: Int, at: Int) {
   claim starts_with_next(rest, edition, index, at)
 
   if edition.breaks_before(index).get(at) is some(edge) {
-    edge_is_plain(edge, edition.witnesses)
     mark_is_found(
       rest,
       edge.before,
@@ -189,6 +182,7 @@ proof fn next_mark_is_found(rest: Str, edition: Edition, index: Int, at: Int) {
       text_from(edition, index, at + 1),
     )
   } else if edition.entries.get(index) is some(entry) {
+    // A place's mark is found in the same way as a loss's.
     mark_is_plain(entry.printed, index + 1)
     mark_is_found(
       rest,
