@@ -77,8 +77,8 @@ an omission.
   no text, and that a new copy gets a letter of its own. If not, the change stops and nothing is saved.
 - Only tested: the way from the form or a copy's file to the text that's saved, line endings included.
   Also the browser's downloads and storage, upgrading older work, an edition that has gained carriage
-  returns or has spaces added to its notes, refusing one that's cut short, keeping remarks when the
-  copies change, and drawing the notes.
+  returns or has spaces added to its notes, refusing one that's cut short or whose note on a loss
+  doesn't match its text, keeping remarks when the copies change, and drawing the notes.
 
 **Only shared rejected readings count as evidence of kinship, and spelling variants never do.**
 - Proved: each group, whether it's a family, in doubt or apart, has at least one place as evidence, and
