@@ -32,6 +32,24 @@ have no Tibetan. There's one in English too. Their copies and slips are made up,
 
 Tibetan script can be shown in Wylie, which a device with no Tibetan font gets to begin with.
 
+## Settling a recurring spelling
+
+Once a verdict calls another wording mere spelling, the page offers to do the same wherever that spelling
+recurs. The offer is shown with the verdict, names the spellings, and says how many places it would settle.
+
+- The spellings are the printed wording and those that the verdict calls mere spelling, as far as some
+  copy still has them there. There's no offer if one of them is an omission, or if it would settle nothing.
+- Another place is alike if its surviving copies have at least two of those spellings and no other wording,
+  whichever copy has which, and whatever the spacing and punctuation. A copy that's left out of the tree counts.
+- Taking the offer calls each open place that's alike mere spelling, and prints the editor's wording with
+  the punctuation that it has there. **If no copy has that wording there, the place stays open** and isn't
+  counted, since the edition never prints what no copy says.
+- **If the wording has more than one punctuation there,** it follows the first copy that has it and whose
+  reading the editor printed, or else just the first copy that has it. How many have each plays no part.
+- It's one step for Undo. If it settles the place that's showing, the queue moves on to the next open one.
+- The settled places have ordinary verdicts, keep their remarks, and can each be reopened alone. No standing
+  rule is kept, so a place that appears later starts open.
+
 ## Copies with lost leaves
 
 Type `[...]` or `[…]` wherever a copy's text is lost. The page never guesses a loss, so an unmarked gap is
