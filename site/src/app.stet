@@ -34,6 +34,7 @@ claim never uses desk.save except [
   desk.join,
   desk.separate,
   desk.follow_punctuation_of,
+  desk.take_offer,
   desk.annotate,
   desk.retitle,
   desk.set_left_out,
@@ -61,6 +62,7 @@ claim never uses desk.toggle_spelling except [readings.Judgment]
 claim never uses desk.join except [readings.Joins]
 claim never uses desk.separate except [readings.Joins]
 claim never uses desk.follow_punctuation_of except [readings.AllPunctuation]
+claim never uses desk.take_offer except [readings.SpellingOffer]
 claim never uses desk.set_left_out except [tree_screen.CopiesInTree]
 
 view Page() {

@@ -1,7 +1,7 @@
 import json
 import test_tabs { BrowserTab, css, open_tab }
 import ./rules/helpers { following, work_of }
-import ./visits { judge, open_edition, open_page, tally }
+import ./visits { downloaded, edited_text, judge, open_edition, open_page, tally }
 
 with test_tabs
 
@@ -103,17 +103,6 @@ test "the mark is explained where copies are added, and copies that agree have n
 }
 
 // ## The edition
-
-fn edited_text(tab: BrowserTab) -> Text {
-  tab.click("Edition")
-  tab.texts(css(".sheet .text")).join("")
-}
-
-fn downloaded(tab: BrowserTab) -> Text {
-  tab.click("Edition")
-  tab.click("Download the edition")
-  tab.downloads().last()?.text() else panic("nothing was downloaded")
-}
 
 test "a loss has one note, the text shows its ends, and each place in it says who is lost" {
   tab = open_page(following(work_of(cut_short), 0))

@@ -35,6 +35,17 @@ pub fn evidence(tab: BrowserTab) -> List<Text> {
   tab.texts(css("tbody tr"))
 }
 
+pub fn edited_text(tab: BrowserTab) -> Text {
+  tab.click("Edition")
+  tab.texts(css(".sheet .text")).join("")
+}
+
+pub fn downloaded(tab: BrowserTab) -> Text {
+  tab.click("Edition")
+  tab.click("Download the edition")
+  tab.downloads().last()?.text() else panic("nothing was downloaded")
+}
+
 pub fn open_edition(tab: BrowserTab, file: Str) {
   tab.add_file("edition.txt", "text/plain", file.bytes)
   tab.type(css("aside input[type=file]"), "edition.txt")

@@ -11,9 +11,7 @@ data Precedent { printed: Text, others: List<Text>, holders: List<Int> }
 
 // The offer that goes with the verdict at one place.
 pub fn offer_at(work: Work, index: Int) -> Offer? {
-  require 0 <= index < work.places.size
-
-  precedent = try precedent_at(work.places[index])
+  precedent = try precedent_at(try work.places.get(index))
   count = work.places.count(place => precedent.reading_for(place) is not none)
   if count == 0 { return none }
   Offer { spellings: [precedent.printed] + precedent.others, count }

@@ -3,6 +3,7 @@ import storage
 import extra/undo
 import widgets/toasts
 import ../rules/place { Verdict }
+import ../rules/recurring
 import ../rules/samples { Sample, is_untouched_sample }
 import ../rules/stemma { stemma_of }
 import ../rules/work {
@@ -105,6 +106,18 @@ pub fn follow_punctuation_of(witness: Int) {
   next.follow_punctuation_of(witness)
   if not save(next) { return }
   (@position, @last_decided) = (@work.next_open(@current) else @current, none)
+}
+
+// Carries the verdict at one place to wherever its spellings recur.
+pub fn take_offer(index: Int) {
+  shown = @current
+  was_open = @work.places[shown].verdict is none
+  var next = copy @work
+  recurring.take_offer(edit next, index)
+  if not save(next) { return }
+  if was_open and @work.places[shown].verdict is not none {
+    @position = @work.next_open(shown) else shown
+  }
 }
 
 pub fn annotate(index: Int, remark: Str) {

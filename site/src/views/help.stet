@@ -11,7 +11,8 @@ pub view Help() {
         " the reading that the edition should print, which rejects the others. If they're only "
         "different ways to write one word, press "
         <b>"Mere spelling"</b>
-        " beside the form that you want."
+        " beside the form that you want. If those spellings recur, the page offers to settle the other "
+        "places in the same way."
       </p>
       <p>
         "Scribes seldom make the same slip by chance, so copies that share a rejected reading "

@@ -101,6 +101,26 @@ ol {
   background: color-mix(in oklab, var(--ink) 85%, var(--paper));
 }
 
+.offer {
+  display: flex;
+  flex-basis: 100%;
+  flex-wrap: wrap;
+  align-items: center;
+  gap: 0.3rem 0.8rem;
+  padding: 0.45rem 0.9rem;
+  border-radius: 8px;
+  background: color-mix(in oklab, var(--gold) 20%, var(--paper));
+  overflow-wrap: anywhere;
+}
+
+.offer > span {
+  flex: 1 1 16rem;
+}
+
+.last .offer {
+  margin-top: 0.3rem;
+}
+
 .after {
   display: flex;
   flex-wrap: wrap;

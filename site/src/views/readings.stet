@@ -1,5 +1,6 @@
 // The readings at one place, with the buttons that give a verdict.
 import ../rules/place { Place, Standing, Verdict }
+import ../rules/recurring { offer_at }
 import ../rules/work { sigla_are }
 import ../state/commands
 import ../state/desk
@@ -7,7 +8,7 @@ import ../state/script
 import ../text/syllables { has_tibetan, wording }
 import ../text/wylie { to_wylie }
 import ./advice { advice }
-import ./parts { AskBeforeLeaving, Reading, Sigla, hue, legible }
+import ./parts { AskBeforeLeaving, Reading, Sigla, Words, hue, legible }
 
 pub view Readings(index: Int, place: Place) {
   <div class="readings">
@@ -21,6 +22,7 @@ pub view Readings(index: Int, place: Place) {
       <p class="absent">"{sigla_are(desk.work.witnesses, place.lost())} lost here."</p>
     }
     if place.is_open_punctuation() { <AllPunctuation/> }
+    <SpellingOffer index={index}/>
     <div class="after">
       <Remark index={index} remark={place.remark}/>
       if place.verdict is not none {
@@ -69,6 +71,43 @@ view AllPunctuation() {
       <span class="muted">"Those where it's lost stay open."</span>
     }
   </div>
+}
+
+// Offers to carry the verdict at a place to wherever its spellings recur.
+view SpellingOffer(index: Int) {
+  claim before desk.take_offer(at) { at == index }
+
+  offer = offer_at(desk.work, index) else return
+  label = "Settle {offer.count.with_noun("place", "places")}"
+
+  <div class="offer">
+    <span>
+      "The spellings "
+      for i, words in offer.spellings key words {
+        if i > 0 {
+          if i + 1 < offer.spellings.size { ", " } else { " and " }
+        }
+        <Spelling words={words}/>
+      }
+      " recur elsewhere. Call them mere spelling there too, and print "
+      <Spelling words={offer.spellings[0]}/>
+      "?"
+    </span>
+    <button
+      class="small"
+      aria-label="{label} like place {index + 1}"
+      on.click={desk.take_offer(index)}
+    >
+      {label}
+    </button>
+  </div>
+}
+
+// A wording has spaces between its syllables, where Tibetan script has a tsheg.
+view Spelling(words: Text) {
+  "“"
+  <Words text={if has_tibetan(words) { words.replace(" ", "་") } else { words }}/>
+  "”"
 }
 
 fn prompt(place: Place) -> Str {
@@ -142,6 +181,7 @@ pub view LastVerdict(index: Int) {
         <Judgment index={index} place={place} reading={reading} number={i + 1}/>
       </p>
     }
+    <SpellingOffer index={index}/>
   </aside>
 }
 
