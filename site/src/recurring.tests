@@ -1,5 +1,6 @@
 // The offer to settle a spelling wherever it recurs.
 import json
+import random
 import test_tabs { BrowserTab, css, open_tab }
 import ./rules/helpers { following, work_of }
 import ./visits { downloaded, edited_text, evidence, heading, judge, open_page, tally }
@@ -226,4 +227,37 @@ test "an offer in a tab that was asleep isn't saved over what another has decide
   tab.store(:unsent, "work", newer, is_heard: false)
   tab.click("Settle 2 places like place 1")
   expect tab.stored(:unsent, "work") == newer and tab.screen().contains("That wasn't saved")
+}
+
+// In each run of thirty syllables, some of the six copies have med and the rest myed. One also has
+// a slip there, another drops a syllable, and a third breaks its line.
+fn long_copy(witness: Int, runs: Int) -> Text {
+  letters = "ཀཁགངཅཉཏདནཔབཚཞཡརལཤ".char_list()
+  var rng = random.new(1), text = ""
+  for run in 0..runs {
+    for at in 0..30 {
+      usual =
+        "{letters[rng.below(letters.size)]}{["", "\u{f72}", "\u{f74}", "\u{f7c}"][rng.below(4)]}ང་"
+      text.add(match at {
+        2 => if witness > 0 and (run + witness) % 3 == 0 { "མྱེད་" } else { "མེད་" }
+        10 if witness == run % 6 => "ཧཱ་"
+        18 if witness == (run + 1) % 6 => ""
+        26 if witness == (run + 2) % 6 => "{usual}\n"
+        else => usual
+      })
+    }
+  }
+
+  text
+}
+
+test "a spelling is settled at a thousand places in six long copies, and stays so after a reload" {
+  set_time_limit(5m)
+  work = work_of(List.filled_by(6, witness => long_copy(witness, 1000)))
+  tab = open_page(work)
+  expect tally(tab) == "0 decided, 4000 open"
+  judge(tab, "s1")
+  tab.click("Settle 999 places like place 1")
+  tab.reload()
+  expect tally(tab) == "1000 decided, 3000 open" and heading(tab) == "Place 2 of 4000"
 }
