@@ -11,7 +11,21 @@ data Precedent { printed: Text, others: List<Text>, holders: List<Int> }
 
 // The offer that goes with the verdict at one place.
 pub fn offer_at(work: Work, index: Int) -> Offer? {
-  precedent = try precedent_at(try work.places.get(index))
+  claim (result is not none)
+    == (work.places.get(index) is some(source) and settled_count(work.places, source) > 0)
+
+  claim if result is some(offer) and work.places.get(index) is some(source) {
+    offer.count == settled_count(work.places, source)
+      and offer.spellings.first() == printed_words(source)
+      and every words: Text { offer.spellings.has(words) == is_spelling_at(source, words) }
+  }
+
+  source = try work.places.get(index)
+  precedent = try precedent_at(source)
+  prove every place in work.places { precedent.fits(place) == settles(source, place) } by {
+    fits_if_settled(precedent, source, place)
+  }
+
   count = work.places.count(place => precedent.reading_for(place) is not none)
   if count == 0 { return none }
   Offer { spellings: [precedent.printed] + precedent.others, count }
@@ -19,35 +33,171 @@ pub fn offer_at(work: Work, index: Int) -> Offer? {
 
 pub fn take_offer(edit work: Work, index: Int) {
   require 0 <= index < work.places.size
+  claim carries_verdict(old work, work, index)
+  claim every witness in 0..work.witnesses.size { work.says(witness) == (old work).says(witness) }
+
+  // No place that was decided changes, and no reading is newly rejected.
+  claim every i, was in (old work).places {
+    if was.verdict is none { work.places[i].state() != :chosen } else { work.places[i] == was }
+  }
+
+  // It settles just as many places as the offer said.
+  claim if offer_at(old work, index) returns offer {
+    work.open_count() == (old work).open_count() - (offer?.count else 0)
+  }
 
   precedent = precedent_at(work.places[index]) else return
+  spec earlier = work
   for at in 0..work.places.size {
+    invariant work.has_copies_of(earlier)
+    invariant work.title == earlier.title and work.left_out == earlier.left_out
+    invariant every i, was in earlier.places {
+      if i < at {
+        is_carried_to(work.places[i], was, earlier.places[index])
+      } else {
+        work.places[i] == was
+      }
+    }
+
+    invariant work.open_count()
+      == earlier.open_count() - settled_count(earlier.places[..at], earlier.places[index])
+
+    proof fits_if_settled(precedent, earlier.places[index], earlier.places[at])
+    prove work.places[at] == earlier.places[at]
+    spec before = work
     if precedent.reading_for(work.places[at]) is some(printed) {
       work.decide(at, work.places[at].as_spelling(printed))
+      prove every i in 0..work.places.size {
+        (work.places[i].verdict is none) == (i != at and before.places[i].verdict is none)
+      }
+
+      prove before.places[at].verdict is none
+      prove work.open_count() == before.open_count() - 1
     }
+
+    prove is_carried_to(work.places[at], earlier.places[at], earlier.places[index])
+  }
+}
+
+// The places that the verdict settles are mere spelling, and keep their remarks. No other changes.
+pub spec fn carries_verdict(earlier: Work, later: Work, index: Int) -> Bool {
+  source = earlier.places.get(index) else return false
+  later.has_copies_of(earlier)
+    and later.title == earlier.title
+    and later.left_out == earlier.left_out
+    and every i, was in earlier.places { is_carried_to(later.places[i], was, source) }
+}
+
+spec fn is_carried_to(now: Place, was: Place, source: Place) -> Bool {
+  if not settles(source, was) { return now == was }
+  now.remark == was.remark
+    and now.verdict is some(verdict)
+    and printed_words(now) == printed_words(source)
+    and verdict.joins.is_empty()
+    and every reading in was.surviving() { not rejects(verdict, reading) }
+}
+
+// The place is open, and has the printed wording, another of the spellings and nothing else. None
+// of the spellings is an omission.
+spec fn settles(source: Place, place: Place) -> Bool {
+  opaque
+  place.verdict is none
+    and (every reading in place.surviving() { is_spelling_at(source, wording(reading)) })
+    and (any reading in place.surviving() { wording(reading) == printed_words(source) })
+    and (any reading in place.surviving() { wording(reading) != printed_words(source) })
+    and not has_omitted_spelling(source)
+}
+
+spec fn settled_count(places: [Place], source: Place) -> Int {
+  places.count(place => settles(source, place))
+}
+
+spec fn printed_words(place: Place) -> Text? {
+  if place.verdict is some(verdict) { wording(verdict.printed) } else { none }
+}
+
+spec fn is_spelling_at(source: Place, words: Text) -> Bool {
+  opaque
+  source.verdict is some(verdict) and any reading in source.surviving() {
+    wording(reading) == words and not rejects(verdict, reading)
+  }
+}
+
+spec fn has_omitted_spelling(source: Place) -> Bool {
+  source.verdict is some(verdict) and any reading in source.surviving() {
+    source.is_omission(reading) and not rejects(verdict, reading)
   }
 }
 
 // It goes by the readings, since a verdict may still list a wording whose copy has been removed.
 fn precedent_at(source: Place) -> Precedent? {
+  claim if result is some(precedent) {
+    precedent.is_from(source)
+  } else {
+    every place: Place { not settles(source, place) }
+  }
+
   verdict = try source.verdict
   printed = wording(verdict.printed)
   var others = List<Text>()
-  for reading in source.distinct_readings() {
+  readings = source.distinct_readings()
+  for at, reading in readings {
+    invariant every words in others { words != printed and is_spelling_at(source, words) }
+    invariant every seen in readings[..at] {
+      rejects(verdict, seen)
+        or (not source.is_omission(seen)
+          and (wording(seen) == printed or others.has(wording(seen))))
+    }
+
     if source.standing(reading) == :rejected { continue }
     if source.is_omission(reading) { return none }
     if wording(reading) != printed { others.push_unique(wording(reading)) }
+  }
+
+  prove not has_omitted_spelling(source)
+  prove every words: Text {
+    is_spelling_at(source, words) == (words == printed or others.has(words))
   }
 
   if others.is_empty() { return none }
   Precedent { printed, others, holders: source.holders(verdict.printed) }
 }
 
+spec fn Precedent.is_from(self, source: Place) -> Bool {
+  opaque
+  printed_words(source) == @printed and not has_omitted_spelling(source) and every words: Text {
+    is_spelling_at(source, words) == (words == @printed or @others.has(words))
+  }
+}
+
+spec fn Precedent.fits(self, place: Place) -> Bool {
+  opaque
+  place.verdict is none
+    and (every it in place.surviving() { wording(it) == @printed or @others.has(wording(it)) })
+    and (any it in place.surviving() { wording(it) == @printed })
+    and any it in place.surviving() { wording(it) != @printed }
+}
+
+proof fn fits_if_settled(precedent: Precedent, source: Place, place: Place) {
+  require precedent.is_from(source)
+  claim precedent.fits(place) == settles(source, place)
+}
+
 // What a place would print. It's none if the place is to be left as it is.
 fn Precedent.reading_for(self, place: Place) -> Text? {
+  claim (result is not none) == @fits(place)
+  claim if result is some(reading) { place.readings.has(reading) and wording(reading) == @printed }
+
   if place.verdict is not none { return none }
   var printable = List<Text>(), has_other = false
-  for reading in place.distinct_readings() {
+  readings = place.distinct_readings()
+  for at, reading in readings {
+    invariant every it in printable { place.readings.has(it) and wording(it) == @printed }
+    invariant has_other == any seen in readings[..at] { wording(seen) != @printed }
+    invariant every seen in readings[..at] {
+      if wording(seen) == @printed { printable.has(seen) } else { @others.has(wording(seen)) }
+    }
+
     words = wording(reading)
     if words == @printed {
       printable.push(reading)
@@ -58,6 +208,11 @@ fn Precedent.reading_for(self, place: Place) -> Text? {
     }
   }
 
+  prove every it in readings { place.surviving().has(it) }
+  prove every it in place.surviving() { readings.has(it) }
+  prove has_other == any it in place.surviving() { wording(it) != @printed }
+  prove if printable.first() is some(it) { place.surviving().has(it) and wording(it) == @printed }
+  prove @fits(place) == (has_other and not printable.is_empty())
   if not has_other { return none }
 
   // The wording may have more than one punctuation here.

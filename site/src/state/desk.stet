@@ -110,6 +110,8 @@ pub fn follow_punctuation_of(witness: Int) {
 
 // Carries the verdict at one place to wherever its spellings recur.
 pub fn take_offer(index: Int) {
+  claim before save(next) { recurring.carries_verdict(old @work, next, index) }
+
   shown = @current
   was_open = @work.places[shown].verdict is none
   var next = copy @work
