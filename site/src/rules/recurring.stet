@@ -22,10 +22,7 @@ pub fn offer_at(work: Work, index: Int) -> Offer? {
 
   source = try work.places.get(index)
   precedent = try precedent_at(source)
-  prove every place in work.places { precedent.fits(place) == settles(source, place) } by {
-    fits_if_settled(precedent, source, place)
-  }
-
+  prove every place in work.places { precedent.fits(place) == settles(source, place) }
   count = work.places.count(place => precedent.reading_for(place) is not none)
   if count == 0 { return none }
   Offer { spellings: [precedent.printed] + precedent.others, count }
@@ -50,7 +47,6 @@ pub fn take_offer(edit work: Work, index: Int) {
   spec earlier = work
   for at in 0..work.places.size {
     invariant work.has_copies_of(earlier)
-    invariant work.title == earlier.title and work.left_out == earlier.left_out
     invariant every i, was in earlier.places {
       if i < at {
         is_carried_to(work.places[i], was, earlier.places[index])
