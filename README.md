@@ -141,6 +141,7 @@ an omission.
     or join or separate it. None of them changes another place.
   - Following a copy's punctuation settles just the open places where it survives and all the survivors
     have the same words, and prints what that copy has.
+  - The offer's button carries the verdict at its own place to the places that it settles, as below.
   - A remark or a title changes no verdict. Leaving a copy out of the tree, or putting it back, changes
     nothing that an edition has.
   - When the copies change, a verdict is one that the editor gave at the same spot, at a place that
@@ -152,6 +153,14 @@ an omission.
   say, to the reading, place or copy that's drawn beside them. Also the history itself, and the two
   functions that may write to the browser's storage, `desk.write` and `script.choose`. So it's only
   tested that one tab doesn't overwrite another's work.
+
+**Taking an offer changes no place that was already decided, rejects no reading, and settles just as many
+places as it said.**
+- Proved: all three. An offer has just the verdict's spellings, and there's one just if it would settle
+  a place. It settles just the open places that are alike and have the printed wording, and none if a
+  spelling is an omission. Each then prints that wording as some copy has it there. No copy or remark changes.
+- Only tested: which of two punctuations is printed, how the offer is drawn, where the queue goes next,
+  and that it's one step for Undo. As above, so are what "the same words" means and which readings are omissions.
 
 **The edited text never runs two syllables into one.** That's only tested, on drawn copies and verdicts.
 
