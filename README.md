@@ -78,95 +78,92 @@ an omission.
 
 ## The rules that it keeps
 
+Each rule says which parts of it are proved. These things are **only tested**, for all of them:
+- **That the copies are lined up rightly.** The proofs take the places as they're cut. A poor alignment
+  can't change a copy, but it can invent a variant or a family, miss a shared slip, or put a fragment
+  in the wrong place. REVIEWS.md has cases of each, so read the evidence before you trust a family.
+- What counts as "the same words". That's the same syllables, whatever the spacing or punctuation, and in
+  any encoding that Unicode calls canonically equivalent. The tests go through every character of Tibetan script.
+- Which readings count as omissions.
+- All that's drawn, including the notes, the tree, its advice, the offer and the Wylie.
+- That the page doesn't panic or hang.
+
 **Every copy can be rebuilt exactly from the edition and its notes.**
-- Proved: collating loses, adds and moves no byte of any copy, however poor the alignment. Verdicts,
-  remarks and the title change no copy. Adding, correcting or removing a copy leaves every other with
-  its letter, its name and its text, and a copy that's saved has just the name and text it was given.
-  The form replaces a copy only if that still has the name and text that the form began with.
-- Proved: rebuilding a copy from the edition and its notes gives all that it says, marks and all. The
-  notes have every reading that isn't printed, with just the copies that have it, and the editor's own
-  label, join and remark.
-- Proved: the file that's written for any work opens again. It gives back the title, each copy's letter,
-  name, text and losses, what's printed, which readings are rejected, joined or mere spelling, and each
-  remark. Whatever notes are read from a file, it opens only as a work of which they're all true. The one
-  exception is a note that rejects the very words which are printed or called mere spelling, as an older
-  edition's may. That reading opens as mere spelling.
-- Checked on every call: that the alignment cuts inside the texts, ends each loss and gives a lost copy
-  no text, and that a new copy gets a letter of its own. If not, the change stops and nothing is saved.
-- Only tested: the way from the form or a copy's file to the text that's saved, line endings included.
-  Also the browser's downloads and storage, upgrading older work, an edition that has gained carriage
-  returns or has spaces added to its notes, refusing one that's cut short or whose note on a loss
-  doesn't match its text, keeping remarks when the copies change, and drawing the notes.
+- Proved: aligning the copies loses, adds and moves no byte of any of them. Verdicts, remarks and the
+  title change no copy.
+- Proved: adding, correcting or removing a copy leaves every other with its letter, name and text. A copy
+  is saved with just the name and text that it was given. A correction replaces a copy only if that
+  hasn't changed since the form was opened.
+- Proved: rebuilding a copy gives all that it says, marks and all. The notes have every reading that isn't
+  printed, with just the copies that have it, and the editor's own label, join and remark.
+- Proved: the edition's file always opens again, as it was written. It gives back the title, each copy's
+  letter, name, text and losses, and every verdict, join and remark.
+- Proved: a file opens only if the work agrees with every note that's read from it. The one exception is
+  an older edition's note that rejects the very words which are printed or called mere spelling. That
+  reading opens as mere spelling.
+- Checked on every call: the alignment cuts inside the texts, ends each loss and gives a lost copy no
+  text, and a new copy gets a letter of its own. If not, the change stops and nothing is saved.
+- Only tested: reading a copy from the form or a file, line endings included, and the browser's downloads
+  and storage. So are upgrading older work, keeping remarks when the copies change, opening an edition
+  that has gained carriage returns or spaces in its notes, and refusing one that's cut short or whose
+  note on a loss doesn't match its text.
 
 **Only shared rejected readings count as evidence of kinship, and spelling variants never do.**
-- Proved: each group, whether it's a family, in doubt or apart, has at least one place as evidence, and
-  lists none twice. At every such place, the editor neither printed its members' words nor called them
-  mere spelling. They're the same words, or spellings that the editor joined, or the same omission. That
-  means the same gap, followed through the places on each side for as long as a copy is silent. The group
-  has all the copies in the tree that share the reading, and never just some. A place that's called mere
-  spelling gives no evidence. Wherever two of them do share a rejected reading, some group has both and
-  that place.
-- Proved: only rejected readings can be joined, and not an omission. Joining two makes their joins one.
-  Separating a reading, or calling it mere spelling, takes it out of its join. No other join changes.
-- Proved: a family's count of slips is from one to the number of its places, and is one if all those
-  places lie in a single gap in one of its copies. A group is a family just if it has more slips than
-  every group that cuts across it, leaving aside what's listed apart. So two families are nested or have
-  no copy in common.
-- Only tested: what "the same words" means, on which all those proofs rest. It's the same syllables,
-  whatever the spacing or punctuation, and in any encoding that Unicode calls canonically equivalent.
-  The tests go through every character of Tibetan script. Also only tested are which readings are
-  omissions, just where a gap ends inside a place, and which other places count as one slip. So are the
-  drawing, its advice, and that copies with the same words are aligned alike.
+- Proved: every group has at least one place as evidence, and lists none twice. At each of them its members
+  share a reading that the editor neither printed nor called mere spelling. To share one is to have the
+  same words, or spellings that the editor joined, or a gap that's aligned to begin and end at the same points.
+- Proved: a group has all the copies in the tree that share the reading. Wherever two of them share a
+  rejected reading at a place, some group has both copies and that place. A place that's called mere
+  spelling gives no evidence.
+- Proved: only rejected readings can be joined, and never an omission. Joining two also joins all that
+  either was joined to. Separating a reading, or calling it mere spelling, takes it out of its join. No
+  other join changes.
+- Proved: a group is a family just if it has more slips than every group that cuts across it, leaving aside
+  what's listed apart. So two families are nested or have no copy in common.
+- Proved of a family's count of slips: only that it's from one to the number of its places. **That a dropped
+  passage or a moved syllable counts as one slip is only tested.** So is just where a gap ends inside a place.
 
 **A loss is never a reading, and never evidence for or against a family.**
 - Proved: a copy is lost at just the places between the two ends of one of its losses. It has no reading
   there to print or note, and at every place two copies that survive do differ.
 - Proved: families and groups in doubt rest only on places where every copy in the tree survives. No group
   has a copy that's lost at one of its places, or that's left out.
-- Only tested: finding the marks, which stretch each loss is set against, and what the screen's notes say
-  of it. Also that a left-out copy has no say in the count of slips, and stays out when the copies change.
+- Only tested: finding the marks. Also that a left-out copy has no say in the count of slips, and stays out
+  when the copies change.
 
 **Without the editor's verdict, the edition prints only what all the surviving copies agree on.**
 - Proved: the text between places is in every copy that isn't lost there, and an open place prints nothing.
 - Only tested: that where no copy survives, the text is one mark.
 
 **The page never chooses a reading by majority on the editor's behalf.**
-- Proved: every place starts open. The edition prints just the reading in a place's verdict, which is
-  one that some copy has, and prints none at an open place. The rules list a place's readings in the
-  order of the copies, and so not by how many have each.
-- Proved of every handler on the page, including any that's added later: it saves the work only in
-  these ways.
-  - A reading's own buttons, or a key's command, give a verdict that prints it at the current place,
-    and joins nothing. Other buttons reopen a place, move a wording between rejected and mere spelling,
-    or join or separate it. None of them changes another place.
+- Proved: every place starts open. The edition prints just the reading in a place's verdict, which is one
+  that some copy has. A place's readings are in the order of the copies, and not of how many have each.
+- Proved, with Stet's experimental model of a page: the work is saved only in these ways.
+  - A reading's buttons or its key give a verdict that prints it at the current place, and joins nothing.
+    Other buttons reopen a place, move a wording between rejected and mere spelling, or join or separate
+    it. None of them changes another place.
   - Following a copy's punctuation settles just the open places where it survives and all the survivors
     have the same words, and prints what that copy has.
   - The offer's button carries the verdict at its own place to the places that it settles, as below.
   - A remark or a title changes no verdict. Leaving a copy out of the tree, or putting it back, changes
-    nothing that an edition has.
-  - When the copies change, a verdict is one that the editor gave at the same spot, at a place that
-    had every wording which is there now. The same spot is the same bytes in every unchanged copy.
-    Such a verdict is always kept, if some copy still has its reading and the spot had just one place.
-  - Another text arrives with every place open, or else as a file that was read records it.
+    nothing in the edition.
+  - When the copies change, a place keeps a verdict only if the editor gave it at the same spot, having
+    seen every wording that's there now. The same spot covers the same text in every unchanged copy. Such
+    a verdict is always kept, if some copy still has its reading and the spot had just one place.
+  - Another text arrives with every place open, or else as its edition's file records it.
   - Undo and Redo bring back a step from the history.
-- Only tested: that those buttons and keys act only when they're pressed, and do what their labels
-  say, to the reading, place or copy that's drawn beside them. Also the history itself, and the two
-  functions that may write to the browser's storage, `desk.write` and `script.choose`. So it's only
-  tested that one tab doesn't overwrite another's work.
+- Only tested: that those buttons and keys act only when they're pressed, and do what their labels say. That
+  includes whether a verdict rejects the other readings or calls them mere spelling. So are which step
+  Undo brings back, and that one tab doesn't overwrite another's work. REVIEWS.md has a case where one does.
 
 **Taking an offer changes no place that was already decided, rejects no reading, and settles just as many
 places as it said.**
-- Proved: all three. An offer has just the verdict's spellings, and there's one just if it would settle
-  a place. It settles just the open places that are alike and have the printed wording, and none if a
-  spelling is an omission. Each then prints that wording as some copy has it there. No copy or remark changes.
-- Only tested: which of two punctuations is printed, how the offer is drawn, where the queue goes next,
-  and that it's one step for Undo. As above, so are what "the same words" means and which readings are omissions.
+- Proved: all three. An offer has just the verdict's spellings, and is made just if it would settle a place.
+  It settles just the open places that are alike and have the printed wording, and none if a spelling is an
+  omission. Each then prints that wording as some copy has it there. No copy or remark changes.
+- Only tested: which of two punctuations is printed, where the queue goes next, and that it's one step for Undo.
 
-**The edited text never runs two syllables into one.** That's only tested, on drawn copies and verdicts.
-
-The proofs are about calls that return, and those about handlers rest on Stet's experimental model of
-a page. That the page doesn't panic or hang is only tested, and so is the quality of the alignment and
-of the Wylie.
+**The edited text never runs two syllables into one.** That's only tested.
 
 ## Where the brief is silent
 
