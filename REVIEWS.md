@@ -87,3 +87,76 @@ README.md names each of these. I tried them, and they could hurt an editor.
   "ka kha ca cha ja" and "ka kha cha ja" make no group.
 - **Two verdicts can print a shad inside a sentence.** With "sems med do/ lus", "sems med/ lus" and
   "sems med de/ lus", choosing B and then A prints "sems med/ do/ lus", with no warning.
+
+## 2027-01-09, second review, at 5550514
+
+I looked where the review above didn't, and number on from it. The code hasn't changed since then.
+In Chromium I tried work and editions from two older builds, a killed browser, saved work that can't be
+read, keys typed ahead or behind a dialog, unsaved remarks, the search, and long copies that stop early or
+are in the wrong script. On the rules alone I tried additions, doubled and moved syllables, corrections far
+from a verdict, left-out copies, and losses that meet. Nothing panicked, and no work was lost.
+Each bug below was seen on the page. Choose A at every place, unless it says otherwise.
+
+### Bugs, worst first
+
+**8. Two copies with different slips at one spot are made a family.** None of these has two omissions, as bug 2 does.
+- Input: B and C each double a different syllable.
+
+      A  bcom ldan 'das rgyal po'i khab
+      B  bcom ldan ldan 'das rgyal po'i khab
+      C  bcom bcom ldan 'das rgyal po'i khab
+
+- Right: no group, since they share no slip. That's what happens if B and C are swapped.
+- Seen: "B C, 1 slip, Family α". The notes say that C has "bcom" for "ldan", and that both add "ldan".
+- The same family appears if one copy swaps two syllables and the other drops one: "las kyang gzugs gzhan
+  ma yin", "las gzugs kyang gzhan ma yin" and "las gzugs gzhan ma yin". Both are said to have "gzugs" for "kyang".
+- It also appears if each scribe adds a colophon of their own. Let A be "rdzogs so//", B go on with "dge slong
+  blo bzang gis bris//", and C with "sbyin bdag tshe ring gis bzhengs//". The evidence is the one word "gis".
+- Run through the rules alone on the Heart Sūtra in Wylie, 203 of 406 pairs of neighboring doublings made a
+  false group, and 612 of 1,218 pairs of a swap and a nearby omission.
+
+**9. If one copy stops early, the Edition screen freezes the page for a minute and a half.**
+- Input: six copies of 50,000 syllables. The last stops after 100, with no mark, as when its typing has just begun.
+
+      copies = [[("x" if i % 60 == 10 * k else "w") + str(i) + ("/\n" if i % 10 == 9 else " ")
+                 for i in range(50000)] for k in range(6)]
+      copies[5] = copies[5][:100]
+
+- Right: it opens at once. It takes 0.1 seconds if that copy ends with "[...]", and README.md allows an unmarked gap.
+- Seen: the page froze for 84 seconds, and for 91 on the next visit. The only way to download a backup is on
+  that screen. All the rest of the text is one leaf, 313,000 pixels tall, with its 8,320 notes at the very end.
+- With 20,000 syllables it's 12 seconds. If the copy stops halfway, the screen opens, and freezes for 24
+  seconds on scrolling to the end.
+
+**10. One small change of order counts as two or three slips, and can outweigh a real family.**
+- Input: B and C move "mig dang" across four syllables. C and D share two other slips.
+
+      A  mig dang sna dang lce dang lus med/ thos pa dus gcig na
+      B  sna dang lce dang mig dang lus med/ thos pa dus gcig na
+      C  sna dang lce dang mig dang lus med/ thob pa dus gnyis na
+      D  mig dang sna dang lce dang lus med/ thob pa dus gnyis na
+
+- Right: one move is one slip, so C D is the family, by two slips to one.
+- Seen: "B C, 3 slips, Family α", and C D is "Outweighed by B C".
+- README.md promises one slip for a syllable that has moved across six others at most, and that fails too. Let A
+  be "stong pa nyid gzugs so// gzugs las stong pa nyid gzhan". In B and C, move the first "nyid" across six, to
+  give "stong pa gzugs so// gzugs las stong pa nyid nyid gzhan". They share 2 slips. Of 2,448 such moves, 11 did so.
+
+**11. Ordinary Tibetan words get wrong vowels in Wylie if they have a mark beneath.**
+- Input: "ཆོ༷ས་ས༷ངས་རྒྱ༵ས་བད༷ག", shown in Wylie. Commentaries use these marks, U+0F37 and U+0F35, for the root text.
+- Right: "chos sangs rgyas bdag", with the marks shown in some way.
+- Seen: "cho༷sa sa༷ngas rgya༵sa bad༷ga".
+- Encodings that the page calls the same word are also written differently. Hūṃ is "hU~M" with U+0F71 U+0F74,
+  but "huA~M" with those two in the other order. Kṛta is "kr-ita" with U+0FB2 U+0F80, but "kaྲྀta" with U+0F76.
+
+### Known gaps, for the owner to decide
+
+These follow from rules in README.md. I tried them, and they could hurt an editor.
+- **Two lines of verse that change places are two slips, and one line can drop out.** A line has seven
+  syllables, and a move may cross only six. Let A be "sdig pa ci yang mi bya zhing// dge ba phun sum tshogs par
+  spyad// rang gi sems ni yongs su 'dul// 'di ni sangs rgyas bstan pa yin//", and swap the middle lines in B and C.
+  They share 2 slips. Choosing A and then B prints three lines, with no warning, though every copy has four.
+- **Neighboring slips can't be judged apart.** If A and B have "thos ba", and C and D have "thob pa", that's
+  one place. The editor can't print "thos pa", and only one of the two families can be found.
+- **Single quotation marks count as words, even in Tibetan script.** Against "ཞེས་‘ཆོས་’གསུངས།", two copies of
+  "ཞེས་ཆོས་གསུངས།" become a family. With double quotation marks, only the punctuation differs.
