@@ -1,6 +1,6 @@
 import test_tabs { css }
-import ./rules/helpers { following, work_of }
-import ./visits { evidence, open_page }
+import ./rules/helpers { following, lacking, litany_lines, work_of }
+import ./visits { evidence, judge, open_page, tally }
 
 with test_tabs
 
@@ -54,4 +54,32 @@ test "the advice speaks of each shared gap by itself" {
       + "C E: Evidence that C E descend from one source, β. "
       + "F: One copy's own slip is no evidence of kinship.",
   ]
+}
+
+test "22 lines that two copies of a litany lack are one place and one slip" {
+  (full, short) = (litany_lines().join(""), lacking(litany_lines(), 33, 55))
+  (copies, verdict, row) = each(
+    ([full, short, short], "1", "B C 1 Family α 1"),
+    ([short, short, full], "2", "A B 1 Family α 1"),
+  )
+
+  tab = open_page(work_of(copies))
+  expect tally(tab) == "0 decided, 1 open"
+  judge(tab, verdict)
+  expect evidence(tab) == [row]
+}
+
+test "a long omission doesn't hide a family that has five slips" {
+  lines = litany_lines()
+  altered = lines[..95].list() + lines[95..].map(line => line.replace("yin", "min"))
+  tab = open_page(work_of([
+    lines.join(""),
+    lacking(lines, 33, 55),
+    lacking(altered, 33, 55),
+    altered.join(""),
+  ]))
+
+  expect tally(tab) == "0 decided, 6 open"
+  judge(tab, "1 1 1 1 1 1")
+  expect evidence(tab) == ["C D 5 Family α 2 3 4 5 6", "B C 1 Outweighed by C D 1"]
 }

@@ -117,3 +117,25 @@ pub fn with_slips(copy_count: Int, groups: [Str]) -> Work {
 
   work
 }
+
+// A hundred lines and 2,550 syllables, which repeat themselves as a scripture does.
+pub fn litany_lines() -> List<Text> {
+  terms = "gzugs,tshor ba,'du shes,'du byed,rnam par shes pa,mig,rna ba,sna,lce,lus"
+  kinds = "rtag pa,mi rtag pa,bde ba,sdug bsngal,bdag,bdag med pa,zhi ba,stong pa,mtshan ma,smon pa"
+  var lines = List<Text>()
+  for kind in kinds.split(',') {
+    for term in terms.split(',') {
+      lines.push(
+        "rab 'byor {term} {kind} ni byang chub sems dpa' ma yin no// "
+          + "de ci'i phyir zhe na/ {term} ni stong pa'i phyir ro//\n"
+      )
+    }
+  }
+
+  lines
+}
+
+// The text of these pieces, without those from one position up to the other.
+pub fn lacking(pieces: [Text], from: Int, to: Int) -> Text {
+  pieces[..from].join("") + pieces[to..].join("")
+}
