@@ -1,0 +1,113 @@
+// Has scribes drop stretches of texts that repeat themselves, and sees what an editor would find.
+import random
+import ../text/syllables { syllables }
+import ./helpers { lacking, litany_lines, work_of }
+import ./place { Verdict }
+import ./stemma { stemma_of }
+import ./work { Work }
+
+type Source = prose | litany | litany_thrice | long_formula | mantra
+
+fn Source.pieces(self) -> List<Text> {
+  var rng = random.new(1)
+  text = match self {
+    :prose => List.filled_by(2500, _ => "s{rng.below(40)} ").join("")
+    :litany => litany_lines().join("")
+    :litany_thrice => litany_lines()[..40].join("").repeat(3)
+    :long_formula => {
+      formula = List.filled_by(120, _ => "s{rng.below(40)} ").join("")
+      List.filled_by(20, term => "{formula}term{term} ").join("")
+    }
+    :mantra => "start {"oM ma Ni pad+me hU~M ".repeat(400)}end "
+  }
+
+  syllables(text).map(syllable => syllable.text)
+}
+
+// The members of each group, and how many slips they share.
+fn kin(work: Work) -> List<(List<Int>, Int)> {
+  stemma = stemma_of(work.places)
+  (stemma.families + stemma.doubts + stemma.apart).map(it => (it.group.members, it.slips))
+}
+
+// A scribe gets these syllables wrong, and no other scribe does. None is right beside the stretch,
+// where it would hide just how far that goes.
+fn with_slips(take pieces: List<Text>, scribe: Int, from: Int, to: Int, seed: Int) -> List<Text> {
+  var rng = random.stream(seed, scribe)
+  for _ in 0..seed % 3 * 5 {
+    at = rng.below(pieces.size / 12) * 12 + 3 * scribe + 2
+    if not (from - 2 <= at < to + 2) { pieces[at] = "ÿÿ{scribe} " }
+  }
+
+  pieces
+}
+
+// Chooses one copy's reading everywhere but at its own slips.
+fn judged(copies: [Text], whole: Int) -> Work {
+  var work = work_of(copies)
+  for index, place in copy work.places {
+    printed = place.text_of(whole)
+    if place.readings.has("") or not printed.contains("ÿ") {
+      work.decide(index, Verdict { printed })
+    }
+  }
+
+  work
+}
+
+// Two of three copies lack the same drawn stretch. One may have lost a few syllables near its
+// start.
+fn expect_one_slip(source: Source, seed: Int, whole: Int, torn: Int? = none) {
+  pieces = source.pieces()
+  var rng = random.new(seed)
+  from = rng.between(300, pieces.size - 100)
+  to = rng.between(from + 1, pieces.size - 10)
+  copies = List.filled_by(3, scribe => {
+    // In a bare mantra, two slips of the whole copy's are better read as a second omission.
+    is_careful = source == :mantra and scribe == whole
+    var written = if is_careful { copy pieces } else { with_slips(pieces, scribe, from, to, seed) }
+    if torn == scribe { written[40..44].fill("[...] ") }
+    if scribe == whole { written.join("") } else { lacking(written, from, to) }
+  })
+
+  expect kin(judged(copies, whole)) == [([0, 1, 2].filter(it => it != whole), 1)]
+}
+
+test "an omission is one slip, however long, in any text, among other slips and in any order" {
+  set_time_limit(5m)
+  expect_one_slip(each(Source.all), each(0..9), each(0..=2))
+}
+
+test "an omission is one slip, though a copy has a loss elsewhere" {
+  set_time_limit(5m)
+  expect_one_slip(
+    each(Source.prose, :litany, :long_formula),
+    each(24..27),
+    each(0..=2),
+    torn: each(0..=2),
+  )
+}
+
+test "a slip a few syllables from a long omission isn't matched to a repeat inside it" {
+  set_time_limit(5m)
+  lines = litany_lines()
+  (from, to) = (syllables(lines[..33].join("")).size, syllables(lines[..55].join("")).size)
+  var whole = Source.litany.pieces()
+  whole[each(from - 9, from - 6, from - 3, to + 4, to + 7)] = "ÿÿ "
+  short = lacking(lines, 33, 55)
+  (copies, at, members) =
+    each(([whole.join(""), short, short], 0, [1, 2]), ([short, short, whole.join("")], 2, [0, 1]))
+  expect kin(judged(copies, at)) == [(members.list(), 1)]
+}
+
+test "each run of lines that's dropped from a litany is one place, with just those lines" {
+  set_time_limit(5m)
+  var rng = random.new(each(0..30))
+  lines = litany_lines()
+  (first, second) = (rng.below(40), rng.between(50, 90))
+  kept = lines[..first]
+    + lines[rng.between(first + 1, 48)..second]
+    + lines[rng.between(second + 1, 100)..]
+  places = work_of([lines.join(""), kept.join("")]).places
+  expect places.map(place => place.text_of(1).text()) == ["", ""]
+}
