@@ -168,8 +168,10 @@ places as it said.**
 ## Where the brief is silent
 
 - A difference in spacing or punctuation alone is a place, and is noted, but is always mere spelling.
-- A dropped line counts as one slip, and so does a syllable that has moved across six others at most. An
-  open place doesn't split one slip in two.
+- An omission counts as one slip, however long it is and however much the text repeats itself. So does a
+  syllable that has moved across six others at most. An open place doesn't split one slip in two.
+- Where a passage recurs word for word, an omission is put as late as it can be. **It may still be cut in two
+  there,** if that explains several slips of the fuller copy, or be taken for part of a loss in that passage.
 - Copies share an omission only if they lack just the same stretch: they leave off at the same point and
   take up again at the same point, whatever their punctuation and whatever is printed. One gap inside or
   overlapping another is no evidence, so **a gap which a later scribe made longer is missed**.

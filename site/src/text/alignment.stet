@@ -83,9 +83,12 @@ fn with_text(take columns: List<Column>, starts_lost: [Bool], row: Row) -> List<
   (count, added) = (starts_lost.size, row.cells)
   var slots = List<Slot>(), is_lost = starts_lost.list()
   var holes = Holes { slots: [], syllables: if row.starts_lost() { [0] } else { [] } }
+  by_size = List
+    .filled_by(count, text => text)
+    .sorted_by(text => -columns.count(column => column.cells[text] is not none))
   for at in 0..=columns.size {
     if count > 0 and not is_lost.has(false) { holes.slots.push(at) }
-    if columns.get(at) is some(column) { slots.push(slot_for(column, edit is_lost)) }
+    if columns.get(at) is some(column) { slots.push(slot_for(column, by_size, edit is_lost)) }
   }
 
   for at, cell in added {
@@ -185,10 +188,10 @@ fn letters_in(columns: [Column], text: Int) -> List<Text> {
 }
 
 // Moves `is_lost` on past the column. A text that's lost there has no gap.
-fn slot_for(column: Column, edit is_lost: List<Bool>) -> Slot {
+fn slot_for(column: Column, by_size: [Int], edit is_lost: List<Bool>) -> Slot {
   var slot = Slot { spellings: [], lead: none, has_gap: false }
-  for text, found in column.cells {
-    if found is some(cell) {
+  for text in by_size {
+    if column.cells[text] is some(cell) {
       if slot.spellings.is_empty() and not slot.has_gap { slot.lead = cell.letters }
       slot.spellings.push_unique(cell.letters)
       is_lost[text] = cell.ends_in_loss()

@@ -41,6 +41,11 @@ data Gap { opening: Int, each: Int }
 
 const new_gap = Gap { opening: opening_cost, each: gap_cost }
 const known_gap = Gap { opening: known_gap_cost, each: known_gap_cost }
+
+// Around a long omission, another gap costs more than a wrong syllable. Otherwise a slip beside the
+// omission would be matched to a repeat inside it, and cut it in two.
+const gap_by_leap = Gap { opening: unlike_cost + 1, each: gap_cost }
+
 const loss = Gap { opening: 0, each: 0 }
 const filling = Gap { opening: 0, each: filling_cost }
 
@@ -50,14 +55,31 @@ data Word { letters: Text, bits: u32 }
 pub fn cheapest_steps(slots: [Slot], syllables: [Text], holes: Holes) -> List<Step> {
   guide = route.route(slots, syllables, holes)
   is_lost = flags(holes.syllables, syllables.size)
-  inserting = flags(holes.slots, slots.size).map(is_hole => if is_hole { filling } else { new_gap })
+  var gaps = List.filled(slots.size + 1, new_gap)
+  for (from, to) in guide.leaps {
+    gaps[max(0, from - 2 * reach)..min(gaps.size, to + 2 * reach)].fill(gap_by_leap)
+  }
+
+  skipping = List.filled_by(slots.size, at => if slots[at].has_gap { known_gap } else { gaps[at] })
+  var inserting = gaps
+  for at in holes.slots { inserting[at] = filling }
+
   words = syllables.map(word_for)
   var rows = List<Row>()
   for slots_used in 0..=slots.size {
     first = max(0, guide.fewest[max(0, slots_used - reach)] - reach)
     last = min(words.size, (guide.most.get(slots_used + reach) else words.size) + reach)
     row = if rows.last() is some(above) {
-      next_row(above, slots[slots_used - 1], words, is_lost, inserting[slots_used], first, last)
+      next_row(
+        above,
+        slots[slots_used - 1],
+        words,
+        is_lost,
+        skipping[slots_used - 1],
+        inserting[slots_used],
+        first,
+        last,
+      )
     } else {
       first_row(last, inserting[0])
     }
@@ -65,7 +87,7 @@ pub fn cheapest_steps(slots: [Slot], syllables: [Text], holes: Holes) -> List<St
     rows.push(row)
   }
 
-  trace_back(rows, slots, is_lost, inserting)
+  trace_back(rows, is_lost, skipping, inserting)
 }
 
 // For each position up to the last, says whether it's one of these.
@@ -93,6 +115,7 @@ fn next_row(
   slot: Slot,
   words: [Word],
   is_lost: [Bool],
+  skipping: Gap,
   inserting: Gap,
   first: Int,
   last: Int,
@@ -105,10 +128,10 @@ fn next_row(
       pairing = max(pairing, edge_cost)
     }
 
-    skipping = skipping_of(slot, is_lost[used])
+    passing = if is_lost[used] { loss } else { skipping }
     left = Cell {
       pair: above.at(used - 1).cheapest(:pair, 0) + pairing,
-      skip: above.at(used).cheapest(:skip, skipping.opening) + skipping.each,
+      skip: above.at(used).cheapest(:skip, passing.opening) + passing.each,
       insert: left.cheapest(:insert, inserting.opening) + inserting.each,
     }
 
@@ -118,8 +141,8 @@ fn next_row(
   Row { first, cells }
 }
 
-fn trace_back(rows: [Row], slots: [Slot], is_lost: [Bool], inserting: [Gap]) -> List<Step> {
-  var steps = List<Step>(), slots_left = slots.size, syllables_left = is_lost.size - 1
+fn trace_back(rows: [Row], is_lost: [Bool], skipping: [Gap], inserting: [Gap]) -> List<Step> {
+  var steps = List<Step>(), slots_left = skipping.size, syllables_left = is_lost.size - 1
   var step = Step.pair, opening = 0
   while slots_left > 0 or syllables_left > 0 {
     is_hole = inserting[slots_left] == filling
@@ -127,7 +150,7 @@ fn trace_back(rows: [Row], slots: [Slot], is_lost: [Bool], inserting: [Gap]) -> 
     steps.push(step)
     opening = match step {
       :pair => 0
-      :skip => skipping_of(slots[slots_left - 1], is_lost[syllables_left]).opening
+      :skip => if is_lost[syllables_left] { loss.opening } else { skipping[slots_left - 1].opening }
       :insert => inserting[slots_left].opening
     }
 
@@ -136,10 +159,6 @@ fn trace_back(rows: [Row], slots: [Slot], is_lost: [Bool], inserting: [Gap]) -> 
   }
 
   steps.reversed()
-}
-
-fn skipping_of(slot: Slot, is_lost: Bool) -> Gap {
-  if is_lost { loss } else if slot.has_gap { known_gap } else { new_gap }
 }
 
 fn Row.at(self, used: Int) -> Cell { @cells.get(used - @first) else Cell {} }
