@@ -83,3 +83,21 @@ test "a long omission doesn't hide a family that has five slips" {
   judge(tab, "1 1 1 1 1 1")
   expect evidence(tab) == ["C D 5 Family α 2 3 4 5 6", "B C 1 Outweighed by C D 1"]
 }
+
+const aggregates: List<Text> = [
+  "tshor ba dang/ 'du shes dang/ 'du byed dang/ rnam par shes pa",
+  "tshor ba dang/ 'du shes dang/ rnam par shes pa",
+  "tshor ba dang/ 'du byed dang/ rnam par shes pa",
+]
+
+test "copies that drop different phrases of a list make no group, in any order" {
+  order = each([0, 1, 2], [0, 2, 1], [1, 0, 2], [1, 2, 0], [2, 0, 1], [2, 1, 0])
+  whole_at = order.find(0) else panic("one copy is whole")
+  expect evidence(open_page(following(work_of(order.map(it => aggregates[it])), whole_at))) == []
+}
+
+test "of three copies that drop a phrase, just the two that drop the same one are a family" {
+  tab = open_page(following(work_of(aggregates + [aggregates[1]]), 0))
+  [row] = evidence(tab) else panic("there should be just one group")
+  expect row.starts_with("B D 1 Family α")
+}
