@@ -111,3 +111,60 @@ test "each run of lines that's dropped from a litany is one place, with just tho
   places = work_of([lines.join(""), kept.join("")]).places
   expect places.map(place => place.text_of(1).text()) == ["", ""]
 }
+
+// ## Different omissions
+
+const orders: List<List<Int>> = [[0, 1, 2], [0, 2, 1], [1, 0, 2], [1, 2, 0], [2, 0, 1], [2, 1, 0]]
+
+// The first of the three is whole, and the others each lack a stretch of it. A fourth copy is added
+// that's the same as the second.
+fn expect_no_kin(copies: [Text], order: [Int]) {
+  if copies[1] == copies[2] { return }
+  (whole, twin) = (order.find(0) else panic("no whole copy"), order.find(1) else panic("no twin"))
+  added = order.map(it => copies[it])
+  work = judged(added, whole)
+  expect kin(work) == []
+  expect kin(judged(added + [copies[1]], whole)) == [([twin, 3], 1)]
+
+  // No note gives a copy a variant that it doesn't have.
+  for place in work.places {
+    printed = place.text_of(whole)
+    expect place.surviving().all(it => it == "" or it == printed or "{it}{printed}".contains("ÿ"))
+  }
+}
+
+fn each_lacking(pieces: [Text]) -> List<Text> {
+  var found = List<Text>()
+  for from in 0..pieces.size {
+    for to in from + 1..=pieces.size { found.push_unique(lacking(pieces, from, to)) }
+  }
+
+  found
+}
+
+type Sound = ka | kha | ga
+type Line = List<Sound> where it.size <= 7
+
+test "copies that each just lack a different stretch of any line share no slip" (line: Line) {
+  set_time_limit(5m)
+  pieces = line.map(sound => "{sound.name} ")
+  lacks = each_lacking(pieces)
+  for i, one in lacks {
+    for other in lacks[..i] {
+      for order in orders { expect_no_kin([pieces.join(""), one, other], order) }
+    }
+  }
+}
+
+test "nor do copies that lack different lines of a litany, though one adds a colophon" {
+  set_time_limit(5m)
+  var rng = random.new(each(0..12))
+  lines = litany_lines()[..40].list()
+  copies = List.filled_by(3, scribe => {
+    from = rng.between(1, 30)
+    to = if scribe == 0 { from } else { rng.between(from + 1, from + 10) }
+    lacking(lines, from, to) + if scribe == 2 { "ÿÿ ".repeat(40) } else { "" }
+  })
+
+  expect_no_kin(copies, each(orders))
+}
