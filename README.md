@@ -175,8 +175,10 @@ places as it said.**
 - Copies share an omission only if they lack just the same stretch: they leave off at the same point and
   take up again at the same point, whatever their punctuation and whatever is printed. One gap inside or
   overlapping another is no evidence, so **a gap which a later scribe made longer is missed**.
-- **Where three different omissions meet, two copies may seem kin that aren't.** The alignment can set the
-  same syllable of both against the same wrong one, and the notes then give them the same rejected words.
+- Wherever a copy is just another with one stretch left out, it's lined up so, in whatever order they were
+  added. If that's true of several others, it follows the fullest. **Slips that are more tangled than that may
+  make two copies seem kin that aren't:** an omission with another slip beside it, two additions, or
+  omissions in a passage that no copy has whole. The notes then give both the same rejected words.
 - A slip of one copy's own beside a shared gap doesn't hide it, unless the slip changes the number of
   syllables there, or is a syllable from inside the gap. Either may mean that the gap ends elsewhere.
 - Joined readings are one rejected reading for kinship. Each stays rejected, and keeps its own note, which

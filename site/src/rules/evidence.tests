@@ -267,31 +267,12 @@ test "each of two gaps makes its own group, however many copies have it" (
   expect_kin_by_stretch(losses, min(at, losses.size))
 }
 
-// Where three different gaps meet, the alignment may set a copy's syllables against the wrong ones.
-// The places then have other words for that copy, and kinship goes by the places.
-test "among many gaps, copies that are aligned truly are kin just if they lack the same" (
+test "among many gaps, copies are kin just if they lack the same" (
   drawn: List<Loss>,
   position: Position,
 ) {
   losses = drawn.first_items(6)
-  at = min(position, losses.size)
-  places = places_with(losses, at)
-  found = groups(places)
-  for i, first in losses {
-    for j, second in losses[..i] {
-      (a, b) = (position_of(i, at), position_of(j, at))
-      are_kin = found.any(group => group.members.has(a) and group.members.has(b))
-      if first.stretch() == second.stretch() {
-        expect are_kin
-      } else if is_aligned_truly(places, a, at) and is_aligned_truly(places, b, at) {
-        expect not are_kin
-      }
-    }
-  }
-}
-
-fn is_aligned_truly(places: [Place], witness: Int, whole: Int) -> Bool {
-  places.all(it => wording(it.text_of(whole)).starts_with(wording(it.text_of(witness))))
+  expect_kin_by_stretch(losses, min(position, losses.size))
 }
 
 test "a gap that one copy makes longer isn't shared, though its extra loss is in a worded place" {

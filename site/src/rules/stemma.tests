@@ -101,7 +101,7 @@ test "an open place that only a left-out copy makes doesn't join two slips" {
 }
 
 test "a left-out copy's slip inside a shared gap doesn't hide it" {
-  copies: List<Text> = ["a ka kha ga nga z", "a ka nga z", "a pa nga z", "a ka kha pa nga z"]
+  copies: List<Text> = ["a ka kha ga nga z", "a ka nga z", "a pa nga z", "a ka pa ga nga z"]
   expect found_in(copies) == [[], [], []]
   expect found_in(copies, left_out: [3]) == [[([1, 2], 1, [1, 2])], [], []]
 }

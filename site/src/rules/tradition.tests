@@ -52,7 +52,7 @@ test "the true tree of a long text is found, and its copies come back from the f
   }
 
   families = stemma_of(work.places).families.map(kin => (kin.group.members, kin.slips))
-  expect families == [([1, 4], 68), ([2, 5], 91), ([1, 2, 4, 5], 93)]
+  expect families == [([1, 4], 68), ([2, 5], 93), ([1, 2, 4, 5], 95)]
 
   reopened = edition_of(resume(edition_file.read(edition_file.write(edition_of(work)))))
   for witness, text in texts { expect reopened.rebuild(witness) == text }

@@ -3,6 +3,7 @@
 // makes awkward places, but can't lose a letter.
 import ./marks { Cell, cells_of }
 import ./matching
+import ./omissions
 import ./route { Holes, Slot }
 
 // A column has a cell for each text, which is none where that text has no syllable. A text is lost
@@ -41,6 +42,8 @@ pub fn align(texts: [Text]) -> List<Column> {
     }
   }
 
+  omissions.put_in_one_piece(edit columns, rows.map(row => row.starts_lost()))
+  drop_empty(edit columns)
   openings = rows.map(row => row.opening)
   if openings.any(cell => cell is not none) { columns.insert(0, Column { cells: openings }) }
   columns
