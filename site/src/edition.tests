@@ -2,7 +2,7 @@ import test_tabs { BrowserTab, css }
 import ./rules/edition_file
 import ./rules/helpers { following, joining, work_of }
 import ./rules/resuming { resume }
-import ./visits { heading, judge, open_page, tally }
+import ./visits { downloaded, heading, judge, open_page, tally }
 
 with test_tabs
 
@@ -116,4 +116,31 @@ test "in Tibetan script it's a tsheg, and there's only one if the reading has it
   expect text(tab) == "sangs rgyas chos dang 1tshogs 2kyi mchog"
   tab.click("Tibetan")
   expect text(tab) == "{start}1ཚོགས་2ཀྱི་མཆོག"
+}
+
+// Copy k has x for w wherever the number leaves 10 × k when divided by 60. The last stops early.
+fn six_copies(size: Int, last_size: Int) -> List<Text> {
+  List.filled_by(6, k => {
+    List
+      .filled_by(if k == 5 { last_size } else { size }, i => {
+        "{if i % 60 == 10 * k { "x" } else { "w" }}{i}{if i % 10 == 9 { "/\n" } else { " " }}"
+      })
+      .join("")
+  })
+}
+
+test "if a copy stops early with no mark, the leaves are of ordinary size, each with its notes" {
+  set_time_limit(5m)
+  copies = six_copies(3000, 100)
+  tab = open_page(work_of(copies))
+  tab.click("Edition")
+  for sheet in 1..=5 {
+    leaf = ".sheet:nth-of-type({sheet})"
+    marks = tab.texts(css("{leaf} .mark"))
+    expect 1 <= marks.size <= 20 and tab.count(css("{leaf} .notes li")) == marks.size
+    expect tab.attribute(css("{leaf} .notes li:first-child"), "value") == marks[0]
+  }
+
+  edition = edition_file.read(downloaded(tab))
+  expect List.filled_by(6, witness => edition.rebuild(witness)) == copies
 }
