@@ -25,6 +25,9 @@ const note_size = 10
 const full_size = 100
 
 pub fn leaves(edition: Edition) -> List<Leaf> {
+  // However the copies differ, no leaf has more notes than can be drawn at once.
+  claim every leaf in result { leaf.runs.count(run => run.has_note()) <= 40 }
+
   var found: List<Leaf> = [Leaf {}], size = 0
   runs = runs_in(edition)
   for at, run in runs {
