@@ -85,7 +85,8 @@ Each rule says which parts of it are proved. These things are **only tested**, f
 - What counts as "the same words". That's the same syllables, whatever the spacing or punctuation, and in
   any encoding that Unicode calls canonically equivalent. The tests go through every character of Tibetan script.
 - Which readings count as omissions.
-- All that's drawn, including the notes, the tree, its advice, the offer and the Wylie.
+- All that's drawn, including the notes, the tree, its advice, the offer and the Wylie. Of the edition's
+  leaves, it's proved only that none has more than 40 notes.
 - That the page doesn't panic or hang.
 
 **Every copy can be rebuilt exactly from the edition and its notes.**
@@ -202,6 +203,8 @@ places as it said.**
 - When a copy is added, corrected or removed, a place is reopened if it has a new wording, has lost
   the printed one, or is cut differently. A remark goes if no place has any of its text. The page
   says how many verdicts and remarks have gone, and Undo brings them back.
+- A leaf of the edition ends after a line or after a place, and has the notes on its own places. A place is
+  never divided, so a very long one makes a long leaf.
 - The aligned leaf shows just the two ends of a long place. Its readings are shown whole below.
 - The browser asks before you leave, while there's typing that isn't saved yet or a save has failed.
 - Tabs share the work. If one has missed another's save, its next change is refused, and it catches up.

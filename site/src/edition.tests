@@ -134,7 +134,8 @@ test "if a copy stops early with no mark, the leaves are of ordinary size, each 
   copies = six_copies(3000, 100)
   tab = open_page(work_of(copies))
   tab.click("Edition")
-  for sheet in 1..=5 {
+  expect tab.count(css(".sheet")) >= 3
+  for sheet in 1..=tab.count(css(".sheet")) {
     leaf = ".sheet:nth-of-type({sheet})"
     marks = tab.texts(css("{leaf} .mark"))
     expect 1 <= marks.size <= 20 and tab.count(css("{leaf} .notes li")) == marks.size

@@ -20,7 +20,8 @@ pub type Landmark = syllable(Text) | place(Int)
 
 pub data Leaf { runs: List<Run> = [] }
 
-// A leaf is measured in syllables, and a note takes about this much room.
+// A leaf is measured in syllables, and a note takes about this much room, or more for a long
+// reading.
 const note_size = 10
 const full_size = 100
 
@@ -31,8 +32,12 @@ pub fn leaves(edition: Edition) -> List<Leaf> {
   var found: List<Leaf> = [Leaf {}], size = 0
   runs = runs_in(edition)
   for at, run in runs {
+    invariant have_room(found, size)
+
     if run is :shared(text, is_lost) {
       for syllable in syllables(text) {
+        invariant have_room(found, size)
+
         found[found.size - 1].add_shared(syllable.text, is_lost)
         size += 1
         if ends_leaf(syllable.text, size) {
@@ -44,7 +49,16 @@ pub fn leaves(edition: Edition) -> List<Leaf> {
       found[found.size - 2].runs.push(run)
     } else {
       found[found.size - 1].runs.push(run)
-      if run.has_note() { size += note_size }
+
+      // Where one copy is silent, places may follow one another for the rest of the text.
+      if run.has_note() {
+        reading = main_reading(edition, run)
+        size += max(note_size, syllables(reading).size)
+        if ends_leaf(reading, size) {
+          found.push(Leaf {})
+          size = 0
+        }
+      }
     }
 
     if mark_after(edition, runs, at) is some(mark) {
@@ -53,6 +67,13 @@ pub fn leaves(edition: Edition) -> List<Leaf> {
   }
 
   found.filter(leaf => not leaf.runs.is_empty())
+}
+
+// No leaf has too many notes, and the last isn't full yet.
+spec fn have_room(pile: [Leaf], size: Int) -> Bool {
+  pile.last() is some(last)
+    and note_size * last.runs.count(run => run.has_note()) <= size < 4 * full_size
+    and every leaf in pile { leaf.runs.count(run => run.has_note()) <= 40 }
 }
 
 pub fn Run.has_note(self) -> Bool { self is :entry(_) | :loss_begins(_) }
@@ -119,6 +140,14 @@ fn landmarks(edition: Edition, run: Run) -> List<Landmark> {
   if found.is_empty() and run is :entry(index) { [:place(index)] } else { found }
 }
 
+// What's printed at a place, or if that's nothing, the longest reading in its note.
+fn main_reading(edition: Edition, run: Run) -> Str {
+  :entry(index) = run else return ""
+  entry = edition.entries[index]
+  if entry.printed is some(printed) and not printed.is_empty() { return printed }
+  entry.variants.max_by(variant => variant.text.size)?.text else ""
+}
+
 // It's none for a place that's open.
 fn printed_by(edition: Edition, run: Run) -> Str? {
   match run {
@@ -152,9 +181,10 @@ fn mark_after(edition: Edition, runs: [Run], at: Int) -> Text? {
 }
 
 // A full leaf ends with its line. If the line goes on and on, a sentence or any syllable will do.
-fn ends_leaf(syllable: Str, size: Int) -> Bool {
-  ends_sentence = ["།", "/", "."].any(stop => syllable.contains(stop))
-  (size >= full_size and syllable.has('\n'))
+// The piece is a syllable or a whole place, since a place is never divided.
+fn ends_leaf(piece: Str, size: Int) -> Bool {
+  ends_sentence = ["།", "/", "."].any(stop => piece.contains(stop))
+  (size >= full_size and piece.has('\n'))
     or (size >= 2 * full_size and ends_sentence)
     or size >= 4 * full_size
 }

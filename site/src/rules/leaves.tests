@@ -163,3 +163,14 @@ test "a loss of many leaves has one note, and its copy has no part in the leaves
   expect found.map(leaf => leaf.has_part_of(edition, 1)) == [true, false, false, false]
   expect found[3].runs.last() == Run.loss_ends(1)
 }
+
+test "where a copy is silent, the leaves are still small, and each place is on just one" {
+  lines = List.filled_by(60, n => "a{n} b c d e f g h i j/\n")
+  slipped = lines.map(line => line.replace("d", "x"))
+  var work = work_of([lines.join(""), slipped.join(""), lines[..each(1, 30)].join("")])
+  if each(false, true) { work = following(work, each(0, 2)) }
+  found = leaves(edition_of(work))
+  expect found.all(leaf => leaf.runs.count(run => run.has_note()) <= 20)
+  expect found.flat_map(leaf => leaf.runs).filter(run => run.has_note())
+    == List.filled_by(work.places.size, index => Run.entry(index))
+}
