@@ -1,8 +1,8 @@
 // The same work, open in more than one tab.
 import json
-import test_tabs { BrowserTab, css }
+import test_tabs { BrowserTab, css, open_tab }
 import ./rules/helpers { following, work_of }
-import ./visits { judge, open_page, tally }
+import ./visits { downloaded, judge, open_page, tally }
 
 with test_tabs
 
@@ -71,4 +71,27 @@ test "a form that was left open doesn't overwrite a copy of another text" {
   tab.click("Save and align")
   expect tab.texts(css(".about p")) == ["kha", "khi", "ki"]
   expect tab.is_visible("Saved Renamed as a new copy, since another tab changed the old one.")
+}
+
+test "after a failed save, a tab neither erases another's work nor drops its own" {
+  (first, second) = (open_page(work_of(["ka z ka z ka", "ki z ki z ki"])), open_tab("/"))
+  first.set_storage_full(true)
+  make(:title, first)
+  first.set_storage_full(false)
+  make(:remark, second)
+  judge(second, "2")
+
+  first.click("Place 3: Open")
+  for _ in 0..2 {
+    judge(first, "1")
+    expect first.screen().contains("That wasn't saved") and not first.screen().contains("caught up")
+    expect first.texts(css("h1")) == ["Refuge"]
+  }
+
+  expect first.has_text(css(".alert"), "Download this tab's edition")
+  expect downloaded(first).contains(`"Refuge"`)
+  first.reload()
+  first.click("Place 1: Chosen")
+  expect first.value("Remark, for the notes") == "So the commentary."
+  expect first.texts(css(".candidate .badge")) == ["Rejected", "Printed"]
 }
