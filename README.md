@@ -155,7 +155,7 @@ Each rule says which parts of it are proved. These things are **only tested**, f
   - Undo and Redo bring back a step from the history.
 - Only tested: that those buttons and keys act only when they're pressed, and do what their labels say. That
   includes whether a verdict rejects the other readings or calls them mere spelling. So are which step
-  Undo brings back, and that one tab doesn't overwrite another's work. REVIEWS.md has a case where one does.
+  Undo brings back, and that one tab doesn't overwrite another's work or drop its own.
 
 **Taking an offer changes no place that was already decided, rejects no reading, and settles just as many
 places as it said.**
@@ -208,6 +208,8 @@ places as it said.**
 - The aligned leaf shows just the two ends of a long place. Its readings are shown whole below.
 - The browser asks before you leave, while there's typing that isn't saved yet or a save has failed.
 - Tabs share the work. If one has missed another's save, its next change is refused, and it catches up.
+  If its own last save had failed, it keeps its unsaved work instead, and refuses every change until it's
+  reloaded. It says so, and its edition can still be downloaded. The two tabs' work is never merged.
   A correction to a copy that another tab has changed meanwhile is saved as a new copy.
 - A browser keeps about 5 MB. Six copies of 50,000 syllables took under half of that, about three
   seconds to align, and a third of a second for a verdict. Aligning takes twice as long if no copy is whole.

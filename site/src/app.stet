@@ -106,7 +106,11 @@ view StorageTrouble() {
   if desk.has_save_failed {
     <AskBeforeLeaving/>
     <p class="alert danger" role="alert">
-      "This browser couldn't save your latest changes. Download the edition before you close the page."
+      if desk.is_stranded {
+        "This tab has changes that couldn't be saved, and another tab has saved other work since, so this one can't take any more. Download this tab's edition to keep its changes. Reloading the page drops them, and shows the other tab's work."
+      } else {
+        "This browser couldn't save your latest changes. Download the edition before you close the page."
+      }
     </p>
   } else if desk.is_unreadable {
     <p class="alert warning" role="alert">

@@ -1,6 +1,6 @@
 // The same work, open in more than one tab.
 import json
-import test_tabs { BrowserTab, css, open_tab, wait }
+import test_tabs { BrowserTab, css, open_tab }
 import ./rules/helpers { following, work_of }
 import ./rules/work { Work }
 import ./visits { downloaded, judge, open_page, tally }
@@ -97,38 +97,33 @@ test "after a failed save, a tab neither erases another's work nor drops its own
   expect first.texts(css(".candidate .badge")) == ["Rejected", "Printed"]
 }
 
-// One of three tabs decides a place of its own, and storage may be full at the time.
-type Tab = Int where 0 <= it <= 2
-data Turn { tab: Tab, is_full: Bool }
-type Turns = List<Turn> where it.size <= 6
-
 fn shown_as_decided(tab: BrowserTab) -> List<Int> {
-  [0, 1, 2, 3, 4, 5].filter(it => tab.is_visible("Place {it + 1}: Chosen"))
+  [0, 1, 2].filter(it => tab.is_visible("Place {it + 1}: Chosen"))
 }
 
 fn saved_as_decided(tab: BrowserTab) -> List<Int> {
   work = json.decode<Work>(tab.stored(:unsent, "work") else panic("the work was saved"))
-  [0, 1, 2, 3, 4, 5].filter(it => work.places[it].verdict is not none)
+  [0, 1, 2].filter(it => work.places[it].verdict is not none)
 }
 
-test "whichever saves fail, no verdict goes from storage or from a tab that showed it" (
-  turns: Turns,
-) {
+// Each place is decided in either tab, with storage full or not, and tried again if that's refused.
+test "whichever saves fail, no verdict goes from storage or from a tab that showed it" {
   set_time_limit(5m)
-  tabs = [open_page(work_of(["ka z ".repeat(6), "ki z ".repeat(6)])), open_tab("/"), open_tab("/")]
-  for index, turn in turns {
-    tab = tabs[turn.tab]
-    (saved, shown) = (saved_as_decided(tab), tabs.map(it => shown_as_decided(it)))
-    tab.set_storage_full(turn.is_full)
-    tab.click("Place {index + 1}: Open")
-    judge(tab, "1")
+  tabs = [open_page(work_of(["ka z ka z ka", "ki z ki z ki"])), open_tab("/")]
+  for index in 0..3 {
+    tab = tabs[if index == 0 { 0 } else { each(0, 1) }]
+    tab.set_storage_full(each(false, true))
+    for _ in 0..2 {
+      (saved, shown) = (saved_as_decided(tab), tabs.map(it => shown_as_decided(it)))
+      if shown_as_decided(tab).has(index) { break }
+      tab.click("Place {index + 1}: Open")
+      judge(tab, "1")
 
-    expect saved.all(it => saved_as_decided(tab).has(it))
-    for i, was in shown { expect was.all(it => shown_as_decided(tabs[i]).has(it)) }
-    if tab.screen().contains("caught up") { expect shown_as_decided(tab) == saved_as_decided(tab) }
-    expect saved_as_decided(tab).has(index)
-      or tab.count(css(".alert")) > 0
-      or tab.screen().contains("wasn't saved")
-    wait(1m)
+      expect saved.all(it => saved_as_decided(tab).has(it))
+      for i, was in shown { expect was.all(it => shown_as_decided(tabs[i]).has(it)) }
+      is_up_to_date = shown_as_decided(tab) == saved_as_decided(tab)
+      expect is_up_to_date
+        or (tab.count(css(".alert")) == 1 and not tab.screen().contains("caught up"))
+    }
   }
 }

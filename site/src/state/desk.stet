@@ -27,6 +27,10 @@ live store = storage.slot(
 var last_seen = saved_text()
 var is_behind = false
 
+// This tab has work that was never saved, and another has saved since. Neither may replace the
+// other.
+pub var is_stranded = false
+
 var history = undo.History<Snapshot>.new(max_steps: 100)
 
 // It's none until the editor moves, so that a visit begins at the first open place.
@@ -210,6 +214,7 @@ fn restore(snapshot: Snapshot) {
 // would see to that, but it may run a handler, and then none of the claims above can be proved.
 fn write(next: Work) -> Bool {
   @is_behind = saved_text() != @last_seen
+  @is_stranded = @is_behind and @store.has_failed
   if @is_behind { return false }
   @store.set(next)
   @last_seen = saved_text()
@@ -219,10 +224,22 @@ fn write(next: Work) -> Bool {
 task catch_up {
   run while @is_behind
 
-  @store.read_again()
-  note_outside_change()
+  // A slot whose save has failed keeps its own value, so a stranded tab stays behind.
+  if @is_stranded {
+    @history.clear()
+  } else {
+    @store.read_again()
+    note_outside_change()
+  }
+
+  next = if @is_stranded {
+    "Download this tab's edition, and reload."
+  } else {
+    "This tab has now caught up."
+  }
+
   toasts.show(
-    "That wasn't saved, because the work had changed in another tab. This tab has now caught up.",
+    "That wasn't saved, because the work had changed in another tab. {next}",
     kind: :error,
     duration: 15s,
   )
