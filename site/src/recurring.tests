@@ -261,3 +261,24 @@ test "a spelling is settled at a thousand places in six long copies, and stays s
   tab.reload()
   expect tally(tab) == "1000 decided, 3000 open" and heading(tab) == "Place 2 of 4000"
 }
+
+const unsure_shad: List<Text> = [
+  "chos med la sems med/ lus med do",
+  "chos myed la sems myed/ lus myed do",
+  "chos med la sems med lus med do",
+]
+
+test "a place stays open if the printed wording has two punctuations there, whichever is first" {
+  tab = open_page(work_of(each(unsure_shad, unsure_shad.reversed())))
+  judge(tab, "s1")
+  expect offers(tab) == ["Settle 1 place"]
+  tab.click("Settle 1 place like place 1")
+  expect states(tab) == ["spelling", "open", "spelling"]
+}
+
+test "it's settled if only a wording that isn't printed has two" {
+  tab = open_page(work_of(unsure_shad))
+  judge(tab, "s2")
+  tab.click("Settle 2 places like place 1")
+  expect edited_text(tab) == "chos 1myed la sems 2myed/ lus 3myed do"
+}
