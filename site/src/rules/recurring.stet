@@ -38,6 +38,15 @@ pub fn take_offer(edit work: Work, index: Int) {
     if was.verdict is none { work.places[i].state() != :chosen } else { work.places[i] == was }
   }
 
+  // It never chooses between two ways in which the copies have what it prints.
+  claim every i, was in (old work).places {
+    if was.verdict is none and work.places[i].verdict is some(verdict) {
+      every reading in was.surviving() {
+        reading == verdict.printed or wording(reading) != wording(verdict.printed)
+      }
+    }
+  }
+
   // It settles just as many places as the offer said.
   claim if offer_at(old work, index) returns offer {
     work.open_count() == (old work).open_count() - (offer?.count else 0)
