@@ -44,8 +44,8 @@ recurs. The offer is shown with the verdict, names the spellings, and says how m
 - Taking the offer calls each open place that's alike mere spelling, and prints the editor's wording with
   the punctuation that it has there. **If no copy has that wording there, the place stays open** and isn't
   counted, since the edition never prints what no copy says.
-- **If the wording has more than one punctuation there,** it follows the first copy that has it and whose
-  reading the editor printed, or else just the first copy that has it. How many have each plays no part.
+- **If the copies that have that wording there don't all have it exactly alike, the place stays open** and
+  isn't counted either. That goes for spacing, punctuation and encoding, and the choice is the editor's.
 - It's one step for Undo. If it settles the place that's showing, the queue moves on to the next open one.
 - The settled places have ordinary verdicts, keep their remarks, and can each be reopened alone. No standing
   rule is kept, so a place that appears later starts open.
@@ -160,9 +160,10 @@ Each rule says which parts of it are proved. These things are **only tested**, f
 **Taking an offer changes no place that was already decided, rejects no reading, and settles just as many
 places as it said.**
 - Proved: all three. An offer has just the verdict's spellings, and is made just if it would settle a place.
-  It settles just the open places that are alike and have the printed wording, and none if a spelling is an
-  omission. Each then prints that wording as some copy has it there. No copy or remark changes.
-- Only tested: which of two punctuations is printed, where the queue goes next, and that it's one step for Undo.
+  It settles just the open places that are alike and have the printed wording in only one form, and none if a
+  spelling is an omission. Each then prints that wording exactly as every copy that has it there does. No copy
+  or remark changes.
+- Only tested: where the queue goes next, and that it's one step for Undo.
 
 **The edited text never runs two syllables into one.** That's only tested.
 

@@ -1,13 +1,13 @@
 // Carries a verdict of mere spelling to the other places where the same spellings recur.
 import ../text/syllables { wording }
-import ./place { Place, rejects }
+import ./place { Place, are_all_alike, rejects }
 import ./work { Work }
 
 // `spellings` has the printed wording first, and `count` is how many places would be settled.
 pub data Offer { spellings: List<Text>, count: Int }
 
-// What a verdict has to carry. `holders` are the copies whose reading it prints.
-data Precedent { printed: Text, others: List<Text>, holders: List<Int> }
+// What a verdict has to carry.
+data Precedent { printed: Text, others: List<Text> }
 
 // The offer that goes with the verdict at one place.
 pub fn offer_at(work: Work, index: Int) -> Offer? {
@@ -102,15 +102,22 @@ spec fn is_carried_to(now: Place, was: Place, source: Place) -> Bool {
     and every reading in was.surviving() { not rejects(verdict, reading) }
 }
 
-// The place is open, and has the printed wording, another of the spellings and nothing else. None
-// of the spellings is an omission.
+// The place is open, and has the printed wording, another of the spellings and nothing else. The
+// copies that have the printed wording have it exactly alike, and no spelling is an omission.
 spec fn settles(source: Place, place: Place) -> Bool {
   opaque
   place.verdict is none
     and (every reading in place.surviving() { is_spelling_at(source, wording(reading)) })
     and (any reading in place.surviving() { wording(reading) == printed_words(source) })
     and (any reading in place.surviving() { wording(reading) != printed_words(source) })
+    and has_one_form(place, printed_words(source))
     and not has_omitted_spelling(source)
+}
+
+spec fn has_one_form(place: Place, words: Text?) -> Bool {
+  every a in place.surviving() {
+    every b in place.surviving() { a == b or wording(a) != words or wording(b) != words }
+  }
 }
 
 spec fn settled_count(places: [Place], source: Place) -> Int {
@@ -165,7 +172,7 @@ fn precedent_at(source: Place) -> Precedent? {
   }
 
   if others.is_empty() { return none }
-  Precedent { printed, others, holders: source.holders(verdict.printed) }
+  Precedent { printed, others }
 }
 
 spec fn Precedent.is_from(self, source: Place) -> Bool {
@@ -180,7 +187,8 @@ spec fn Precedent.fits(self, place: Place) -> Bool {
   place.verdict is none
     and (every it in place.surviving() { wording(it) == @printed or @others.has(wording(it)) })
     and (any it in place.surviving() { wording(it) == @printed })
-    and any it in place.surviving() { wording(it) != @printed }
+    and (any it in place.surviving() { wording(it) != @printed })
+    and has_one_form(place, @printed)
 }
 
 proof fn fits_if_settled(precedent: Precedent, source: Place, place: Place) {
@@ -217,13 +225,9 @@ fn Precedent.reading_for(self, place: Place) -> Text? {
   prove every it in place.surviving() { readings.has(it) }
   prove has_other == any it in place.surviving() { wording(it) != @printed }
   prove if printable.first() is some(it) { place.surviving().has(it) and wording(it) == @printed }
-  prove @fits(place) == (has_other and not printable.is_empty())
-  if not has_other { return none }
+  prove has_one_form(place, @printed) == are_all_alike(printable)
+  prove @fits(place) == (has_other and not printable.is_empty() and are_all_alike(printable))
 
-  // The wording may have more than one punctuation here.
-  for holder in @holders {
-    if place.readings[holder] is some(reading) and printable.has(reading) { return reading }
-  }
-
-  printable.first()
+  // Which of two punctuations to print is the editor's choice.
+  if has_other and are_all_alike(printable) { printable.first() } else { none }
 }

@@ -50,15 +50,15 @@ test "a place where only the punctuation differs isn't alike" {
   expect work.places.size == 3 and offer_at(work, 0) is none
 }
 
-test "of two punctuations, the printed copy's is taken, or else the first, and not the commonest" {
+test "of two punctuations, neither the printed copy's is taken, nor the first, nor the commonest" {
   work = work_with([
     ["myed ", "med/ ", "med ", "myed "],
     ["med// ", "med ", "myed ", "med "],
     ["myed ", "med ", "med/ ", "med "],
   ])
 
-  expect printed_after(spelled(work, 0, "med "), 0) == ["med ", "med// ", "med/ "]
-  expect printed_after(spelled(work, 0, "med/ "), 0) == ["med/ ", "med ", "med "]
+  expect printed_after(spelled(work, 0, "med "), 0) == ["med ", none, none]
+  expect printed_after(spelled(work, 0, "med/ "), 0) == ["med/ ", none, none]
 }
 
 test "there's no offer if a spelling is an omission, even one that an early shad leaves a word" {
