@@ -24,6 +24,11 @@ test "Sanskrit" {
   expect to_wylie("ཏདྱ་ཐཱ་བོ་དྷི་སྭཱ་ཧཱ") == "tadya thA bo d+hi swA hA"
 }
 
+test "a Sanskrit word keeps the vowel of its first letter, and a Tibetan word gets none" {
+  expect to_wylie("ཨོཾ་མཎི་པདྨེ་ཧཱུྃ་བཛྲ་མཧཱ་མཎྜལ་མནྟྲ") == "oM maNi pad+me hU~M badz+ra mahA maN+Dal man+t+ra"
+  expect to_wylie("བསྒྲུབས་མཁྱེན་གཡག་དགའ་བདག་འགྲོ") == "bsgrubs mkhyen g.yag dga' bdag 'gro"
+}
+
 test "signs are written too, and other text is left alone" {
   expect to_wylie("༄༅། །ཀ་༡༢ folio 3b") == "@#/ /ka 12 folio 3b"
 }
