@@ -51,3 +51,33 @@ test "no two syllables of a stack and a letter before or after it are written al
     }
   }
 }
+
+// Each way in which a Tibetan word can begin with a prefix, as the grammars list them.
+const prefixed = "གཅ གཉ གཏ གད གན གཙ གཞ གཟ གཡ གཤ གས "
+  + "དཀ དག དང དཔ དབ དམ དཀྱ དགྱ དཔྱ དབྱ དམྱ དཀྲ དགྲ དཔྲ དབྲ "
+  + "བཀ བག བཅ བཏ བད བཙ བཞ བཟ བཤ བས བཀྱ བགྱ བཀྲ བགྲ བསྲ བཀླ བཟླ བརླ བསླ "
+  + "བརྐ བརྒ བརྔ བརྗ བརྙ བརྟ བརྡ བརྣ བརྩ བརྫ བལྟ བལྡ བསྐ བསྒ བསྔ བསྙ བསྟ བསྡ བསྣ བསྩ "
+  + "བརྐྱ བརྒྱ བསྐྱ བསྒྱ བསྐྲ བསྒྲ "
+  + "མཁ མག མང མཆ མཇ མཉ མཐ མད མན མཚ མཛ མཁྱ མགྱ མཁྲ མགྲ "
+  + "འཁ འག འཆ འཇ འཐ འད འཕ འབ འཚ འཛ འཁྱ འགྱ འཕྱ འབྱ འཁྲ འགྲ འདྲ འཕྲ འབྲ"
+
+test "a letter loses its vowel before just the stacks that Tibetan lets it be a prefix to" {
+  set_time_limit(2m)
+  letters = "ཀཁགངཅཆཇཉཊཋཌཎཏཐདནཔཕབམཙཚཛཞཟའཡརལཤཥསཧཨ".char_list()
+  below = [""] + letters.map(c => "{Char(u32(Int(c) + 0x50))}")
+  allowed = Set.of(prefixed.words().list())
+  first = each("ག", "ད", "བ", "མ", "འ")
+  for stack in letters.flat_map(top => below.map(rest => "{top}{rest}")) {
+    for root in [stack, "{stack}\u{fb1}", "{stack}\u{fb2}"] {
+      for ending in ["\u{f72}", "\u{f7c}གས", "འི"] {
+        has_vowel = to_wylie("{first}{root}{ending}").starts_with(to_wylie(first))
+        expect has_vowel != allowed.has("{first}{root}")
+      }
+    }
+  }
+}
+
+test "nor is a letter a prefix if the word goes on as no Tibetan syllable does" {
+  expect to_wylie("མནསི་དམརུ་བསནྟ་བསུདྷཱ") == "manasi damaru basan+ta basud+hA"
+  expect to_wylie("མཐའི་དགའོ་དཔའམ་མཐེའུ་བསྩལད་གཙྭོ") == "mtha'i dga'o dpa'am mthe'u bstsald gtswo"
+}
