@@ -31,6 +31,8 @@ have no Tibetan. There's one in English too. Their copies and slips are made up,
 - **Copies** takes up to 26 copies, typed or as UTF-8 files, all in Tibetan script or all in Wylie.
 
 Tibetan script can be shown in Wylie, which a device with no Tibetan font gets to begin with.
+A letter is written as a prefix only where Tibetan spelling allows it to be one, so མཎི is "maNi". A Sanskrit
+word that could be a Tibetan syllable is read as one, so གཏེ is "gte".
 
 ## Settling a recurring spelling
 

@@ -10,6 +10,24 @@ const consonants: List<Text> = [
   "zh", "z", "'", "y", "r", "l", "sh", "Sh", "s", "h", "a", "k+Sh", "R", "Y", "R",
 ]
 
+const suffixes: List<Str> = ["g", "ng", "d", "n", "b", "m", "'", "r", "l", "s"]
+
+// Each prefix, with each root that it may come before.
+const prefix_list = """
+  g.c g.ny g.t g.d g.n g.ts g.zh g.z g.y g.sh g.s
+  d.k d.g d.ng d.p d.b d.m d.ky d.gy d.py d.by d.my d.kr d.gr d.pr d.br
+  b.k b.g b.c b.t b.d b.ts b.zh b.z b.sh b.s b.ky b.gy b.kr b.gr b.sr b.kl b.zl b.rl b.sl
+  b.rk b.rg b.rng b.rj b.rny b.rt b.rd b.rn b.rts b.rdz b.rky b.rgy b.lt b.ld
+  b.sk b.sg b.sng b.sny b.st b.sd b.sn b.sts b.sky b.sgy b.skr b.sgr
+  m.kh m.g m.ng m.ch m.j m.ny m.th m.d m.n m.tsh m.dz m.khy m.gy m.khr m.gr
+  '.kh '.g '.ch '.j '.th '.d '.ph '.b '.tsh '.dz '.khy '.gy '.phy '.by '.khr '.gr '.dr '.phr '.br
+  """
+
+const prefixed_roots: List<Text> = prefix_list.words().list().map(it => it.text())
+
+// The letters that have an r below them in Tibetan words.
+const over_r: List<Str> = ["k", "kh", "g", "t", "th", "d", "n", "p", "ph", "b", "m", "sh", "s", "h"]
+
 // Letters written one above another, with their vowel and any mark that closes them.
 data Stack { letters: List<Text>, vowel: Text = "", closing: Text = "" }
 
@@ -51,7 +69,9 @@ fn syllable(stacks: [Stack]) -> Text {
     is_prefix = i == 0 and root == 1
     if is_prefix or (i > root and is_suffix(stacks[i..])) {
       written.add(stack.letters[0])
-      if is_prefix and would_run_into(stack.letters[0], stacks[1]) { written.add(".") }
+
+      // Otherwise "g.yag" would read as one stack.
+      if is_prefix and stacks[1].letters[0] == "y" { written.add(".") }
     } else {
       // This letter is written only by its vowel, which would seem to be the last stack's.
       if i > 0 and stack.letters == ["a"] { written.add(".") }
@@ -62,16 +82,11 @@ fn syllable(stacks: [Stack]) -> Text {
   written
 }
 
-// Whether a prefix and its root would read as one stack or one letter, as in "gyag" for "g.yag".
-fn would_run_into(prefix: Str, root: Stack) -> Bool {
-  root.letters is ["y" | "r" | "l" | "w"] or consonants.has("{prefix}{root.letters[0]}")
-}
-
 // The script leaves the vowel a unwritten, so the stack that carries it has to be worked out.
 // That's the second if the first is a prefix, and otherwise the first.
 fn root_of(stacks: [Stack]) -> Int {
   [first, second, ..] = stacks else return 0
-  if not first.is_bare(["g", "d", "b", "m", "'"]) or second.letters == ["'"] { return 0 }
+  if not first.is_prefix_to(second) or not stacks[2..].all(it => it.can_follow_root()) { return 0 }
   if second.letters.size > 1 or not second.vowel.is_empty() { return 1 }
   match stacks.size {
     2 => 0
@@ -86,10 +101,21 @@ fn root_of(stacks: [Stack]) -> Int {
   }
 }
 
+// A w below the root makes no difference.
+fn Stack.is_prefix_to(self, root: Stack) -> Bool {
+  @is_bare(["g", "d", "b", "m", "'"])
+    and root.is_native()
+    and prefixed_roots.has("{@letters[0]}.{root.letters.join("").trim_suffix("w")}")
+}
+
+// It's a suffix, or a particle that's joined on, as in "mtha'i" or the contraction "gsungso".
+fn Stack.can_follow_root(self) -> Bool {
+  @letters is [letter] and suffixes.has(letter) and (@vowel is "" | "o" or letter == "'")
+}
+
 // Whether the first of these stacks closes the syllable, and so has no vowel.
 fn is_suffix(rest: [Stack]) -> Bool {
-  rest[0].is_bare(["g", "ng", "d", "n", "b", "m", "'", "r", "l", "s"])
-    and (rest.size == 1 or (rest.size == 2 and rest[1].is_bare(["s", "d"])))
+  rest[0].is_bare(suffixes) and (rest.size == 1 or (rest.size == 2 and rest[1].is_bare(["s", "d"])))
 }
 
 fn Stack.is_bare(self, choices: [Str]) -> Bool {
@@ -113,6 +139,7 @@ fn Stack.is_native(self) -> Bool {
   if @letters.has("a") { return false }
   for i in 1..@letters.size {
     if consonants.has(@letters[i - 1] + @letters[i]) { return false }
+    if @letters[i] == "r" and not over_r.has(@letters[i - 1]) { return false }
   }
 
   top = if @letters.size > 1 and @letters[0] is "r" | "l" | "s" { 2 } else { 1 }

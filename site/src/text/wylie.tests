@@ -16,7 +16,7 @@ test "a prefixed g is told from a g with y below it" { expect to_wylie("གཡ�
 
 test "a letter that's written below another is told from one that only looks so in Wylie" {
   expect to_wylie("ཤཱུ་ནྱ་ཏཱ་ཤཱུ་ཉ་ཏཱ") == "shU n+ya tA shU nya tA"
-  expect to_wylie("བྲི་བརི་བློ་བལོ") == "bri b.ri blo b.lo"
+  expect to_wylie("བྲི་བརི་བློ་བལོ") == "bri bari blo balo"
 }
 
 test "Sanskrit" {
