@@ -1,0 +1,50 @@
+// Quotation marks and full stops, which Wylie also uses for letters.
+import test_tabs
+import ./rules/helpers { following, work_of }
+import ./visits { evidence, open_edition, open_page }
+
+with test_tabs
+
+test "two copies that differ from a third only in quotation marks or a full stop are no family" {
+  (ours, theirs) = each(("ཞེས་‘ཆོས་’གསུངས།", "ཞེས་ཆོས་གསུངས།"), ("ka. kha ga", "ka.kha ga"))
+  work = work_of([ours, theirs, theirs])
+  expect open_page(work).is_visible("Only the punctuation differs. Which should be printed?")
+  expect evidence(open_page(following(work, 0))) == []
+}
+
+test "the full stop of g.yag and the apostrophe of 'di are still parts of their words" {
+  (ours, theirs) = each(("g.yag ga", "gyag ga"), ("ka 'di ga", "ka di ga"))
+  expect evidence(open_page(following(work_of([ours, theirs, theirs]), 0))) == ["B C 1 Family α 1"]
+}
+
+test "an edition from when a quotation mark was a letter opens, with every copy exact" {
+  tab = open_page()
+  tab.click("Copies")
+  open_edition(tab, """
+    An edition made with Choose Among the Readings
+
+    TITLE
+    "Older"
+
+    COPIES
+    A "One"
+    B "Two"
+    C "Three"
+
+    TEXT
+    ཞེས་⟦1 ‘ཆོས་’གསུངས།⟧
+
+    NOTES
+    1 rejected in B C "ཆོས་གསུངས།"
+
+    END
+    """)
+  expect evidence(tab) == []
+  tab.click("Edition")
+  for label in ["A: One", "B: Two", "C: Three"] {
+    tab.type("Text to show", label)
+    tab.click("Download this copy")
+  }
+
+  expect tab.downloads().map(file => file.text()) == ["ཞེས་‘ཆོས་’གསུངས།", "ཞེས་ཆོས་གསུངས།", "ཞེས་ཆོས་གསུངས།"]
+}
