@@ -103,3 +103,21 @@ test "Wylie's capitals and joining marks are part of its words" {
   forms = ["ta", "Ta", "tA", "gyag", "g.yag", "padma", "pad+ma", "pa", "pa'", "ki", "k-i"]
   expect forms.map(form => wording(form)) == forms.map(form => form.text())
 }
+
+const quotation_marks = "'‘’ʼ\"“”‚‛„‹›«»「」"
+
+test "in Tibetan script, no mark of another script is part of a word, wherever it stands" {
+  for mark in (quotation_marks + ".,-+~?!").chars {
+    expect is_punctuation(mark) and not has_letters("{mark}{mark} ")
+    expect wording("{mark}ཆོས{mark}་{mark}༡{mark} {mark}2{mark}།{mark}") == "ཆོས ༡ 2"
+  }
+}
+
+test "a full stop between two syllables of Wylie parts them, with a space or without" {
+  forms = ["ka", "dag", "ba'", "'di", "g.yag", "g.Yu", "yang", "la", "a", "oM", "pad+ma", "12"]
+  for left in forms {
+    for right in forms {
+      expect letters_of("{left}.{right}") == [left.text(), right.text()]
+    }
+  }
+}
