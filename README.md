@@ -101,9 +101,10 @@ Each rule says which parts of it are proved. These things are **only tested**, f
   printed, with just the copies that have it, and the editor's own label, join and remark.
 - Proved: the edition's file always opens again, as it was written. It gives back the title, each copy's
   letter, name, text and losses, and every verdict, join and remark.
-- Proved: a file opens only if the work agrees with every note that's read from it. The one exception is
-  an older edition's note that rejects the very words which are printed or called mere spelling. That
-  reading opens as mere spelling.
+- Proved: a file opens only if the work agrees with every note that's read from it. There are two exceptions,
+  for older editions. If a note rejects the very words which are printed or called mere spelling, that
+  reading opens as mere spelling. And a place's joins may be noted afresh, if it has a single quotation mark or
+  one of . + - ~ as punctuation. That those are still the editor's joins is only tested.
 - Checked on every call: the alignment cuts inside the texts, ends each loss and gives a lost copy no
   text, and a new copy gets a letter of its own. If not, the change stops and nothing is saved.
 - Only tested: reading a copy from the form or a file, line endings included, and the browser's downloads
@@ -195,6 +196,13 @@ places as it said.**
   out. The tree has only lost sources, so it never says that one copy was made from another.
 - ༀ is the same word as ཨོཾ, and ‘, ’ and ʼ are all Wylie's apostrophe. Work and editions from before that
   was so still open, with nothing newly rejected. Their places are cut as they were, until a copy is saved.
+- In Tibetan script a quotation mark is never a letter, and no mark of Wylie's joins two letters. A full stop is
+  part of a syllable only between a prefix and y, r, l or w, as in "g.yag", so "ka.a" is two syllables.
+  **In Wylie, a single quotation mark that touches a letter can't be told from the letter,** so it counts as
+  wording and can make a family. The editor can call it mere spelling.
+- Work and editions from when those marks were letters still open, with the same copies and nothing newly
+  rejected. If two joined readings now have the same words, their joins become one. **A build from then can't
+  read work that this one has saved.**
 - A mark that's written on a letter is part of its syllable. The editor can call it mere spelling.
 - Correcting a copy keeps the endings of its lines, even if they're mixed.
 - At each place the edition prints only what some copy says. A conjecture can go in a place's remark.

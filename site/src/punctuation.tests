@@ -1,7 +1,9 @@
 // Quotation marks and full stops, which Wylie also uses for letters.
-import test_tabs
+import json
+import test_tabs { css }
+import ./rules/edition_file
 import ./rules/helpers { following, work_of }
-import ./visits { evidence, open_edition, open_page }
+import ./visits { downloaded, evidence, open_edition, open_page }
 
 with test_tabs
 
@@ -47,4 +49,66 @@ test "an edition from when a quotation mark was a letter opens, with every copy 
   }
 
   expect tab.downloads().map(file => file.text()) == ["ཞེས་‘ཆོས་’གསུངས།", "ཞེས་ཆོས་གསུངས།", "ཞེས་ཆོས་གསུངས།"]
+}
+
+// Back then, B's reading was called mere spelling and C's was joined to D's. E's was joined to F's,
+// which now has the same words as D's, and G's was joined to H's, which now has the printed words.
+const older_readings: List<Text> = [
+  "ka kha", "ki.khi", "ko", "ku.khu", "ke", "ku khu", "kau", "ka.kha",
+]
+
+fn older_work() -> Text {
+  witnesses = List.filled_by(8, i => `{"siglum":"` + "{Char(u8(65 + i))}" + `","name":"One"}`)
+  `{"stet_version":2,"title":"Older","ending":"","witnesses":[`
+    + witnesses.join(",")
+    + `],"places":[{"stet_version":2,"before":"","readings":`
+    + json.encode(older_readings)
+    + `,"verdict":{"printed":"ka kha","spellings":["ki.khi"],`
+    + `"joins":{"ko":1,"ku.khu":1,"ke":2,"ku khu":2,"kau":3,"ka.kha":3}}}]}`
+}
+
+fn older_edition() -> Text {
+  copies = List.filled_by(8, i => "{Char(u8(65 + i))} \"One\"\n").join("")
+  "An edition made with Choose Among the Readings\n\nTITLE\n\"Older\"\n\nCOPIES\n{copies}\n" + """
+    TEXT
+    ⟦1 ka kha⟧
+
+    NOTES
+    1 spelling in B "ki.khi"
+    1 rejected in C "ko"
+    1 rejected and joined with C in D "ku.khu"
+    1 rejected in E "ke"
+    1 rejected and joined with E in F "ku khu"
+    1 rejected in G "kau"
+    1 rejected and joined with G in H "ka.kha"
+
+    END
+    """
+}
+
+test "older work and editions keep their spellings and joins, with nothing newly rejected" {
+  tab = open_page()
+  if each(false, true) {
+    tab.store(:unsent, "work", older_work())
+  } else {
+    tab.click("Copies")
+    open_edition(tab, older_edition())
+  }
+
+  tab.reload()
+  expect tab.texts(css(".candidate .badge"))
+    == ["Printed", "Mere spelling"] + List<Text>.filled(5, "Rejected") + ["Mere spelling"]
+  expect evidence(tab) == ["C D E F 1 Family α 1"]
+  edition = edition_file.read(downloaded(tab))
+  expect List.filled_by(8, witness => edition.rebuild(witness)) == older_readings
+}
+
+test "an edition whose joins don't add up is still refused, if it has no such punctuation" {
+  tab = open_page()
+  tab.click("Copies")
+  open_edition(
+    tab,
+    older_edition().replace("ki.", "ki ").replace("ku.", "ku ").replace("ka.", "ka "),
+  )
+  expect tab.is_visible("edition.txt is damaged. The notes on place 1 don't add up.")
 }

@@ -33,11 +33,59 @@ pub type Place {
 
 // A verdict is saved with wordings, so a change to `wording` needs a new version and an upgrade.
 pub Place is Json {
+  version = 3
+  fn upgrade(take old: PlaceV2) -> Place {
+    verdict = old.verdict.map(it => reworded(it))
+    Place {
+      breaks: old.breaks,
+      before: old.before,
+      readings: old.readings,
+      verdict,
+      remark: old.remark,
+    }
+  }
+}
+
+// In version 2, a single quotation mark was always a letter, and so was any of . + - ~ between two.
+type PlaceV2 {
+  breaks: List<Break> = [],
+  before: Text,
+  readings: List<Text?>,
+  verdict: Verdict? = none,
+  remark: Text = "",
+}
+  claim if @verdict is some(verdict) { @readings.has(verdict.printed) }
+  // allow(slow-guard): there are only 26 copies.
+  claim any a in @readings {
+    any b in @readings { a is not none and b is not none and a != b }
+  }
+
+pub PlaceV2 is Json {
   version = 2
-  fn upgrade(take old: PlaceV1) -> Place {
+  fn upgrade(take old: PlaceV1) -> PlaceV2 {
     verdict = old.verdict.map(it => upgraded(it, old.readings))
     readings = old.readings.map(reading => some(reading))
-    Place { before: old.before, readings, verdict, remark: old.remark }
+    PlaceV2 { before: old.before, readings, verdict, remark: old.remark }
+  }
+}
+
+// An older wording still has all that counts now. If two have become one, so have their joins.
+fn reworded(verdict: Verdict) -> Verdict {
+  claim result.printed == verdict.printed
+
+  var joins = verdict.joins.map((words, number) => (wording(words), number))
+  for i in 0..joins.size {
+    (_, kept) = copy (joins.first_where(it => it.0 == joins[i].0) else continue)
+    dropped = joins[i].1
+    for edit join in joins {
+      if join.1 == dropped { join.1 = kept }
+    }
+  }
+
+  Verdict {
+    printed: verdict.printed,
+    spellings: verdict.spellings.map(it => wording(it)),
+    joins: Map.of(joins, it => it),
   }
 }
 
@@ -338,7 +386,7 @@ pub fn Place.with_joined(self, reading: Str, other: Str) -> Verdict? {
   verdict
 }
 
-fn Verdict.join(edit self, ours: Text, theirs: Text) {
+pub fn Verdict.join(edit self, ours: Text, theirs: Text) {
   claim self == Verdict { ..old self, joins: @joins }
   claim are_put_together(ours, theirs, old self, self)
 

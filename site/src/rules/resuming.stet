@@ -1,5 +1,5 @@
 // Takes up the work again from an edition, by rebuilding what each copy says at each place.
-import ../text/syllables { wording }
+import ../text/syllables { has_wylie_mark_as_punctuation, wording }
 import ./breaks { size_is_kept }
 import ./collation { Collation, are_in_step, lost_before }
 import ./edition {
@@ -43,8 +43,9 @@ pub fn resume(edition: Edition) -> Work {
   Work.of(edition.title, edition.witnesses, collation)
 }
 
-// The page once took some ways of typing a letter for different words. So an older edition may
-// reject the very words that it prints or calls mere spelling, and those become mere spelling too.
+// The page once took some punctuation, and some ways of typing a letter, for different words. So an
+// older edition may reject the very words that it prints or calls mere spelling, and those become
+// mere spelling too. Its joins may then have to be noted differently.
 pub fn brought_up_to_date(edition: Edition) -> Edition {
   claim result == Edition { ..edition, entries: result.entries }
   claim result.entries.size == edition.entries.size
@@ -61,9 +62,12 @@ spec fn is_relabeling(was: Entry, now: Entry) -> Bool {
   now == Entry { ..was, variants: now.variants }
     and now.variants.size == was.variants.size
     and every i, variant in was.variants {
-      now.variants[i] == variant
-        or (is_rejected_in_vain(variant, was)
-          and now.variants[i] == Variant { ..variant, standing: :spelling })
+      later = now.variants[i]
+      later.text == variant.text
+        and later.holders == variant.holders
+        and (later.standing == variant.standing
+          or (is_rejected_in_vain(variant, was) and later.standing == :spelling))
+        and (later.joined_with == variant.joined_with or may_have_older_joins(was))
     }
 }
 
@@ -73,11 +77,44 @@ fn relabeled(entry: Entry) -> Entry {
     if records(entry, place) { result == entry }
   }
 
-  variants = entry.variants.map(it => {
-    Variant { ..it, standing: if is_rejected_in_vain(it, entry) { :spelling } else { it.standing } }
+  fresh = rejoined(entry)
+  variants = entry.variants.map(it => Variant {
+    ..it,
+    standing: if is_rejected_in_vain(it, entry) { :spelling } else { it.standing },
+    joined_with: if fresh is some(place) { place.joined_with(it.text) } else { it.joined_with },
   })
 
   Entry { ..entry, variants }
+}
+
+// The place with an older entry's joins made again. It's none if the notes should stay as they are.
+fn rejoined(entry: Entry) -> Place? {
+  claim result is none or may_have_older_joins(entry)
+  claim every place: Place {
+    if records(entry, place) { result is none }
+  }
+
+  if not may_have_older_joins(entry) or place_for(entry, entry.is_lost.size) is not none {
+    return none
+  }
+
+  var verdict = Verdict { ..try verdict_in(entry), joins: Map() }
+  for variant in entry.variants {
+    first = variant.joined_with else continue
+    verdict.join(wording(variant.text), wording(entry.reading_of(first)))
+  }
+
+  readings = readings_in(entry, entry.is_lost.size)
+  if not do_differ(readings) { return none }
+  var place = Place("", readings)
+  place.decide(verdict)
+  place
+}
+
+fn may_have_older_joins(entry: Entry) -> Bool {
+  entry.variants.any(it => it.joined_with is not none)
+    and (has_wylie_mark_as_punctuation(entry.printed else "")
+      or entry.variants.any(it => has_wylie_mark_as_punctuation(it.text)))
 }
 
 fn is_rejected_in_vain(variant: Variant, entry: Entry) -> Bool {
@@ -166,10 +203,7 @@ fn place_for(entry: Entry, witness_count: Size) -> Place? {
     if records(entry, original) and original.readings.size == witness_count { result is not none }
   }
 
-  readings = List.filled_by(witness_count, witness => {
-    if entry.is_lost.get(witness) == true { none } else { some(entry.reading_of(witness)) }
-  })
-
+  readings = readings_in(entry, witness_count)
   prove every original: Place {
     if records(entry, original) and original.readings.size == witness_count {
       readings == original.readings
@@ -196,6 +230,12 @@ fn place_for(entry: Entry, witness_count: Size) -> Place? {
     and place.surviving()
       .all(reading => entry.printed == reading or entry.variants.any(it => it.text == reading))
   if is_sound { place } else { none }
+}
+
+fn readings_in(entry: Entry, witness_count: Size) -> List<Text?> {
+  List.filled_by(witness_count, witness => {
+    if entry.is_lost.get(witness) == true { none } else { some(entry.reading_of(witness)) }
+  })
 }
 
 fn fits(variant: Variant, place: Place) -> Bool {

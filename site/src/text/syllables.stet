@@ -11,11 +11,12 @@ const visarga: Char = '\u{f7f}'
 
 pub fn syllables(text: Str) -> List<Syllable> {
   chars = text.char_list()
+  is_letter = letter_flags(chars)
   var found = List<Syllable>(), start = 0
   while start < chars.size {
-    middle = end_of_letters(chars, start)
+    middle = end_of_letters(chars, is_letter, start)
     var end = middle
-    while end < chars.size and not is_letter(chars[end]) { end += 1 }
+    while end < chars.size and not is_letter[end] { end += 1 }
     letters = standardized(Text.from_chars(chars[start..middle]))
     found.push(Syllable { text: Text.from_chars(chars[start..end]), letters })
     start = end
@@ -33,7 +34,7 @@ pub fn letters_of(text: Str) -> List<Text> {
 
 pub fn has_letters(text: Str) -> Bool {
   for c in text.chars {
-    if is_letter(c) { return true }
+    if is_plain_letter(c) { return true }
   }
 
   false
@@ -43,11 +44,21 @@ pub fn is_tibetan(c: Char) -> Bool { c is '\u{f00}'..='\u{fff}' }
 
 pub fn has_tibetan(text: Str) -> Bool { text.char_list().any(is_tibetan) }
 
-fn end_of_letters(chars: [Char], start: Int) -> Int {
+// Some of the text's punctuation is of a kind that Wylie also writes in words.
+pub fn has_wylie_mark_as_punctuation(text: Str) -> Bool {
+  mark_count(text) != mark_count(wording(text))
+}
+
+fn mark_count(text: Str) -> Int {
+  text.char_list().count(c => is_apostrophe(c) or c is '.' | '+' | '-' | '~')
+}
+
+fn end_of_letters(chars: [Char], is_letter: [Bool], start: Int) -> Int {
   var end = start
   while end < chars.size {
-    is_joined = end > start and joins_letters(chars[end]) and end + 1 < chars.size
-    if not (is_letter(chars[end]) or (is_joined and is_letter(chars[end + 1]))) { break }
+    is_joined =
+      is_letter.get(end + 1) == true and joins(chars[start..end], chars[end], chars[end + 1])
+    if not (is_letter[end] or is_joined) { break }
     end += 1
     if chars[end - 1] == visarga { break }
   }
@@ -55,13 +66,45 @@ fn end_of_letters(chars: [Char], start: Int) -> Int {
   end
 }
 
-// In Wylie an apostrophe is the letter a-chung, and an underscore is a space.
-fn is_letter(c: Char) -> Bool {
-  c is '\'' | '‘' | '’' or (c != '_' and unicode.is_word_char(c))
+// Says of each character whether it's a letter. Apostrophes are Wylie's letter a-chung if they
+// touch another of its letters, and anywhere else they're quotation marks.
+fn letter_flags(chars: [Char]) -> List<Bool> {
+  var flags = chars.map(is_plain_letter), start = 0
+  for end in 0..=chars.size {
+    if chars.get(end) is some(c) and is_apostrophe(c) { continue }
+    if start < end and [start - 1, end].any(it => chars.get(it) is some(c) and is_roman(c)) {
+      flags[start..end].fill(true)
+    }
+
+    start = end + 1
+  }
+
+  flags
 }
 
-// Wylie writes these inside a syllable, as in "g.yag" and "pad+ma".
-fn joins_letters(c: Char) -> Bool { c is '.' | '+' | '-' | '~' }
+// In Wylie an underscore is a space.
+fn is_plain_letter(c: Char) -> Bool {
+  c != '_' and not is_apostrophe(c) and unicode.is_word_char(c)
+}
+
+fn is_apostrophe(c: Char) -> Bool { c is '\'' | '‘' | '’' | 'ʼ' }
+
+// Any alphabet but the Tibetan counts.
+fn is_roman(c: Char) -> Bool {
+  is_plain_letter(c) and not is_tibetan(c) and not c.is_digit()
+}
+
+// Wylie writes some marks inside a syllable, as in "pad+ma". It needs a full stop only after a
+// prefix that would read as the top of a stack, as in "g.yag".
+fn joins(before: [Char], mark: Char, next: Char) -> Bool {
+  match mark {
+    '+' | '-' | '~' => before.last() is some(last) and not is_tibetan(last) and not is_tibetan(next)
+    '.' => before.filter(c => not is_apostrophe(c)) is [prefix]
+      and "gdbmGDBM".contains("{prefix}")
+      and "yrlwYRLW".contains("{next}")
+    else => false
+  }
+}
 
 // Keyboards differ in how they encode the same stack, om or apostrophe, which is no fault of a
 // scribe.
