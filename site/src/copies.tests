@@ -91,6 +91,16 @@ test "correcting a copy with mixed line endings changes only what was typed" {
   expect downloaded_copy(tab, "A: Copy 1") == "ka\r\nkhi\nga\rnga\nca".bytes
 }
 
+test "correcting one of two like lines doesn't change how the other ends" {
+  tab = open_copies(work_of([]))
+  tab.add_file("Lhasa.txt", "text/plain", "ka\r\nka\nnga".bytes)
+  tab.drop_files(css(".adding"), ["Lhasa.txt"])
+  tab.click("Correct copy A")
+  tab.type("Text", "ku\nka\nnga")
+  tab.click("Save and align")
+  expect downloaded_copy(tab, "A: Lhasa") == "ku\r\nka\nnga".bytes
+}
+
 test "saving, renaming or removing one copy leaves every byte of the others" {
   awkward: List<Text> = [" \u{f43}་ཁ། \r\n\n", "\u{feff}\u{f43}\u{f0c}ཁི\r\t ", "ཀ་ཁ "]
   tab = open_copies(work_of(awkward))
