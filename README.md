@@ -204,7 +204,9 @@ places as it said.**
   rejected. If two joined readings now have the same words, their joins become one. **A build from then can't
   read work that this one has saved.**
 - A mark that's written on a letter is part of its syllable. The editor can call it mere spelling.
-- Correcting a copy keeps the endings of its lines, even if they're mixed.
+- Correcting a copy keeps the endings of the lines before the first change and after the last, even if they're
+  mixed. Between those, a line ends as one like it did, or as the one that it replaces or follows. If removing
+  lines brings an empty line's line feed up against a carriage return, the empty line's ending changes.
 - At each place the edition prints only what some copy says. A conjecture can go in a place's remark.
 - Where two verdicts would run two syllables into one, the Edition screen and its printout supply a space,
   or a tsheg in Tibetan script. It belongs to no copy, and isn't in a note, a rebuilt copy or the
