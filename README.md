@@ -83,7 +83,8 @@ an omission.
 Each rule says which parts of it are proved. These things are **only tested**, for all of them:
 - **That the copies are lined up rightly.** The proofs take the places as they're cut. A poor alignment
   can't change a copy, but it can invent a variant or a family, miss a shared slip, or put a fragment
-  in the wrong place. REVIEWS.md has cases of each, so read the evidence before you trust a family.
+  in the wrong place. The limits are listed below, and REVIEWS.md has cases, so read the evidence before you
+  trust a family.
 - What counts as "the same words". That's the same syllables, whatever the spacing or punctuation, and in
   any encoding that Unicode calls canonically equivalent. The tests go through every character of Tibetan script.
 - Which readings count as omissions.

@@ -1,5 +1,7 @@
 # Reviews
 
+Bugs 1, 2, 3, 5, 6 and 9 have since been fixed, and so has the gap about single quotation marks in Tibetan script.
+
 ## 2027-01-09, at b12dd95
 
 I drove the built page in Chromium: verdicts, keys, the offer, double clicks, remarks, Undo, two tabs,
