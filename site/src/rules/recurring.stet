@@ -225,7 +225,9 @@ fn Precedent.reading_for(self, place: Place) -> Text? {
   prove every it in place.surviving() { readings.has(it) }
   prove has_other == any it in place.surviving() { wording(it) != @printed }
   prove if printable.first() is some(it) { place.surviving().has(it) and wording(it) == @printed }
-  prove has_one_form(place, @printed) == are_all_alike(printable)
+  prove every it in printable { place.surviving().has(it) and wording(it) == @printed }
+  prove every it in place.surviving() { wording(it) != @printed or printable.has(it) }
+  prove has_one_form(place, @printed) == every it in printable { it == printable[0] }
   prove @fits(place) == (has_other and not printable.is_empty() and are_all_alike(printable))
 
   // Which of two punctuations to print is the editor's choice.
