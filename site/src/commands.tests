@@ -1,5 +1,6 @@
 import test_tabs { css, open_tab, wait }
-import ./visits { heading, judge, open_page, tally }
+import ./rules/helpers { work_of }
+import ./visits { edited_text, evidence, heading, judge, open_page, tally }
 
 with test_tabs
 
@@ -13,6 +14,17 @@ test "the keys give verdicts and move among the places" {
   expect tab.texts(css(".candidate .badge")) == ["Rejected", "Printed"]
   tab.press("n")
   expect heading(tab) == "Place 3 of 12"
+}
+
+test "only nine readings have keys, and a tenth is chosen by its button" {
+  forms = ["kha", "khi", "khu", "khe", "kho", "ca", "ci", "cu", "ce", "co"]
+  tab = open_page(work_of(forms.map(form => "ka {form} ga")))
+  expect tab.texts(css(".candidate kbd")) == List.filled_by(9, i => "{i + 1}")
+  expect tab.texts(css(".candidate:not(:has(kbd)) .reading")) == ["co"]
+  tab.press("0")
+  expect tally(tab) == "0 decided, 1 open"
+  tab.click("Choose reading 10")
+  expect edited_text(tab) == "ka 1co ga" and evidence(tab).is_empty()
 }
 
 test "a key that's held down, or typed in a remark, doesn't run through the queue" {

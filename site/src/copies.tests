@@ -3,7 +3,7 @@ import ./rules/edition { edition_of }
 import ./rules/edition_file
 import ./rules/helpers { following, work_of }
 import ./rules/work { Work }
-import ./visits { heading, judge, open_edition, open_page, tally }
+import ./visits { downloaded, heading, judge, open_edition, open_page, tally }
 
 with test_tabs
 
@@ -46,6 +46,17 @@ test "a new text is begun by typing its copies" {
   expect tab.texts(css(".candidate .what")) == ["sangs A", "sang B"]
 }
 
+test "a title is trimmed and names the edition's file, and a blank one is Untitled" {
+  tab = open_copies(work_of(texts))
+  tab.type("Title", "  Refuge  ")
+  _ = downloaded(tab)
+  expect tab.downloads().map(file => file.name) == ["Refuge (edition).txt"]
+  tab.click("Copies")
+  tab.type("Title", "   ")
+  tab.press("tab")
+  expect tab.value("Title") == "Untitled" and tab.texts(css("h1")) == ["Untitled"]
+}
+
 test "a half filled form says what's missing, and asks before it's thrown away" {
   tab = open_copies(work_of([]))
   type_copy(tab, "Derge", " ")
@@ -81,6 +92,36 @@ test "the page says so when a correction takes a remark away" {
   tab.type("Text", "ka z khi")
   tab.click("Save and align")
   expect tab.is_visible("Saved Copy 2. That sets aside 1 remark, where the readings have changed.")
+}
+
+fn questions(tab: BrowserTab) -> List<(List<Text>, Text)> {
+  tab.click("Choose")
+  List.filled_by(tab.count(css(".bead")), i => {
+    tab.click(css(".bead:nth-child({i + 1})"))
+    (tab.texts(css(".candidate :is(.reading, .badge)")), tab.value("Remark, for the notes"))
+  })
+}
+
+test "two places that become one are reopened with both remarks, and Undo parts them again" {
+  tab = open_page(work_of(["ka kha ga nga", "ka khi gi nga", "ka khi ga nga"]))
+  for remark in ["First", "Second"] {
+    tab.type("Remark, for the notes", remark)
+    judge(tab, "1")
+  }
+
+  tab.click("Copies")
+  tab.click("Remove copy C")
+  expect tab.is_visible(
+    "Removed Copy 3. Undo brings it back. That sets aside 2 verdicts, where the readings have changed."
+  )
+  expect questions(tab) == [(["kha ga", "khi gi"], "First\nSecond")]
+  expect tally(tab) == "0 decided, 1 open"
+
+  tab.click("Undo")
+  expect questions(tab) == [
+    (["kha", "Printed", "khi", "Rejected"], "First"),
+    (["ga", "Printed", "gi", "Rejected"], "Second"),
+  ]
 }
 
 test "correcting a copy with mixed line endings changes only what was typed" {
@@ -136,6 +177,16 @@ test "files are added byte for byte, and those that can't be are named" {
   expect tab.has_text(css(".alert"), "Type them all in one script.")
   tab.reload()
   expect downloaded_copy(tab, "B: Lhasa") == exact.bytes
+}
+
+test "an edition that's dropped among the copies is refused, and the other file is added" {
+  tab = open_page(work_of(["ka z ka", "ki z ki"]))
+  tab.add_file("e.txt", "text/plain", downloaded(tab).bytes)
+  tab.add_file("n.txt", "text/plain", "ku z ku".bytes)
+  tab.click("Copies")
+  tab.drop_files(css(".adding"), ["e.txt", "n.txt"])
+  expect tab.is_visible("e.txt is an edition, and not a copy. Use “Open an edition”.")
+  expect listed(tab) == ["A", "Copy 1 3 syllables", "B", "Copy 2 3 syllables", "C", "n 3 syllables"]
 }
 
 test "no majority decides a place, as copies come and go or the editor looks around" {

@@ -103,6 +103,45 @@ test "older work and editions keep their spellings and joins, with nothing newly
   expect List.filled_by(8, witness => edition.rebuild(witness)) == older_readings
 }
 
+test "a reading that now has the words of a joined one is in that join, and is noted so" {
+  tab = open_page()
+  tab.click("Copies")
+  open_edition(tab, """
+    An edition made with Choose Among the Readings
+
+    TITLE
+    "Older"
+
+    COPIES
+    A "One"
+    B "Two"
+    C "Three"
+    D "Four"
+    E "Five"
+
+    TEXT
+    ⟦1 ka kha⟧
+
+    NOTES
+    1 rejected in B "ko"
+    1 rejected and joined with B in C "ku.khu"
+    1 rejected in D "ku khu"
+    1 rejected in E "ke"
+
+    END
+    """)
+  expect evidence(tab) == ["B C D 1 Family α 1"]
+  expect downloaded(tab).cut_text("NOTES\n").1 == """
+    1 rejected in B "ko"
+    1 rejected and joined with B in C "ku.khu"
+    1 rejected and joined with B in D "ku khu"
+    1 rejected in E "ke"
+
+    END
+
+    """
+}
+
 test "an edition whose joins don't add up is still refused, if it has no such punctuation" {
   tab = open_page()
   tab.click("Copies")
