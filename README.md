@@ -83,8 +83,7 @@ an omission.
 Each rule says which parts of it are proved. These things are **only tested**, for all of them:
 - **That the copies are lined up rightly.** The proofs take the places as they're cut. A poor alignment
   can't change a copy, but it can invent a variant or a family, miss a shared slip, or put a fragment
-  in the wrong place. The limits are listed below, and REVIEWS.md has cases, so read the evidence before you
-  trust a family.
+  in the wrong place. The limits are listed below, so read the evidence before you trust a family.
 - What counts as "the same words". That's the same syllables, whatever the spacing or punctuation, and in
   any encoding that Unicode calls canonically equivalent. The tests go through every character of Tibetan script.
 - Which readings count as omissions.
@@ -174,8 +173,8 @@ places as it said.**
 ## Where the brief is silent
 
 - A difference in spacing or punctuation alone is a place, and is noted, but is always mere spelling.
-- An omission counts as one slip, however long it is and however much the text repeats itself. So does a
-  syllable that has moved across six others at most. An open place doesn't split one slip in two.
+- An omission counts as one slip, however long it is and however much the text repeats itself. So, as a rule,
+  does a syllable that has moved across six others at most. An open place doesn't split one slip in two.
 - Where a passage recurs word for word, an omission is put as late as it can be. **It may still be cut in two
   there,** if that explains several slips of the fuller copy, or be taken for part of a loss in that passage.
 - Copies share an omission only if they lack just the same stretch: they leave off at the same point and
@@ -204,7 +203,7 @@ places as it said.**
 - Work and editions from when those marks were letters still open, with the same copies and nothing newly
   rejected. If two joined readings now have the same words, their joins become one. **A build from then can't
   read work that this one has saved.**
-- A mark that's written on a letter is part of its syllable. The editor can call it mere spelling.
+- In Tibetan script, a mark that's written on a letter is part of its syllable. The editor can call it mere spelling.
 - Correcting a copy keeps the endings of the lines before the first change and after the last, even if they're
   mixed. Between those, a line ends as one like it did, or as the one that it replaces or follows. If removing
   lines brings an empty line's line feed up against a carriage return, the empty line's ending changes.
@@ -228,6 +227,15 @@ places as it said.**
 - A browser keeps about 5 MB. Six copies of 50,000 syllables took under half of that, about three
   seconds to align, and a third of a second for a verdict. Aligning takes twice as long if no copy is whole.
   If a save fails, the page says so.
+
+## Limits
+
+- A short move can count as two or three slips, even that of one syllable across six others.
+- Two lines of verse that change places count twice, and two verdicts can drop one of them.
+- Neighboring slips that make one place can't be judged apart.
+- In copies typed in Wylie, the marks ^, ? and ` count as punctuation.
+- A mark beneath a letter, such as U+0F37, gives wrong vowels in Wylie.
+- The end of a copy with 2,000 losses may not be aligned.
 
 ## The code
 
