@@ -4,7 +4,7 @@
 import ./marks { Cell, cells_of }
 import ./matching
 import ./omissions
-import ./route { Holes, Slot }
+import ./slots { Holes, Slot }
 
 // A column has a cell for each text, which is none where that text has no syllable. A text is lost
 // from a cell that has a mark until its next cell.

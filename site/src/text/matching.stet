@@ -1,7 +1,8 @@
 // Finds the cheapest way to match one text's syllables to a row of slots. It's Gotoh's method, in
 // which a gap costs more to open than to continue, so that a dropped line stays in one piece. Only
 // a band around a rough route is searched, which keeps the work in proportion to the text.
-import ./route { Holes, Route, Slot }
+import ./route { Route }
+import ./slots { Holes, Slot }
 
 // A step pairs a slot with a syllable, skips a slot, or inserts a syllable that has no slot.
 pub type Step = pair | skip | insert
