@@ -42,8 +42,9 @@ pub fn excerpt(work: Work, index: Int, reach: Size) -> Excerpt {
 
 fn columns_at(work: Work, index: Int) -> List<Column> {
   readings = work.places[index].readings
-  alignment.align(readings.map(it => it else "")).map(column => {
-    texts = column.texts()
+  grid = alignment.align(readings.map(it => it else ""))
+  List.filled_by(grid.width(), at => {
+    texts = grid.texts_at(at)
     Column {
       cells: List.filled_by(texts.size, it => readings[it].map(_ => texts[it])),
       place: index,

@@ -1,9 +1,16 @@
 // Writes each text as a row of its columns, with a dash for a gap.
 fn rows(texts: [Text]) -> List<Text> {
-  columns = align(texts)
-  List.filled_by(texts.size, row => {
-    columns.map(column => column.cells[row]?.letters else "-").join(" ")
-  })
+  align(texts).rows.map(row => row.cells.map(cell => cell?.letters else "-").join(" "))
+}
+
+// Each text can be read off its row, and no column is empty.
+fn expect_true_rows(texts: [Text]) {
+  grid = align(texts)
+  for row, text in texts {
+    expect List.filled_by(grid.width(), at => grid.texts_at(at)[row]).join("") == text
+  }
+
+  for at in 0..grid.width() { expect grid.rows.any(row => row.cells[at] is not none) }
 }
 
 test "a changed syllable stays in its column, and a missing one leaves a gap" {
@@ -37,12 +44,13 @@ test "a long loss stays in one piece" {
 }
 
 test "the marks that open a text are never paired with a syllable" {
-  expect align(["༄༅། །ཀ", "ཨོཾ་ཀ"]).map(column => column.texts())
+  grid = align(["༄༅། །ཀ", "ཨོཾ་ཀ"])
+  expect List.filled_by(grid.width(), at => grid.texts_at(at))
     == [["༄༅། །", ""], ["", "ཨོཾ་"], ["ཀ", "ཀ"]]
 }
 
 test "empty texts are aligned too" {
-  expect align([]).is_empty()
+  expect align([]).rows.is_empty()
   expect rows(["", "ka kha", ""]) == ["- -", "ka kha", "- -"]
 }
 
@@ -50,12 +58,7 @@ type Sound = ka | kha | ga | nga
 
 test "each text can be read off its row" (sounds: List<List<Sound>>) {
   texts = sounds.map(row => row.map(sound => sound.name).join(" "))
-  columns = align(texts)
-  for row, text in texts {
-    expect columns.map(column => column.texts()[row]).join("") == text
-  }
-
-  expect columns.all(column => column.cells.any(cell => cell is not none))
+  expect_true_rows(texts)
 }
 
 fn spelled(sounds: [Sound]) -> Text { sounds.map(sound => "{sound.name} ").join("") }
@@ -122,10 +125,5 @@ test "a later text that bridges two losses puts the pieces in order, though it i
 
 test "each text can be read off its row, with its marks" (sounds: List<List<Sound?>>) {
   texts = sounds.map(row => row.map(sound => sound?.name else "[...]").join(" "))
-  columns = align(texts)
-  for row, text in texts {
-    expect columns.map(column => column.texts()[row]).join("") == text
-  }
-
-  expect columns.all(column => column.cells.any(cell => cell is not none))
+  expect_true_rows(texts)
 }

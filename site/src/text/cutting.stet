@@ -1,7 +1,8 @@
 // Proposes where to cut aligned texts, so that each stretch holds one difference or none. A dropped
 // line is then one question for the editor and one piece of evidence, however long it is.
 // No stretch runs over the start or end of a loss.
-import ./alignment { Column }
+import ./alignment
+import ./grid { Row }
 import ./marks { Cell }
 
 // A stretch has a piece of each text. `split` says which texts agree in its letters.
@@ -15,71 +16,72 @@ pub const longest_move = 6
 // A stretch ends at these bytes in the texts, and a loss's mark ends at that one.
 pub type Cut = stretch(ends: List<Int>) | leaves_off(text: Int, end: Int) | takes_up(text: Int)
 
-// The cuts so far, and the columns since a loss last began or ended. Those have cells only for the
-// texts that survive.
-data Cutter {
-  cuts: List<Cut> = [],
-  ends: List<Int>,
-  is_lost: List<Bool>,
-  columns: List<Column> = [],
-}
+// The cuts so far. They've reached this column, and these bytes in the texts.
+data Cutter { rows: [Row], cuts: List<Cut> = [], reached: Int = 0, ends: List<Int> }
 
 pub fn cuts(texts: [Text]) -> List<Cut> {
-  var cutter = Cutter { ends: List.filled(texts.size, 0), is_lost: List.filled(texts.size, false) }
-  for column in take alignment.align(texts) { cutter.add(column) }
+  grid = alignment.align(texts)
+  var cutter = Cutter { rows: grid.rows, ends: List.filled(texts.size, 0) }
+  for at in 0..grid.width() { cutter.cut_at_losses(at) }
 
-  for text in 0..texts.size { cutter.take_up(text) }
+  cutter.cut_up_to(grid.width())
+  for text, row in grid.rows {
+    if row.is_lost[grid.width()] { cutter.take_up(text, grid.width()) }
+  }
 
-  cutter.cut_columns()
   cutter.cuts
 }
 
-fn Cutter.add(edit self, take column: Column) {
-  var cells = List<Cell?>(), marks = List<(Int, Text)>()
-  for text, found in column.cells {
-    cell = found else continue
-
+// Cuts wherever a loss begins or ends on either side of a column.
+fn Cutter.cut_at_losses(edit self, at: Int) {
+  rows = @rows
+  for text, row in rows {
     // A text that opens with its mark is lost for the others' opening too.
-    if cell.text.is_empty() { @leave_off(text, cell.mark) } else { @take_up(text) }
+    if row.cells[at] is some(cell) and cell.text.is_empty() { @leave_off(text, at, cell.mark) }
+    if row.is_lost[at] and survives(row, at) { @take_up(text, at) }
   }
 
-  for text, found in column.cells {
-    if @is_lost[text] { continue }
-    if found is some(cell) and cell.ends_in_loss() { marks.push((text, cell.mark)) }
-    cells.push(found.map(cell => Cell { ..cell, mark: "" }))
+  for text, row in rows {
+    if row.cells[at] is some(cell) and cell.ends_in_loss() and survives(row, at) {
+      @leave_off(text, at + 1, cell.mark)
+    }
   }
-
-  if cells.any(cell => cell is not none) { @columns.push(Column { cells }) }
-  for (text, mark) in marks { @leave_off(text, mark) }
 }
 
-fn Cutter.leave_off(edit self, text: Int, mark: Str) {
-  @cut_columns()
+fn survives(row: Row, at: Int) -> Bool {
+  if row.cells[at] is some(cell) { not cell.text.is_empty() } else { row.has_gap(at) }
+}
+
+fn Cutter.leave_off(edit self, text: Int, column: Int, mark: Str) {
+  @cut_up_to(column)
   @ends[text] += mark.size
-  @is_lost[text] = true
   @cuts.push(:leaves_off(text, @ends[text]))
 }
 
-fn Cutter.take_up(edit self, text: Int) {
-  if not @is_lost[text] { return }
-  @cut_columns()
-  @is_lost[text] = false
+fn Cutter.take_up(edit self, text: Int, column: Int) {
+  @cut_up_to(column)
   @cuts.push(:takes_up(text))
 }
 
-fn Cutter.cut_columns(edit self) {
-  surviving = List.filled_by(@ends.size, text => text).filter(text => not @is_lost[text])
-  for stretch in with_moves_joined(stretches(@columns.take())) {
+// No loss begins or ends on the way, so the same texts survive in all of these columns.
+fn Cutter.cut_up_to(edit self, column: Int) {
+  start = replace(edit @reached, column)
+  if start == column { return }
+  surviving = List.filled_by(@rows.size, text => text).filter(text => survives(@rows[text], start))
+  for stretch in with_moves_joined(stretches(@rows, surviving, start, column)) {
     for i, piece in stretch.pieces { @ends[surviving[i]] += piece.size }
     @cuts.push(:stretch(@ends))
   }
 }
 
-fn stretches(columns: [Column]) -> List<Stretch> {
+// Compares some of the texts, in the columns from `start` up to `end`.
+fn stretches(rows: [Row], texts: [Int], start: Int, end: Int) -> List<Stretch> {
   var found = List<Stretch>()
-  for column in columns {
-    next = stretch_for(column)
-    if edit found.last() is some(last) and last.goes_on_with(next, column.has_gap()) {
+  for at in start..end {
+    cells = texts.map(text => rows[text].cells[at])
+    if cells.all(cell => cell is none) { continue }
+    next = stretch_for(cells)
+    if edit found.last() is some(last) and last.goes_on_with(next, cells.has(none)) {
       last.add(next)
     } else {
       found.push(next)
@@ -89,8 +91,9 @@ fn stretches(columns: [Column]) -> List<Stretch> {
   found
 }
 
-fn stretch_for(column: Column) -> Stretch {
-  (pieces, letters) = (column.texts(), column.letters())
+fn stretch_for(cells: [Cell?]) -> Stretch {
+  pieces: List<Text> = cells.map(cell => cell?.text else "")
+  letters: List<Text> = cells.map(cell => cell?.letters else "")
   kind: Kind = if letters.any(it => it != letters[0]) {
     :wording
   } else if pieces.any(it => it != pieces[0]) {

@@ -1,54 +1,28 @@
-// Mends the alignment by one rule. Wherever a text is just another with one stretch left out, it's
-// set against that other with one gap. Matching the texts in turn can't see to this: the fuller one
-// may come last, and a text is drawn to a gap that's there already.
-import ./alignment { Column }
-import ./marks { Cell }
+// Mends the alignment by one rule. Wherever a text is just another that lacks one stretch, it's set
+// against that other with one gap. Matching the texts in turn can't see to this: the fuller one may
+// come last, and a text is drawn to a gap that's there already.
+import ./grid { Grid, Row }
 
-// A text's cells are compared as numbers, with one for each different syllable.
-const no_syllable = 0
-const by_a_loss = -1
-
-// Some columns, from `start` up to `end`.
+// Some columns, or some syllables of a text, from `start` up to `end`.
 data Span { start: Int, end: Int }
 
-// `starts_lost` has an item for each text. Some columns may be left empty.
-pub fn put_in_one_piece(edit columns: [Column], starts_lost: [Bool]) {
-  var rows = numbered(columns, starts_lost)
-  for fuller in 0..rows.size {
-    for text in 0..rows.size {
-      for span in scattered_omissions(rows[text], rows[fuller]) {
-        mend(edit columns, edit rows, text, fuller, span)
+pub fn put_in_one_piece(edit grid: Grid) {
+  for fuller in 0..grid.rows.size {
+    for text in 0..grid.rows.size {
+      if text == fuller { continue }
+      for span in scattered_omissions(grid.rows[text], grid.rows[fuller]) {
+        mend(edit grid.rows, text, fuller, span)
       }
     }
   }
+
+  grid.drop_empty_columns()
 }
 
-fn numbered(columns: [Column], starts_lost: [Bool]) -> List<List<Int>> {
-  var numbers = Map<Text, Int>(), rows = List<List<Int>>()
-  for text, starts in starts_lost {
-    var row = List<Int>(), is_lost = starts
-    for column in columns {
-      var number = if is_lost { by_a_loss } else { no_syllable }
-      if column.cells[text] is some(cell) {
-        (number, is_lost) = if is_lost or cell.ends_in_loss() {
-          (by_a_loss, cell.ends_in_loss())
-        } else {
-          (numbers.get_or_insert(cell.letters, numbers.size + 1), false)
-        }
-      }
-
-      row.push(number)
-    }
-
-    rows.push(row)
-  }
-
-  rows
-}
-
-// The spans where ours is theirs with one stretch left out, but isn't lined up so.
-fn scattered_omissions(ours: [Int], theirs: [Int]) -> List<Span> {
-  all = differences(ours, theirs)
+// The spans where ours is theirs without one stretch, but isn't lined up so. Neither text has a loss
+// in any of them.
+fn scattered_omissions(ours: Row, theirs: Row) -> List<Span> {
+  all = differences(ours, theirs, Span { start: 0, end: ours.cells.size })
   var reaches = List<Int>()
   for it in all {
     reaches.push(max(reaches.last() else 0, first_unmatched(ours, theirs, it.start, 1)))
@@ -62,9 +36,9 @@ fn scattered_omissions(ours: [Int], theirs: [Int]) -> List<Span> {
     unmatched = first_unmatched(ours, theirs, it.end - 1, -1)
     first = all.get(reaches.partition_point(reach => reach <= unmatched)) else continue
     if first.start > it.start { continue }
-    (part, whole) = (ours[first.start..it.end], theirs[first.start..it.end])
-    if size_of(part) < size_of(whole) and not is_one_gap(part, whole) {
-      found.push(Span { start: first.start, end: it.end })
+    span = Span { start: first.start, end: it.end }
+    if size_in(ours, span) < size_in(theirs, span) and not is_one_gap(ours, theirs, span) {
+      found.push(span)
     }
   }
 
@@ -72,11 +46,13 @@ fn scattered_omissions(ours: [Int], theirs: [Int]) -> List<Span> {
 }
 
 // The runs of columns where the two differ, and neither is by a loss.
-fn differences(ours: [Int], theirs: [Int]) -> List<Span> {
+fn differences(ours: Row, theirs: Row, span: Span) -> List<Span> {
   var found = List<Span>(), is_open = false
-  for at, number in ours {
-    if number == no_syllable and theirs[at] == no_syllable { continue }
-    differs = number != theirs[at] and number != by_a_loss and theirs[at] != by_a_loss
+  for at in span.start..span.end {
+    if ours.has_gap(at) and theirs.has_gap(at) { continue }
+    differs = ours.cells[at]?.letters != theirs.cells[at]?.letters
+      and not ours.is_by_loss(at)
+      and not theirs.is_by_loss(at)
     if differs and not is_open { found.push(Span { start: at, end: at }) }
     if differs { found[found.size - 1].end = at + 1 }
     is_open = differs
@@ -87,13 +63,13 @@ fn differences(ours: [Int], theirs: [Int]) -> List<Span> {
 
 // Reads both from a column, forward or backward and with no regard to gaps. Gives the column of the
 // first of our syllables that doesn't match, and stops at a loss.
-fn first_unmatched(ours: [Int], theirs: [Int], from: Int, step: Int) -> Int {
+fn first_unmatched(ours: Row, theirs: Row, from: Int, step: Int) -> Int {
   var our_next = from, their_next = from
   loop {
-    while ours.get(our_next) == no_syllable and theirs[our_next] != by_a_loss { our_next += step }
-    while theirs.get(their_next) == no_syllable { their_next += step }
-    number = ours.get(our_next) else return our_next
-    if number <= no_syllable or theirs[our_next] == by_a_loss or theirs.get(their_next) != number {
+    while ours.has_gap(our_next) and not theirs.is_by_loss(our_next) { our_next += step }
+    while theirs.has_gap(their_next) { their_next += step }
+    letters = letters_clear_of_loss(ours, our_next) else return our_next
+    if theirs.is_by_loss(our_next) or letters_clear_of_loss(theirs, their_next) != letters {
       return our_next
     }
 
@@ -102,60 +78,65 @@ fn first_unmatched(ours: [Int], theirs: [Int], from: Int, step: Int) -> Int {
   }
 }
 
-fn size_of(row: [Int]) -> Int { row.count(number => number != no_syllable) }
+fn letters_clear_of_loss(row: Row, at: Int) -> Str? {
+  some(some(cell)) = row.cells.get(at) else return none
+  if row.is_by_loss(at) { none } else { cell.letters }
+}
 
-fn is_one_gap(ours: [Int], theirs: [Int]) -> Bool {
-  differences(ours, theirs) is [only] and size_of(ours[only.start..only.end]) == 0
+fn size_in(row: Row, span: Span) -> Int {
+  row.cells[span.start..span.end].count(cell => cell is not none)
+}
+
+fn has_loss_in(row: Row, span: Span) -> Bool { row.is_lost[span.start..=span.end].has(true) }
+
+fn is_one_gap(ours: Row, theirs: Row, span: Span) -> Bool {
+  differences(ours, theirs, span) is [only] and size_in(ours, only) == 0
 }
 
 // Those that are between the text and the fuller one move with it, so that it stays in one piece
 // against them too. Nothing moves if it's in one piece against any text that's as full.
-fn mend(edit columns: [Column], edit rows: [List<Int>], text: Int, fuller: Int, span: Span) {
-  parts = rows.map(row => row[span.start..span.end].list())
-  whole = parts[fuller].filter(number => number != no_syllable)
+fn mend(edit rows: [Row], text: Int, fuller: Int, span: Span) {
+  whole = rows[fuller].letters_in(span.start, span.end)
   between = List
     .filled_by(rows.size, other => other)
-    .filter(other => not parts[other].has(by_a_loss) and is_one_gap(parts[text], parts[other]))
-  if between.any(other => size_of(parts[other]) >= whole.size) { return }
+    .filter(other => not has_loss_in(rows[other], span) and is_one_gap(rows[text], rows[other], span))
+  if between.any(other => size_in(rows[other], span) >= whole.size) { return }
 
-  targets = filled_columns(rows[fuller], span)
-  outer = gap_in(parts[text], whole, whole.size) else panic("it lacks just one stretch")
+  fuller_shape = rows[fuller].shape(span.start, span.end)
+  outer = lacking(rows[text].letters_in(span.start, span.end), whole, whole.size)
+    else panic("it lacks just one stretch")
   for moving in between + [text] {
-    gap = gap_in(parts[moving], whole, outer.end) else continue
-    (sources, kept) =
-      (filled_columns(rows[moving], span), targets[..gap.start] + targets[gap.end..])
-    moves = List.filled_by(kept.size, i => (sources[i], kept[i])).filter(it => it.0 != it.1)
-    move_all_alike(edit columns, edit rows, moving, moves)
-  }
-}
-
-fn filled_columns(row: [Int], span: Span) -> List<Int> {
-  List.filled_by(span.end - span.start, i => span.start + i).filter(at => row[at] != no_syllable)
-}
-
-// Moves a text's syllables from column to column, and those of every text that agrees with it
-// there.
-fn move_all_alike(edit columns: [Column], edit rows: [List<Int>], text: Int, moves: [(Int, Int)]) {
-  (first, last) = (moves.first() else return, moves[moves.size - 1])
-  (start, end) = (min(first.0, first.1), max(last.0, last.1) + 1)
-  pattern = rows[text][start..end].list()
-  for other, edit row in rows {
-    if row[start..end] != pattern { continue }
-    var taken = List<(Int, Cell?)>()
-    for (from, _) in moves {
-      taken.push((replace(edit row[from], no_syllable), columns[from].cells[other].take()))
-    }
-
-    for i, (_, to) in moves { (row[to], columns[to].cells[other]) = taken[i] }
+    gap = lacking(rows[moving].letters_in(span.start, span.end), whole, outer.end) else continue
+    reshape_all_alike(edit rows, moving, span.start, without(fuller_shape, gap))
   }
 }
 
 // The one stretch of the whole that a part lacks. It's as late as it can be, up to `limit`.
-fn gap_in(part: [Int], whole: [Int], limit: Int) -> Span? {
-  kept = part.filter(number => number != no_syllable)
-  size = whole.size - kept.size
+fn lacking(part: [Text], whole: [Text], limit: Int) -> Span? {
+  size = whole.size - part.size
   var start = 0
-  while start < kept.size and start + size < limit and kept[start] == whole[start] { start += 1 }
+  while start < part.size and start + size < limit and part[start] == whole[start] { start += 1 }
 
-  if kept[start..] == whole[start + size..] { Span { start, end: start + size } } else { none }
+  if part[start..] == whole[start + size..] { Span { start, end: start + size } } else { none }
+}
+
+// The shape that's left when some of its syllables are taken out.
+fn without(take shape: List<Bool>, syllables: Span) -> List<Bool> {
+  filled = List.filled_by(shape.size, at => at).filter(at => shape[at])
+  for at in filled[syllables.start..syllables.end] { shape[at] = false }
+
+  shape
+}
+
+// Gives a text a new shape. Every text that agrees with it where that changes moves along with it.
+fn reshape_all_alike(edit rows: [Row], text: Int, start: Int, shape: [Bool]) {
+  was = rows[text].shape(start, start + shape.size)
+  changes = List.filled_by(shape.size, at => at).filter(at => shape[at] != was[at])
+  (first, last) = (changes.first() else return, changes[changes.size - 1])
+  span = Span { start: start + first, end: start + last + 1 }
+  is_alike =
+    rows.map(row => not has_loss_in(row, span) and differences(row, rows[text], span).is_empty())
+  for other, edit row in rows {
+    if is_alike[other] { row.reshape(span.start, shape[first..=last]) }
+  }
 }

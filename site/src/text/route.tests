@@ -32,11 +32,14 @@ fn remains(source: [Text], stretches: [(Int, Int)], slip: Int) -> Text {
 // Gives the stretches of columns in which each copy has syllables.
 fn found_at(source: [Text], copies: [List<(Int, Int)>]) -> List<List<(Int, Int)>> {
   texts = List.filled_by(copies.size, i => remains(source, copies[i], 7 + 11 * i))
-  columns = align(texts).filter(column => column.letters().any(it => it != ""))
+  grid = align(texts)
+  columns = List
+    .filled_by(grid.width(), at => grid.rows.map(row => row.cells[at]))
+    .filter(cells => cells.any(it => it is some(cell) and cell.letters != ""))
   List.filled_by(copies.size, text => {
     var found = List<(Int, Int)>()
-    for at, column in columns {
-      if column.cells[text] is none { continue }
+    for at, cells in columns {
+      if cells[text] is none { continue }
       if edit found.last() is some(last) and last.1 == at {
         last.1 += 1
       } else {
@@ -86,8 +89,8 @@ test "a route runs from the start to the end, wherever the holes are" (
       .join("")
   })
 
-  columns = align(texts)
+  grid = align(texts)
   for row, text in texts {
-    expect columns.map(column => column.texts()[row]).join("") == text
+    expect List.filled_by(grid.width(), at => grid.texts_at(at)[row]).join("") == text
   }
 }

@@ -1,5 +1,6 @@
 // The earlier texts, as the next one sees them when it's matched: a row of slots, with holes where
 // all of them are lost.
+import ./grid { Grid, Row }
 
 // A slot has the syllables that earlier texts have at one position. `lead` is that of the fullest
 // text which isn't lost there.
@@ -13,6 +14,36 @@ pub data Point { slot: Int, syllable: Int }
 
 // A gap of this many syllables is more than a slip of the pen.
 pub const long_gap = 16
+
+// There's a slot for each column.
+pub fn slots_of(grid: Grid) -> List<Slot> {
+  by_size = List
+    .filled_by(grid.rows.size, it => it)
+    .sorted_by(it => -grid.rows[it].cells.count(cell => cell is not none))
+  List.filled_by(grid.width(), at => {
+    var slot = Slot { spellings: [], lead: none, has_gap: false }
+    for it in by_size {
+      if grid.rows[it].cells[at] is some(cell) {
+        if slot.spellings.is_empty() and not slot.has_gap { slot.lead = cell.letters }
+        slot.spellings.push_unique(cell.letters)
+      } else if grid.rows[it].has_gap(at) {
+        slot.has_gap = true
+      }
+    }
+
+    slot
+  })
+}
+
+// `next` is the text that's to be matched, by itself.
+pub fn holes_in(grid: Grid, next: Row) -> Holes {
+  Holes {
+    slots: List
+      .filled_by(grid.width() + 1, at => at)
+      .filter(at => not grid.rows.is_empty() and grid.rows.all(row => row.is_lost[at])),
+    syllables: List.filled_by(next.is_lost.size, at => at).filter(at => next.is_lost[at]),
+  }
+}
 
 // The syllables to steer by, and the position of each among the slots. Where the leading text has a
 // long gap, the others fill it.
