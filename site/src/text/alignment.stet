@@ -21,7 +21,7 @@ pub fn align(texts: [Text]) -> Grid {
   var grid = Grid {}
   for text in turns(rows) {
     withdraw(edit grid, text)
-    add_matched(edit grid, rows[text])
+    add_matched(edit grid, copy rows[text])
     echoes.keep_in_step(edit grid)
   }
 

@@ -36,7 +36,8 @@ const unreachable_cost = 1_000_000_000
 const reach = 16
 
 // What's being matched. The text `is_lost` after some numbers of its words, and all the others are
-// after some numbers of slots, which is a hole. `new_gaps` has an item for each number of slots too.
+// after some numbers of slots, which is a hole. `new_gaps` has an item for each number of slots
+// too.
 data Search {
   slots: [Slot],
   words: List<Word>,

@@ -19,8 +19,8 @@ pub fn put_in_one_piece(edit grid: Grid) {
   grid.drop_empty_columns()
 }
 
-// The spans where ours is theirs without one stretch, but isn't lined up so. Neither text has a loss
-// in any of them.
+// The spans where ours is theirs without one stretch, but isn't lined up so. Neither text has a
+// loss in any of them.
 fn scattered_omissions(ours: Row, theirs: Row) -> List<Span> {
   all = differences(ours, theirs, Span { start: 0, end: ours.cells.size })
   var reaches = List<Int>()
@@ -99,7 +99,9 @@ fn mend(edit rows: [Row], text: Int, fuller: Int, span: Span) {
   whole = rows[fuller].letters_in(span.start, span.end)
   between = List
     .filled_by(rows.size, other => other)
-    .filter(other => not has_loss_in(rows[other], span) and is_one_gap(rows[text], rows[other], span))
+    .filter(
+      other => not has_loss_in(rows[other], span) and is_one_gap(rows[text], rows[other], span)
+    )
   if between.any(other => size_in(rows[other], span) >= whole.size) { return }
 
   fuller_shape = rows[fuller].shape(span.start, span.end)
@@ -121,11 +123,12 @@ fn lacking(part: [Text], whole: [Text], limit: Int) -> Span? {
 }
 
 // The shape that's left when some of its syllables are taken out.
-fn without(take shape: List<Bool>, syllables: Span) -> List<Bool> {
+fn without(shape: [Bool], syllables: Span) -> List<Bool> {
   filled = List.filled_by(shape.size, at => at).filter(at => shape[at])
-  for at in filled[syllables.start..syllables.end] { shape[at] = false }
+  var left = shape.list()
+  for at in filled[syllables.start..syllables.end] { left[at] = false }
 
-  shape
+  left
 }
 
 // Gives a text a new shape. Every text that agrees with it where that changes moves along with it.

@@ -1,6 +1,6 @@
 // Decides where a text crosses each hole. The pieces on either side of a loss may not belong
-// together at all, so it finds the passages that the text and the slots share, and chains those that
-// lead to the end most cheaply. The holes are crossed between one passage and the next.
+// together at all, so it finds the passages that the text and the slots share, and chains those
+// that lead to the end most cheaply. The holes are crossed between one passage and the next.
 import ./anchors { phrase_at, phrase_size, phrase_starts }
 import ./slots { Crossing, Holes, Point, Slot, leads_of, long_gap }
 
