@@ -5,6 +5,7 @@ import widgets/tabs
 import widgets/toasts
 import widgets/tooltips
 import ./rules/edition_file
+import ./rules/older_forms
 import ./rules/resuming
 import ./state/commands
 import ./state/copies
@@ -47,8 +48,8 @@ claim never uses desk.revise except [copies.save_copy, copies.remove_copy, copie
 // Another text arrives with every place open, or else just as its edition's file records it.
 claim never uses desk.replace_work except [copies.put_on_desk]
 claim before desk.replace_work(next) { next.is_all_open() or resuming.resume returned next }
-claim before resuming.resume(edition) { resuming.brought_up_to_date returned edition }
-claim before resuming.brought_up_to_date(edition) { edition_file.read returned edition }
+claim before resuming.resume(edition) { older_forms.brought_up_to_date returned edition }
+claim before older_forms.brought_up_to_date(edition) { edition_file.read returned edition }
 
 claim before edition_file.read(text) {
   any copies.read(_) returned some(found) { found == text }

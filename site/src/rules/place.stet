@@ -2,6 +2,7 @@
 import json { Json }
 import ../text/syllables { wording }
 import ./breaks { Break }
+import ./older_forms { PlaceV2, reworded }
 
 // The editor prints one reading. `spellings` has the wordings that they've called mere spelling,
 // and any other wording is rejected. Rejected wordings that have the same number in `joins` are
@@ -30,80 +31,6 @@ pub type Place {
   claim any a in @readings {
     any b in @readings { a is not none and b is not none and a != b }
   }
-
-// A verdict is saved with wordings, so a change to `wording` needs a new version and an upgrade.
-pub Place is Json {
-  version = 3
-  fn upgrade(take old: PlaceV2) -> Place {
-    verdict = old.verdict.map(it => reworded(it))
-    Place {
-      breaks: old.breaks,
-      before: old.before,
-      readings: old.readings,
-      verdict,
-      remark: old.remark,
-    }
-  }
-}
-
-// In version 2, a single quotation mark was always a letter, and so was any of . + - ~ between two.
-type PlaceV2 {
-  breaks: List<Break> = [],
-  before: Text,
-  readings: List<Text?>,
-  verdict: Verdict? = none,
-  remark: Text = "",
-}
-  claim if @verdict is some(verdict) { @readings.has(verdict.printed) }
-  // allow(slow-guard): there are only 26 copies.
-  claim any a in @readings {
-    any b in @readings { a is not none and b is not none and a != b }
-  }
-
-pub PlaceV2 is Json {
-  version = 2
-  fn upgrade(take old: PlaceV1) -> PlaceV2 {
-    verdict = old.verdict.map(it => upgraded(it, old.readings))
-    readings = old.readings.map(reading => some(reading))
-    PlaceV2 { before: old.before, readings, verdict, remark: old.remark }
-  }
-}
-
-// An older wording still has all that counts now. If two have become one, so have their joins.
-fn reworded(verdict: Verdict) -> Verdict {
-  claim result.printed == verdict.printed
-
-  var joins = verdict.joins.map((words, number) => (wording(words), number))
-  for i in 0..joins.size {
-    (_, kept) = copy (joins.first_where(it => it.0 == joins[i].0) else continue)
-    dropped = joins[i].1
-    for edit join in joins {
-      if join.1 == dropped { join.1 = kept }
-    }
-  }
-
-  Verdict {
-    printed: verdict.printed,
-    spellings: verdict.spellings.map(it => wording(it)),
-    joins: Map.of(joins, it => it),
-  }
-}
-
-// In version 1, ‘ was punctuation, and ༀ and ʼ had wordings of their own.
-type PlaceV1 { before: Text, readings: List<Text>, verdict: Verdict? = none, remark: Text = "" }
-  claim if @verdict is some(verdict) { @readings.has(verdict.printed) }
-  claim any reading in @readings { reading != @readings[0] }
-
-pub PlaceV1 is Json
-
-// Whatever wasn't rejected then is still mere spelling.
-fn upgraded(verdict: Verdict, readings: [Text]) -> Verdict {
-  claim result.printed == verdict.printed
-
-  accepted = (verdict.spellings + [verdict.printed]).map(it => wording(it.replace("‘", " ")))
-  kept = readings.filter(it => accepted.has(wording(it.replace("‘", " "))))
-  Verdict { printed: verdict.printed, spellings: kept.map(it => wording(it)) }
-}
 
 // How far a place has got. It's `chosen` if any reading there has been rejected.
 pub table State | label: Str {
@@ -441,4 +368,20 @@ spec fn is_taken_out(words: Text, earlier: Verdict, later: Verdict) -> Bool {
 pub fn Place.state(self) -> State {
   if @verdict is none { return :open }
   if @surviving().any(reading => @standing(reading) == :rejected) { :chosen } else { :spelling }
+}
+
+// A verdict is saved with wordings, so a change to `wording` needs a new version and an upgrade.
+// The earlier versions are in older_forms.stet.
+pub Place is Json {
+  version = 3
+  fn upgrade(take old: PlaceV2) -> Place {
+    verdict = old.verdict.map(it => reworded(it))
+    Place {
+      breaks: old.breaks,
+      before: old.before,
+      readings: old.readings,
+      verdict,
+      remark: old.remark,
+    }
+  }
 }

@@ -1,11 +1,12 @@
 // Takes up the work again from an edition, by rebuilding what each copy says at each place.
-import ../text/syllables { has_wylie_mark_as_punctuation, wording }
+import ../text/syllables { wording }
 import ./breaks { size_is_kept }
 import ./collation { Collation, are_in_step, lost_before }
 import ./edition {
   Edition, Entry, Variant, edition_of, has_join_of, is_edition_of, is_note_on, records,
 }
 import ./edition_file
+import ./older_forms { brought_up_to_date }
 import ./place { Place, Verdict, do_differ, is_first_in_join, losses_in, rejects }
 import ./sections { Damaged, is_edition_file }
 import ./work { Work, are_lettered }
@@ -41,88 +42,6 @@ pub fn resume(edition: Edition) -> Work {
 
   collation = Collation { places, breaks: edition.breaks, ending: edition.ending }
   Work.of(edition.title, edition.witnesses, collation)
-}
-
-// The page once took some punctuation, and some ways of typing a letter, for different words. So an
-// older edition may reject the very words that it prints or calls mere spelling, and those become
-// mere spelling too. Its joins may then have to be noted differently.
-pub fn brought_up_to_date(edition: Edition) -> Edition {
-  claim result == Edition { ..edition, entries: result.entries }
-  claim result.entries.size == edition.entries.size
-    and every i, was in edition.entries { is_relabeling(was, result.entries[i]) }
-
-  claim every work: Work {
-    if is_edition_of(edition, work) { result == edition }
-  }
-
-  Edition { ..edition, entries: edition.entries.map(entry => relabeled(entry)) }
-}
-
-spec fn is_relabeling(was: Entry, now: Entry) -> Bool {
-  now == Entry { ..was, variants: now.variants }
-    and now.variants.size == was.variants.size
-    and every i, variant in was.variants {
-      later = now.variants[i]
-      later.text == variant.text
-        and later.holders == variant.holders
-        and (later.standing == variant.standing
-          or (is_rejected_in_vain(variant, was) and later.standing == :spelling))
-        and (later.joined_with == variant.joined_with or may_have_older_joins(was))
-    }
-}
-
-fn relabeled(entry: Entry) -> Entry {
-  claim is_relabeling(entry, result)
-  claim every place: Place {
-    if records(entry, place) { result == entry }
-  }
-
-  fresh = rejoined(entry)
-  variants = entry.variants.map(it => Variant {
-    ..it,
-    standing: if is_rejected_in_vain(it, entry) { :spelling } else { it.standing },
-    joined_with: if fresh is some(place) { place.joined_with(it.text) } else { it.joined_with },
-  })
-
-  Entry { ..entry, variants }
-}
-
-// The place with an older entry's joins made again. It's none if the notes should stay as they are.
-fn rejoined(entry: Entry) -> Place? {
-  claim result is none or may_have_older_joins(entry)
-  claim every place: Place {
-    if records(entry, place) { result is none }
-  }
-
-  if not may_have_older_joins(entry) or place_for(entry, entry.is_lost.size) is not none {
-    return none
-  }
-
-  var verdict = Verdict { ..try verdict_in(entry), joins: Map() }
-  for variant in entry.variants {
-    first = variant.joined_with else continue
-    verdict.join(wording(variant.text), wording(entry.reading_of(first)))
-  }
-
-  readings = readings_in(entry, entry.is_lost.size)
-  if not do_differ(readings) { return none }
-  var place = Place("", readings)
-  place.decide(verdict)
-  place
-}
-
-fn may_have_older_joins(entry: Entry) -> Bool {
-  entry.variants.any(it => it.joined_with is not none)
-    and (has_wylie_mark_as_punctuation(entry.printed else "")
-      or entry.variants.any(it => has_wylie_mark_as_punctuation(it.text)))
-}
-
-fn is_rejected_in_vain(variant: Variant, entry: Entry) -> Bool {
-  printed = entry.printed else return false
-  words = wording(variant.text)
-  variant.standing == :rejected
-    and (words == wording(printed)
-      or entry.variants.any(it => it.standing == :spelling and wording(it.text) == words))
 }
 
 // The downloaded edition is the only backup. Whatever the work, its file opens, and gives back
@@ -194,7 +113,7 @@ spec fn is_judged_alike(a: Place, b: Place) -> Bool {
     and keeps_joins(b, a)
 }
 
-fn place_for(entry: Entry, witness_count: Size) -> Place? {
+pub fn place_for(entry: Entry, witness_count: Size) -> Place? {
   claim if result is some(place) {
     records(entry, place) and place.readings.size == witness_count
   }
@@ -232,7 +151,7 @@ fn place_for(entry: Entry, witness_count: Size) -> Place? {
   if is_sound { place } else { none }
 }
 
-fn readings_in(entry: Entry, witness_count: Size) -> List<Text?> {
+pub fn readings_in(entry: Entry, witness_count: Size) -> List<Text?> {
   List.filled_by(witness_count, witness => {
     if entry.is_lost.get(witness) == true { none } else { some(entry.reading_of(witness)) }
   })
@@ -250,7 +169,7 @@ fn fits(variant: Variant, place: Place) -> Bool {
     and variant.holders.all(holder => holders.has(holder))
 }
 
-fn verdict_in(entry: Entry) -> Verdict? {
+pub fn verdict_in(entry: Entry) -> Verdict? {
   claim result?.printed == entry.printed
   claim if result is some(verdict) {
     (every variant in entry.variants {

@@ -4,6 +4,7 @@ import json { Json }
 import ../text/syllables { has_tibetan }
 import ./breaks { Break, text_across }
 import ./collation { Collation, are_in_step, collate, text_in }
+import ./older_forms { WorkV1 }
 import ./place { Place, Verdict }
 
 // A copy of the text is called a witness here, since `copy` is a word of the language. Its siglum
@@ -40,17 +41,6 @@ pub Work is Json {
     Work { title: old.title, witnesses: old.witnesses, places: old.places, ending: old.ending }
   }
 }
-
-type WorkV1 { title: Text, witnesses: List<Witness>, places: List<Place>, ending: Text }
-  claim are_in_step(@places, [], @witnesses.size)
-  claim every place in @places { place.readings.size == @witnesses.size }
-  // allow(slow-guard): it stops at the first repeat, and there are only 26 letters.
-  claim every i in 0..@witnesses.size {
-    is_siglum(@witnesses[i].siglum)
-      and every j in 0..i { @witnesses[j].siglum != @witnesses[i].siglum }
-  }
-
-pub WorkV1 is Json
 
 pub fn Work.new(title: Str, transcripts: [Transcript]) -> Work {
   require are_lettered(transcripts.map(transcript => transcript.witness))

@@ -5,7 +5,8 @@ import ../rules/copy_changes {
   NewCopy, corrected, has_copy, is_addition, is_correction, is_removal, with_added, without,
 }
 import ../rules/edition_file
-import ../rules/resuming { brought_up_to_date, resume }
+import ../rules/older_forms { brought_up_to_date }
+import ../rules/resuming { resume }
 import ../rules/revision { lost_remark_count, transcripts_of }
 import ../rules/samples { Sample }
 import ../rules/sections { is_edition_file }

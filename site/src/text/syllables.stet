@@ -44,15 +44,6 @@ pub fn is_tibetan(c: Char) -> Bool { c is '\u{f00}'..='\u{fff}' }
 
 pub fn has_tibetan(text: Str) -> Bool { text.char_list().any(is_tibetan) }
 
-// Some of the text's punctuation is of a kind that Wylie also writes in words.
-pub fn has_wylie_mark_as_punctuation(text: Str) -> Bool {
-  mark_count(text) != mark_count(wording(text))
-}
-
-fn mark_count(text: Str) -> Int {
-  text.char_list().count(c => is_apostrophe(c) or c is '.' | '+' | '-' | '~')
-}
-
 fn end_of_letters(chars: [Char], is_letter: [Bool], start: Int) -> Int {
   var end = start
   while end < chars.size {
