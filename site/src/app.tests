@@ -1,5 +1,5 @@
 import test_tabs { css, open_tab, role }
-import ./visits { judge, open_page, tally }
+import ./visits { judge, open_page, standings, tally }
 
 with test_tabs
 
@@ -71,7 +71,7 @@ test "a spelling that an earlier version saved is still a spelling" {
       + `"verdict":{"printed":"ga 'di","spellings":["ga 'di","gya di"]}}]}`,
   )
   tab.reload()
-  expect tab.texts(css(".candidate .badge")) == ["Printed", "Mere spelling"]
+  expect standings(tab) == ["Printed", "Mere spelling"]
 }
 
 test "every screen fits a phone" {

@@ -1,6 +1,6 @@
 import test_tabs { css, open_tab, wait }
 import ./rules/helpers { work_of }
-import ./visits { edited_text, evidence, heading, judge, open_page, tally }
+import ./visits { edited_text, evidence, heading, judge, open_page, standings, tally }
 
 with test_tabs
 
@@ -8,10 +8,10 @@ test "the keys give verdicts and move among the places" {
   tab = open_page()
   for key in ["2", "s", "1", "right", "left", "left"] { tab.press(key) }
   expect heading(tab) == "Place 2 of 12"
-  expect tab.texts(css(".candidate .badge")) == ["Printed", "Mere spelling"]
+  expect standings(tab) == ["Printed", "Mere spelling"]
   tab.press("left")
   tab.press("1")
-  expect tab.texts(css(".candidate .badge")) == ["Rejected", "Printed"]
+  expect standings(tab) == ["Rejected", "Printed"]
   tab.press("n")
   expect heading(tab) == "Place 3 of 12"
 }

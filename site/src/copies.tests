@@ -3,7 +3,9 @@ import ./rules/edition { edition_of }
 import ./rules/edition_file
 import ./rules/helpers { following, work_of }
 import ./rules/work { Work }
-import ./visits { downloaded, heading, judge, open_edition, open_page, tally }
+import ./visits {
+  downloaded, downloaded_copy, heading, judge, open_edition, open_page, standings, tally,
+}
 
 with test_tabs
 
@@ -23,13 +25,6 @@ fn type_copy(tab: BrowserTab, name: Str, text: Str) {
 }
 
 fn listed(tab: BrowserTab) -> List<Text> { tab.texts(css(".desk li :is(.letter, h3)")) }
-
-fn downloaded_copy(tab: BrowserTab, label: Str) -> List<u8>? {
-  tab.click("Edition")
-  tab.type("Text to show", label)
-  tab.click("Download this copy")
-  tab.downloads().last()?.body
-}
 
 test "a new text is begun by typing its copies" {
   tab = open_copies(none)
@@ -81,7 +76,7 @@ test "correcting a copy keeps its line endings, and the verdicts elsewhere" {
   expect tab.is_visible("Saved Copy 2. That sets aside 1 verdict, where the readings have changed.")
   tab.click("Choose")
   expect heading(tab) == "Place 1 of 2" and tally(tab) == "1 decided, 1 open"
-  expect downloaded_copy(tab, "B: Copy 2") == "ku z kha\r\nz gi".bytes
+  expect downloaded_copy(tab, "B: Copy 2") == "ku z kha\r\nz gi"
 }
 
 test "the page says so when a correction takes a remark away" {
@@ -129,7 +124,7 @@ test "correcting a copy with mixed line endings changes only what was typed" {
   tab.click("Correct copy A")
   tab.type("Text", "ka\nkhi\nga\nnga\nca")
   tab.click("Save and align")
-  expect downloaded_copy(tab, "A: Copy 1") == "ka\r\nkhi\nga\rnga\nca".bytes
+  expect downloaded_copy(tab, "A: Copy 1") == "ka\r\nkhi\nga\rnga\nca"
 }
 
 test "correcting one of two like lines doesn't change how the other ends" {
@@ -139,7 +134,7 @@ test "correcting one of two like lines doesn't change how the other ends" {
   tab.click("Correct copy A")
   tab.type("Text", "ku\nka\nnga")
   tab.click("Save and align")
-  expect downloaded_copy(tab, "A: Lhasa") == "ku\r\nka\nnga".bytes
+  expect downloaded_copy(tab, "A: Lhasa") == "ku\r\nka\nnga"
 }
 
 test "saving, renaming or removing one copy leaves every byte of the others" {
@@ -150,9 +145,9 @@ test "saving, renaming or removing one copy leaves every byte of the others" {
   tab.type("Name", "Renamed")
   tab.click("Save and align")
   tab.click("Remove copy C")
-  expect downloaded_copy(tab, "A: Renamed") == awkward[0].bytes
-  expect downloaded_copy(tab, "B: Copy 2") == awkward[1].bytes
-  expect downloaded_copy(tab, "D: New") == "\nཀ་ཁུ \n".bytes
+  expect downloaded_copy(tab, "A: Renamed") == awkward[0]
+  expect downloaded_copy(tab, "B: Copy 2") == awkward[1]
+  expect downloaded_copy(tab, "D: New") == "\nཀ་ཁུ \n"
 }
 
 test "a removed copy comes back with Undo, and the others keep their letters" {
@@ -176,7 +171,7 @@ test "files are added byte for byte, and those that can't be are named" {
     and tab.is_visible("blank.txt is empty.")
   expect tab.has_text(css(".alert"), "Type them all in one script.")
   tab.reload()
-  expect downloaded_copy(tab, "B: Lhasa") == exact.bytes
+  expect downloaded_copy(tab, "B: Lhasa") == exact
 }
 
 test "an edition that's dropped among the copies is refused, and the other file is added" {
@@ -241,7 +236,7 @@ test "an edition opens with its copies and verdicts, once the editor agrees to r
   tab.click("Replace it")
   tab.click("Choose")
   expect tally(tab) == "2 decided, 0 open"
-  expect downloaded_copy(tab, "A: Copy 1") == texts[0].bytes
+  expect downloaded_copy(tab, "A: Copy 1") == texts[0]
 }
 
 test "a damaged edition, or a file that isn't one, changes nothing" {
@@ -286,6 +281,6 @@ test "an edition from when ‘ and ༀ were words of their own still opens, with
     END
     """)
   tab.click("Choose")
-  expect tab.texts(css(".candidate .badge")) == ["Printed", "Mere spelling", "Rejected"]
-  expect downloaded_copy(tab, "B: Two") == "ka ‘di z ཨོཾ z".bytes
+  expect standings(tab) == ["Printed", "Mere spelling", "Rejected"]
+  expect downloaded_copy(tab, "B: Two") == "ka ‘di z ཨོཾ z"
 }

@@ -1,8 +1,8 @@
-import test_tabs { BrowserTab, css }
+import test_tabs { css }
 import ./rules/edition_file
 import ./rules/helpers { following, joining, work_of }
 import ./rules/resuming { resume }
-import ./visits { downloaded, heading, judge, open_page, tally }
+import ./visits { downloaded, downloaded_copy, edited_text, heading, judge, open_page, tally }
 
 with test_tabs
 
@@ -12,13 +12,11 @@ const texts: List<Text> = [
   "ka khi ga nga ca  chha ja\r\n",
 ]
 
-fn text(tab: BrowserTab) -> Text { tab.texts(css(".sheet .text")).join("") }
-
 test "an open place prints no reading, though most copies agree there" {
   tab = open_page(work_of(["ka kha ga", "ka khi ga", "ka khi ga"]))
   tab.click("Edition")
   tab.press("1")
-  expect text(tab) == "ka 1⟨open⟩ ga"
+  expect edited_text(tab) == "ka 1⟨open⟩ ga"
   expect tab.texts(css(".variants")) == ["open] kha A · khi B C"]
   expect tab.is_visible("A draft, with 1 place still open.")
 }
@@ -27,8 +25,7 @@ test "the edition prints the verdicts, and the notes have every other reading" {
   tab = open_page(work_of(texts))
   tab.type("Remark, for the notes", "So the commentary.")
   judge(tab, "1 2 1 s2 1")
-  tab.click("Edition")
-  expect text(tab) == "ka 1kha ga 23ca 4chha 5ja"
+  expect edited_text(tab) == "ka 1kha ga 23ca 4chha 5ja"
   expect tab.texts(css(".variants")) == [
     "kha] A · khi B C",
     "omitted] B · nga A C",
@@ -53,17 +50,11 @@ test "joined readings are noted each with its own text and copies, and the note 
 test "each copy is rebuilt, to read or to download exactly as it was typed" {
   tab = open_page(work_of(texts))
   judge(tab, "1 2")
-  tab.click("Edition")
-  for label in ["A: Copy 1", "B: Copy 2", "C: Copy 3"] {
-    tab.type("Text to show", label)
-    tab.click("Download this copy")
-  }
-
-  expect text(tab) == "ka 1khi ga 2nga 3ca 4chha 5ja"
+  expect ["A: Copy 1", "B: Copy 2", "C: Copy 3"].map(it => downloaded_copy(tab, it)) == texts
+  expect edited_text(tab) == "ka 1khi ga 2nga 3ca 4chha 5ja"
   expect tab.texts(css(".lemma:not(.departs)")).is_empty()
   tab.type("Text to show", "A: Copy 1")
   expect tab.texts(css(".lemma:not(.departs)")) == ["kha"]
-  expect tab.downloads().map(file => file.text()) == texts
 }
 
 test "every Tibetan character comes back from the download as it was typed, in any field" {
@@ -71,10 +62,7 @@ test "every Tibetan character comes back from the download as it was typed, in a
   var work = work_of(["ka {script} z {script}", "ki {script} z"])
   work.title = script
   work.annotate(0, script)
-  tab = open_page(work)
-  tab.click("Edition")
-  tab.click("Download the edition")
-  expect resume(edition_file.read(tab.downloads()[0].text())) == work
+  expect resume(edition_file.read(downloaded(open_page(work)))) == work
 }
 
 test "the downloaded edition is enough to rebuild every copy" {
@@ -97,25 +85,21 @@ const refuge: List<Text> = [
 test "a space parts two syllables that the verdicts would fuse, and is in no note or copy" {
   tab = open_page(work_of(refuge))
   judge(tab, "1 2")
-  tab.click("Edition")
-  expect text(tab) == "sangs rgyas chos dang 1tshogs 2kyi mchog"
+  expect edited_text(tab) == "sangs rgyas chos dang 1tshogs 2kyi mchog"
   expect tab.texts(css(".variants"))
     == ["tshogs] A · tshogs␣ B (spelling) · tshog C", "kyi mchog] B C · omitted A"]
 
-  tab.type("Text to show", "A: Copy 1")
-  expect text(tab) == "sangs rgyas chos dang 1tshogs2"
-  tab.click("Download this copy")
-  expect tab.downloads()[0].text() == refuge[0]
+  expect downloaded_copy(tab, "A: Copy 1") == refuge[0]
+  expect edited_text(tab) == "sangs rgyas chos dang 1tshogs2"
 }
 
 test "in Tibetan script it's a tsheg, and there's only one if the reading has its own" {
   start = "སངས་རྒྱས་ཆོས་དང་"
   tab = open_page(work_of(["ཚོགས", "ཚོགས་ཀྱི་མཆོག", "ཚོག་ཀྱི་མཆོག"].map(end => "{start}{end}")))
   judge(tab, each("1 2", "2 2"))
-  tab.click("Edition")
-  expect text(tab) == "sangs rgyas chos dang 1tshogs 2kyi mchog"
+  expect edited_text(tab) == "sangs rgyas chos dang 1tshogs 2kyi mchog"
   tab.click("Tibetan")
-  expect text(tab) == "{start}1ཚོགས་2ཀྱི་མཆོག"
+  expect edited_text(tab) == "{start}1ཚོགས་2ཀྱི་མཆོག"
 }
 
 // Copy k has x for w wherever the number leaves 10 × k when divided by 60. The last stops early.

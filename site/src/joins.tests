@@ -1,6 +1,8 @@
 import test_tabs { BrowserTab, css, open_tab }
 import ./rules/helpers { following, joining, work_of }
-import ./visits { evidence, heading, judge, open_edition, open_page, tally }
+import ./visits {
+  downloaded, downloaded_copy, evidence, heading, judge, open_edition, open_page, standings, tally,
+}
 
 with test_tabs
 
@@ -30,23 +32,15 @@ test "two spellings of a slip are one family once they're joined, which is one s
 
 fn joins(tab: BrowserTab) -> List<Text> { tab.texts(css(".candidate .joined")) }
 
-fn standings(tab: BrowserTab) -> List<Text> { tab.texts(css(".candidate .badge")) }
-
 test "a join comes back from the downloaded edition, and so does each copy's own spelling" {
   tab = open_page(joining(following(work_of(two_spellings), 0), 3, 1))
-  tab.click("Edition")
-  tab.click("Download the edition")
-
   other = open_tab("/", browser: "another")
   other.click("Copies")
-  open_edition(other, tab.downloads()[0].text())
+  open_edition(other, downloaded(tab))
   expect evidence(other) == ["B C D E 1 Family α 1"]
   other.click("Choose")
   expect joins(other) == ["Joined with myed", "Joined with med"]
-  other.click("Edition")
-  other.type("Text to show", "D: Copy 4")
-  other.click("Download this copy")
-  expect other.downloads()[0].text() == "chos myed pa"
+  expect downloaded_copy(other, "D: Copy 4") == "chos myed pa"
 }
 
 test "a join ends when it's taken back, a reading is called spelling, or the place is reopened" {

@@ -1,7 +1,9 @@
 import json
 import test_tabs { BrowserTab, css, open_tab }
 import ./rules/helpers { following, work_of }
-import ./visits { downloaded, edited_text, judge, open_edition, open_page, tally }
+import ./visits {
+  downloaded, downloaded_copy, edited_text, evidence, judge, open_edition, open_page, tally,
+}
 
 with test_tabs
 
@@ -14,16 +16,9 @@ const cut_short: List<Text> = [
   "ka khi ga ngi ca [...]",
 ]
 
-// Goes to the tree, and gives the rows of its evidence, and then those that are listed apart.
-fn lists(tab: BrowserTab) -> (List<Text>, List<Text>) {
-  tab.click("Tree")
-  rows = tab.texts(css("tbody tr:has(.places)"))
-  apart = tab.texts(css(".apart tbody tr"))
-  (rows[..rows.size - apart.size].list(), apart)
-}
-
 fn expect_tree_with_d(tab: BrowserTab) {
-  expect lists(tab) == (["B C D 1 Family α 1", "C D 1 Family β 2"], ["B C 2 3 4 where D is lost"])
+  expect evidence(tab)
+    == ["B C D 1 Family α 1", "C D 1 Family β 2", "Apart: B C 2 3 4 where D is lost"]
 }
 
 test "what's shared where a copy is lost is listed apart, and the advice goes by who survives" {
@@ -40,8 +35,8 @@ test "what's shared where a copy is lost is listed apart, and the advice goes by
 
 test "marking a loss keeps the verdicts and mends the tree, until it's undone" {
   tab = open_page(following(work_of(cut_short[..3] + ["ka khi ga ngi ca"]), 0))
-  unmarked = lists(tab)
-  expect unmarked == (["B C D 1 Family α 1", "B C 2 Family β 4 6", "C D 1 Outweighed by B C 2"], [])
+  unmarked = evidence(tab)
+  expect unmarked == ["B C D 1 Family α 1", "B C 2 Family β 4 6", "C D 1 Outweighed by B C 2"]
   tab.click("Copies")
   tab.click("Correct copy D")
   tab.type("Text", "ka khi ga ngi ca [...]")
@@ -50,24 +45,24 @@ test "marking a loss keeps the verdicts and mends the tree, until it's undone" {
   tab.click("Choose")
   expect tally(tab) == "4 decided, 0 open"
   tab.click("Undo")
-  expect tally(tab) == "7 decided, 0 open" and lists(tab) == unmarked
+  expect tally(tab) == "7 decided, 0 open" and evidence(tab) == unmarked
 }
 
 test "a dropped line with a loss inside it is one slip, and is listed apart too" {
   dropped = "ka kha nya ta tha"
   copies: List<Text> = [whole, "ka kha ga [...] cha ja nya ta tha", dropped, dropped]
-  expect lists(open_page(following(work_of(copies), 0)))
-    == (["C D 1 Family α 1 3"], ["C D 1 2 where B is lost"])
+  expect evidence(open_page(following(work_of(copies), 0)))
+    == ["C D 1 Family α 1 3", "Apart: C D 1 2 where B is lost"]
 }
 
 test "a group that's listed apart says who is lost at each of its places" {
   slipped = "a ki b ki c ki"
   copies: List<Text> = ["a ka b ka c ka", slipped, slipped, "[...] c ka", "a ka b [...]"]
   tab = open_page(following(work_of(copies), 0))
-  expect lists(tab) == ([], ["B C 3 1 where D is lost 2 where D E are lost 3 where E is lost"])
+  expect evidence(tab) == ["Apart: B C 3 1 where D is lost 2 where D E are lost 3 where E is lost"]
   expect tab.is_visible("None is shared yet where every copy in the tree survives.")
   tab.click("E: Copy 5")
-  expect lists(tab) == (["B C 1 Family α 3"], ["B C 2 1 2 where D is lost"])
+  expect evidence(tab) == ["B C 1 Family α 3", "Apart: B C 2 1 2 where D is lost"]
 }
 
 test "a place shows who is lost there, and they have no reading" {
@@ -95,7 +90,7 @@ test "following a copy's punctuation leaves open the places where it's lost" {
 test "the mark is explained where copies are added, and copies that agree have nothing to choose" {
   tab = open_page(work_of([whole, "ka kha [...] tha", "ka kha […] tha"]))
   expect tab.is_visible("The copies agree wherever they survive, so there's nothing to choose.")
-  expect lists(tab) == ([], [])
+  expect evidence(tab) == []
   tab.click("Copies")
   expect tab.has_text(css(".adding"), "write [...] or […]")
   tab.click("Type or paste a copy")
@@ -145,11 +140,7 @@ test "two fragments come back as typed from their edition, and still have no pla
   tab.click("Copies")
   open_edition(tab, file)
   expect edited_text(tab) == "⌈Aka kha ga nga A⌉ca cha ⌈Bja nya ta thaB⌉"
-  for i, label in ["A: Copy 1", "B: Copy 2"] {
-    tab.type("Text to show", label)
-    tab.click("Download this copy")
-    expect tab.downloads().last()?.text() == copies[i]
-  }
+  expect ["A: Copy 1", "B: Copy 2"].map(it => downloaded_copy(tab, it)) == copies
 }
 
 // ## Leaving a copy out
@@ -158,7 +149,7 @@ test "a copy can be left out of the tree and put back, and the tree and its list
   tab = open_page(following(work_of(cut_short), 0))
   tab.click("Tree")
   tab.click("D: Copy 4")
-  expect lists(tab) == (["B C 3 Family α 1 3 4"], [])
+  expect evidence(tab) == ["B C 3 Family α 1 3 4"]
   expect tab.texts(css(".family-tree li")) == ["A Copy 1", "B Copy 2", "C Copy 3"]
   expect tab.is_visible("D is left out of the tree.")
   expect tab.has_text(css(".kinship > section:last-child"), "D is left out of the tree.")
@@ -194,13 +185,13 @@ test "a join beside a loss is a family once the lost copy is left out, which cha
   expect tab.count(css(".candidate")) == 4
   judge(tab, "1")
   tab.click("Join to yin: reading 4 of place 1")
-  expect lists(tab) == ([], ["C D 1 1 where E is lost"])
+  expect evidence(tab) == ["Apart: C D 1 1 where E is lost"]
   file = downloaded(tab)
   notes = tab.texts(css(".notes li"))
   tab.click("Tree")
   tab.click("E: Copy 5")
   tab.reload()
-  expect lists(tab) == (["C D 1 Family α 1"], []) and not tab.is_checked("E: Copy 5")
+  expect evidence(tab) == ["C D 1 Family α 1"] and not tab.is_checked("E: Copy 5")
   expect downloaded(tab) == file and tab.texts(css(".notes li")) == notes
 }
 
@@ -211,7 +202,7 @@ test "every copy can be left out" {
   expect tab.name_of(css(".family-tree svg")) == "A tree in which α has B C D, β has C D"
   expect tab.count(css(".family")) == 2
   for label in ["B: Copy 2", "C: Copy 3", "D: Copy 4"] { tab.click(label) }
-  expect lists(tab) == ([], [])
+  expect evidence(tab) == []
   tab.click("Choose")
   expect tab.is_visible("A B C D are left out of the tree.")
 }
@@ -223,7 +214,7 @@ test "a tab that leaves a copy out keeps what another tab has decided" {
   judge(first, "1")
   second.click("D: Copy 4")
   judge(first, "1 1")
-  expect lists(second) == (["B C 2 Family α 1 3"], [])
+  expect evidence(second) == ["B C 2 Family α 1 3"]
 }
 
 // ## Older work

@@ -1,9 +1,9 @@
 // Quotation marks and full stops, which Wylie also uses for letters.
 import json
-import test_tabs { css }
+import test_tabs
 import ./rules/edition_file
 import ./rules/helpers { following, work_of }
-import ./visits { downloaded, evidence, open_edition, open_page }
+import ./visits { downloaded, downloaded_copy, evidence, open_edition, open_page, standings }
 
 with test_tabs
 
@@ -42,13 +42,8 @@ test "an edition from when a quotation mark was a letter opens, with every copy 
     END
     """)
   expect evidence(tab) == []
-  tab.click("Edition")
-  for label in ["A: One", "B: Two", "C: Three"] {
-    tab.type("Text to show", label)
-    tab.click("Download this copy")
-  }
-
-  expect tab.downloads().map(file => file.text()) == ["ཞེས་‘ཆོས་’གསུངས།", "ཞེས་ཆོས་གསུངས།", "ཞེས་ཆོས་གསུངས།"]
+  expect ["A: One", "B: Two", "C: Three"].map(it => downloaded_copy(tab, it))
+    == ["ཞེས་‘ཆོས་’གསུངས།", "ཞེས་ཆོས་གསུངས།", "ཞེས་ཆོས་གསུངས།"]
 }
 
 // Back then, B's reading was called mere spelling and C's was joined to D's. E's was joined to F's,
@@ -96,7 +91,7 @@ test "older work and editions keep their spellings and joins, with nothing newly
   }
 
   tab.reload()
-  expect tab.texts(css(".candidate .badge"))
+  expect standings(tab)
     == ["Printed", "Mere spelling"] + List<Text>.filled(5, "Rejected") + ["Mere spelling"]
   expect evidence(tab) == ["C D E F 1 Family α 1"]
   edition = edition_file.read(downloaded(tab))

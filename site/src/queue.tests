@@ -1,12 +1,10 @@
 import test_tabs { BrowserTab, css, open_tab }
 import ./rules/helpers { work_of }
-import ./visits { heading, judge, open_page, tally }
+import ./visits { heading, judge, open_page, standings, tally }
 
 with test_tabs
 
 fn readings(tab: BrowserTab) -> List<Text> { tab.texts(css(".candidate .what")) }
-
-fn standings(tab: BrowserTab) -> List<Text> { tab.texts(css(".candidate .badge")) }
 
 test "a first visit has every place open, with its readings and who has them" {
   tab = open_page()

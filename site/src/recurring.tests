@@ -3,7 +3,7 @@ import json
 import random
 import test_tabs { BrowserTab, css, open_tab }
 import ./rules/helpers { following, work_of }
-import ./visits { downloaded, edited_text, evidence, heading, judge, open_page, tally }
+import ./visits { downloaded, edited_text, evidence, heading, judge, open_page, standings, tally }
 
 with test_tabs
 
@@ -22,8 +22,6 @@ fn states(tab: BrowserTab) -> List<Text> {
     tab.attribute(css(".bead:nth-child({i + 1})"), "data-state") else panic("a bead has a state")
   })
 }
-
-fn standings(tab: BrowserTab) -> List<Text> { tab.texts(css(".candidate .badge")) }
 
 test "a spelling is settled in one step, just as it would be by hand" {
   tab = open_page(work_of(habits))

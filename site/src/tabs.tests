@@ -3,7 +3,7 @@ import json
 import test_tabs { BrowserTab, css, open_tab }
 import ./rules/helpers { following, work_of }
 import ./rules/work { Work }
-import ./visits { downloaded, judge, open_page, tally }
+import ./visits { downloaded, judge, open_page, standings, tally }
 
 with test_tabs
 
@@ -94,7 +94,7 @@ test "after a failed save, a tab neither erases another's work nor drops its own
   first.reload()
   first.click("Place 1: Chosen")
   expect first.value("Remark, for the notes") == "So the commentary."
-  expect first.texts(css(".candidate .badge")) == ["Rejected", "Printed"]
+  expect standings(first) == ["Rejected", "Printed"]
 }
 
 fn shown_as_decided(tab: BrowserTab) -> List<Int> {

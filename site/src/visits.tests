@@ -28,13 +28,20 @@ pub fn heading(tab: BrowserTab) -> Text { tab.texts(css(".stepper h2")).join("")
 
 pub fn tally(tab: BrowserTab) -> Text { tab.texts(css(".tally")).join("") }
 
-// Goes to the tree, and gives the row for each group.
+// What has become of each reading at the place that's showing.
+pub fn standings(tab: BrowserTab) -> List<Text> { tab.texts(css(".candidate .badge")) }
+
+// Goes to the tree, and gives the row for each group. Those that are listed apart come last, and
+// say so.
 pub fn evidence(tab: BrowserTab) -> List<Text> {
   tab.click("Tree")
-  if tab.is_visible("No two copies share a rejected reading yet.") { return [] }
-  tab.texts(css("tbody tr"))
+  rows = tab.texts(css("tbody tr:has(.places)"))
+  apart = tab.texts(css(".apart tbody tr"))
+  expect tab.is_visible("No two copies share a rejected reading yet.") == rows.is_empty()
+  rows[..rows.size - apart.size] + apart.map(row => "Apart: {row}")
 }
 
+// Goes to the edition, and gives its text, or that of the copy that's been picked there.
 pub fn edited_text(tab: BrowserTab) -> Text {
   tab.click("Edition")
   tab.texts(css(".sheet .text")).join("")
@@ -44,6 +51,16 @@ pub fn downloaded(tab: BrowserTab) -> Text {
   tab.click("Edition")
   tab.click("Download the edition")
   tab.downloads().last()?.text() else panic("nothing was downloaded")
+}
+
+// `label` is as in "A: Copy 1". The copy is left showing.
+pub fn downloaded_copy(tab: BrowserTab, label: Str) -> Text {
+  tab.click("Edition")
+  tab.type("Text to show", label)
+  earlier = tab.downloads().size
+  tab.click("Download this copy")
+  [file] = tab.downloads()[earlier..] else panic("one file should have been downloaded")
+  file.body.utf8() else panic("a copy is UTF-8")
 }
 
 pub fn open_edition(tab: BrowserTab, file: Str) {
