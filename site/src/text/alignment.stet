@@ -17,11 +17,17 @@ import ./slots { holes_in, slots_of }
 
 // The rows are in the order of the texts.
 pub fn align(texts: [Text]) -> Grid {
-  rows = List.filled_by(texts.size, text => Row(text, texts[text]))
-  var grid = Grid {}
-  for text in turns(rows) {
-    withdraw(edit grid, text)
-    add_matched(edit grid, copy rows[text])
+  var waiting = List.filled_by(texts.size, text => Row(text, texts[text])), grid = Grid {}
+  order = turns(waiting)
+  for text in order {
+    // For its second turn, a text is taken out of the grid again.
+    row = if waiting.find_where(it => it.text == text) is some(at) {
+      waiting.remove(at)
+    } else {
+      grid.withdraw(text)
+    }
+
+    add_matched(edit grid, row)
     echoes.keep_in_step(edit grid)
   }
 
@@ -41,12 +47,6 @@ fn turns(rows: [Row]) -> List<Int> {
   bridge = order.find_where(it => rows[it].is_whole()) else return order + all
   if bridge > 1 { order.insert(1, order.remove(bridge)) }
   order
-}
-
-// A text that's having a second turn starts afresh.
-fn withdraw(edit grid: Grid, text: Int) {
-  _ = grid.rows.remove(grid.rows.find_where(row => row.text == text) else return)
-  grid.drop_empty_columns()
 }
 
 // Adds a row, with a new column for each of its syllables that matches no slot.

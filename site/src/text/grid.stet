@@ -70,6 +70,15 @@ pub fn Row.reshape(edit self, start: Int, shape: [Bool]) {
 // Puts an empty column into the row wherever the shape has false.
 pub fn Row.widen(edit self, shape: [Bool]) { @set_cells(spread(@cells.take(), shape)) }
 
+fn Row.keep_columns(edit self, is_kept: [Bool]) {
+  var kept = List<Cell?>()
+  for at, edit cell in @cells {
+    if is_kept[at] { kept.push(cell.take()) }
+  }
+
+  @set_cells(kept)
+}
+
 fn spread(take cells: List<Cell?>, shape: [Bool]) -> List<Cell?> {
   require shape.count(is_filled => is_filled) == cells.size
 
@@ -89,17 +98,18 @@ pub fn Grid.texts_at(self, at: Int) -> List<Text> {
   @rows.map(row => if row.cells[at] is some(cell) { cell.text + cell.mark } else { "" })
 }
 
+// Takes a text's row out, and gives it back as it was by itself.
+pub fn Grid.withdraw(edit self, text: Int) -> Row {
+  var row = @rows.remove(@rows.find_where(it => it.text == text) else panic("it has no row"))
+  @drop_empty_columns()
+  row.keep_columns(row.shape(0, row.cells.size))
+  row
+}
+
 pub fn Grid.drop_empty_columns(edit self) {
   is_used = List.filled_by(@width(), at => @rows.any(row => row.cells[at] is not none))
   if not is_used.has(false) { return }
-  for edit row in @rows {
-    var kept = List<Cell?>()
-    for at, edit cell in row.cells {
-      if is_used[at] { kept.push(cell.take()) }
-    }
-
-    row.set_cells(kept)
-  }
+  for edit row in @rows { row.keep_columns(is_used) }
 }
 
 // Makes the openings the first column, if there are any.
