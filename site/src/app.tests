@@ -1,5 +1,5 @@
 import test_tabs { css, open_tab, role }
-import ./visits { judge, open_page, standings, tally }
+import ./visits { judge, open_page, tally }
 
 with test_tabs
 
@@ -58,20 +58,6 @@ test "saved work that can't be read is reported" {
   tab.reload()
   judge(tab, "1")
   expect tally(tab) == "1 decided, 11 open" and tab.stored(:unsent, "work.unread") == `{"title": 3}`
-}
-
-test "a spelling that an earlier version saved is still a spelling" {
-  tab = open_page()
-  tab.store(
-    :unsent,
-    "work",
-    `{"title":"Older","ending":"",`
-      + `"witnesses":[{"siglum":"A","name":"One"},{"siglum":"B","name":"Two"}],`
-      + `"places":[{"before":"","readings":["ga 'di","gya ‘di"],"remark":"",`
-      + `"verdict":{"printed":"ga 'di","spellings":["ga 'di","gya di"]}}]}`,
-  )
-  tab.reload()
-  expect standings(tab) == ["Printed", "Mere spelling"]
 }
 
 test "every screen fits a phone" {

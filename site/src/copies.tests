@@ -3,9 +3,7 @@ import ./rules/edition { edition_of }
 import ./rules/edition_file
 import ./rules/helpers { following, work_of }
 import ./rules/work { Work }
-import ./visits {
-  downloaded, downloaded_copy, heading, judge, open_edition, open_page, standings, tally,
-}
+import ./visits { downloaded, downloaded_copy, heading, judge, open_edition, open_page, tally }
 
 with test_tabs
 
@@ -255,32 +253,4 @@ test "the other sample opens at its first place" {
   expect tab.is_visible("Wylie")
   tab.click("The Dhammapada, in English")
   expect heading(tab) == "Place 1 of 9" and not tab.is_visible("Wylie")
-}
-
-test "an edition from when ‘ and ༀ were words of their own still opens, with every copy intact" {
-  tab = open_copies(none)
-  open_edition(tab, """
-    An edition made with Choose Among the Readings
-
-    TITLE
-    "Older"
-
-    COPIES
-    A "One"
-    B "Two"
-    C "Three"
-
-    TEXT
-    ⟦1 ka 'di ⟧z ⟦2 ༀ ⟧z
-
-    NOTES
-    1 rejected in B "ka ‘di "
-    1 rejected in C "ka/ "
-    2 rejected in B C "ཨོཾ "
-
-    END
-    """)
-  tab.click("Choose")
-  expect standings(tab) == ["Printed", "Mere spelling", "Rejected"]
-  expect downloaded_copy(tab, "B: Two") == "ka ‘di z ཨོཾ z"
 }

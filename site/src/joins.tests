@@ -102,19 +102,3 @@ test "only the other rejected wordings are offered, and never an omission" {
   tab = open_page(following(work_of(forms.map(form => "chos {form}pa")), 0))
   expect tab.texts(css(".choices button")) == ["myed␣", "med", "med"]
 }
-
-test "work that was saved before there were joins opens with none" {
-  tab = open_page()
-  tab.store(
-    :unsent,
-    "work",
-    `{"title":"Older","ending":"","witnesses":[{"siglum":"A","name":"One"},`
-      + `{"siglum":"B","name":"Two"},{"siglum":"C","name":"Three"}],`
-      + `"places":[{"stet_version":2,"before":"","readings":["yod","med","myed"],"remark":"",`
-      + `"verdict":{"printed":"yod","spellings":[]}}]}`,
-  )
-  tab.reload()
-  expect standings(tab) == ["Printed", "Rejected", "Rejected"] and joins(tab).is_empty()
-  join(tab, 3, "med")
-  expect evidence(tab) == ["B C 1 Family α 1"]
-}

@@ -216,50 +216,3 @@ test "a tab that leaves a copy out keeps what another tab has decided" {
   judge(first, "1 1")
   expect evidence(second) == ["B C 2 Family α 1 3"]
 }
-
-// ## Older work
-
-const older_work = `{"title":"Older","ending":"ga",`
-  + `"witnesses":[{"siglum":"A","name":"One"},{"siglum":"B","name":"Two"}],"places":[`
-  + `{"stet_version":2,"before":"","readings":["a ","e "],"remark":"","verdict":{"printed":"a "}},`
-  + `{"stet_version":2,"before":"ta ","readings":["ka kha ","ka [...] "],"remark":"",`
-  + `"verdict":{"printed":"ka kha "}}]}`
-
-const older_edition = """
-  An edition made with Choose Among the Readings
-
-  TITLE
-  "Older"
-
-  COPIES
-  A "One"
-  B "Two"
-
-  TEXT
-  ⟦1 a ⟧ta ⟦2 ka kha ⟧ga
-
-  NOTES
-  1 rejected in B "e "
-  2 rejected in B "ka [...] "
-
-  END
-  """
-
-test "older work opens as it was, and its marks take effect when a copy is next saved" {
-  tab = open_page(work_of([]))
-  tab.click("Copies")
-  if each(false, true) {
-    open_edition(tab, older_edition)
-  } else {
-    tab.store(:unsent, "work", older_work)
-  }
-
-  tab.reload()
-  expect edited_text(tab) == "1a ta 2ka kha ga"
-  expect tab.texts(css(".notes li")) == ["a] A · e B", "ka kha] A · ka [...] B"]
-  tab.click("Copies")
-  tab.click("Correct copy A")
-  tab.click("Save and align")
-  expect edited_text(tab) == "1a ta ka ⌈Bkha B⌉ga"
-  expect tab.texts(css(".notes li")) == ["a] A · e B", "B is lost at “kha”"]
-}

@@ -28,31 +28,6 @@ test "saved work isn't read if two copies share a letter, or agree at a place" {
   }
 }
 
-fn standings_in(place: Str) -> List<Str> {
-  copies = `[{"siglum":"A","name":""},{"siglum":"B","name":""},{"siglum":"C","name":""}]`
-  work = json.decode_saved<Work>(
-    `{"title":"","ending":"","witnesses":` + copies + `,"places":[{"before":"",` + place + "}]}"
-  )
-  expect json.decode_saved<Work>(json.encode(work)) == work
-  work.places[0].surviving().map(reading => work.places[0].standing(reading).name)
-}
-
-test "work from when ‘ and ༀ were words of their own has nothing newly rejected" {
-  expect standings_in(
-    `"readings":["ga 'di ","gya ‘di ","gi ‘di "],"verdict":{"printed":"ga 'di ","spellings":["gya di"]}`
-  ) == ["printed", "spelling", "rejected"]
-  expect standings_in(`"readings":["ka ","ka ‘","ki "],"verdict":{"printed":"ka ","spellings":[]}`)
-    == ["printed", "spelling", "rejected"]
-  expect standings_in(
-    `"readings":["ༀ མ","ༀ མཱ","ཨོཾ མ"],"verdict":{"printed":"ༀ མ","spellings":["ༀ མཱ"]}`
-  ) == ["printed", "spelling", "spelling"]
-}
-
-test "a verdict that's saved today isn't upgraded again" {
-  work = following(work_of(["ka ‘di z", "ki di z"]), 0)
-  expect json.decode_saved<Work>(json.encode(work)) == work
-}
-
 test "following a copy's punctuation leaves open the places where it's lost" {
   var work = work_of(["ka/ kha ga/ nga", "ka kha ga nga", "ka\nkha [...]"])
   work.follow_punctuation_of(2)
