@@ -1,7 +1,7 @@
 import test_tabs { BrowserTab, css, wait }
 import ./rules/edition { edition_of }
 import ./rules/edition_file
-import ./rules/helpers { following, work_of }
+import ./rules/helpers { following, judged_by_a, work_of }
 import ./rules/work { Work }
 import ./visits { downloaded, downloaded_copy, heading, judge, open_edition, open_page, tally }
 
@@ -67,7 +67,7 @@ test "a half filled form says what's missing, and asks before it's thrown away" 
 }
 
 test "correcting a copy keeps its line endings, and the verdicts elsewhere" {
-  tab = open_copies(following(work_of(texts), 0))
+  tab = open_copies(judged_by_a(texts))
   tab.click("Correct copy B")
   tab.type("Text", "ku z kha\nz gi")
   tab.click("Save and align")
@@ -149,7 +149,7 @@ test "saving, renaming or removing one copy leaves every byte of the others" {
 }
 
 test "a removed copy comes back with Undo, and the others keep their letters" {
-  tab = open_copies(following(work_of(texts), 0))
+  tab = open_copies(judged_by_a(texts))
   tab.click("Remove copy A")
   expect listed(tab) == ["B", "Copy 2 5 syllables"]
   tab.click("Undo")

@@ -1,6 +1,6 @@
 import test_tabs { css }
 import ./rules/edition_file
-import ./rules/helpers { following, joining, work_of }
+import ./rules/helpers { joining, judged_by_a, work_of }
 import ./rules/resuming { resume }
 import ./visits { downloaded, downloaded_copy, edited_text, heading, judge, open_page, tally }
 
@@ -42,7 +42,7 @@ test "the edition prints the verdicts, and the notes have every other reading" {
 
 test "joined readings are noted each with its own text and copies, and the note shows the join" {
   copies = ["yod", "med", "myed", "yin", "med"].map(form => "chos {form} pa")
-  tab = open_page(joining(following(work_of(copies), 0), 2, 1))
+  tab = open_page(joining(judged_by_a(copies), 2, 1))
   tab.click("Edition")
   expect tab.texts(css(".variants")) == ["yod] A · med B E · myed C (joined with med) · yin D"]
 }

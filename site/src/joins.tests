@@ -1,5 +1,5 @@
 import test_tabs { BrowserTab, css, open_tab }
-import ./rules/helpers { following, joining, work_of }
+import ./rules/helpers { joining, judged_by_a, work_of }
 import ./visits {
   downloaded, downloaded_copy, evidence, heading, judge, open_edition, open_page, standings, tally,
 }
@@ -33,7 +33,7 @@ test "two spellings of a slip are one family once they're joined, which is one s
 fn joins(tab: BrowserTab) -> List<Text> { tab.texts(css(".candidate .joined")) }
 
 test "a join comes back from the downloaded edition, and so does each copy's own spelling" {
-  tab = open_page(joining(following(work_of(two_spellings), 0), 3, 1))
+  tab = open_page(joining(judged_by_a(two_spellings), 3, 1))
   other = open_tab("/", browser: "another")
   other.click("Copies")
   open_edition(other, downloaded(tab))
@@ -81,7 +81,7 @@ test "the last verdict can be joined too, which leaves the open place alone" {
 }
 
 test "the keys still work after a join or its undoing has taken away the button that was pressed" {
-  tab = open_page(following(work_of(two_spellings), 0))
+  tab = open_page(judged_by_a(two_spellings))
   join(tab, 3, "med")
   tab.press("ctrl+z")
   expect joins(tab).is_empty()
@@ -92,13 +92,13 @@ test "the keys still work after a join or its undoing has taken away the button 
 }
 
 test "a double click makes only one join" {
-  tab = open_page(following(work_of(["a yod z", "a med z", "a myed z", "a yin z"]), 0))
+  tab = open_page(judged_by_a(["a yod z", "a med z", "a myed z", "a yin z"]))
   tab.double_click("Join to {each("med", "myed")}: reading 4 of place 1")
   expect joins(tab).size == 2
 }
 
 test "only the other rejected wordings are offered, and never an omission" {
   forms = ["yod ", "med ", "", "myed ", "myed\n", "yod\n"]
-  tab = open_page(following(work_of(forms.map(form => "chos {form}pa")), 0))
+  tab = open_page(judged_by_a(forms.map(form => "chos {form}pa")))
   expect tab.texts(css(".choices button")) == ["myed␣", "med", "med"]
 }

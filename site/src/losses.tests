@@ -1,6 +1,6 @@
 import json
 import test_tabs { BrowserTab, css, open_tab }
-import ./rules/helpers { following, work_of }
+import ./rules/helpers { judged_by_a, work_of }
 import ./visits {
   downloaded, downloaded_copy, edited_text, evidence, judge, open_edition, open_page, tally,
 }
@@ -34,7 +34,7 @@ test "what's shared where a copy is lost is listed apart, and the advice goes by
 }
 
 test "marking a loss keeps the verdicts and mends the tree, until it's undone" {
-  tab = open_page(following(work_of(cut_short[..3] + ["ka khi ga ngi ca"]), 0))
+  tab = open_page(judged_by_a(cut_short[..3] + ["ka khi ga ngi ca"]))
   unmarked = evidence(tab)
   expect unmarked == ["B C D 1 Family α 1", "B C 2 Family β 4 6", "C D 1 Outweighed by B C 2"]
   tab.click("Copies")
@@ -51,14 +51,14 @@ test "marking a loss keeps the verdicts and mends the tree, until it's undone" {
 test "a dropped line with a loss inside it is one slip, and is listed apart too" {
   dropped = "ka kha nya ta tha"
   copies: List<Text> = [whole, "ka kha ga [...] cha ja nya ta tha", dropped, dropped]
-  expect evidence(open_page(following(work_of(copies), 0)))
+  expect evidence(open_page(judged_by_a(copies)))
     == ["C D 1 Family α 1 3", "Apart: C D 1 2 where B is lost"]
 }
 
 test "a group that's listed apart says who is lost at each of its places" {
   slipped = "a ki b ki c ki"
   copies: List<Text> = ["a ka b ka c ka", slipped, slipped, "[...] c ka", "a ka b [...]"]
-  tab = open_page(following(work_of(copies), 0))
+  tab = open_page(judged_by_a(copies))
   expect evidence(tab) == ["Apart: B C 3 1 where D is lost 2 where D E are lost 3 where E is lost"]
   expect tab.is_visible("None is shared yet where every copy in the tree survives.")
   tab.click("E: Copy 5")
@@ -100,7 +100,7 @@ test "the mark is explained where copies are added, and copies that agree have n
 // ## The edition
 
 test "a loss has one note, the text shows its ends, and each place in it says who is lost" {
-  tab = open_page(following(work_of(cut_short), 0))
+  tab = open_page(judged_by_a(cut_short))
   expect edited_text(tab) == "ka 1kha ga 2nga ca ⌈Dcha 3ja nya 4ta thaD⌉"
   expect tab.texts(css(".notes li")) == [
     "kha] A · khi B C D",
@@ -146,7 +146,7 @@ test "two fragments come back as typed from their edition, and still have no pla
 // ## Leaving a copy out
 
 test "a copy can be left out of the tree and put back, and the tree and its lists say so" {
-  tab = open_page(following(work_of(cut_short), 0))
+  tab = open_page(judged_by_a(cut_short))
   tab.click("Tree")
   tab.click("D: Copy 4")
   expect evidence(tab) == ["B C 3 Family α 1 3 4"]
@@ -162,7 +162,7 @@ test "a copy can be left out of the tree and put back, and the tree and its list
 }
 
 test "the advice ignores a copy that's left out, and says so" {
-  tab = open_page(following(work_of(cut_short[..3] + ["ka khu ga ngi ca [...]"]), 0))
+  tab = open_page(judged_by_a(cut_short[..3] + ["ka khu ga ngi ca [...]"]))
   tab.click("Tree")
   tab.click("D: Copy 4")
   tab.click("Choose")
@@ -196,7 +196,7 @@ test "a join beside a loss is a family once the lost copy is left out, which cha
 }
 
 test "every copy can be left out" {
-  tab = open_page(following(work_of(cut_short), 0))
+  tab = open_page(judged_by_a(cut_short))
   tab.click("Tree")
   tab.click("A: Copy 1")
   expect tab.name_of(css(".family-tree svg")) == "A tree in which α has B C D, β has C D"

@@ -3,7 +3,7 @@
 import json
 import test_tabs { BrowserTab, css }
 import ./rules/edition_file
-import ./rules/helpers { following, transcripts, work_of }
+import ./rules/helpers { judged_by_a, transcripts }
 import ./rules/work { Witness, Work }
 import ./visits {
   downloaded, downloaded_copy, edited_text, evidence, open_edition, open_page, standings,
@@ -91,7 +91,7 @@ test "work from when ‘ and ༀ were words of their own has nothing newly rejec
 }
 
 test "a verdict that's saved today isn't upgraded again" {
-  work = following(work_of(["ka ‘di z", "ki di z"]), 0)
+  work = judged_by_a(["ka ‘di z", "ki di z"])
   expect json.decode_saved<Work>(json.encode(work)) == work
 }
 

@@ -1,5 +1,5 @@
 import test_tabs { css }
-import ./rules/helpers { following, lacking, litany_lines, work_of }
+import ./rules/helpers { following, judged_by_a, lacking, litany_lines, work_of }
 import ./visits { evidence, judge, open_page, tally }
 
 with test_tabs
@@ -10,11 +10,11 @@ const lacks_ca = "ka kha ga nga cha ja nya ta tha"
 
 // A is whole, and its reading is chosen at every place.
 fn evidence_from(others: [Text]) -> List<Text> {
-  evidence(open_page(following(work_of([whole.text()] + others), 0)))
+  evidence(open_page(judged_by_a([whole.text()] + others)))
 }
 
 test "a gap inside another makes no group, and the note still has both" {
-  tab = open_page(following(work_of([whole, lacks_seven, lacks_ca]), 0))
+  tab = open_page(judged_by_a([whole, lacks_seven, lacks_ca]))
   expect evidence(tab).is_empty()
   tab.click("Edition")
   expect tab.texts(css(".variants"))[1] == "ca] A · omitted B C"
@@ -46,7 +46,7 @@ test "the advice takes different gaps for no evidence, before the verdict or aft
 
 test "the advice speaks of each shared gap by itself" {
   copies: List<Text> = [whole, lacks_seven, lacks_ca, lacks_seven, lacks_ca, "ka tha"]
-  tab = open_page(following(work_of(copies), 0))
+  tab = open_page(judged_by_a(copies))
   tab.click("Place 3: Chosen")
   expect tab.texts(css(".advice")) == [
     "These copies lack different stretches. "
@@ -97,7 +97,7 @@ test "copies that drop different phrases of a list make no group, in any order" 
 }
 
 test "of three copies that drop a phrase, just the two that drop the same one are a family" {
-  tab = open_page(following(work_of(aggregates + [aggregates[1]]), 0))
+  tab = open_page(judged_by_a(aggregates + [aggregates[1]]))
   [row] = evidence(tab) else panic("there should be just one group")
   expect row.starts_with("B D 1 Family α")
 }

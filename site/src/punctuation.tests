@@ -1,6 +1,6 @@
 // Quotation marks and full stops, which Wylie also uses for letters.
 import test_tabs
-import ./rules/helpers { following, work_of }
+import ./rules/helpers { following, judged_by_a, work_of }
 import ./visits { evidence, open_page }
 
 with test_tabs
@@ -14,5 +14,5 @@ test "two copies that differ from a third only in quotation marks or a full stop
 
 test "the full stop of g.yag and the apostrophe of 'di are still parts of their words" {
   (ours, theirs) = each(("g.yag ga", "gyag ga"), ("ka 'di ga", "ka di ga"))
-  expect evidence(open_page(following(work_of([ours, theirs, theirs]), 0))) == ["B C 1 Family α 1"]
+  expect evidence(open_page(judged_by_a([ours, theirs, theirs]))) == ["B C 1 Family α 1"]
 }

@@ -1,5 +1,5 @@
 import test_tabs { css }
-import ./rules/helpers { following, with_slips, work_of }
+import ./rules/helpers { judged_by_a, with_slips }
 import ./visits { heading, judge, open_page }
 
 with test_tabs
@@ -39,7 +39,7 @@ test "a family is dotted until it has a second slip" {
 }
 
 test "a dropped line is listed as one slip" {
-  tab = open_page(following(work_of(["a ka kha ga z", "a ka khi ga z", "a z", "a z"]), 0))
+  tab = open_page(judged_by_a(["a ka kha ga z", "a ka khi ga z", "a z", "a z"]))
   tab.click("Tree")
   expect tab.texts(css("tbody tr")) == ["C D 1 Family α 1 2 3"]
 }

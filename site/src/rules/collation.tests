@@ -38,14 +38,14 @@ test "a line break is a place of its own, which is only punctuation" {
   expect places.map(place => place.is_only_punctuation()) == [true, false]
 }
 
-type Piece = ka | kha | ga | tsheg | shad | newline
+type Keystroke = ka | kha | ga | tsheg | shad | newline
 
-fn typed(pieces: [Piece]) -> Text {
-  pieces.map(piece => ["ཀ", "ཁ་", "ga ", "་", "། ", "\r\n"][Int(piece)].text()).join("")
+fn keyed_in(keys: [Keystroke]) -> Text {
+  keys.map(it => ["ཀ", "ཁ་", "ga ", "་", "། ", "\r\n"][Int(it)].text()).join("")
 }
 
-test "any copies can be collated, and read back" (copies: List<List<Piece>>) {
-  texts = copies.map(pieces => typed(pieces))
+test "any copies can be collated, and read back" (copies: List<List<Keystroke>>) {
+  texts = copies.map(keys => keyed_in(keys))
   collation = collate(texts)
   for witness, text in texts {
     body = collation.places.map(place => place.before + place.text_of(witness)).join("")

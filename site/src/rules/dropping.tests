@@ -1,10 +1,12 @@
 // Has scribes drop stretches of texts that repeat themselves, and sees what an editor would find.
 import random
 import ../text/syllables { syllables }
-import ./helpers { lacking, litany_lines, work_of }
+import ./helpers { groups_in, lacking, litany_lines, work_of }
 import ./place { Verdict }
-import ./stemma { stemma_of }
-import ./work { Work }
+import ./work { Work, sigla }
+
+// No source has this letter, so a syllable that has it is one scribe's own slip.
+const own_slip = "ÿ"
 
 type Source = prose | litany | litany_thrice | long_formula | mantra
 
@@ -24,19 +26,19 @@ fn Source.pieces(self) -> List<Text> {
   syllables(text).map(syllable => syllable.text)
 }
 
-// The members of each group, and how many slips they share.
-fn kin(work: Work) -> List<(List<Int>, Int)> {
-  stemma = stemma_of(work.places)
-  (stemma.families + stemma.doubts + stemma.apart).map(it => (it.group.members, it.slips))
-}
-
 // A scribe gets these syllables wrong, and no other scribe does. None is right beside the stretch,
 // where it would hide just how far that goes.
-fn with_slips(take pieces: List<Text>, scribe: Int, from: Int, to: Int, seed: Int) -> List<Text> {
+fn with_own_slips(
+  take pieces: List<Text>,
+  scribe: Int,
+  from: Int,
+  to: Int,
+  seed: Int,
+) -> List<Text> {
   var rng = random.stream(seed, scribe)
   for _ in 0..seed % 3 * 5 {
     at = rng.below(pieces.size / 12) * 12 + 3 * scribe + 2
-    if not (from - 2 <= at < to + 2) { pieces[at] = "ÿÿ{scribe} " }
+    if not (from - 2 <= at < to + 2) { pieces[at] = "{own_slip.repeat(2)}{scribe} " }
   }
 
   pieces
@@ -47,12 +49,17 @@ fn judged(copies: [Text], whole: Int) -> Work {
   var work = work_of(copies)
   for index, place in copy work.places {
     printed = place.text_of(whole)
-    if place.readings.has("") or not printed.contains("ÿ") {
+    if place.readings.has("") or not printed.contains(own_slip) {
       work.decide(index, Verdict { printed })
     }
   }
 
   work
+}
+
+// The only group is of these copies, which are a family by one slip.
+fn expect_one_family(work: Work, members: [Int]) {
+  expect groups_in(work, has_places: false) == ["{sigla(work.witnesses, members)}: 1 slip"]
 }
 
 // Two of three copies lack the same drawn stretch. One may have lost a few syllables near its
@@ -65,12 +72,17 @@ fn expect_one_slip(source: Source, seed: Int, whole: Int, torn: Int? = none) {
   copies = List.filled_by(3, scribe => {
     // In a bare mantra, two slips of the whole copy's are better read as a second omission.
     is_careful = source == :mantra and scribe == whole
-    var written = if is_careful { copy pieces } else { with_slips(pieces, scribe, from, to, seed) }
+    var written = if is_careful {
+      copy pieces
+    } else {
+      with_own_slips(pieces, scribe, from, to, seed)
+    }
+
     if torn == scribe { written[40..44].fill("[...] ") }
     if scribe == whole { written.join("") } else { lacking(written, from, to) }
   })
 
-  expect kin(judged(copies, whole)) == [([0, 1, 2].filter(it => it != whole), 1)]
+  expect_one_family(judged(copies, whole), [0, 1, 2].filter(it => it != whole))
 }
 
 test "an omission is one slip, however long, in any text, among other slips and in any order" {
@@ -93,11 +105,11 @@ test "a slip a few syllables from a long omission isn't matched to a repeat insi
   lines = litany_lines()
   (from, to) = (syllables(lines[..33].join("")).size, syllables(lines[..55].join("")).size)
   var whole = Source.litany.pieces()
-  whole[each(from - 9, from - 6, from - 3, to + 4, to + 7)] = "ÿÿ "
+  whole[each(from - 9, from - 6, from - 3, to + 4, to + 7)] = "{own_slip.repeat(2)} "
   short = lacking(lines, 33, 55)
   (copies, at, members) =
     each(([whole.join(""), short, short], 0, [1, 2]), ([short, short, whole.join("")], 2, [0, 1]))
-  expect kin(judged(copies, at)) == [(members.list(), 1)]
+  expect_one_family(judged(copies, at), members)
 }
 
 test "each run of lines that's dropped from a litany is one place, with just those lines" {
@@ -123,13 +135,14 @@ fn expect_no_kin(copies: [Text], order: [Int]) {
   (whole, twin) = (order.find(0) else panic("no whole copy"), order.find(1) else panic("no twin"))
   added = order.map(it => copies[it])
   work = judged(added, whole)
-  expect kin(work) == []
-  expect kin(judged(added + [copies[1]], whole)) == [([twin, 3], 1)]
+  expect groups_in(work) == []
+  expect_one_family(judged(added + [copies[1]], whole), [twin, 3])
 
   // No note gives a copy a variant that it doesn't have.
   for place in work.places {
     printed = place.text_of(whole)
-    expect place.surviving().all(it => it == "" or it == printed or "{it}{printed}".contains("ÿ"))
+    expect place.surviving()
+      .all(it => it == "" or it == printed or "{it}{printed}".contains(own_slip))
   }
 }
 
@@ -163,7 +176,7 @@ test "nor do copies that lack different lines of a litany, though one adds a col
   copies = List.filled_by(3, scribe => {
     from = rng.between(1, 30)
     to = if scribe == 0 { from } else { rng.between(from + 1, from + 10) }
-    lacking(lines, from, to) + if scribe == 2 { "ÿÿ ".repeat(40) } else { "" }
+    lacking(lines, from, to) + if scribe == 2 { "{own_slip.repeat(2)} ".repeat(40) } else { "" }
   })
 
   expect_no_kin(copies, each(orders))

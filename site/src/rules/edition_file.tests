@@ -2,7 +2,7 @@ import ./breaks { Break }
 import ./collation { Collation }
 import ./edition { edition_of }
 import ./evidence { groups }
-import ./helpers { Act, Piece, edited, following, joining, typed, work_of }
+import ./helpers { Act, Piece, edited, joining, judged_by_a, typed, work_of }
 import ./place { Place, Verdict }
 import ./resuming { resume }
 import ./sections { Damaged, is_edition_file }
@@ -88,7 +88,7 @@ test "a file whose notes don't add up is refused" {
 
 fn example_with_joins() -> Text {
   forms = ["yod", "med", "myed", "yin", "mad", "myed", "min", "myed/"]
-  work = following(work_of(forms.map(form => "chos {form} pa")), 0)
+  work = judged_by_a(forms.map(form => "chos {form} pa"))
   write(edition_of(joining(joining(joining(work, 1, 2), 4, 2), 6, 3)))
 }
 

@@ -1,4 +1,4 @@
-import ./helpers { Act, Piece, edited, following, joining, work_of }
+import ./helpers { Act, Piece, edited, following, groups_in, joining, judged_by_a, work_of }
 import ./place { Standing, Verdict }
 import ./work { Work }
 
@@ -22,45 +22,42 @@ test "an open place, a printed reading and a spelling are no evidence" {
 }
 
 test "a shared line break is no evidence, even if it isn't called spelling" {
-  expect groups(following(work_of(["ka kha", "ka\nkha", "ka\nkha"]), 0).places).is_empty()
-}
-
-fn slip_counts(copies: [Text]) -> List<(List<Int>, Int, Int)> {
-  places = following(work_of(copies), 0).places
-  groups(places).map(group => (group.members, Int(group.places.size), group.slip_count(places)))
+  expect groups(judged_by_a(["ka kha", "ka\nkha", "ka\nkha"]).places).is_empty()
 }
 
 test "a dropped line is one slip, though another copy differs inside it" {
-  expect slip_counts(["a ka kha ga z", "a ka khi ga z", "a z", "a z"]) == [([2, 3], 3, 1)]
+  expect groups_in(judged_by_a(["a ka kha ga z", "a ka khi ga z", "a z", "a z"]))
+    == ["C D: 1 slip at 1 2 3"]
 }
 
 test "a dropped line is one slip, though another copy adds or respells a syllable inside it" {
-  expect slip_counts(["a ka kha z", "a ka x kha z", "a z", "a z"]) == [([2, 3], 2, 1)]
+  expect groups_in(judged_by_a(["a ka kha z", "a ka x kha z", "a z", "a z"]))
+    == ["C D: 1 slip at 1 3"]
 
-  var work = following(work_of(["a ka kha ga z", "a ka khya ga z", "a z", "a z"]), 0)
+  var work = judged_by_a(["a ka kha ga z", "a ka khya ga z", "a z", "a z"])
   work.decide(1, work.places[1].as_spelling("kha "))
-  expect groups(work.places).map(group => group.slip_count(work.places)) == [1]
+  expect groups_in(work) == ["C D: 1 slip at 1 3"]
 }
 
 test "a syllable that has moved is one slip, though another copy breaks its line on the way" {
   moved = "a ka kha ga yang z"
-  expect slip_counts(["a yang ka kha ga z", "a yang ka\nkha ga z", moved, moved])
-    == [([2, 3], 2, 1)]
+  expect groups_in(judged_by_a(["a yang ka kha ga z", "a yang ka\nkha ga z", moved, moved]))
+    == ["C D: 1 slip at 1 3"]
 }
 
 test "a loss and a gain are two slips if they're far apart, or aren't of the same syllables" {
   for changed in ["a b c d e f g h ka z", "a b c ki d e f g h z"] {
-    expect slip_counts(["a ka b c d e f g h z", changed, changed]) == [([1, 2], 2, 2)]
+    expect groups_in(judged_by_a(["a ka b c d e f g h z", changed, changed]))
+      == ["B C: 2 slips at 1 2"]
   }
 }
 
 test "an open place doesn't split one slip in two, and a right reading does" {
   slipped = "ka khi gi ngi ca"
-  var work = following(work_of(["ka kha ga nga ca", slipped, slipped, "ka kha gu nga ca"]), 0)
-  for (verdict, count) in [(none, 1), (some(Verdict { printed: "gi " }), 2)] {
+  var work = judged_by_a(["ka kha ga nga ca", slipped, slipped, "ka kha gu nga ca"])
+  for (verdict, count) in [(none, "1 slip"), (some(Verdict { printed: "gi " }), "2 slips")] {
     work.decide(1, verdict)
-    expect groups(work.places).map(it => (it.members, it.places, it.slip_count(work.places)))
-      == [([1, 2], [0, 2], count)]
+    expect groups_in(work) == ["B C: {count} at 1 3"]
   }
 }
 
@@ -71,21 +68,23 @@ test "a syllable that has moved across six others at most is one slip" {
   late = "om {others[..crossed].join("")}yang {others[crossed..].join("")}"
   (source, moved) = each((early, late), (late, early))
   third = source.replace(" ga ", each(" gi ", " ga "))
-  expect slip_counts([source, moved, moved, third]).map(it => (it.0, it.2))
-    == [([1, 2], if crossed <= 6 { 1 } else { 2 })]
+  expect groups_in(judged_by_a([source, moved, moved, third]), has_places: false)
+    == [if crossed <= 6 { "B C: 1 slip" } else { "B C: 2 slips" }]
 }
 
 test "a lost passage is one slip, whether its copy comes first or last" {
   (whole, gappy, lost) = ("a b c d e f g z", "a c e g z", "a z")
-  expect slip_counts([whole, lost, gappy]).is_empty()
-  expect slip_counts([whole, gappy, lost]).is_empty()
-  expect slip_counts([whole, lost, lost, gappy]) == [([1, 2], 6, 1)]
-  expect slip_counts([whole, gappy, lost, lost]) == [([2, 3], 6, 1)]
+  expect groups_in(judged_by_a([whole, lost, gappy])).is_empty()
+  expect groups_in(judged_by_a([whole, gappy, lost])).is_empty()
+  expect groups_in(judged_by_a([whole, lost, lost, gappy])) == ["B C: 1 slip at 1 2 3 4 5 6"]
+  expect groups_in(judged_by_a([whole, gappy, lost, lost])) == ["C D: 1 slip at 1 2 3 4 5 6"]
 }
 
 test "separate slips are counted separately, even where another copy has lost the passage" {
-  expect slip_counts(["a ka kha ga z", "a ki kha gi z", "a ki kha gi z", "a z"]) == [([1, 2], 2, 2)]
-  expect slip_counts(["a ka kha ga z", "a ki kha gi z", "a ki kha gi z"]) == [([1, 2], 2, 2)]
+  expect groups_in(judged_by_a(["a ka kha ga z", "a ki kha gi z", "a ki kha gi z", "a z"]))
+    == ["B C: 2 slips at 1 3"]
+  expect groups_in(judged_by_a(["a ka kha ga z", "a ki kha gi z", "a ki kha gi z"]))
+    == ["B C: 2 slips at 1 2"]
 }
 
 type Touch = kept | respelled | added_to | line_broken
@@ -105,7 +104,7 @@ test "one slip weighs one, whatever a third copy has there and whatever is calle
   var copies: List<Text> = ["a ka kha ga nga z", slipped, slipped]
   at = each(1..=3)
   copies.insert(at, third + "nga z")
-  var work = following(work_of(copies), 0)
+  var work = judged_by_a(copies)
   if each(false, true) {
     for index, place in copy work.places {
       if wording(place.text_of(at)) != wording(place.text_of(0)) {
@@ -149,7 +148,7 @@ test "each shared rejection is found once" (copies: List<List<Piece>>, acts: Lis
 type Sound = ka | gha | hum | om
 type Pause = tsheg | unbroken_tsheg | shad | double_shad | terma_mark | newline | hidden_break
 
-data Typed { sound: Sound, is_in_parts: Bool, pause: Pause }
+data Written { sound: Sound, is_in_parts: Bool, pause: Pause }
 
 table Sound.encoded(self, is_in_parts: Bool) -> Str {
   :ka  | _     => "ཀ"
@@ -171,9 +170,9 @@ table Pause.text(self) -> Str {
   :hidden_break   => "\u{f0b}\u{200b}"
 }
 
-test "two copies that share only a typist's habits are never kin" (typed: List<Typed>) {
-  plain = typed.map(it => "{it.sound.encoded(false)}་").join("")
-  habitual = typed.map(it => "{it.sound.encoded(it.is_in_parts)}{it.pause.text()}").join("")
+test "two copies that share only a typist's habits are never kin" (written: List<Written>) {
+  plain = written.map(it => "{it.sound.encoded(false)}་").join("")
+  habitual = written.map(it => "{it.sound.encoded(it.is_in_parts)}{it.pause.text()}").join("")
   work = work_of([plain, habitual, "༄༅། །" + plain, habitual])
   expect work.places.all(place => place.is_only_punctuation())
   for witness in 0..4 { expect groups(following(work, witness).places).is_empty() }
@@ -192,11 +191,12 @@ test "a copy that says just what's printed shares no slip with anyone" {
 }
 
 test "an a-chung that a word processor has curled isn't taken for one that's been dropped" {
-  expect slip_counts(["ka 'di z", "ka ‘di z", "ka di z", "ka di z"]) == [([2, 3], 1, 1)]
+  expect groups_in(judged_by_a(["ka 'di z", "ka ‘di z", "ka di z", "ka di z"]))
+    == ["C D: 1 slip at 1"]
 }
 
 test "two typists who spell out the sign for om aren't kin" {
-  expect slip_counts(["ༀ་མ་ཎི", "ཨོཾ་མ་ཎི", "ཨོཾ་མ་ཎི"]).is_empty()
+  expect groups_in(judged_by_a(["ༀ་མ་ཎི", "ཨོཾ་མ་ཎི", "ཨོཾ་མ་ཎི"])).is_empty()
 }
 
 // ## Omissions
@@ -276,20 +276,24 @@ test "among many gaps, copies are kin just if they lack the same" (
 }
 
 test "a gap that one copy makes longer isn't shared, though its extra loss is in a worded place" {
-  expect slip_counts(["ka kha ga/ nga ca", "ka kha/ ca", "ka kha ga/ ca"]).is_empty()
-  expect slip_counts(["ka kha ga/ nga ca", "ka kha/ ca", "ka kha/ nga ca"]).is_empty()
-  expect slip_counts(["ka kha ga nga ca", "ka ngi ca", "ka ga nga ca"]).is_empty()
+  expect groups_in(judged_by_a(["ka kha ga/ nga ca", "ka kha/ ca", "ka kha ga/ ca"])).is_empty()
+  expect groups_in(judged_by_a(["ka kha ga/ nga ca", "ka kha/ ca", "ka kha/ nga ca"])).is_empty()
+  expect groups_in(judged_by_a(["ka kha ga nga ca", "ka ngi ca", "ka ga nga ca"])).is_empty()
 }
 
 test "a shared gap counts, though one of its copies has a slip of its own beside it" {
   whole = "ka kha ga nga ca cha/ ja"
-  for other in ["ka khi ca cha/ ja", "ka kha ci cha/ ja", "ka kha\nca cha/ ja", "ka kha ca/ ja"] {
-    expect slip_counts([whole, "ka kha ca cha/ ja", other]) == [([1, 2], 1, 1)]
+  for (other, place) in [
+    ("ka khi ca cha/ ja", 2), ("ka kha ci cha/ ja", 1), ("ka kha\nca cha/ ja", 2),
+    ("ka kha ca/ ja", 1),
+  ] {
+    expect groups_in(judged_by_a([whole, "ka kha ca cha/ ja", other])) == ["B C: 1 slip at {place}"]
   }
 }
 
 test "the same wrong words are shared, though only one of the copies has a gap beside them" {
-  expect slip_counts(["ka kha ga nga ca", "ka khi ga nga ca", "ka khi ca"]) == [([1, 2], 1, 1)]
+  expect groups_in(judged_by_a(["ka kha ga nga ca", "ka khi ga nga ca", "ka khi ca"]))
+    == ["B C: 1 slip at 1"]
 }
 
 // ## Joins
@@ -297,7 +301,7 @@ test "the same wrong words are shared, though only one of the copies has a gap b
 fn members_in(work: Work) -> List<List<Int>> { groups(work.places).map(group => group.members) }
 
 test "joined readings make a group, until one is called mere spelling" {
-  var work = following(work_of(["chos yod pa", "chos med pa", "chos myed pa", "chos yin pa"]), 0)
+  var work = judged_by_a(["chos yod pa", "chos med pa", "chos myed pa", "chos yin pa"])
   expect members_in(work).is_empty()
   work = joining(work, 1, 2)
   expect members_in(work) == [[1, 2]]
@@ -311,7 +315,7 @@ test "joined readings make a group, until one is called mere spelling" {
 
 test "an omission can't be joined, even if its shad comes early" {
   for copies in [["a ka z", "a ki z", "a z"], ["a ka kha/ z", "a ka\nkhi/ z", "a ka/ z"]] {
-    [place] = following(work_of(copies.map(it => it.text())), 0).places else panic("one place")
+    [place] = judged_by_a(copies.map(it => it.text())).places else panic("one place")
     (slip, omission) = (place.text_of(1), place.text_of(2))
     expect place.can_join(slip) and place.standing(omission) == :rejected
     expect place.with_joined(slip, omission) is none and place.with_joined(omission, slip) is none
@@ -324,7 +328,7 @@ type Amendment = join(Position, Position) | separate(Position) | toggle(Position
 test "the groups are the joins that the editor has left standing" (amendments: List<Amendment>) {
   forms: List<Text> = ["med ", "myed ", "mad ", "yin ", "min ", "man "]
   holders = ["yod "] + forms + ["med\n"]
-  var work = following(work_of(holders.map(form => "chos {form}pa")), 0)
+  var work = judged_by_a(holders.map(form => "chos {form}pa"))
   var numbers = List.filled_by(6, form => form), is_rejected = List.filled(6, true)
   for step, amendment in amendments {
     place = copy work.places[0]

@@ -1,5 +1,6 @@
 import ./place { Place, Verdict }
-import ./work { Transcript, Witness, Work }
+import ./stemma { stemma_of }
+import ./work { Transcript, Witness, Work, sigla }
 
 // The copies are called A, B, C and so on.
 pub fn transcripts(texts: [Text]) -> List<Transcript> {
@@ -19,6 +20,9 @@ pub fn following(take work: Work, witness: Int) -> Work {
 
   work
 }
+
+// A work of these copies, in which A's reading is chosen wherever it has one.
+pub fn judged_by_a(texts: [Text]) -> Work { following(work_of(texts), 0) }
 
 // The awkward things that a copy might hold, few enough that generated copies have some in common.
 pub type Piece = ka | kha | wylie | shad | newline | markup | gha | heading | mark | ellipsis
@@ -88,8 +92,10 @@ pub fn edited(copies: [List<Piece>], acts: [Act]) -> Work {
 
 fn reading(place: Place, witness: Int) -> Text { place.text_of(witness % place.readings.size) }
 
-pub fn leaving_out(take work: Work, siglum: Text) -> Work {
-  work.set_left_out(siglum, true)
+// `letters` is as in "D E".
+pub fn leaving_out(take work: Work, letters: Str) -> Work {
+  for siglum in letters.words() { work.set_left_out(siglum, true) }
+
   work
 }
 
@@ -116,6 +122,32 @@ pub fn with_slips(copy_count: Int, groups: [Str]) -> Work {
   for index in 0..work.places.size { work.decide(index, Verdict { printed: "right{index} " }) }
 
   work
+}
+
+// Sums up each group, as in "C D: 1 slip at 2 3". Places are numbered from 1, as on the page. The
+// families come first, and any other group begins with "In doubt: " or "Apart: ".
+pub fn groups_in(work: Work, has_places: Bool = true) -> List<Text> {
+  stemma = stemma_of(work.places, left_out: work.left_out_positions())
+  var found = List<Text>()
+  for (rank, kins) in [
+    ("", stemma.families),
+    ("In doubt: ", stemma.doubts),
+    ("Apart: ", stemma.apart),
+  ] {
+    for kin in kins {
+      places = if has_places {
+        " at {kin.group.places.map(it => "{it + 1}").join(" ")}"
+      } else {
+        ""
+      }
+
+      found.push(
+        "{rank}{sigla(work.witnesses, kin.group.members)}: {kin.slips.with_noun("slip", "slips")}{places}"
+      )
+    }
+  }
+
+  found
 }
 
 // A hundred lines and 2,550 syllables, which repeat themselves as a scripture does.

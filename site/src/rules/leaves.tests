@@ -31,7 +31,7 @@ test "a text with no line breaks is still divided" {
 }
 
 // What the leaves print, if no place is open.
-fn edited_text(work: Work) -> Text {
+fn printed_text(work: Work) -> Text {
   edition = edition_of(work)
   var text = ""
   for run in leaves(edition).flat_map(leaf => leaf.runs) {
@@ -56,11 +56,11 @@ fn choosing(copies: [Text], witnesses: [Int]) -> Work {
 }
 
 test "one mark parts two syllables, though an omission is printed between them" {
-  expect edited_text(choosing(["ka", "ka kha ga", "ki ga"], [0, 0, 1])) == "ka ga"
+  expect printed_text(choosing(["ka", "ka kha ga", "ki ga"], [0, 0, 1])) == "ka ga"
 }
 
 test "a shad that's left too early stays, and gets nothing after it" {
-  expect edited_text(choosing(["ka/", "ka kha/", "ki kha/"], [0, 1])) == "ka/kha/"
+  expect printed_text(choosing(["ka/", "ka kha/", "ki kha/"], [0, 1])) == "ka/kha/"
 }
 
 test "nothing is supplied before an open place" {
@@ -71,7 +71,7 @@ test "nothing is supplied before an open place" {
 test "nothing is supplied inside a syllable that was cut when ‘ was punctuation" {
   places = [Place("", ["pa‘", "ba‘", "pa‘"]), Place("", ["i ", "i ", "o "])]
   work = Work.of("Older", work_of(["", "", ""]).witnesses, Collation { places, ending: "z" })
-  expect edited_text(following(work, 0)) == "pa‘i z"
+  expect printed_text(following(work, 0)) == "pa‘i z"
 }
 
 type Ending = bare | full_stop | shad | divider
@@ -115,7 +115,7 @@ test "the edited text has the syllables of its pieces, and only the marks that i
   }
 
   pieces.append(work.breaks.map(edge => edge.before) + [work.ending])
-  text = edited_text(work)
+  text = printed_text(work)
   expect letters_of(text) == pieces.flat_map(piece => letters_of(piece))
 
   var expected = ""
@@ -133,9 +133,9 @@ test "the edited text has the syllables of its pieces, and only the marks that i
 // ## Losses
 
 test "a syllable that's typed right up to a mark doesn't run into the next" {
-  expect edited_text(choosing(["ka[...]ga", "ka kha ga"], [0])) == "ka kha ga"
-  expect edited_text(choosing(["ཀ[...]ཁ", "ཀ་ཁ"], [0])) == "ཀ་ཁ"
-  expect edited_text(choosing(["ka kha", "ka [...]"], [])) == "ka kha"
+  expect printed_text(choosing(["ka[...]ga", "ka kha ga"], [0])) == "ka kha ga"
+  expect printed_text(choosing(["ཀ[...]ཁ", "ཀ་ཁ"], [0])) == "ཀ་ཁ"
+  expect printed_text(choosing(["ka kha", "ka [...]"], [])) == "ka kha"
 }
 
 fn extents(work: Work) -> List<List<Landmark>> {

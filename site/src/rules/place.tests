@@ -1,6 +1,6 @@
 const readings: List<Text?> = ["med ", "myed ", "yod ", "med\n", "myed "]
 
-fn standings(verdict: Verdict?) -> List<Standing> {
+fn standings_under(verdict: Verdict?) -> List<Standing> {
   place = Place { before: "", readings, verdict }
   place.distinct_readings().map(reading => place.standing(reading))
 }
@@ -13,21 +13,21 @@ test "readings are listed in the order of the copies, and not by their numbers" 
 }
 
 test "nothing is rejected until there's a verdict" {
-  expect standings(none).all(standing => standing == :undecided)
+  expect standings_under(none).all(standing => standing == :undecided)
 }
 
 test "choosing a reading rejects the others, but not another punctuation of it" {
-  expect standings(Verdict { printed: "med " }) == [:printed, :rejected, :rejected, :spelling]
+  expect standings_under(Verdict { printed: "med " }) == [:printed, :rejected, :rejected, :spelling]
 }
 
 test "one reading can be mere spelling while another is rejected" {
-  expect standings(Verdict { printed: "med ", spellings: ["myed"] })
+  expect standings_under(Verdict { printed: "med ", spellings: ["myed"] })
     == [:printed, :spelling, :rejected, :spelling]
 }
 
 test "calling a place mere spelling rejects nothing" {
   verdict = Place { before: "", readings }.as_spelling("myed ")
-  expect standings(verdict) == [:spelling, :printed, :spelling, :spelling]
+  expect standings_under(verdict) == [:spelling, :printed, :spelling, :spelling]
 }
 
 test "a verdict for a reading that no copy has is ignored" {

@@ -2,7 +2,7 @@ import ./edition { edition_of }
 import ./helpers { Act, Piece, edited, work_of }
 import ./place { Standing }
 
-fn standings(place: Place) -> List<Str> { place.surviving().map(it => place.standing(it).name) }
+fn standings_at(place: Place) -> List<Str> { place.surviving().map(it => place.standing(it).name) }
 
 test "each reading comes back as it was judged, and each remark as it was written" (
   copies: List<List<Piece>>,
@@ -10,7 +10,7 @@ test "each reading comes back as it was judged, and each remark as it was writte
 ) {
   work = edited(copies, acts)
   resumed = resume(edition_of(work))
-  expect resumed.places.map(it => standings(it)) == work.places.map(it => standings(it))
+  expect resumed.places.map(it => standings_at(it)) == work.places.map(it => standings_at(it))
   expect resumed.places.map(it => it.remark) == work.places.map(it => it.remark)
 }
 
@@ -18,7 +18,7 @@ test "a label that no verdict could give is refused" {
   var work = work_of(["ka kha ga", "ka khi ga", "ka khi/ ga", "ka kha/ ga"])
   work.decide(0, Verdict { printed: "kha " })
   sound = edition_of(work)
-  expect standings(resume(sound).places[0]) == ["printed", "rejected", "rejected", "spelling"]
+  expect standings_at(resume(sound).places[0]) == ["printed", "rejected", "rejected", "spelling"]
   for i, variant in sound.entries[0].variants {
     for standing in Standing.all.filter(it => it != variant.standing) {
       var edition = copy sound

@@ -1,4 +1,6 @@
-import ./helpers { Act, Piece, edited, following, joining, leaving_out, transcripts, work_of }
+import ./helpers {
+  Act, Piece, edited, following, joining, judged_by_a, leaving_out, transcripts, work_of,
+}
 import ./place { Verdict }
 import ./work { Witness }
 
@@ -26,7 +28,7 @@ test "a verdict goes if no copy has its reading any more" {
 
 test "a join lasts as long as its verdict, among the readings that are left" {
   copies: List<Text> = ["a yod z", "a med z", "a myed z", "a mad z"]
-  work = joining(joining(following(work_of(copies), 0), 2, 1), 3, 1)
+  work = joining(joining(judged_by_a(copies), 2, 1), 3, 1)
   expect revised(work, transcripts(copies + ["a myed z"])).places[0].are_joined("med ", "myed ")
   expect revised(work, transcripts(copies + ["a yin z"])).places[0].verdict is none
 
@@ -142,7 +144,7 @@ const cut_short: List<Text> = [
 
 test "marking a loss keeps the verdicts, and unmarking it brings a new wording" {
   marked = transcripts(cut_short[..3] + ["ka khi ga ngi ca [...]"])
-  work = revised(following(work_of(cut_short), 0), marked)
+  work = revised(judged_by_a(cut_short), marked)
   expect work.places.map(place => place.verdict?.printed) == ["kha ", "nga ", "ja ", "ta "]
   expect revised(work, transcripts(cut_short)).places.map(place => place.verdict?.printed)
     == ["kha ", "nga ", none, none, none, none, none]
@@ -155,7 +157,7 @@ test "a verdict for an omission goes when that turns out to be a loss" {
 
 test "verdicts inside and after a loss are kept when another copy is corrected" {
   copies: List<Text> = ["a ka b ka c ka d ka", "a ki b ki c ki d ki", "a [...] d ka"]
-  var work = following(work_of(copies), 0)
+  var work = judged_by_a(copies)
   work.decide(1, Verdict { printed: "ki " })
   later = revised(work, transcripts([copies[0], "a ka b ki c ki d ki", copies[2]]))
   expect later.places.map(place => place.verdict?.printed) == ["ki ", "ka ", "ka"]

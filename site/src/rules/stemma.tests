@@ -1,4 +1,4 @@
-import ./helpers { following, with_slips, work_of }
+import ./helpers { groups_in, judged_by_a, leaving_out, with_slips }
 
 fn stemma_with(slips: [Str]) -> Stemma { stemma_of(with_slips(6, slips).places) }
 
@@ -48,62 +48,59 @@ test "advice goes by each family's surviving members, and names the smallest tha
   expect stemma.advice([0, 1], lost: [2]) == :crosses(0)
 }
 
-fn found_in(copies: [Text], left_out: [Int] = []) -> List<List<(List<Int>, Int, List<Int>)>> {
-  stemma = stemma_of(following(work_of(copies), 0).places, left_out: left_out)
-  [stemma.families, stemma.doubts, stemma.apart].map(kins => {
-    kins.map(kin => (kin.group.members, kin.slips, kin.group.places))
-  })
-}
-
 test "copies that have the same loss aren't kin" {
-  expect found_in(["a ka kha z", "a ka khi z", "a [...] z", "a [...] z"]) == [[], [], []]
+  expect groups_in(judged_by_a(["a ka kha z", "a ka khi z", "a [...] z", "a [...] z"])) == []
 }
 
 test "a dropped line is one slip though a loss lies inside it, even a loss of nothing" {
   dropped = "ka kha nya ta"
-  expect found_in([
+  expect groups_in(judged_by_a([
     "ka kha ga nga ca cha ja nya ta",
     "ka kha ga [...] cha ja nya ta",
     dropped,
     dropped,
-  ]) == [[([2, 3], 1, [0, 2])], [], [([2, 3], 1, [1])]]
-  expect found_in(["ka kha ga nga nya ta", "ka kha ga [...] nga nya ta", dropped, dropped])
-    == [[([2, 3], 1, [0, 1])], [], []]
+  ])) == ["C D: 1 slip at 1 3", "Apart: C D: 1 slip at 2"]
+  expect groups_in(judged_by_a([
+    "ka kha ga nga nya ta",
+    "ka kha ga [...] nga nya ta",
+    dropped,
+    dropped,
+  ])) == ["C D: 1 slip at 1 2"]
 }
 
 test "slips on either side of a loss are two, and their gaps aren't taken for one" {
   whole = "a ka kha ga nga z"
-  expect found_in([whole, "a ka [...] nga z", "a kha ga z", "a kha ga z"])
-    == [[([2, 3], 2, [0, 1])], [], []]
-  expect found_in([whole, "a ka [...] nga z", "a kha ga z", "a kha ga nga z"])
-    == [[([2, 3], 1, [0])], [], []]
+  expect groups_in(judged_by_a([whole, "a ka [...] nga z", "a kha ga z", "a kha ga z"]))
+    == ["C D: 2 slips at 1 2"]
+  expect groups_in(judged_by_a([whole, "a ka [...] nga z", "a kha ga z", "a kha ga nga z"]))
+    == ["C D: 1 slip at 1"]
 }
 
 test "gaps that differ only where another copy is lost aren't shared" {
-  expect found_in(["a ka kha ga z", "a ka [...] z", "a ga z", "a z"]) == [[], [], []]
+  expect groups_in(judged_by_a(["a ka kha ga z", "a ka [...] z", "a ga z", "a z"])) == []
 }
 
 // ## Leaving a copy out
 
 test "a copy that's left out is in no group, and its losses set nothing apart" {
-  copies: List<Text> = ["a ka b ka", "a ki b ki", "a ki b ki", "a ki [...]", "[...] b ka"]
-  expect found_in(copies, left_out: [3]) == [[([1, 2], 1, [1])], [], [([1, 2], 1, [0])]]
-  expect found_in(copies, left_out: [3, 4]) == [[([1, 2], 2, [0, 1])], [], []]
-  expect found_in(copies, left_out: [2, 3, 4]) == [[], [], []]
+  work = judged_by_a(["a ka b ka", "a ki b ki", "a ki b ki", "a ki [...]", "[...] b ka"])
+  expect groups_in(leaving_out(work, "D")) == ["B C: 1 slip at 2", "Apart: B C: 1 slip at 1"]
+  expect groups_in(leaving_out(work, "D E")) == ["B C: 2 slips at 1 2"]
+  expect groups_in(leaving_out(work, "C D E")) == []
 }
 
 test "an open place that only a left-out copy makes doesn't join two slips" {
   slipped = "ka khi ga ngi ca"
-  var work = following(work_of(["ka kha ga nga ca", slipped, slipped, "ka kha gu nga ca"]), 0)
+  var work = judged_by_a(["ka kha ga nga ca", slipped, slipped, "ka kha gu nga ca"])
   work.decide(1, none)
-  expect stemma_of(work.places).families.map(kin => kin.slips) == [1]
-  expect stemma_of(work.places, left_out: [3]).families.map(kin => kin.slips) == [2]
+  expect groups_in(work) == ["B C: 1 slip at 1 3"]
+  expect groups_in(leaving_out(work, "D")) == ["B C: 2 slips at 1 3"]
 }
 
 test "a left-out copy's slip inside a shared gap doesn't hide it" {
-  copies: List<Text> = ["a ka kha ga nga z", "a ka nga z", "a pa nga z", "a ka pa ga nga z"]
-  expect found_in(copies) == [[], [], []]
-  expect found_in(copies, left_out: [3]) == [[([1, 2], 1, [1, 2])], [], []]
+  work = judged_by_a(["a ka kha ga nga z", "a ka nga z", "a pa nga z", "a ka pa ga nga z"])
+  expect groups_in(work) == []
+  expect groups_in(leaving_out(work, "D")) == ["B C: 1 slip at 2 3"]
 }
 
 type Fate = kept | slipped | spoiled | lost
@@ -120,14 +117,12 @@ fn copied(fates: [Fate]) -> Text {
   words.join(" one two ")
 }
 
-fn weights(copies: [Text], left_out: [Int]) -> List<List<(List<Int>, Int)>> {
-  found_in(copies, left_out: left_out).map(kins => kins.map(it => (it.0, it.1)))
-}
-
 test "the tree with a copy left out is the tree without that copy" (
   others: List<List<Fate>>,
   last: List<Fate>,
 ) {
   copies = [copied([])] + others.first_items(5).map(fates => copied(fates))
-  expect weights(copies + [copied(last)], [copies.size]) == weights(copies, [])
+  work = judged_by_a(copies + [copied(last)])
+  expect groups_in(leaving_out(work, work.witnesses[copies.size].siglum), has_places: false)
+    == groups_in(judged_by_a(copies), has_places: false)
 }

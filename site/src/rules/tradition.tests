@@ -4,7 +4,7 @@ import ../text/syllables { syllables }
 import ./copy_changes { NewCopy, corrected, with_added }
 import ./edition { edition_of }
 import ./edition_file
-import ./helpers { following, work_of }
+import ./helpers { following, judged_by_a, work_of }
 import ./place { Verdict }
 import ./resuming { resume }
 import ./stemma { Stemma, stemma_of }
@@ -125,14 +125,14 @@ test "two copies that have lost their last leaves make no family, and cost none"
   set_time_limit(2m)
   var texts = five_copies(4000, 1)
   for witness in [1, 2] { texts[witness] = without_last_leaves(texts[witness], 2500) }
-  stemma = stemma_of(following(work_of(texts), 0).places)
+  stemma = stemma_of(judged_by_a(texts).places)
   expect stemma.families.map(kin => kin.group.members).sorted() == [[1, 3], [2, 4]]
 }
 
 test "marking a copy's lost leaves keeps every verdict before them" {
   set_time_limit(2m)
   texts = five_copies(3000, 2)
-  work = following(work_of(texts), 0)
+  work = judged_by_a(texts)
   witness = each(0..5)
   fair = NewCopy { name: "Torn", text: without_last_leaves(texts[witness], 2000) }
   later = corrected(work, work.witnesses[witness].siglum, fair) else panic("it has that copy")
