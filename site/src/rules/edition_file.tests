@@ -6,6 +6,7 @@ import ./helpers { Act, Piece, edited, joining, judged_by_a, typed, work_of }
 import ./place { Place, Verdict }
 import ./resuming { resume }
 import ./sections { Damaged, is_edition_file }
+import ./testimony { Testimony }
 import ./work { Work }
 
 fn opened(file: Str) -> Work { resume(read(file)) }
@@ -104,7 +105,7 @@ test "the notes show each join, and it comes back from the file" {
     END
 
     """
-  expect groups(opened(example_with_joins()).places).map(group => group.members)
+  expect groups(Testimony(opened(example_with_joins()))).map(group => group.members)
     == [[1, 2, 4, 5, 7], [3, 6]]
 }
 

@@ -7,7 +7,7 @@ const texts: List<Text> = ["ka kha ga", "ka kha ga", "ka khi ga", "ka khi/ ga", 
 fn groups_after(verdict: Verdict?) -> List<Group> {
   var work = work_of(texts)
   work.decide(0, verdict)
-  groups(work.places)
+  groups(Testimony(work))
 }
 
 test "copies that share a rejected reading are a group, however they punctuate it" {
@@ -22,7 +22,7 @@ test "an open place, a printed reading and a spelling are no evidence" {
 }
 
 test "a shared line break is no evidence, even if it isn't called spelling" {
-  expect groups(judged_by_a(["ka kha", "ka\nkha", "ka\nkha"]).places).is_empty()
+  expect groups(Testimony(judged_by_a(["ka kha", "ka\nkha", "ka\nkha"]))).is_empty()
 }
 
 test "a dropped line is one slip, though another copy differs inside it" {
@@ -114,14 +114,17 @@ test "one slip weighs one, whatever a third copy has there and whatever is calle
   }
 
   pair = [1, 2, 3].filter(witness => witness != at)
-  group = groups(work.places).first_where(it => it.members == pair) else panic("they share a slip")
-  expect group.slip_count(work.places) == 1
+  group =
+    groups(Testimony(work)).first_where(it => it.members == pair) else panic("they share a slip")
+  expect group.slip_count(Testimony(work)) == 1
 }
 
 test "each shared rejection is found once" (copies: List<List<Piece>>, acts: List<Act>) {
-  places = edited(copies, acts).places
-  found = groups(places)
-  for index, place in places {
+  work = edited(copies, acts)
+  testimony = Testimony(work)
+  found = groups(testimony)
+  for index, place in work.places {
+    hearing = Hearing(testimony, index)
     for a in 0..place.readings.size {
       for b in 0..a {
         (first, second) = (place.text_of(a), place.text_of(b))
@@ -129,7 +132,7 @@ test "each shared rejection is found once" (copies: List<List<Piece>>, acts: Lis
           and not place.lost().has(b)
           and place.standing(first) == :rejected
           and (wording(first) == wording(second) or place.are_joined(first, second))
-          and (not place.is_omission(first) or gap_at(places, index, a) == gap_at(places, index, b))
+          and (not place.is_omission(first) or hearing.gap(a) == hearing.gap(b))
         count = found.sum(group => {
           if group.members.has(a) and group.members.has(b) {
             group.places.count(it => it == index)
@@ -175,7 +178,9 @@ test "two copies that share only a typist's habits are never kin" (written: List
   habitual = written.map(it => "{it.sound.encoded(it.is_in_parts)}{it.pause.text()}").join("")
   work = work_of([plain, habitual, "༄༅། །" + plain, habitual])
   expect work.places.all(place => place.is_only_punctuation())
-  for witness in 0..4 { expect groups(following(work, witness).places).is_empty() }
+  for witness in 0..4 {
+    expect groups(Testimony(following(work, witness))).is_empty()
+  }
 }
 
 test "a copy that says just what's printed shares no slip with anyone" {
@@ -187,7 +192,7 @@ test "a copy that says just what's printed shares no slip with anyone" {
     "ni chos chos med chos chos sems yin ",
     printed,
   ])
-  expect groups(following(work, 0).places).all(group => not group.members.has(4))
+  expect groups(Testimony(following(work, 0))).all(group => not group.members.has(4))
 }
 
 test "an a-chung that a word processor has curled isn't taken for one that's been dropped" {
@@ -217,10 +222,10 @@ fn Loss.text(self) -> Text {
 }
 
 // The whole line is put among the copies at `at`, and is chosen at every place.
-fn places_with(losses: [Loss], at: Int) -> List<Place> {
+fn work_with(losses: [Loss], at: Int) -> Work {
   var copies = losses.map(loss => loss.text())
   copies.insert(at, line.join(""))
-  following(work_of(copies), at).places
+  following(work_of(copies), at)
 }
 
 fn position_of(loss: Int, whole_at: Int) -> Int {
@@ -228,8 +233,9 @@ fn position_of(loss: Int, whole_at: Int) -> Int {
 }
 
 fn expect_kin_by_stretch(losses: [Loss], at: Int) {
-  places = places_with(losses, at)
-  found = groups(places).map(group => (group.members, group.slip_count(places)))
+  work = work_with(losses, at)
+  testimony = Testimony(work)
+  found = groups(testimony).map(group => (group.members, group.slip_count(testimony)))
   var lacking = Map<(Int, Int), List<Int>>()
   for i, loss in losses {
     lacking.get_or_insert(loss.stretch(), []).push(position_of(i, at))
@@ -298,7 +304,7 @@ test "the same wrong words are shared, though only one of the copies has a gap b
 
 // ## Joins
 
-fn members_in(work: Work) -> List<List<Int>> { groups(work.places).map(group => group.members) }
+fn members_in(work: Work) -> List<List<Int>> { groups(Testimony(work)).map(group => group.members) }
 
 test "joined readings make a group, until one is called mere spelling" {
   var work = judged_by_a(["chos yod pa", "chos med pa", "chos myed pa", "chos yin pa"])

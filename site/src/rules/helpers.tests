@@ -1,5 +1,6 @@
 import ./place { Place, Verdict }
 import ./stemma { stemma_of }
+import ./testimony { Testimony }
 import ./work { Transcript, Witness, Work, sigla }
 
 // The copies are called A, B, C and so on.
@@ -127,7 +128,7 @@ pub fn with_slips(copy_count: Int, groups: [Str]) -> Work {
 // Sums up each group, as in "C D: 1 slip at 2 3". Places are numbered from 1, as on the page. The
 // families come first, and any other group begins with "In doubt: " or "Apart: ".
 pub fn groups_in(work: Work, has_places: Bool = true) -> List<Text> {
-  stemma = stemma_of(work.places, left_out: work.left_out_positions())
+  stemma = stemma_of(Testimony(work))
   var found = List<Text>()
   for (rank, kins) in [
     ("", stemma.families),

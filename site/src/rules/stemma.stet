@@ -1,7 +1,7 @@
 // The tentative family tree. A group of copies is a family if more slips speak for it than for any
 // group that contradicts it. So a tie settles nothing, and the order of the copies never matters.
 import ./evidence { Group, is_borne_out, miss_no_clue, share_a_rejected_reading }
-import ./place { Place }
+import ./testimony { Testimony }
 
 pub data Kin { group: Group, slips: Int }
 
@@ -15,9 +15,9 @@ pub type Advice = alone | family(Int) | unrelated | crosses(Int)
 // A tree of 26 copies has at most 24 families.
 const greek_letters = "αβγδεζηθικλμνξοπρστυφχψω"
 
-pub fn stemma_of(places: [Place], left_out: [Int] = []) -> Stemma {
+pub fn stemma_of(testimony: Testimony) -> Stemma {
   // Every family rests on rejected readings that all its members share.
-  claim every family in result.families { is_borne_out(family.group, places, left_out) }
+  claim every family in result.families { is_borne_out(family.group, testimony) }
 
   // No other place adds to a family's weight.
   claim every family in result.families { 1 <= family.slips <= family.group.places.size }
@@ -33,36 +33,36 @@ pub fn stemma_of(places: [Place], left_out: [Int] = []) -> Stemma {
   }
 
   claim every doubt in result.doubts {
-    is_borne_out(doubt.group, places, left_out)
+    is_borne_out(doubt.group, testimony)
       and not outweighs_rivals(doubt, result.families + result.doubts)
   }
 
   // A loss is never evidence for a family or against one.
   claim every kin in result.families + result.doubts {
     every index in kin.group.places {
-      every witness, reading in places[index].readings {
-        reading is not none or left_out.has(witness)
+      every witness, reading in testimony.places[index].readings {
+        reading is not none or testimony.left_out.has(witness)
       }
     }
   }
 
   claim every kin in result.apart {
-    is_borne_out(kin.group, places, left_out)
+    is_borne_out(kin.group, testimony)
       and kin.group.is_apart
       and 1 <= kin.slips <= kin.group.places.size
   }
 
   // No group has a copy that's left out, or one that's lost at any of its places.
-  claim result.left_out == left_out
+  claim result.left_out == testimony.left_out
   claim every kin in result.families + result.doubts + result.apart {
-    has_only_survivors(kin.group, places, left_out)
+    has_only_survivors(kin.group, testimony)
   }
 
   // No evidence is missing from all three.
-  claim every index, place in places {
+  claim every index, place in testimony.places {
     every a in 0..place.readings.size {
       every b in 0..a {
-        if share_a_rejected_reading(places, index, a, b, left_out) {
+        if share_a_rejected_reading(testimony, index, a, b) {
           any kin in result.families + result.doubts + result.apart {
             kin.group.members.has(a) and kin.group.members.has(b) and kin.group.places.has(index)
           }
@@ -71,10 +71,10 @@ pub fn stemma_of(places: [Place], left_out: [Int] = []) -> Stemma {
     }
   }
 
-  all = weighed_groups(places, left_out)
-  stemma = sorted_out(all, left_out)
-  prove every kin in all { has_only_survivors(kin.group, places, left_out) } by {
-    members_survive(kin.group, places, left_out)
+  all = weighed_groups(testimony)
+  stemma = sorted_out(all, testimony.left_out)
+  prove every kin in all { has_only_survivors(kin.group, testimony) } by {
+    members_survive(kin.group, testimony)
   }
 
   stemma
@@ -103,21 +103,20 @@ fn sorted_out(all: [Kin], left_out: [Int]) -> Stemma {
   }
 }
 
-spec fn has_only_survivors(group: Group, places: [Place], left_out: [Int]) -> Bool {
+spec fn has_only_survivors(group: Group, testimony: Testimony) -> Bool {
   every member in group.members {
-    not left_out.has(member)
-      and every index in group.places { places.get(index)?.readings.get(member) is some(some(_)) }
+    not testimony.left_out.has(member) and every index in group.places {
+      testimony.places.get(index)?.readings.get(member) is some(some(_))
+    }
   }
 }
 
-proof fn members_survive(group: Group, places: [Place], left_out: [Int]) {
-  require is_borne_out(group, places, left_out)
-  claim has_only_survivors(group, places, left_out)
+proof fn members_survive(group: Group, testimony: Testimony) {
+  require is_borne_out(group, testimony)
+  claim has_only_survivors(group, testimony)
 
   prove every index in group.places {
-    every member in group.members {
-      share_a_rejected_reading(places, index, member, member, left_out)
-    }
+    every member in group.members { share_a_rejected_reading(testimony, index, member, member) }
   }
 }
 
@@ -127,13 +126,12 @@ spec fn outweighs_rivals(kin: Kin, all: [Kin]) -> Bool {
   }
 }
 
-fn weighed_groups(places: [Place], left_out: [Int]) -> List<Kin> {
-  claim every kin in result { is_borne_out(kin.group, places, left_out) }
+fn weighed_groups(testimony: Testimony) -> List<Kin> {
+  claim every kin in result { is_borne_out(kin.group, testimony) }
   claim every kin in result { 1 <= kin.slips <= kin.group.places.size }
-  claim miss_no_clue(result.map(kin => kin.group), places, left_out)
+  claim miss_no_clue(result.map(kin => kin.group), testimony)
 
-  evidence.groups(places, left_out: left_out)
-    .map(group => Kin { group, slips: group.slip_count(places, left_out: left_out) })
+  evidence.groups(testimony).map(group => Kin { group, slips: group.slip_count(testimony) })
 }
 
 pub spec fn are_nested_or_apart(a: [Int], b: [Int]) -> Bool {

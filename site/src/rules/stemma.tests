@@ -1,6 +1,6 @@
 import ./helpers { groups_in, judged_by_a, leaving_out, with_slips }
 
-fn stemma_with(slips: [Str]) -> Stemma { stemma_of(with_slips(6, slips).places) }
+fn stemma_with(slips: [Str]) -> Stemma { stemma_of(Testimony(with_slips(6, slips))) }
 
 fn members(kins: [Kin]) -> List<List<Int>> { kins.map(kin => kin.group.members) }
 

@@ -4,10 +4,11 @@ import ../text/syllables { syllables }
 import ./copy_changes { NewCopy, corrected, with_added }
 import ./edition { edition_of }
 import ./edition_file
-import ./helpers { following, judged_by_a, work_of }
+import ./helpers { following, judged_by_a, leaving_out, work_of }
 import ./place { Verdict }
 import ./resuming { resume }
 import ./stemma { Stemma, stemma_of }
+import ./testimony { Testimony }
 import ./work { Work }
 
 fn syllable(number: Int) -> Text {
@@ -51,7 +52,7 @@ test "the true tree of a long text is found, and its copies come back from the f
     work.decide(index, Verdict { printed: work.places[index].text_of(0) })
   }
 
-  families = stemma_of(work.places).families.map(kin => (kin.group.members, kin.slips))
+  families = stemma_of(Testimony(work)).families.map(kin => (kin.group.members, kin.slips))
   expect families == [([1, 4], 68), ([2, 5], 93), ([1, 2, 4, 5], 95)]
 
   reopened = edition_of(resume(edition_file.read(edition_file.write(edition_of(work)))))
@@ -96,7 +97,8 @@ test "a fragment of a long text changes no place or verdict, nor the tree once i
   fragment = fragment_of(five, 3, five.places.size / 2)
   six = with_added(five, [NewCopy { name: "Fragment", text: fragment }])
   expect questions(six, 0) == questions(five, 0)
-  expect stemma_of(six.places, left_out: [5]) == Stemma { ..stemma_of(five.places), left_out: [5] }
+  expect stemma_of(Testimony(leaving_out(six, "F")))
+    == Stemma { ..stemma_of(Testimony(five)), left_out: [5] }
 
   first = work_of([fragment] + texts)
   expect questions(first, 1) == questions(open, 0)
@@ -125,7 +127,7 @@ test "two copies that have lost their last leaves make no family, and cost none"
   set_time_limit(2m)
   var texts = five_copies(4000, 1)
   for witness in [1, 2] { texts[witness] = without_last_leaves(texts[witness], 2500) }
-  stemma = stemma_of(judged_by_a(texts).places)
+  stemma = stemma_of(Testimony(judged_by_a(texts)))
   expect stemma.families.map(kin => kin.group.members).sorted() == [[1, 3], [2, 4]]
 }
 

@@ -1,8 +1,9 @@
-import ./helpers { with_slips }
+import ./helpers { leaving_out, with_slips }
 import ./stemma { stemma_of }
+import ./testimony { Testimony }
 
 fn tree_with(count: Int, slips: [Str]) -> Tree {
-  tree_of(stemma_of(with_slips(count, slips).places), count)
+  tree_of(stemma_of(Testimony(with_slips(count, slips))), count)
 }
 
 fn line_to(tree: Tree, who: Who) -> (Spot, Spot) {
@@ -33,16 +34,16 @@ test "every copy and every family is drawn once" (masks: List<Mask>) {
     Text.from_chars("ABCDEF".char_list().filter(c => (mask >> (Int(c) - 65)) & 1 == 1))
   })
 
-  stemma = stemma_of(with_slips(6, slips.map(slip => slip[..])).places)
+  stemma = stemma_of(Testimony(with_slips(6, slips.map(slip => slip[..]))))
   tree = tree_of(stemma, 6)
   expect tree.order.sorted() == [0, 1, 2, 3, 4, 5]
   expect tree.lines.size == 6 + stemma.families.size
 }
 
 test "a copy that's left out isn't drawn, and one family may have all the others" {
-  places = with_slips(4, ["BCD", "CD"]).places
-  tree = tree_of(stemma_of(places, left_out: [0]), 4)
+  work = with_slips(4, ["BCD", "CD"])
+  tree = tree_of(stemma_of(Testimony(leaving_out(work, "A"))), 4)
   expect tree.order == [1, 2, 3] and tree.depth() == 3
   expect line_to(tree, :family(0)).0 == tree.root.spot
-  expect tree_of(stemma_of(places, left_out: [0, 1, 2, 3]), 4).lines.is_empty()
+  expect tree_of(stemma_of(Testimony(leaving_out(work, "A B C D"))), 4).lines.is_empty()
 }

@@ -6,6 +6,7 @@ import ../rules/place { Verdict }
 import ../rules/recurring
 import ../rules/samples { Sample, is_untouched_sample }
 import ../rules/stemma { stemma_of }
+import ../rules/testimony { Testimony }
 import ../rules/work {
   Work, follows_punctuation, has_left_out_set, has_remark_set, has_verdict_set,
 }
@@ -39,7 +40,7 @@ var position: Int? = none
 pub var last_decided: Int? = none
 
 pub live work = @store.value
-pub live stemma = stemma_of(@work.places, left_out: @work.left_out_positions())
+pub live stemma = stemma_of(Testimony(@work))
 pub live is_sample = is_untouched_sample(@work)
 pub live is_unreadable = @store.is_unreadable
 pub live has_save_failed = @store.has_failed

@@ -1,6 +1,8 @@
 // Puts what the family tree says about a reading into words. It never recommends one.
 import ../rules/evidence { agreeing_with }
+import ../rules/gaps { Hearing }
 import ../rules/stemma { Stemma, family_name }
+import ../rules/testimony { Testimony }
 import ../rules/work { Witness, Work, sigla, sigla_are }
 
 pub fn advice(stemma: Stemma, work: Work, index: Int, reading: Str) -> Text? {
@@ -22,17 +24,17 @@ pub fn who_is_left_out(stemma: Stemma, witnesses: [Witness]) -> Text {
 }
 
 fn kinship(stemma: Stemma, work: Work, index: Int, reading: Str) -> Text {
-  place = work.places[index]
+  (place, testimony) = (work.places[index], Testimony(work))
 
   // The copies that omit something here may not all lack the same stretch.
   var parties = List<List<Int>>()
   for holder in place.holders(reading) {
-    if stemma.left_out.has(holder) or parties.any(holders => holders.has(holder)) { continue }
-    parties.push(agreeing_with(work.places, index, holder, left_out: stemma.left_out))
+    if not testimony.is_in_tree(holder) or parties.any(holders => holders.has(holder)) { continue }
+    parties.push(agreeing_with(Hearing(testimony, index), holder))
   }
 
   if parties.is_empty() { return "No copy in the tree has it." }
-  lost = place.lost().filter(witness => not stemma.left_out.has(witness))
+  lost = testimony.lost_at(place)
   findings = parties.map(holders => {
     if holders.size > 1 and not lost.is_empty() {
       beside_a_loss(stemma, work.witnesses, holders, lost)

@@ -2,6 +2,7 @@
 import fields
 import extra/data_table
 import ../rules/stemma { Kin, Stemma, family_name }
+import ../rules/testimony { Testimony }
 import ../rules/work { Witness, Work, sigla, sigla_are }
 import ../state/desk
 import ../state/screens
@@ -110,7 +111,7 @@ view LeftOut() {
 }
 
 view ListedApart() {
-  live found = desk.stemma.apart.map(kin => apart_row(kin, desk.work, desk.stemma.left_out))
+  live found = desk.stemma.apart.map(kin => apart_row(kin, desk.work))
   live table = data_table.table(@found, row => row.copies, apart_columns)
 
   <section class="apart">
@@ -176,10 +177,11 @@ fn row(kin: Kin, witnesses: [Witness], finding: Str) -> Row {
   }
 }
 
-fn apart_row(kin: Kin, work: Work, left_out: [Int]) -> ApartRow {
+fn apart_row(kin: Kin, work: Work) -> ApartRow {
+  testimony = Testimony(work)
   var places = Map<Text, List<Int>>()
   for index in kin.group.places {
-    lost = work.places[index].lost().filter(witness => not left_out.has(witness))
+    lost = testimony.lost_at(work.places[index])
     places.get_or_insert(sigla_are(work.witnesses, lost), []).push(index)
   }
 
