@@ -10,6 +10,7 @@ import ./rules/resuming
 import ./state/commands
 import ./state/copies
 import ./state/desk
+import ./state/saved_work
 import ./state/screens { Screen }
 import ./state/script { Script }
 import ./views/copies_screen { CopiesScreen }
@@ -24,8 +25,8 @@ import ./views/tree_screen { TreeScreen }
 const config = site.Config { base: "./" }
 
 // The work is saved only by these functions, whose own claims say just what each may change.
-claim never uses Storage.set except [desk.write, script.choose]
-claim never uses desk.write except [desk.save, desk.restore]
+claim never uses Storage.set except [saved_work.write, script.choose]
+claim never uses saved_work.write except [desk.save, desk.restore]
 claim never uses desk.restore except [desk.go_back, desk.go_forward]
 
 claim never uses desk.save except [
@@ -104,16 +105,16 @@ view Page() {
 }
 
 view StorageTrouble() {
-  if desk.has_save_failed {
+  if saved_work.has_save_failed {
     <AskBeforeLeaving/>
     <p class="alert danger" role="alert">
-      if desk.is_stranded {
+      if saved_work.is_stranded {
         "This tab has changes that couldn't be saved, and another tab has saved other work since, so this one can't take any more. Download this tab's edition to keep its changes. Reloading the page drops them, and shows the other tab's work."
       } else {
         "This browser couldn't save your latest changes. Download the edition before you close the page."
       }
     </p>
-  } else if desk.is_unreadable {
+  } else if saved_work.is_unreadable {
     <p class="alert warning" role="alert">
       "The work that was saved in this browser can't be read, so this is the practice text. If you downloaded your edition, open it under Copies."
     </p>

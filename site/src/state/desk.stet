@@ -1,36 +1,17 @@
-// The work that's open, which is saved in the browser, and the place that the editor is looking at.
-import storage
+// What the editor can do to the work that's open, and the place that they're looking at.
 import extra/undo
-import widgets/toasts
 import ../rules/place { Verdict }
 import ../rules/recurring
-import ../rules/samples { Sample, is_untouched_sample }
+import ../rules/samples { is_untouched_sample }
 import ../rules/stemma { stemma_of }
 import ../rules/testimony { Testimony }
 import ../rules/work {
   Work, follows_punctuation, has_left_out_set, has_remark_set, has_verdict_set,
 }
+import ./saved_work
 
 // Undo goes back to the place where the change was made, so that the editor sees what it undid.
 data Snapshot { work: Work, position: Int }
-
-const store_key = "work"
-
-live store = storage.slot(
-  store_key,
-  Sample.heart_sutra.work(),
-  area: :unsent,
-  shows_notice: false,
-  on.outside_change: note_outside_change(),
-)
-
-// What was in the browser's storage when this tab last wrote there, or heard of another's write.
-var last_seen = saved_text()
-var is_behind = false
-
-// This tab has work that was never saved, and another has saved since. Neither may replace the
-// other.
-pub var is_stranded = false
 
 var history = undo.History<Snapshot>.new(max_steps: 100)
 
@@ -39,11 +20,9 @@ var position: Int? = none
 
 pub var last_decided: Int? = none
 
-pub live work = @store.value
+pub live work = saved_work.work
 pub live stemma = stemma_of(Testimony(@work))
 pub live is_sample = is_untouched_sample(@work)
-pub live is_unreadable = @store.is_unreadable
-pub live has_save_failed = @store.has_failed
 pub live can_undo = @history.can_undo()
 pub live can_redo = @history.can_redo()
 
@@ -175,6 +154,8 @@ fn save_afresh(next: Work) -> Bool {
   true
 }
 
+// ## Undo
+
 pub fn go_back() {
   claim before restore(restored) {
     any undo.History<Snapshot>.undo(_, step) returned true { step == restored }
@@ -193,64 +174,25 @@ pub fn go_forward() {
   if @history.redo(edit snapshot) { restore(snapshot) }
 }
 
-// Returns false if `write` refuses the change.
+// Returns false if the change is refused, because another tab has saved other work.
 fn save(next: Work) -> ignorable Bool {
-  claim before write(saved) { saved == next }
+  claim before saved_work.write(saved) { saved == next }
   claim before undo.History<Snapshot>.record(_, step) { step.work == old @work }
 
   if next == @work { return true }
   @history.record(Snapshot { work: @work, position: @current })
   @position = @current
-  write(next)
+  saved_work.write(next)
 }
 
 fn restore(snapshot: Snapshot) {
-  claim before write(saved) { saved == snapshot.work }
+  claim before saved_work.write(saved) { saved == snapshot.work }
 
-  if not write(snapshot.work) { return }
+  if not saved_work.write(snapshot.work) { return }
   (@position, @last_decided) = (snapshot.position, none)
 }
 
-// A tab that's asleep misses what others save, so its next change is refused. The slot's `change`
-// would see to that, but it may run a handler, and then none of the claims above can be proved.
-fn write(next: Work) -> Bool {
-  @is_behind = saved_text() != @last_seen
-  @is_stranded = @is_behind and @store.has_failed
-  if @is_behind { return false }
-  @store.set(next)
-  @last_seen = saved_text()
-  true
-}
+// Once another tab has changed the work, Undo would erase what it has done.
+pub fn forget_history() { @history.clear() }
 
-task catch_up {
-  run while @is_behind
-
-  // A slot whose save has failed keeps its own value, so a stranded tab stays behind.
-  if @is_stranded {
-    @history.clear()
-  } else {
-    @store.read_again()
-    note_outside_change()
-  }
-
-  next = if @is_stranded {
-    "Download this tab's edition, and reload."
-  } else {
-    "This tab has now caught up."
-  }
-
-  toasts.show(
-    "That wasn't saved, because the work had changed in another tab. {next}",
-    kind: :error,
-    duration: 15s,
-  )
-  @is_behind = false
-}
-
-fn saved_text() -> Text? { Storage.get(:unsent, store_key) }
-
-// The history goes, since Undo would otherwise erase what another tab has done.
-fn note_outside_change() {
-  @history.clear()
-  (@last_seen, @last_decided) = (saved_text(), none)
-}
+pub fn forget_last_verdict() { @last_decided = none }
