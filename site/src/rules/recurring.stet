@@ -3,6 +3,8 @@ import ../text/syllables { wording }
 import ./place { Place, are_all_alike, rejects }
 import ./work { Work }
 
+part proofs/recurring
+
 // `spellings` has the printed wording first, and `count` is how many places would be settled.
 pub data Offer { spellings: List<Text>, count: Int }
 
@@ -53,36 +55,81 @@ pub fn take_offer(edit work: Work, index: Int) {
   }
 
   precedent = precedent_at(work.places[index]) else return
-  spec earlier = work
+  spec source = work.places[index]
   for at in 0..work.places.size {
-    invariant work.has_copies_of(earlier)
-    invariant every i, was in earlier.places {
-      if i < at {
-        is_carried_to(work.places[i], was, earlier.places[index])
-      } else {
-        work.places[i] == was
-      }
-    }
+    invariant is_carried_up_to(old work, work, index, at)
 
-    invariant work.open_count()
-      == earlier.open_count() - settled_count(earlier.places[..at], earlier.places[index])
-
-    proof fits_if_settled(precedent, earlier.places[index], earlier.places[at])
-    prove work.places[at] == earlier.places[at]
-    spec before = work
+    proof fits_if_settled(precedent, source, work.places[at])
     if precedent.reading_for(work.places[at]) is some(printed) {
       work.decide(at, work.places[at].as_spelling(printed))
-      prove every i in 0..work.places.size {
-        (work.places[i].verdict is none) == (i != at and before.places[i].verdict is none)
-      }
+    }
+  }
 
-      prove before.places[at].verdict is none
-      prove work.open_count() == before.open_count() - 1
+  proof open_places_are_counted((old work).places, work.places, source, work.places.size)
+}
+
+// It goes by the readings, since a verdict may still list a wording whose copy has been removed.
+fn precedent_at(source: Place) -> Precedent? {
+  claim if result is some(precedent) {
+    precedent.is_from(source)
+  } else {
+    every place: Place { not settles(source, place) }
+  }
+
+  verdict = try source.verdict
+  printed = wording(verdict.printed)
+  var others = List<Text>()
+  readings = source.distinct_readings()
+  for at, reading in readings {
+    invariant every words in others { words != printed and is_spelling_at(source, words) }
+    invariant every seen in readings[..at] {
+      rejects(verdict, seen)
+        or (not source.is_omission(seen)
+          and (wording(seen) == printed or others.has(wording(seen))))
     }
 
-    prove is_carried_to(work.places[at], earlier.places[at], earlier.places[index])
+    if source.standing(reading) == :rejected { continue }
+    if source.is_omission(reading) { return none }
+    if wording(reading) != printed { others.push_unique(wording(reading)) }
   }
+
+  prove not has_omitted_spelling(source)
+  prove every words: Text {
+    is_spelling_at(source, words) == (words == printed or others.has(words))
+  }
+
+  if others.is_empty() { return none }
+  Precedent { printed, others }
 }
+
+// What a place would print. It's none if the place is to be left as it is.
+fn Precedent.reading_for(self, place: Place) -> Text? {
+  claim (result is not none) == @fits(place)
+  claim if result is some(reading) { place.readings.has(reading) and wording(reading) == @printed }
+
+  if place.verdict is not none { return none }
+  var printable = List<Text>(), has_other = false
+  readings = place.distinct_readings()
+  for at, reading in readings {
+    invariant @sorts_into(readings[..at], printable, has_other)
+
+    words = wording(reading)
+    if words == @printed {
+      printable.push(reading)
+    } else if @others.has(words) {
+      has_other = true
+    } else {
+      return none
+    }
+  }
+
+  proof fit_is_found(self, place, readings, printable, has_other)
+
+  // Which of two punctuations to print is the editor's choice.
+  if has_other and are_all_alike(printable) { printable.first() } else { none }
+}
+
+// ## What the claims mean
 
 // The places that the verdict settles are mere spelling, and keep their remarks. No other changes.
 pub spec fn carries_verdict(earlier: Work, later: Work, index: Int) -> Bool {
@@ -139,97 +186,4 @@ spec fn has_omitted_spelling(source: Place) -> Bool {
   source.verdict is some(verdict) and any reading in source.surviving() {
     source.is_omission(reading) and not rejects(verdict, reading)
   }
-}
-
-// It goes by the readings, since a verdict may still list a wording whose copy has been removed.
-fn precedent_at(source: Place) -> Precedent? {
-  claim if result is some(precedent) {
-    precedent.is_from(source)
-  } else {
-    every place: Place { not settles(source, place) }
-  }
-
-  verdict = try source.verdict
-  printed = wording(verdict.printed)
-  var others = List<Text>()
-  readings = source.distinct_readings()
-  for at, reading in readings {
-    invariant every words in others { words != printed and is_spelling_at(source, words) }
-    invariant every seen in readings[..at] {
-      rejects(verdict, seen)
-        or (not source.is_omission(seen)
-          and (wording(seen) == printed or others.has(wording(seen))))
-    }
-
-    if source.standing(reading) == :rejected { continue }
-    if source.is_omission(reading) { return none }
-    if wording(reading) != printed { others.push_unique(wording(reading)) }
-  }
-
-  prove not has_omitted_spelling(source)
-  prove every words: Text {
-    is_spelling_at(source, words) == (words == printed or others.has(words))
-  }
-
-  if others.is_empty() { return none }
-  Precedent { printed, others }
-}
-
-spec fn Precedent.is_from(self, source: Place) -> Bool {
-  opaque
-  printed_words(source) == @printed and not has_omitted_spelling(source) and every words: Text {
-    is_spelling_at(source, words) == (words == @printed or @others.has(words))
-  }
-}
-
-spec fn Precedent.fits(self, place: Place) -> Bool {
-  opaque
-  place.verdict is none
-    and (every it in place.surviving() { wording(it) == @printed or @others.has(wording(it)) })
-    and (any it in place.surviving() { wording(it) == @printed })
-    and (any it in place.surviving() { wording(it) != @printed })
-    and has_one_form(place, @printed)
-}
-
-proof fn fits_if_settled(precedent: Precedent, source: Place, place: Place) {
-  require precedent.is_from(source)
-  claim precedent.fits(place) == settles(source, place)
-}
-
-// What a place would print. It's none if the place is to be left as it is.
-fn Precedent.reading_for(self, place: Place) -> Text? {
-  claim (result is not none) == @fits(place)
-  claim if result is some(reading) { place.readings.has(reading) and wording(reading) == @printed }
-
-  if place.verdict is not none { return none }
-  var printable = List<Text>(), has_other = false
-  readings = place.distinct_readings()
-  for at, reading in readings {
-    invariant every it in printable { place.readings.has(it) and wording(it) == @printed }
-    invariant has_other == any seen in readings[..at] { wording(seen) != @printed }
-    invariant every seen in readings[..at] {
-      if wording(seen) == @printed { printable.has(seen) } else { @others.has(wording(seen)) }
-    }
-
-    words = wording(reading)
-    if words == @printed {
-      printable.push(reading)
-    } else if @others.has(words) {
-      has_other = true
-    } else {
-      return none
-    }
-  }
-
-  prove every it in readings { place.surviving().has(it) }
-  prove every it in place.surviving() { readings.has(it) }
-  prove has_other == any it in place.surviving() { wording(it) != @printed }
-  prove if printable.first() is some(it) { place.surviving().has(it) and wording(it) == @printed }
-  prove every it in printable { place.surviving().has(it) and wording(it) == @printed }
-  prove every it in place.surviving() { wording(it) != @printed or printable.has(it) }
-  prove has_one_form(place, @printed) == every it in printable { it == printable[0] }
-  prove @fits(place) == (has_other and not printable.is_empty() and are_all_alike(printable))
-
-  // Which of two punctuations to print is the editor's choice.
-  if has_other and are_all_alike(printable) { printable.first() } else { none }
 }
