@@ -44,75 +44,6 @@ pub fn resume(edition: Edition) -> Work {
   Work.of(edition.title, edition.witnesses, collation)
 }
 
-// The downloaded edition is the only backup. Whatever the work, its file opens, and gives back
-// every byte of every copy and all that the editor has said of them.
-pub fn by_way_of_file(work: Work) -> Work {
-  claim succeeds and result.title == work.title and result.has_copies_of(work)
-  claim succeeds
-    and every witness in 0..work.witnesses.size { result.says(witness) == work.says(witness) }
-  claim succeeds and every i, place in work.places { is_judged_alike(result.places[i], place) }
-
-  edition = edition_of(work)
-  proof edition_is_writable(edition, work)
-  file = edition_file.write(edition)
-  if not is_edition_file(file) { fail Damaged { reason: "It has no heading." } }
-  as_read = edition_file.read(file)
-  prove as_read == edition and is_edition_of(as_read, work)
-  opened = brought_up_to_date(as_read)
-  prove opened == edition and is_edition_of(opened, work)
-  resumed = resume(opened)
-  proof one_work_fits(opened, work, resumed)
-  resumed
-}
-
-proof fn edition_is_writable(edition: Edition, work: Work) {
-  require is_edition_of(edition, work)
-  claim edition_file.is_writable(edition)
-
-  prove every index in 0..=edition.entries.size {
-    edition_file.lost_at(edition, index - 1) == lost_before(work.places, index, work.witnesses.size)
-  }
-
-  prove every index in 0..=edition.entries.size {
-    every edge in edition.breaks_before(index) { edge.is_lost.size == edition.witnesses.size }
-  } by {
-    size_is_kept(
-      edition_file.lost_at(edition, index - 1),
-      edition.breaks_before(index),
-      edition.breaks_before(index).size,
-    )
-  }
-}
-
-proof fn one_work_fits(edition: Edition, work: Work, other: Work) {
-  require is_edition_of(edition, work), is_edition_of(edition, other)
-  claim other.has_copies_of(work)
-  claim every witness in 0..work.witnesses.size { other.says(witness) == work.says(witness) }
-  claim every i, place in work.places { is_judged_alike(other.places[i], place) }
-
-  prove every i, place in work.places {
-    other.places[i].readings == place.readings and is_judged_alike(other.places[i], place)
-  } by {
-    one_place_fits(edition.entries[i], place, other.places[i])
-  }
-}
-
-proof fn one_place_fits(entry: Entry, place: Place, other: Place) {
-  require records(entry, place), records(entry, other), place.readings.size == other.readings.size
-  claim other.readings == place.readings and is_judged_alike(other, place)
-
-  notes_keep_joins(entry, place, other)
-  notes_keep_joins(entry, other, place)
-}
-
-spec fn is_judged_alike(a: Place, b: Place) -> Bool {
-  a.verdict?.printed == b.verdict?.printed
-    and a.remark == b.remark
-    and (every reading in b.surviving() { a.standing(reading) == b.standing(reading) })
-    and keeps_joins(a, b)
-    and keeps_joins(b, a)
-}
-
 pub fn place_for(entry: Entry, witness_count: Size) -> Place? {
   claim if result is some(place) {
     records(entry, place) and place.readings.size == witness_count
@@ -198,9 +129,32 @@ pub fn verdict_in(entry: Entry) -> Verdict? {
   verdict
 }
 
-proof fn verdict_is_recovered(entry: Entry, place: Place) {
-  require records(entry, place)
-  claim if verdict_in(entry) is some(found) and place.verdict is some(given) {
-    every variant in entry.variants { rejects(found, variant.text) == rejects(given, variant.text) }
-  }
+// Nothing calls this. It takes the steps of downloading an edition and opening it, and is here to
+// carry its claims. That file is the only backup, so whatever the work, it has to open and give
+// back every byte of every copy and all that the editor has said of them.
+pub fn by_way_of_file(work: Work) -> Work {
+  claim succeeds and result.title == work.title and result.has_copies_of(work)
+  claim succeeds
+    and every witness in 0..work.witnesses.size { result.says(witness) == work.says(witness) }
+  claim succeeds and every i, place in work.places { is_judged_alike(result.places[i], place) }
+
+  edition = edition_of(work)
+  proof edition_is_writable(edition, work)
+  file = edition_file.write(edition)
+  if not is_edition_file(file) { fail Damaged { reason: "It has no heading." } }
+  as_read = edition_file.read(file)
+  prove as_read == edition and is_edition_of(as_read, work)
+  opened = brought_up_to_date(as_read)
+  prove opened == edition and is_edition_of(opened, work)
+  resumed = resume(opened)
+  proof one_work_fits(opened, work, resumed)
+  resumed
+}
+
+spec fn is_judged_alike(a: Place, b: Place) -> Bool {
+  a.verdict?.printed == b.verdict?.printed
+    and a.remark == b.remark
+    and (every reading in b.surviving() { a.standing(reading) == b.standing(reading) })
+    and keeps_joins(a, b)
+    and keeps_joins(b, a)
 }

@@ -1,5 +1,54 @@
-// Why the notes tell just which readings are joined.
+// Why an edition tells just which work it was made from.
 part of resuming
+
+proof fn edition_is_writable(edition: Edition, work: Work) {
+  require is_edition_of(edition, work)
+  claim edition_file.is_writable(edition)
+
+  prove every index in 0..=edition.entries.size {
+    edition_file.lost_at(edition, index - 1) == lost_before(work.places, index, work.witnesses.size)
+  }
+
+  prove every index in 0..=edition.entries.size {
+    every edge in edition.breaks_before(index) { edge.is_lost.size == edition.witnesses.size }
+  } by {
+    size_is_kept(
+      edition_file.lost_at(edition, index - 1),
+      edition.breaks_before(index),
+      edition.breaks_before(index).size,
+    )
+  }
+}
+
+proof fn one_work_fits(edition: Edition, work: Work, other: Work) {
+  require is_edition_of(edition, work), is_edition_of(edition, other)
+  claim other.has_copies_of(work)
+  claim every witness in 0..work.witnesses.size { other.says(witness) == work.says(witness) }
+  claim every i, place in work.places { is_judged_alike(other.places[i], place) }
+
+  prove every i, place in work.places {
+    other.places[i].readings == place.readings and is_judged_alike(other.places[i], place)
+  } by {
+    one_place_fits(edition.entries[i], place, other.places[i])
+  }
+}
+
+proof fn one_place_fits(entry: Entry, place: Place, other: Place) {
+  require records(entry, place), records(entry, other), place.readings.size == other.readings.size
+  claim other.readings == place.readings and is_judged_alike(other, place)
+
+  notes_keep_joins(entry, place, other)
+  notes_keep_joins(entry, other, place)
+}
+
+proof fn verdict_is_recovered(entry: Entry, place: Place) {
+  require records(entry, place)
+  claim if verdict_in(entry) is some(found) and place.verdict is some(given) {
+    every variant in entry.variants { rejects(found, variant.text) == rejects(given, variant.text) }
+  }
+}
+
+// ## Why the notes tell just which readings are joined
 
 // The verdict has a number for just the wordings that the notes join, and it's the copy they name.
 spec fn has_joins_in(verdict: Verdict, entry: Entry, count: Int) -> Bool {
