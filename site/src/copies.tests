@@ -208,7 +208,7 @@ test "no majority decides a place, as copies come and go or the editor looks aro
   expect tab.texts(css(".lemma")) == ["ka", "kha"]
 }
 
-test "a twenty-seventh copy is refused, and isn't lost" {
+test "a twenty-seventh copy is refused, and stays in its form" {
   tab = open_copies(work_of(List.filled(26, "ka")))
   type_copy(tab, "One more", "kha")
   expect tab.has_text(css("dialog .alert"), "26 copies") and tab.value("Text") == "kha"

@@ -18,13 +18,13 @@ fn join(tab: BrowserTab, number: Int, other: Str) {
 test "two spellings of a slip are one family once they're joined, which is one step to undo" {
   tab = open_page(work_of(two_spellings))
   judge(tab, "1")
-  apart: List<Text> = ["B C 1 Family α 1", "D E 1 Family β 1"]
-  expect evidence(tab) == apart
+  unjoined: List<Text> = ["B C 1 Family α 1", "D E 1 Family β 1"]
+  expect evidence(tab) == unjoined
   tab.click("Choose")
   join(tab, 3, "med")
   expect evidence(tab) == ["B C D E 1 Family α 1"]
   tab.click("Undo")
-  expect evidence(tab) == apart
+  expect evidence(tab) == unjoined
   tab.click("Redo")
   tab.reload()
   expect evidence(tab) == ["B C D E 1 Family α 1"]

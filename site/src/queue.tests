@@ -153,7 +153,7 @@ test "a long queue shows its beads a round at a time" {
   expect tab.name_of(css(".bead[aria-current]")) == "Place 28: Open"
 }
 
-test "of a long passage that a copy has lost, the leaf shows just the two ends" {
+test "of a long passage that a copy omits, the leaf shows just the two ends" {
   passage = List.filled_by(300, n => "w{n} ").join("")
   tab = open_page(work_of(["ka {passage}kha", "ka kha"]))
   cells = tab.texts(css(".here .cell:first-child"))

@@ -12,8 +12,8 @@ part proofs/edition_file
 // One line of the notes. `index` is its place's.
 type Note = variant(index: Size, variant: Variant) | remark(index: Size, text: Text)
 
-// The note on a loss, which begins after this many places. These come before the other notes.
-data Loss { after: Size, witness: Int, mark: Text }
+// A loss begins after this many places. Each has a note, and those come before the others.
+data LossStart { after: Size, witness: Int, mark: Text }
 
 // What the text and the notes on its losses say. The entries have no notes yet.
 data Body {
@@ -99,24 +99,26 @@ fn edge_words(is_end: Bool) -> Str {
   if is_end { " lost to here" } else { " lost from here" }
 }
 
-fn losses_of(edition: Edition) -> List<Loss> {
+fn losses_of(edition: Edition) -> List<LossStart> {
   claim result == losses_from(edition, 0, 0)
 
-  var losses = List<Loss>()
+  var losses = List<LossStart>()
   for after in 0..=edition.entries.size {
     invariant losses + losses_from(edition, after, 0) == losses_from(edition, 0, 0)
 
     for at, edge in edition.breaks_before(after) {
       invariant losses + losses_from(edition, after, at) == losses_from(edition, 0, 0)
 
-      if edge.mark is some(mark) { losses.push(Loss { after, witness: edge.witness, mark }) }
+      if edge.mark is some(mark) {
+        losses.push(LossStart { after, witness: edge.witness, mark })
+      }
     }
   }
 
   losses
 }
 
-fn Loss.line(self, witnesses: [Witness]) -> Line {
+fn LossStart.line(self, witnesses: [Witness]) -> Line {
   claim result.text == @mark
   claim if are_lettered(witnesses) { is_plain(result) }
 

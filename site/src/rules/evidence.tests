@@ -45,7 +45,7 @@ test "a syllable that has moved is one slip, though another copy breaks its line
     == ["C D: 1 slip at 1 3"]
 }
 
-test "a loss and a gain are two slips if they're far apart, or aren't of the same syllables" {
+test "an omission and an addition are two slips if they're far apart, or aren't of the same syllables" {
   for changed in ["a b c d e f g h ka z", "a b c ki d e f g h z"] {
     expect groups_in(judged_by_a(["a ka b c d e f g h z", changed, changed]))
       == ["B C: 2 slips at 1 2"]
@@ -72,15 +72,15 @@ test "a syllable that has moved across six others at most is one slip" {
     == [if crossed <= 6 { "B C: 1 slip" } else { "B C: 2 slips" }]
 }
 
-test "a lost passage is one slip, whether its copy comes first or last" {
-  (whole, gappy, lost) = ("a b c d e f g z", "a c e g z", "a z")
-  expect groups_in(judged_by_a([whole, lost, gappy])).is_empty()
-  expect groups_in(judged_by_a([whole, gappy, lost])).is_empty()
-  expect groups_in(judged_by_a([whole, lost, lost, gappy])) == ["B C: 1 slip at 1 2 3 4 5 6"]
-  expect groups_in(judged_by_a([whole, gappy, lost, lost])) == ["C D: 1 slip at 1 2 3 4 5 6"]
+test "a dropped passage is one slip, whether its copy comes first or last" {
+  (whole, gappy, short) = ("a b c d e f g z", "a c e g z", "a z")
+  expect groups_in(judged_by_a([whole, short, gappy])).is_empty()
+  expect groups_in(judged_by_a([whole, gappy, short])).is_empty()
+  expect groups_in(judged_by_a([whole, short, short, gappy])) == ["B C: 1 slip at 1 2 3 4 5 6"]
+  expect groups_in(judged_by_a([whole, gappy, short, short])) == ["C D: 1 slip at 1 2 3 4 5 6"]
 }
 
-test "separate slips are counted separately, even where another copy has lost the passage" {
+test "separate slips are counted separately, even where another copy has dropped the passage" {
   expect groups_in(judged_by_a(["a ka kha ga z", "a ki kha gi z", "a ki kha gi z", "a z"]))
     == ["B C: 2 slips at 1 3"]
   expect groups_in(judged_by_a(["a ka kha ga z", "a ki kha gi z", "a ki kha gi z"]))
@@ -209,46 +209,46 @@ test "two typists who spell out the sign for om aren't kin" {
 type Position = Int where 0 <= it <= 5
 
 // A copy lacks the syllables from one of these positions to the other.
-data Loss { one: Position, other: Position, has_early_shad: Bool }
+data Omission { one: Position, other: Position, has_early_shad: Bool }
 
-fn Loss.stretch(self) -> (Int, Int) { (min(@one, @other), max(@one, @other)) }
+fn Omission.stretch(self) -> (Int, Int) { (min(@one, @other), max(@one, @other)) }
 
 const line: List<Text> = ["ka ", "kha ", "ga ", "nga ", "ca ", "cha "]
 
-fn Loss.text(self) -> Text {
+fn Omission.text(self) -> Text {
   (first, last) = @stretch()
   start = line[..first].join("")
   (if @has_early_shad { "{start.trim_end()}/ " } else { start }) + line[last + 1..].join("")
 }
 
 // The whole line is put among the copies at `at`, and is chosen at every place.
-fn work_with(losses: [Loss], at: Int) -> Work {
-  var copies = losses.map(loss => loss.text())
+fn work_with(omissions: [Omission], at: Int) -> Work {
+  var copies = omissions.map(omission => omission.text())
   copies.insert(at, line.join(""))
   following(work_of(copies), at)
 }
 
-fn position_of(loss: Int, whole_at: Int) -> Int {
-  if loss < whole_at { loss } else { loss + 1 }
+fn position_of(omission: Int, whole_at: Int) -> Int {
+  if omission < whole_at { omission } else { omission + 1 }
 }
 
-fn expect_kin_by_stretch(losses: [Loss], at: Int) {
-  work = work_with(losses, at)
+fn expect_kin_by_stretch(omissions: [Omission], at: Int) {
+  work = work_with(omissions, at)
   testimony = Testimony(work)
   found = groups(testimony).map(group => (group.members, group.slip_count(testimony)))
   var lacking = Map<(Int, Int), List<Int>>()
-  for i, loss in losses {
-    lacking.get_or_insert(loss.stretch(), []).push(position_of(i, at))
+  for i, omission in omissions {
+    lacking.get_or_insert(omission.stretch(), []).push(position_of(i, at))
   }
 
   expect found.sorted() == lacking.values().filter(it => it.size >= 2).map(it => (it, 1)).sorted()
 }
 
-fn each_loss() -> List<Loss> {
-  var found = List<Loss>()
+fn each_omission() -> List<Omission> {
+  var found = List<Omission>()
   for one in 0..=5 {
     for other in one..=5 {
-      for has_early_shad in [false, true] { found.push(Loss { one, other, has_early_shad }) }
+      for has_early_shad in [false, true] { found.push(Omission { one, other, has_early_shad }) }
     }
   }
 
@@ -256,32 +256,32 @@ fn each_loss() -> List<Loss> {
 }
 
 test "two gaps are one slip just if they're the same stretch, in any order and punctuation" {
-  (first, at) = (each(each_loss()), each(0..=2))
-  for second in each_loss() { expect_kin_by_stretch([first, second], at) }
+  (first, at) = (each(each_omission()), each(0..=2))
+  for second in each_omission() { expect_kin_by_stretch([first, second], at) }
 }
 
 test "each of two gaps makes its own group, however many copies have it" (
-  one: Loss,
-  other: Loss,
+  one: Omission,
+  other: Omission,
   copies: List<(Bool, Bool)>,
   at: Position,
 ) {
-  losses = copies.first_items(6).map(((is_one, has_early_shad)) => {
-    Loss { ..if is_one { one } else { other }, has_early_shad }
+  omissions = copies.first_items(6).map(((is_one, has_early_shad)) => {
+    Omission { ..if is_one { one } else { other }, has_early_shad }
   })
 
-  expect_kin_by_stretch(losses, min(at, losses.size))
+  expect_kin_by_stretch(omissions, min(at, omissions.size))
 }
 
 test "among many gaps, copies are kin just if they lack the same" (
-  drawn: List<Loss>,
+  drawn: List<Omission>,
   position: Position,
 ) {
-  losses = drawn.first_items(6)
-  expect_kin_by_stretch(losses, min(position, losses.size))
+  omissions = drawn.first_items(6)
+  expect_kin_by_stretch(omissions, min(position, omissions.size))
 }
 
-test "a gap that one copy makes longer isn't shared, though its extra loss is in a worded place" {
+test "a gap that one copy makes longer isn't shared, though what more it lacks is in a worded place" {
   expect groups_in(judged_by_a(["ka kha ga/ nga ca", "ka kha/ ca", "ka kha ga/ ca"])).is_empty()
   expect groups_in(judged_by_a(["ka kha ga/ nga ca", "ka kha/ ca", "ka kha/ nga ca"])).is_empty()
   expect groups_in(judged_by_a(["ka kha ga nga ca", "ka ngi ca", "ka ga nga ca"])).is_empty()

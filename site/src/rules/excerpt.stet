@@ -9,8 +9,8 @@ import ./work { Work }
 // it's lost. `place` is none where the copies agree.
 pub data Column { cells: List<Text?>, place: Int? }
 
-// `left_out` counts the columns that are missing from the middle of `at`.
-pub data Excerpt { before: List<Column>, at: List<Column>, left_out: Int, after: List<Column> }
+// `hidden_count` is how many columns are missing from the middle of `at`.
+pub data Excerpt { before: List<Column>, at: List<Column>, hidden_count: Int, after: List<Column> }
 
 // Each side has up to `reach` columns, and so does each end of the place itself.
 pub fn excerpt(work: Work, index: Int, reach: Size) -> Excerpt {
@@ -30,12 +30,12 @@ pub fn excerpt(work: Work, index: Int, reach: Size) -> Excerpt {
   }
 
   var at = columns_at(work, index)
-  left_out = max(0, at.size - 2 * reach)
-  if left_out > 0 { at.remove_range(reach, reach + left_out) }
+  hidden_count = max(0, at.size - 2 * reach)
+  if hidden_count > 0 { at.remove_range(reach, reach + hidden_count) }
   Excerpt {
     before: before.last_items(reach).list(),
     at,
-    left_out,
+    hidden_count,
     after: after.first_items(reach).list(),
   }
 }

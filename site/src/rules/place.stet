@@ -26,7 +26,7 @@ pub type Place {
 }
   // The edition never prints what no copy says.
   claim if @verdict is some(verdict) { @readings.has(verdict.printed) }
-  // The copies do differ here. An edition with a place where they don't has lost a note.
+  // The copies do differ here. An edition with a place where they don't is missing a note.
   // allow(slow-guard): there are only 26 copies.
   claim any a in @readings {
     any b in @readings { a is not none and b is not none and a != b }

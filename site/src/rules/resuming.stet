@@ -13,7 +13,7 @@ import ./work { Work, are_lettered }
 
 part proofs/resuming
 
-// Notes that contradict themselves are refused, and so is a place whose notes have been lost.
+// Notes that contradict themselves are refused, and so is a place whose notes are missing.
 pub fn resume(edition: Edition) -> Work {
   // The work has just the copies, verdicts and remarks that the edition records.
   claim if succeeds { is_edition_of(edition, result) }

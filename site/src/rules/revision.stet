@@ -293,7 +293,7 @@ fn moved_remarks(earlier: Work, old_sites: [Site], new_sites: [Site]) -> Map<Int
 }
 
 // How many remarks a revision had no place for.
-pub fn lost_remark_count(earlier: Work, later: Work) -> Int {
+pub fn dropped_remark_count(earlier: Work, later: Work) -> Int {
   (old_sites, new_sites) = sites_in_common(earlier, later)
   var count = 0
   for source, place in earlier.places {

@@ -62,7 +62,7 @@ fn remarks_after(earlier: [Text], index: Int, later: [Text]) -> List<(Text, Text
   places.map(place => (place.text_of(1), place.remark))
 }
 
-test "a remark doesn't stray along a passage that the first copy has lost" {
+test "a remark doesn't stray along a passage that the first copy omits" {
   copies: List<Text> = ["a z", "a b c d e f g h z", "a b x d e f y h z"]
   expect remarks_after(copies, 3, [copies[0], copies[1], "a b x d e f g h z"])
     == [("d e f g h ", "Here")]
@@ -74,7 +74,7 @@ test "a remark doesn't stray to the place next door" {
   expect remarks_after(copies, 1, copies[..2]).is_empty()
 }
 
-type Fate = kept | changed | lost
+type Fate = kept | changed | dropped
 
 // Each word is numbered, and a remark has the numbers of the words that it's about.
 fn numbered(fates: [Fate]) -> Text {
@@ -83,7 +83,7 @@ fn numbered(fates: [Fate]) -> Text {
       match fates.get(n) else Fate.kept {
         :kept => "ka{n} "
         :changed => "ki{n} "
-        :lost => ""
+        :dropped => ""
       }
     })
     .join("")
@@ -96,14 +96,15 @@ test "a remark is only ever found with some of the words that it's about, or els
   last: List<Fate>,
   is_added: Bool,
 ) {
-  earlier = copies.first_items(3).map(fates => numbered(fates)) + [numbered([]), numbered([:lost])]
+  earlier =
+    copies.first_items(3).map(fates => numbered(fates)) + [numbered([]), numbered([:dropped])]
   var work = work_of(earlier)
   for index, place in copy work.places { work.annotate(index, place.surviving().join("")) }
 
   later = if is_added { earlier + [numbered(last)] } else { [numbered(last)] + earlier[1..] }
   found = revised(work, transcripts(later))
   kept = found.places.sum(place => Int(place.remark.lines().size))
-  expect kept + lost_remark_count(work, found) == work.places.size
+  expect kept + dropped_remark_count(work, found) == work.places.size
   for place in found.places {
     here = numbers_in(place.surviving().join(""))
     for remark in place.remark.lines() { expect numbers_in(remark).any(n => here.has(n)) }

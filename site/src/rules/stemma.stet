@@ -6,7 +6,7 @@ import ./testimony { Testimony }
 pub data Kin { group: Group, slips: Int }
 
 // `families` are drawn in the tree, and `doubts` are the groups that didn't get in. The groups that
-// are `apart` have no bearing on either.
+// are listed `apart`, since a copy is lost there, have no bearing on either.
 pub data Stemma { families: List<Kin>, doubts: List<Kin>, apart: List<Kin>, left_out: List<Int> }
 
 // What the tree has to say about the copies that have one reading.
@@ -24,7 +24,7 @@ pub fn stemma_of(testimony: Testimony) -> Stemma {
 
   // The families make a tree.
   claim every a in result.families {
-    every b in result.families { are_nested_or_apart(a.group.members, b.group.members) }
+    every b in result.families { are_nested_or_disjoint(a.group.members, b.group.members) }
   }
 
   // A group is a family if it outweighs all that cut across it, and is otherwise in doubt.
@@ -88,7 +88,7 @@ fn sorted_out(all: [Kin], left_out: [Int]) -> Stemma {
   claim every kin in result.apart { all.has(kin) and kin.group.is_apart }
   claim every kin in all { (result.families + result.doubts + result.apart).has(kin) }
   claim every a in result.families {
-    every b in result.families { are_nested_or_apart(a.group.members, b.group.members) }
+    every b in result.families { are_nested_or_disjoint(a.group.members, b.group.members) }
   }
 
   claim every kin in result.families { outweighs_rivals(kin, result.families + result.doubts) }
@@ -122,7 +122,7 @@ proof fn members_survive(group: Group, testimony: Testimony) {
 
 spec fn outweighs_rivals(kin: Kin, all: [Kin]) -> Bool {
   every rival in all {
-    kin.slips > rival.slips or are_nested_or_apart(kin.group.members, rival.group.members)
+    kin.slips > rival.slips or are_nested_or_disjoint(kin.group.members, rival.group.members)
   }
 }
 
@@ -134,7 +134,7 @@ fn weighed_groups(testimony: Testimony) -> List<Kin> {
   evidence.groups(testimony).map(group => Kin { group, slips: group.slip_count(testimony) })
 }
 
-pub spec fn are_nested_or_apart(a: [Int], b: [Int]) -> Bool {
+pub spec fn are_nested_or_disjoint(a: [Int], b: [Int]) -> Bool {
   (every member in a { b.has(member) })
     or (every member in b { a.has(member) })
     or (every member in a { not b.has(member) })
@@ -155,7 +155,7 @@ fn prevails(kin: Kin, all: [Kin]) -> Bool {
 
 // Two groups can't be in one tree if they overlap and neither is inside the other.
 pub fn cross(a: [Int], b: [Int]) -> Bool {
-  claim result == not are_nested_or_apart(a, b)
+  claim result == not are_nested_or_disjoint(a, b)
 
   a.any(member => b.has(member)) and not is_within(a, b) and not is_within(b, a)
 }

@@ -4,7 +4,7 @@ fn stemma_with(slips: [Str]) -> Stemma { stemma_of(Testimony(with_slips(6, slips
 
 fn members(kins: [Kin]) -> List<List<Int>> { kins.map(kin => kin.group.members) }
 
-test "groups that are nested or apart are all families" {
+test "groups that are nested or disjoint are all families" {
   stemma = stemma_with(["CDEF", "CD", "B", "EF", "CD"])
   expect members(stemma.families) == [[2, 3, 4, 5], [2, 3], [4, 5]]
   expect stemma.families.map(kin => kin.slips) == [1, 2, 1]

@@ -7,7 +7,7 @@ import ../rules/copy_changes {
 import ../rules/edition_file
 import ../rules/older_forms { brought_up_to_date }
 import ../rules/resuming { resume }
-import ../rules/revision { lost_remark_count, transcripts_of }
+import ../rules/revision { dropped_remark_count, transcripts_of }
 import ../rules/samples { Sample }
 import ../rules/sections { is_edition_file }
 import ../rules/work { Transcript, Witness, Work, max_copies }
@@ -118,9 +118,9 @@ fn read(file: File) -> Text? {
 }
 
 fn put_on_desk(work: Work) -> Bool {
-  can_be_lost =
+  has_own_work =
     not desk.work.witnesses.is_empty() and not Sample.all.any(it => it.work() == desk.work)
-  if can_be_lost {
+  if has_own_work {
     detail =
       "This browser holds one text at a time. To come back to this one, download its edition first."
     if not await dialog.confirm(
@@ -140,13 +140,13 @@ fn put_on_desk(work: Work) -> Bool {
 fn room() -> Int { max_copies - desk.work.witnesses.size }
 
 fn take_up(work: Work, news: Str) -> ignorable Bool {
-  lost = losses(desk.work, work)
+  gone = set_aside(desk.work, work)
   if not desk.revise(work) { return false }
-  if lost.is_empty() {
+  if gone.is_empty() {
     toasts.show(news)
   } else {
     toasts.show(
-      "{news} That sets aside {lost.join(" and ")}, where the readings have changed.",
+      "{news} That sets aside {gone.join(" and ")}, where the readings have changed.",
       duration: 10s,
     )
   }
@@ -154,9 +154,10 @@ fn take_up(work: Work, news: Str) -> ignorable Bool {
   true
 }
 
-fn losses(earlier: Work, later: Work) -> List<Text> {
+// Counts the verdicts and the remarks that a change to the copies doesn't keep, in words.
+fn set_aside(earlier: Work, later: Work) -> List<Text> {
   verdicts = earlier.decided_count() - later.decided_count()
-  remarks = lost_remark_count(earlier, later)
+  remarks = dropped_remark_count(earlier, later)
   var found = List<Text>()
   if verdicts > 0 { found.push(verdicts.with_noun("verdict", "verdicts")) }
   if remarks > 0 { found.push(remarks.with_noun("remark", "remarks")) }

@@ -34,7 +34,7 @@ test "two texts that drop the same repeated phrase have the same gap" {
   expect found[2] == "mig myed - - lce med"
 }
 
-test "a long loss stays in one piece" {
+test "a long omission stays in one piece" {
   words = List.filled_by(600, n => "w{n}")
   found = rows([words.join(" "), (words[..100] + words[400..]).join(" ")])
   expect found[1] == (words[..100] + List.filled(300, "-") + words[400..]).join(" ")

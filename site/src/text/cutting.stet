@@ -135,7 +135,7 @@ fn Stretch.add(edit self, next: Stretch) {
   (@split, @kind) = (next.split, next.kind)
 }
 
-// Syllables that changed places are aligned as a loss, some agreement and a gain. Asked about
+// Syllables that changed places are aligned as an omission, some agreement and an addition. Asked about
 // separately, those could end up in the edition twice or not at all.
 fn with_moves_joined(take stretches: List<Stretch>) -> List<Stretch> {
   var joined = List<Stretch>()

@@ -23,9 +23,9 @@ pub view Folio(work: Work, index: Int) {
     </div>
     <div class="here">
       for i, column in @found.at key i {
-        if i == reach and @found.left_out > 0 {
+        if i == reach and @found.hidden_count > 0 {
           <div class="column">
-            <span class="cell">"… {@found.left_out.with_commas()} more …"</span>
+            <span class="cell">"… {@found.hidden_count.with_commas()} more …"</span>
           </div>
         }
         <Differing hues={hues} column={column} is_first={i == 0}/>

@@ -21,8 +21,8 @@ const columns = [
 ]
 
 // A group that's listed apart. Its places are sorted by who is lost there.
-data ApartRow { copies: Text, slips: Int, places: List<Loss> }
-data Loss { who: Text, places: List<Int> }
+data ApartRow { copies: Text, slips: Int, places: List<WhereLost> }
+data WhereLost { who: Text, places: List<Int> }
 
 ApartRow is fields.Fields
 
@@ -125,8 +125,8 @@ view ListedApart() {
       <data_table.Table table={@table} label="Rejected readings shared where a copy is lost">
         view cell(row, field) {
           if field == "places" {
-            for loss in row.places key loss.who {
-              <div class="where"><PlaceLinks places={loss.places}/> "where {loss.who} lost "</div>
+            for part in row.places key part.who {
+              <div class="where"><PlaceLinks places={part.places}/> "where {part.who} lost "</div>
             }
           } else {
             {@table.cell_text(row, field)}
@@ -188,6 +188,6 @@ fn apart_row(kin: Kin, work: Work) -> ApartRow {
   ApartRow {
     copies: sigla(work.witnesses, kin.group.members),
     slips: kin.slips,
-    places: places.map((who, indexes) => Loss { who, places: indexes }),
+    places: places.map((who, indexes) => WhereLost { who, places: indexes }),
   }
 }

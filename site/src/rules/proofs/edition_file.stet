@@ -83,13 +83,16 @@ spec fn edge_mark(edge: Break, witnesses: [Witness]) -> [u8] {
 }
 
 // The losses that begin there or later.
-spec fn losses_from(edition: Edition, index: Int, at: Int) -> [Loss] {
+spec fn losses_from(edition: Edition, index: Int, at: Int) -> [LossStart] {
   decreases (edition.entries.size - index, edition.breaks_before(index).size - at)
 
   if not (0 <= index <= edition.entries.size) { return [] }
   edge = edition.breaks_before(index).get(at) else return losses_from(edition, index + 1, 0)
-  (if edge.mark is some(mark) { [Loss { after: index, witness: edge.witness, mark }] } else { [] })
-    + losses_from(edition, index, at + 1)
+  (if edge.mark is some(mark) {
+    [LossStart { after: index, witness: edge.witness, mark }]
+  } else {
+    []
+  }) + losses_from(edition, index, at + 1)
 }
 
 spec fn mark_of(printed: Text?, number: Int) -> [u8] {
