@@ -3,7 +3,9 @@ import ./rules/edition { edition_of }
 import ./rules/edition_file
 import ./rules/helpers { following, judged_by_a, work_of }
 import ./rules/work { Work }
-import ./visits { downloaded, downloaded_copy, heading, judge, open_edition, open_page, tally }
+import ./visits {
+  downloaded, downloaded_copy, heading, judge, open_edition, open_page, tally, type_copy,
+}
 
 with test_tabs
 
@@ -13,13 +15,6 @@ fn open_copies(work: Work?) -> BrowserTab {
   tab = open_page(work)
   tab.click("Copies")
   tab
-}
-
-fn type_copy(tab: BrowserTab, name: Str, text: Str) {
-  tab.click("Type or paste a copy")
-  tab.type("Name", name)
-  tab.type("Text", text)
-  tab.click("Save and align")
 }
 
 fn listed(tab: BrowserTab) -> List<Text> { tab.texts(css(".desk li :is(.letter, h3)")) }

@@ -63,6 +63,13 @@ pub fn downloaded_copy(tab: BrowserTab, label: Str) -> Text {
   file.body.utf8() else panic("a copy is UTF-8")
 }
 
+pub fn type_copy(tab: BrowserTab, name: Str, text: Str) {
+  tab.click("Type or paste a copy")
+  tab.type("Name", name)
+  tab.type("Text", text)
+  tab.click("Save and align")
+}
+
 pub fn open_edition(tab: BrowserTab, file: Str) {
   tab.add_file("edition.txt", "text/plain", file.bytes)
   tab.type(css("aside input[type=file]"), "edition.txt")
