@@ -24,7 +24,7 @@ pub type Hearing {
 
 pub fn Hearing.new(testimony: Testimony, index: Int) -> Hearing {
   require 0 <= index < testimony.places.size
-  claim result.testimony == testimony and result.index == index
+  claim identical(result.testimony, testimony) and result.index == index
 
   Hearing { testimony, index }
 }
@@ -32,12 +32,12 @@ pub fn Hearing.new(testimony: Testimony, index: Int) -> Hearing {
 // There's one for each place. A long gap may have thousands of places, and is measured only once.
 pub fn hearings(testimony: Testimony) -> List<Hearing> {
   claim result.size == testimony.places.size
-  claim every index, it in result { it.testimony == testimony and it.index == index }
+  claim every index, it in result { identical(it.testimony, testimony) and it.index == index }
 
   var found = List<Hearing>()
   for index, place in testimony.places {
     invariant found.size == index
-      and every at, it in found { it.testimony == testimony and it.index == at }
+      and every at, it in found { identical(it.testimony, testimony) and it.index == at }
 
     known = List.filled_by(place.readings.size, witness => {
       previous = found.last()?.known.get(witness) else none

@@ -7,7 +7,7 @@ import ./work { Work }
 pub data Testimony { places: [Place], left_out: List<Int> }
 
 pub fn Testimony.new(work: Work) -> Testimony {
-  claim result.places == work.places
+  claim identical(result.places, work.places)
   claim every witness: Int {
     result.left_out.has(witness)
       == (work.witnesses.get(witness) is some(it) and work.left_out.has(it.siglum))

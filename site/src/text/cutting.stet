@@ -135,8 +135,8 @@ fn Stretch.add(edit self, next: Stretch) {
   (@split, @kind) = (next.split, next.kind)
 }
 
-// Syllables that changed places are aligned as an omission, some agreement and an addition. Asked about
-// separately, those could end up in the edition twice or not at all.
+// Syllables that changed places are aligned as an omission, some agreement and an addition. Asked
+// about separately, those could end up in the edition twice or not at all.
 fn with_moves_joined(take stretches: List<Stretch>) -> List<Stretch> {
   var joined = List<Stretch>()
   for next in take stretches {
