@@ -89,6 +89,7 @@ pub fn groups(testimony: Testimony) -> List<Group> {
       is_borne_out(group, testimony) and group.places.all(it => it < index)
     }
 
+    // No clue has been missed so far.
     invariant every earlier in 0..index { has_clues_of(found, testimony, earlier) }
 
     here = clues(hearing)

@@ -114,10 +114,6 @@ spec fn has_only_survivors(group: Group, testimony: Testimony) -> Bool {
 proof fn members_survive(group: Group, testimony: Testimony) {
   require is_borne_out(group, testimony)
   claim has_only_survivors(group, testimony)
-
-  prove every index in group.places {
-    every member in group.members { share_a_rejected_reading(testimony, index, member, member) }
-  }
 }
 
 spec fn outweighs_rivals(kin: Kin, all: [Kin]) -> Bool {

@@ -43,11 +43,7 @@ proof fn open_places_are_counted(earlier: [Place], later: [Place], source: Place
     == earlier[..count].count(place => place.verdict is none)
       - settled_count(earlier[..count], source)
 
-  if count > 0 {
-    open_places_are_counted(earlier, later, source, count - 1)
-    prove is_carried_to(later[count - 1], earlier[count - 1], source)
-    prove if settles(source, earlier[count - 1]) { earlier[count - 1].verdict is none }
-  }
+  if count > 0 { open_places_are_counted(earlier, later, source, count - 1) }
 }
 
 // Each of the readings is one of the spellings. `printable` has just those with the printed
