@@ -93,7 +93,6 @@ pub fn groups(testimony: Testimony) -> List<Group> {
     invariant every earlier in 0..index { has_clues_of(found, testimony, earlier) }
 
     here = clues(hearing)
-    is_apart = not testimony.lost_at(hearing.place()).is_empty()
     for count, members in here {
       invariant every group in found {
         is_borne_out(group, testimony) and every it in group.places {
@@ -106,6 +105,7 @@ pub fn groups(testimony: Testimony) -> List<Group> {
         any group in found { group.members == clue and group.places.has(index) }
       }
 
+      is_apart = not testimony.lost_at(hearing.place()).is_empty()
       if found.find_where(group => group.members == members and group.is_apart == is_apart)
           is some(known) {
         found[known].places.push(index)
